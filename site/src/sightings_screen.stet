@@ -1,0 +1,67 @@
+// The researchers' table of sightings.
+import locale
+import extra/data_table { DataTable, Query }
+import ../../share/whales { Side, sighting_label }
+import ../../src/sightings { Card }
+import ./layout { Shell }
+
+view SightingsScreen(
+  edit search: Text = "",
+  edit filter: Text = "",
+  edit sort: Text = "",
+  edit page: Int = 1,
+  edit page_size: Int = 25,
+) at "/sightings" in Shell {
+  live query = Query {
+    search: @search,
+    filter: @filter,
+    sort: @sort,
+    page: @page,
+    page_size: @page_size,
+  }
+
+  live found = await Server.sightings.list(Query {
+    search: @search,
+    filter: @filter,
+    sort: @sort,
+    page: @page,
+    page_size: @page_size,
+  })
+
+  live sides = Side.all.map(side => data_table.FilterOption { value: side.name, label: side.label })
+  live columns = [
+    data_table.column("number", "Sighting"),
+    data_table.column("date", "Date"),
+    data_table.column("place", "Place"),
+    data_table.column("side", "Side", options: @sides),
+    data_table.column("markings", "Markings", sortable: false, cell_class: "wrap"),
+  ]
+  live table = data_table.table(
+    @found.rows,
+    card => "{card.number}",
+    @columns,
+    @query,
+    default_sort: "-number",
+    server_total: @found.total,
+    is_loading: @found.query != @query,
+    on.query: (@search, @filter, @sort, @page, @page_size) = value.parts(),
+  )
+
+  task live { await Server.follow_changes() }
+
+  <title>"Sightings"</title>
+  <header><h1>"Sightings"</h1></header>
+  <DataTable table={@table} label="Sightings" empty="No sightings have been entered yet.">
+    view cell(card, field) { <Cell card={card} field={field}/> }
+  </DataTable>
+}
+
+view Cell(card: Card, field: Str) {
+  match field {
+    "number" => "{sighting_label(card.number)}"
+    "date" => "{locale.date(card.date)}"
+    "place" => "{card.place}"
+    "side" => "{card.side.label}"
+    else => "{card.markings.map(marking => marking.label).join(", ")}"
+  }
+}

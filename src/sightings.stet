@@ -1,0 +1,97 @@
+// Entering and listing sightings, which only researchers do.
+import calls
+import fields
+import text_search
+import time
+import unicode
+import extra/data_table { Query, ServerPage }
+import server/backend { Staff, Tx }
+import server/private_rows { Private }
+import ../share/whales { Marking, Side, sighting_label }
+import ./access
+import ./state { Description, Place, Remarks, SightingNumber, State, has_begun }
+
+// A sighting as a researcher types it.
+pub data Entry {
+  date: time.Date,
+  place: Place,
+  side: Side = :left,
+  markings: List<Marking> = [],
+  remarks: Remarks = "",
+  field_notes: Remarks = "",
+}
+
+// A sighting as anyone may be shown it.
+pub data Card {
+  key number: SightingNumber,
+  date: time.Date,
+  place: Text,
+  side: Side,
+  markings: List<Marking>,
+  remarks: Text,
+}
+
+pub Card is fields.Fields
+
+pub fn Card.new(number: SightingNumber, description: Description) -> Card {
+  Description { date, place, side, markings, remarks } = description
+  Card { number, date, place, side, markings, remarks }
+}
+
+pub fn all_cards(db: State) -> List<Card> {
+  db.sightings.all().map(row => Card(row.key(), row.value().description))
+}
+
+// An earlier year is surely a slip, such as 0027 for 2027.
+const first_year = 1900
+
+fn Entry.checked(self, now: Moment) -> Description {
+  if not has_begun(@date, now) {
+    fail calls.invalid("That day hasn't come yet.", field: "date")
+  }
+
+  if @date.year < first_year { fail calls.invalid("Check the year.", field: "date") }
+  if @markings.first_where(marking => not marking.shows_on(@side)) is some(stray) {
+    fail calls.invalid("“{stray.label}” can't be seen on that side.", field: "markings")
+  }
+
+  markings = Marking.all.filter(marking => @markings.has(marking))
+  if markings.is_empty() {
+    fail calls.invalid("Tick at least one marking.", field: "markings")
+  }
+
+  place = Place.of(unicode.trim(@place)) else fail calls.invalid("Enter a place.", field: "place")
+  Description { date: @date, place, side: @side, markings, remarks: @remarks }
+}
+
+export mutation add(staff: Staff, edit db: State, edit tx: Tx, entry: Entry) -> SightingNumber {
+  description = entry.checked(tx.now)
+  db.last_sighting += 1
+  number = db.last_sighting
+  db.sightings.insert(number, state.Sighting { description, entered_by: staff.id })
+  db.field_notes.put(number, Private(access.researchers, entry.field_notes))
+  number
+}
+
+// The text that a search looks through.
+pub fn Card.searched_text(self) -> Text {
+  markings = @markings.map(marking => marking.label).join(" ")
+  "{sighting_label(@number)} {@date} {@place} {markings} {@remarks}"
+}
+
+export query list(_: Staff, db: State, query: Query) -> ServerPage<Card> {
+  (words, sides) = (query.search_words(), query.filter_values("side"))
+  var found = all_cards(db)
+  found.retain(card => sides.is_empty() or sides.has(card.side.name))
+  found.retain(card => words.all(word => text_search.contains(card.searched_text(), word)))
+  order = query.order("-number")
+  match order.field {
+    "date" => found.sort_by(card => card.date)
+    "place" => found.sort_by(card => text_search.fold(card.place))
+    "side" => found.sort_by(card => Int(card.side))
+    else => {}
+  }
+
+  if order.is_descending { found.reverse() }
+  query.page_of(found)
+}

@@ -1,0 +1,89 @@
+import test_tabs { BrowserTab, css }
+import server/scenarios { TestClient, anonymous, kill, start }
+import ./account { joined, signed_in }
+import ./main { play }
+
+with scenarios
+
+pub fn day(text: Str) -> time.Date { time.Date.parse(text) else panic("that isn't a date") }
+
+pub fn entry(
+  markings: List<Marking>,
+  date: Str = "2026-07-01",
+  place: Place = "Sitka Sound",
+  side: Side = :left,
+) -> Entry {
+  Entry { date: day(date), place, side, markings }
+}
+
+// Returns the text of each row's cell in one column of the table. The first column is 1.
+pub fn column(tab: BrowserTab, position: Int) -> List<Text> {
+  tab.texts(css("tbody tr > :nth-child({position})"))
+}
+
+fn refusal(researcher: TestClient, typed: Entry) -> Text? {
+  _ = researcher.send(Server.sightings.add(typed)) catch e { return copy e.message }
+  none
+}
+
+test "a sighting is added once, even if it's sent again after a restart" {
+  play(() => {
+    rae = signed_in("admin")
+    same_call = rae.with_header("idempotency-key", "k1")
+    expect same_call.send(Server.sightings.add(entry([:knuckles]))) == 1
+    kill()
+    start([])
+    expect same_call.send(Server.sightings.add(entry([:knuckles]))) == 1
+    expect rae.send(Server.sightings.add(entry([:knuckles]))) == 2
+  })
+}
+
+test "only a researcher enters or lists sightings" {
+  play(() => {
+    ann = joined("ann")
+    expect ann.send(Server.sightings.add(entry([:knuckles]))) fails e and e.kind is :forbidden
+    expect ann.send(Server.sightings.list(Query {})) fails e and e.kind is :forbidden
+    expect anonymous().send(Server.sightings.list(Query {})) fails e and e.kind is :signed_out
+  })
+}
+
+test "a mistake in a sighting is explained" {
+  play(() => {
+    rae = signed_in("admin")
+    expect refusal(rae, entry([])) == "Tick at least one marking."
+    expect refusal(rae, entry([:dark_spots])) == "“Dark spots” can't be seen on that side."
+    expect refusal(rae, entry([:knuckles], date: "2027-03-02")) == "That day hasn't come yet."
+    expect refusal(rae, entry([:knuckles], date: "0027-03-01")) == "Check the year."
+    expect refusal(rae, entry([:knuckles], date: "2027-03-01")) is none
+  })
+}
+
+test "the table lists the newest sighting first, and can be sorted, searched and filtered"
+    with test_tabs {
+  play(() => {
+    rae = signed_in("admin")
+    tab = rae.open_tab("/sightings")
+    expect tab.is_visible("No sightings have been entered yet.")
+    for typed in [
+      entry([:rake_marks, :knuckles, :knuckles], date: "2026-05-02", place: " Maui "),
+      entry([:dark_spots], date: "2025-08-09", side: :flukes),
+      entry([:knuckles], date: "2026-01-20", place: "Icy Strait"),
+    ] {
+      _ = rae.send(Server.sightings.add(typed))
+    }
+
+    tab.reload()
+    expect column(tab, 1) == ["S-3", "S-2", "S-1"]
+    expect column(tab, 2) == ["Jan 20, 2026", "Aug 9, 2025", "May 2, 2026"]
+    expect column(tab, 4) == ["Left side", "Flukes", "Left side"]
+    expect column(tab, 5)[2] == "Knuckles on tail stock, Orca rake marks"
+    tab.visit("/sightings?sort=date")
+    expect column(tab, 1) == ["S-2", "S-3", "S-1"]
+    tab.visit("/sightings?sort=place")
+    expect column(tab, 3) == ["Icy Strait", "Maui", "Sitka Sound"]
+    tab.visit("/sightings?search=knuckles+2026-05")
+    expect column(tab, 1) == ["S-1"]
+    tab.visit("/sightings?filter=side:flukes")
+    expect column(tab, 1) == ["S-2"]
+  })
+}
