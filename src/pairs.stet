@@ -1,0 +1,121 @@
+// Which pairs of sightings are worth asking about.
+import ../share/whales { Marking, Side }
+import ./grouping { Grouping }
+import ./judgments { Judgment, can_add, can_all_be_true }
+
+pub data Pair { first: u32, second: u32 } where first < second
+
+// Returns none if they're the same sighting.
+pub fn Pair.between(one: u32, other: u32) -> Pair? {
+  if one == other { none } else { Pair { first: min(one, other), second: max(one, other) } }
+}
+
+pub fn Pair.has(self, sighting: u32) -> Bool { @first == sighting or @second == sighting }
+
+// What sightings are compared by. Every two are compared, so the markings are kept as bits.
+pub data Look { sighting: u32, side: Side, markings: u32 }
+
+pub fn Look.new(sighting: u32, side: Side, markings: [Marking]) -> Look {
+  var bits: u32 = 0
+  for marking in markings { bits |= u32(1) << Int(marking) }
+  Look { sighting, side, markings: bits }
+}
+
+// Whether they show the same side, and both have at least half of the markings that either has.
+pub fn are_similar(one: Look, other: Look) -> Bool {
+  claim if result { one.side == other.side }
+
+  one.side == other.side
+    and 2 * (one.markings & other.markings).count_ones()
+      >= (one.markings | other.markings).count_ones()
+}
+
+// The percentage of their markings that both have.
+pub fn likeness(one: Look, other: Look) -> Int {
+  either = (one.markings | other.markings).count_ones()
+  if either == 0 { 0 } else { 100 * (one.markings & other.markings).count_ones() / either }
+}
+
+pub data Candidate { pair: Pair, likeness: Int }
+
+// Returns the similar pairs whose answer isn't known yet.
+pub fn open_pairs(looks: [Look], grouping: Grouping) -> List<Candidate> {
+  // Either answer is still possible for each of them.
+  claim every it in result { is_open(grouping.judgments, it.pair) }
+  claim every it in result { is_similar_pair(looks, it.pair) }
+
+  // No similar pair is left out unless its answer is known.
+  claim every one in looks {
+    every other in looks { is_listed_if_open(result, grouping, one, other) }
+  }
+
+  var open = List<Candidate>()
+  for one in looks {
+    for other in looks {
+      if one.sighting < other.sighting
+          and are_similar(one, other)
+          and grouping.known_same(one.sighting, other.sighting) is none {
+        pair = Pair { first: one.sighting, second: other.sighting }
+        open.push(Candidate { pair, likeness: likeness(one, other) })
+      }
+    }
+  }
+
+  open
+}
+
+pub spec fn is_open(judgments: [Judgment], pair: Pair) -> Bool {
+  if can_all_be_true(judgments) {
+    can_add(judgments, Judgment { first: pair.first, second: pair.second, is_same: true })
+      and can_add(judgments, Judgment { first: pair.first, second: pair.second, is_same: false })
+  }
+}
+
+pub spec fn is_similar_pair(looks: [Look], pair: Pair) -> Bool {
+  any one in looks {
+    any other in looks {
+      one.sighting == pair.first and other.sighting == pair.second and are_similar(one, other)
+    }
+  }
+}
+
+spec fn is_listed_if_open(open: [Candidate], grouping: Grouping, one: Look, other: Look) -> Bool {
+  if one.sighting < other.sighting
+      and are_similar(one, other)
+      and grouping.known_same(one.sighting, other.sighting) is none {
+    any it in open {
+      it.pair.first == one.sighting and it.pair.second == other.sighting
+    }
+  }
+}
+
+// What decides which pair one volunteer is asked next.
+pub data Queue {
+  // A number that differs between volunteers.
+  seed: u32,
+  not_for_her: Set<Pair> = Set(),
+  unsure_counts: Map<Pair, Int> = Map(),
+}
+
+// Pairs that have stumped others go last. Otherwise the most alike go first, since a match settles
+// more than a difference does.
+pub fn Queue.choose(self, open: [Candidate]) -> Pair? {
+  claim if result is some(pair) {
+    not @not_for_her.has(pair) and any it in open { it.pair == pair }
+  }
+
+  claim (result is none) == every it in open { @not_for_her.has(it.pair) }
+
+  offered = open.filter(it => not @not_for_her.has(it.pair))
+  best = try offered.min_by(
+    it => (@unsure_counts.get(it.pair) else 0, -(it.likeness / 10), @shuffled(it.pair))
+  )
+  best.pair
+}
+
+// Pairs that are about as alike come in a different order for each volunteer, so that people who
+// are working at once seldom get the same one.
+fn Queue.shuffled(self, pair: Pair) -> u32 {
+  mixed = ((pair.first *% 0x9e37_79b1) ^ pair.second ^ @seed) *% 0x85eb_ca6b
+  (mixed ^ (mixed >> 15)) *% 0xc2b2_ae35
+}
