@@ -38,4 +38,10 @@ pub fn Side.checklist(self) -> List<Marking> {
   Marking.all.filter(marking => marking.shows_on(self))
 }
 
+pub table Verdict | label: Str {
+  same            | "Same"
+  different       | "Different"
+  unsure          | "Unsure"
+}
+
 pub fn sighting_label(number: Int) -> Text { "S-{number}" }

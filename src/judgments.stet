@@ -17,7 +17,9 @@ pub spec fn all_true_in(world: [u32], judgments: [Judgment]) -> Bool {
 }
 
 pub spec fn matches_true_in(world: [u32], judgments: [Judgment]) -> Bool {
-  every judgment in judgments { if judgment.is_same { is_true_in(world, judgment) } }
+  every judgment in judgments {
+    if judgment.is_same { is_true_in(world, judgment) }
+  }
 }
 
 pub spec fn can_all_be_true(judgments: [Judgment]) -> Bool {
@@ -29,7 +31,9 @@ pub spec fn can_add(judgments: [Judgment], another: Judgment) -> Bool {
 }
 
 pub spec fn follows_from(judgments: [Judgment], conclusion: Judgment) -> Bool {
-  every world: List<u32> { if all_true_in(world, judgments) { is_true_in(world, conclusion) } }
+  every world: List<u32> {
+    if all_true_in(world, judgments) { is_true_in(world, conclusion) }
+  }
 }
 
 // Each sighting in the chain has been judged the same as the one before it.

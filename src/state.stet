@@ -1,11 +1,16 @@
-// What the server saves, and the rules that it follows. Rows are held in memory, and each change is
-// synced to a log on disk before the reply is sent.
+// What the server saves. rules.stet has the rules that every change follows. Rows are held in
+// memory, and each change is synced to a log on disk before the reply is sent.
+part rules
+
 import time
 import server/members
 import server/private_rows { Private }
 import server/saved_state
 import server/store
-import ../share/whales { Marking, Side }
+import ../share/whales { Marking, Side, Verdict }
+import ./grouping { Grouping }
+import ./judgments { Judgment, is_true_in }
+import ./pairs { Look, Pair, are_similar }
 import ./roles { Role }
 
 // A form shows the message that follows each `where`.
@@ -31,11 +36,64 @@ pub data Description {
 
 pub data Sighting { description: Description, entered_by: Text }
 
+// Answers are numbered from 1, in the order that they were given.
+pub type AnswerId = Int
+
+pub type Reason = Text where it.char_count() <= 300, "Keep the reason to 300 characters."
+
+pub type Cause = doubted | taken_back | sighting_changed
+
+pub data Withdrawal { cause: Cause, by: Text, at: Moment, reason: Reason = "" }
+
+pub data Answer {
+  pair: Pair,
+  verdict: Verdict,
+  author_id: Text,
+  at: Moment,
+  // How many other open pairs it settled when it was given.
+  spared: Int = 0,
+  withdrawal: Withdrawal? = none,
+}
+
+// What an answer adds to the catalog, which is nothing if it's unsure or has been withdrawn.
+pub fn Answer.judgment(self) -> Judgment? {
+  claim (result is none) == (@verdict == :unsure or @withdrawal is not none)
+
+  if @withdrawal is not none { return none }
+  judgment_of(@pair, @verdict)
+}
+
+pub fn judgment_of(pair: Pair, verdict: Verdict) -> Judgment? {
+  match verdict {
+    :same => Judgment { first: pair.first, second: pair.second, is_same: true }
+    :different => Judgment { first: pair.first, second: pair.second, is_same: false }
+    :unsure => none
+  }
+}
+
+pub data AnswerIndexes {
+  author: store.Index<Text>,
+  standing_about: store.Index<SightingNumber>,
+  // Being unique, this keeps anyone from having two standing answers for one pair.
+  standing_by: store.Index<(Text, SightingNumber, SightingNumber)>,
+}
+
+pub AnswerIndexes is store.Indexes<AnswerId, Answer> {
+  fn add_keys(edit self, _id: AnswerId, answer: Answer) {
+    @author.add(answer.author_id)
+    if answer.withdrawal is not none { return }
+    @standing_about.add(answer.pair.first)
+    @standing_about.add(answer.pair.second)
+    @standing_by.add_unique((answer.author_id, answer.pair.first, answer.pair.second))
+  }
+}
+
 pub type State {
   // By user id. Show these to others, and not email addresses.
   pub names: store.Table<Text, UserName> = store.Table(),
   pub sightings: store.Table<SightingNumber, Sighting> = store.Table(),
   pub last_sighting: SightingNumber = 0,
+  pub answers: store.Table<AnswerId, Answer, store.InMemory, AnswerIndexes> = store.Table(),
 
   // These may give away just where a whale can be found, so only researchers can read them.
   pub field_notes: store.Table<SightingNumber, Private<Remarks>> = store.Table(),
@@ -56,39 +114,24 @@ pub const store_options: saved_state.Options = saved_state.Options {
   },
 }
 
-pub State is saved_state.Stored {
-  keeps_members = true
-  keeps_jobs = true
-  staff_role = Role.researcher.rank()  // The lowest rank for an export that takes `Staff`.
+pub fn Description.look(self, number: SightingNumber) -> Look { Look(number, @side, @markings) }
 
-  // This runs after every change, whichever mutation, job or sign-up made it. If a rule is broken,
-  // nothing is saved.
-  fn rules(before: State, after: State, edit tx: saved_state.Tx) {
-    State { names, sightings, last_sighting, field_notes } = after
-    is_researcher = tx.role >= Role.researcher.rank()
-
-    only_own_name = names.all_changes(before.names, (member_id, _, _) => member_id == tx.user_id)
-    tx.guard_rule("only a researcher can set someone else's name", only_own_name or is_researcher)
-
-    only_researchers = sightings.all_changes(before.sightings, (_, _, _) => is_researcher)
-      and field_notes.all_changes(before.field_notes, (_, _, _) => is_researcher)
-    tx.guard_rule("only a researcher changes a sighting", only_researchers)
-
-    numbers_are_new = last_sighting >= before.last_sighting
-      and sightings.all_changes(before.sightings, (number, old_sighting, _) => {
-        old_sighting is not none or before.last_sighting < number <= last_sighting
-      })
-
-    tx.guard_rule("a sighting's number is never used again", numbers_are_new)
-
-    has_happened = sightings.all_new_values(
-      before.sightings,
-      sighting => sighting.description.date,
-      date => has_begun(date, tx.now),
-    )
-    tx.guard_rule("no sighting is dated in the future", has_happened)
-  }
+pub fn State.is_similar_pair(self, pair: Pair) -> Bool {
+  @sightings.get(pair.first) is some(first)
+    and @sightings.get(pair.second) is some(second)
+    and are_similar(first.description.look(pair.first), second.description.look(pair.second))
 }
 
-// Whether this day has begun anywhere on Earth. The first time zone is 14 hours ahead of UTC.
-pub fn has_begun(date: time.Date, now: Moment) -> Bool { date <= time.date(now + 14h) }
+// The catalog as the standing answers have it. This is the only place that animals come from.
+pub fn State.grouping(self) -> Grouping {
+  // It has every standing "same" and "different", and nothing else.
+  claim every id: AnswerId {
+    if @answers.row(id)?.judgment() is some(judgment) { result.judgments.has(judgment) }
+  }
+
+  claim every judgment in result.judgments {
+    any id: AnswerId { @answers.row(id)?.judgment() == judgment }
+  }
+
+  Grouping(@answers.all().values().filter_map(answer => answer.judgment()))
+}

@@ -16,10 +16,15 @@ fn sighting_on(date: time.Date) -> Sighting {
   Sighting { description, entered_by: "rae" }
 }
 
-// Sightings 1 to 3 are in the catalog, and 4 has been removed.
+fn answer_by(author_id: Str, first: u32, second: u32, verdict: Verdict) -> Answer {
+  Answer { pair: Pair { first, second }, verdict, author_id, at: Moment.epoch() }
+}
+
+// Sightings 1 to 3 are in the catalog, and 4 has been removed. Ann says that 1 and 2 are the same.
 fn sample_state() -> State {
   var sample = State { last_sighting: 4 }
   for number in u32(1)..=3 { sample.sightings.insert(number, sighting_on(today)) }
+  sample.answers.insert(1, answer_by("ann", 1, 2, :same))
   sample
 }
 
@@ -64,4 +69,67 @@ test "no sighting is dated in the future" {
     == "no sighting is dated in the future"
   expect has_begun(tomorrow, Moment.epoch() + 10h)
     and not has_begun(tomorrow, Moment.epoch() + 599m)
+}
+
+fn change_side(edit db: State, number: SightingNumber) {
+  var sighting = db.sightings.get(number) else never
+  sighting.description = Description { ..sighting.description, side: :right }
+  db.sightings.put(number, sighting)
+}
+
+fn withdraw_as(edit db: State, by: Str) {
+  withdrawal = Withdrawal { cause: :doubted, by, at: Moment.epoch() }
+  db.answers.put(1, Answer { ..answer_by("ann", 1, 2, :same), withdrawal })
+}
+
+test "a sighting keeps its side and markings while answers about it stand" {
+  rule = "a sighting keeps its side and markings while answers about it stand"
+  expect broken_rule("rae", db => change_side(edit db, 3)) is none
+  expect broken_rule("rae", db => change_side(edit db, 2)) == rule
+  expect broken_rule("rae", db => db.sightings.remove(1)) == rule
+}
+
+test "two sightings judged different are never one animal" {
+  close_the_chain = each(Verdict.same, Verdict.different)
+  broken = broken_rule("bo", db => {
+    db.answers.insert(2, answer_by("bo", 2, 3, :same))
+    db.answers.insert(3, answer_by("bo", 1, 3, close_the_chain))
+  })
+
+  if close_the_chain == :same {
+    expect broken is none
+  } else {
+    expect broken == "two sightings judged different are never one animal"
+  }
+}
+
+test "nobody answers in someone else's name" {
+  expect broken_rule("bo", db => db.answers.insert(2, answer_by("ann", 2, 3, :same)))
+    == "nobody answers in someone else's name"
+}
+
+test "an answer is about two sightings, and a volunteer's are similar" {
+  expect broken_rule("rae", db => db.answers.insert(2, answer_by("rae", 3, 4, :same)))
+    == "an answer is about two sightings, and a volunteer's are similar"
+
+  var before = sample_state(), role = each(Role.volunteer, Role.researcher)
+  change_side(edit before, 3)
+  var after = copy before, tx = saved_state.fake_tx("bo", Moment.epoch(), role.rank())
+  after.answers.insert(2, answer_by("bo", 2, 3, :same))
+  saved_state.run_rules(before, after, edit tx)
+  expect (tx.broken_rule is none) == (role == :researcher)
+}
+
+test "an answer is only ever withdrawn, once and by name" {
+  rule = "an answer is only ever withdrawn, once and by name"
+  expect broken_rule("rae", db => withdraw_as(edit db, "rae")) is none
+  expect broken_rule("rae", db => withdraw_as(edit db, "ann")) == rule
+  expect broken_rule("rae", db => db.answers.remove(1)) == rule
+  expect broken_rule("ann", db => db.answers.put(1, answer_by("ann", 1, 2, :different))) == rule
+}
+
+test "only a researcher withdraws someone else's answer" {
+  expect broken_rule("ann", db => withdraw_as(edit db, "ann")) is none
+  expect broken_rule("bo", db => withdraw_as(edit db, "bo"))
+    == "only a researcher withdraws someone else's answer"
 }
