@@ -1,13 +1,17 @@
 // Who may do what. An export that takes `Staff` is only for researchers, and any finer test of who
 // the user is goes here.
 import calls
-import server/backend { Staff }
+import server/backend { Staff, User }
 import server/private_rows
 import ../share/whales { sighting_label }
-import ./state { Sighting, SightingNumber, State }
+import ./pairs { Pair }
+import ./roles { Role }
+import ./state { Answer, Cause, Sighting, SightingNumber, State }
 
 // The owner of all field notes.
 pub const researchers = "researchers"
+
+pub fn is_researcher(user: User) -> Bool { user.role >= Role.researcher.rank() }
 
 pub fn sighting(db: State, _researcher: Staff, number: SightingNumber) -> Sighting {
   db.sightings.get(number)
@@ -18,4 +22,35 @@ pub fn sighting(db: State, _researcher: Staff, number: SightingNumber) -> Sighti
 pub fn field_notes(db: State, _researcher: Staff, number: SightingNumber) -> Text {
   stored = db.field_notes.get(number) else return ""
   copy (stored.read(private_rows.read_as(researchers)) else panic("researchers own all notes"))
+}
+
+// Returns the pair if the user may answer for it. A researcher may for any two sightings, since she
+// may know what no description shows, as when she saw both sides of one whale.
+pub fn pair_to_answer(db: State, user: User, one: SightingNumber, other: SightingNumber) -> Pair {
+  pair = Pair.between(one, other) else fail calls.invalid("Choose two different sightings.")
+  if not db.sightings.has(one) or not db.sightings.has(other) {
+    fail calls.not_found("One of these sightings isn't in the catalog any more.")
+  }
+
+  if not is_researcher(user) and not db.is_similar_pair(pair) {
+    fail calls.forbidden("These sightings aren't alike enough to be compared.")
+  }
+
+  for row in db.answers.all_with_key(it => it.author, user.id) {
+    earlier = row.value()
+    if earlier.pair != pair or not bars_another_answer(user, earlier) { continue }
+    if earlier.withdrawal is none {
+      fail calls.forbidden("You've already answered for this pair.")
+    }
+
+    fail calls.forbidden("Your answer for this pair was withdrawn, so it's for someone else now.")
+  }
+
+  pair
+}
+
+// An answer that a researcher has doubted needs a second opinion, so its author can't put it back.
+pub fn bars_another_answer(user: User, earlier: Answer) -> Bool {
+  earlier.author_id == user.id
+    and (earlier.withdrawal is none or earlier.withdrawal?.cause == Cause.doubted)
 }

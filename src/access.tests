@@ -3,7 +3,9 @@ import server/scenarios { anonymous }
 import server/two_worlds
 import ./account { joined, signed_in }
 import ./main { play }
+import ./matching { add_look_alikes }
 import ./people { invited }
+import ./sightings { entry }
 
 // This fails if a volunteer can see or change what's another's, or use what's only for researchers.
 // It finds each export by itself.
@@ -12,6 +14,7 @@ test "each route keeps users apart" with scenarios {
   access_test.run(play, set_up_users, [
     :shared("/_calls/account/join"),
     :shared("/_calls/reset/*"),
+    :shared("/_calls/matching/*"),  // Everyone works on the same catalog.
   ])
 }
 
@@ -43,6 +46,8 @@ fn set_up_users(name: Str) -> Customer {
   expect signed_out.post("/_calls/sign_out", "").status() == 204
   ((clerk, _), (leaver, leaver_id)) =
     (invited("clerk-{name}", :researcher), invited("left-{name}", :researcher))
+  add_look_alikes(admin, 4)
+  _ = admin.send(Server.sightings.add(entry([:dark_spots], side: :flukes)))
   Customer {
     people: [user],
     staff: [copy admin, copy clerk],  // They may see every user's data.

@@ -89,6 +89,29 @@ spec fn is_listed_if_open(open: [Candidate], grouping: Grouping, one: Look, othe
   }
 }
 
+// Counts the other open pairs that one more judgment would settle.
+pub fn count_spared(looks: [Look], before: Grouping, judgment: Judgment) -> Int {
+  after = Grouping(before.judgments + [judgment])
+
+  // Only a pair that has a sighting of one of these animals can be affected.
+  animals = [after.animal_of(judgment.first), after.animal_of(judgment.second)]
+  is_affected = looks.map(look => animals.has(after.animal_of(look.sighting)))
+  var count = 0
+  for i, one in looks {
+    if not is_affected[i] { continue }
+    for j, other in looks {
+      if (is_affected[j] and j <= i) or not are_similar(one, other) { continue }
+      (a, b) = (one.sighting, other.sighting)
+      is_asked = Pair.between(a, b) == Pair.between(judgment.first, judgment.second)
+      if not is_asked and before.known_same(a, b) is none and after.known_same(a, b) is not none {
+        count += 1
+      }
+    }
+  }
+
+  count
+}
+
 // What decides which pair one volunteer is asked next.
 pub data Queue {
   // A number that differs between volunteers.

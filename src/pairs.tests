@@ -1,4 +1,4 @@
-import ./grouping { different, same }
+import ./grouping { Few, different, same }
 
 pub fn pair(first: u32, second: u32) -> Pair { Pair.between(first, second) else never }
 
@@ -45,4 +45,22 @@ test "volunteers are spread over pairs that are equally alike" {
   open = open_pairs(looks, Grouping([]))
   chosen = List.filled_by(10, seed => Queue { seed: u32(seed) }.choose(open))
   expect Set.of(chosen).size >= 7
+}
+
+test "the pairs that an answer spares are those that stop being open" (
+  answers: List<(Few, Few, Bool)>,
+) {
+  // Sighting 4 isn't similar to the rest.
+  looks = List.filled_by(5, n => Look(u32(n), if n == 4 { :right } else { :left }, [:knuckles]))
+  var grouping = Grouping([])
+  for (first, second, is_same) in answers {
+    judgment = Judgment { first, second, is_same }
+    if not grouping.allows(judgment) { continue }
+    after = Grouping(grouping.judgments + [judgment])
+    still_open = open_pairs(looks, after)
+    spared = open_pairs(looks, grouping)
+      .count(it => not still_open.has(it) and it.pair != Pair.between(first, second))
+    expect count_spared(looks, grouping, judgment) == spared
+    grouping = after
+  }
 }

@@ -48,6 +48,13 @@ pub spec fn State.answers_true_in(self, world: [u32]) -> Bool {
   }
 }
 
+// Whether they could all be true together with this one.
+pub spec fn State.could_add(self, answer: Answer) -> Bool {
+  any world: List<u32> {
+    @answers_true_in(world) and if answer.judgment() is some(it) { is_true_in(world, it) }
+  }
+}
+
 pub proof fn a_new_catalog_agrees() {
   claim State {}.answers_agree()
 

@@ -9,6 +9,7 @@ import server/backend { Staff, Tx }
 import server/private_rows { Private }
 import ../share/whales { Marking, Side, sighting_label }
 import ./access
+import ./pairs { Look }
 import ./state { Description, Place, Remarks, SightingNumber, State, has_begun }
 
 // A sighting as a researcher types it.
@@ -40,6 +41,14 @@ pub fn Card.new(number: SightingNumber, description: Description) -> Card {
 
 pub fn all_cards(db: State) -> List<Card> {
   db.sightings.all().map(row => Card(row.key(), row.value().description))
+}
+
+pub fn card_of(db: State, number: SightingNumber) -> Card {
+  Card(number, (db.sightings.get(number) else panic("that sighting isn't there")).description)
+}
+
+pub fn all_looks(db: State) -> List<Look> {
+  db.sightings.all().map(row => row.value().description.look(row.key()))
 }
 
 // An earlier year is surely a slip, such as 0027 for 2027.

@@ -1,0 +1,125 @@
+import calls { ExportCall }
+import tasks
+import extra/data_table { Query }
+import server/scenarios { TestClient, anonymous, power_loss, start }
+import ./account { joined, signed_in }
+import ./main { play }
+import ./sightings { entry }
+
+with scenarios
+
+// Adds sightings that are all similar to each other.
+pub fn add_look_alikes(researcher: TestClient, count: Int) {
+  for _ in 0..count {
+    _ = researcher.send(Server.sightings.add(entry([:knuckles])))
+  }
+}
+
+// Starts a server that has this many similar sightings, and gives the scene a researcher.
+pub fn play_with_look_alikes(count: Int, scene: fn(TestClient)) {
+  play(() => {
+    rae = signed_in("admin")
+    add_look_alikes(rae, count)
+    scene(rae)
+  })
+}
+
+// The call that answers for two sightings that `add_look_alikes` added.
+pub fn answering(first: u32, second: u32, verdict: Verdict) -> ExportCall<Outcome> {
+  question = Question { first: look_alike(first), second: look_alike(second) }
+  Server.matching.answer(Seen.of(question), verdict)
+}
+
+fn look_alike(number: u32) -> Card {
+  sightings.Entry { date, place, side, markings, remarks, .. } = entry([:knuckles])
+  Card { number, date, place, side, markings, remarks }
+}
+
+// Gives an answer that has to be saved.
+pub fn say(person: TestClient, first: u32, second: u32, verdict: Verdict) {
+  expect person.send(answering(first, second, verdict)) is :saved(_)
+}
+
+pub fn next_pair(person: TestClient) -> (u32, u32)? {
+  person.send(Server.matching.next()).map(it => (it.first.number, it.second.number))
+}
+
+// Writes a refusal as in "1 same (ann) 2 different (bo) 3".
+fn chain_in(outcome: Outcome) -> Text {
+  :refused(found) = outcome else return "saved"
+  links = found.links.map(link => " {link.verdict.name} ({link.author}) {link.to.number}")
+  "{found.start.number}{links.join("")}"
+}
+
+test "only similar sightings of the same side are asked about, or can be answered for" {
+  play_with_look_alikes(1, rae => {
+    ann = joined("ann")
+    _ = rae.send(Server.sightings.add(entry([:knuckles], side: :right)))
+    _ = rae.send(Server.sightings.add(entry([:knuckles, :diatoms, :barnacles])))
+    expect next_pair(ann) is none
+    cards = rae.send(Server.sightings.list(Query { sort: "number" })).rows
+    unlike = Seen.of(Question { first: cards[0], second: cards[each(1, 2)] })
+    expect ann.send(Server.matching.answer(unlike, :same)) fails e and e.kind is :forbidden
+    expect rae.send(Server.matching.answer(unlike, :same)) is :saved(_)
+  })
+}
+
+test "pairs whose answer follows from others are skipped, and counted as spared" {
+  play_with_look_alikes(4, _ => {
+    ann = joined("ann")
+    expect ann.send(answering(1, 2, :same)) is :saved(0)
+    expect ann.send(answering(3, 4, :same)) is :saved(0)
+    expect ann.send(answering(2, 3, each(Verdict.same, Verdict.different))) is :saved(3)
+    expect next_pair(ann) is none and next_pair(joined("bo")) is none
+  })
+}
+
+test "an unsure pair stays open for others, but isn't put to the same volunteer again" {
+  play_with_look_alikes(2, _ => {
+    ann = joined("ann")
+    say(ann, 1, 2, :unsure)
+    expect next_pair(ann) is none and next_pair(joined("bo")) == (1, 2)
+    expect ann.send(answering(1, 2, :same)) fails e
+      and e.message == "You've already answered for this pair."
+  })
+}
+
+test "a contradiction is refused with the answers that it conflicts with, even after a restart" {
+  play_with_look_alikes(5, _ => {
+    (ann, bo, cy) = (joined("ann"), joined("bo"), joined("cy"))
+    say(ann, 1, 5, :unsure)
+    say(ann, 1, 3, :same)
+    say(bo, 2, 3, :same)
+    say(ann, 2, 4, :different)
+    power_loss()
+    start([])
+    expect chain_in(cy.send(answering(1, 2, :different))) == "1 same (ann) 3 same (bo) 2"
+    expect chain_in(cy.send(answering(1, 4, :same)))
+      == "1 same (ann) 3 same (bo) 2 different (ann) 4"
+
+    // Neither was saved, so she can still agree.
+    say(cy, 1, 2, :same)
+    say(cy, 1, 4, :different)
+  })
+}
+
+test "of three answers at once that can't all be true, exactly one is refused" {
+  play_with_look_alikes(3, _ => {
+    simulate(only: [], () => {
+      people = [joined("ann"), joined("bo"), joined("cy")]
+      answers = [answering(1, 2, :same), answering(2, 3, :same), answering(1, 3, :different)]
+      outcomes = tasks.map_index(3, i => people[i].send(answers[i]))
+      expect outcomes.count(outcome => outcome is :refused(_)) == 1
+    })
+  })
+}
+
+test "a made-up question is refused" {
+  play_with_look_alikes(2, _ => {
+    ann = joined("ann")
+    expect anonymous().send(answering(1, 2, :same)) fails e and e.kind is :signed_out
+    expect ann.send(answering(1, 1, :different)) fails e and e.kind is :invalid
+    expect ann.send(answering(1, 9, :same)) fails e and e.kind is :not_found
+    expect ann.send(answering(2, 1, :same)) fails e and e.code == "changed_elsewhere"
+  })
+}
