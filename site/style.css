@@ -17,3 +17,9 @@
 .sign-in-again > .row { order: -1 }
 .sign-in-again::backdrop { background: var(--background) }
 fieldset[name=code] { display: contents }
+
+/* Sightings */
+.with-thumbnail { display: inline-grid; grid-template-columns: 5rem auto; align-items: center; gap: 0.75rem; font-weight: 600 }
+.sighting-form { display: grid; grid-template-columns: repeat(auto-fit, minmax(min(24rem, 100%), 1fr)); gap: 1.5rem 3rem; align-items: start; max-width: none }
+.sighting-form > :not(.stack) { grid-column: 1 / -1 }
+.checklist { display: grid; grid-template-columns: repeat(auto-fill, minmax(13rem, 1fr)); gap: 0.6rem 1rem }

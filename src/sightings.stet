@@ -82,6 +82,10 @@ export mutation add(staff: Staff, edit db: State, edit tx: Tx, entry: Entry) -> 
   number
 }
 
+export query places(_: Staff, db: State) -> List<Text> {
+  Set.of(all_cards(db).map(card => card.place)).into_list().sorted_by(it => text_search.fold(it))
+}
+
 // The text that a search looks through.
 pub fn Card.searched_text(self) -> Text {
   markings = @markings.map(marking => marking.label).join(" ")

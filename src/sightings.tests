@@ -87,3 +87,36 @@ test "the table lists the newest sighting first, and can be sorted, searched and
     expect column(tab, 1) == ["S-2"]
   })
 }
+
+// Returns the names of the markings that are drawn in the sketches within this selector.
+pub fn sketched(tab: BrowserTab, within: Str) -> List<Marking> {
+  Marking.all.filter(it => tab.count(css("{within} [data-marking={it.name}]")) > 0)
+}
+
+test "a researcher enters a sighting, and its sketch follows the checklist" with test_tabs {
+  play(() => {
+    tab = signed_in("admin").open_tab("/sightings")
+    tab.click("Add a sighting")
+    tab.type("Date", "2026-06-14")
+    tab.type("Place", "Icy Strait")
+    tab.click("Rope scars")
+    tab.click("White flipper")
+    expect sketched(tab, "form") == [:white_flipper, :rope_scars]
+
+    // The flukes have another checklist, so those ticks go.
+    tab.type("Side seen", "flukes")
+    tab.click("Add sighting")
+    expect tab.is_visible("Tick at least one marking.") and tab.value("Place") == "Icy Strait"
+    tab.click("Dark spots")
+    tab.click("Add sighting")
+    expect tab.is_visible("Added S-1.") and tab.value("Place") == ""
+
+    tab.type("Place", "icy")
+    tab.click(css("[role=option]", text: "Icy Strait"))
+    expect tab.value("Place") == "Icy Strait"
+    tab.click("Back to the sightings")
+    expect tab.texts(css("tbody tr > *"))
+      == ["S-1", "Jun 14, 2026", "Icy Strait", "Flukes", "Dark spots"]
+    expect sketched(tab, "tbody") == [:dark_spots]
+  })
+}

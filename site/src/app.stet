@@ -1,11 +1,12 @@
 // The page. Each screen is a view with an address, in one of the files that are imported here.
 import calls { CallError }
 import site
-import ./layout { Layout }
 import ./account_screen
 import ./home_screen
+import ./layout { Layout }
 import ./people_screen
 import ./reset_screens
+import ./sighting_form
 import ./sightings_screen
 import ./sign_in { Welcome }
 

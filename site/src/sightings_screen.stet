@@ -4,6 +4,7 @@ import extra/data_table { DataTable, Query }
 import ../../share/whales { Side, sighting_label }
 import ../../src/sightings { Card }
 import ./layout { Shell }
+import ./sketch { Sketch }
 
 view SightingsScreen(
   edit search: Text = "",
@@ -50,7 +51,10 @@ view SightingsScreen(
   task live { await Server.follow_changes() }
 
   <title>"Sightings"</title>
-  <header><h1>"Sightings"</h1></header>
+  <header>
+    <h1>"Sightings"</h1>
+    <a class="button primary" href="/new-sighting">"Add a sighting"</a>
+  </header>
   <DataTable table={@table} label="Sightings" empty="No sightings have been entered yet.">
     view cell(card, field) { <Cell card={card} field={field}/> }
   </DataTable>
@@ -58,7 +62,10 @@ view SightingsScreen(
 
 view Cell(card: Card, field: Str) {
   match field {
-    "number" => "{sighting_label(card.number)}"
+    "number" => <span class="with-thumbnail">
+      <Sketch side={card.side} markings={card.markings}/>
+      {sighting_label(card.number)}
+    </span>
     "date" => "{locale.date(card.date)}"
     "place" => "{card.place}"
     "side" => "{card.side.label}"

@@ -3,11 +3,13 @@ import calls
 import ../../share/joining { anyone_may_join }
 import ../../src/account
 import ./layout { Field }
+import ./sketch { Sketch }
 
 // What a visitor sees, whichever address they've asked for.
 pub view Welcome() {
   <main class="welcome">
     <div class="stack">
+      <Sketch side={:flukes} markings={[:white_left, :white_right, :left_notch, :dark_spots]}/>
       <h1>"Whale Matching Sessions"</h1>
       <p>
         "Every humpback carries its own scars and patches. Compare two sightings, say whether they show the same whale, and help researchers follow each animal through the years."

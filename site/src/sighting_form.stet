@@ -1,0 +1,98 @@
+// The form in which a researcher describes a sighting.
+import editing { Draft }
+import router
+import text_search
+import widgets/combobox
+import widgets/toasts
+import ../../share/whales { Side, sighting_label }
+import ../../src/sightings { Entry }
+import ./layout { Field, Shell }
+import ./sketch { Sketch }
+
+view NewSightingScreen() at "/new-sighting" in Shell {
+  var draft = Draft<Entry>.blank()
+
+  <title>"Add a sighting"</title>
+  <h1>"Add a sighting"</h1>
+  <form
+    class="sighting-form"
+    edits={edit @draft}
+    key={1}
+    on.submit={
+      number = await Server.sightings.add(form)
+      form.reset()
+      toasts.show("Added {sighting_label(number)}.", kind: :success)
+      Window.focus("date")
+    }
+  >
+    <EntryFields entry={edit @draft}/>
+    <footer>
+      <button class="primary">"Add sighting"</button>
+      <button type="button" on.click={router.push("/sightings")}>"Back to the sightings"</button>
+    </footer>
+  </form>
+}
+
+view EntryFields(edit entry: Draft<Entry>) {
+  live side = @entry.side.value() else Side.left
+  live ticked = @entry.markings.value() else []
+
+  <div class="stack">
+    <Field label="Date" id="date" type="date" value={edit @entry.date} required/>
+    <PlaceField entry={edit @entry}/>
+    <label>
+      "Side seen"
+      <select
+        value={edit @entry.side}
+        on.change={@entry.markings.set(@ticked.filter(marking => marking.shows_on(@side)))}
+      >
+        for choice in Side.all { <option value={choice.name}>{choice.label}</option> }
+      </select>
+    </label>
+    <label>
+      "Remarks"
+      <textarea aria-label="Remarks" value={edit @entry.remarks}></textarea>
+      <small>"Anything else about its looks. Volunteers see this."</small>
+    </label>
+    <label>
+      "Field notes"
+      <textarea aria-label="Field notes" value={edit @entry.field_notes}></textarea>
+      <small>"Position, vessel or photo numbers. Only researchers see this."</small>
+    </label>
+  </div>
+  <div class="stack">
+    <Sketch side={@side} markings={@side.checklist().filter(marking => @ticked.has(marking))}/>
+    <fieldset name="markings" class="checklist">
+      <legend>"Markings"</legend>
+      for marking in @side.checklist() key marking {
+        <label>
+          <input type="checkbox" value={marking.name} checked={edit @entry.markings}/>
+          {marking.label}
+        </label>
+      }
+    </fieldset>
+  </div>
+}
+
+// Offers the places that are already in the catalog, so that each keeps one spelling.
+view PlaceField(edit entry: Draft<Entry>) {
+  live known = Server.sightings.places()
+  live typed = @entry.place.text()
+  live offered = (@known else []).filter(place => text_search.contains(place, @typed))
+
+  <div>
+    <label>
+      "Place"
+      <combobox.Combobox
+        text={@typed}
+        options={@offered[..min(@offered.size, 20)]}
+        no_options=""
+        form-part={edit @entry.place}
+        on.input={editing.enter(edit @entry.place, value)}
+        on.pick={editing.enter(edit @entry.place, value)}
+      >
+        view row(place) { {place} }
+      </combobox.Combobox>
+    </label>
+  </div>
+}
