@@ -19,7 +19,28 @@
 fieldset[name=code] { display: contents }
 
 /* Sightings */
-.with-thumbnail { display: inline-grid; grid-template-columns: 5rem auto; align-items: center; gap: 0.75rem; font-weight: 600 }
+.with-thumbnail { display: inline-grid; grid-template-columns: 5rem auto; align-items: center; gap: 0.75rem }
+.with-thumbnail small { display: block; color: var(--muted-foreground) }
+.remarks { white-space: pre-line; overflow-wrap: anywhere }
 .sighting-form { display: grid; grid-template-columns: repeat(auto-fit, minmax(min(24rem, 100%), 1fr)); gap: 1.5rem 3rem; align-items: start; max-width: none }
 .sighting-form > :not(.stack) { grid-column: 1 / -1 }
 .checklist { display: grid; grid-template-columns: repeat(auto-fill, minmax(13rem, 1fr)); gap: 0.6rem 1rem }
+
+/* Each answer has one color everywhere. */
+.verdict-same { --verdict: #11694f; --verdict-tint: #d8f1e6 }
+.verdict-different { --verdict: #a03c1c; --verdict-tint: #fbe4da }
+.verdict-unsure { --verdict: #4c5a66; --verdict-tint: #e7ecf0 }
+@media (prefers-color-scheme: dark) {
+  .verdict-same { --verdict: #8fe0c0; --verdict-tint: #143a2e }
+  .verdict-different { --verdict: #f6b59c; --verdict-tint: #48241a }
+  .verdict-unsure { --verdict: #c3ced7; --verdict-tint: #2a343c }
+}
+[class*="verdict-"] { color: var(--verdict); background: var(--verdict-tint) }
+
+/* The chain of answers in a conflict */
+.conflict { width: 32rem }
+.chain { display: grid; margin: 0; padding: 0; list-style: none }
+.chain > li { margin: 0 }
+.chain-link { display: flex; flex-wrap: wrap; align-items: center; gap: 0.5rem; padding: 0.6rem 0; padding-inline-start: 3.25rem; border-inline-start: 3px solid var(--primary) }
+.chain > .chain-link { margin-inline-start: calc(2.5rem - 1.5px) }
+.chain-link.crossing { border-inline-start: 3px dotted var(--muted-foreground) }

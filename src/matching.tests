@@ -1,10 +1,11 @@
 import calls { ExportCall }
 import tasks
+import test_tabs { BrowserTab, css }
 import extra/data_table { Query }
-import server/scenarios { TestClient, anonymous, power_loss, start }
+import server/scenarios { TestClient, anonymous, becomes_true, power_loss, start, wait }
 import ./account { joined, signed_in }
 import ./main { play }
-import ./sightings { entry }
+import ./sightings { entry, sketched }
 
 with scenarios
 
@@ -121,5 +122,78 @@ test "a made-up question is refused" {
     expect ann.send(answering(1, 1, :different)) fails e and e.kind is :invalid
     expect ann.send(answering(1, 9, :same)) fails e and e.kind is :not_found
     expect ann.send(answering(2, 1, :same)) fails e and e.code == "changed_elsewhere"
+  })
+}
+
+// ## Through the page
+
+pub fn shown_pair(tab: BrowserTab) -> List<Text> {
+  tab.texts(css(".pair hgroup p")).map(line => Text(line.cut_last(' ').1 else ""))
+}
+
+test "a volunteer reads two descriptions across, and answers" with test_tabs {
+  play(() => {
+    rae = signed_in("admin")
+    first = sightings.Entry { ..entry([:knuckles, :diatoms, :rope_scars]), remarks: "A big adult." }
+    second = entry([:knuckles, :diatoms, :shark_bites], date: "2025-06-29", place: "Maui")
+    for typed in [first, second] { _ = rae.send(Server.sightings.add(typed)) }
+    tab = joined("ann").open_tab("/match")
+    expect tab.is_visible("Left side, 2 of 4 markings in common, seen 367 days apart")
+    expect tab.texts(css(".pair h2")) == ["Sitka Sound", "Maui"] and tab.is_visible("A big adult.")
+    expect tab.texts(css(".pair hgroup p")) == ["Jul 1, 2026 · S-1", "Jun 29, 2025 · S-2"]
+    expect tab.texts(css("[aria-label=S-2] li")) == [
+      "Knuckles on tail stock",
+      "Yellow diatom film",
+      "Rope scars: not seen",
+      "Cookiecutter bites",
+    ]
+    expect tab.texts(css(".only-here")) == ["Rope scars", "Cookiecutter bites"]
+    expect sketched(tab, "[aria-label=S-1]") == [:knuckles, :diatoms, :rope_scars]
+    expect sketched(tab, "[aria-label=S-2]") == [:knuckles, :diatoms, :shark_bites]
+
+    tab.click("Different")
+    expect tab.is_visible("You're all caught up")
+    _ = rae.send(Server.sightings.add(entry([:knuckles, :shark_bites])))
+    expect becomes_true(5s, () => shown_pair(tab) == ["S-2", "S-3"])
+  })
+}
+
+test "a key answers once, however long it's held and whatever the network does" with test_tabs {
+  play_with_look_alikes(3, _ => {
+    tab = joined("ann").open_tab("/match")
+    first_pair = shown_pair(tab)
+    tab.set_network(each(:ok, :lost_request(1), :lost_reply(1), :repeat(5s)))
+    tab.key_down("s")
+    wait(45s)
+    tab.key_repeat("s")
+    tab.key_up("s")
+    expect shown_pair(tab).size == 2 and shown_pair(tab) != first_pair
+    tab.press("d")
+    expect tab.is_visible("You're all caught up")
+  })
+}
+
+test "a volunteer whose pair has just been settled is shown what her answer conflicts with"
+    with test_tabs {
+  play_with_look_alikes(3, _ => {
+    (ann, bo, cy) = (joined("ann"), joined("bo"), joined("cy"))
+    say(cy, 1, 2, :unsure)
+    say(cy, 2, 3, :unsure)
+    tab = cy.open_tab("/match")
+    say(ann, 1, 2, :same)
+    say(bo, 2, 3, :different)
+    tab.hide()
+    tab.show()
+    expect shown_pair(tab) == ["S-1", "S-3"]
+
+    tab.click("Same")
+    expect tab.is_visible(
+      "You answered “Same”, but these answers show that S-1 and S-3 are different whales."
+    )
+    expect tab.texts(css(".chain strong")) == ["S-1", "S-2", "S-3"]
+    expect tab.texts(css(".chain .badge")) == ["Same", "Different"]
+    expect tab.texts(css(".chain .muted")) == ["ann, now", "bo, now"]
+    tab.click("Continue")
+    expect tab.is_visible("You're all caught up")
   })
 }

@@ -4,6 +4,7 @@ import site
 import ./account_screen
 import ./home_screen
 import ./layout { Layout }
+import ./match_screen
 import ./people_screen
 import ./reset_screens
 import ./sighting_form

@@ -4,6 +4,7 @@ import icons { Icon }
 import router
 import widgets/dialog
 import widgets/toasts
+import ../../share/whales { Verdict }
 import ../../src/account
 import ./sign_in { SignInAgain }
 
@@ -33,6 +34,7 @@ pub view Shell(children: view()) in Layout {
     <header>
       <a class="brand" href="/"><Icon name={icons.waves}/>"Whale Matching"</a>
       <nav>
+        <NavLink section="match"><Icon name={icons.git_compare_arrows}/>"Match"</NavLink>
         if @is_researcher {
           <NavLink section="sightings"><Icon name={icons.binoculars}/>"Sightings"</NavLink>
           <NavLink section="people"><Icon name={icons.users}/>"People"</NavLink>
@@ -56,3 +58,7 @@ view NavLink(section: Literal, children: view()) {
 // An input and its label. If what's typed is refused, Stet puts the reason after the label, inside
 // the div.
 pub view Field(label: Str, ...input) {<div><label>{label} <input .../></label></div>}
+
+pub view VerdictBadge(verdict: Verdict) {
+  <span class="badge verdict-{verdict.name}">{verdict.label}</span>
+}

@@ -1,0 +1,36 @@
+// Where a volunteer answers one pair after another.
+import ../../src/matching { Question }
+import ./layout { Shell }
+import ./question { QuestionView }
+
+view MatchScreen() at "/match" in Shell {
+  live upcoming = await Server.matching.next()
+
+  // The pair stays put until she answers, whatever others do, so that an answer can't land on a
+  // pair that she hasn't looked at.
+  var shown: Question? = @upcoming
+
+  task wait_for_pairs {
+    run while @shown is none
+
+    await Server.follow_changes()
+  }
+
+  task show_new_pair {
+    restart on @upcoming
+
+    if @shown is none { @shown = @upcoming }
+  }
+
+  <title>"Match sightings"</title>
+  if @shown is some(question) {
+    <QuestionView question={question} on.done={@shown = @upcoming}/>
+  } else {
+    <div class="empty">
+      <h1>"You're all caught up"</h1>
+      <p>
+        "There are no pairs left for you. The next one will appear here as soon as there is one."
+      </p>
+    </div>
+  }
+}

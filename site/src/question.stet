@@ -1,0 +1,121 @@
+// Two sightings side by side, and the buttons that answer for them.
+import calls { Seen }
+import icons { Icon }
+import locale
+import time
+import widgets/shortcuts
+import ../../share/whales { Marking, Verdict, sighting_label }
+import ../../src/matching { Conflict, Question }
+import ../../src/sightings { Card }
+import ./conflict { ConflictDialog }
+import ./sketch { Sketch }
+
+table key_for(verdict: Verdict) -> shortcuts.Keys {
+  :same      => "s"
+  :different => "d"
+  :unsure    => "u"
+}
+
+// `on.done` is called when this question needs no more from her, even if her answer was refused.
+pub view QuestionView(question: Question, on.done) {
+  live commands =
+    Verdict.all.map(it => shortcuts.Command { id: it, label: it.label, keys: key_for(it) })
+  var listener = shortcuts.Listener()
+  var refusal: (Verdict, Conflict)? = none
+
+  action answer(verdict: Verdict) {
+    skip if running
+
+    outcome = await Server.matching.answer(Seen.of(question), verdict) catch error {
+      if error.kind is :invalid | :not_found | :forbidden { await on.done() }
+      fail error
+    }
+
+    match outcome {
+      :saved(_) => await on.done()
+      :refused(conflict) => @refusal = (verdict, conflict)
+    }
+  }
+
+  <div
+    class="question stack"
+    on.keydown={
+      if not event.repeat and @listener.press(event, @commands) is some(verdict) { answer(verdict) }
+    }
+  >
+    <hgroup>
+      <h1>"Is this the same whale?"</h1>
+      <p role="status">{summary(question)}</p>
+    </hgroup>
+    <div class="pair">
+      <Described card={question.first} other={question.second}/>
+      <Described card={question.second} other={question.first}/>
+    </div>
+    <div class="verdicts" aria-busy={answer.running}>
+      for verdict in Verdict.all {
+        <button
+          class="verdict-{verdict.name}"
+          aria-label={verdict.label}
+          on.click={answer(verdict)}
+        >
+          {verdict.label}
+          <span class="wide-only"><shortcuts.KeyCaps keys={key_for(verdict)}/></span>
+        </button>
+      }
+    </div>
+    if @refusal is some((verdict, conflict)) {
+      <ConflictDialog
+        verdict={verdict}
+        conflict={conflict}
+        on.close={
+          @refusal = none
+          on.done()
+        }
+      />
+    }
+  </div>
+}
+
+fn summary(question: Question) -> Text {
+  Question { first, second } = question
+  days = time.days_between(first.date, second.date).abs()
+  apart = if days == 0 {
+    "seen on the same day"
+  } else {
+    "seen {days.with_noun("day", "days")} apart"
+  }
+
+  if first.side != second.side { return "Different sides, {apart}" }
+
+  shared = first.markings.count(marking => second.markings.has(marking))
+  either = first.markings.size + second.markings.size - shared
+  "{first.side.label}, {shared} of {either.with_noun("marking", "markings")} in common, {apart}"
+}
+
+// Both cards list the same markings in the same order, so that they can be read across.
+view Described(card: Card, other: Card) {
+  live is_comparable = card.side == other.side
+  live listed =
+    Marking.all.filter(it => card.markings.has(it) or (@is_comparable and other.markings.has(it)))
+
+  <article class="card stack" aria-label={sighting_label(card.number)}>
+    <Sketch side={card.side} markings={card.markings}/>
+    <hgroup>
+      <h2>{card.place}</h2>
+      <p>"{locale.date(card.date)} · {sighting_label(card.number)}"</p>
+    </hgroup>
+    <ul class="markings">
+      for marking in @listed key marking {
+        if not card.markings.has(marking) {
+          <li class="absent"><Icon name={icons.minus}/>"{marking.label}: not seen"</li>
+        } else {
+          <li class.only-here={@is_comparable and not other.markings.has(marking)}>
+            <Icon name={icons.check}/>
+            {marking.label}
+          </li>
+        }
+      }
+    </ul>
+    if not card.remarks.is_blank() { <p class="remarks">{card.remarks}</p> }
+  </article>
+}
