@@ -15,6 +15,8 @@ test "each route keeps users apart" with scenarios {
     :shared("/_calls/account/join"),
     :shared("/_calls/reset/*"),
     :shared("/_calls/matching/*"),  // Everyone works on the same catalog.
+    :shared("/_calls/overview/totals"),
+    :untested("/_calls/sample/load"),  // It needs an empty catalog, so overview.tests covers it.
   ])
 }
 

@@ -4,8 +4,10 @@ import server/http
 import ./account
 import ./account_mail
 import ./matching
+import ./overview
 import ./people
 import ./reset
+import ./sample
 import ./sightings
 import ./state { database }
 
@@ -19,8 +21,10 @@ pub fn config() -> http.Config {
 pub fn add(edit router: backend.Router) {
   account.add_routes(edit router)
   matching.add_routes(edit router)
+  overview.add_routes(edit router)
   people.add_routes(edit router)
   reset.add_routes(edit router)
+  sample.add_routes(edit router)
   sightings.add_routes(edit router)
   backend.add_sign_out(edit router, database)
   router.background(() => account_mail.send_codes(database))

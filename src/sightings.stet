@@ -74,7 +74,11 @@ fn Entry.checked(self, now: Moment) -> Description {
 }
 
 export mutation add(staff: Staff, edit db: State, edit tx: Tx, entry: Entry) -> SightingNumber {
-  description = entry.checked(tx.now)
+  enter(staff, edit db, tx.now, entry)
+}
+
+pub fn enter(staff: Staff, edit db: State, now: Moment, entry: Entry) -> SightingNumber {
+  description = entry.checked(now)
   db.last_sighting += 1
   number = db.last_sighting
   db.sightings.insert(number, state.Sighting { description, entered_by: staff.id })

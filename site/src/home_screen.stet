@@ -1,4 +1,81 @@
-// The first screen.
+// The first screen, which shows how far the catalog has got.
+import ../../src/account
+import ../../src/overview { Totals }
+import ../../src/sample
 import ./layout { Shell }
+import ./sketch { Sketch }
 
-view Home() at "/" in Shell { <h1>"Whale Matching Sessions"</h1> }
+view Home() at "/" in Shell {
+  live totals = await Server.overview.totals()
+  live is_researcher = await Server.account.is_researcher()
+
+  task live { await Server.follow_changes() }
+
+  <div class="hero">
+    <div class="stack">
+      <h1>"Have we met this whale before?"</h1>
+      if @totals.sightings > 0 {
+        <p>
+          "Compare two sightings and say whether they show the same animal. You're never asked about a pair that other answers already settle."
+        </p>
+        <div class="row"><a class="button primary" href="/match">"Start matching"</a></div>
+      } else if @is_researcher {
+        <p>
+          "The catalog is empty. Enter your first sighting, or try things out with made-up ones."
+        </p>
+        <div class="row">
+          <a class="button primary" href="/new-sighting">"Add a sighting"</a>
+          <button on.click={await Server.sample.load()}>"Load a sample catalog"</button>
+        </div>
+      } else {
+        <p>"The researchers haven't entered any sightings yet. Please come back soon."</p>
+      }
+    </div>
+    <Sketch
+      side={:left}
+      markings={[:hooked_fin, :knuckles, :white_flipper, :barnacles, :rake_marks]}
+    />
+  </div>
+  if @totals.sightings > 0 { <Progress totals={@totals}/> }
+}
+
+view Progress(totals: Totals) {
+  live parts = [
+    (Part.answered, totals.answered_pairs),
+    (Part.skipped, totals.skipped_pairs),
+    (Part.open, totals.open_pairs),
+  ]
+  live pair_count = @parts.sum(part => part.1)
+
+  <dl class="stats">
+    <div><dt>"Sightings"</dt><dd>{totals.sightings.with_commas()}</dd></div>
+    <div><dt>"Animals so far"</dt><dd>{totals.animals.with_commas()}</dd></div>
+    <div><dt>"Seen more than once"</dt><dd>{totals.resighted_animals.with_commas()}</dd></div>
+  </dl>
+  <section class="stack">
+    <h2>"{@pair_count.with_noun("pair", "pairs")} of similar sightings"</h2>
+    <svg
+      class="bar"
+      viewBox="0 0 {max(@pair_count, 1)} 1"
+      preserveAspectRatio="none"
+      aria-hidden="true"
+    >
+      for i, (part, count) in @parts key part {
+        <rect class={part.name} x="{@parts[..i].sum(it => it.1)}" width="{count}" height="1"/>
+      }
+    </svg>
+    <ul class="legend">
+      for (part, count) in @parts key part {
+        <li>
+          <span class={part.name}></span><strong>{count.with_commas()}</strong>" {part.label}"
+        </li>
+      }
+    </ul>
+  </section>
+}
+
+table Part | label: Str {
+  answered | "answered"
+  skipped  | "skipped, since the answer follows from others"
+  open     | "still open"
+}

@@ -1,0 +1,35 @@
+// How far the catalog has got.
+import server/backend { User }
+import ./grouping { Grouping }
+import ./pairs { Pair }
+import ./sightings { all_looks }
+import ./state { State }
+
+// Each similar pair has been answered, or follows from other answers, or is still open.
+pub data Totals {
+  sightings: Int,
+  animals: Int,
+  resighted_animals: Int,
+  answered_pairs: Int,
+  skipped_pairs: Int,
+  open_pairs: Int,
+}
+
+export query totals(_: User, db: State) -> Totals {
+  (looks, grouping) = (all_looks(db), db.grouping())
+  var sizes = Map<u32, Int>()
+  for look in looks { sizes.increment(grouping.animal_of(look.sighting)) }
+
+  judged = Set.of(grouping.judgments.filter_map(it => Pair.between(it.first, it.second)))
+  answered_pairs = judged.count(pair => db.is_similar_pair(pair))
+  open_pairs = pairs.open_pairs(looks, grouping).size
+  similar_pairs = pairs.open_pairs(looks, Grouping([])).size
+  Totals {
+    sightings: looks.size,
+    animals: sizes.size,
+    resighted_animals: sizes.count((_, size) => size > 1),
+    answered_pairs,
+    skipped_pairs: similar_pairs - answered_pairs - open_pairs,
+    open_pairs,
+  }
+}
