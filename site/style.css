@@ -19,7 +19,7 @@
 fieldset[name=code] { display: contents }
 
 /* Sightings */
-.with-thumbnail { display: inline-grid; grid-template-columns: 5rem auto; align-items: center; gap: 0.75rem }
+.with-thumbnail { display: grid; grid-template-columns: 5rem auto; align-items: center; gap: 0.75rem }
 .with-thumbnail small { display: block; color: var(--muted-foreground) }
 .remarks { white-space: pre-line; overflow-wrap: anywhere }
 .sighting-form { display: grid; grid-template-columns: repeat(auto-fit, minmax(min(24rem, 100%), 1fr)); gap: 1.5rem 3rem; align-items: start; max-width: none }

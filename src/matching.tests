@@ -58,7 +58,7 @@ test "only similar sightings of the same side are asked about, or can be answere
     _ = rae.send(Server.sightings.add(entry([:knuckles], side: :right)))
     _ = rae.send(Server.sightings.add(entry([:knuckles, :diatoms, :barnacles])))
     expect next_pair(ann) is none
-    cards = rae.send(Server.sightings.list(Query { sort: "number" })).rows
+    cards = rae.send(Server.sightings.list(Query { sort: "sighting" })).rows
     unlike = Seen.of(Question { first: cards[0], second: cards[each(1, 2)] })
     expect ann.send(Server.matching.answer(unlike, :same)) fails e and e.kind is :forbidden
     expect rae.send(Server.matching.answer(unlike, :same)) is :saved(_)
@@ -144,7 +144,7 @@ test "a volunteer reads two descriptions across, and answers" with test_tabs {
     expect tab.texts(css("[aria-label=S-2] li")) == [
       "Knuckles on tail stock",
       "Yellow diatom film",
-      "Rope scars: not seen",
+      "Rope scars (not seen)",
       "Cookiecutter bites",
     ]
     expect tab.texts(css(".only-here")) == ["Rope scars", "Cookiecutter bites"]

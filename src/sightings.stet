@@ -101,7 +101,7 @@ export query list(_: Staff, db: State, query: Query) -> ServerPage<Card> {
   var found = all_cards(db)
   found.retain(card => sides.is_empty() or sides.has(card.side.name))
   found.retain(card => words.all(word => text_search.contains(card.searched_text(), word)))
-  order = query.order("-number")
+  order = query.order("-sighting")
   match order.field {
     "date" => found.sort_by(card => card.date)
     "place" => found.sort_by(card => text_search.fold(card.place))

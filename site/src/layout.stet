@@ -34,6 +34,7 @@ pub view Shell(children: view()) in Layout {
     <header>
       <a class="brand" href="/"><Icon name={icons.waves}/>"Whale Matching"</a>
       <nav>
+        <NavLink section=""><Icon name={icons.house}/>"Home"</NavLink>
         <NavLink section="match"><Icon name={icons.git_compare_arrows}/>"Match"</NavLink>
         if @is_researcher {
           <NavLink section="sightings"><Icon name={icons.binoculars}/>"Sightings"</NavLink>
@@ -50,7 +51,7 @@ pub view Shell(children: view()) in Layout {
 }
 
 view NavLink(section: Literal, children: view()) {
-  <a href="/{section}" aria-current={if router.segments().first() == section { "page" }}>
+  <a href="/{section}" aria-current={if (router.segments().first() else "") == section { "page" }}>
     children()
   </a>
 }

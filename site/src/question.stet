@@ -1,5 +1,5 @@
 // Two sightings side by side, and the buttons that answer for them.
-import calls { Seen }
+import calls
 import icons { Icon }
 import locale
 import time
@@ -20,13 +20,14 @@ table key_for(verdict: Verdict) -> shortcuts.Keys {
 pub view QuestionView(question: Question, on.done) {
   live commands =
     Verdict.all.map(it => shortcuts.Command { id: it, label: it.label, keys: key_for(it) })
+  live decision = calls.deciding_on(question)
   var listener = shortcuts.Listener()
   var refusal: (Verdict, Conflict)? = none
 
   action answer(verdict: Verdict) {
     skip if running
 
-    outcome = await Server.matching.answer(Seen.of(question), verdict) catch error {
+    outcome = await Server.matching.answer(@decision.seen, verdict) catch error {
       if error.kind is :invalid | :not_found | :forbidden { await on.done() }
       fail error
     }
@@ -78,13 +79,7 @@ pub view QuestionView(question: Question, on.done) {
 
 fn summary(question: Question) -> Text {
   Question { first, second } = question
-  days = time.days_between(first.date, second.date).abs()
-  apart = if days == 0 {
-    "seen on the same day"
-  } else {
-    "seen {days.with_noun("day", "days")} apart"
-  }
-
+  apart = gap_text(time.days_between(first.date, second.date).abs())
   if first.side != second.side { return "Different sides, {apart}" }
 
   shared = first.markings.count(marking => second.markings.has(marking))
@@ -92,13 +87,24 @@ fn summary(question: Question) -> Text {
   "{first.side.label}, {shared} of {either.with_noun("marking", "markings")} in common, {apart}"
 }
 
+fn gap_text(days: Int) -> Text {
+  match days {
+    0 => "seen on the same day"
+    1..=729 => "seen {days.with_noun("day", "days")} apart"
+    else => "seen about {(days + 182) / 365} years apart"
+  }
+}
+
+expect [0, 1, 729, 1_092].map(gap_text)
+  == ["seen on the same day", "seen 1 day apart", "seen 729 days apart", "seen about 3 years apart"]
+
 // Both cards list the same markings in the same order, so that they can be read across.
 view Described(card: Card, other: Card) {
   live is_comparable = card.side == other.side
   live listed =
     Marking.all.filter(it => card.markings.has(it) or (@is_comparable and other.markings.has(it)))
 
-  <article class="card stack" aria-label={sighting_label(card.number)}>
+  <article class="card" aria-label={sighting_label(card.number)}>
     <Sketch side={card.side} markings={card.markings}/>
     <hgroup>
       <h2>{card.place}</h2>
@@ -107,7 +113,11 @@ view Described(card: Card, other: Card) {
     <ul class="markings">
       for marking in @listed key marking {
         if not card.markings.has(marking) {
-          <li class="absent"><Icon name={icons.minus}/>"{marking.label}: not seen"</li>
+          <li class="absent">
+            <Icon name={icons.minus}/>
+            <s>{marking.label}</s>
+            <span class="sr-only">"(not seen)"</span>
+          </li>
         } else {
           <li class.only-here={@is_comparable and not other.markings.has(marking)}>
             <Icon name={icons.check}/>
@@ -116,6 +126,6 @@ view Described(card: Card, other: Card) {
         }
       }
     </ul>
-    if not card.remarks.is_blank() { <p class="remarks">{card.remarks}</p> }
+    <p class="remarks">{card.remarks}</p>
   </article>
 }

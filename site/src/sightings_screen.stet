@@ -31,7 +31,7 @@ view SightingsScreen(
 
   live sides = Side.all.map(side => data_table.FilterOption { value: side.name, label: side.label })
   live columns = [
-    data_table.column("number", "Sighting"),
+    data_table.column("sighting", "Sighting"),
     data_table.column("date", "Date"),
     data_table.column("place", "Place"),
     data_table.column("side", "Side", options: @sides),
@@ -42,7 +42,7 @@ view SightingsScreen(
     card => "{card.number}",
     @columns,
     @query,
-    default_sort: "-number",
+    default_sort: "-sighting",
     server_total: @found.total,
     is_loading: @found.query != @query,
     on.query: (@search, @filter, @sort, @page, @page_size) = value.parts(),
@@ -62,7 +62,7 @@ view SightingsScreen(
 
 view Cell(card: Card, field: Str) {
   match field {
-    "number" => <span class="with-thumbnail">
+    "sighting" => <span class="with-thumbnail">
       <Sketch side={card.side} markings={card.markings}/>
       {sighting_label(card.number)}
     </span>
