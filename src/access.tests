@@ -35,6 +35,12 @@ test "only researchers can tell what a volunteer's email address is" with scenar
   })
 }
 
+const only_for_researchers: List<Text> = [
+  "/_calls/people/*",
+  "/_calls/sightings/*",
+  "/_calls/withdrawals/*",
+]
+
 // List what a lower role may use after `except`, so that a route that's added later is refused too.
 const only_for_admins = """
   /_calls/people/* except /_calls/people/list /_calls/people/invite /_calls/people/withdraw
@@ -53,7 +59,7 @@ fn set_up_users(name: Str) -> Customer {
   Customer {
     people: [user],
     staff: [copy admin, copy clerk],  // They may see every user's data.
-    staff_only: ["/_calls/people/*", "/_calls/sightings/*"],
+    staff_only: only_for_researchers,
     refused: [(signed_out, "/_calls/account/my_name"), (clerk, only_for_admins)],
     leavers: [(leaver, admin.new_call(Server.people.set_disabled(leaver_id, true)))],
   }

@@ -10,6 +10,7 @@ import ./reset
 import ./sample
 import ./sightings
 import ./state { database }
+import ./withdrawals
 
 pub fn config() -> http.Config {
   http.Config {
@@ -26,6 +27,7 @@ pub fn add(edit router: backend.Router) {
   reset.add_routes(edit router)
   sample.add_routes(edit router)
   sightings.add_routes(edit router)
+  withdrawals.add_routes(edit router)
   backend.add_sign_out(edit router, database)
   router.background(() => account_mail.send_codes(database))
   router.background(() => account_mail.send_links(database))
