@@ -45,3 +45,10 @@ pub table Verdict | label: Str {
 }
 
 pub fn sighting_label(number: Int) -> Text { "S-{number}" }
+
+pub fn pair_label(first: Int, second: Int) -> Text {
+  "{sighting_label(first)} and {sighting_label(second)}"
+}
+
+// An animal goes by the lowest number among its sightings.
+pub fn animal_label(number: Int) -> Text { "W-{number}" }

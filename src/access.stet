@@ -6,7 +6,7 @@ import server/private_rows
 import ../share/whales { sighting_label }
 import ./pairs { Pair }
 import ./roles { Role }
-import ./state { Answer, Cause, Sighting, SightingNumber, State }
+import ./state { Answer, AnswerId, Cause, Sighting, SightingNumber, State }
 
 // The owner of all field notes.
 pub const researchers = "researchers"
@@ -24,6 +24,11 @@ pub fn field_notes(db: State, _researcher: Staff, number: SightingNumber) -> Tex
   copy (stored.read(private_rows.read_as(researchers)) else panic("researchers own all notes"))
 }
 
+// The oldest comes first.
+pub fn own_answers(db: State, user: User) -> List<(AnswerId, Answer)> {
+  db.answers.all_with_key(it => it.author, user.id).map(row => (row.key(), row.value()))
+}
+
 // Returns the pair if the user may answer for it. A researcher may for any two sightings, since she
 // may know what no description shows, as when she saw both sides of one whale.
 pub fn pair_to_answer(db: State, user: User, one: SightingNumber, other: SightingNumber) -> Pair {
@@ -36,8 +41,7 @@ pub fn pair_to_answer(db: State, user: User, one: SightingNumber, other: Sightin
     fail calls.forbidden("These sightings aren't alike enough to be compared.")
   }
 
-  for row in db.answers.all_with_key(it => it.author, user.id) {
-    earlier = row.value()
+  for (_, earlier) in own_answers(db, user) {
     if earlier.pair != pair or not bars_another_answer(user, earlier) { continue }
     if earlier.withdrawal is none {
       fail calls.forbidden("You've already answered for this pair.")

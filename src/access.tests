@@ -3,7 +3,7 @@ import server/scenarios { anonymous }
 import server/two_worlds
 import ./account { joined, signed_in }
 import ./main { play }
-import ./matching { add_look_alikes }
+import ./matching { add_look_alikes, answer_next }
 import ./people { invited }
 import ./sightings { entry }
 
@@ -36,6 +36,7 @@ test "only researchers can tell what a volunteer's email address is" with scenar
 }
 
 const only_for_researchers: List<Text> = [
+  "/_calls/answers/list",
   "/_calls/people/*",
   "/_calls/sightings/*",
   "/_calls/withdrawals/*",
@@ -56,6 +57,7 @@ fn set_up_users(name: Str) -> Customer {
     (invited("clerk-{name}", :researcher), invited("left-{name}", :researcher))
   add_look_alikes(admin, 4)
   _ = admin.send(Server.sightings.add(entry([:dark_spots], side: :flukes)))
+  for person in [copy user, copy leaver] { answer_next(person) }
   Customer {
     people: [user],
     staff: [copy admin, copy clerk],  // They may see every user's data.

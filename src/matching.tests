@@ -45,6 +45,11 @@ pub fn next_pair(person: TestClient) -> (u32, u32)? {
   person.send(Server.matching.next()).map(it => (it.first.number, it.second.number))
 }
 
+pub fn answer_next(person: TestClient) {
+  question = person.send(Server.matching.next()) else panic("there's no pair left")
+  _ = person.send(Server.matching.answer(Seen.of(question), :different))
+}
+
 // Writes a refusal as in "1 same (ann) 2 different (bo) 3".
 fn chain_in(outcome: Outcome) -> Text {
   :refused(found) = outcome else return "saved"

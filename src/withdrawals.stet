@@ -14,7 +14,7 @@ pub data Split { key animal: SightingNumber, parts: List<List<SightingNumber>> }
 pub data Effect {
   answers: List<AnswerId>,
   splits: List<Split>,
-  // How many of them would still follow from the other answers, and how many wouldn't.
+  // How many of their pairs would stay settled by other answers, and how many wouldn't.
   still_known: Int,
   reopened: Int,
 }
@@ -24,7 +24,7 @@ export query effect(_: Staff, db: State, ids: List<AnswerId>) -> Effect { effect
 fn effect_of(db: State, ids: [AnswerId]) -> Effect {
   if ids.is_empty() { fail calls.invalid("Choose an answer to withdraw.") }
   leaving = Set.of(ids)
-  lost = leaving.keys().filter_map(id => standing_answer(db, id).judgment())
+  lost = Set.of(leaving.filter_map(id => standing_answer(db, id).judgment()))
   var remaining = List<Judgment>()
   for row in db.answers.all() {
     if not leaving.has(row.key()) and row.value().judgment() is some(it) { remaining.push(it) }

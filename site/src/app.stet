@@ -2,6 +2,7 @@
 import calls { CallError }
 import site
 import ./account_screen
+import ./answers_screen
 import ./home_screen
 import ./layout { Layout }
 import ./match_screen

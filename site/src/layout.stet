@@ -38,7 +38,10 @@ pub view Shell(children: view()) in Layout {
         <NavLink section="match"><Icon name={icons.git_compare_arrows}/>"Match"</NavLink>
         if @is_researcher {
           <NavLink section="sightings"><Icon name={icons.binoculars}/>"Sightings"</NavLink>
+          <NavLink section="answers"><Icon name={icons.list_checks}/>"Answers"</NavLink>
           <NavLink section="people"><Icon name={icons.users}/>"People"</NavLink>
+        } else {
+          <NavLink section="my-answers"><Icon name={icons.list_checks}/>"Your answers"</NavLink>
         }
       </nav>
       <div class="row">

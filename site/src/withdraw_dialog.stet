@@ -1,0 +1,78 @@
+// Asks a researcher to confirm a withdrawal, and tells her first what it would do.
+import calls
+import locale
+import widgets/dialog
+import widgets/toasts
+import ../../share/whales { animal_label, pair_label, sighting_label }
+import ../../src/answers { ListedAnswer }
+import ../../src/withdrawals { Effect }
+import ./layout { Field }
+
+pub view WithdrawButton(answer: ListedAnswer, on.click) {
+  <button
+    class="small"
+    aria-label="Withdraw {answer.author}'s answer for {pair_label(answer.first, answer.second)}"
+    on.click={on.click()}
+  >
+    "Withdraw"
+  </button>
+}
+
+pub view WithdrawDialog(ids: List<Int>, on.close, on.done) {
+  live effect = Server.withdrawals.effect(ids)
+  live title = "Withdraw {if ids.size == 1 { "this answer" } else { "these {ids.size} answers" }}?"
+
+  <dialog.Dialog aria-label={@title} on.close={on.close()}>
+    <div class="stack">
+      <h2>{@title}</h2>
+      if @effect is some(effect) {
+        <WithdrawForm effect={effect} on.close={on.close()} on.done={on.done()}/>
+      } else if @effect.failure is some(error) {
+        <p role="alert">{error.message}</p>
+        <button on.click={on.close()}>"Close"</button>
+      } else {
+        <p class="muted">"Working out what would change…"</p>
+      }
+    </div>
+  </dialog.Dialog>
+}
+
+view WithdrawForm(effect: Effect, on.close, on.done) {
+  live decision = calls.deciding_on(effect)
+
+  <form
+    on.submit={
+      await Server.withdrawals.withdraw(@decision.seen, form)
+      toasts.show("Withdrawn. The catalog has been regrouped.", kind: :success)
+      await on.done()
+      await on.close()
+    }
+  >
+    <div class="stack effect">
+      for split in effect.splits {
+        <p class="alert warning">
+          "{animal_label(split.animal)} will split into {split.parts.size} animals:"
+        </p>
+        <ul>
+          for i, part in split.parts key i {
+            <li>{locale.list(part.map(it => sighting_label(it)))}</li>
+          }
+        </ul>
+      }
+      if effect.splits.is_empty() { <p>"No animal will split."</p> }
+      if effect.reopened > 0 {
+        <p>
+          "{effect.reopened.with_noun("pair", "pairs")} will be unsettled again, with whatever followed."
+        </p>
+      }
+      if effect.still_known > 0 {
+        <p>"{effect.still_known.with_noun("pair", "pairs")} will stay settled by other answers."</p>
+      }
+    </div>
+    <Field label="Reason (optional, and shown to whoever answered)" name="reason" autofocus/>
+    <footer>
+      <button class="danger">"Withdraw"</button>
+      <button type="button" on.click={on.close()}>"Cancel"</button>
+    </footer>
+  </form>
+}

@@ -1,0 +1,82 @@
+// The record of answers. A researcher sees everyone's, and a volunteer her own.
+import fields
+import text_search
+import extra/data_table { Query, ServerPage }
+import server/backend { Staff, User }
+import ../share/whales { Verdict, sighting_label }
+import ./access
+import ./account
+import ./state { Answer, AnswerId, SightingNumber, State, Withdrawal }
+
+pub type Status = standing | withdrawn
+
+pub data ListedAnswer {
+  key id: AnswerId,
+  first: SightingNumber,
+  second: SightingNumber,
+  verdict: Verdict,
+  author: Text,
+  at: Moment,
+  status: Status,
+  // Who withdrew it and why, or else "".
+  note: Text,
+}
+
+pub ListedAnswer is fields.Fields
+
+pub fn ListedAnswer.new(db: State, id: AnswerId, answer: Answer) -> ListedAnswer {
+  ListedAnswer {
+    id,
+    first: answer.pair.first,
+    second: answer.pair.second,
+    verdict: answer.verdict,
+    author: account.name_of(db, answer.author_id),
+    at: answer.at,
+    status: if answer.withdrawal is none { :standing } else { :withdrawn },
+    note: answer.withdrawal.map(it => explain(db, it)) else "",
+  }
+}
+
+fn explain(db: State, withdrawal: Withdrawal) -> Text {
+  name = account.name_of(db, withdrawal.by)
+  event = match withdrawal.cause {
+    :doubted => "Withdrawn by {name}"
+    :taken_back => "Taken back by {name}"
+    :sighting_changed => "Withdrawn when {name} changed a sighting"
+  }
+
+  if withdrawal.reason.is_blank() { event } else { "{event}: {withdrawal.reason}" }
+}
+
+export query list(_: Staff, db: State, query: Query) -> ServerPage<ListedAnswer> {
+  page_of(db.answers.all().map(row => ListedAnswer(db, row.key(), row.value())), query)
+}
+
+export query mine(user: User, db: State, query: Query) -> ServerPage<ListedAnswer> {
+  page_of(access.own_answers(db, user).map(((id, answer)) => ListedAnswer(db, id, answer)), query)
+}
+
+fn page_of(take found: List<ListedAnswer>, query: Query) -> ServerPage<ListedAnswer> {
+  (verdicts, statuses) = (query.filter_values("verdict"), query.filter_values("status"))
+  words = query.search_words()
+  found.retain(it => verdicts.is_empty() or verdicts.has(it.verdict.name))
+  found.retain(it => statuses.is_empty() or statuses.has(it.status.name))
+  found.retain(it => words.all(word => is_found_by(it, word)))
+  order = query.order("-at")
+  match order.field {
+    "pair" => found.sort_by(it => (it.first, it.second))
+    "verdict" => found.sort_by(it => Int(it.verdict))
+    "author" => found.sort_by(it => text_search.fold(it.author))
+    "status" => found.sort_by(it => Int(it.status))
+    else => {}
+  }
+
+  if order.is_descending { found.reverse() }
+  query.page_of(found)
+}
+
+// A sighting has to be named in full, so that S-1 doesn't also find S-10.
+fn is_found_by(answer: ListedAnswer, word: Str) -> Bool {
+  [answer.first, answer.second].any(it => text_search.equals_no_case(sighting_label(it), word))
+    or text_search.contains("{answer.author} {answer.note}", word)
+}

@@ -1,0 +1,64 @@
+import test_tabs { css }
+import server/scenarios { becomes_true, wait }
+import ./account { joined }
+import ./matching { play_with_look_alikes, say }
+import ./overview
+import ./sightings { column }
+import ./withdrawals { withdraw_answers }
+
+with scenarios, test_tabs
+
+test "a researcher withdraws an answer, and its author is told why" {
+  play_with_look_alikes(10, rae => {
+    (ann, bo) = (joined("ann"), joined("bo"))
+    say(bo, 2, 10, :same)
+    say(ann, 1, 2, :same)
+    say(ann, 3, 4, :different)
+    tab = rae.open_tab("/answers")
+    expect column(tab, 2) == ["S-3 and S-4", "S-1 and S-2", "S-2 and S-10"]
+    expect column(tab, 3) == ["Different", "Same", "Same"]
+      and column(tab, 4) == ["ann", "ann", "bo"]
+
+    tab.click("Withdraw ann's answer for S-1 and S-2")
+    expect tab.is_visible("W-1 will split into 2 animals:")
+    expect tab.texts(css(".effect li")) == ["S-1", "S-2 and S-10"]
+    tab.type(css("[name=reason]"), "The fins differ.")
+    tab.click("Withdraw")
+    note = "Withdrawn by Admin: The fins differ."
+    expect column(tab, 6) == ["Standing", note, "Standing"] and tab.count(css("dialog")) == 0
+
+    own = ann.open_tab("/my-answers")
+    expect column(own, 1) == ["S-3 and S-4", "S-1 and S-2"] and column(own, 4) == ["Standing", note]
+    expect ann.open_tab("/answers").count(css("table")) == 0
+    tab.visit("/answers?search=s-1")
+    expect column(tab, 2) == ["S-1 and S-2"]
+    tab.visit("/answers?filter=status:standing,verdict:same")
+    expect column(tab, 2) == ["S-2 and S-10"]
+  })
+}
+
+test "a researcher withdraws all of one volunteer's answers at once" {
+  play_with_look_alikes(4, rae => {
+    (mal, bo) = (joined("mal"), joined("bo"))
+    for other in u32(2)..=4 { say(mal, 1, other, :same) }
+    say(bo, 1, 2, :same)
+    withdraw_answers(rae, [3])
+    tab = rae.open_tab("/answers?search=mal")
+    tab.click(css("thead input"))
+    tab.click("Withdraw 2 answers")
+    expect tab.texts(css(".effect li")) == ["S-1 and S-2", "S-3"]
+    expect tab.is_visible("1 pair will stay settled by other answers.")
+    tab.click("Withdraw")
+    expect rae.send(Server.overview.totals()).animals == 3
+  })
+}
+
+test "a researcher is told if another has withdrawn the answer that she's looking at" {
+  play_with_look_alikes(2, rae => {
+    say(joined("ann"), 1, 2, :same)
+    tab = rae.open_tab("/answers")
+    tab.click("Withdraw ann's answer for S-1 and S-2")
+    withdraw_answers(rae, [1])
+    expect becomes_true(5s, () => tab.is_visible("Admin has already withdrawn answer 1."))
+  })
+}
