@@ -24,3 +24,14 @@ The catalog:
 - Only a researcher withdraws someone else's answer.
 - A standing answer is always about the side and the markings that its author saw.
 - Only a researcher changes a sighting, and no sighting is dated in the future.
+
+## Other rules that a user would notice
+- The most alike pairs are asked first, in a different order for each volunteer. A pair that someone was unsure of goes last, and isn't put to her again.
+- The pair on a volunteer's screen stays there until she answers. If others have settled it meanwhile, an answer that agrees with them is saved too.
+- A session is a volunteer's run of answers with no pause of 30 minutes.
+- A volunteer can take back her own answer for 10 minutes, and may then answer again.
+- If a researcher withdraws someone's answer, that person can read why, and can't answer for that pair again.
+- A withdrawal is stopped if its effect on the catalog has changed since the researcher was shown it.
+- A sighting needs at least one marking. Its date is from 1900 on, and has to have begun somewhere on Earth.
+- An animal goes by the lowest number among its sightings, so S-4 and S-9 make W-4.
+- The sample can only be loaded into an empty catalog. Its answers are in the name of whoever loads it.

@@ -58,3 +58,16 @@ pub fn bars_another_answer(user: User, earlier: Answer) -> Bool {
   earlier.author_id == user.id
     and (earlier.withdrawal is none or earlier.withdrawal?.cause == Cause.doubted)
 }
+
+// Others' answers soon build on hers, so she only has long enough to mend a slip.
+pub fn is_fresh(answer: Answer, now: Moment) -> Bool { now - answer.at < 10m }
+
+pub fn answer_to_take_back(db: State, user: User, id: AnswerId, now: Moment) -> Answer {
+  answer = db.answers.get(id) else fail calls.not_found()
+  if answer.author_id != user.id { fail calls.not_found() }
+  if not is_fresh(answer, now) {
+    fail calls.forbidden("It's too late to take that back, but a researcher can withdraw it.")
+  }
+
+  answer
+}

@@ -9,6 +9,7 @@ import ./overview
 import ./people
 import ./reset
 import ./sample
+import ./sessions
 import ./sightings
 import ./state { database }
 import ./withdrawals
@@ -28,6 +29,7 @@ pub fn add(edit router: backend.Router) {
   people.add_routes(edit router)
   reset.add_routes(edit router)
   sample.add_routes(edit router)
+  sessions.add_routes(edit router)
   sightings.add_routes(edit router)
   withdrawals.add_routes(edit router)
   backend.add_sign_out(edit router, database)

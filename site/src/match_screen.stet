@@ -2,9 +2,12 @@
 import ../../src/matching { Question }
 import ./layout { Shell }
 import ./question { QuestionView }
+import ./tally { SessionTally }
+import ../../src/sessions
 
 view MatchScreen() at "/match" in Shell {
   live upcoming = await Server.matching.next()
+  live tally = await Server.sessions.tally()
 
   // The pair stays put until she answers, whatever others do, so that an answer can't land on a
   // pair that she hasn't looked at.
@@ -24,13 +27,18 @@ view MatchScreen() at "/match" in Shell {
 
   <title>"Match sightings"</title>
   if @shown is some(question) {
-    <QuestionView question={question} on.done={@shown = @upcoming}/>
+    <QuestionView question={question} on.done={@shown = @upcoming}>
+      <SessionTally tally={@tally} on.take_back={@shown = value else @upcoming}/>
+    </QuestionView>
   } else {
     <div class="empty">
       <h1>"You're all caught up"</h1>
       <p>
         "There are no pairs left for you. The next one will appear here as soon as there is one."
       </p>
+      if not @tally.verdicts.is_empty() {
+        <SessionTally tally={@tally} on.take_back={@shown = value else @upcoming}/>
+      }
     </div>
   }
 }

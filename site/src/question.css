@@ -1,3 +1,5 @@
+header { display: flex; flex-wrap: wrap; justify-content: space-between; gap: 0.25rem 2rem }
+
 .pair { display: grid; grid-template: auto auto auto 1fr / 1fr 1fr; gap: 0 1rem; min-height: min(33rem, 55dvh) }
 .pair > article { display: grid; grid-row: span 4; grid-template-rows: subgrid; gap: 0.75rem; min-width: 0; overflow-wrap: anywhere }
 .pair > article > * { margin: 0 }

@@ -16,8 +16,9 @@ table key_for(verdict: Verdict) -> shortcuts.Keys {
   :unsure    => "u"
 }
 
-// `on.done` is called when this question needs no more from her, even if her answer was refused.
-pub view QuestionView(question: Question, on.done) {
+// `children` goes beside the heading. `on.done` is called when this question needs no more from
+// her, even if her answer was refused.
+pub view QuestionView(question: Question, children: view(), on.done) {
   live commands =
     Verdict.all.map(it => shortcuts.Command { id: it, label: it.label, keys: key_for(it) })
   live decision = calls.deciding_on(question)
@@ -44,10 +45,13 @@ pub view QuestionView(question: Question, on.done) {
       if not event.repeat and @listener.press(event, @commands) is some(verdict) { answer(verdict) }
     }
   >
-    <hgroup>
-      <h1>"Is this the same whale?"</h1>
-      <p role="status">{summary(question)}</p>
-    </hgroup>
+    <header>
+      <hgroup>
+        <h1>"Is this the same whale?"</h1>
+        <p role="status">{summary(question)}</p>
+      </hgroup>
+      children()
+    </header>
     <div class="pair">
       <Described card={question.first} other={question.second}/>
       <Described card={question.second} other={question.first}/>

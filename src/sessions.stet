@@ -1,0 +1,44 @@
+// A volunteer's current session, and taking back a slip.
+import server/backend { Now, Tx, User }
+import ../share/whales { Verdict }
+import ./access
+import ./answers { ListedAnswer }
+import ./matching { Question }
+import ./state { AnswerId, State }
+import ./withdrawals
+
+// A pause this long ends a session.
+const longest_pause = 30m
+
+pub data Tally {
+  // The session's standing answers, with the oldest first.
+  verdicts: List<Verdict> = [],
+  spared: Int = 0,
+  // The latest of them, while it can still be taken back.
+  undoable: ListedAnswer? = none,
+}
+
+export query tally(user: User, now: Now, db: State) -> Tally {
+  var found = Tally {}, later: Moment = now
+  for (id, answer) in access.own_answers(db, user).reversed() {
+    if later - answer.at >= longest_pause { break }
+    later = answer.at
+    if answer.withdrawal is not none { continue }
+    if found.verdicts.is_empty() and access.is_fresh(answer, now) {
+      found.undoable = ListedAnswer(db, id, answer)
+    }
+
+    found.verdicts.push(answer.verdict)
+    found.spared += answer.spared
+  }
+
+  found.verdicts.reverse()
+  found
+}
+
+// Returns the pair to ask again, unless other answers have settled it meanwhile.
+export mutation take_back(user: User, edit db: State, edit tx: Tx, id: AnswerId) -> Question? {
+  pair = access.answer_to_take_back(db, user, id, tx.now).pair
+  withdrawals.mark_withdrawn(edit db, tx, id, :taken_back)
+  if db.grouping().known_same(pair.first, pair.second) is none { Question(db, pair) } else { none }
+}
