@@ -90,17 +90,18 @@ export query places(_: Staff, db: State) -> List<Text> {
   Set.of(all_cards(db).map(card => card.place)).into_list().sorted_by(it => text_search.fold(it))
 }
 
-// The text that a search looks through.
-pub fn Card.searched_text(self) -> Text {
-  markings = @markings.map(marking => marking.label).join(" ")
-  "{sighting_label(@number)} {@date} {@place} {markings} {@remarks}"
+// A sighting's label has to be typed in full, so that S-1 doesn't also find S-10.
+pub fn Card.is_found_by(self, word: Str) -> Bool {
+  text_search.equals_no_case(sighting_label(@number), word)
+    or text_search.contains("{@date} {@place} {@remarks}", word)
+    or @markings.any(marking => text_search.contains(marking.label, word))
 }
 
 export query list(_: Staff, db: State, query: Query) -> ServerPage<Card> {
   (words, sides) = (query.search_words(), query.filter_values("side"))
   var found = all_cards(db)
   found.retain(card => sides.is_empty() or sides.has(card.side.name))
-  found.retain(card => words.all(word => text_search.contains(card.searched_text(), word)))
+  found.retain(card => words.all(word => card.is_found_by(word)))
   order = query.order("-sighting")
   match order.field {
     "date" => found.sort_by(card => card.date)

@@ -122,6 +122,10 @@ pub fn State.is_similar_pair(self, pair: Pair) -> Bool {
     and are_similar(first.description.look(pair.first), second.description.look(pair.second))
 }
 
+pub fn State.standing_answers_about(self, number: SightingNumber) -> List<AnswerId> {
+  @answers.all_with_key(it => it.standing_about, number).keys()
+}
+
 // The catalog as the standing answers have it. This is the only place that animals come from.
 pub fn State.grouping(self) -> Grouping {
   // It has every standing "same" and "different", and nothing else.

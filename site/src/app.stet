@@ -2,6 +2,8 @@
 import calls { CallError }
 import site
 import ./account_screen
+import ./animal_screen
+import ./animals_screen
 import ./answers_screen
 import ./home_screen
 import ./layout { Layout }

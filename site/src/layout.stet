@@ -37,6 +37,7 @@ pub view Shell(children: view()) in Layout {
         <NavLink section=""><Icon name={icons.house}/>"Home"</NavLink>
         <NavLink section="match"><Icon name={icons.git_compare_arrows}/>"Match"</NavLink>
         if @is_researcher {
+          <NavLink section="animals"><Icon name={icons.book_open}/>"Animals"</NavLink>
           <NavLink section="sightings"><Icon name={icons.binoculars}/>"Sightings"</NavLink>
           <NavLink section="answers"><Icon name={icons.list_checks}/>"Answers"</NavLink>
           <NavLink section="people"><Icon name={icons.users}/>"People"</NavLink>

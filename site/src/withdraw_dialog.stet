@@ -5,7 +5,7 @@ import widgets/dialog
 import widgets/toasts
 import ../../share/whales { animal_label, pair_label, sighting_label }
 import ../../src/answers { ListedAnswer }
-import ../../src/withdrawals { Effect }
+import ../../src/withdrawals { Effect, Split }
 import ./layout { Field }
 
 pub view WithdrawButton(answer: ListedAnswer, on.click) {
@@ -49,21 +49,10 @@ view WithdrawForm(effect: Effect, on.close, on.done) {
     }
   >
     <div class="stack effect">
-      for split in effect.splits {
-        <p class="alert warning">
-          "{animal_label(split.animal)} will split into {split.parts.size} animals:"
-        </p>
-        <ul>
-          for i, part in split.parts key i {
-            <li>{locale.list(part.map(it => sighting_label(it)))}</li>
-          }
-        </ul>
-      }
+      for split in effect.splits { <SplitWarning split={split}/> }
       if effect.splits.is_empty() { <p>"No animal will split."</p> }
       if effect.reopened > 0 {
-        <p>
-          "{effect.reopened.with_noun("pair", "pairs")} will be unsettled again, with whatever followed."
-        </p>
+        <p>"{effect.reopened.with_noun("pair", "pairs")} will be unsettled again."</p>
       }
       if effect.still_known > 0 {
         <p>"{effect.still_known.with_noun("pair", "pairs")} will stay settled by other answers."</p>
@@ -75,4 +64,17 @@ view WithdrawForm(effect: Effect, on.close, on.done) {
       <button type="button" on.click={on.close()}>"Cancel"</button>
     </footer>
   </form>
+}
+
+view SplitWarning(split: Split) {
+  <div class="alert warning">
+    <div>
+      <strong>"{animal_label(split.animal)} will split into {split.parts.size} animals:"</strong>
+      <ul>
+        for i, part in split.parts key i {
+          <li>{locale.list(part.map(it => sighting_label(it)))}</li>
+        }
+      </ul>
+    </div>
+  </div>
 }

@@ -1,0 +1,75 @@
+// The researchers' table of animals.
+import locale
+import extra/data_table { DataTable, Query }
+import ../../share/whales { animal_label }
+import ../../src/animals { Animal }
+import ./layout { Shell }
+import ./sketch { Sketch }
+
+view AnimalsScreen(
+  edit search: Text = "",
+  edit filter: Text = "",
+  edit sort: Text = "",
+  edit page: Int = 1,
+  edit page_size: Int = 25,
+) at "/animals" in Shell {
+  live query = Query {
+    search: @search,
+    filter: @filter,
+    sort: @sort,
+    page: @page,
+    page_size: @page_size,
+  }
+
+  live found = await Server.animals.list(Query {
+    search: @search,
+    filter: @filter,
+    sort: @sort,
+    page: @page,
+    page_size: @page_size,
+  })
+
+  live columns = [
+    data_table.column("animal", "Animal"),
+    data_table.column("sighting_count", "Sightings", numeric: true),
+    data_table.column("first_seen", "First seen"),
+    data_table.column("last_seen", "Last seen"),
+    data_table.column("places", "Places", sortable: false, cell_class: "wrap"),
+  ]
+  live table = data_table.table(
+    @found.rows,
+    animal => "{animal.number}",
+    @columns,
+    @query,
+    default_sort: "-sighting_count",
+    server_total: @found.total,
+    is_loading: @found.query != @query,
+    on.query: (@search, @filter, @sort, @page, @page_size) = value.parts(),
+  )
+
+  task live { await Server.follow_changes() }
+
+  <title>"Animals"</title>
+  <header>
+    <hgroup>
+      <h1>"Animals"</h1>
+      <p>"Sightings that are joined by a chain of matches count as one animal."</p>
+    </hgroup>
+  </header>
+  <DataTable table={@table} label="Animals" empty="Animals appear here once there are sightings.">
+    view cell(animal, field) { <Cell animal={animal} field={field}/> }
+  </DataTable>
+}
+
+view Cell(animal: Animal, field: Str) {
+  match field {
+    "animal" => <span class="with-thumbnail">
+      <Sketch side={animal.latest.side} markings={animal.latest.markings}/>
+      <a class="row-link" href="/animals/{animal.number}">{animal_label(animal.number)}</a>
+    </span>
+    "sighting_count" => "{animal.sighting_count}"
+    "first_seen" => "{locale.date(animal.first_seen)}"
+    "last_seen" => "{locale.date(animal.latest.date)}"
+    else => "{animal.places.join(" · ")}"
+  }
+}

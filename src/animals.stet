@@ -1,0 +1,97 @@
+// The catalog of animals, and each one's history, which only researchers browse.
+import fields
+import text_search
+import time
+import extra/data_table { Query, ServerPage }
+import server/backend { Staff }
+import ../share/whales { animal_label }
+import ./access
+import ./answers { ListedAnswer }
+import ./grouping { Grouping }
+import ./sightings { Card, all_cards }
+import ./state { SightingNumber, State }
+
+pub data Animal {
+  key number: SightingNumber,
+  sighting_count: Int,
+  first_seen: time.Date,
+  latest: Card,
+  // In the order that it was first seen at each.
+  places: List<Text>,
+}
+
+pub Animal is fields.Fields
+
+// `cards` are its sightings, from the earliest on.
+fn Animal.new(number: SightingNumber, cards: [Card]) -> Animal {
+  Animal {
+    number,
+    sighting_count: cards.size,
+    first_seen: cards[0].date,
+    latest: cards[cards.size - 1],
+    places: Set.of(cards.map(card => card.place)).into_list(),
+  }
+}
+
+// Returns each animal's sightings, from the earliest on.
+fn cards_by_animal(db: State, grouping: Grouping) -> Map<SightingNumber, List<Card>> {
+  all_cards(db).sorted_by(card => card.date).group_by(card => grouping.animal_of(card.number))
+}
+
+export query list(_: Staff, db: State, query: Query) -> ServerPage<Animal> {
+  var found = List<Animal>(), words = query.search_words()
+  for number, cards in cards_by_animal(db, db.grouping()) {
+    is_found = words.all(word => {
+      text_search.equals_no_case(animal_label(number), word)
+        or cards.any(card => card.is_found_by(word))
+    })
+
+    if is_found { found.push(Animal(number, cards)) }
+  }
+
+  // The list is turned round at the end, so this leaves ties in the order of their numbers.
+  order = query.order("-sighting_count")
+  found.sort_by(it => if order.is_descending { -Int(it.number) } else { Int(it.number) })
+  match order.field {
+    "sighting_count" => found.sort_by(it => it.sighting_count)
+    "first_seen" => found.sort_by(it => it.first_seen)
+    "last_seen" => found.sort_by(it => it.latest.date)
+    else => found.sort_by(it => it.number)
+  }
+
+  if order.is_descending { found.reverse() }
+  query.page_of(found)
+}
+
+// An answer that tells an animal from the animal `other`.
+pub data Difference { other: SightingNumber, answer: ListedAnswer }
+
+pub data History {
+  animal: Animal,
+  sightings: List<Card>,
+  matches: List<ListedAnswer> = [],
+  differences: List<Difference> = [],
+}
+
+// Any of its sightings will do for `number`, so a link still works after the catalog regroups.
+export query history(staff: Staff, db: State, number: SightingNumber) -> History {
+  _ = access.sighting(db, staff, number)
+  grouping = db.grouping()
+  animal = grouping.animal_of(number)
+  cards =
+    all_cards(db).filter(it => grouping.animal_of(it.number) == animal).sorted_by(it => it.date)
+  var found = History { animal: Animal(animal, cards), sightings: cards }
+  ids = cards.flat_map(card => db.standing_answers_about(card.number))
+  for id in Set.of(ids).into_list().sorted() {
+    answer = ListedAnswer(db, id, db.answers.get(id) else panic("it's in the index"))
+    ends = [grouping.animal_of(answer.first), grouping.animal_of(answer.second)]
+    other = if ends[0] == animal { ends[1] } else { ends[0] }
+    match answer.verdict {
+      :same => found.matches.push(answer)
+      :different => found.differences.push(Difference { other, answer })
+      :unsure => {}
+    }
+  }
+
+  found
+}

@@ -1,0 +1,89 @@
+import calls { Seen }
+import test_tabs { css }
+import server/scenarios { TestClient }
+import ../share/whales { Verdict }
+import ./account { joined, signed_in }
+import ./main { play }
+import ./matching { Question }
+import ./sightings { column, entry, sketched }
+
+with scenarios, test_tabs
+
+// Answers for two sightings, whatever they look like.
+pub fn judge(
+  person: TestClient,
+  researcher: TestClient,
+  first: Int,
+  second: Int,
+  verdict: Verdict,
+) {
+  cards = researcher.send(Server.sightings.list(Query { sort: "sighting" })).rows
+  question = Question { first: cards[first - 1], second: cards[second - 1] }
+  expect person.send(Server.matching.answer(Seen.of(question), verdict)) is :saved(_)
+}
+
+// Ann has matched 2 with 3 and 3 with 5, which weren't entered in order of time, and told 1 from 5.
+pub fn play_with_history(scene: fn(TestClient)) {
+  play(() => {
+    (rae, ann) = (signed_in("admin"), joined("ann"))
+    for typed in [
+      entry([:knuckles], date: "2023-01-05", place: "Glacier Bay"),
+      entry([:knuckles, :diatoms], date: "2026-02-01", place: "Maui"),
+      entry([:knuckles], date: "2021-07-04", place: "Icy Strait"),
+      entry([:dark_spots], date: "2024-07-04", side: :flukes),
+      entry([:knuckles], date: "2024-03-09", place: "Maui"),
+    ] {
+      _ = rae.send(Server.sightings.add(typed))
+    }
+
+    judge(ann, rae, 2, 3, :same)
+    judge(ann, rae, 3, 5, :same)
+    judge(ann, rae, 1, 2, :unsure)
+    judge(ann, rae, 1, 5, :different)
+    scene(rae)
+  })
+}
+
+test "the catalog lists each animal, with the most often seen first" {
+  play_with_history(rae => {
+    tab = rae.open_tab("/animals")
+    expect column(tab, 1) == ["W-2", "W-1", "W-4"] and column(tab, 2) == ["3", "1", "1"]
+    expect tab.texts(css("tbody tr:first-child > *"))[2..]
+      == ["Jul 4, 2021", "Feb 1, 2026", "Icy Strait · Maui"]
+    expect sketched(tab, "tbody tr:first-child") == [:knuckles, :diatoms]
+    tab.visit("/animals?sort=last_seen")
+    expect column(tab, 1) == ["W-1", "W-4", "W-2"]
+    tab.visit("/animals?sort=-first_seen")
+    expect column(tab, 1) == ["W-4", "W-1", "W-2"]
+    tab.visit("/animals?search={each("s-5", "w-2", "icy+diatom")}")
+    expect column(tab, 1) == ["W-2"]
+  })
+}
+
+test "an animal's history is in order of time, with the answers that it rests on" {
+  play_with_history(rae => {
+    tab = rae.open_tab("/animals/5")
+    expect tab.texts(css("h1")) == ["W-2"]
+    expect tab.texts(css(".stats dd")) == ["3", "2", "Jul 4, 2021", "Feb 1, 2026"]
+    expect tab.texts(css(".history strong"))
+      == ["Jul 4, 2021, Icy Strait", "Mar 9, 2024, Maui", "Feb 1, 2026, Maui"]
+    expect tab.texts(css(".matches li p")) == ["S-2 and S-3", "S-3 and S-5"]
+    expect tab.texts(css(".differences li p")) == ["W-1, by S-1 and S-5"]
+    expect tab.texts(css(".diagram text")) == ["S-3", "2021", "S-5", "2024", "S-2", "2026"]
+    expect tab.attribute(css(`path[aria-label="S-2 and S-3"]`), "d") == "M28 70A56 35 0 0 1 140 70"
+  })
+}
+
+test "withdrawing a match regroups the history that's on the screen" {
+  play_with_history(rae => {
+    tab = rae.open_tab("/animals/5")
+    tab.click("Withdraw ann's answer for S-2 and S-3")
+    tab.click("Withdraw")
+    expect tab.texts(css("h1")) == ["W-3"] and tab.count(css(".history li")) == 2
+    tab.visit("/animals/2")
+    expect tab.is_visible("This sighting hasn't been matched with another.")
+    expect tab.is_visible("No other animal yet.")
+    tab.visit("/animals/9")
+    expect tab.is_visible("S-9 isn't in the catalog.")
+  })
+}
