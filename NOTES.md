@@ -35,3 +35,5 @@ The catalog:
 - A sighting needs at least one marking. Its date is from 1900 on, and has to have begun somewhere on Earth.
 - An animal goes by the lowest number among its sightings, so S-4 and S-9 make W-4.
 - The sample can only be loaded into an empty catalog. Its answers are in the name of whoever loads it.
+- Correcting a sighting's side or markings, or removing it, withdraws the answers about it. Their authors may answer again. Correcting anything else leaves them standing.
+- A sighting's number is never used again.

@@ -24,6 +24,9 @@ fieldset[name=code] { display: contents }
 .remarks { white-space: pre-line; overflow-wrap: anywhere }
 .sighting-form { display: grid; grid-template-columns: repeat(auto-fit, minmax(min(24rem, 100%), 1fr)); gap: 1.5rem 3rem; align-items: start; max-width: none }
 .sighting-form > :not(.stack) { grid-column: 1 / -1 }
+.facts { display: grid; grid-template-columns: max-content 1fr; align-content: start; gap: 0.75rem 1.5rem }
+.facts > * { margin: 0 }
+.facts dt { color: var(--muted-foreground); font-weight: normal }
 .checklist { display: grid; grid-template-columns: repeat(auto-fill, minmax(13rem, 1fr)); gap: 0.6rem 1rem }
 
 /* Each answer has one color everywhere. */

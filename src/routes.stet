@@ -5,12 +5,14 @@ import ./account
 import ./account_mail
 import ./animals
 import ./answers
+import ./corrections
 import ./matching
 import ./overview
 import ./people
 import ./reset
 import ./sample
 import ./sessions
+import ./sighting_details
 import ./sightings
 import ./state { database }
 import ./withdrawals
@@ -26,12 +28,14 @@ pub fn add(edit router: backend.Router) {
   account.add_routes(edit router)
   animals.add_routes(edit router)
   answers.add_routes(edit router)
+  corrections.add_routes(edit router)
   matching.add_routes(edit router)
   overview.add_routes(edit router)
   people.add_routes(edit router)
   reset.add_routes(edit router)
   sample.add_routes(edit router)
   sessions.add_routes(edit router)
+  sighting_details.add_routes(edit router)
   sightings.add_routes(edit router)
   withdrawals.add_routes(edit router)
   backend.add_sign_out(edit router, database)

@@ -54,7 +54,7 @@ pub fn all_looks(db: State) -> List<Look> {
 // An earlier year is surely a slip, such as 0027 for 2027.
 const first_year = 1900
 
-fn Entry.checked(self, now: Moment) -> Description {
+pub fn Entry.checked(self, now: Moment) -> Description {
   if not has_begun(@date, now) {
     fail calls.invalid("That day hasn't come yet.", field: "date")
   }

@@ -73,18 +73,18 @@ test "the table lists the newest sighting first, and can be sorted, searched and
     }
 
     tab.reload()
-    expect column(tab, 1) == ["S-3", "S-2", "S-1"]
-    expect column(tab, 2) == ["Jan 20, 2026", "Aug 9, 2025", "May 2, 2026"]
-    expect column(tab, 4) == ["Left side", "Flukes", "Left side"]
-    expect column(tab, 5)[2] == "Knuckles on tail stock, Orca rake marks"
+    expect column(tab, 2) == ["S-3", "S-2", "S-1"]
+    expect column(tab, 3) == ["Jan 20, 2026", "Aug 9, 2025", "May 2, 2026"]
+    expect column(tab, 5) == ["Left side", "Flukes", "Left side"]
+    expect column(tab, 6)[2] == "Knuckles on tail stock, Orca rake marks"
     tab.visit("/sightings?sort=date")
-    expect column(tab, 1) == ["S-2", "S-3", "S-1"]
+    expect column(tab, 2) == ["S-2", "S-3", "S-1"]
     tab.visit("/sightings?sort=place")
-    expect column(tab, 3) == ["Icy Strait", "Maui", "Sitka Sound"]
+    expect column(tab, 4) == ["Icy Strait", "Maui", "Sitka Sound"]
     tab.visit("/sightings?search=knuckles+2026-05")
-    expect column(tab, 1) == ["S-1"]
+    expect column(tab, 2) == ["S-1"]
     tab.visit("/sightings?filter=side:flukes")
-    expect column(tab, 1) == ["S-2"]
+    expect column(tab, 2) == ["S-2"]
   })
 }
 
@@ -115,7 +115,7 @@ test "a researcher enters a sighting, and its sketch follows the checklist" with
     tab.click(css("[role=option]", text: "Icy Strait"))
     expect tab.value("Place") == "Icy Strait"
     tab.click("Back to the sightings")
-    expect tab.texts(css("tbody tr > *"))
+    expect tab.texts(css("tbody tr > *"))[1..]
       == ["S-1", "Jun 14, 2026", "Icy Strait", "Flukes", "Dark spots"]
     expect sketched(tab, "tbody") == [:dark_spots]
   })

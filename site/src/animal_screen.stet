@@ -70,7 +70,9 @@ view SightingRow(card: Card) {
     <Sketch side={card.side} markings={card.markings}/>
     <div>
       <strong>"{locale.date(card.date)}, {card.place}"</strong>
-      <small>"{sighting_label(card.number)} · {card.side.label}"</small>
+      <small>
+        <a href="/sightings/{card.number}">{sighting_label(card.number)}</a>" · {card.side.label}"
+      </small>
       <p>{card.markings.map(marking => marking.label).join(", ")}</p>
       <p class="remarks muted">{card.remarks}</p>
     </div>

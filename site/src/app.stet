@@ -11,6 +11,7 @@ import ./match_screen
 import ./people_screen
 import ./reset_screens
 import ./sighting_form
+import ./sighting_screen
 import ./sightings_screen
 import ./sign_in { Welcome }
 

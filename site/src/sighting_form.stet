@@ -1,10 +1,11 @@
-// The form in which a researcher describes a sighting.
+// The forms in which a researcher adds a sighting or corrects one.
 import editing { Draft }
 import router
 import text_search
 import widgets/combobox
 import widgets/toasts
 import ../../share/whales { Side, sighting_label }
+import ../../src/corrections
 import ../../src/sightings { Entry }
 import ./layout { Field, Shell }
 import ./sketch { Sketch }
@@ -29,6 +30,38 @@ view NewSightingScreen() at "/new-sighting" in Shell {
     <footer>
       <button class="primary">"Add sighting"</button>
       <button type="button" on.click={router.push("/sightings")}>"Back to the sightings"</button>
+    </footer>
+  </form>
+}
+
+view CorrectionScreen(number: u32) at "/sightings/{number}/correct" in Shell {
+  live saved = await Server.corrections.editable(number)
+  var draft = Draft.of(@saved.entry)
+  live changes_look = @draft.side.value() != @saved.entry.side
+    or Set.of(@draft.markings.value() else []) != Set.of(@saved.entry.markings)
+
+  task live { await Server.follow_changes() }
+
+  <title>"Correct {sighting_label(number)}"</title>
+  <h1>"Correct {sighting_label(number)}"</h1>
+  <form
+    class="sighting-form"
+    edits={edit @draft}
+    key={number}
+    on.submit={
+      await Server.corrections.correct(number, form)
+      router.push("/sightings/{number}")
+    }
+  >
+    <EntryFields entry={edit @draft}/>
+    if @changes_look and @saved.standing_answers > 0 {
+      <p class="alert warning" role="status">
+        "Saving this withdraws {@saved.standing_answers.with_noun("answer", "answers")} about the old side and markings, and the catalog regroups."
+      </p>
+    }
+    <footer>
+      <button class="primary">"Save"</button>
+      <button type="button" on.click={router.push("/sightings/{number}")}>"Cancel"</button>
     </footer>
   </form>
 }

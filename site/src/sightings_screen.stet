@@ -1,7 +1,10 @@
 // The researchers' table of sightings.
+import calls
 import locale
 import extra/data_table { DataTable, Query }
+import widgets/dialog
 import ../../share/whales { Side, sighting_label }
+import ../../src/corrections
 import ../../src/sightings { Card }
 import ./layout { Shell }
 import ./sketch { Sketch }
@@ -43,6 +46,7 @@ view SightingsScreen(
     @columns,
     @query,
     default_sort: "-sighting",
+    selectable: true,
     server_total: @found.total,
     is_loading: @found.query != @query,
     on.query: (@search, @filter, @sort, @page, @page_size) = value.parts(),
@@ -56,15 +60,46 @@ view SightingsScreen(
     <a class="button primary" href="/new-sighting">"Add a sighting"</a>
   </header>
   <DataTable table={@table} label="Sightings" empty="No sightings have been entered yet.">
+    view buttons() {
+      if not @table.selected_rows().is_empty() {
+        <RemoveButton cards={@table.rows_when_selected()} on.done={@table.clear_selection()}/>
+      }
+    }
     view cell(card, field) { <Cell card={card} field={field}/> }
   </DataTable>
+}
+
+view RemoveButton(cards: List<Card>, on.done) {
+  live decision = calls.deciding_on(cards)
+  live what = cards.size.with_noun("sighting", "sightings")
+
+  <button
+    class="danger"
+    on.click={
+      if await confirm_removal(@what) {
+        await Server.corrections.remove(@decision.seen)
+        await on.done()
+      }
+    }
+  >
+    "Remove {@what}"
+  </button>
+}
+
+pub fn confirm_removal(what: Str) -> Bool {
+  await dialog.confirm(
+    "Remove {what}?",
+    detail: "Any answers about what's removed are withdrawn, and the catalog regroups. This can't be undone.",
+    accept: "Remove for good",
+    is_destructive: true,
+  )
 }
 
 view Cell(card: Card, field: Str) {
   match field {
     "sighting" => <span class="with-thumbnail">
       <Sketch side={card.side} markings={card.markings}/>
-      {sighting_label(card.number)}
+      <a class="row-link" href="/sightings/{card.number}">{sighting_label(card.number)}</a>
     </span>
     "date" => "{locale.date(card.date)}"
     "place" => "{card.place}"

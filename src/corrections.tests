@@ -1,0 +1,94 @@
+import test_tabs { css }
+import extra/data_table
+import server/scenarios { TestClient, becomes_true }
+import ./account { joined }
+import ./animals { play_with_history }
+import ./matching { next_pair, play_with_look_alikes, say, shown_pair }
+import ./overview
+import ./sightings { column, entry }
+
+with scenarios, test_tabs
+
+pub fn correct_to(researcher: TestClient, number: u32, typed: Entry) {
+  was = researcher.send(Server.corrections.editable(number)).entry
+  _ = researcher.send(Server.corrections.correct(number, Edit.of(was, typed)))
+}
+
+test "correcting the place keeps the answers, and correcting the markings withdraws them" {
+  play_with_history(rae => {
+    tab = rae.open_tab("/sightings/5")
+    tab.click("Correct")
+    tab.type("Place", "Lanai")
+    tab.type("Field notes", "Photo 114")
+    expect tab.count(css(".alert")) == 0
+    tab.click("Save")
+    expect tab.is_visible("Mar 9, 2024, Lanai")
+    expect tab.texts(css(".facts dd"))
+      == ["W-2", "Left side", "Knuckles on tail stock", "Photo 114", "Admin"]
+
+    tab.click("Correct")
+    tab.click("Rope scars")
+    expect tab.has_text(css(".alert"), "Saving this withdraws 2 answers")
+    tab.click("Save")
+    expect tab.texts(css(".facts dd"))[0] == "W-5"
+    tab.visit("/answers?search=s-5")
+    expect column(tab, 6) == List.filled(2, "Withdrawn when Admin changed a sighting")
+  })
+}
+
+test "a correction doesn't overwrite another that was saved meanwhile" {
+  play_with_look_alikes(1, rae => {
+    was = rae.send(Server.corrections.editable(1)).entry
+    correct_to(rae, 1, entry([:diatoms]))
+    late = Edit.of(was, entry([:barnacles]))
+    expect rae.send(Server.corrections.correct(1, late)) fails e and e.code == "changed_elsewhere"
+    expect joined("ann").send(Server.corrections.correct(1, late)) fails e and e.kind is :forbidden
+  })
+}
+
+test "a volunteer who was looking at the old description is shown the new one instead" {
+  play_with_look_alikes(2, rae => {
+    tab = joined("ann").open_tab("/match")
+    correct_to(rae, 2, entry([:knuckles, :diatoms]))
+    tab.click("Same")
+    expect tab.is_visible("A researcher has just corrected one of these sightings.")
+    expect tab.texts(css(".only-here")) == ["Yellow diatom film"]
+    expect rae.send(Server.overview.totals()).answered_pairs == 0
+  })
+}
+
+test "a volunteer is asked again about a sighting whose markings were corrected" {
+  play_with_look_alikes(2, rae => {
+    ann = joined("ann")
+    say(ann, 1, 2, each(:same, :unsure))
+    correct_to(rae, 2, entry([:knuckles, :diatoms]))
+    expect next_pair(ann) == (1, 2)
+  })
+}
+
+test "removing a sighting breaks the chain that went through it, and its number isn't reused" {
+  play_with_history(rae => {
+    tab = rae.open_tab("/sightings/3")
+    tab.click("Remove")
+    tab.click("Remove for good")
+    expect tab.address() == "/sightings" and column(tab, 2) == ["S-5", "S-4", "S-2", "S-1"]
+    expect rae.send(Server.overview.totals()).animals == 4
+
+    tab.click(css("thead input"))
+    tab.click("Remove 4 sightings")
+    tab.click("Remove for good")
+    expect tab.is_visible("No sightings have been entered yet.")
+    expect rae.send(Server.sightings.add(entry([:knuckles]))) == 6
+  })
+}
+
+test "a volunteer whose sighting has been removed is told, and moves on" {
+  play_with_look_alikes(2, rae => {
+    tab = joined("ann").open_tab("/match")
+    newest = rae.send(Server.sightings.list(data_table.Query {})).rows[..1]
+    rae.send(Server.corrections.remove(Seen.of(copy newest)))
+    tab.click("Same")
+    expect tab.is_visible("One of these sightings isn't in the catalog any more.")
+    expect tab.is_visible("You're all caught up")
+  })
+}
