@@ -47,3 +47,6 @@ fieldset[name=code] { display: contents }
 .chain-link { display: flex; flex-wrap: wrap; align-items: center; gap: 0.5rem; padding: 0.6rem 0; padding-inline-start: 3.25rem; border-inline-start: 3px solid var(--primary) }
 .chain > .chain-link { margin-inline-start: calc(2.5rem - 1.5px) }
 .chain-link.crossing { border-inline-start: 3px dotted var(--muted-foreground) }
+.findings { display: flex; flex-wrap: wrap; align-items: start; gap: 2rem }
+.findings > div { flex: 3 1 34rem }
+.findings > section { flex: 1 1 21rem }

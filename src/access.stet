@@ -29,33 +29,38 @@ pub fn own_answers(db: State, user: User) -> List<(AnswerId, Answer)> {
   db.answers.all_with_key(it => it.author, user.id).map(row => (row.key(), row.value()))
 }
 
-// Returns the pair if the user may answer for it. A researcher may for any two sightings, since she
-// may know what no description shows, as when she saw both sides of one whale.
-pub fn pair_to_answer(db: State, user: User, one: SightingNumber, other: SightingNumber) -> Pair {
+pub fn existing_pair(db: State, one: SightingNumber, other: SightingNumber) -> Pair {
   pair = Pair.between(one, other) else fail calls.invalid("Choose two different sightings.")
   if not db.sightings.has(one) or not db.sightings.has(other) {
     fail calls.not_found("One of these sightings isn't in the catalog any more.")
   }
 
+  pair
+}
+
+// Returns the pair if the user may answer for it. A researcher may for any two sightings, since she
+// may know what no description shows, as when she saw both sides of one whale.
+pub fn pair_to_answer(db: State, user: User, one: SightingNumber, other: SightingNumber) -> Pair {
+  pair = existing_pair(db, one, other)
   if not is_researcher(user) and not db.is_similar_pair(pair) {
     fail calls.forbidden("These sightings aren't alike enough to be compared.")
   }
 
-  for (_, earlier) in own_answers(db, user) {
-    if earlier.pair != pair or not bars_another_answer(user, earlier) { continue }
-    if earlier.withdrawal is none {
-      fail calls.forbidden("You've already answered for this pair.")
-    }
-
-    fail calls.forbidden("Your answer for this pair was withdrawn, so it's for someone else now.")
-  }
-
+  if reason_barred(db, user.id, pair) is some(reason) { fail calls.forbidden(reason) }
   pair
 }
 
+// Returns why an earlier answer of theirs keeps them from answering for this pair, if one does.
+pub fn reason_barred(db: State, user_id: Str, pair: Pair) -> Text? {
+  own = db.answers.all_with_key(it => it.author, user_id).values()
+  earlier = try own.first_where(it => it.pair == pair and bars_another_answer(user_id, it))
+  if earlier.withdrawal is none { return "You've already answered for this pair." }
+  "Your answer for this pair was withdrawn, so it's for someone else now."
+}
+
 // An answer that a researcher has doubted needs a second opinion, so its author can't put it back.
-pub fn bars_another_answer(user: User, earlier: Answer) -> Bool {
-  earlier.author_id == user.id
+pub fn bars_another_answer(user_id: Str, earlier: Answer) -> Bool {
+  earlier.author_id == user_id
     and (earlier.withdrawal is none or earlier.withdrawal?.cause == Cause.doubted)
 }
 

@@ -38,6 +38,7 @@ test "only researchers can tell what a volunteer's email address is" with scenar
 const only_for_researchers: List<Text> = [
   "/_calls/animals/*",
   "/_calls/answers/list",
+  "/_calls/comparing/*",
   "/_calls/corrections/*",
   "/_calls/people/*",
   "/_calls/sighting_details/*",

@@ -83,7 +83,7 @@ export query history(staff: Staff, db: State, number: SightingNumber) -> History
   var found = History { animal: Animal(animal, cards), sightings: cards }
   ids = cards.flat_map(card => db.standing_answers_about(card.number))
   for id in Set.of(ids).into_list().sorted() {
-    answer = ListedAnswer(db, id, db.answers.get(id) else panic("it's in the index"))
+    answer = answers.listed(db, id)
     ends = [grouping.animal_of(answer.first), grouping.animal_of(answer.second)]
     other = if ends[0] == animal { ends[1] } else { ends[0] }
     match answer.verdict {

@@ -37,6 +37,10 @@ pub fn ListedAnswer.new(db: State, id: AnswerId, answer: Answer) -> ListedAnswer
   }
 }
 
+pub fn listed(db: State, id: AnswerId) -> ListedAnswer {
+  ListedAnswer(db, id, db.answers.get(id) else panic("an answer is never erased"))
+}
+
 fn explain(db: State, withdrawal: Withdrawal) -> Text {
   name = account.name_of(db, withdrawal.by)
   event = match withdrawal.cause {

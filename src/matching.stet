@@ -4,24 +4,15 @@ import crc
 import server/backend { Tx, User }
 import ../share/whales { Verdict }
 import ./access
-import ./account
-import ./conflicts
-import ./grouping { Grouping }
-import ./judgments { Judgment, all_true_in, can_add, can_all_be_true, is_true_in }
+import ./evidence { Evidence }
 import ./pairs { Pair, Queue }
 import ./sightings { Card, all_looks, card_of }
-import ./state { Answer, AnswerId, State, judgment_of }
+import ./state { Answer, State }
 
 pub data Question { first: Card, second: Card }
 
-// An earlier answer, which leads on to the sighting `to`.
-pub data Link { key id: AnswerId, verdict: Verdict, author: Text, at: Moment, to: Card }
-
-// The answers that rule one out, as a chain from its first sighting to its second.
-pub data Conflict { start: Card, links: List<Link> }
-
 // `spared` is how many other pairs the answer has settled.
-pub type Outcome = saved(spared: Int) | refused(Conflict)
+pub type Outcome = saved(spared: Int) | refused(Evidence)
 
 pub fn Question.new(db: State, pair: Pair) -> Question {
   Question { first: card_of(db, pair.first), second: card_of(db, pair.second) }
@@ -33,11 +24,11 @@ export query next(user: User, db: State) -> Question? {
   Question(db, try queue_for(db, user).choose(open))
 }
 
-pub fn queue_for(db: State, user: User) -> Queue {
+fn queue_for(db: State, user: User) -> Queue {
   var queue = Queue { seed: crc.crc32(0, user.id) }
   for row in db.answers.all() {
     answer = row.value()
-    if access.bars_another_answer(user, answer) { queue.not_for_her.add(answer.pair) }
+    if access.bars_another_answer(user.id, answer) { queue.not_for_her.add(answer.pair) }
     if answer.verdict == :unsure and answer.withdrawal is none {
       queue.unsure_counts.increment(answer.pair)
     }
@@ -73,29 +64,10 @@ pub fn record(edit db: State, take answer: Answer) -> Outcome {
 
   if answer.judgment() is some(judgment) {
     grouping = db.grouping()
-    if not grouping.allows(judgment) { return :refused(conflict(db, judgment)) }
+    if not grouping.allows(judgment) { return :refused(evidence.against(db, judgment)) }
     answer.spared = pairs.count_spared(all_looks(db), grouping, judgment)
   }
 
   db.answers.insert(db.answers.size() + 1, answer)
   :saved(answer.spared)
-}
-
-pub fn conflict(db: State, refused: Judgment) -> Conflict {
-  var ids = List<AnswerId>(), judgments = List<Judgment>()
-  for row in db.answers.all() {
-    judgments.push(row.value().judgment() else continue)
-    ids.push(row.key())
-  }
-
-  var links = List<Link>(), reached = refused.first
-  for position in conflicts.chain_against(judgments, refused) {
-    id = ids[position]
-    Answer { pair, verdict, author_id, at, .. } = db.answers.get(id) else panic("it was just read")
-    reached = if pair.first == reached { pair.second } else { pair.first }
-    author = account.name_of(db, author_id)
-    links.push(Link { id, verdict, author, at, to: card_of(db, reached) })
-  }
-
-  Conflict { start: card_of(db, refused.first), links }
 }

@@ -53,7 +53,8 @@ pub fn answer_next(person: TestClient) {
 // Writes a refusal as in "1 same (ann) 2 different (bo) 3".
 fn chain_in(outcome: Outcome) -> Text {
   :refused(found) = outcome else return "saved"
-  links = found.links.map(link => " {link.verdict.name} ({link.author}) {link.to.number}")
+  links =
+    found.links.map(link => " {link.answer.verdict.name} ({link.answer.author}) {link.to.number}")
   "{found.start.number}{links.join("")}"
 }
 

@@ -5,6 +5,7 @@ import ./account
 import ./account_mail
 import ./animals
 import ./answers
+import ./comparing
 import ./corrections
 import ./matching
 import ./overview
@@ -28,6 +29,7 @@ pub fn add(edit router: backend.Router) {
   account.add_routes(edit router)
   animals.add_routes(edit router)
   answers.add_routes(edit router)
+  comparing.add_routes(edit router)
   corrections.add_routes(edit router)
   matching.add_routes(edit router)
   overview.add_routes(edit router)

@@ -1,10 +1,10 @@
 // One animal's history, and the answers that it rests on.
 import locale
-import ../../share/whales { animal_label, pair_label, sighting_label }
+import ../../share/whales { animal_label, sighting_label }
 import ../../src/animals
 import ../../src/answers { ListedAnswer }
 import ../../src/sightings { Card }
-import ./layout { Shell }
+import ./layout { PairLink, Shell }
 import ./match_diagram { MatchDiagram }
 import ./sketch { Sketch }
 import ./withdraw_dialog { WithdrawButton, WithdrawDialog }
@@ -86,7 +86,7 @@ view AnswerRow(answer: ListedAnswer, other: u32? = none, on.withdraw) {
         if other is some(animal) {
           <a href="/animals/{animal}">{animal_label(animal)}</a> ", by "
         }
-        {pair_label(answer.first, answer.second)}
+        <PairLink first={answer.first} second={answer.second}/>
       </p>
       <small>"{answer.author}, {locale.moment_date(answer.at)}"</small>
     </div>

@@ -3,7 +3,7 @@ import locale
 import extra/data_table { DataTable, FilterOption, Query }
 import ../../share/whales { Verdict, pair_label }
 import ../../src/answers { ListedAnswer }
-import ./layout { Shell, VerdictBadge }
+import ./layout { PairLink, Shell, VerdictBadge }
 import ./withdraw_dialog { WithdrawButton, WithdrawDialog }
 
 view AnswersScreen(
@@ -60,7 +60,9 @@ view AnswersScreen(
       }
     }
     view cell(answer, field) {
-      if field != "actions" {
+      if field == "pair" {
+        <PairLink first={answer.first} second={answer.second}/>
+      } else if field != "actions" {
         <Cell answer={answer} field={field}/>
       } else if answer.status == :standing {
         <WithdrawButton answer={answer} on.click={@withdrawing = [answer.id]}/>

@@ -5,6 +5,7 @@ import ./account_screen
 import ./animal_screen
 import ./animals_screen
 import ./answers_screen
+import ./compare_screen
 import ./home_screen
 import ./layout { Layout }
 import ./match_screen

@@ -1,39 +1,43 @@
-// Shows the chain of answers that another answer conflicts with.
+// Shows a chain of answers, such as those that another answer conflicts with.
 import locale
 import widgets/dialog
 import widgets/relative_time { RelativeTime }
-import ../../share/whales { Verdict, sighting_label }
-import ../../src/matching { Conflict, Link }
+import ../../share/whales { Verdict, pair_label, sighting_label }
+import ../../src/answers { ListedAnswer }
+import ../../src/evidence { Evidence }
 import ../../src/sightings { Card }
 import ./layout { VerdictBadge }
 import ./sketch { Sketch }
 
-pub view ConflictDialog(verdict: Verdict, conflict: Conflict, on.close) {
+pub view ConflictDialog(verdict: Verdict, evidence: Evidence, on.close) {
+  live source = if evidence.links.size == 1 { "this answer says" } else { "these answers show" }
+
   <dialog.AlertDialog class="conflict" aria-label="Your answer wasn't saved" on.close={on.close()}>
     <div class="stack">
       <h2>"Your answer wasn't saved"</h2>
-      <p>"You answered “{verdict.label}”, but {conclusion(conflict)}"</p>
-      <Chain conflict={conflict}/>
+      <p>"You answered “{verdict.label}”, but {@source} that {finding(evidence)}."</p>
+      <Chain evidence={evidence}/>
       <button class="primary" autofocus on.click={on.close()}>"Continue"</button>
     </div>
   </dialog.AlertDialog>
 }
 
-fn conclusion(conflict: Conflict) -> Text {
-  end = conflict.links.last()?.to.number else conflict.start.number
-  evidence = if conflict.links.size == 1 { "this answer says" } else { "these answers show" }
-  is_same = conflict.links.all(link => link.verdict == :same)
-  finding = if is_same { "the same whale" } else { "different whales" }
-  "{evidence} that {sighting_label(conflict.start.number)} and {sighting_label(end)} are {finding}."
+pub fn finding(evidence: Evidence) -> Text {
+  end = evidence.links.last()?.to.number else evidence.start.number
+  is_same = evidence.links.all(link => link.answer.verdict == :same)
+  "{pair_label(evidence.start.number, end)} are {if is_same { "the same whale" } else { "different whales" }}"
 }
 
-pub view Chain(conflict: Conflict) {
+// `buttons` is drawn beside each answer.
+pub view Chain(evidence: Evidence, buttons: view(ListedAnswer)) {
   <ol class="chain">
-    <Stop card={conflict.start}/>
-    for link in conflict.links {
-      <li class="chain-link" class.crossing={link.verdict == :different}>
-        <VerdictBadge verdict={link.verdict}/>
-        <span class="muted">"{link.author}, " <RelativeTime at={link.at} is_past={true}/></span>
+    <Stop card={evidence.start}/>
+    for link in evidence.links key link.answer.id {
+      answer = link.answer
+      <li class="chain-link" class.crossing={answer.verdict == :different}>
+        <VerdictBadge verdict={answer.verdict}/>
+        <span class="muted">"{answer.author}, " <RelativeTime at={answer.at} is_past={true}/></span>
+        buttons(answer)
       </li>
       <Stop card={link.to}/>
     }

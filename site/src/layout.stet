@@ -4,7 +4,7 @@ import icons { Icon }
 import router
 import widgets/dialog
 import widgets/toasts
-import ../../share/whales { Verdict }
+import ../../share/whales { Verdict, pair_label }
 import ../../src/account
 import ./sign_in { SignInAgain }
 
@@ -66,4 +66,9 @@ pub view Field(label: Str, ...input) {<div><label>{label} <input .../></label></
 
 pub view VerdictBadge(verdict: Verdict) {
   <span class="badge verdict-{verdict.name}">{verdict.label}</span>
+}
+
+// Leads a researcher to the two sightings side by side.
+pub view PairLink(first: u32, second: u32) {
+  <a href="/compare/{first}/{second}">{pair_label(first, second)}</a>
 }

@@ -5,7 +5,8 @@ import locale
 import time
 import widgets/shortcuts
 import ../../share/whales { Marking, Verdict, sighting_label }
-import ../../src/matching { Conflict, Question }
+import ../../src/evidence { Evidence }
+import ../../src/matching { Question }
 import ../../src/sightings { Card }
 import ./conflict { ConflictDialog }
 import ./sketch { Sketch }
@@ -23,7 +24,7 @@ pub view QuestionView(question: Question, children: view(), on.done) {
     Verdict.all.map(it => shortcuts.Command { id: it, label: it.label, keys: key_for(it) })
   live decision = calls.deciding_on(question)
   var listener = shortcuts.Listener()
-  var refusal: (Verdict, Conflict)? = none
+  var refusal: (Verdict, Evidence)? = none
 
   action answer(verdict: Verdict) {
     skip if running
@@ -35,7 +36,7 @@ pub view QuestionView(question: Question, children: view(), on.done) {
 
     match outcome {
       :saved(_) => await on.done()
-      :refused(conflict) => @refusal = (verdict, conflict)
+      :refused(evidence) => @refusal = (verdict, evidence)
     }
   }
 
@@ -52,10 +53,7 @@ pub view QuestionView(question: Question, children: view(), on.done) {
       </hgroup>
       children()
     </header>
-    <div class="pair">
-      <Described card={question.first} other={question.second}/>
-      <Described card={question.second} other={question.first}/>
-    </div>
+    <SideBySide question={question}/>
     <div class="verdicts" aria-busy={answer.running}>
       for verdict in Verdict.all {
         <button
@@ -68,10 +66,10 @@ pub view QuestionView(question: Question, children: view(), on.done) {
         </button>
       }
     </div>
-    if @refusal is some((verdict, conflict)) {
+    if @refusal is some((verdict, evidence)) {
       <ConflictDialog
         verdict={verdict}
-        conflict={conflict}
+        evidence={evidence}
         on.close={
           @refusal = none
           on.done()
@@ -101,6 +99,13 @@ fn gap_text(days: Int) -> Text {
 
 expect [0, 1, 729, 1_092].map(gap_text)
   == ["seen on the same day", "seen 1 day apart", "seen 729 days apart", "seen about 3 years apart"]
+
+pub view SideBySide(question: Question) {
+  <div class="pair">
+    <Described card={question.first} other={question.second}/>
+    <Described card={question.second} other={question.first}/>
+  </div>
+}
 
 // Both cards list the same markings in the same order, so that they can be read across.
 view Described(card: Card, other: Card) {

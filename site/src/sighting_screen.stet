@@ -3,14 +3,17 @@ import calls
 import locale
 import router
 import ../../share/whales { animal_label, sighting_label }
+import ../../src/comparing
 import ../../src/corrections
 import ../../src/sighting_details { Details }
 import ./layout { Shell }
+import ./look_alikes { LookAlikeList }
 import ./sightings_screen { confirm_removal }
 import ./sketch { Sketch }
 
 view SightingScreen(number: u32) at "/sightings/{number}" in Shell {
   live details = await Server.sighting_details.of(number)
+  live look_alikes = await Server.comparing.look_alikes(number)
   live card = @details.card
   live decision = calls.deciding_on(List.filled(1, @card))
 
@@ -40,6 +43,7 @@ view SightingScreen(number: u32) at "/sightings/{number}" in Shell {
     <div><Sketch side={@card.side} markings={@card.markings}/></div>
     <Facts details={@details}/>
   </div>
+  <LookAlikeList number={number} found={@look_alikes}/>
 }
 
 view Facts(details: Details) {

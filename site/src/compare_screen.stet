@@ -1,0 +1,59 @@
+// Any two sightings, for a researcher. She can answer for them, or see which answers settle them.
+import ../../share/whales { pair_label }
+import ../../src/comparing { Comparison }
+import ../../src/evidence { Evidence }
+import ../../src/matching { Question }
+import ./conflict { Chain, finding }
+import ./layout { Shell }
+import ./question { QuestionView, SideBySide }
+import ./withdraw_dialog { WithdrawButton, WithdrawDialog }
+
+view CompareScreen(one: u32, other: u32) at "/compare/{one}/{other}" in Shell {
+  live comparison = await Server.comparing.compare(one, other)
+  live askable: Question? = if @comparison.standing is :open { @comparison.question } else { none }
+
+  // A question stays until she has answered it, so that she's told if her answer is refused.
+  var asked: Question? = @askable
+
+  task live { await Server.follow_changes() }
+
+  task ask_when_open {
+    restart on @askable
+
+    if @asked is none { @asked = @askable }
+  }
+
+  <title>{pair_label(min(one, other), max(one, other))}</title>
+  if @asked is some(question) {
+    <QuestionView question={question} on.done={@asked = @askable}/>
+  } else {
+    <Findings comparison={@comparison}/>
+  }
+}
+
+view Findings(comparison: Comparison) {
+  live question = comparison.question
+  var withdrawing: Int? = none
+
+  match comparison.standing {
+    :settled(evidence) => <h1>{finding(evidence)}</h1>
+    :open_to_others(reason) => <hgroup><h1>"This pair is still open"</h1><p>{reason}</p></hgroup>
+    :open => {}
+  }
+  <div class="findings">
+    <SideBySide question={@question}/>
+    if comparison.standing is :settled(evidence) {
+      <section class="stack" tabindex="-1">
+        <h2>"How we know"</h2>
+        <Chain evidence={evidence}>
+          view buttons(answer) {
+            <WithdrawButton answer={answer} on.click={@withdrawing = answer.id}/>
+          }
+        </Chain>
+      </section>
+    }
+  </div>
+  if @withdrawing is some(id) {
+    <WithdrawDialog ids={[id]} on.close={@withdrawing = none}/>
+  }
+}

@@ -1,0 +1,74 @@
+// What a researcher uses to look into any two sightings.
+import server/backend { Staff }
+import ../share/whales { Verdict }
+import ./access
+import ./evidence { Evidence }
+import ./judgments { Judgment }
+import ./matching { Question }
+import ./pairs { are_similar, likeness }
+import ./sightings { Card, all_cards, all_looks, card_of }
+import ./state { SightingNumber, State }
+
+pub type Standing =
+  | settled(Evidence)
+  | open
+  // It's open, but she can't answer for it, for this reason.
+  | open_to_others(Text)
+
+pub data Comparison { question: Question, standing: Standing }
+
+export query compare(
+  staff: Staff,
+  db: State,
+  one: SightingNumber,
+  other: SightingNumber,
+) -> Comparison {
+  pair = access.existing_pair(db, one, other)
+  standing: Standing = match db.grouping().known_same(pair.first, pair.second) {
+    some(is_same) => {
+      opposite = Judgment { first: pair.first, second: pair.second, is_same: not is_same }
+      :settled(evidence.against(db, opposite))
+    }
+    none => if access.reason_barred(db, staff.id, pair) is some(why) {
+      :open_to_others(why)
+    } else {
+      :open
+    }
+  }
+
+  Comparison { question: Question(db, pair), standing }
+}
+
+// `known` is none while the pair is open.
+pub data LookAlike { card: Card, likeness: Int, known: Verdict? }
+
+// `closest` has the most alike of all `count` of them.
+pub data LookAlikes { closest: List<LookAlike>, count: Int }
+
+const most_listed = 24
+
+export query look_alikes(staff: Staff, db: State, number: SightingNumber) -> LookAlikes {
+  (look, grouping) = (access.sighting(db, staff, number).description.look(number), db.grouping())
+  var similar = all_looks(db).filter(it => it.sighting != number and are_similar(it, look))
+  similar.sort_by(it => -likeness(it, look))
+  closest = similar[..min(similar.size, most_listed)].map(it => LookAlike {
+    card: card_of(db, it.sighting),
+    likeness: likeness(it, look),
+    known: grouping.known_same(number, it.sighting)
+      .map(is_same => if is_same { Verdict.same } else { :different }),
+  })
+
+  LookAlikes { closest, count: similar.size }
+}
+
+// Finds other sightings to compare this one with. Those that are nearest to it in time come first,
+// since a whale's two sides are usually recorded in one encounter.
+export query search(staff: Staff, db: State, number: SightingNumber, typed: Text) -> List<Card> {
+  day = access.sighting(db, staff, number).description.date.day_number()
+  words = typed.words().list()
+  var found =
+    all_cards(db).filter(it => it.number != number and words.all(word => it.is_found_by(word)))
+  found.sort_by(card => (Int(card.date.day_number()) - day).abs())
+  found.truncate(most_listed)
+  found
+}
