@@ -37,3 +37,4 @@ The catalog:
 - The sample can only be loaded into an empty catalog. Its answers are in the name of whoever loads it.
 - Correcting a sighting's side or markings, or removing it, withdraws the answers about it. Their authors may answer again. Correcting anything else leaves them standing.
 - A sighting's number is never used again.
+- A refused answer changes no animal, but researchers see it on their home page until one dismisses it, its author answers otherwise, or nothing rules it out any more.

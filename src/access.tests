@@ -40,6 +40,7 @@ const only_for_researchers: List<Text> = [
   "/_calls/answers/list",
   "/_calls/comparing/*",
   "/_calls/corrections/*",
+  "/_calls/disputes/*",
   "/_calls/people/*",
   "/_calls/sighting_details/*",
   "/_calls/sightings/*",

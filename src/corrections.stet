@@ -4,6 +4,7 @@ import calls { Edit, Seen }
 import server/backend { Staff, Tx }
 import server/private_rows { Private }
 import ./access
+import ./disputes
 import ./sightings { Card, Entry }
 import ./state { Description, Sighting, SightingNumber, State }
 import ./withdrawals
@@ -60,4 +61,6 @@ fn withdraw_answers_about(edit db: State, tx: Tx, number: SightingNumber) {
   for id in db.standing_answers_about(number) {
     withdrawals.mark_withdrawn(edit db, tx, id, :sighting_changed)
   }
+
+  disputes.forget_about(edit db, number)
 }

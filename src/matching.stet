@@ -4,6 +4,7 @@ import crc
 import server/backend { Tx, User }
 import ../share/whales { Verdict }
 import ./access
+import ./disputes
 import ./evidence { Evidence }
 import ./pairs { Pair, Queue }
 import ./sightings { Card, all_looks, card_of }
@@ -51,7 +52,10 @@ export mutation answer(
     Question(db, pair),
     "A researcher has just corrected one of these sightings.",
   )
-  record(edit db, Answer { pair, verdict, author_id: tx.user_id, at: tx.now })
+  given = Answer { pair, verdict, author_id: tx.user_id, at: tx.now }
+  outcome = record(edit db, given)
+  disputes.note(edit db, given, was_refused: outcome is :refused(_))
+  outcome
 }
 
 // Saves the answer, unless it contradicts those that stand.

@@ -7,6 +7,7 @@ import ./animals
 import ./answers
 import ./comparing
 import ./corrections
+import ./disputes
 import ./matching
 import ./overview
 import ./people
@@ -31,6 +32,7 @@ pub fn add(edit router: backend.Router) {
   answers.add_routes(edit router)
   comparing.add_routes(edit router)
   corrections.add_routes(edit router)
+  disputes.add_routes(edit router)
   matching.add_routes(edit router)
   overview.add_routes(edit router)
   people.add_routes(edit router)

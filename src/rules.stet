@@ -9,13 +9,19 @@ pub State is saved_state.Stored {
 
   fn rules(before: State, after: State, edit tx: saved_state.Tx) {
     // A new table won't compile until it's listed here, as a reminder to give it a rule.
-    State { names, sightings: _, last_sighting: _, answers: _, field_notes: _ } = after
+    State { names, sightings: _, last_sighting: _, answers: _, disputes, field_notes: _ } = after
 
     only_own_name = names.all_changes(before.names, (member_id, _, _) => member_id == tx.user_id)
     tx.guard_rule(
       "only a researcher can set someone else's name",
       only_own_name or is_by_researcher(tx),
     )
+
+    only_own_disputes = disputes.all_changes(before.disputes, (key, _, dispute) => {
+      key.2 == tx.user_id or (dispute is none and is_by_researcher(tx))
+    })
+
+    tx.guard_rule("a dispute is its author's, though a researcher can end it", only_own_disputes)
 
     sighting_rules(before, after, edit tx)
     answer_rules(before, after, edit tx)

@@ -88,12 +88,17 @@ pub AnswerIndexes is store.Indexes<AnswerId, Answer> {
   }
 }
 
+// An answer that was refused. Its key is the pair's two sightings and then its author's id.
+pub data Dispute { verdict: Verdict, at: Moment }
+pub type DisputeKey = (SightingNumber, SightingNumber, Text)
+
 pub type State {
   // By user id. Show these to others, and not email addresses.
   pub names: store.Table<Text, UserName> = store.Table(),
   pub sightings: store.Table<SightingNumber, Sighting> = store.Table(),
   pub last_sighting: SightingNumber = 0,
   pub answers: store.Table<AnswerId, Answer, store.InMemory, AnswerIndexes> = store.Table(),
+  pub disputes: store.Table<DisputeKey, Dispute> = store.Table(),
 
   // These may give away just where a whale can be found, so only researchers can read them.
   pub field_notes: store.Table<SightingNumber, Private<Remarks>> = store.Table(),

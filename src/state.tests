@@ -20,11 +20,13 @@ fn answer_by(author_id: Str, first: u32, second: u32, verdict: Verdict) -> Answe
   Answer { pair: Pair { first, second }, verdict, author_id, at: Moment.epoch() }
 }
 
-// Sightings 1 to 3 are in the catalog, and 4 has been removed. Ann says that 1 and 2 are the same.
+// Sightings 1 to 3 are in the catalog, and 4 has been removed. Ann says that 1 and 2 are the same,
+// which Cy disputes.
 fn sample_state() -> State {
   var sample = State { last_sighting: 4 }
   for number in u32(1)..=3 { sample.sightings.insert(number, sighting_on(today)) }
   sample.answers.insert(1, answer_by("ann", 1, 2, :same))
+  sample.disputes.insert((1, 2, "cy"), Dispute { verdict: :different, at: Moment.epoch() })
   sample
 }
 
@@ -132,4 +134,12 @@ test "only a researcher withdraws someone else's answer" {
   expect broken_rule("ann", db => withdraw_as(edit db, "ann")) is none
   expect broken_rule("bo", db => withdraw_as(edit db, "bo"))
     == "only a researcher withdraws someone else's answer"
+}
+
+test "a dispute is its author's, though a researcher can end it" {
+  dispute = Dispute { verdict: :different, at: Moment.epoch() }
+  expect broken_rule(each("cy", "rae"), db => db.disputes.remove((1, 2, "cy"))) is none
+  rule = "a dispute is its author's, though a researcher can end it"
+  expect broken_rule("ann", db => db.disputes.remove((1, 2, "cy"))) == rule
+  expect broken_rule(each("ann", "rae"), db => db.disputes.put((1, 2, "bo"), dispute)) == rule
 }

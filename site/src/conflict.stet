@@ -17,6 +17,9 @@ pub view ConflictDialog(verdict: Verdict, evidence: Evidence, on.close) {
       <h2>"Your answer wasn't saved"</h2>
       <p>"You answered “{verdict.label}”, but {@source} that {finding(evidence)}."</p>
       <Chain evidence={evidence}/>
+      <p class="muted">
+        "The researchers will see that you disagreed, and can withdraw a wrong answer."
+      </p>
       <button class="primary" autofocus on.click={on.close()}>"Continue"</button>
     </div>
   </dialog.AlertDialog>

@@ -2,6 +2,7 @@
 import ../../src/account
 import ../../src/overview { Totals }
 import ../../src/sample
+import ./disputes { DisputeList }
 import ./layout { Shell }
 import ./sketch { Sketch }
 
@@ -36,7 +37,10 @@ view Home() at "/" in Shell {
       markings={[:hooked_fin, :knuckles, :white_flipper, :barnacles, :rake_marks]}
     />
   </div>
-  if @totals.sightings > 0 { <Progress totals={@totals}/> }
+  if @totals.sightings > 0 {
+    <Progress totals={@totals}/>
+    if @is_researcher { <DisputeList/> }
+  }
 }
 
 view Progress(totals: Totals) {

@@ -1,0 +1,58 @@
+// The refused answers that a researcher may want to look into.
+import calls
+import widgets/relative_time { RelativeTime }
+import ../../share/whales { pair_label }
+import ../../src/disputes { ListedDispute }
+import ./layout { VerdictBadge }
+
+pub view DisputeList() {
+  live disputes = Server.disputes.list()
+
+  <section class="disputes" tabindex="-1">
+    <h2>"Worth a second look"</h2>
+    if @disputes is some(found) {
+      <p class="muted">
+        if found.count == 0 {
+          "When an answer is refused for contradicting others, it's listed here."
+        } else {
+          "{found.count.with_noun("answer was", "answers were")} refused for contradicting others, which may be wrong themselves."
+        }
+      </p>
+      <ul class="list">
+        for it in found.newest key (it.first, it.second, it.author_id) {
+          <DisputeRow dispute={it}/>
+        }
+      </ul>
+    } else if @disputes.failure is some(error) {
+      <p role="alert">{error.message}</p>
+    }
+  </section>
+}
+
+view DisputeRow(dispute: ListedDispute) {
+  live decision = calls.deciding_on(dispute)
+  live pair = pair_label(dispute.first, dispute.second)
+
+  <li>
+    <div>
+      <strong>{@pair}</strong>
+      " "
+      <VerdictBadge verdict={dispute.verdict}/>
+      <small>"{dispute.author}, " <RelativeTime at={dispute.at} is_past={true}/></small>
+    </div>
+    <a
+      class="button small"
+      aria-label="Review {@pair}"
+      href="/compare/{dispute.first}/{dispute.second}"
+    >
+      "Review"
+    </a>
+    <button
+      class="small ghost"
+      aria-label="Dismiss {dispute.author}'s answer for {@pair}"
+      on.click={await Server.disputes.dismiss(@decision.seen)}
+    >
+      "Dismiss"
+    </button>
+  </li>
+}

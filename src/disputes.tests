@@ -1,0 +1,61 @@
+import test_tabs { css }
+import server/scenarios { TestClient, wait }
+import ./account { joined }
+import ./corrections { correct_to }
+import ./matching { answering, play_with_look_alikes, say }
+import ./sightings { entry }
+
+with scenarios, test_tabs
+
+// Ann has matched 1 with 2 and 2 with 3. Bo has been refused for saying that 1 and 3 differ.
+fn play_with_dispute(scene: fn(TestClient, TestClient)) {
+  play_with_look_alikes(3, rae => {
+    (ann, bo) = (joined("ann"), joined("bo"))
+    say(ann, 1, 2, :same)
+    say(ann, 2, 3, :same)
+    for _ in 0..2 { expect bo.send(answering(1, 3, :different)) is :refused(_) }
+    scene(rae, bo)
+  })
+}
+
+fn dispute_count(rae: TestClient) -> Int { rae.send(Server.disputes.list()).count }
+
+test "a refused answer leads a researcher to the doubtful one, and goes when that's withdrawn" {
+  play_with_dispute((rae, bo) => {
+    expect not bo.open_tab("/").is_visible("Worth a second look")
+    tab = rae.open_tab("/")
+    expect tab.texts(css(".disputes li strong")) == ["S-1 and S-3"]
+    expect tab.texts(css(".disputes .badge")) == ["Different"] and tab.is_visible("bo, now")
+    tab.click("Review S-1 and S-3")
+    tab.click("Withdraw ann's answer for S-2 and S-3")
+    tab.click("Withdraw")
+    expect dispute_count(rae) == 0
+    say(bo, 1, 3, :different)
+  })
+}
+
+test "only a researcher can dismiss a dispute, which leaves the answers as they are" {
+  play_with_dispute((rae, bo) => {
+    seen = Seen.of(copy rae.send(Server.disputes.list()).newest[0])
+    expect bo.send(Server.disputes.dismiss(seen)) fails e and e.kind is :forbidden
+    rae.open_tab("/").click("Dismiss bo's answer for S-1 and S-3")
+    expect dispute_count(rae) == 0
+    expect bo.send(answering(1, 3, :different)) is :refused(_)
+  })
+}
+
+test "a dispute ends if its author comes round" {
+  play_with_dispute((rae, bo) => {
+    say(bo, 1, 3, :same)
+    expect dispute_count(rae) == 0
+  })
+}
+
+test "a dispute doesn't outlast the markings that it was about" {
+  play_with_dispute((rae, _) => {
+    correct_to(rae, 3, entry([:diatoms]))
+    correct_to(rae, 3, entry([:knuckles]))
+    say(rae, 2, 3, :same)
+    expect dispute_count(rae) == 0
+  })
+}
