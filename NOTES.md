@@ -38,3 +38,4 @@ The catalog:
 - Correcting a sighting's side or markings, or removing it, withdraws the answers about it. Their authors may answer again. Correcting anything else leaves them standing.
 - A sighting's number is never used again.
 - A refused answer changes no animal, but researchers see it on their home page until one dismisses it, its author answers otherwise, or nothing rules it out any more.
+- A nickname belongs to the sighting that its animal was numbered by when it was given. It goes where that sighting goes, and an animal that has several shows them all until it's renamed.

@@ -1,7 +1,9 @@
 // The catalog of animals, and each one's history, which only researchers browse.
+import calls { Seen }
 import fields
 import text_search
 import time
+import unicode
 import extra/data_table { Query, ServerPage }
 import server/backend { Staff }
 import ../share/whales { animal_label }
@@ -9,10 +11,12 @@ import ./access
 import ./answers { ListedAnswer }
 import ./grouping { Grouping }
 import ./sightings { Card, all_cards }
-import ./state { SightingNumber, State }
+import ./state { Nickname, SightingNumber, State }
 
 pub data Animal {
   key number: SightingNumber,
+  // It has several if animals that had been named turned out to be one.
+  nicknames: List<Text>,
   sighting_count: Int,
   first_seen: time.Date,
   latest: Card,
@@ -23,9 +27,10 @@ pub data Animal {
 pub Animal is fields.Fields
 
 // `cards` are its sightings, from the earliest on.
-fn Animal.new(number: SightingNumber, cards: [Card]) -> Animal {
+fn Animal.new(db: State, number: SightingNumber, cards: [Card]) -> Animal {
   Animal {
     number,
+    nicknames: nicknames_of(db, cards),
     sighting_count: cards.size,
     first_seen: cards[0].date,
     latest: cards[cards.size - 1],
@@ -33,9 +38,17 @@ fn Animal.new(number: SightingNumber, cards: [Card]) -> Animal {
   }
 }
 
+fn nicknames_of(db: State, cards: [Card]) -> List<Text> {
+  Set.of(cards.filter_map(card => db.nicknames.get(card.number))).into_list().map(it => Text(it))
+}
+
 // Returns each animal's sightings, from the earliest on.
 fn cards_by_animal(db: State, grouping: Grouping) -> Map<SightingNumber, List<Card>> {
   all_cards(db).sorted_by(card => card.date).group_by(card => grouping.animal_of(card.number))
+}
+
+fn cards_of(db: State, grouping: Grouping, animal: SightingNumber) -> List<Card> {
+  all_cards(db).filter(it => grouping.animal_of(it.number) == animal).sorted_by(it => it.date)
 }
 
 export query list(_: Staff, db: State, query: Query) -> ServerPage<Animal> {
@@ -43,10 +56,11 @@ export query list(_: Staff, db: State, query: Query) -> ServerPage<Animal> {
   for number, cards in cards_by_animal(db, db.grouping()) {
     is_found = words.all(word => {
       text_search.equals_no_case(animal_label(number), word)
+        or nicknames_of(db, cards).any(nickname => text_search.contains(nickname, word))
         or cards.any(card => card.is_found_by(word))
     })
 
-    if is_found { found.push(Animal(number, cards)) }
+    if is_found { found.push(Animal(db, number, cards)) }
   }
 
   // The list is turned round at the end, so this leaves ties in the order of their numbers.
@@ -78,9 +92,8 @@ export query history(staff: Staff, db: State, number: SightingNumber) -> History
   _ = access.sighting(db, staff, number)
   grouping = db.grouping()
   animal = grouping.animal_of(number)
-  cards =
-    all_cards(db).filter(it => grouping.animal_of(it.number) == animal).sorted_by(it => it.date)
-  var found = History { animal: Animal(animal, cards), sightings: cards }
+  cards = cards_of(db, grouping, animal)
+  var found = History { animal: Animal(db, animal, cards), sightings: cards }
   ids = cards.flat_map(card => db.standing_answers_about(card.number))
   for id in Set.of(ids).into_list().sorted() {
     answer = answers.listed(db, id)
@@ -94,4 +107,16 @@ export query history(staff: Staff, db: State, number: SightingNumber) -> History
   }
 
   found
+}
+
+// Gives the animal this one nickname, or none if it's blank. It goes on the sighting that the
+// animal is numbered by, so if the animal splits, the number and the nickname stay together.
+export mutation rename(staff: Staff, edit db: State, seen: Seen<Animal>, nickname: Nickname) {
+  _ = access.sighting(db, staff, seen.value.number)
+  grouping = db.grouping()
+  number = grouping.animal_of(seen.value.number)
+  cards = cards_of(db, grouping, number)
+  seen.check_unchanged(Animal(db, number, cards))
+  for card in cards { db.nicknames.remove(card.number) }
+  if not nickname.is_blank() { db.nicknames.put(number, unicode.trim(nickname)) }
 }

@@ -1,11 +1,12 @@
 import calls { Seen }
-import test_tabs { css }
+import test_tabs { BrowserTab, css }
 import server/scenarios { TestClient }
 import ../share/whales { Verdict }
 import ./account { joined, signed_in }
 import ./main { play }
 import ./matching { Question }
 import ./sightings { column, entry, sketched }
+import ./withdrawals { withdraw_answers }
 
 with scenarios, test_tabs
 
@@ -85,5 +86,41 @@ test "withdrawing a match regroups the history that's on the screen" {
     expect tab.is_visible("No other animal yet.")
     tab.visit("/animals/9")
     expect tab.is_visible("S-9 isn't in the catalog.")
+  })
+}
+
+fn name_by_form(tab: BrowserTab, button: Str, nickname: Str) {
+  tab.click(button)
+  tab.type("Nickname", nickname)
+  tab.click("Save")
+}
+
+test "nicknames follow their sightings as animals join and split" {
+  play_with_history(rae => {
+    tab = rae.open_tab("/animals/4")
+    name_by_form(tab, "Give it a nickname", " Domino ")
+    tab.visit("/animals/5")
+    name_by_form(tab, "Give it a nickname", "Salt")
+    judge(rae, rae, 4, 5, :same)
+    tab.reload()
+    expect tab.texts(css("h1")) == ["W-2 Domino / Salt"]
+    name_by_form(tab, "Rename", "Pepper")
+    expect tab.texts(css("h1")) == ["W-2 Pepper"]
+
+    withdraw_answers(rae, [5])
+    tab.visit("/animals")
+    expect column(tab, 1) == ["W-2 Pepper", "W-1", "W-4"]
+    tab.visit("/animals?search=pep")
+    tab.click("W-2 Pepper")
+    name_by_form(tab, "Rename", "")
+    expect tab.texts(css("h1")) == ["W-2"]
+  })
+}
+
+test "a nickname doesn't replace one that was given meanwhile" {
+  play_with_history(rae => {
+    seen = Seen.of(rae.send(Server.animals.history(2)).animal)
+    rae.send(Server.animals.rename(seen, "Salt"))
+    expect rae.send(Server.animals.rename(seen, "Pepper")) fails e and e.code == "changed_elsewhere"
   })
 }

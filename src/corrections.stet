@@ -51,6 +51,7 @@ export mutation remove(staff: Staff, edit db: State, edit tx: Tx, seen: Seen<Lis
 
     withdraw_answers_about(edit db, tx, number)
     db.sightings.remove(number)
+    db.nicknames.remove(number)
     db.field_notes.remove(number)
   }
 }

@@ -9,7 +9,15 @@ pub State is saved_state.Stored {
 
   fn rules(before: State, after: State, edit tx: saved_state.Tx) {
     // A new table won't compile until it's listed here, as a reminder to give it a rule.
-    State { names, sightings: _, last_sighting: _, answers: _, disputes, field_notes: _ } = after
+    State {
+      names,
+      sightings: _,
+      last_sighting: _,
+      answers: _,
+      disputes,
+      nicknames: _,
+      field_notes: _,
+    } = after
 
     only_own_name = names.all_changes(before.names, (member_id, _, _) => member_id == tx.user_id)
     tx.guard_rule(
@@ -73,10 +81,11 @@ fn is_by_researcher(tx: saved_state.Tx) -> Bool { tx.role >= Role.researcher.ran
 pub fn has_begun(date: time.Date, now: Moment) -> Bool { date <= time.date(now + 14h) }
 
 fn sighting_rules(before: State, after: State, edit tx: saved_state.Tx) {
-  State { sightings, last_sighting, answers, field_notes, .. } = after
+  State { sightings, last_sighting, answers, nicknames, field_notes, .. } = after
   is_researcher = is_by_researcher(tx)
 
   only_researchers = sightings.all_changes(before.sightings, (_, _, _) => is_researcher)
+    and nicknames.all_changes(before.nicknames, (_, _, _) => is_researcher)
     and field_notes.all_changes(before.field_notes, (_, _, _) => is_researcher)
   kept_only_researchers = tx.keeps_rule("only a researcher changes a sighting", only_researchers)
   proved require kept_only_researchers

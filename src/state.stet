@@ -92,6 +92,8 @@ pub AnswerIndexes is store.Indexes<AnswerId, Answer> {
 pub data Dispute { verdict: Verdict, at: Moment }
 pub type DisputeKey = (SightingNumber, SightingNumber, Text)
 
+pub type Nickname = Text where it.char_count() <= 40, "Keep the name to 40 characters."
+
 pub type State {
   // By user id. Show these to others, and not email addresses.
   pub names: store.Table<Text, UserName> = store.Table(),
@@ -99,6 +101,9 @@ pub type State {
   pub last_sighting: SightingNumber = 0,
   pub answers: store.Table<AnswerId, Answer, store.InMemory, AnswerIndexes> = store.Table(),
   pub disputes: store.Table<DisputeKey, Dispute> = store.Table(),
+
+  // Animals come and go as the catalog regroups, so a nickname is kept on one of the sightings.
+  pub nicknames: store.Table<SightingNumber, Nickname> = store.Table(),
 
   // These may give away just where a whale can be found, so only researchers can read them.
   pub field_notes: store.Table<SightingNumber, Private<Remarks>> = store.Table(),

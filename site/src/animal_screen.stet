@@ -1,10 +1,13 @@
 // One animal's history, and the answers that it rests on.
+import calls
 import locale
+import widgets/dialog
 import ../../share/whales { animal_label, sighting_label }
-import ../../src/animals
+import ../../src/animals { Animal }
 import ../../src/answers { ListedAnswer }
 import ../../src/sightings { Card }
-import ./layout { PairLink, Shell }
+import ./animals_screen { title_of }
+import ./layout { Field, PairLink, Shell }
 import ./match_diagram { MatchDiagram }
 import ./sketch { Sketch }
 import ./withdraw_dialog { WithdrawButton, WithdrawDialog }
@@ -12,12 +15,21 @@ import ./withdraw_dialog { WithdrawButton, WithdrawDialog }
 view AnimalScreen(number: u32) at "/animals/{number}" in Shell {
   live history = await Server.animals.history(number)
   live animal = @history.animal
+  var is_naming = false
   var withdrawing: Int? = none
 
   task live { await Server.follow_changes() }
 
-  <title>{animal_label(@animal.number)}</title>
-  <header><h1>{animal_label(@animal.number)}</h1></header>
+  <title>{title_of(@animal)}</title>
+  <header>
+    <h1>{title_of(@animal)}</h1>
+    <button on.click={@is_naming = true}>
+      if @animal.nicknames.is_empty() { "Give it a nickname" } else { "Rename" }
+    </button>
+  </header>
+  if @is_naming {
+    <NicknameDialog animal={@animal} on.close={@is_naming = false}/>
+  }
   <dl class="stats">
     <div><dt>"Sightings"</dt><dd>"{@animal.sighting_count}"</dd></div>
     <div><dt>"Places"</dt><dd>"{@animal.places.size}"</dd></div>
@@ -63,6 +75,26 @@ view AnimalScreen(number: u32) at "/animals/{number}" in Shell {
   if @withdrawing is some(id) {
     <WithdrawDialog ids={[id]} on.close={@withdrawing = none}/>
   }
+}
+
+view NicknameDialog(animal: Animal, on.close) {
+  live decision = calls.deciding_on(animal)
+
+  <dialog.Dialog aria-label="Name {animal_label(animal.number)}" on.close={on.close()}>
+    <form
+      on.submit={
+        await Server.animals.rename(@decision.seen, form)
+        await on.close()
+      }
+    >
+      <h2>"Name {title_of(animal)}"</h2>
+      <Field label="Nickname" name="nickname" value={animal.nicknames.first() else ""} autofocus/>
+      <footer>
+        <button class="primary">"Save"</button>
+        <button type="button" on.click={on.close()}>"Cancel"</button>
+      </footer>
+    </form>
+  </dialog.Dialog>
 }
 
 view SightingRow(card: Card) {

@@ -65,11 +65,16 @@ view Cell(animal: Animal, field: Str) {
   match field {
     "animal" => <span class="with-thumbnail">
       <Sketch side={animal.latest.side} markings={animal.latest.markings}/>
-      <a class="row-link" href="/animals/{animal.number}">{animal_label(animal.number)}</a>
+      <a class="row-link" href="/animals/{animal.number}">{title_of(animal)}</a>
     </span>
     "sighting_count" => "{animal.sighting_count}"
     "first_seen" => "{locale.date(animal.first_seen)}"
     "last_seen" => "{locale.date(animal.latest.date)}"
     else => "{animal.places.join(" · ")}"
   }
+}
+
+pub fn title_of(animal: Animal) -> Text {
+  label = animal_label(animal.number)
+  if animal.nicknames.is_empty() { label } else { "{label} {animal.nicknames.join(" / ")}" }
 }
