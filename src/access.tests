@@ -45,6 +45,7 @@ const only_for_researchers: List<Text> = [
   "/_calls/sighting_details/*",
   "/_calls/sightings/*",
   "/_calls/withdrawals/*",
+  "/catalog.csv",
 ]
 
 // List what a lower role may use after `except`, so that a route that's added later is refused too.

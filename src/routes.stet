@@ -16,6 +16,7 @@ import ./sample
 import ./sessions
 import ./sighting_details
 import ./sightings
+import ./spreadsheet
 import ./state { database }
 import ./withdrawals
 
@@ -42,6 +43,7 @@ pub fn add(edit router: backend.Router) {
   sighting_details.add_routes(edit router)
   sightings.add_routes(edit router)
   withdrawals.add_routes(edit router)
+  spreadsheet.add_download(edit router)
   backend.add_sign_out(edit router, database)
   router.background(() => account_mail.send_codes(database))
   router.background(() => account_mail.send_links(database))

@@ -55,6 +55,7 @@ view AnimalsScreen(
       <h1>"Animals"</h1>
       <p>"Sightings that are joined by a chain of matches count as one animal."</p>
     </hgroup>
+    <a class="button" href="/catalog.csv" download>"Download as a spreadsheet"</a>
   </header>
   <DataTable table={@table} label="Animals" empty="Animals appear here once there are sightings.">
     view cell(animal, field) { <Cell animal={animal} field={field}/> }
