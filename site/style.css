@@ -6,6 +6,7 @@
 :root { --font-heading: "Iowan Old Style", "Palatino Linotype", Palatino, Georgia, serif }
 
 .short-form { max-width: 28rem }
+.caught-up > svg { max-width: 24rem; margin-block-end: 1.5rem }
 
 /* Signing in */
 .welcome { display: grid; grid-template-columns: repeat(auto-fit, minmax(min(20rem, 100%), 1fr)); gap: 3rem; align-content: center; align-items: center; max-width: 62rem; min-height: 100dvh; margin-inline: auto; padding: 1.5rem }
@@ -24,7 +25,7 @@ fieldset[name=code] { display: contents }
 .remarks { white-space: pre-line; overflow-wrap: anywhere }
 .sighting-form { display: grid; grid-template-columns: repeat(auto-fit, minmax(min(24rem, 100%), 1fr)); gap: 1.5rem 3rem; align-items: start; max-width: none }
 .sighting-form > :not(.stack) { grid-column: 1 / -1 }
-.facts { display: grid; grid-template-columns: max-content 1fr; align-content: start; gap: 0.75rem 1.5rem }
+.facts { display: grid; grid-template-columns: max-content 1fr; align-content: start; align-items: baseline; gap: 0.75rem 1.5rem }
 .facts > * { margin: 0 }
 .facts dt { color: var(--muted-foreground); font-weight: normal }
 .checklist { display: grid; grid-template-columns: repeat(auto-fill, minmax(13rem, 1fr)); gap: 0.6rem 1rem }

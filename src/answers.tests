@@ -20,6 +20,7 @@ test "a researcher withdraws an answer, and its author is told why" {
       and column(tab, 4) == ["ann", "ann", "bo"]
 
     tab.click("Withdraw ann's answer for S-1 and S-2")
+    expect tab.is_visible("ann answered “Same” for S-1 and S-2.")
     expect tab.is_visible("W-1 will split into 2 animals:")
     expect tab.texts(css(".effect li")) == ["S-1", "S-2 and S-10"]
     tab.type(css("[name=reason]"), "The fins differ.")
@@ -46,6 +47,7 @@ test "a researcher withdraws all of one volunteer's answers at once" {
     tab = rae.open_tab("/answers?search=mal")
     tab.click(css("thead input"))
     tab.click("Withdraw 2 answers")
+    expect tab.is_visible("They were given by mal.")
     expect tab.texts(css(".effect li")) == ["S-1 and S-2", "S-3"]
     expect tab.is_visible("1 pair will stay settled by other answers.")
     tab.click("Withdraw")

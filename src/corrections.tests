@@ -17,7 +17,7 @@ pub fn correct_to(researcher: TestClient, number: u32, typed: Entry) {
 test "correcting the place keeps the answers, and correcting the markings withdraws them" {
   play_with_history(rae => {
     tab = rae.open_tab("/sightings/5")
-    tab.click("Correct")
+    tab.click("Edit")
     tab.type("Place", "Lanai")
     tab.type("Field notes", "Photo 114")
     expect tab.count(css(".alert")) == 0
@@ -26,7 +26,7 @@ test "correcting the place keeps the answers, and correcting the markings withdr
     expect tab.texts(css(".facts dd"))
       == ["W-2", "Left side", "Knuckles on tail stock", "Photo 114", "Admin"]
 
-    tab.click("Correct")
+    tab.click("Edit")
     tab.click("Rope scars")
     expect tab.has_text(css(".alert"), "Saving this withdraws 2 answers")
     tab.click("Save")

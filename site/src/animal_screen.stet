@@ -16,7 +16,7 @@ view AnimalScreen(number: u32) at "/animals/{number}" in Shell {
   live history = await Server.animals.history(number)
   live animal = @history.animal
   var is_naming = false
-  var withdrawing: Int? = none
+  var withdrawing: ListedAnswer? = none
 
   task live { await Server.follow_changes() }
 
@@ -53,7 +53,7 @@ view AnimalScreen(number: u32) at "/animals/{number}" in Shell {
         }
         <ul class="list">
           for answer in @history.matches {
-            <AnswerRow answer={answer} on.withdraw={@withdrawing = answer.id}/>
+            <AnswerRow answer={answer} on.withdraw={@withdrawing = answer}/>
           }
         </ul>
       </div>
@@ -62,18 +62,14 @@ view AnimalScreen(number: u32) at "/animals/{number}" in Shell {
         if @history.differences.is_empty() { <p class="muted">"No other animal yet."</p> }
         <ul class="list">
           for it in @history.differences key it.answer.id {
-            <AnswerRow
-              answer={it.answer}
-              other={it.other}
-              on.withdraw={@withdrawing = it.answer.id}
-            />
+            <AnswerRow answer={it.answer} other={it.other} on.withdraw={@withdrawing = it.answer}/>
           }
         </ul>
       </div>
     </section>
   </div>
-  if @withdrawing is some(id) {
-    <WithdrawDialog ids={[id]} on.close={@withdrawing = none}/>
+  if @withdrawing is some(answer) {
+    <WithdrawDialog answers={[answer]} on.close={@withdrawing = none}/>
   }
 }
 

@@ -41,8 +41,8 @@ view AnswersScreen(
     is_loading: @found.query != @query,
     on.query: (@search, @filter, @sort, @page, @page_size) = value.parts(),
   )
-  live chosen = @table.selected_rows().filter(it => it.status == :standing).map(it => it.id)
-  var withdrawing: List<Int>? = none
+  live chosen = @table.selected_rows().filter(it => it.status == :standing)
+  var withdrawing: List<ListedAnswer>? = none
 
   task live { await Server.follow_changes() }
 
@@ -65,12 +65,16 @@ view AnswersScreen(
       } else if field != "actions" {
         <Cell answer={answer} field={field}/>
       } else if answer.status == :standing {
-        <WithdrawButton answer={answer} on.click={@withdrawing = [answer.id]}/>
+        <WithdrawButton answer={answer} on.click={@withdrawing = [answer]}/>
       }
     }
   </DataTable>
-  if @withdrawing is some(ids) {
-    <WithdrawDialog ids={ids} on.close={@withdrawing = none} on.done={@table.clear_selection()}/>
+  if @withdrawing is some(answers) {
+    <WithdrawDialog
+      answers={answers}
+      on.close={@withdrawing = none}
+      on.done={@table.clear_selection()}
+    />
   }
 }
 

@@ -1,7 +1,7 @@
 // Any two sightings, for a researcher. She can answer for them, or see which answers settle them.
 import ../../share/whales { pair_label }
+import ../../src/answers { ListedAnswer }
 import ../../src/comparing { Comparison }
-import ../../src/evidence { Evidence }
 import ../../src/matching { Question }
 import ./conflict { Chain, finding }
 import ./layout { Shell }
@@ -33,7 +33,7 @@ view CompareScreen(one: u32, other: u32) at "/compare/{one}/{other}" in Shell {
 
 view Findings(comparison: Comparison) {
   live question = comparison.question
-  var withdrawing: Int? = none
+  var withdrawing: ListedAnswer? = none
 
   match comparison.standing {
     :settled(evidence) => <h1>{finding(evidence)}</h1>
@@ -47,13 +47,13 @@ view Findings(comparison: Comparison) {
         <h2>"How we know"</h2>
         <Chain evidence={evidence}>
           view buttons(answer) {
-            <WithdrawButton answer={answer} on.click={@withdrawing = answer.id}/>
+            <WithdrawButton answer={answer} on.click={@withdrawing = answer}/>
           }
         </Chain>
       </section>
     }
   </div>
-  if @withdrawing is some(id) {
-    <WithdrawDialog ids={[id]} on.close={@withdrawing = none}/>
+  if @withdrawing is some(answer) {
+    <WithdrawDialog answers={[answer]} on.close={@withdrawing = none}/>
   }
 }

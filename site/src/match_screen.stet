@@ -2,6 +2,7 @@
 import ../../src/matching { Question }
 import ./layout { Shell }
 import ./question { QuestionView }
+import ./sketch { Sketch }
 import ./tally { SessionTally }
 import ../../src/sessions
 
@@ -31,11 +32,10 @@ view MatchScreen() at "/match" in Shell {
       <SessionTally tally={@tally} on.take_back={@shown = value else @upcoming}/>
     </QuestionView>
   } else {
-    <div class="empty">
+    <div class="empty caught-up">
+      <Sketch side={:flukes} markings={[:white_left, :white_right, :barnacle_rings]}/>
       <h1>"You're all caught up"</h1>
-      <p>
-        "There are no pairs left for you. The next one will appear here as soon as there is one."
-      </p>
+      <p>"There are no pairs left for you. New ones will appear here as they come up."</p>
       if not @tally.verdicts.is_empty() {
         <SessionTally tally={@tally} on.take_back={@shown = value else @upcoming}/>
       }

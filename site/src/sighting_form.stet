@@ -34,7 +34,7 @@ view NewSightingScreen() at "/new-sighting" in Shell {
   </form>
 }
 
-view CorrectionScreen(number: u32) at "/sightings/{number}/correct" in Shell {
+view CorrectionScreen(number: u32) at "/sightings/{number}/edit" in Shell {
   live saved = await Server.corrections.editable(number)
   var draft = Draft.of(@saved.entry)
   live changes_look = @draft.side.value() != @saved.entry.side
@@ -42,8 +42,8 @@ view CorrectionScreen(number: u32) at "/sightings/{number}/correct" in Shell {
 
   task live { await Server.follow_changes() }
 
-  <title>"Correct {sighting_label(number)}"</title>
-  <h1>"Correct {sighting_label(number)}"</h1>
+  <title>"Edit {sighting_label(number)}"</title>
+  <h1>"Edit {sighting_label(number)}"</h1>
   <form
     class="sighting-form"
     edits={edit @draft}

@@ -26,7 +26,7 @@ view SightingScreen(number: u32) at "/sightings/{number}" in Shell {
       <p>"{locale.date(@card.date)}, {@card.place}"</p>
     </hgroup>
     <div class="row">
-      <a class="button" href="/sightings/{number}/correct">"Correct"</a>
+      <a class="button" href="/sightings/{number}/edit">"Edit"</a>
       <button
         on.click={
           if await confirm_removal(sighting_label(number)) {

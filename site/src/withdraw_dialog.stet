@@ -18,13 +18,25 @@ pub view WithdrawButton(answer: ListedAnswer, on.click) {
   </button>
 }
 
-pub view WithdrawDialog(ids: List<Int>, on.close, on.done) {
-  live effect = Server.withdrawals.effect(ids)
-  live title = "Withdraw {if ids.size == 1 { "this answer" } else { "these {ids.size} answers" }}?"
+pub view WithdrawDialog(answers: List<ListedAnswer>, on.close, on.done) {
+  live effect = Server.withdrawals.effect(answers.map(answer => answer.id))
+  live title =
+    "Withdraw {if answers.size == 1 { "this answer" } else { "these {answers.size} answers" }}?"
 
   <dialog.Dialog aria-label={@title} on.close={on.close()}>
     <div class="stack">
-      <h2>{@title}</h2>
+      <hgroup>
+        <h2>{@title}</h2>
+        if answers is [only] {
+          <p>
+            "{only.author} answered “{only.verdict.label}” for {pair_label(only.first, only.second)}."
+          </p>
+        } else {
+          <p>
+            "They were given by {locale.list(Set.of(answers.map(it => it.author)).into_list())}."
+          </p>
+        }
+      </hgroup>
       if @effect is some(effect) {
         <WithdrawForm effect={effect} on.close={on.close()} on.done={on.done()}/>
       } else if @effect.failure is some(error) {
