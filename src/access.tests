@@ -1,11 +1,12 @@
 import server/access_test { Customer }
+import server/request_search
 import server/scenarios { anonymous }
 import server/two_worlds
 import ./account { joined, signed_in }
 import ./main { play }
-import ./matching { add_look_alikes, answer_next }
+import ./matching { add_look_alikes, answer_next, answering, say }
 import ./people { invited }
-import ./sightings { entry }
+import ./sightings { Entry, entry }
 
 // This fails if a volunteer can see or change what's another's, or use what's only for researchers.
 // It finds each export by itself.
@@ -33,6 +34,34 @@ test "only researchers can tell what a volunteer's email address is" with scenar
       () => admin.post_call(Server.people.invite("Ann", "amy@example.com", :volunteer)),
     )
   })
+}
+
+test "a volunteer can't tell what's in a sighting's field notes" with scenarios {
+  set_time_limit(5m)
+  two_worlds.run(play, worlds => {
+    (admin, bo) = (signed_in("admin"), joined("bo"))
+    add_look_alikes(admin, 1)
+    adding = ["57.05 N", "58.40 N"].map(position => {
+      Server.sightings.add(Entry { ..entry([:knuckles]), field_notes: position })
+    })
+
+    _ = worlds.secretly_either(
+      owner: admin,
+      outsiders: [bo, anonymous()],
+      () => admin.post_call(adding[0]),
+      () => admin.post_call(adding[1]),
+    )
+
+    // This is refused, so she's shown the sighting in a chain as well.
+    say(admin, 1, 2, :same)
+    expect bo.send(answering(1, 2, :different)) is :refused(_)
+  })
+}
+
+test "no request breaks a rule or makes the server panic" (seed: request_search.Seed)
+    with scenarios {
+  set_time_limit(10m)
+  request_search.run(play, seed, set_up_users)
 }
 
 const only_for_researchers: List<Text> = [
