@@ -1,0 +1,107 @@
+#!/usr/bin/env python3
+"""Fills the built server with a large catalog, and times the calls that people wait for.
+
+The sightings are of known whales and the answers are truthful, so it also checks that the server
+ends up with the right animals. Pass a number of whales to try another size.
+"""
+import http.client
+import json
+import os
+import random
+import socket
+import subprocess
+import sys
+import tempfile
+import time
+
+WHALES = int(sys.argv[1]) if len(sys.argv) > 1 else 400
+SIGHTINGS_EACH = 5
+FLANK_MARKINGS = """hooked_fin notched_fin white_fin_tip knuckles white_patch white_flipper barnacles
+    diatoms rake_marks propeller_scars rope_scars shark_bites""".split()
+QUERY = {"search": "", "filter": "", "sort": "", "page": 1, "page_size": 25}
+
+
+class Client:
+    def __init__(self, port):
+        self.connection = http.client.HTTPConnection("127.0.0.1", port, timeout=60)
+        self.headers = {"content-type": "application/json"}
+
+    def call(self, name, **arguments):
+        self.connection.request("POST", f"/_calls/{name}", json.dumps(arguments), self.headers)
+        reply = self.connection.getresponse()
+        body = reply.read()
+        assert reply.status < 300, (name, reply.status, body)
+        if cookie := reply.getheader("set-cookie"):
+            self.headers["cookie"] = cookie.split(";")[0]
+        return json.loads(body) if body else None
+
+    def timed(self, name, **arguments):
+        start = time.monotonic()
+        result = self.call(name, **arguments)
+        print(f"{name}: {(time.monotonic() - start) * 1000:.0f} ms")
+        return result
+
+
+def add_whale(client, rng):
+    side, markings = rng.choice(["left", "right"]), rng.sample(FLANK_MARKINGS, 5)
+    cards = []
+    for year in range(2015, 2015 + SIGHTINGS_EACH):
+        seen = rng.sample(markings, 4)
+        card = {
+            "date": f"{year}-07-01",
+            "place": "Sitka Sound",
+            "side": side,
+            "markings": [marking for marking in FLANK_MARKINGS if marking in seen],
+            "remarks": "",
+        }
+        number = client.call("sightings/add", entry={**card, "field_notes": ""})
+        cards.append({**card, "number": number})
+    return cards
+
+
+def exercise(client):
+    client.call("account/sign_in", email="admin@example.com", password="a-long-password")
+    rng = random.Random(1)
+    whales = [add_whale(client, rng) for _ in range(WHALES)]
+    for cards in whales:
+        for first, second in zip(cards, cards[1:]):
+            client.call("matching/answer", seen={"first": first, "second": second}, verdict="same")
+
+    totals = client.timed("overview/totals")
+    print(totals)
+    assert (totals["sightings"], totals["animals"]) == (WHALES * SIGHTINGS_EACH, WHALES)
+    question = client.timed("matching/next")
+    client.timed("matching/answer", seen=question, verdict="different")
+    assert len(client.timed("animals/history", number=3)["sightings"]) == SIGHTINGS_EACH
+    assert client.timed("animals/list", query=QUERY)["total"] == WHALES
+    client.timed("answers/list", query=QUERY)
+    effect = client.timed("withdrawals/effect", ids=[2])
+    client.timed("withdrawals/withdraw", seen=effect, reason="")
+    assert client.call("overview/totals")["animals"] == WHALES + 1
+
+
+def wait_for(port):
+    for _ in range(300):
+        with socket.socket() as probe:
+            if probe.connect_ex(("127.0.0.1", port)) == 0:
+                return
+        time.sleep(0.1)
+    sys.exit("The server didn't start.")
+
+
+with tempfile.TemporaryDirectory() as folder:
+    port = int(os.environ["PORT"])
+    settings = {
+        "DATA": f"{folder}/data",
+        "ADMIN_EMAIL": "admin@example.com",
+        "ADMIN_PASSWORD": "a-long-password",
+    }
+    server = subprocess.Popen(
+        [os.environ["PROGRAM"]], env={**os.environ, **settings}, stderr=subprocess.DEVNULL
+    )
+    try:
+        wait_for(port)
+        exercise(Client(port))
+    finally:
+        server.terminate()
+        server.wait()
