@@ -120,3 +120,16 @@ test "a researcher enters a sighting, and its sketch follows the checklist" with
     expect sketched(tab, "tbody") == [:dark_spots]
   })
 }
+
+test "a volunteer is turned away from every screen that's for researchers" with test_tabs {
+  play(() => {
+    tab = joined("ann").open_tab("/")
+    expect tab.texts(css("nav a")) == ["Home", "Match", "Your answers"]
+    for path in [
+      "sightings", "sightings/new", "sightings/1", "animals", "animals/1", "compare/1/2",
+    ] {
+      tab.visit("/{path}")
+      expect tab.is_visible("Go to the home page")
+    }
+  })
+}

@@ -25,7 +25,7 @@ view Home() at "/" in Shell {
           "The catalog is empty. Enter your first sighting, or try things out with made-up ones."
         </p>
         <div class="row">
-          <a class="button primary" href="/new-sighting">"Add a sighting"</a>
+          <a class="button primary" href="/sightings/new">"Add a sighting"</a>
           <button on.click={await Server.sample.load()}>"Load a sample catalog"</button>
         </div>
       } else {

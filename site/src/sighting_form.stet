@@ -10,7 +10,8 @@ import ../../src/sightings { Entry }
 import ./layout { Field, Shell }
 import ./sketch { Sketch }
 
-view NewSightingScreen() at "/new-sighting" in Shell {
+view NewSightingScreen() at "/sightings/new" in Shell {
+  live places = await Server.sightings.places()
   var draft = Draft<Entry>.blank()
 
   <title>"Add a sighting"</title>
@@ -26,7 +27,7 @@ view NewSightingScreen() at "/new-sighting" in Shell {
       Window.focus("date")
     }
   >
-    <EntryFields entry={edit @draft}/>
+    <EntryFields entry={edit @draft} places={@places}/>
     <footer>
       <button class="primary">"Add sighting"</button>
       <button type="button" on.click={router.push("/sightings")}>"Back to the sightings"</button>
@@ -36,6 +37,7 @@ view NewSightingScreen() at "/new-sighting" in Shell {
 
 view CorrectionScreen(number: u32) at "/sightings/{number}/edit" in Shell {
   live saved = await Server.corrections.editable(number)
+  live places = await Server.sightings.places()
   var draft = Draft.of(@saved.entry)
   live changes_look = @draft.side.value() != @saved.entry.side
     or Set.of(@draft.markings.value() else []) != Set.of(@saved.entry.markings)
@@ -53,7 +55,7 @@ view CorrectionScreen(number: u32) at "/sightings/{number}/edit" in Shell {
       router.push("/sightings/{number}")
     }
   >
-    <EntryFields entry={edit @draft}/>
+    <EntryFields entry={edit @draft} places={@places}/>
     if @changes_look and @saved.standing_answers > 0 {
       <p class="alert warning" role="status">
         "Saving this withdraws {@saved.standing_answers.with_noun("answer", "answers")} about the old side and markings, and the catalog regroups."
@@ -66,13 +68,13 @@ view CorrectionScreen(number: u32) at "/sightings/{number}/edit" in Shell {
   </form>
 }
 
-view EntryFields(edit entry: Draft<Entry>) {
+view EntryFields(edit entry: Draft<Entry>, places: [Text]) {
   live side = @entry.side.value() else Side.left
   live ticked = @entry.markings.value() else []
 
   <div class="stack">
     <Field label="Date" id="date" type="date" value={edit @entry.date} required/>
-    <PlaceField entry={edit @entry}/>
+    <PlaceField entry={edit @entry} places={places}/>
     <label>
       "Side seen"
       <select
@@ -108,10 +110,9 @@ view EntryFields(edit entry: Draft<Entry>) {
 }
 
 // Offers the places that are already in the catalog, so that each keeps one spelling.
-view PlaceField(edit entry: Draft<Entry>) {
-  live known = Server.sightings.places()
+view PlaceField(edit entry: Draft<Entry>, places: [Text]) {
   live typed = @entry.place.text()
-  live offered = (@known else []).filter(place => text_search.contains(place, @typed))
+  live offered = places.filter(place => text_search.contains(place, @typed))
 
   <div>
     <label>

@@ -57,7 +57,7 @@ view SightingsScreen(
   <title>"Sightings"</title>
   <header>
     <h1>"Sightings"</h1>
-    <a class="button primary" href="/new-sighting">"Add a sighting"</a>
+    <a class="button primary" href="/sightings/new">"Add a sighting"</a>
   </header>
   <DataTable table={@table} label="Sightings" empty="No sightings have been entered yet.">
     view buttons() {
