@@ -21,6 +21,11 @@ pub fn Question.new(db: State, pair: Pair) -> Question {
 
 // Returns none if there's nothing left for this user to answer.
 export query next(user: User, db: State) -> Question? {
+  // Nobody is asked about a pair whose answer follows from the standing answers.
+  claim if succeeds and result is some(Question { first, second }) and db.answers_agree() {
+    db.is_open(first.number, second.number)
+  }
+
   open = pairs.open_pairs(all_looks(db), db.grouping())
   Question(db, try queue_for(db, user).choose(open))
 }
@@ -65,6 +70,9 @@ pub fn record(edit db: State, take answer: Answer) -> Outcome {
   // It's refused only if it can't be true together with them, and then nothing is saved.
   claim if result is :refused(_) { identical(db, old db) }
   claim if old db.answers_agree() { (result is :saved(_)) == (old db).could_add(old answer) }
+  claim if result is :saved(spared) {
+    db.answers.row((old db).answers.size() + 1) == Answer { ..old answer, spared }
+  }
 
   if answer.judgment() is some(judgment) {
     grouping = db.grouping()

@@ -69,10 +69,29 @@ pub spec fn State.could_add(self, answer: Answer) -> Bool {
   }
 }
 
+// Whether the standing answers leave it possible that these are one whale, and that they aren't.
+pub spec fn State.is_open(self, first: SightingNumber, second: SightingNumber) -> Bool {
+  every is_same: Bool {
+    any world: List<u32> {
+      @answers_true_in(world) and is_true_in(world, Judgment { first, second, is_same })
+    }
+  }
+}
+
 pub proof fn a_new_catalog_agrees() {
   claim State {}.answers_agree()
 
   prove State {}.answers_true_in([])
+}
+
+// What that means for the animals that every screen shows.
+pub proof fn animals_honor_every_standing_answer(db: State, id: AnswerId, answer: Answer) {
+  require db.answers_agree() and db.answers.row(id) == answer and answer.withdrawal is none
+  claim if db.grouping() returns grouping {
+    is_one_animal = grouping.animal_of(answer.pair.first) == grouping.animal_of(answer.pair.second)
+    (if answer.verdict == :different { not is_one_animal })
+      and (if answer.verdict == :same { is_one_animal })
+  }
 }
 
 fn is_by_researcher(tx: saved_state.Tx) -> Bool { tx.role >= Role.researcher.rank() }

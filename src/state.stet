@@ -58,6 +58,9 @@ pub data Answer {
 // What an answer adds to the catalog, which is nothing if it's unsure or has been withdrawn.
 pub fn Answer.judgment(self) -> Judgment? {
   claim (result is none) == (@verdict == :unsure or @withdrawal is not none)
+  claim if result is some(it) {
+    it.first == @pair.first and it.second == @pair.second and it.is_same == (@verdict == :same)
+  }
 
   if @withdrawal is not none { return none }
   judgment_of(@pair, @verdict)
