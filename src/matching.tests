@@ -112,9 +112,9 @@ test "a contradiction is refused with the answers that it conflicts with, even a
 
 test "of three answers at once that can't all be true, exactly one is refused" {
   play_with_look_alikes(3, _ => {
+    people = [joined("ann"), joined("bo"), joined("cy")]
+    answers = [answering(1, 2, :same), answering(2, 3, :same), answering(1, 3, :different)]
     simulate(only: [], () => {
-      people = [joined("ann"), joined("bo"), joined("cy")]
-      answers = [answering(1, 2, :same), answering(2, 3, :same), answering(1, 3, :different)]
       outcomes = tasks.map_index(3, i => people[i].send(answers[i]))
       expect outcomes.count(outcome => outcome is :refused(_)) == 1
     })

@@ -65,10 +65,10 @@ test "a volunteer can't withdraw an answer" {
 
 test "of two withdrawals at once that would split an animal between them, one is stopped" {
   play_with_look_alikes(2, rae => {
+    researchers = [copy rae, invited("sam", :researcher).0]
+    for name in ["ann", "bo"] { say(joined(name), 1, 2, :same) }
+    seen = [1, 2].map(id => Seen.of(rae.send(Server.withdrawals.effect([id]))))
     simulate(only: [], () => {
-      researchers = [copy rae, invited("sam", :researcher).0]
-      for name in ["ann", "bo"] { say(joined(name), 1, 2, :same) }
-      seen = [1, 2].map(id => Seen.of(rae.send(Server.withdrawals.effect([id]))))
       replies =
         tasks.map_index(2, i => researchers[i].post_call(Server.withdrawals.withdraw(seen[i], "")))
       expect replies.count(reply => reply.contains("Please look again.")) == 1
