@@ -23,6 +23,7 @@ test "a researcher withdraws an answer, and its author is told why" {
     expect tab.is_visible("ann answered “Same” for S-1 and S-2.")
     expect tab.is_visible("W-1 will split into 2 animals:")
     expect tab.texts(css(".effect li")) == ["S-1", "S-2 and S-10"]
+    expect tab.is_visible("1 pair will be unsettled again.")
     tab.type(css("[name=reason]"), "The fins differ.")
     tab.click("Withdraw")
     note = "Withdrawn by Admin: The fins differ."
@@ -31,6 +32,10 @@ test "a researcher withdraws an answer, and its author is told why" {
     own = ann.open_tab("/my-answers")
     expect column(own, 1) == ["S-3 and S-4", "S-1 and S-2"] and column(own, 4) == ["Standing", note]
     expect ann.open_tab("/answers").count(css("table")) == 0
+    tab.visit("/answers?sort={each("author", "pair")}")
+    expect column(tab, 2)[0] == "S-1 and S-2"
+    tab.visit("/answers?sort=-verdict")
+    expect column(tab, 3) == ["Different", "Same", "Same"]
     tab.visit("/answers?search=s-1")
     expect column(tab, 2) == ["S-1 and S-2"]
     tab.visit("/answers?filter=status:standing,verdict:same")

@@ -59,3 +59,13 @@ test "a dispute doesn't outlast the markings that it was about" {
     expect dispute_count(rae) == 0
   })
 }
+
+test "the newest dispute comes first" {
+  play_with_dispute((rae, bo) => {
+    wait(1m)
+    expect bo.send(answering(2, 3, :different)) is :refused(_)
+    tab = rae.open_tab("/")
+    expect tab.texts(css(".disputes li strong")) == ["S-2 and S-3", "S-1 and S-3"]
+    expect tab.has_text(css(".disputes"), "2 answers were refused")
+  })
+}

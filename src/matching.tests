@@ -5,6 +5,7 @@ import extra/data_table { Query }
 import server/scenarios { TestClient, anonymous, becomes_true, power_loss, start, wait }
 import ./account { joined, signed_in }
 import ./main { play }
+import ./overview
 import ./sightings { entry, sketched }
 
 with scenarios
@@ -68,6 +69,10 @@ test "only similar sightings of the same side are asked about, or can be answere
     unlike = Seen.of(Question { first: cards[0], second: cards[each(1, 2)] })
     expect ann.send(Server.matching.answer(unlike, :same)) fails e and e.kind is :forbidden
     expect rae.send(Server.matching.answer(unlike, :same)) is :saved(_)
+
+    // Her match makes an animal, but isn't counted among the similar pairs.
+    totals = ann.send(Server.overview.totals())
+    expect (totals.animals, totals.answered_pairs, totals.skipped_pairs) == (2, 0, 0)
   })
 }
 
@@ -88,6 +93,17 @@ test "an unsure pair stays open for others, but isn't put to the same volunteer 
     expect next_pair(ann) is none and next_pair(joined("bo")) == (1, 2)
     expect ann.send(answering(1, 2, :same)) fails e
       and e.message == "You've already answered for this pair."
+  })
+}
+
+test "a pair that has stumped someone waits behind one that's less alike" {
+  play_with_look_alikes(2, rae => {
+    (ann, bo) = (joined("ann"), joined("bo"))
+    _ = rae.send(Server.sightings.add(entry([:diatoms])))
+    _ = rae.send(Server.sightings.add(entry([:diatoms, :barnacles])))
+    expect next_pair(bo) == (1, 2)
+    say(ann, 1, 2, :unsure)
+    expect next_pair(bo) == (3, 4)
   })
 }
 

@@ -102,6 +102,9 @@ test "a researcher enters a sighting, and its sketch follows the checklist" with
     tab.click("Rope scars")
     tab.click("White flipper")
     expect sketched(tab, "form") == [:white_flipper, :rope_scars]
+    expect tab.count(css(".sketch > .mirrored")) == 0
+    tab.type("Side seen", "right")
+    expect tab.count(css(".sketch > .mirrored")) == 1 and tab.is_checked("Rope scars")
 
     // The flukes have another checklist, so those ticks go.
     tab.type("Side seen", "flukes")

@@ -1,22 +1,27 @@
 import server/scenarios
 import ./account { joined }
 import ./animals { play_with_history }
+import ./corrections { correct_to }
+import ./sightings { Entry, entry }
 
-data Line { animal: Text, sighting: Text, date: Text, markings: Text }
+data Line { animal: Text, sighting: Text, date: Text, markings: Text, notes: Text }
 
 Line is csv.Csv {
   animal as "Animal"
   sighting as "Sighting"
   date as "Date"
   markings as "Markings"
+  notes as "Field notes"
 }
 
 test "the spreadsheet has each animal's sightings in order, and is only for researchers"
     with scenarios {
   play_with_history(rae => {
+    correct_to(rae, 3, Entry { ..entry([:knuckles], date: "2021-07-04"), field_notes: "Photo 7" })
     lines = csv.decode<Line>(rae.get("/catalog.csv").body, ',')
     expect lines.map(it => "{it.animal} {it.sighting}")
       == ["W-1 S-1", "W-2 S-3", "W-2 S-5", "W-2 S-2", "W-4 S-4"]
+    expect lines.map(it => it.notes) == ["", "Photo 7", "", "", ""]
     expect lines[3].date == "2026-02-01"
     expect lines[3].markings == "Knuckles on tail stock; Yellow diatom film"
     expect joined("bo").get("/catalog.csv").status() == 403
