@@ -23,7 +23,7 @@ test "a researcher withdraws an answer, and its author is told why" {
     expect tab.is_visible("ann answered “Same” for S-1 and S-2.")
     expect tab.is_visible("W-1 will split into 2 animals:")
     expect tab.texts(css(".effect li")) == ["S-1", "S-2 and S-10"]
-    expect tab.is_visible("1 pair will be unsettled again.")
+    expect tab.is_visible("1 answered pair will be open again, and so may pairs that were skipped.")
     tab.type(css("[name=reason]"), "The fins differ.")
     tab.click("Withdraw")
     note = "Withdrawn by Admin: The fins differ."

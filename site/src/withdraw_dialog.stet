@@ -64,7 +64,9 @@ view WithdrawForm(effect: Effect, on.close, on.done) {
       for split in effect.splits { <SplitWarning split={split}/> }
       if effect.splits.is_empty() { <p>"No animal will split."</p> }
       if effect.reopened > 0 {
-        <p>"{effect.reopened.with_noun("pair", "pairs")} will be unsettled again."</p>
+        <p>
+          "{effect.reopened.with_noun("answered pair", "answered pairs")} will be open again, and so may pairs that were skipped."
+        </p>
       }
       if effect.still_known > 0 {
         <p>"{effect.still_known.with_noun("pair", "pairs")} will stay settled by other answers."</p>
