@@ -1,5 +1,5 @@
 import test_tabs { css }
-import server/scenarios { becomes_true, wait }
+import server/scenarios { becomes_true }
 import ./account { joined }
 import ./matching { play_with_look_alikes, say }
 import ./overview

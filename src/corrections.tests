@@ -1,9 +1,9 @@
 import test_tabs { css }
 import extra/data_table
-import server/scenarios { TestClient, becomes_true }
+import server/scenarios { TestClient }
 import ./account { joined }
 import ./animals { play_with_history }
-import ./matching { next_pair, play_with_look_alikes, say, shown_pair }
+import ./matching { next_pair, play_with_look_alikes, say }
 import ./overview
 import ./sightings { column, entry }
 

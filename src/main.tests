@@ -8,7 +8,7 @@ import ./grouping { Few, some_world_fits }
 import ./judgments { Judgment }
 import ./matching { answering, next_pair, play_with_look_alikes, say }
 import ./withdrawals { withdraw_answers }
-import ./account { joined, signed_in }
+import ./account { joined, signed_in }  // signed_in is here so that stet eval has it.
 
 // Starts the server and runs a scene.
 pub fn play(scene: fn()) {
