@@ -6,6 +6,7 @@ import ./animals { play_with_history }
 import ./matching { next_pair, play_with_look_alikes, say }
 import ./overview
 import ./sightings { column, entry }
+import ./answers
 
 with scenarios, test_tabs
 
@@ -33,6 +34,20 @@ test "correcting the place keeps the answers, and correcting the markings withdr
     expect tab.texts(css(".facts dd"))[0] == "W-5"
     tab.visit("/answers?search=s-5")
     expect column(tab, 6) == List.filled(2, "Withdrawn when Admin changed a sighting")
+  })
+}
+
+test "correcting the side alone withdraws the answers about that sighting, and no others" {
+  play_with_look_alikes(3, rae => {
+    ann = joined("ann")
+    say(ann, 1, 2, :same)
+    say(ann, 1, 3, :same)
+    say(ann, 2, 3, each(:same, :unsure))
+    correct_to(rae, 2, entry([:knuckles], side: :right))
+    listed = rae.send(Server.answers.list(data_table.Query { sort: "at" })).rows
+    expect listed.map(it => it.status) == [:withdrawn, :standing, :withdrawn]
+    expect rae.send(Server.animals.history(1)).sightings.map(it => it.number) == [1, 3]
+    expect next_pair(ann) is none
   })
 }
 

@@ -3,10 +3,13 @@ import tasks
 import test_tabs { BrowserTab, css }
 import extra/data_table { Query }
 import server/scenarios { TestClient, anonymous, becomes_true, power_loss, start, wait }
+import ../share/whales { Side }
 import ./account { joined, signed_in }
 import ./main { play }
 import ./overview
+import ./sessions
 import ./sightings { entry, sketched }
+import ./withdrawals { withdraw_answers }
 
 with scenarios
 
@@ -76,6 +79,18 @@ test "only similar sightings of the same side are asked about, or can be answere
   })
 }
 
+test "a similar pair is asked about, whichever side it shows" {
+  side = each(Side.left, Side.right, Side.flukes)
+  play(() => {
+    rae = signed_in("admin")
+    for _ in 0..2 {
+      _ = rae.send(Server.sightings.add(entry(side.checklist(), side: side)))
+    }
+
+    expect next_pair(joined("ann")) == (1, 2)
+  })
+}
+
 test "pairs whose answer follows from others are skipped, and counted as spared" {
   play_with_look_alikes(4, _ => {
     ann = joined("ann")
@@ -104,6 +119,22 @@ test "a pair that has stumped someone waits behind one that's less alike" {
     expect next_pair(bo) == (1, 2)
     say(ann, 1, 2, :unsure)
     expect next_pair(bo) == (3, 4)
+  })
+}
+
+test "a pair gets its place back once the unsure answer is withdrawn" {
+  play_with_look_alikes(2, rae => {
+    (ann, bo) = (joined("ann"), joined("bo"))
+    _ = rae.send(Server.sightings.add(entry([:diatoms])))
+    _ = rae.send(Server.sightings.add(entry([:diatoms, :barnacles])))
+    say(ann, 1, 2, :unsure)
+    if each(true, false) {
+      withdraw_answers(rae, [1])
+    } else {
+      _ = ann.send(Server.sessions.take_back(1))
+    }
+
+    expect next_pair(bo) == (1, 2)
   })
 }
 
