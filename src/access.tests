@@ -1,12 +1,14 @@
 import server/access_test { Customer }
 import server/request_search
-import server/scenarios { anonymous }
+import server/scenarios { TestClient, anonymous }
 import server/two_worlds
 import ./account { joined, signed_in }
 import ./main { play }
 import ./matching { add_look_alikes, answer_next, answering, say }
-import ./people { invited }
+import ./people { id_of, invited }
 import ./sightings { Entry, entry }
+import ./reset { reset_password }
+import ./sample
 
 // This fails if a volunteer can see or change what's another's, or use what's only for researchers.
 // It finds each export by itself.
@@ -17,7 +19,6 @@ test "each route keeps users apart" with scenarios {
     :shared("/_calls/reset/*"),
     :shared("/_calls/matching/*"),  // Everyone works on the same catalog.
     :shared("/_calls/overview/totals"),
-    :untested("/_calls/sample/load"),  // It needs an empty catalog, so overview.tests covers it.
   ])
 }
 
@@ -39,7 +40,7 @@ test "only researchers can tell what a volunteer's email address is" with scenar
 test "a volunteer can't tell what's in a sighting's field notes" with scenarios {
   set_time_limit(5m)
   two_worlds.run(play, worlds => {
-    (admin, bo) = (signed_in("admin"), joined("bo"))
+    (admin, bo, _) = (signed_in("admin"), joined("bo"), joined("cy"))
     add_look_alikes(admin, 1)
     adding = ["57.05 N", "58.40 N"].map(position => {
       Server.sightings.add(Entry { ..entry([:knuckles]), field_notes: position })
@@ -55,14 +56,44 @@ test "a volunteer can't tell what's in a sighting's field notes" with scenarios 
     // This is refused, so she's shown the sighting in a chain as well.
     say(admin, 1, 2, :same)
     expect bo.send(answering(1, 2, :different)) is :refused(_)
+    expect bo.send(Server.sample.load()) fails e and e.kind is :forbidden
+    expect anonymous().send(Server.sample.load()) fails e and e.kind is :signed_out
+    reset_password("cy")
   })
 }
 
 test "no request breaks a rule or makes the server panic" (seed: request_search.Seed)
     with scenarios {
   set_time_limit(10m)
-  request_search.run(play, seed, set_up_users)
+  request_search.run(play, seed, set_up_users, except: [
+    "POST /_calls/sample/load",  // It needs an empty catalog, which the next test starts from.
+    "POST /_calls/reset/set_password",  // A search can't read mail, so reset.tests has its own.
+  ])
 }
+
+test "nor does any request to an empty catalog" (seed: request_search.Seed) with scenarios {
+  set_time_limit(10m)
+  request_search.run(play, seed, set_up_empty, except: need_more_set_up, requests: 100)
+}
+
+fn set_up_empty(name: Str) -> Customer {
+  Customer { people: [joined(name)], staff: [signed_in("admin")] }
+}
+
+// These are sent to the empty catalog too, but they needn't save anything there.
+const need_more_set_up: List<Str> = [
+  "POST /_calls/animals/rename",
+  "POST /_calls/corrections/correct",
+  "POST /_calls/corrections/remove",
+  "POST /_calls/disputes/dismiss",
+  "POST /_calls/matching/answer",
+  "POST /_calls/people/set_disabled",
+  "POST /_calls/people/set_role",
+  "POST /_calls/people/withdraw",
+  "POST /_calls/reset/set_password",
+  "POST /_calls/sessions/take_back",
+  "POST /_calls/withdrawals/withdraw",
+]
 
 const only_for_researchers: List<Text> = [
   "/_calls/animals/*",
@@ -71,6 +102,7 @@ const only_for_researchers: List<Text> = [
   "/_calls/corrections/*",
   "/_calls/disputes/*",
   "/_calls/people/*",
+  "/_calls/sample/*",
   "/_calls/sighting_details/*",
   "/_calls/sightings/*",
   "/_calls/withdrawals/*",
@@ -93,6 +125,7 @@ fn set_up_users(name: Str) -> Customer {
   add_look_alikes(admin, 4)
   _ = admin.send(Server.sightings.add(entry([:dark_spots], side: :flukes)))
   for person in [copy user, copy leaver] { answer_next(person) }
+  change_accounts(admin, name)
   Customer {
     people: [user],
     staff: [copy admin, copy clerk],  // They may see every user's data.
@@ -100,4 +133,13 @@ fn set_up_users(name: Str) -> Customer {
     refused: [(signed_out, "/_calls/account/my_name"), (clerk, only_for_admins)],
     leavers: [(leaver, admin.new_call(Server.people.set_disabled(leaver_id, true)))],
   }
+}
+
+// These show the tests above a request that works, for routes that they can't find one for.
+fn change_accounts(admin: TestClient, name: Str) {
+  admin.send(Server.people.invite("spare-{name}", "spare-{name}@example.com", :volunteer))
+  admin.send(Server.people.withdraw(id_of(admin, "spare-{name}")))
+  admin.send(Server.people.invite("new-{name}", "new-{name}@example.com", :volunteer))
+  admin.send(Server.people.set_role(id_of(admin, "new-{name}"), :researcher))
+  reset_password("old-{name}")
 }

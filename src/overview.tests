@@ -39,6 +39,6 @@ test "a researcher can load the sample, but only into an empty catalog" with tes
     found = ann.send(Server.overview.totals())
     expect found.sightings == 60 and found.answered_pairs == 36
     expect found.skipped_pairs > 0 and found.open_pairs > 0
-    expect rae.send(Server.sample.load()) fails e and e.kind is :forbidden
+    expect rae.send(Server.sample.load()) fails e and e.kind is :invalid
   })
 }

@@ -44,7 +44,7 @@ const answer_count = 36
 // Adds the sightings, and answers for some of their pairs in the researcher's own name.
 export mutation load(staff: Staff, edit db: State, edit tx: Tx) {
   if db.sightings.size() > 0 {
-    fail calls.forbidden("The sample only goes in an empty catalog.")
+    fail calls.invalid("The sample only goes in an empty catalog.")
   }
 
   var rng = random.new(7)
