@@ -1,14 +1,23 @@
 // Scenes run the real main on a simulated network, disk and clock.
+import calls { Seen }
 import extra/data_table { Query }
-import server/scenarios { TestClient, kill, start }
+import server/scenarios { TestClient, kill, move_clock, start }
 import ../share/whales { Verdict }
 import ./animals
 import ./answers
-import ./grouping { Few, some_world_fits }
-import ./judgments { Judgment }
-import ./matching { answering, next_pair, play_with_look_alikes, say }
-import ./withdrawals { withdraw_answers }
-import ./account { joined, signed_in }  // signed_in is here so that stet eval has it.
+import ./corrections { correct_to }
+import ./disputes
+import ./evidence { Evidence, Link }
+import ./grouping { Few }
+import ./matching { Question, answering, next_pair, play_with_look_alikes, say }
+import ./model { Appearance, Claimed, Model, Who }
+import ./overview { Totals }
+import ./sessions
+import ./sighting_details
+import ./sightings { Card, Entry, entry }
+import ./state { Place }
+import ./withdrawals { Split }
+import ./account { joined, signed_in }
 
 // Starts the server and runs a scene.
 pub fn play(scene: fn()) {
@@ -23,94 +32,210 @@ pub fn play(scene: fn()) {
   scenarios.run(main, settings: settings, scene)
 }
 
-// ## The whole server, beside a plain model
-// The model only remembers who said what, and finds what follows by trying every way that five
-// sightings could be whales. It numbers them from 0, where the server numbers them from 1.
+// ## The whole server, beside the plain model in model.tests
 
-type Volunteer = ann | bo
+// Most of these are similar, so that volunteers' answers form long chains.
+const appearances: List<Appearance> = [
+  Appearance { side: :left, markings: [:knuckles] },
+  Appearance { side: :left, markings: [:knuckles, :diatoms] },
+  Appearance { side: :right, markings: [:knuckles] },
+  Appearance { side: :left, markings: [:knuckles, :barnacles, :diatoms] },
+  Appearance { side: :right, markings: [:knuckles, :diatoms] },
+  Appearance { side: :flukes, markings: [:dark_spots] },
+]
 
-// Answers come four at a time, so that they outnumber withdrawals and form long chains.
-type Step = answers([(Volunteer, Few, Few, Verdict); 4]) | withdraw(u8) | restart
+type Kind = Int where 0 <= it < 6
 
-data Said { who: Volunteer, first: u32, second: u32, verdict: Verdict, is_withdrawn: Bool = false }
+// A `Few` picks one of the sightings, and a u8 counts back from the latest answer.
+type Step =
+  | answer_next(Who, Verdict)
+  | withdraw([u8; 3])
+  | withdraw_one(u8)
+  | take_back(u8)
+  | take_back_as(Who, u8)
+  | correct(Few, Kind)
+  | remove(Few)
+  | enter(Kind)
+  | wait_six_minutes
+  | restart
 
-fn could_be(record: [Said], first: u32, second: u32, is_same: Bool) -> Bool {
-  standing = record.filter(it => not it.is_withdrawn and it.verdict != :unsure)
-  judgments = standing.map(it => Judgment {
-    first: it.first,
-    second: it.second,
-    is_same: it.verdict == :same,
-  })
+// Answers come four at a time, so that they outnumber withdrawals.
+data Round { answers: [(Who, Few, Few, Verdict); 4], step: Step }
 
-  some_world_fits(judgments + [Judgment { first, second, is_same }])
+// The server, through a client for each of `Who`, and the model.
+data Both { clients: List<TestClient>, model: Model = Model {} }
+
+fn Both.client(self, who: Who) -> TestClient { @clients[Int(who)] }
+
+fn entry_for(appearance: Appearance, place: Place = "Sitka Sound") -> Entry {
+  entry(appearance.markings, place: place, side: appearance.side)
 }
 
-fn has_spoken(record: [Said], who: Volunteer, first: u32, second: u32) -> Bool {
-  record.any(it => it.who == who and it.first == first and it.second == second)
+fn Both.enter(edit self, appearance: Appearance) {
+  number = @client(:rae).send(Server.sightings.add(entry_for(appearance)))
+  expect not @model.sightings.has(number)
+    and not @model.record.any(it => it.claimed.is_about(number))
+  @model.sightings[number] = appearance
 }
 
-fn answer_in_both(client: TestClient, edit record: List<Said>, said: Said) {
-  Said { who, first, second, verdict, .. } = said
-  call = answering(first + 1, second + 1, verdict)
-  if has_spoken(record, who, first, second) {
-    expect client.send(call) fails e and e.kind is :forbidden
-  } else if verdict == :unsure or could_be(record, first, second, verdict == :same) {
-    expect client.send(call) is :saved(_)
-    record.push(said)
+fn Both.sighting(self, choice: Int) -> u32 { @model.numbers()[choice % @model.sightings.size] }
+
+fn Both.card(self, number: u32) -> Card {
+  @client(:rae).send(Server.sighting_details.of(number)).card
+}
+
+fn Both.answer(edit self, who: Who, pair: (u32, u32), verdict: Verdict) {
+  (first, second) = pair
+  question = Question { first: @card(first), second: @card(second) }
+  call = Server.matching.answer(Seen.of(question), verdict)
+  if not @model.may_answer(who, pair) {
+    expect @client(who).send(call) fails e and e.kind is :forbidden
+    return
+  }
+
+  claimed = Claimed { who, first, second, verdict }
+  outcome = @client(who).send(call)
+  expect (outcome is :saved(_)) == @model.answer(claimed)
+  if outcome is :refused(evidence) { expect_chain_against(@model, claimed, evidence) }
+}
+
+// The chain leads from one sighting to the other by standing answers, which alone rule hers out.
+fn expect_chain_against(model: Model, refused: Claimed, evidence: Evidence) {
+  var reached = evidence.start.number, shown = Model { sightings: model.sightings }
+  expect reached == refused.first
+  for Link { answer, to } in evidence.links {
+    said = model.record[answer.id - 1]
+    expect said.fate == :stands and said.claimed.verdict == answer.verdict
+    expect said.claimed.pair() == (min(reached, to.number), max(reached, to.number))
+    shown.record.push(said)
+    reached = to.number
+  }
+
+  expect reached == refused.second
+  expect not shown.could_be(refused.first, refused.second, refused.verdict)
+}
+
+fn Both.withdraw(edit self, choices: [u8]) {
+  standing = @model.standing_ids().reversed()
+  if standing.is_empty() { return }
+  ids = choices.map(choice => standing[Int(choice) % standing.size])
+  before = @model.animals()
+  for id in ids { @model.withdraw(id) }
+  after = @model.animals()
+
+  effect = @client(:rae).send(Server.withdrawals.effect(ids))
+  splits = before
+    .filter(it => not after.has(it))
+    .map(was => Split { animal: was[0], parts: after.filter(part => was.has(part[0])) })
+  expect effect.splits == splits
+  lost = ids.map(id => @model.record[id - 1].claimed).filter(it => it.verdict != :unsure)
+  pairs = Set.of(lost.map(it => it.pair()))
+  reopened = pairs.count(it => @model.is_open(it.0, it.1))
+  expect (effect.reopened, effect.still_known) == (reopened, pairs.size - reopened)
+  @client(:rae).send(Server.withdrawals.withdraw(Seen.of(effect), ""))
+}
+
+// With nobody named, it's the answer's author who tries.
+fn Both.take_back(edit self, by: Who?, choice: u8) {
+  if @model.record.is_empty() { return }
+  id = @model.record.size - Int(choice) % @model.record.size
+  Claimed { who, first, second, .. } = copy @model.record[id - 1].claimed
+  (client, call) = (@client(by else who), Server.sessions.take_back(id))
+  if @model.take_back(by else who, id) {
+    expect (client.send(call) is not none) == @model.is_open(first, second)
   } else {
-    expect client.send(call) is :refused(_)
+    expect client.send(call) fails e and e.kind is :not_found | :forbidden | :invalid
   }
 }
 
-fn expect_same_animals(researcher: TestClient, record: [Said]) {
-  for sighting in u32(0)..5 {
-    members = [u32(0), 1, 2, 3, 4].filter(other => not could_be(record, sighting, other, false))
-    history = researcher.send(Server.animals.history(sighting + 1))
-    expect history.sightings.map(card => card.number - 1) == members
-  }
-}
-
-fn expect_an_open_pair(client: TestClient, who: Volunteer, record: [Said]) {
-  var open = List<(u32, u32)>()
-  for first in u32(0)..5 {
-    for second in first + 1..5 {
-      is_open = could_be(record, first, second, true) and could_be(record, first, second, false)
-      if is_open and not has_spoken(record, who, first, second) {
-        open.push((first + 1, second + 1))
-      }
+fn Both.take(edit self, step: Step) {
+  rae = @client(:rae)
+  match step {
+    :answer_next(who, verdict) => if next_pair(@client(who)) is some(pair) {
+      @answer(who, pair, verdict)
+    }
+    :withdraw(choices) => @withdraw(choices)
+    :withdraw_one(choice) => @withdraw([choice])
+    :take_back(choice) => @take_back(none, choice)
+    :take_back_as(who, choice) => @take_back(who, choice)
+    :correct(choice, kind) => {
+      correct_to(rae, @sighting(choice), entry_for(appearances[kind], place: "Maui"))
+      @model.change(@sighting(choice), appearances[kind])
+    }
+    :remove(choice) => if @model.sightings.size > 2 {
+      rae.send(Server.corrections.remove(Seen.of([@card(@sighting(choice))])))
+      @model.change(@sighting(choice), none)
+    }
+    :enter(kind) => if @model.sightings.size < 5 { @enter(appearances[kind]) }
+    :wait_six_minutes => {
+      move_clock(6m)
+      @model.minute += 6
+    }
+    :restart => {
+      kill()
+      start([])
     }
   }
-
-  expect if next_pair(client) is some(asked) { open.has(asked) } else { open.is_empty() }
 }
 
-test "the catalog and the questions always follow from the answers that stand" (steps: [Step; 8])
-    with scenarios {
+fn Both.expect_to_agree(self) {
+  (rae, model) = (@client(:rae), @model)
+  for number in model.numbers() {
+    history = rae.send(Server.animals.history(number))
+    expect history.sightings.map(card => card.number) == model.animal_with(number)
+    expect history.animal.number == model.animal_with(number)[0]
+  }
+
+  for who in Who.all {
+    line = model.first_in_line(who)
+    expect if next_pair(@client(who)) is some(asked) { line.has(asked) } else { line.is_empty() }
+  }
+
+  listed = rae.send(Server.answers.list(Query { sort: "at", page_size: 100 })).rows
+  expect listed.map(it => (it.first, it.second, it.verdict, it.status == :standing))
+    == model.record.map(it => {
+      (it.claimed.first, it.claimed.second, it.claimed.verdict, it.fate == :stands)
+    })
+
+  expect rae.send(Server.disputes.list()).count == model.disputes().size
+  expect @client(:ann).send(Server.overview.totals()) == totals_of(model)
+}
+
+fn totals_of(model: Model) -> Totals {
+  (similar, animals) = (model.similar_pairs(), model.animals())
+  judged = model.standing().filter(it => it.verdict != :unsure).map(it => it.pair())
+  Totals {
+    sightings: model.sightings.size,
+    animals: animals.size,
+    resighted_animals: animals.count(it => it.size > 1),
+    answered_pairs: similar.count(it => judged.has(it)),
+    skipped_pairs: similar.count(it => not judged.has(it) and not model.is_open(it.0, it.1)),
+    open_pairs: similar.count(it => model.is_open(it.0, it.1)),
+  }
+}
+
+test "the catalog and the questions always follow from the answers that stand" (
+  kinds: [Kind; 5],
+  rounds: [Round; 8],
+) with scenarios {
   set_time_limit(5m)
-  play_with_look_alikes(5, rae => {
-    clients = [joined("ann"), joined("bo")]
-    var record = List<Said>()
-    for step in steps {
-      match step {
-        :answers(given) => for (who, one, other, verdict) in given {
-          // Turning `other` into an offset makes every step name two sightings.
-          partner = (one + 1 + other % 4) % 5
-          said = Said { who, first: min(one, partner), second: max(one, partner), verdict }
-          answer_in_both(clients[Int(who)], edit record, said)
-        }
-        :withdraw(choice) => if not record.is_empty() {
-          position = Int(choice) % record.size
-          if not record[position].is_withdrawn { withdraw_answers(rae, [position + 1]) }
-          record[position].is_withdrawn = true
-        }
-        :restart => {
-          kill()
-          start([])
-        }
+  are_all_alike = each(true, false)
+  play(() => {
+    var both = Both { clients: [joined("ann"), joined("bo"), signed_in("admin")] }
+    for kind in kinds {
+      both.enter(appearances[if are_all_alike { 0 } else { kind }])
+    }
+
+    for Round { answers, step } in rounds {
+      for (who, choice, offset, verdict) in answers {
+        // The offset makes every answer name two sightings.
+        one = both.sighting(choice)
+        other = both.sighting(choice + 1 + Int(offset) % (both.model.sightings.size - 1))
+        both.answer(who, (min(one, other), max(one, other)), verdict)
       }
 
-      expect_same_animals(rae, record)
-      for who in Volunteer.all { expect_an_open_pair(clients[Int(who)], who, record) }
+      both.take(step)
+      both.expect_to_agree()
     }
   })
 }

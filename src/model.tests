@@ -1,0 +1,135 @@
+// A plain model of the catalog, written from NOTES.md, which main.tests runs beside the server. It
+// only remembers what was seen and who said what, and finds what follows by trying every way that
+// its sightings could be whales. It calls none of the server's code.
+import ../share/whales { Marking, Side, Verdict }
+import ./grouping { some_world_fits }
+import ./judgments { Judgment }
+
+// Only Rae is a researcher.
+pub type Who = ann | bo | rae
+
+pub data Appearance { side: Side, markings: List<Marking> }
+
+pub type Fate = stands | doubted | dropped
+
+pub data Claimed { who: Who, first: u32, second: u32, verdict: Verdict }
+pub data Said { claimed: Claimed, minute: Int, fate: Fate = :stands }
+
+pub data Model {
+  // It holds up to five, which is as many as `some_world_fits` can try.
+  sightings: Map<u32, Appearance> = Map(),
+  // An answer's id is its position plus 1.
+  record: List<Said> = [],
+  refused: List<Claimed> = [],
+  minute: Int = 0,
+}
+
+pub fn Claimed.is_about(self, number: u32) -> Bool { @first == number or @second == number }
+pub fn Claimed.pair(self) -> (u32, u32) { (@first, @second) }
+
+pub fn Model.numbers(self) -> List<u32> { @sightings.keys().sorted() }
+
+pub fn Model.standing(self) -> List<Claimed> {
+  @record.filter(it => it.fate == :stands).map(it => it.claimed)
+}
+
+pub fn Model.standing_ids(self) -> List<Int> {
+  List.filled_by(@record.size, i => i + 1).filter(id => @record[id - 1].fate == :stands)
+}
+
+pub fn Model.could_be(self, first: u32, second: u32, verdict: Verdict) -> Bool {
+  numbers = @numbers()
+  all = @standing() + [Claimed { who: :rae, first, second, verdict }]
+  judgments = all.filter(it => it.verdict != :unsure).map(it => Judgment {
+    first: u32(numbers.find(it.first) else never),
+    second: u32(numbers.find(it.second) else never),
+    is_same: it.verdict == :same,
+  })
+
+  some_world_fits(judgments)
+}
+
+pub fn Model.is_open(self, first: u32, second: u32) -> Bool {
+  @could_be(first, second, :same) and @could_be(first, second, :different)
+}
+
+pub fn Model.animal_with(self, number: u32) -> List<u32> {
+  @numbers().filter(other => not @could_be(number, other, :different))
+}
+
+pub fn Model.animals(self) -> List<List<u32>> {
+  Set.of(@numbers().map(it => @animal_with(it))).into_list()
+}
+
+// The percentage of their markings that they share, or 0 if they show different sides.
+pub fn Model.likeness(self, first: u32, second: u32) -> Int {
+  (one, other) = (@sightings[first], @sightings[second])
+  shared = one.markings.count(it => other.markings.has(it))
+  either = one.markings.size + other.markings.size - shared
+  if one.side == other.side { 100 * shared / either } else { 0 }
+}
+
+pub fn Model.similar_pairs(self) -> List<(u32, u32)> {
+  numbers = @numbers()
+  all = numbers.flat_map(first => numbers.map(second => (first, second)))
+  all.filter(((first, second)) => first < second and @likeness(first, second) >= 50)
+}
+
+pub fn Model.may_answer(self, who: Who, pair: (u32, u32)) -> Bool {
+  has_spoken =
+    @record.any(it => it.claimed.who == who and it.claimed.pair() == pair and it.fate != :dropped)
+  not has_spoken and (who == :rae or @similar_pairs().has(pair))
+}
+
+// Any of these may be the next pair that she's asked about.
+pub fn Model.first_in_line(self, who: Who) -> List<(u32, u32)> {
+  open = @similar_pairs().filter(it => @is_open(it.0, it.1) and @may_answer(who, it))
+  best = open.map(it => @place_in_line(it)).min()
+  open.filter(it => @place_in_line(it) == best)
+}
+
+fn Model.place_in_line(self, pair: (u32, u32)) -> (Int, Int) {
+  stumped = @standing().count(it => it.pair() == pair and it.verdict == :unsure)
+  (stumped, -@likeness(pair.0, pair.1))
+}
+
+// Returns whether it's saved.
+pub fn Model.answer(edit self, claimed: Claimed) -> Bool {
+  is_possible = @could_be(claimed.first, claimed.second, claimed.verdict)
+  @refused.retain(it => it.who != claimed.who or it.pair() != claimed.pair())
+  if is_possible {
+    @record.push(Said { claimed, minute: @minute })
+  } else {
+    @refused.push(claimed)
+  }
+
+  is_possible
+}
+
+pub fn Model.withdraw(edit self, id: Int) {
+  edit said = @record[id - 1]
+  said.fate = if said.claimed.who == :rae { :dropped } else { :doubted }
+}
+
+// Returns whether she could.
+pub fn Model.take_back(edit self, who: Who, id: Int) -> Bool {
+  said = copy @record[id - 1]
+  may = said.claimed.who == who and said.fate == :stands and @minute - said.minute < 10
+  if may { @record[id - 1].fate = :dropped }
+  may
+}
+
+// With none, the sighting is removed.
+pub fn Model.change(edit self, number: u32, appearance: Appearance?) {
+  if @sightings.get(number) == appearance { return }
+  for edit said in @record {
+    if said.fate == :stands and said.claimed.is_about(number) { said.fate = :dropped }
+  }
+
+  @refused.retain(it => not it.is_about(number))
+  if appearance is some(it) { @sightings[number] = it } else { _ = @sightings.swap_remove(number) }
+}
+
+pub fn Model.disputes(self) -> List<Claimed> {
+  @refused.filter(it => not @could_be(it.first, it.second, it.verdict))
+}
