@@ -97,11 +97,7 @@ fn Model.place_in_line(self, pair: (u32, u32)) -> (Int, Int) {
 pub fn Model.answer(edit self, claimed: Claimed) -> Bool {
   is_possible = @could_be(claimed.first, claimed.second, claimed.verdict)
   @refused.retain(it => it.who != claimed.who or it.pair() != claimed.pair())
-  if is_possible {
-    @record.push(Said { claimed, minute: @minute })
-  } else {
-    @refused.push(claimed)
-  }
+  if is_possible { @record.push(Said { claimed, minute: @minute }) } else { @refused.push(claimed) }
 
   is_possible
 }

@@ -16,9 +16,48 @@ pub fn Pair.has(self, sighting: u32) -> Bool { @first == sighting or @second == 
 pub data Look { sighting: u32, side: Side, markings: u32 }
 
 pub fn Look.new(sighting: u32, side: Side, markings: [Marking]) -> Look {
+  claim result.sighting == sighting and result.side == side
+  claim are_the_bits(result.markings, markings)
+
   var bits: u32 = 0
-  for marking in markings { bits |= u32(1) << Int(marking) }
+  for at, marking in markings {
+    invariant are_the_bits(bits, markings[..at])
+
+    bits |= u32(1) << Int(marking)
+  }
+
   Look { sighting, side, markings: bits }
+}
+
+spec fn has_bit(bits: u32, marking: Marking) -> Bool { ((bits >> Int(marking)) & 1) == 1 }
+
+pub spec fn are_the_bits(bits: u32, markings: [Marking]) -> Bool {
+  bits >> Marking.all.size == 0
+    and every marking: Marking { has_bit(bits, marking) == markings.has(marking) }
+}
+
+pub spec fn count_in_both(one: [Marking], other: [Marking]) -> Int {
+  Marking.all.count(it => one.has(it) and other.has(it))
+}
+
+pub spec fn count_in_either(one: [Marking], other: [Marking]) -> Int {
+  Marking.all.count(it => one.has(it) or other.has(it))
+}
+
+proof fn counting_bits(bits: u32) {
+  require bits >> Marking.all.size == 0
+  claim bits.count_ones() == Marking.all.count(it => has_bit(bits, it))
+}
+
+pub proof fn bits_count_markings(a: u32, one: [Marking], b: u32, other: [Marking]) {
+  require are_the_bits(a, one) and are_the_bits(b, other)
+  claim (a & b).count_ones() == count_in_both(one, other)
+  claim (a | b).count_ones() == count_in_either(one, other)
+
+  counting_bits(a & b)
+  counting_bits(a | b)
+  prove every it: Marking { has_bit(a & b, it) == (one.has(it) and other.has(it)) }
+  prove every it: Marking { has_bit(a | b, it) == (one.has(it) or other.has(it)) }
 }
 
 // Whether they show the same side, and both have at least half of the markings that either has.

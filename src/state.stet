@@ -10,7 +10,7 @@ import server/store
 import ../share/whales { Marking, Side, Verdict }
 import ./grouping { Grouping }
 import ./judgments { Judgment, is_true_in }
-import ./pairs { Look, Pair, are_similar }
+import ./pairs { Look, Pair, are_similar, bits_count_markings, count_in_both, count_in_either }
 import ./roles { Role }
 
 // A form shows the message that follows each `where`.
@@ -129,7 +129,29 @@ pub const store_options: saved_state.Options = saved_state.Options {
 
 pub fn Description.look(self, number: SightingNumber) -> Look { Look(number, @side, @markings) }
 
+// What "similar" means: they show the same side, and both have at least half of the markings that
+// either has.
+pub spec fn Description.is_like(self, other: Description) -> Bool {
+  @side == other.side
+    and 2 * count_in_both(@markings, other.markings) >= count_in_either(@markings, other.markings)
+}
+
 pub fn State.is_similar_pair(self, pair: Pair) -> Bool {
+  claim result
+    == (@sightings.row(pair.first) is some(first)
+      and @sightings.row(pair.second) is some(second)
+      and first.description.is_like(second.description))
+
+  proof if @sightings.row(pair.first) is some(first)
+      and @sightings.row(pair.second) is some(second) {
+    bits_count_markings(
+      first.description.look(pair.first).markings,
+      first.description.markings,
+      second.description.look(pair.second).markings,
+      second.description.markings,
+    )
+  }
+
   @sightings.get(pair.first) is some(first)
     and @sightings.get(pair.second) is some(second)
     and are_similar(first.description.look(pair.first), second.description.look(pair.second))
