@@ -6,7 +6,7 @@ import ../share/whales { Verdict }
 import ./access
 import ./disputes
 import ./evidence { Evidence }
-import ./pairs { Pair, Queue }
+import ./pairs { Candidate, Pair, Queue }
 import ./sightings { Card, all_looks, card_of }
 import ./state { Answer, State }
 
@@ -19,6 +19,10 @@ pub fn Question.new(db: State, pair: Pair) -> Question {
   Question { first: card_of(db, pair.first), second: card_of(db, pair.second) }
 }
 
+pub spec fn Question.shows(self, db: State, pair: Pair) -> Bool {
+  @first.shows(db, pair.first) and @second.shows(db, pair.second)
+}
+
 // Returns none if there's nothing left for this user to answer.
 export query next(user: User, db: State) -> Question? {
   // Nobody is asked about a pair whose answer follows from the standing answers.
@@ -26,18 +30,85 @@ export query next(user: User, db: State) -> Question? {
     db.is_open(first.number, second.number)
   }
 
-  open = pairs.open_pairs(all_looks(db), db.grouping())
-  Question(db, try queue_for(db, user).choose(open))
+  // No pair goes unasked: she's told that nothing is left only if no pair is due to her.
+  claim succeeds
+    and if result is none and db.answers_agree() {
+      every pair: Pair { not is_due(db, user.id, pair) }
+    }
+
+  // She's shown a pair that's due to her, and no other has stumped fewer people.
+  claim if succeeds and result is some(question) and db.answers_agree() {
+    any pair: Pair {
+      question.shows(db, pair) and is_due(db, user.id, pair) and every other: Pair {
+        if is_due(db, user.id, other) { times_unsure(db, pair) <= times_unsure(db, other) }
+      }
+    }
+  }
+
+  Question(db, try queue_for(db, user).choose(open_pairs_in(db)))
+}
+
+// A pair is due to someone if it's similar, its answer doesn't follow, and she hasn't had her say.
+spec fn is_due(db: State, user_id: Str, pair: Pair) -> Bool {
+  db.is_similar_pair(pair)
+    and db.is_open(pair.first, pair.second)
+    and not db.has_had_say(user_id, pair)
+}
+
+spec fn times_unsure(db: State, pair: Pair) -> Int {
+  db.answers.entries().count(((_, it)) => is_unsure_of(it, pair))
+}
+
+spec fn is_unsure_of(it: Answer, pair: Pair) -> Bool {
+  it.pair == pair and it.verdict == :unsure and it.withdrawal is none
+}
+
+fn open_pairs_in(db: State) -> List<Candidate> {
+  claim if db.answers_agree() {
+    every it in result {
+      db.is_similar_pair(it.pair) and db.is_open(it.pair.first, it.pair.second)
+    }
+  }
+
+  claim if db.answers_agree() {
+    every pair: Pair {
+      if db.is_similar_pair(pair) and db.is_open(pair.first, pair.second) {
+        any it in result { it.pair == pair }
+      }
+    }
+  }
+
+  pairs.open_pairs(all_looks(db), db.grouping())
 }
 
 fn queue_for(db: State, user: User) -> Queue {
+  claim every pair: Pair {
+    result.not_for_her.has(pair) == db.has_had_say(user.id, pair)
+  }
+
+  claim every pair: Pair { result.times_unsure(pair) == times_unsure(db, pair) }
+
   var queue = Queue { seed: crc.crc32(0, user.id) }
-  for row in db.answers.all() {
-    answer = row.value()
+  rows = db.answers.all().to_list()
+  for at, (_, answer) in rows {
+    invariant every pair: Pair {
+      queue.times_unsure(pair) == rows[..at].count(((_, it)) => is_unsure_of(it, pair))
+    }
+
+    invariant every pair: Pair {
+      queue.not_for_her.has(pair)
+        == any (_, it) in rows[..at] { it.pair == pair and access.bars_another_answer(user.id, it) }
+    }
+
     if access.bars_another_answer(user.id, answer) { queue.not_for_her.add(answer.pair) }
     if answer.verdict == :unsure and answer.withdrawal is none {
       queue.unsure_counts.increment(answer.pair)
     }
+  }
+
+  prove every (id, it) in rows { db.answers.row(id) == it }
+  prove every (_, it) in rows {
+    if access.bars_another_answer(user.id, it) { db.has_had_say(user.id, it.pair) }
   }
 
   queue

@@ -159,6 +159,8 @@ pub data Queue {
   unsure_counts: Map<Pair, Int> = Map(),
 }
 
+pub fn Queue.times_unsure(self, pair: Pair) -> Int { @unsure_counts.get(pair) else 0 }
+
 // Pairs that have stumped others go last. Otherwise the most alike go first, since a match settles
 // more than a difference does.
 pub fn Queue.choose(self, open: [Candidate]) -> Pair? {
@@ -167,11 +169,14 @@ pub fn Queue.choose(self, open: [Candidate]) -> Pair? {
   }
 
   claim (result is none) == every it in open { @not_for_her.has(it.pair) }
+  claim if result is some(pair) {
+    every it in open {
+      @not_for_her.has(it.pair) or @times_unsure(pair) <= @times_unsure(it.pair)
+    }
+  }
 
   offered = open.filter(it => not @not_for_her.has(it.pair))
-  best = try offered.min_by(
-    it => (@unsure_counts.get(it.pair) else 0, -(it.likeness / 10), @shuffled(it.pair))
-  )
+  best = try offered.min_by(it => (@times_unsure(it.pair), -(it.likeness / 10), @shuffled(it.pair)))
   best.pair
 }
 

@@ -78,6 +78,30 @@ pub spec fn State.is_open(self, first: SightingNumber, second: SightingNumber) -
   }
 }
 
+proof fn unknown_means_open(db: State, grouping: Grouping, first: u32, second: u32) {
+  require db.answers_agree()
+  require every world: List<u32> {
+    db.answers_true_in(world) == all_true_in(world, grouping.judgments)
+  }
+
+  claim (grouping.known_same(first, second) is none) == db.is_open(first, second)
+
+  prove can_all_be_true(grouping.judgments)
+  prove db.is_open(first, second)
+    == (can_add(grouping.judgments, Judgment { first, second, is_same: true })
+      and can_add(grouping.judgments, Judgment { first, second, is_same: false }))
+}
+
+// Whether she has an answer for this pair that stands, or that a researcher has doubted.
+pub spec fn State.has_had_say(self, user_id: Str, pair: Pair) -> Bool {
+  any id: AnswerId {
+    @answers.row(id) is some(it)
+      and it.author_id == user_id
+      and it.pair == pair
+      and it.withdrawal?.cause is none | some(:doubted)
+  }
+}
+
 pub proof fn a_new_catalog_agrees() {
   claim State {}.answers_agree()
 

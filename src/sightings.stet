@@ -43,11 +43,30 @@ pub fn all_cards(db: State) -> List<Card> {
   db.sightings.all().map(row => Card(row.key(), row.value().description))
 }
 
+// Whether the card shows this sighting just as the catalog has it.
+pub spec fn Card.shows(self, db: State, number: SightingNumber) -> Bool {
+  @number == number
+    and db.sightings.row(number)?.description is some(it)
+    and (@date, @place, @side, @markings, @remarks)
+      == (it.date, it.place, it.side, it.markings, it.remarks)
+}
+
 pub fn card_of(db: State, number: SightingNumber) -> Card {
+  claim result.shows(db, number)
+
   Card(number, (db.sightings.get(number) else panic("that sighting isn't there")).description)
 }
 
 pub fn all_looks(db: State) -> List<Look> {
+  // It has every sighting in the catalog, and nothing else.
+  claim every look in result {
+    db.sightings.row(look.sighting)?.description.look(look.sighting) == look
+  }
+
+  claim every number: SightingNumber {
+    if db.sightings.row(number) is some(it) { result.has(it.description.look(number)) }
+  }
+
   db.sightings.all().map(row => row.value().description.look(row.key()))
 }
 

@@ -9,7 +9,7 @@ import server/saved_state
 import server/store
 import ../share/whales { Marking, Side, Verdict }
 import ./grouping { Grouping }
-import ./judgments { Judgment, is_true_in }
+import ./judgments { Judgment, all_true_in, can_add, can_all_be_true, is_true_in }
 import ./pairs { Look, Pair, are_similar, bits_count_markings, count_in_both, count_in_either }
 import ./roles { Role }
 
@@ -172,5 +172,29 @@ pub fn State.grouping(self) -> Grouping {
     any id: AnswerId { @answers.row(id)?.judgment() == judgment }
   }
 
-  Grouping(@answers.all().values().filter_map(answer => answer.judgment()))
+  // It knows a pair's answer exactly when that follows from them.
+  claim if @answers_agree() {
+    every pair: Pair {
+      (result.known_same(pair.first, pair.second) is none) == @is_open(pair.first, pair.second)
+    }
+  }
+
+  grouping = Grouping(@answers.all().values().filter_map(answer => answer.judgment()))
+  prove every judgment in grouping.judgments {
+    any id: AnswerId { @answers.row(id)?.judgment() == judgment }
+  }
+
+  prove every world: List<u32> {
+    @answers_true_in(world) == all_true_in(world, grouping.judgments)
+  }
+
+  prove every pair: Pair {
+    if @answers_agree() {
+      (grouping.known_same(pair.first, pair.second) is none) == @is_open(pair.first, pair.second)
+    }
+  } by {
+    unknown_means_open(self, grouping, pair.first, pair.second)
+  }
+
+  grouping
 }
