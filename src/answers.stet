@@ -37,7 +37,16 @@ pub fn ListedAnswer.new(db: State, id: AnswerId, answer: Answer) -> ListedAnswer
   }
 }
 
+// Whether it says who answered what, when, and whether that stands, just as it's saved.
+pub spec fn ListedAnswer.shows(self, db: State, saved: Answer) -> Bool {
+  (@first, @second, @verdict, @at) == (saved.pair.first, saved.pair.second, saved.verdict, saved.at)
+    and @author == (db.names.row(saved.author_id) else "")
+    and (@status == :standing) == (saved.withdrawal is none)
+}
+
 pub fn listed(db: State, id: AnswerId) -> ListedAnswer {
+  claim result.id == id and db.answers.row(id) is some(saved) and result.shows(db, saved)
+
   ListedAnswer(db, id, db.answers.get(id) else panic("an answer is never erased"))
 }
 

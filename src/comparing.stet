@@ -23,11 +23,23 @@ export query compare(
   one: SightingNumber,
   other: SightingNumber,
 ) -> Comparison {
+  // A pair is shown as settled exactly when its answer follows, and with the answers that show it.
+  spec first = min(one, other)
+  spec second = max(one, other)
+  claim if succeeds and db.answers_agree() {
+    (result.standing is :settled(_)) == not db.is_open(first, second)
+  }
+
+  claim if succeeds and result.standing is :settled(shown) {
+    any is_same: Bool { shown.refutes(db, Judgment { first, second, is_same }) }
+  }
+
   pair = access.existing_pair(db, one, other)
-  standing: Standing = match db.grouping().known_same(pair.first, pair.second) {
+  grouping = db.grouping()
+  standing: Standing = match grouping.known_same(pair.first, pair.second) {
     some(is_same) => {
       opposite = Judgment { first: pair.first, second: pair.second, is_same: not is_same }
-      :settled(evidence.against(db, opposite))
+      :settled(evidence.against(db, grouping, opposite))
     }
     none => if access.reason_barred(db, staff.id, pair) is some(why) {
       :open_to_others(why)

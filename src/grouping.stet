@@ -72,6 +72,10 @@ pub fn Grouping.known_same(self, first: u32, second: u32) -> Bool? {
   claim (result == true) == (@animal_of(first) == @animal_of(second))
   claim if result == true { follows_from(@judgments, same) }
   claim if result == false { follows_from(@judgments, different) }
+  claim if result == false {
+    any it in @judgments { @tells_apart(it, first, second) }
+  }
+
   claim if result is none and can_all_be_true(@judgments) {
     can_add(@judgments, same) and can_add(@judgments, different)
   }
@@ -88,6 +92,12 @@ pub fn Grouping.known_same(self, first: u32, second: u32) -> Bool? {
   }
 
   none
+}
+
+// Whether it's a "different" between these two sightings' animals.
+pub spec fn Grouping.tells_apart(self, judgment: Judgment, first: u32, second: u32) -> Bool {
+  (one, other) = (@animal_of(first), @animal_of(second))
+  tells_apart(@animals, judgment, (one, other)) or tells_apart(@animals, judgment, (other, one))
 }
 
 // Whether this answer can stand beside the others. No fair answer is refused.

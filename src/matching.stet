@@ -145,9 +145,14 @@ pub fn record(edit db: State, take answer: Answer) -> Outcome {
     db.answers.row((old db).answers.size() + 1) == Answer { ..old answer, spared }
   }
 
+  // A refusal has the standing answers that it conflicts with.
+  claim if result is :refused(shown) {
+    (old answer).judgment() is some(judgment) and shown.refutes(db, judgment)
+  }
+
   if answer.judgment() is some(judgment) {
     grouping = db.grouping()
-    if not grouping.allows(judgment) { return :refused(evidence.against(db, judgment)) }
+    if not grouping.allows(judgment) { return :refused(evidence.against(db, grouping, judgment)) }
     answer.spared = pairs.count_spared(all_looks(db), grouping, judgment)
   }
 

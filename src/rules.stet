@@ -51,6 +51,11 @@ pub State is saved_state.Stored {
   }
 }
 
+// Whether it's what one of the standing answers says.
+pub spec fn State.stands(self, judgment: Judgment) -> Bool {
+  any id: AnswerId { @answers.row(id)?.judgment() == judgment }
+}
+
 // Whether all of the standing answers could be true at once.
 pub spec fn State.answers_agree(self) -> Bool {
   any world: List<u32> { @answers_true_in(world) }

@@ -158,6 +158,11 @@ pub fn State.is_similar_pair(self, pair: Pair) -> Bool {
 }
 
 pub fn State.standing_answers_about(self, number: SightingNumber) -> List<AnswerId> {
+  claim every id: AnswerId {
+    result.has(id)
+      == (@answers.row(id) is some(it) and it.withdrawal is none and it.pair.has(number))
+  }
+
   @answers.all_with_key(it => it.standing_about, number).keys()
 }
 
@@ -168,9 +173,7 @@ pub fn State.grouping(self) -> Grouping {
     if @answers.row(id)?.judgment() is some(judgment) { result.judgments.has(judgment) }
   }
 
-  claim every judgment in result.judgments {
-    any id: AnswerId { @answers.row(id)?.judgment() == judgment }
-  }
+  claim every judgment in result.judgments { @stands(judgment) }
 
   // It knows a pair's answer exactly when that follows from them.
   claim if @answers_agree() {
