@@ -38,9 +38,21 @@ pub fn existing_pair(db: State, one: SightingNumber, other: SightingNumber) -> P
   pair
 }
 
-// Returns the pair if the user may answer for it. A researcher may for any two sightings, since she
-// may know what no description shows, as when she saw both sides of one whale.
+// A researcher may answer for any two sightings, since she may know what no description shows, as
+// when she saw both sides of one whale.
+pub spec fn may_answer(db: State, user: User, pair: Pair) -> Bool {
+  db.sightings.row(pair.first) is some(first)
+    and db.sightings.row(pair.second) is some(second)
+    and (user.role >= Role.researcher.rank() or first.description.is_like(second.description))
+    and not db.has_had_say(user.id, pair)
+}
+
 pub fn pair_to_answer(db: State, user: User, one: SightingNumber, other: SightingNumber) -> Pair {
+  claim succeeds == (Pair.between(one, other) is some(asked) and may_answer(db, user, asked))
+  claim if succeeds {
+    result.first == min(one, other) and result.second == max(one, other)
+  }
+
   pair = existing_pair(db, one, other)
   if not is_researcher(user) and not db.is_similar_pair(pair) {
     fail calls.forbidden("These sightings aren't alike enough to be compared.")
@@ -52,6 +64,8 @@ pub fn pair_to_answer(db: State, user: User, one: SightingNumber, other: Sightin
 
 // Returns why an earlier answer of theirs keeps them from answering for this pair, if one does.
 pub fn reason_barred(db: State, user_id: Str, pair: Pair) -> Text? {
+  claim (result is not none) == db.has_had_say(user_id, pair)
+
   own = db.answers.all_with_key(it => it.author, user_id).values()
   earlier = try own.first_where(it => it.pair == pair and bars_another_answer(user_id, it))
   if earlier.withdrawal is none { return "You've already answered for this pair." }

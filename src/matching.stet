@@ -123,6 +123,22 @@ export mutation answer(
   seen: Seen<Question>,
   verdict: Verdict,
 ) -> Outcome {
+  spec asked = Pair.between(seen.value.first.number, seen.value.second.number)
+
+  // It's considered exactly when she may answer, and saw both sightings as they now are.
+  claim succeeds
+    == (asked is some(it) and access.may_answer(old db, user, it) and seen.value.shows(old db, it))
+
+  // What's saved or refused is the answer that she gave, for the pair that she saw.
+  claim if succeeds and asked is some(it) {
+    is_outcome_of(
+      Answer { pair: it, verdict, author_id: tx.user_id, at: tx.now },
+      result,
+      old db,
+      db,
+    )
+  }
+
   pair = access.pair_to_answer(db, user, seen.value.first.number, seen.value.second.number)
   seen.check_unchanged(
     Question(db, pair),
@@ -134,21 +150,25 @@ export mutation answer(
   outcome
 }
 
+// An answer is saved exactly when it could be true together with the standing ones. Otherwise none
+// of them changes, and the refusal has those that it conflicts with.
+spec fn is_outcome_of(given: Answer, outcome: Outcome, before: State, after: State) -> Bool {
+  id = before.answers.size() + 1
+  (if before.answers_agree() { (outcome is :saved(_)) == before.could_add(given) })
+    and match outcome {
+      :saved(spared) => after.answers.row(id) == Answer { ..given, spared }
+        and after.answers.differs_only_at(before.answers, id)
+      :refused(shown) => identical(after.answers, before.answers)
+        and given.judgment() is some(judgment)
+        and shown.refutes(before, judgment)
+    }
+}
+
 // Saves the answer, unless it contradicts those that stand.
 pub fn record(edit db: State, take answer: Answer) -> Outcome {
   claim if old db.answers_agree() { db.answers_agree() }
-
-  // It's refused only if it can't be true together with them, and then nothing is saved.
+  claim is_outcome_of(old answer, result, old db, db)
   claim if result is :refused(_) { identical(db, old db) }
-  claim if old db.answers_agree() { (result is :saved(_)) == (old db).could_add(old answer) }
-  claim if result is :saved(spared) {
-    db.answers.row((old db).answers.size() + 1) == Answer { ..old answer, spared }
-  }
-
-  // A refusal has the standing answers that it conflicts with.
-  claim if result is :refused(shown) {
-    (old answer).judgment() is some(judgment) and shown.refutes(db, judgment)
-  }
 
   if answer.judgment() is some(judgment) {
     grouping = db.grouping()

@@ -4,7 +4,7 @@ import ../share/whales { Verdict }
 import ./access
 import ./answers { ListedAnswer }
 import ./matching { Question }
-import ./state { AnswerId, State }
+import ./state { AnswerId, Cause, State }
 import ./withdrawals
 
 // A pause this long ends a session.
@@ -38,6 +38,19 @@ export query tally(user: User, now: Now, db: State) -> Tally {
 
 // Returns the pair to ask again, unless other answers have settled it meanwhile.
 export mutation take_back(user: User, edit db: State, edit tx: Tx, id: AnswerId) -> Question? {
+  spec given = (old db).answers.row(id)
+  claim succeeds
+    == (given is some(it)
+      and it.author_id == user.id
+      and it.withdrawal is none
+      and tx.now - it.at < 10m)
+  claim db.answers.differs_only_at((old db).answers, id)
+  claim if succeeds { db.answers.row(id)?.withdrawal?.cause == Cause.taken_back }
+  claim if succeeds and given is some(it) and db.answers_agree() {
+    (result is not none) == db.is_open(it.pair.first, it.pair.second)
+      and if result is some(question) { question.shows(db, it.pair) }
+  }
+
   pair = access.answer_to_take_back(db, user, id, tx.now).pair
   withdrawals.mark_withdrawn(edit db, tx, id, :taken_back)
   if db.grouping().known_same(pair.first, pair.second) is none { Question(db, pair) } else { none }
