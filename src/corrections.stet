@@ -3,11 +3,14 @@
 import calls { Edit, Seen }
 import server/backend { Staff, Tx }
 import server/private_rows { Private }
+import ../share/whales { Marking }
 import ./access
 import ./disputes
+import ./pairs { bits_compare_markings }
 import ./sightings { Card, Entry }
-import ./state { Description, Sighting, SightingNumber, State }
+import ./state { AnswerId, Description, Sighting, SightingNumber, State }
 import ./withdrawals
+import ./withdrawals { is_withdrawn_if }
 
 pub data Editable { entry: Entry, standing_answers: Int }
 
@@ -31,22 +34,58 @@ export mutation correct(
   number: SightingNumber,
   change: Edit<Entry>,
 ) -> Entry {
+  // The answers about it are withdrawn exactly when its side or its markings change.
+  claim if succeeds {
+    every id: AnswerId {
+      is_withdrawn_if(
+        has_new_look(number, old db, db) and (old db).stands_about(id, number),
+        id,
+        old db,
+        db,
+      )
+    }
+  }
+
   saved = access.sighting(db, staff, number)
   entry = change.over(entry_of(db, staff, number))
   description = entry.checked(tx.now)
-  if description.look(number) != saved.description.look(number) {
-    withdraw_answers_about(edit db, tx, number)
-  }
+  (look, old_look) = (description.look(number), saved.description.look(number))
+  proof bits_compare_markings(
+    look.markings, description.markings, old_look.markings, saved.description.markings,
+  )
+  if look != old_look { withdraw_answers_about(edit db, tx, number) }
 
   db.sightings.put(number, Sighting { ..saved, description })
   db.field_notes.put(number, Private(access.researchers, entry.field_notes))
   entry_of(db, staff, number)
 }
 
+spec fn has_new_look(number: SightingNumber, before: State, after: State) -> Bool {
+  before.sightings.row(number)?.description is some(was)
+    and after.sightings.row(number)?.description is some(now)
+    and (now.side != was.side or any it: Marking { now.markings.has(it) != was.markings.has(it) })
+}
+
 export mutation remove(staff: Staff, edit db: State, edit tx: Tx, seen: Seen<List<Card>>) {
+  // The answers about them are withdrawn, and no others.
+  claim if succeeds {
+    every id: AnswerId {
+      is_withdrawn_if(
+        any card in seen.value { (old db).stands_about(id, card.number) },
+        id,
+        old db,
+        db,
+      )
+    }
+  }
+
   numbers = seen.value.map(card => card.number)
   seen.check_unchanged(numbers.map(it => Card(it, access.sighting(db, staff, it).description)))
-  for number in numbers {
+  for at, number in numbers {
+    invariant every id: AnswerId {
+      is_withdrawn_if(any it in numbers[..at] { (old db).stands_about(id, it) }, id, old db, db)
+    }
+
     invariant if (old db).answers_agree() { db.answers_agree() }
 
     withdraw_answers_about(edit db, tx, number)
@@ -58,8 +97,16 @@ export mutation remove(staff: Staff, edit db: State, edit tx: Tx, seen: Seen<Lis
 
 fn withdraw_answers_about(edit db: State, tx: Tx, number: SightingNumber) {
   claim if (old db).answers_agree() { db.answers_agree() }
+  claim if succeeds {
+    every id: AnswerId {
+      is_withdrawn_if((old db).stands_about(id, number), id, old db, db)
+    }
+  }
 
-  for id in db.standing_answers_about(number) {
+  ids = db.standing_answers_about(number)
+  for at, id in ids {
+    invariant every it: AnswerId { is_withdrawn_if(ids[..at].has(it), it, old db, db) }
+
     withdrawals.mark_withdrawn(edit db, tx, id, :sighting_changed)
   }
 

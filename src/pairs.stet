@@ -60,6 +60,15 @@ pub proof fn bits_count_markings(a: u32, one: [Marking], b: u32, other: [Marking
   prove every it: Marking { has_bit(a | b, it) == (one.has(it) or other.has(it)) }
 }
 
+pub proof fn bits_compare_markings(a: u32, one: [Marking], b: u32, other: [Marking]) {
+  require are_the_bits(a, one) and are_the_bits(b, other)
+  claim (a == b) == every it: Marking { one.has(it) == other.has(it) }
+
+  counting_bits(a ^ b)
+  prove every it: Marking { has_bit(a ^ b, it) == (one.has(it) != other.has(it)) }
+  prove (a == b) == ((a ^ b).count_ones() == 0)
+}
+
 // Whether they show the same side, and both have at least half of the markings that either has.
 pub fn are_similar(one: Look, other: Look) -> Bool {
   claim if result { one.side == other.side }

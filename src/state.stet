@@ -157,11 +157,12 @@ pub fn State.is_similar_pair(self, pair: Pair) -> Bool {
     and are_similar(first.description.look(pair.first), second.description.look(pair.second))
 }
 
+pub spec fn State.stands_about(self, id: AnswerId, number: SightingNumber) -> Bool {
+  @answers.row(id) is some(it) and it.withdrawal is none and it.pair.has(number)
+}
+
 pub fn State.standing_answers_about(self, number: SightingNumber) -> List<AnswerId> {
-  claim every id: AnswerId {
-    result.has(id)
-      == (@answers.row(id) is some(it) and it.withdrawal is none and it.pair.has(number))
-  }
+  claim every id: AnswerId { result.has(id) == @stands_about(id, number) }
 
   @answers.all_with_key(it => it.standing_about, number).keys()
 }

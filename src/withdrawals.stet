@@ -58,11 +58,29 @@ export mutation withdraw(
   seen: Seen<Effect>,
   reason: Reason,
 ) {
+  // It withdraws all the answers that she chose, and no others.
+  claim if succeeds {
+    every id: AnswerId { is_withdrawn_if(seen.value.answers.has(id), id, old db, db) }
+  }
+
   current = effect_of(db, seen.value.answers)
   seen.check_unchanged(current, "Other answers have changed what this would do. Please look again.")
-  for id in current.answers {
+  for at, id in current.answers {
+    invariant every it: AnswerId {
+      is_withdrawn_if(current.answers[..at].has(it), it, old db, db)
+    }
+
     is_own = standing_answer(db, id).author_id == tx.user_id
     mark_withdrawn(edit db, tx, id, if is_own { :taken_back } else { :doubted }, reason)
+  }
+}
+
+// Whether this answer has been withdrawn if it was meant to be, and is otherwise as it was.
+pub spec fn is_withdrawn_if(was_meant: Bool, id: AnswerId, before: State, after: State) -> Bool {
+  if was_meant {
+    after.answers.row(id)?.withdrawal is not none
+  } else {
+    identical(after.answers.row(id), before.answers.row(id))
   }
 }
 
