@@ -53,7 +53,10 @@ export mutation correct(
   proof bits_compare_markings(
     look.markings, description.markings, old_look.markings, saved.description.markings,
   )
-  if look != old_look { withdraw_answers_about(edit db, tx, number) }
+  if look != old_look {
+    withdraw_answers_about(edit db, tx, number)
+    proof none_is_counted(db, number)
+  }
 
   db.sightings.put(number, Sighting { ..saved, description })
   db.field_notes.put(number, Private(access.researchers, entry.field_notes))
@@ -87,12 +90,30 @@ export mutation remove(staff: Staff, edit db: State, edit tx: Tx, seen: Seen<Lis
     }
 
     invariant if (old db).answers_agree() { db.answers_agree() }
+    invariant every done in numbers[..at] {
+      every id: AnswerId { not db.stands_about(id, done) }
+    }
+
+    invariant every it: SightingNumber {
+      numbers[..at].has(it) or identical(db.sightings.row(it), (old db).sightings.row(it))
+    }
 
     withdraw_answers_about(edit db, tx, number)
     db.sightings.remove(number)
     db.nicknames.remove(number)
     db.field_notes.remove(number)
   }
+
+  prove every it in numbers { count_standing_about(db, it) == 0 } by { none_is_counted(db, it) }
+}
+
+spec fn count_standing_about(db: State, number: SightingNumber) -> Int {
+  db.answers.count_by(it => it.standing_about, number)
+}
+
+proof fn none_is_counted(db: State, number: SightingNumber) {
+  require every id: AnswerId { not db.stands_about(id, number) }
+  claim count_standing_about(db, number) == 0
 }
 
 fn withdraw_answers_about(edit db: State, tx: Tx, number: SightingNumber) {

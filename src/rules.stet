@@ -20,16 +20,19 @@ pub State is saved_state.Stored {
     } = after
 
     only_own_name = names.all_changes(before.names, (member_id, _, _) => member_id == tx.user_id)
-    tx.guard_rule(
+    kept_names = tx.keeps_rule(
       "only a researcher can set someone else's name",
       only_own_name or is_by_researcher(tx),
     )
+    proved require kept_names
 
     only_own_disputes = disputes.all_changes(before.disputes, (key, _, dispute) => {
       key.2 == tx.user_id or (dispute is none and is_by_researcher(tx))
     })
 
-    tx.guard_rule("a dispute is its author's, though a researcher can end it", only_own_disputes)
+    kept_disputes =
+      tx.keeps_rule("a dispute is its author's, though a researcher can end it", only_own_disputes)
+    proved require kept_disputes
 
     sighting_rules(before, after, edit tx)
     answer_rules(before, after, edit tx)
@@ -143,14 +146,16 @@ fn sighting_rules(before: State, after: State, edit tx: saved_state.Tx) {
       old_sighting is not none or before.last_sighting < number <= last_sighting
     })
 
-  tx.guard_rule("a sighting's number is never used again", numbers_are_new)
+  kept_numbers = tx.keeps_rule("a sighting's number is never used again", numbers_are_new)
+  proved require kept_numbers
 
   has_happened = sightings.all_new_values(
     before.sightings,
     sighting => sighting.description.date,
     date => has_begun(date, tx.now),
   )
-  tx.guard_rule("no sighting is dated in the future", has_happened)
+  kept_dates = tx.keeps_rule("no sighting is dated in the future", has_happened)
+  proved require kept_dates
 
   look_is_kept = sightings.all_changes(before.sightings, (number, old_sighting, new_sighting) => {
     was = old_sighting else return true
@@ -158,7 +163,11 @@ fn sighting_rules(before: State, after: State, edit tx: saved_state.Tx) {
       or answers.count_by(it => it.standing_about, number) == 0
   })
 
-  tx.guard_rule("a sighting keeps its side and markings while answers about it stand", look_is_kept)
+  kept_looks = tx.keeps_rule(
+    "a sighting keeps its side and markings while answers about it stand",
+    look_is_kept,
+  )
+  proved require kept_looks
 }
 
 fn answer_rules(before: State, after: State, edit tx: saved_state.Tx) {
@@ -178,7 +187,9 @@ fn answer_rules(before: State, after: State, edit tx: saved_state.Tx) {
         and (is_researcher or after.is_similar_pair(pair))
     },
   )
-  tx.guard_rule("an answer is about two sightings, and a volunteer's are similar", is_fair_pair)
+  kept_pairs =
+    tx.keeps_rule("an answer is about two sightings, and a volunteer's are similar", is_fair_pair)
+  proved require kept_pairs
 
   is_only_withdrawn = answers.all_changes(before.answers, (_, old_answer, new_answer) => {
     was = old_answer else return new_answer?.withdrawal is none

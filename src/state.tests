@@ -111,6 +111,15 @@ test "nobody answers in someone else's name" {
     == "nobody answers in someone else's name"
 }
 
+test "nobody has two standing answers for one pair" {
+  var db = sample_state()
+  again = answer_by("ann", 1, 2, each(:same, :unsure))
+  expect db.answers.has_conflict(2, again)
+  expect not db.answers.has_conflict(2, answer_by("bo", 1, 2, :same))
+  withdraw_as(edit db, "ann")
+  expect not db.answers.has_conflict(2, again)
+}
+
 test "an answer is about two sightings, and a volunteer's are similar" {
   expect broken_rule("rae", db => db.answers.insert(2, answer_by("rae", 3, 4, :same)))
     == "an answer is about two sightings, and a volunteer's are similar"

@@ -78,7 +78,9 @@ export mutation withdraw(
 // Whether this answer has been withdrawn if it was meant to be, and is otherwise as it was.
 pub spec fn is_withdrawn_if(was_meant: Bool, id: AnswerId, before: State, after: State) -> Bool {
   if was_meant {
-    after.answers.row(id)?.withdrawal is not none
+    after.answers.row(id) is some(now)
+      and now.withdrawal is not none
+      and before.answers.row(id) == Answer { ..now, withdrawal: none }
   } else {
     identical(after.answers.row(id), before.answers.row(id))
   }
