@@ -1,8 +1,8 @@
 import server/access_test { Customer }
 import server/request_search
-import server/scenarios { TestClient, anonymous }
+import server/scenarios { Reply, TestClient, anonymous, checkpoint }
 import server/two_worlds
-import ./account { joined, signed_in }
+import ./account { joined, mailed_code, signed_in }
 import ./main { play }
 import ./matching { add_look_alikes, answer_next, answering, say }
 import ./people { id_of, invited }
@@ -37,6 +37,42 @@ test "only researchers can tell what a volunteer's email address is" with scenar
   })
 }
 
+test "a refusal names the authors of other answers, but doesn't give away their addresses"
+    with scenarios {
+  set_time_limit(5m)
+
+  // The outsiders would replay Ann's own sign-in, password and all. The test above tries that
+  // route.
+  with_her_password: [Str] = ["POST /_calls/account/sign_in"]
+  two_worlds.run(play, worlds => {
+    (admin, (bo, _)) = (signed_in("admin"), invited("bo"))
+    add_look_alikes(admin, 2)
+    _ = worlds.secretly_either(
+      owner: admin,
+      outsiders: [bo, anonymous()],
+      () => answer_as_ann(admin, "ann"),
+      () => answer_as_ann(admin, "amy"),
+    )
+
+    expect bo.send(answering(1, 2, :different)) is :refused(shown)
+      and shown.links.map(it => it.answer.author) == ["Ann"]
+    try_to_load_sample(bo)
+  }, except: with_her_password)
+}
+
+fn answer_as_ann(admin: TestClient, mailbox: Str) -> Reply {
+  since = checkpoint()
+  admin.send(Server.people.invite("Ann", "{mailbox}@example.com", :volunteer))
+  anonymous().send(Server.reset.set_password(mailed_code(mailbox, since), "a-password"))
+  signed_in(mailbox).post_call(answering(1, 2, :same))
+}
+
+// two_worlds can't make this call work by itself, once the catalog has a sighting.
+fn try_to_load_sample(volunteer: TestClient) {
+  expect volunteer.send(Server.sample.load()) fails e and e.kind is :forbidden
+  expect anonymous().send(Server.sample.load()) fails e and e.kind is :signed_out
+}
+
 test "a volunteer can't tell what's in a sighting's field notes" with scenarios {
   set_time_limit(5m)
   two_worlds.run(play, worlds => {
@@ -56,8 +92,7 @@ test "a volunteer can't tell what's in a sighting's field notes" with scenarios 
     // This is refused, so she's shown the sighting in a chain as well.
     say(admin, 1, 2, :same)
     expect bo.send(answering(1, 2, :different)) is :refused(_)
-    expect bo.send(Server.sample.load()) fails e and e.kind is :forbidden
-    expect anonymous().send(Server.sample.load()) fails e and e.kind is :signed_out
+    try_to_load_sample(bo)
     reset_password("cy")
   })
 }
