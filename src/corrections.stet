@@ -70,6 +70,11 @@ spec fn has_new_look(number: SightingNumber, before: State, after: State) -> Boo
 }
 
 export mutation remove(staff: Staff, edit db: State, edit tx: Tx, seen: Seen<List<Card>>) {
+  // Their nicknames and field notes go with them.
+  claim if succeeds {
+    every card in seen.value { is_gone(db, card.number) }
+  }
+
   // The answers about them are withdrawn, and no others.
   claim if succeeds {
     every id: AnswerId {
@@ -91,7 +96,7 @@ export mutation remove(staff: Staff, edit db: State, edit tx: Tx, seen: Seen<Lis
 
     invariant if (old db).answers_agree() { db.answers_agree() }
     invariant every done in numbers[..at] {
-      every id: AnswerId { not db.stands_about(id, done) }
+      is_gone(db, done) and every id: AnswerId { not db.stands_about(id, done) }
     }
 
     invariant every it: SightingNumber {
@@ -105,6 +110,12 @@ export mutation remove(staff: Staff, edit db: State, edit tx: Tx, seen: Seen<Lis
   }
 
   prove every it in numbers { count_standing_about(db, it) == 0 } by { none_is_counted(db, it) }
+}
+
+spec fn is_gone(db: State, number: SightingNumber) -> Bool {
+  db.sightings.row(number) is none
+    and db.nicknames.row(number) is none
+    and db.field_notes.row(number) is none
 }
 
 spec fn count_standing_about(db: State, number: SightingNumber) -> Int {

@@ -1,9 +1,10 @@
+import tasks
 import test_tabs { css }
 import extra/data_table
 import server/scenarios { TestClient }
 import ./account { joined }
 import ./animals { play_with_history }
-import ./matching { next_pair, play_with_look_alikes, say }
+import ./matching { answering, next_pair, play_with_look_alikes, say }
 import ./overview
 import ./sightings { column, entry }
 import ./answers
@@ -94,6 +95,36 @@ test "removing a sighting breaks the chain that went through it, and its number 
     tab.click("Remove for good")
     expect tab.is_visible("No sightings have been entered yet.")
     expect rae.send(Server.sightings.add(entry([:knuckles]))) == 6
+  })
+}
+
+test "a sighting that's been corrected since it was shown isn't removed" {
+  play_with_look_alikes(2, rae => {
+    shown = rae.send(Server.sightings.list(data_table.Query {})).rows
+    correct_to(rae, 1, entry([:diatoms]))
+    expect rae.send(Server.corrections.remove(Seen.of(shown))) fails e
+      and e.code == "changed_elsewhere"
+    expect rae.send(Server.overview.totals()).sightings == 2
+  })
+}
+
+test "an answer that races a correction never stands for the new markings" {
+  play_with_look_alikes(2, rae => {
+    (ann, was) = (joined("ann"), rae.send(Server.corrections.editable(2)).entry)
+    correcting = Server.corrections.correct(2, Edit.of(was, entry([:knuckles, :diatoms])))
+    simulate(only: [], () => {
+      replies = tasks.map_index(2, i => {
+        if i == 0 { ann.post_call(answering(1, 2, :same)) } else { rae.post_call(correcting) }
+      })
+
+      expect replies[1].status() == 200
+      listed = rae.send(Server.answers.list(data_table.Query {})).rows
+      if replies[0].status() == 200 {
+        expect listed.map(it => it.status) == [:withdrawn]
+      } else {
+        expect replies[0].contains("has just corrected") and listed.is_empty()
+      }
+    })
   })
 }
 

@@ -4,6 +4,7 @@ import ./account { joined }
 import ./corrections { correct_to }
 import ./matching { answering, play_with_look_alikes, say }
 import ./sightings { entry }
+import ./withdrawals { withdraw_answers }
 
 with scenarios, test_tabs
 
@@ -44,6 +45,25 @@ test "only a researcher can dismiss a dispute, which leaves the answers as they 
   })
 }
 
+test "a dispute that's been raised again isn't dismissed unseen" {
+  play_with_dispute((rae, bo) => {
+    seen = Seen.of(copy rae.send(Server.disputes.list()).newest[0])
+    wait(1m)
+    expect bo.send(answering(1, 3, :different)) is :refused(_)
+    expect rae.send(Server.disputes.dismiss(seen)) fails e and e.code == "changed_elsewhere"
+    expect dispute_count(rae) == 1
+  })
+}
+
+test "a dispute is shown again if a later answer rules it out again" {
+  play_with_dispute((rae, _) => {
+    withdraw_answers(rae, [2])
+    expect dispute_count(rae) == 0
+    say(rae, 2, 3, :same)
+    expect dispute_count(rae) == 1
+  })
+}
+
 test "a dispute ends if its author comes round" {
   play_with_dispute((rae, bo) => {
     say(bo, 1, 3, :same)
@@ -53,9 +73,10 @@ test "a dispute ends if its author comes round" {
 
 test "a dispute doesn't outlast the markings that it was about" {
   play_with_dispute((rae, _) => {
-    correct_to(rae, 3, entry([:diatoms]))
-    correct_to(rae, 3, entry([:knuckles]))
-    say(rae, 2, 3, :same)
+    (corrected, first, second) = each((u32(3), u32(2), u32(3)), (1, 1, 2))
+    correct_to(rae, corrected, entry([:diatoms]))
+    correct_to(rae, corrected, entry([:knuckles]))
+    say(rae, first, second, :same)
     expect dispute_count(rae) == 0
   })
 }

@@ -50,6 +50,18 @@ test "a researcher can't give a role, or change their equals or an admin" with s
   })
 }
 
+test "a researcher can disable a volunteer, but can't give her any role" with scenarios {
+  play(() => {
+    ((ann, _), (bo, bo_id)) = (invited("ann", :researcher), invited("bo"))
+    for role in Role.all {
+      expect ann.send(Server.people.set_role(bo_id, role)) fails e and e.kind is :forbidden
+    }
+
+    ann.send(Server.people.set_disabled(bo_id, true))
+    expect bo.send(Server.account.my_name()) fails e and e.kind is :signed_out
+  })
+}
+
 test "an admin can disable another, even the first, but not themselves" with scenarios {
   play(() => {
     ((ann, ann_id), first) = (invited("ann", :admin), signed_in("admin"))

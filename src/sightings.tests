@@ -54,6 +54,8 @@ test "a mistake in a sighting is explained" {
     expect refusal(rae, entry([:dark_spots])) == "“Dark spots” can't be seen on that side."
     expect refusal(rae, entry([:knuckles], date: "2027-03-02")) == "That day hasn't come yet."
     expect refusal(rae, entry([:knuckles], date: "0027-03-01")) == "Check the year."
+    expect refusal(rae, entry([:knuckles], date: "1899-12-31")) == "Check the year."
+    expect refusal(rae, entry([:knuckles], date: "1900-01-01")) is none
     expect refusal(rae, entry([:knuckles], date: "2027-03-01")) is none
   })
 }

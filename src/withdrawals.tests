@@ -46,6 +46,27 @@ test "a doubted pair is asked again, but not of the volunteer who was doubted" {
   })
 }
 
+test "withdrawing several at once bars each author who was doubted, and only them" {
+  play_with_look_alikes(2, rae => {
+    (ann, bo) = (joined("ann"), joined("bo"))
+    for person in [copy ann, copy rae, copy bo] { say(person, 1, 2, :same) }
+    withdraw_answers(rae, [1, 2, 3])
+    expect [ann, bo, copy rae].map(it => next_pair(it)) == [none, none, some((1, 2))]
+  })
+}
+
+test "the preview counts a difference that other answers would still show" {
+  play_with_look_alikes(3, rae => {
+    say(rae, 1, 2, :same)
+    say(rae, 1, 3, :different)
+    say(rae, 2, 3, :different)
+    expect rae.send(Server.withdrawals.effect([3]))
+      == Effect { answers: [3], splits: [], still_known: 1, reopened: 0 }
+    expect rae.send(Server.withdrawals.effect([2, 3]))
+      == Effect { answers: [2, 3], splits: [], still_known: 0, reopened: 2 }
+  })
+}
+
 test "a researcher who withdraws her own answer may answer again" {
   play_with_look_alikes(2, rae => {
     say(rae, 1, 2, :different)
