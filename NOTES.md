@@ -17,6 +17,7 @@ The catalog:
 - Two sightings are one animal exactly when a chain of standing matches joins them. So withdrawing an answer regroups the catalog from the answers that remain.
 - An answer that contradicts the standing answers is refused, and its author is shown the answers that it conflicts with.
 - Nobody is asked about a pair whose answer already follows from others.
+- Nobody is told that there's nothing left while a similar pair is open, unless she has answered for it or her answer was doubted.
 - A volunteer only answers for two similar sightings of the same side.
 - "Unsure" settles nothing.
 - Nobody answers in someone else's name, or has two standing answers for one pair.
@@ -26,7 +27,7 @@ The catalog:
 - Only a researcher changes a sighting, and no sighting is dated in the future.
 
 ## Other rules that a user would notice
-- The most alike pairs are asked first, in a different order for each volunteer. A pair that someone was unsure of goes last, and isn't put to her again.
+- The most alike pairs are asked first, in a different order for each volunteer. A pair that someone was unsure of goes last, and isn't put to her again. It gets its place back if that answer is withdrawn.
 - The pair on a volunteer's screen stays there until she answers. If others have settled it meanwhile, an answer that agrees with them is saved too.
 - A session is a volunteer's run of answers with no pause of 30 minutes.
 - A volunteer can take back her own answer for 10 minutes, and may then answer again.
@@ -37,5 +38,5 @@ The catalog:
 - The sample can only be loaded into an empty catalog. Its answers are in the name of whoever loads it.
 - Correcting a sighting's side or markings, or removing it, withdraws the answers about it. Their authors may answer again. Correcting anything else leaves them standing.
 - A sighting's number is never used again.
-- A refused answer changes no animal, but researchers see it on their home page until one dismisses it, its author answers otherwise, or nothing rules it out any more.
+- A refused answer changes no animal, but researchers see it on their home page whenever the standing answers rule it out, until one dismisses it, its author answers otherwise, or one of its sightings gets another side or markings or is removed.
 - A nickname belongs to the sighting that its animal was numbered by when it was given. It goes where that sighting goes, and an animal that has several shows them all until it's renamed.
