@@ -73,6 +73,16 @@ test "a volunteer who was looking at the old description is shown the new one in
   })
 }
 
+test "a volunteer whose pair is no longer alike is told of the correction, and moves on" {
+  play_with_look_alikes(2, rae => {
+    tab = joined("ann").open_tab("/match")
+    correct_to(rae, 2, entry([:diatoms]))
+    tab.click("Same")
+    expect tab.screen().contains("A researcher has just corrected")
+    expect tab.is_visible("You're all caught up")
+  })
+}
+
 test "a volunteer is asked again about a sighting whose markings were corrected" {
   play_with_look_alikes(2, rae => {
     ann = joined("ann")

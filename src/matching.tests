@@ -178,6 +178,19 @@ test "a made-up question is refused" {
   })
 }
 
+test "a made-up question doesn't show a volunteer which sightings exist, or which are alike" {
+  play_with_look_alikes(1, rae => {
+    ann = joined("ann")
+    for typed in [entry([:knuckles], place: "Maui"), entry([:diatoms])] {
+      _ = rae.send(Server.sightings.add(typed))
+    }
+
+    replies = [u32(2), 3, 4].map(number => ann.post_call(answering(1, number, :same)))
+    expect replies.map(it => it.status()) == [400, 400, 400]
+    expect Set.of(replies.map(it => it.body)).size == 1
+  })
+}
+
 // ## Through the page
 
 pub fn shown_pair(tab: BrowserTab) -> List<Text> {
