@@ -1,5 +1,6 @@
-// Proves that a volunteer learns nothing of the field notes. Each function here makes a call twice,
-// changing only the notes, and returns whether it went the same way. Nothing calls them.
+// Proves that a volunteer learns nothing of the field notes, and nothing from a wrong guess at a
+// question. Each function here makes a call twice, changing only what she mustn't know, and returns
+// whether it went the same way. Nothing calls them.
 //
 // Add to them if a new export takes both a `User` and the State, or is given field notes.
 import calls { Edit, Seen }
@@ -13,6 +14,8 @@ import ./answers
 import ./corrections
 import ./matching { Question }
 import ./overview
+import ./pairs { Pair }
+import ./roles { Role }
 import ./sessions
 import ./sightings { Entry }
 import ./state { AnswerId, Remarks, SightingNumber, State }
@@ -99,6 +102,29 @@ pub fn taking_back_shows_no_notes(
   first = effects(copy db, it => sessions.take_back(user, edit it, edit tx, id))
   second = effects(with_notes(db, notes), it => sessions.take_back(user, edit it, edit tx, id))
   are_identical(first, second)
+}
+
+// ## What a made-up question gives away
+
+// Unless she already has a similar pair exactly right, she gets an empty catalog's reply.
+pub fn a_wrong_guess_shows_nothing(
+  db: State,
+  user: User,
+  edit tx: Tx,
+  seen: Seen<Question>,
+  verdict: Verdict,
+) -> ProofOnly<Bool> fails nothing {
+  claim result or user.role >= Role.researcher.rank() or is_a_real_question(seen.value, db)
+
+  (first, _) = effects(copy db, it => matching.answer(user, edit it, edit tx, seen, verdict))
+  (second, _) = effects(State {}, it => matching.answer(user, edit it, edit tx, seen, verdict))
+  are_identical(first, second)
+}
+
+spec fn is_a_real_question(question: Question, db: State) -> Bool {
+  Pair.between(question.first.number, question.second.number) is some(pair)
+    and question.shows(db, pair)
+    and db.is_similar_pair(pair)
 }
 
 // ## Where a researcher's notes are saved
