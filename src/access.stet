@@ -29,7 +29,7 @@ pub fn own_answers(db: State, user: User) -> List<(AnswerId, Answer)> {
   db.answers.all_with_key(it => it.author, user.id).map(row => (row.key(), row.value()))
 }
 
-pub fn existing_pair(db: State, one: SightingNumber, other: SightingNumber) -> Pair {
+pub fn existing_pair(db: State, _researcher: Staff, one: SightingNumber, other: SightingNumber) -> Pair {
   pair = Pair.between(one, other) else fail calls.invalid("Choose two different sightings.")
   if not db.sightings.has(one) or not db.sightings.has(other) {
     fail calls.not_found("One of these sightings isn't in the catalog any more.")
@@ -47,19 +47,10 @@ pub spec fn may_answer(db: State, user: User, pair: Pair) -> Bool {
     and not db.has_had_say(user.id, pair)
 }
 
-pub fn pair_to_answer(db: State, user: User, one: SightingNumber, other: SightingNumber) -> Pair {
-  claim succeeds == (Pair.between(one, other) is some(asked) and may_answer(db, user, asked))
-  claim if succeeds {
-    result.first == min(one, other) and result.second == max(one, other)
-  }
-
-  pair = existing_pair(db, one, other)
-  if not is_researcher(user) and not db.is_similar_pair(pair) {
-    fail calls.forbidden("These sightings aren't alike enough to be compared.")
-  }
-
-  if reason_barred(db, user.id, pair) is some(reason) { fail calls.forbidden(reason) }
-  pair
+pub fn may_compare(db: State, user: User, pair: Pair) -> Bool {
+  db.sightings.has(pair.first)
+    and db.sightings.has(pair.second)
+    and (is_researcher(user) or db.is_similar_pair(pair))
 }
 
 // Returns why an earlier answer of theirs keeps them from answering for this pair, if one does.

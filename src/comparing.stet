@@ -34,7 +34,7 @@ export query compare(
     any is_same: Bool { shown.refutes(db, Judgment { first, second, is_same }) }
   }
 
-  pair = access.existing_pair(db, one, other)
+  pair = access.existing_pair(db, staff, one, other)
   grouping = db.grouping()
   standing: Standing = match grouping.known_same(pair.first, pair.second) {
     some(is_same) => {

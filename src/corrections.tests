@@ -67,7 +67,7 @@ test "a volunteer who was looking at the old description is shown the new one in
     tab = joined("ann").open_tab("/match")
     correct_to(rae, 2, entry([:knuckles, :diatoms]))
     tab.click("Same")
-    expect tab.is_visible("A researcher has just corrected one of these sightings.")
+    expect tab.is_visible("A researcher has just corrected or removed one of these sightings.")
     expect tab.texts(css(".only-here")) == ["Yellow diatom film"]
     expect rae.send(Server.overview.totals()).answered_pairs == 0
   })
@@ -78,7 +78,7 @@ test "a volunteer whose pair is no longer alike is told of the correction, and m
     tab = joined("ann").open_tab("/match")
     correct_to(rae, 2, entry([:diatoms]))
     tab.click("Same")
-    expect tab.screen().contains("A researcher has just corrected")
+    expect tab.is_visible("A researcher has just corrected or removed one of these sightings.")
     expect tab.is_visible("You're all caught up")
   })
 }
@@ -144,7 +144,7 @@ test "a volunteer whose sighting has been removed is told, and moves on" {
     newest = rae.send(Server.sightings.list(data_table.Query {})).rows[..1]
     rae.send(Server.corrections.remove(Seen.of(copy newest)))
     tab.click("Same")
-    expect tab.is_visible("One of these sightings isn't in the catalog any more.")
+    expect tab.is_visible("A researcher has just corrected or removed one of these sightings.")
     expect tab.is_visible("You're all caught up")
   })
 }

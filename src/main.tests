@@ -88,6 +88,11 @@ fn Both.answer(edit self, who: Who, pair: (u32, u32), verdict: Verdict) {
   (first, second) = pair
   question = Question { first: @card(first), second: @card(second) }
   call = Server.matching.answer(Seen.of(question), verdict)
+  if not @model.may_compare(who, pair) {
+    expect @client(who).send(call) fails e and e.code == "changed_elsewhere"
+    return
+  }
+
   if not @model.may_answer(who, pair) {
     expect @client(who).send(call) fails e and e.kind is :forbidden
     return

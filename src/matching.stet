@@ -139,11 +139,16 @@ export mutation answer(
     )
   }
 
-  pair = access.pair_to_answer(db, user, seen.value.first.number, seen.value.second.number)
-  seen.check_unchanged(
-    Question(db, pair),
-    "A researcher has just corrected one of these sightings.",
-  )
+  pair = Pair.between(seen.value.first.number, seen.value.second.number)
+    else fail calls.invalid("Choose two different sightings.")
+
+  // These share one refusal, so that a made-up question gives nothing away.
+  if not access.may_compare(db, user, pair) or seen.value != Question(db, pair) {
+    fail calls.invalid("A researcher has just corrected or removed one of these sightings.")
+      .with_code("changed_elsewhere")
+  }
+
+  if access.reason_barred(db, user.id, pair) is some(reason) { fail calls.forbidden(reason) }
   given = Answer { pair, verdict, author_id: tx.user_id, at: tx.now }
   outcome = record(edit db, given)
   disputes.note(edit db, given, was_refused: outcome is :refused(_))

@@ -70,7 +70,7 @@ test "only similar sightings of the same side are asked about, or can be answere
     expect next_pair(ann) is none
     cards = rae.send(Server.sightings.list(Query { sort: "sighting" })).rows
     unlike = Seen.of(Question { first: cards[0], second: cards[each(1, 2)] })
-    expect ann.send(Server.matching.answer(unlike, :same)) fails e and e.kind is :forbidden
+    expect ann.send(Server.matching.answer(unlike, :same)) fails e and e.code == "changed_elsewhere"
     expect rae.send(Server.matching.answer(unlike, :same)) is :saved(_)
 
     // Her match makes an animal, but isn't counted among the similar pairs.
@@ -173,7 +173,7 @@ test "a made-up question is refused" {
     ann = joined("ann")
     expect anonymous().send(answering(1, 2, :same)) fails e and e.kind is :signed_out
     expect ann.send(answering(1, 1, :different)) fails e and e.kind is :invalid
-    expect ann.send(answering(1, 9, :same)) fails e and e.kind is :not_found
+    expect ann.send(answering(1, 9, :same)) fails e and e.code == "changed_elsewhere"
     expect ann.send(answering(2, 1, :same)) fails e and e.code == "changed_elsewhere"
   })
 }

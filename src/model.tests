@@ -75,10 +75,14 @@ pub fn Model.similar_pairs(self) -> List<(u32, u32)> {
   all.filter(((first, second)) => first < second and @likeness(first, second) >= 50)
 }
 
+pub fn Model.may_compare(self, who: Who, pair: (u32, u32)) -> Bool {
+  who == :rae or @similar_pairs().has(pair)
+}
+
 pub fn Model.may_answer(self, who: Who, pair: (u32, u32)) -> Bool {
   has_spoken =
     @record.any(it => it.claimed.who == who and it.claimed.pair() == pair and it.fate != :dropped)
-  not has_spoken and (who == :rae or @similar_pairs().has(pair))
+  not has_spoken and @may_compare(who, pair)
 }
 
 // Any of these may be the next pair that she's asked about.
