@@ -41,6 +41,11 @@ class Client:
         print(f"{name}: {(time.monotonic() - start) * 1000:.0f} ms")
         return result
 
+    def seconds(self, name, **arguments):
+        start = time.monotonic()
+        self.call(name, **arguments)
+        return time.monotonic() - start
+
 
 def add_whale(client, rng):
     side, markings = rng.choice(["left", "right"]), rng.sample(FLANK_MARKINGS, 5)
@@ -80,6 +85,21 @@ def exercise(client):
     assert client.call("overview/totals")["animals"] == WHALES + 1
 
 
+def long_requests():
+    ticks = ",".join(f"verdict:{n}" for n in range(60_000))
+    yield "filter", "answers/mine", {"query": {**QUERY, "filter": ticks}}
+
+
+def send_long_requests(client):
+    """Each should take a few hundredths of a second, but gets three tries on a busy machine."""
+    slow = [
+        f"{name} ({what})"
+        for what, name, arguments in long_requests()
+        if all(client.seconds(name, **arguments) > 1 for _ in range(3))
+    ]
+    assert not slow, f"These took over a second: {', '.join(slow)}"
+
+
 def wait_for(port):
     for _ in range(300):
         with socket.socket() as probe:
@@ -101,7 +121,9 @@ with tempfile.TemporaryDirectory() as folder:
     )
     try:
         wait_for(port)
-        exercise(Client(port))
+        client = Client(port)
+        exercise(client)
+        send_long_requests(client)
     finally:
         server.terminate()
         server.wait()
