@@ -86,8 +86,18 @@ def exercise(client):
 
 
 def long_requests():
-    ticks = ",".join(f"verdict:{n}" for n in range(60_000))
-    yield "filter", "answers/mine", {"query": {**QUERY, "filter": ticks}}
+    """Yields each shape of long text, in each text of each call that searches."""
+    shapes = {
+        "many words": " ".join(f"{n:06}" for n in range(70_000)),
+        "many values": ",".join(f"{key}:{n}" for key in ["side", "verdict"] for n in range(30_000)),
+        "one word repeated": "a " * 30_000,
+        "one long word": "é" * 200_000,
+    }
+    for shape, text in shapes.items():
+        yield shape, "comparing/search", {"number": 1, "typed": text}
+        for name in ["answers/mine", "answers/list", "sightings/list", "animals/list"]:
+            for part in ["search", "filter", "sort"]:
+                yield f"{part} of {shape}", name, {"query": {**QUERY, part: text}}
 
 
 def send_long_requests(client):
