@@ -40,3 +40,4 @@ The catalog:
 - A sighting's number is never used again.
 - A refused answer changes no animal, but researchers see it on their home page whenever the standing answers rule it out, until one dismisses it, its author answers otherwise, or one of its sightings gets another side or markings or is removed.
 - A nickname belongs to the sighting that its animal was numbered by when it was given. It goes where that sighting goes, and an animal that has several shows them all until it's renamed.
+- A search goes by the first 200 characters that were typed.

@@ -12,6 +12,7 @@ import ./answers { ListedAnswer }
 import ./grouping { Grouping }
 import ./sightings { Card, all_cards }
 import ./state { Nickname, SightingNumber, State }
+import ./queries
 
 pub data Animal {
   key number: SightingNumber,
@@ -52,7 +53,7 @@ fn cards_of(db: State, grouping: Grouping, animal: SightingNumber) -> List<Card>
 }
 
 export query list(_: Staff, db: State, query: Query) -> ServerPage<Animal> {
-  var found = List<Animal>(), words = query.search_words()
+  var found = List<Animal>(), words = queries.search_words(query.search)
   for number, cards in cards_by_animal(db, db.grouping()) {
     is_found = words.all(word => {
       text_search.equals_no_case(animal_label(number), word)
@@ -64,7 +65,7 @@ export query list(_: Staff, db: State, query: Query) -> ServerPage<Animal> {
   }
 
   // The list is turned round at the end, so this leaves ties in the order of their numbers.
-  order = query.order("-sighting_count")
+  order = queries.order(query, "-sighting_count")
   found.sort_by(it => if order.is_descending { -Int(it.number) } else { Int(it.number) })
   match order.field {
     "sighting_count" => found.sort_by(it => it.sighting_count)

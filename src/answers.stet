@@ -7,6 +7,7 @@ import ../share/whales { Verdict, sighting_label }
 import ./access
 import ./account
 import ./state { Answer, AnswerId, SightingNumber, State, Withdrawal }
+import ./queries
 
 pub type Status = standing | withdrawn
 
@@ -70,12 +71,13 @@ export query mine(user: User, db: State, query: Query) -> ServerPage<ListedAnswe
 }
 
 fn page_of(take found: List<ListedAnswer>, query: Query) -> ServerPage<ListedAnswer> {
-  (verdicts, statuses) = (query.filter_values("verdict"), query.filter_values("status"))
-  words = query.search_words()
+  (verdicts, statuses) =
+    (queries.filter_values(query, "verdict"), queries.filter_values(query, "status"))
+  words = queries.search_words(query.search)
   found.retain(it => verdicts.is_empty() or verdicts.has(it.verdict.name))
   found.retain(it => statuses.is_empty() or statuses.has(it.status.name))
-  found.retain(it => words.all(word => is_found_by(it, word)))
-  order = query.order("-at")
+  found.retain(it => words.is_empty() or is_found_by(it, words))
+  order = queries.order(query, "-at")
   match order.field {
     "pair" => found.sort_by(it => (it.first, it.second))
     "verdict" => found.sort_by(it => Int(it.verdict))
@@ -88,8 +90,9 @@ fn page_of(take found: List<ListedAnswer>, query: Query) -> ServerPage<ListedAns
   query.page_of(found)
 }
 
-// A sighting has to be named in full, so that S-1 doesn't also find S-10.
-fn is_found_by(answer: ListedAnswer, word: Str) -> Bool {
-  [answer.first, answer.second].any(it => text_search.equals_no_case(sighting_label(it), word))
-    or text_search.contains("{answer.author} {answer.note}", word)
+// A sighting has to be named in full, so that S-1 doesn't also find S-10. The words come folded.
+fn is_found_by(answer: ListedAnswer, words: [Text]) -> Bool {
+  labels = [answer.first, answer.second].map(it => text_search.fold(sighting_label(it)))
+  text = text_search.fold("{answer.author} {answer.note}")
+  words.all(word => labels.has(word) or text.contains(word))
 }

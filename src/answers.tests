@@ -43,6 +43,16 @@ test "a researcher withdraws an answer, and its author is told why" {
   })
 }
 
+test "a search needs every word, in any case and with or without accents" {
+  play_with_look_alikes(3, rae => {
+    for other in u32(2)..=3 { say(rae, 1, other, :same) }
+    say(rae, 2, 3, :same)
+    withdraw_answers(rae, [1, 2], reason: "Zoë checked.")
+    query = Query { search: "S-3 {each("ZOE", "zoë", "Chécked")}" }
+    expect rae.send(Server.answers.list(query)).rows.map(it => it.id) == [2]
+  })
+}
+
 test "a researcher withdraws all of one volunteer's answers at once" {
   play_with_look_alikes(4, rae => {
     (mal, bo) = (joined("mal"), joined("bo"))

@@ -8,6 +8,7 @@ import ./matching { Question }
 import ./pairs { are_similar, likeness }
 import ./sightings { Card, all_cards, all_looks, card_of }
 import ./state { SightingNumber, State }
+import ./queries
 
 pub type Standing =
   | settled(Evidence)
@@ -77,7 +78,7 @@ export query look_alikes(staff: Staff, db: State, number: SightingNumber) -> Loo
 // since a whale's two sides are usually recorded in one encounter.
 export query search(staff: Staff, db: State, number: SightingNumber, typed: Text) -> List<Card> {
   day = access.sighting(db, staff, number).description.date.day_number()
-  words = typed.words().list()
+  words = queries.search_words(typed)
   var found =
     all_cards(db).filter(it => it.number != number and words.all(word => it.is_found_by(word)))
   found.sort_by(card => (Int(card.date.day_number()) - day).abs())

@@ -4,6 +4,7 @@
 import cores
 import settings
 import system
+import extra/data_table { Query }
 import server/backend
 import server/built_page
 import server/compression
@@ -15,11 +16,17 @@ import server/saved_state
 import ./access
 import ./people
 import ./privacy
+import ./queries
 import ./routes
 import ./state { database }
 
 // Only access.field_notes can look inside a sighting's field notes.
 claim never uses private_rows.read_as except [access.field_notes]
+
+// Only queries.stet, which limits the work, reads what a caller asks of a table.
+claim never uses Query.search_words except [queries.search_words]
+claim never uses Query.filter_values except [queries.filter_values]
+claim never uses Query.order except [queries.order]
 
 fn main() {
   system.private_file_modes()  // so that this machine's other users can't read what it saves

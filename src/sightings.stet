@@ -11,6 +11,7 @@ import ../share/whales { Marking, Side, sighting_label }
 import ./access
 import ./pairs { Look }
 import ./state { Description, Place, Remarks, SightingNumber, State, has_begun }
+import ./queries
 
 // A sighting as a researcher types it.
 pub data Entry {
@@ -117,11 +118,11 @@ pub fn Card.is_found_by(self, word: Str) -> Bool {
 }
 
 export query list(_: Staff, db: State, query: Query) -> ServerPage<Card> {
-  (words, sides) = (query.search_words(), query.filter_values("side"))
+  (words, sides) = (queries.search_words(query.search), queries.filter_values(query, "side"))
   var found = all_cards(db)
   found.retain(card => sides.is_empty() or sides.has(card.side.name))
   found.retain(card => words.all(word => card.is_found_by(word)))
-  order = query.order("-sighting")
+  order = queries.order(query, "-sighting")
   match order.field {
     "date" => found.sort_by(card => card.date)
     "place" => found.sort_by(card => text_search.fold(card.place))

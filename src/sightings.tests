@@ -90,6 +90,19 @@ test "the table lists the newest sighting first, and can be sorted, searched and
   })
 }
 
+test "the longest remarks find their sighting if they're pasted into a search" {
+  play(() => {
+    rae = signed_in("admin")
+    remarks = Text(List.filled_by(200, i => "scar{i}").join(each(" ", "鯨")).first_chars(1_000))
+    for typed in [entry([:knuckles]), Entry { ..entry([:knuckles]), remarks }] {
+      _ = rae.send(Server.sightings.add(typed))
+    }
+
+    query = Query { search: remarks, filter: "side:right,side:flukes,side:left" }
+    expect rae.send(Server.sightings.list(query)).rows.map(it => it.number) == [2]
+  })
+}
+
 // Returns the names of the markings that are drawn in the sketches within this selector.
 pub fn sketched(tab: BrowserTab, within: Str) -> List<Marking> {
   Marking.all.filter(it => tab.count(css("{within} [data-marking={it.name}]")) > 0)
