@@ -1,7 +1,7 @@
 import tasks
 import test_tabs { css }
 import extra/data_table
-import server/scenarios { TestClient }
+import server/scenarios { TestClient, wait }
 import ./account { joined }
 import ./animals { play_with_history }
 import ./matching { answering, next_pair, play_with_look_alikes, say }
@@ -115,6 +115,24 @@ test "a sighting that's been corrected since it was shown isn't removed" {
     expect rae.send(Server.corrections.remove(Seen.of(shown))) fails e
       and e.code == "changed_elsewhere"
     expect rae.send(Server.overview.totals()).sightings == 2
+  })
+}
+
+test "a selected sighting that's been corrected can be removed once she has been told" {
+  play_with_look_alikes(3, rae => {
+    tab = rae.open_tab("/sightings")
+    for row in 1..=2 { tab.click(css("tbody tr:nth-child({row}) input")) }
+    correct_to(rae, 3, entry([:diatoms]))
+    wait(3s)
+    tab.click("Remove 2 sightings")
+    tab.click("Remove for good")
+    expect tab.screen().contains("this has changed since you saw it")
+    expect column(tab, 2) == ["S-3", "S-2", "S-1"]
+
+    wait(3s)
+    tab.click("Remove 2 sightings")
+    tab.click("Remove for good")
+    expect column(tab, 2) == ["S-1"]
   })
 }
 
