@@ -126,7 +126,7 @@ test "a selected sighting that's been corrected can be removed once she has been
     wait(3s)
     tab.click("Remove 2 sightings")
     tab.click("Remove for good")
-    expect tab.screen().contains("this has changed since you saw it")
+    expect tab.screen().contains("this has changed since you opened it")
     expect column(tab, 2) == ["S-3", "S-2", "S-1"]
 
     wait(3s)

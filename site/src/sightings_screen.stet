@@ -62,7 +62,7 @@ view SightingsScreen(
   <DataTable table={@table} label="Sightings" empty="No sightings have been entered yet.">
     view buttons() {
       if not @table.selected_rows().is_empty() {
-        <RemoveButton cards={@table.rows_when_selected()} on.done={@table.clear_selection()}/>
+        <RemoveButton cards={@table.selected_rows()} on.done={@table.clear_selection()}/>
       }
     }
     view cell(card, field) { <Cell card={card} field={field}/> }
