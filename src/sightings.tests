@@ -139,6 +139,18 @@ test "a researcher enters a sighting, and its sketch follows the checklist" with
   })
 }
 
+test "a half-entered sighting of the right side is still that after a reload" with test_tabs {
+  play(() => {
+    tab = signed_in("admin").open_tab("/sightings/new")
+    tab.type("Place", "Icy Strait")
+    tab.type("Side seen", "right")
+    tab.click("Rope scars")
+    tab.reload()
+    expect (tab.value("Place"), tab.value("Side seen"), tab.is_checked("Rope scars"))
+      == ("Icy Strait", "right", true)
+  })
+}
+
 test "a volunteer is turned away from every screen that's for researchers" with test_tabs {
   play(() => {
     tab = joined("ann").open_tab("/")
