@@ -41,3 +41,4 @@ The catalog:
 - A refused answer changes no animal, but researchers see it on their home page whenever the standing answers rule it out, until one dismisses it, its author answers otherwise, or one of its sightings gets another side or markings or is removed.
 - A nickname belongs to the sighting that its animal was numbered by when it was given. It goes where that sighting goes, and an animal that has several shows them all until it's renamed.
 - A search goes by the first 200 characters that were typed.
+- A half-filled sighting form stays on the researcher's device until she saves it, leaves by its own button, or signs out.

@@ -1,9 +1,12 @@
 // The forms that add and correct a sighting.
+import calls { Seen }
 import test_tabs { BrowserTab }
 import server/scenarios { wait }
 import ../share/whales { Side }
+import ./account { sign_in_by_form }
 import ./corrections
 import ./matching { play_with_look_alikes }
+import ./sighting_details
 import ./sightings { Entry, entry }
 
 with scenarios, test_tabs
@@ -53,5 +56,34 @@ test "all that she typed is saved, whichever way she left the form and came back
     wait(1s)
     tab.click(form.save)
     expect rae.send(Server.corrections.editable(form.number)).entry == typed
+  })
+}
+
+test "what she typed is forgotten if she cancels or signs out" {
+  (form, cancel) = each((Form.adding, "Back to the sightings"), (Form.correcting, "Cancel"))
+  play_with_look_alikes(1, rae => {
+    tab = rae.open_tab(form.path)
+    fill_in(tab, full_entry(:flukes))
+    if each(true, false) {
+      tab.click(cancel)
+    } else {
+      tab.set_allowed(:dialogs, true)
+      tab.click("Sign out")
+      sign_in_by_form(tab, "admin", "a-password")
+    }
+
+    tab.visit(form.path)
+    expect (tab.value("Side seen"), tab.value("Field notes")) == ("left", "")
+    expect not tab.screen().contains("57.05")
+  })
+}
+
+test "she can still read her correction if its sighting is removed" {
+  play_with_look_alikes(1, rae => {
+    tab = rae.open_tab(Form.correcting.path)
+    fill_in(tab, full_entry(:left))
+    rae.send(Server.corrections.remove(Seen.of([rae.send(Server.sighting_details.of(1)).card])))
+    wait(3s)
+    expect tab.is_visible("S-1 isn't in the catalog.") and tab.screen().contains("57.05 N")
   })
 }

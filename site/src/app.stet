@@ -16,7 +16,8 @@ import ./sighting_screen
 import ./sightings_screen
 import ./sign_in { Welcome }
 
-const config = site.Config {}
+// A sighting's draft has field notes, which mustn't be left on a shared computer.
+const config = site.Config { erase_unsent_at_sign_out: true }
 
 // This takes a screen's place if there's no such address, or if a query that the screen awaits is
 // refused.

@@ -1,4 +1,5 @@
 // The forms in which a researcher adds a sighting or corrects one.
+import drafts
 import editing { Draft }
 import router
 import text_search
@@ -28,9 +29,10 @@ view NewSightingScreen() at "/sightings/new" in Shell {
     }
   >
     <EntryFields entry={edit @draft} places={@places}/>
+    <drafts.Autosave name="new sighting"/>
     <footer>
       <button class="primary">"Add sighting"</button>
-      <button type="button" on.click={router.push("/sightings")}>"Back to the sightings"</button>
+      <button type="button" on.click={form.reset(); router.push("/sightings")}>"Back to the sightings"</button>
     </footer>
   </form>
 }
@@ -61,9 +63,10 @@ view CorrectionScreen(number: u32) at "/sightings/{number}/edit" in Shell {
         "Saving this withdraws {@saved.standing_answers.with_noun("answer", "answers")} about the old side and markings, and the catalog regroups."
       </p>
     }
+    <drafts.Autosave name="correction"/>
     <footer>
       <button class="primary">"Save"</button>
-      <button type="button" on.click={router.push("/sightings/{number}")}>"Cancel"</button>
+      <button type="button" on.click={form.reset(); router.push("/sightings/{number}")}>"Cancel"</button>
     </footer>
   </form>
 }
