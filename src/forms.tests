@@ -4,7 +4,7 @@ import test_tabs { BrowserTab }
 import server/scenarios { wait }
 import ../share/whales { Side }
 import ./account { sign_in_by_form }
-import ./corrections
+import ./corrections { correct_to }
 import ./matching { play_with_look_alikes }
 import ./sighting_details
 import ./sightings { Entry, entry }
@@ -85,5 +85,20 @@ test "she can still read her correction if its sighting is removed" {
     rae.send(Server.corrections.remove(Seen.of([rae.send(Server.sighting_details.of(1)).card])))
     wait(3s)
     expect tab.is_visible("S-1 isn't in the catalog.") and tab.screen().contains("57.05 N")
+  })
+}
+
+test "she can untick her markings after a colleague has changed the side" {
+  play_with_look_alikes(1, rae => {
+    tab = rae.open_tab(Form.correcting.path)
+    tab.click("Rope scars")
+    correct_to(rae, 1, entry([:dark_spots], side: :flukes))
+    wait(3s)
+    tab.click("Save")
+    wait(1s)
+    tab.click("Keep mine")
+    for label in ["Knuckles on tail stock", "Rope scars", "Barnacle rings"] { tab.click(label) }
+    tab.click("Save")
+    expect rae.send(Server.corrections.editable(1)).entry == entry([:barnacle_rings], side: :flukes)
   })
 }
