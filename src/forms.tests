@@ -2,7 +2,7 @@
 import calls { Seen }
 import test_tabs { BrowserTab }
 import server/scenarios { wait }
-import ../share/whales { Side }
+import ../share/whales { Marking, Side }
 import ./account { sign_in_by_form }
 import ./corrections { correct_to }
 import ./matching { play_with_look_alikes }
@@ -100,5 +100,23 @@ test "she can untick her markings after a colleague has changed the side" {
     for label in ["Knuckles on tail stock", "Rope scars", "Barnacle rings"] { tab.click(label) }
     tab.click("Save")
     expect rae.send(Server.corrections.editable(1)).entry == entry([:barnacle_rings], side: :flukes)
+  })
+}
+
+test "after any clash over the side, the checklist shows just the ticks that she chose to keep" {
+  (was, now) = (each(Side.left, Side.right, Side.flukes), each(Side.left, Side.right, Side.flukes))
+  keeps_hers = each(true, false)
+  (hers, theirs) = (copy was.checklist()[..2], copy now.checklist()[2..4])
+  play_with_look_alikes(1, rae => {
+    correct_to(rae, 1, entry([hers[0]], side: was))
+    tab = rae.open_tab(Form.correcting.path)
+    tab.click(hers[1].label)
+    correct_to(rae, 1, entry(theirs, side: now))
+    wait(3s)
+    tab.click("Save")
+    wait(1s)
+    tab.click(if keeps_hers { "Keep mine" } else { "Use theirs" })
+    ticked = Marking.all.filter(it => tab.is_visible(it.label) and tab.is_checked(it.label))
+    expect ticked == if keeps_hers { hers } else { theirs }
   })
 }
