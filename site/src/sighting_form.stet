@@ -5,7 +5,7 @@ import router
 import text_search
 import widgets/combobox
 import widgets/toasts
-import ../../share/whales { Side, sighting_label }
+import ../../share/whales { Marking, Side, sighting_label }
 import ../../src/corrections
 import ../../src/sightings { Entry }
 import ./layout { Field, Shell }
@@ -75,6 +75,9 @@ view EntryFields(edit entry: Draft<Entry>, places: [Text]) {
   live side = @entry.side.value() else Side.left
   live ticked = @entry.markings.value() else []
 
+  // If a colleague changes the side meanwhile, she may have ticks to clear from the other list.
+  live listed = Marking.all.filter(it => it.shows_on(@side) or @ticked.has(it))
+
   <div class="stack">
     <Field label="Date" id="date" type="date" value={edit @entry.date} required/>
     <PlaceField entry={edit @entry} places={places}/>
@@ -102,7 +105,7 @@ view EntryFields(edit entry: Draft<Entry>, places: [Text]) {
     <Sketch side={@side} markings={@side.checklist().filter(marking => @ticked.has(marking))}/>
     <fieldset name="markings" class="checklist">
       <legend>"Markings"</legend>
-      for marking in @side.checklist() key marking {
+      for marking in @listed key marking {
         <label>
           <input type="checkbox" value={marking.name} checked={edit @entry.markings}/>
           {marking.label}
