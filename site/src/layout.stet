@@ -15,10 +15,7 @@ pub view Layout(children: view()) {
   if Server.session_ended { <SignInAgain/> }
 
   // An invisible screen keeps its typing and its scroll position.
-  <div class.signed-out={Server.session_ended}>
-    <drafts.UnsavedDrafts/>
-    children()
-  </div>
+  <div class.signed-out={Server.session_ended}>children()</div>
   <dialog.ConfirmDialog/>
   <toasts.ToastList/>
 
@@ -54,7 +51,10 @@ pub view Shell(children: view()) in Layout {
         <button class="ghost" on.click={Server.sign_out("/")}>"Sign out"</button>
       </div>
     </header>
-    <main class="flow">children()</main>
+    <main class="flow">
+      children()
+      <drafts.UnsavedDrafts/>
+    </main>
   </div>
 }
 
