@@ -1,8 +1,11 @@
+import calls { Seen }
 import test_tabs { css }
-import server/scenarios { becomes_true }
+import server/scenarios { TestClient, becomes_true }
 import ./account { joined }
+import ./corrections
 import ./matching { play_with_look_alikes, say }
 import ./overview
+import ./sample
 import ./sightings { column }
 import ./withdrawals { withdraw_answers }
 
@@ -77,5 +80,20 @@ test "a researcher is told if another has withdrawn the answer that she's lookin
     tab.click("Withdraw ann's answer for S-1 and S-2")
     withdraw_answers(rae, [1])
     expect becomes_true(5s, () => tab.is_visible("Admin has already withdrawn answer 1."))
+  })
+}
+
+// The sample's answers are dated yesterday, so they're older than those with lower numbers.
+fn replace_with_sample(researcher: TestClient) {
+  cards = researcher.send(Server.sightings.list(Query {})).rows
+  researcher.send(Server.corrections.remove(Seen.of(cards)))
+  researcher.send(Server.sample.load())
+}
+
+test "today's answer is listed before the sample's" {
+  play_with_look_alikes(2, rae => {
+    say(rae, 1, 2, :same)
+    replace_with_sample(rae)
+    expect rae.send(Server.answers.list(Query {})).rows[0].id == 1
   })
 }
