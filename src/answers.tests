@@ -97,3 +97,23 @@ test "today's answer is listed before the sample's" {
     expect rae.send(Server.answers.list(Query {})).rows[0].id == 1
   })
 }
+
+test "the answers are in the order of whichever column is chosen" {
+  (field, sign) = (each("pair", "verdict", "author", "at", "status"), each("", "-"))
+  play_with_look_alikes(3, rae => {
+    say(joined("bo"), 2, 3, :unsure)
+    say(joined("abe"), 1, 2, :same)
+    replace_with_sample(rae)
+    rows = rae.send(Server.answers.list(Query { sort: "{sign}{field}", page_size: 100 })).rows
+    keys = rows.map(it => match field {
+      "pair" => "{Int(it.first).zero_pad(2)} {Int(it.second).zero_pad(2)}"
+      "verdict" => "{Int(it.verdict)}"
+      "author" => it.author.lower_ascii()
+      "at" => "{it.at.ms()}"
+      else => "{it.status.name}"
+    })
+
+    expect keys.size == 38
+    expect keys.sorted() == if sign == "-" { keys.reversed() } else { keys }
+  })
+}
