@@ -83,7 +83,7 @@ fn page_of(take found: List<ListedAnswer>, query: Query) -> ServerPage<ListedAns
     "verdict" => found.sort_by(it => Int(it.verdict))
     "author" => found.sort_by(it => text_search.fold(it.author))
     "status" => found.sort_by(it => Int(it.status))
-    else => {}
+    else => found.sort_by(it => it.at)
   }
 
   if order.is_descending { found.reverse() }
