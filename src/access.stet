@@ -29,7 +29,12 @@ pub fn own_answers(db: State, user: User) -> List<(AnswerId, Answer)> {
   db.answers.all_with_key(it => it.author, user.id).map(row => (row.key(), row.value()))
 }
 
-pub fn existing_pair(db: State, _researcher: Staff, one: SightingNumber, other: SightingNumber) -> Pair {
+pub fn existing_pair(
+  db: State,
+  _researcher: Staff,
+  one: SightingNumber,
+  other: SightingNumber,
+) -> Pair {
   pair = Pair.between(one, other) else fail calls.invalid("Choose two different sightings.")
   if not db.sightings.has(one) or not db.sightings.has(other) {
     fail calls.not_found("One of these sightings isn't in the catalog any more.")

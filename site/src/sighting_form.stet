@@ -32,7 +32,15 @@ view NewSightingScreen() at "/sightings/new" in Shell {
     <drafts.Autosave name="new sighting"/>
     <footer>
       <button class="primary">"Add sighting"</button>
-      <button type="button" on.click={form.reset(); router.push("/sightings")}>"Back to the sightings"</button>
+      <button
+        type="button"
+        on.click={
+          form.reset()
+          router.push("/sightings")
+        }
+      >
+        "Back to the sightings"
+      </button>
     </footer>
   </form>
 }
@@ -66,7 +74,15 @@ view CorrectionScreen(number: u32) at "/sightings/{number}/edit" in Shell {
     <drafts.Autosave name="correction"/>
     <footer>
       <button class="primary">"Save"</button>
-      <button type="button" on.click={form.reset(); router.push("/sightings/{number}")}>"Cancel"</button>
+      <button
+        type="button"
+        on.click={
+          form.reset()
+          router.push("/sightings/{number}")
+        }
+      >
+        "Cancel"
+      </button>
     </footer>
   </form>
 }
