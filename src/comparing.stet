@@ -35,6 +35,13 @@ export query compare(
     any is_same: Bool { shown.refutes(db, Judgment { first, second, is_same }) }
   }
 
+  // Any two sightings can be compared, and they're the ones that she's shown.
+  claim succeeds
+    == (one != other and db.sightings.row(one) is not none and db.sightings.row(other) is not none)
+  claim if succeeds {
+    result.question.first.shows(db, first) and result.question.second.shows(db, second)
+  }
+
   pair = access.existing_pair(db, staff, one, other)
   grouping = db.grouping()
   standing: Standing = match grouping.known_same(pair.first, pair.second) {

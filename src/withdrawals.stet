@@ -63,12 +63,19 @@ export mutation withdraw(
     every id: AnswerId { is_withdrawn_if(seen.value.answers.has(id), id, old db, db) }
   }
 
+  // Each bars its author from that pair, unless it's her own.
+  claim if succeeds {
+    every id in seen.value.answers { is_doubted_unless_by(tx.user_id, id, db) }
+  }
+
   current = effect_of(db, seen.value.answers)
   seen.check_unchanged(current, "Other answers have changed what this would do. Please look again.")
   for at, id in current.answers {
     invariant every it: AnswerId {
       is_withdrawn_if(current.answers[..at].has(it), it, old db, db)
     }
+
+    invariant every it in current.answers[..at] { is_doubted_unless_by(tx.user_id, it, db) }
 
     is_own = standing_answer(db, id).author_id == tx.user_id
     mark_withdrawn(edit db, tx, id, if is_own { :taken_back } else { :doubted }, reason)
@@ -84,6 +91,11 @@ pub spec fn is_withdrawn_if(was_meant: Bool, id: AnswerId, before: State, after:
   } else {
     identical(after.answers.row(id), before.answers.row(id))
   }
+}
+
+spec fn is_doubted_unless_by(user_id: Str, id: AnswerId, db: State) -> Bool {
+  db.answers.row(id) is some(it)
+    and (it.withdrawal?.cause == Cause.doubted) == (it.author_id != user_id)
 }
 
 pub fn standing_answer(db: State, id: AnswerId) -> Answer {
