@@ -20,7 +20,7 @@ pub fn sighting(db: State, _researcher: Staff, number: SightingNumber) -> Sighti
 
 // Only an export for researchers is given a Staff to pass here.
 pub fn field_notes(db: State, _researcher: Staff, number: SightingNumber) -> Text {
-  stored = db.field_notes.get(number) else return ""
+  stored = db.field_notes.get(number) else panic("every sighting has notes, even if blank")
   copy (stored.read(private_rows.read_as(researchers)) else panic("researchers own all notes"))
 }
 
