@@ -5,10 +5,19 @@
 - **What is "similar"?** We take it to mean that two sightings of the same side have at least half of their markings in common, out of all that either has.
 - **Which markings are on the checklist?** The brief names none. Ours is for humpbacks, with one list for the flanks and one for the flukes.
 
+Please decide these before a public release, since each allows a harm:
+- **May a doubted volunteer make the same match through another pair?** Today she may. If S-1 and S-2 are one animal, and her match of S-2 with S-3 is withdrawn, she's asked about S-1 and S-3. "Same" rejoins them, and nobody else is asked. We could bar her from every pair between those two animals, which would leave more pairs waiting in a small team.
+- **Should a volunteer only be able to answer for pairs that she was offered?** The server doesn't record what it offers. With a script she can answer for any similar pair whose cards she has seen or guessed exactly. By contradicting settled pairs, she can read the dates and places along their chains, and push real disputes out of the 20 that researchers see. Saving each offer would stop that, though she could still collect cards by answering.
+- **Must names be unique?** Anyone can join as "Admin", or under another volunteer's name. Answers and refusals show only the name, so a researcher who withdraws all of one person's may take another's too. We could refuse a name that's taken, or show researchers the address.
+- **Should there be a limit on how fast one account can answer?** There's none, and answers are never erased. A script that answered and took back added 21,000 in a minute, and each one slows everyone's calls a little for good.
+- **Should a nickname outlive its sighting?** Removing the sighting that holds it erases it with no warning, even if the animal has others. It could move to one of those.
+- **Should a refusal show every conflicting answer?** It shows one shortest chain, and the earliest author of each link. So one person may seem to disagree with her when five do, and a researcher who withdraws that answer may find the pair still settled.
+- **Should a dispute end for good once the answers against it are withdrawn?** Today it comes back if a later answer rules it out again, so a researcher may review it twice.
+
 ## Rules that must always hold
 Who may do what:
 - A visitor can only join or sign in. Whoever joins is a volunteer.
-- A volunteer sees the pairs that she's asked about, her own answers, the answers that one of hers conflicts with, and the catalog's totals. She can't browse the catalog, and never sees a researcher's field notes or anyone's email address.
+- A volunteer sees the pairs that she's asked about, her own answers, the answers that one of hers conflicts with, and the catalog's totals. She can't browse the catalog, learns nothing from a wrong guess at a question, and never sees a researcher's field notes or anyone's email address.
 - A researcher can also enter, correct and remove sightings, browse everything, compare any two sightings, withdraw anyone's answer, and invite or disable volunteers.
 - An admin can also give out roles.
 
@@ -20,7 +29,7 @@ The catalog:
 - Nobody is told that there's nothing left while a similar pair is open, unless she has answered for it or her answer was doubted.
 - A volunteer only answers for two similar sightings of the same side.
 - "Unsure" settles nothing.
-- Nobody answers in someone else's name, or has two standing answers for one pair.
+- Nobody answers under someone else's account, or has two standing answers for one pair.
 - An answer is never edited or erased. It can only be withdrawn, once, and the record says who did that.
 - Only a researcher withdraws someone else's answer.
 - A standing answer is always about the side and the markings that its author saw.

@@ -68,7 +68,7 @@ pub fn reason_barred(db: State, user_id: Str, pair: Pair) -> Text? {
   "Your answer for this pair was withdrawn, so it's for someone else now."
 }
 
-// An answer that a researcher has doubted needs a second opinion, so its author can't put it back.
+// If a researcher has doubted an answer, that pair is left to someone else.
 pub fn bars_another_answer(user_id: Str, earlier: Answer) -> Bool {
   earlier.author_id == user_id
     and (earlier.withdrawal is none or earlier.withdrawal?.cause == Cause.doubted)
