@@ -1,3 +1,4 @@
+import calls { Edit }
 import server/access_test { Customer }
 import server/request_search
 import server/scenarios { Reply, TestClient, anonymous, checkpoint }
@@ -9,6 +10,7 @@ import ./people { id_of, invited }
 import ./sightings { Entry, entry }
 import ./reset { reset_password }
 import ./sample
+import ./corrections
 
 // This fails if a volunteer can see or change what's another's, or use what's only for researchers.
 // It finds each export by itself.
@@ -34,6 +36,14 @@ test "only researchers can tell what a volunteer's email address is" with scenar
       () => admin.post_call(Server.people.invite("Ann", "ann@example.com", :volunteer)),
       () => admin.post_call(Server.people.invite("Ann", "amy@example.com", :volunteer)),
     )
+
+    // two_worlds can't guess a question or a correction by itself.
+    add_look_alikes(admin, 2)
+    say(bo, 1, 2, :same)
+    correcting = Server.corrections.correct(1, Edit.of(entry([:knuckles]), entry([:diatoms])))
+    expect bo.send(correcting) fails e and e.kind is :forbidden
+    expect anonymous().send(correcting) fails e and e.kind is :signed_out
+    try_to_load_sample(bo)
   })
 }
 
