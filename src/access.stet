@@ -49,7 +49,7 @@ pub spec fn may_answer(db: State, user: User, pair: Pair) -> Bool {
   db.sightings.row(pair.first) is some(first)
     and db.sightings.row(pair.second) is some(second)
     and (user.role >= Role.researcher.rank() or first.description.is_like(second.description))
-    and not db.has_had_say(user.id, pair)
+    and not db.is_barred(user.id, pair)
 }
 
 pub fn may_compare(db: State, user: User, pair: Pair) -> Bool {
@@ -60,7 +60,7 @@ pub fn may_compare(db: State, user: User, pair: Pair) -> Bool {
 
 // Returns why an earlier answer of theirs keeps them from answering for this pair, if one does.
 pub fn reason_barred(db: State, user_id: Str, pair: Pair) -> Text? {
-  claim (result is not none) == db.has_had_say(user_id, pair)
+  claim (result is not none) == db.is_barred(user_id, pair)
 
   own = db.answers.all_with_key(it => it.author, user_id).values()
   earlier = try own.first_where(it => it.pair == pair and bars_another_answer(user_id, it))

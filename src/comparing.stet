@@ -5,7 +5,7 @@ import ./access
 import ./evidence { Evidence }
 import ./judgments { Judgment }
 import ./matching { Question }
-import ./pairs { are_similar, likeness }
+import ./pairs { Pair, are_similar, likeness }
 import ./sightings { Card, all_cards, all_looks, card_of }
 import ./state { SightingNumber, State }
 import ./queries
@@ -33,6 +33,13 @@ export query compare(
 
   claim if succeeds and result.standing is :settled(shown) {
     any is_same: Bool { shown.refutes(db, Judgment { first, second, is_same }) }
+  }
+
+  // She isn't asked about a pair that she's barred from, and is asked about any other that's open.
+  claim if succeeds
+      and result.standing is not :settled(_)
+      and Pair.between(one, other) is some(it) {
+    (result.standing is :open) == not db.is_barred(staff.id, it)
   }
 
   // Any two sightings can be compared, and they're the ones that she's shown.

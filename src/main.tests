@@ -147,7 +147,8 @@ fn Both.take_back(edit self, by: Who?, choice: u8) {
   Claimed { who, first, second, .. } = copy @model.record[id - 1].claimed
   (client, call) = (@client(by else who), Server.sessions.take_back(id))
   if @model.take_back(by else who, id) {
-    expect (client.send(call) is not none) == @model.is_open(first, second)
+    is_due = @model.is_open(first, second) and @model.may_answer(who, (first, second))
+    expect (client.send(call) is not none) == is_due
   } else {
     expect client.send(call) fails e and e.kind is :not_found | :forbidden | :invalid
   }

@@ -48,11 +48,12 @@ export query next(user: User, db: State) -> Question? {
   Question(db, try queue_for(db, user).choose(open_pairs_in(db)))
 }
 
-// A pair is due to someone if it's similar, its answer doesn't follow, and she hasn't had her say.
+// A pair is due to someone if it's similar, its answer doesn't follow, and she isn't barred from
+// it.
 spec fn is_due(db: State, user_id: Str, pair: Pair) -> Bool {
   db.is_similar_pair(pair)
     and db.is_open(pair.first, pair.second)
-    and not db.has_had_say(user_id, pair)
+    and not db.is_barred(user_id, pair)
 }
 
 spec fn times_unsure(db: State, pair: Pair) -> Int {

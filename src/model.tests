@@ -82,7 +82,20 @@ pub fn Model.may_compare(self, who: Who, pair: (u32, u32)) -> Bool {
 pub fn Model.may_answer(self, who: Who, pair: (u32, u32)) -> Bool {
   has_spoken =
     @record.any(it => it.claimed.who == who and it.claimed.pair() == pair and it.fate != :dropped)
-  not has_spoken and @may_compare(who, pair)
+  not has_spoken and not @is_left_to_others(who, pair) and @may_compare(who, pair)
+}
+
+// Whether it has a sighting in each of two animals that hold those of a doubted answer of hers.
+fn Model.is_left_to_others(self, who: Who, pair: (u32, u32)) -> Bool {
+  for Said { claimed, fate, .. } in @record {
+    if claimed.who != who or fate != :doubted or claimed.verdict == :unsure { continue }
+    if not @sightings.has(claimed.first) or not @sightings.has(claimed.second) { continue }
+    animals = [@animal_with(claimed.first), @animal_with(claimed.second)]
+    has_one_in_each = animals.all(it => it.has(pair.0) or it.has(pair.1))
+    if animals[0] != animals[1] and has_one_in_each { return true }
+  }
+
+  false
 }
 
 // Any of these may be the next pair that she's asked about.

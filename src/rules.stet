@@ -100,6 +100,37 @@ proof fn unknown_means_open(db: State, grouping: Grouping, first: u32, second: u
       and can_add(grouping.judgments, Judgment { first, second, is_same: false }))
 }
 
+// Whether the standing matches alone show that these are one whale.
+pub spec fn State.are_one_animal(self, one: SightingNumber, other: SightingNumber) -> Bool {
+  every world: List<u32> {
+    if @matches_true_in(world) { whale_in(world, one) == whale_in(world, other) }
+  }
+}
+
+spec fn State.matches_true_in(self, world: [u32]) -> Bool {
+  every id: AnswerId {
+    if @answers.row(id)?.judgment() is some(it) and it.is_same { is_true_in(world, it) }
+  }
+}
+
+// Whether her earlier answers keep her from being asked about this pair, and from answering for it.
+pub spec fn State.is_barred(self, user_id: Str, pair: Pair) -> Bool {
+  @has_had_say(user_id, pair) or @was_doubted_between(user_id, pair)
+}
+
+// Whether its sightings are in two animals about which her "same" or "different" was doubted.
+pub spec fn State.was_doubted_between(self, user_id: Str, pair: Pair) -> Bool {
+  (one, other) = (pair.first, pair.second)
+  not @are_one_animal(one, other) and any id: AnswerId {
+    @answers.row(id) is some(it)
+      and it.author_id == user_id
+      and it.verdict != :unsure
+      and it.withdrawal?.cause == Cause.doubted
+      and ((@are_one_animal(it.pair.first, one) and @are_one_animal(it.pair.second, other))
+        or (@are_one_animal(it.pair.first, other) and @are_one_animal(it.pair.second, one)))
+  }
+}
+
 // Whether she has an answer for this pair that stands, or that a researcher has doubted.
 pub spec fn State.has_had_say(self, user_id: Str, pair: Pair) -> Bool {
   any id: AnswerId {

@@ -47,7 +47,8 @@ export mutation take_back(user: User, edit db: State, edit tx: Tx, id: AnswerId)
   claim db.answers.differs_only_at((old db).answers, id)
   claim if succeeds { db.answers.row(id)?.withdrawal?.cause == Cause.taken_back }
   claim if succeeds and given is some(it) and db.answers_agree() {
-    (result is not none) == db.is_open(it.pair.first, it.pair.second)
+    (result is not none)
+        == (db.is_open(it.pair.first, it.pair.second) and not db.is_barred(user.id, it.pair))
       and if result is some(question) { question.shows(db, it.pair) }
   }
 

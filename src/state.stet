@@ -9,7 +9,7 @@ import server/saved_state
 import server/store
 import ../share/whales { Marking, Side, Verdict }
 import ./grouping { Grouping }
-import ./judgments { Judgment, all_true_in, can_add, can_all_be_true, is_true_in }
+import ./judgments { Judgment, all_true_in, can_add, can_all_be_true, is_true_in, whale_in }
 import ./pairs { Look, Pair, are_similar, bits_count_markings, count_in_both, count_in_either }
 import ./roles { Role }
 
