@@ -6,7 +6,6 @@
 - **Which markings are on the checklist?** The brief names none. Ours is for humpbacks, with one list for the flanks and one for the flukes.
 
 Please decide these before a public release, since each allows a harm:
-- **May a doubted volunteer make the same match through another pair?** Today she may. If S-1 and S-2 are one animal, and her match of S-2 with S-3 is withdrawn, she's asked about S-1 and S-3. "Same" rejoins them, and nobody else is asked. We could bar her from every pair between those two animals, which would leave more pairs waiting in a small team.
 - **Should a volunteer only be able to answer for pairs that she was offered?** The server doesn't record what it offers. With a script she can answer for any similar pair whose cards she has seen or guessed exactly. By contradicting settled pairs, she can read the dates and places along their chains, and push real disputes out of the 20 that researchers see. Saving each offer would stop that, though she could still collect cards by answering.
 - **Must names be unique?** Anyone can join as "Admin", or under another volunteer's name. Answers and refusals show only the name, so a researcher who withdraws all of one person's may take another's too. We could refuse a name that's taken, or show researchers the address.
 - **Should there be a limit on how fast one account can answer?** There's none, and answers are never erased. A script that answered and took back added 21,000 in a minute, and each one slows everyone's calls a little for good.
@@ -26,7 +25,8 @@ The catalog:
 - Two sightings are one animal exactly when a chain of standing matches joins them. So withdrawing an answer regroups the catalog from the answers that remain.
 - An answer that contradicts the standing answers is refused, and its author is shown the answers that it conflicts with.
 - Nobody is asked about a pair whose answer already follows from others.
-- Nobody is told that there's nothing left while a similar pair is open, unless she has answered for it or her answer was doubted.
+- Nobody is offered, or answers for, a pair between two animals about which her "same" or "different" was doubted. An answer is doubted when a researcher other than its author withdraws it.
+- Nobody is told that there's nothing left while a similar pair is open, unless she has answered for it or a doubt bars her from it.
 - A volunteer only answers for two similar sightings of the same side.
 - "Unsure" settles nothing.
 - Nobody answers under someone else's account, or has two standing answers for one pair.
@@ -39,8 +39,10 @@ The catalog:
 - The most alike pairs are asked first, in a different order for each volunteer. A pair that someone was unsure of goes last, and isn't put to her again. It gets its place back if that answer is withdrawn.
 - The pair on a volunteer's screen stays there until she answers. If others have settled it meanwhile, an answer that agrees with them is saved too.
 - A session is a volunteer's run of answers with no pause of 30 minutes.
-- A volunteer can take back her own answer for 10 minutes, and may then answer again.
-- If a researcher withdraws someone's answer, that person can read why, and can't answer for that pair again.
+- A volunteer can take back her own answer for 10 minutes, and may then answer again, unless a doubt bars her from that pair.
+- Someone whose answer was doubted can read why, and can't answer for that pair again. If it was "unsure", or while its two sightings are one animal, that's all that it bars.
+- The bar between two animals follows them as they join and split, until either sighting of the doubted answer is removed. If she tries such a pair, she's told that it's for someone else and moves on, and no answer or dispute is saved. Her other standing answers stay.
+- An answer that she takes back, or loses to a correction or a removal, bars nothing.
 - A withdrawal is stopped if its effect on the catalog has changed since the researcher was shown it.
 - A sighting needs at least one marking. Its date is from 1900 on, and has to have begun somewhere on Earth.
 - An animal goes by the lowest number among its sightings, so S-4 and S-9 make W-4.

@@ -4,6 +4,7 @@ import calls
 import server/backend { Staff, User }
 import server/private_rows
 import ../share/whales { sighting_label }
+import ./doubts { Doubts }
 import ./pairs { Pair }
 import ./roles { Role }
 import ./state { Answer, AnswerId, Cause, Sighting, SightingNumber, State }
@@ -63,9 +64,13 @@ pub fn reason_barred(db: State, user_id: Str, pair: Pair) -> Text? {
   claim (result is not none) == db.is_barred(user_id, pair)
 
   own = db.answers.all_with_key(it => it.author, user_id).values()
-  earlier = try own.first_where(it => it.pair == pair and bars_another_answer(user_id, it))
-  if earlier.withdrawal is none { return "You've already answered for this pair." }
-  "Your answer for this pair was withdrawn, so it's for someone else now."
+  if own.first_where(it => it.pair == pair and bars_another_answer(user_id, it)) is some(earlier) {
+    if earlier.withdrawal is none { return "You've already answered for this pair." }
+    return "Your answer for this pair was withdrawn, so it's for someone else now."
+  }
+
+  if not Doubts(db, user_id).cover(pair) { return none }
+  "Your answer about these two whales was withdrawn, so this pair is for someone else."
 }
 
 // If a researcher has doubted an answer, that pair is left to someone else.

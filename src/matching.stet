@@ -5,6 +5,7 @@ import server/backend { Tx, User }
 import ../share/whales { Verdict }
 import ./access
 import ./disputes
+import ./doubts
 import ./evidence { Evidence }
 import ./pairs { Candidate, Pair, Queue }
 import ./sightings { Card, all_looks, card_of }
@@ -45,7 +46,16 @@ export query next(user: User, db: State) -> Question? {
     }
   }
 
-  Question(db, try queue_for(db, user).choose(open_pairs_in(db)))
+  open = doubts.leave_out(db, user.id, open_pairs_in(db))
+  queue = queue_for(db, user)
+  prove if db.answers_agree() {
+    every pair: Pair {
+      is_due(db, user.id, pair)
+        == (not queue.not_for_her.has(pair) and any it in open { it.pair == pair })
+    }
+  }
+
+  Question(db, try queue.choose(open))
 }
 
 // A pair is due to someone if it's similar, its answer doesn't follow, and she isn't barred from

@@ -120,15 +120,24 @@ pub spec fn State.is_barred(self, user_id: Str, pair: Pair) -> Bool {
 
 // Whether its sightings are in two animals about which her "same" or "different" was doubted.
 pub spec fn State.was_doubted_between(self, user_id: Str, pair: Pair) -> Bool {
-  (one, other) = (pair.first, pair.second)
-  not @are_one_animal(one, other) and any id: AnswerId {
+  not @are_one_animal(pair.first, pair.second) and any doubted: Pair {
+    @was_doubted_about(user_id, doubted) and @are_of_same_animals(doubted, pair)
+  }
+}
+
+pub spec fn State.was_doubted_about(self, user_id: Str, pair: Pair) -> Bool {
+  any id: AnswerId {
     @answers.row(id) is some(it)
       and it.author_id == user_id
+      and it.pair == pair
       and it.verdict != :unsure
       and it.withdrawal?.cause == Cause.doubted
-      and ((@are_one_animal(it.pair.first, one) and @are_one_animal(it.pair.second, other))
-        or (@are_one_animal(it.pair.first, other) and @are_one_animal(it.pair.second, one)))
   }
+}
+
+pub spec fn State.are_of_same_animals(self, one: Pair, other: Pair) -> Bool {
+  (@are_one_animal(one.first, other.first) and @are_one_animal(one.second, other.second))
+    or (@are_one_animal(one.first, other.second) and @are_one_animal(one.second, other.first))
 }
 
 // Whether she has an answer for this pair that stands, or that a researcher has doubted.

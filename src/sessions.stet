@@ -36,7 +36,7 @@ export query tally(user: User, now: Now, db: State) -> Tally {
   found
 }
 
-// Returns the pair to ask again, unless other answers have settled it meanwhile.
+// Returns the pair to ask again, unless it's settled by now, or is for someone else.
 export mutation take_back(user: User, edit db: State, edit tx: Tx, id: AnswerId) -> Question? {
   spec given = (old db).answers.row(id)
   claim succeeds
@@ -54,5 +54,6 @@ export mutation take_back(user: User, edit db: State, edit tx: Tx, id: AnswerId)
 
   pair = access.answer_to_take_back(db, user, id, tx.now).pair
   withdrawals.mark_withdrawn(edit db, tx, id, :taken_back)
-  if db.grouping().known_same(pair.first, pair.second) is none { Question(db, pair) } else { none }
+  if db.grouping().known_same(pair.first, pair.second) is not none { return none }
+  if access.reason_barred(db, user.id, pair) is none { Question(db, pair) } else { none }
 }

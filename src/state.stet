@@ -176,6 +176,13 @@ pub fn State.grouping(self) -> Grouping {
 
   claim every judgment in result.judgments { @stands(judgment) }
 
+  // Its animals are those that the standing matches make.
+  claim every one: SightingNumber {
+    every other: SightingNumber {
+      (result.animal_of(one) == result.animal_of(other)) == @are_one_animal(one, other)
+    }
+  }
+
   // It knows a pair's answer exactly when that follows from them.
   claim if @answers_agree() {
     every pair: Pair {

@@ -1,0 +1,61 @@
+// Once a researcher has doubted someone's "same" or "different", those two animals are left to
+// others. This is worked out from the answers each time, so it follows them as they join and split.
+import ./grouping { Grouping }
+import ./pairs { Candidate, Pair }
+import ./state { AnswerId, Cause, State }
+
+// The pairs of animals that one person was doubted about. A removed sighting is an animal by itself
+// that's in no pair, so removing one ends the bar.
+pub type Doubts { grouping: Grouping, animals: Set<Pair> }
+
+pub fn Doubts.new(db: State, user_id: Str) -> Doubts {
+  claim every pair: Pair { result.cover(pair) == db.was_doubted_between(user_id, pair) }
+
+  doubted = doubted_pairs(db, user_id)
+
+  // Most people have never been doubted, so their calls needn't group the catalog again.
+  grouping = if doubted.is_empty() { Grouping([]) } else { db.grouping() }
+  animals = Set.of(doubted.filter_map(it => animals_of(grouping, it)))
+  prove every pair: Pair {
+    (animals_of(grouping, pair) is some(it) and animals.has(it))
+      == (not db.are_one_animal(pair.first, pair.second)
+        and any it in doubted { db.are_of_same_animals(it, pair) })
+  }
+
+  Doubts { grouping, animals }
+}
+
+pub fn Doubts.cover(self, pair: Pair) -> Bool {
+  animals_of(@grouping, pair) is some(it) and @animals.has(it)
+}
+
+// Returns the candidates that no doubt keeps from her.
+pub fn leave_out(db: State, user_id: Str, take open: List<Candidate>) -> List<Candidate> {
+  claim every it in result {
+    (old open).has(it) and not db.was_doubted_between(user_id, it.pair)
+  }
+
+  claim every it in old open { result.has(it) or db.was_doubted_between(user_id, it.pair) }
+
+  doubts = Doubts(db, user_id)
+  open.retain(it => not doubts.cover(it.pair))
+  open
+}
+
+fn doubted_pairs(db: State, user_id: Str) -> List<Pair> {
+  claim every pair: Pair { result.has(pair) == db.was_doubted_about(user_id, pair) }
+
+  own = db.answers.all_with_key(it => it.author, user_id).values()
+  prove every it in own {
+    any id: AnswerId { db.answers.row(id) == it } and it.author_id == user_id
+  }
+
+  own
+    .filter(it => it.verdict != :unsure and it.withdrawal?.cause == Cause.doubted)
+    .map(it => it.pair)
+}
+
+// Returns none if both sightings are in one animal.
+fn animals_of(grouping: Grouping, pair: Pair) -> Pair? {
+  Pair.between(grouping.animal_of(pair.first), grouping.animal_of(pair.second))
+}
