@@ -9,7 +9,7 @@ import ./doubts
 import ./evidence { Evidence }
 import ./pairs { Candidate, Pair, Queue }
 import ./sightings { Card, all_looks, card_of }
-import ./state { Answer, State }
+import ./state { Answer, State, a_match_joins_only_its_animals }
 
 pub data Question { first: Card, second: Card }
 
@@ -150,6 +150,13 @@ export mutation answer(
     )
   }
 
+  // Whichever pair it's for, her answer never joins two sightings that she was doubted about.
+  claim every it: Pair {
+    if (old db).was_doubted_about(user.id, it) and db.are_one_animal(it.first, it.second) {
+      (old db).are_one_animal(it.first, it.second)
+    }
+  }
+
   pair = Pair.between(seen.value.first.number, seen.value.second.number)
     else fail calls.invalid("Choose two different sightings.")
 
@@ -163,6 +170,15 @@ export mutation answer(
   given = Answer { pair, verdict, author_id: tx.user_id, at: tx.now }
   outcome = record(edit db, given)
   disputes.note(edit db, given, was_refused: outcome is :refused(_))
+  prove every it: Pair {
+    if not (old db).are_one_animal(it.first, it.second)
+        and not (old db).are_of_same_animals(it, pair) {
+      not db.are_one_animal(it.first, it.second)
+    }
+  } by {
+    a_match_joins_only_its_animals(old db, db, pair, it)
+  }
+
   outcome
 }
 

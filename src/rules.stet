@@ -166,6 +166,35 @@ pub proof fn animals_honor_every_standing_answer(db: State, id: AnswerId, answer
   }
 }
 
+// One more answer, for `added`, leaves any other two animals apart.
+pub proof fn a_match_joins_only_its_animals(before: State, after: State, added: Pair, apart: Pair) {
+  require every id: AnswerId {
+    if after.answers.row(id) is some(it) { before.answers.row(id) == it or it.pair == added }
+  }
+
+  require not before.are_one_animal(apart.first, apart.second)
+  require not before.are_of_same_animals(apart, added)
+  claim not after.are_one_animal(apart.first, apart.second)
+
+  // One of the two is in neither of the added pair's animals, and a world can set that one apart.
+  is_first_touched = before.are_one_animal(apart.first, added.first)
+    or before.are_one_animal(apart.first, added.second)
+  world = setting_apart(before, if is_first_touched { apart.second } else { apart.first })
+  prove whale_in(world, added.first) == whale_in(world, added.second)
+  prove before.matches_true_in(world)
+  prove after.matches_true_in(world)
+  prove whale_in(world, apart.first) != whale_in(world, apart.second)
+}
+
+// The world that has just two whales: this sighting's animal, and one for all the rest.
+spec fn setting_apart(db: State, sighting: u32) -> List<u32> {
+  claim every other: u32 {
+    whale_in(result, other) == if db.are_one_animal(sighting, other) { 1 } else { 0 }
+  }
+
+  range_list(0, 1 << 32).map(it => if db.are_one_animal(sighting, u32.wrap(it)) { 1 } else { 0 })
+}
+
 fn is_by_researcher(tx: saved_state.Tx) -> Bool { tx.role >= Role.researcher.rank() }
 
 // Whether this day has begun anywhere on Earth. The first time zone is 14 hours ahead of UTC.
