@@ -1,0 +1,147 @@
+// No account gets a name that another has.
+import calls { ExportCall }
+import tasks
+import test_tabs { BrowserTab, css, open_tab }
+import server/scenarios { TestClient, anonymous, checkpoint, start }
+import ./account { UserName, joined, mailed_code, signed_in }
+import ./main { play }
+import ./people { id_of, invited }
+import ./reset
+
+with scenarios, test_tabs
+
+const taken = "That name is taken. Please choose another."
+
+// Has a code mailed, and returns the call that finishes joining with it.
+fn joining(mailbox: Str, name: UserName) -> ExportCall<()> {
+  (email, since) = ("{mailbox}@example.com", checkpoint())
+  anonymous().send(Server.account.join(name, email, "a-password", none))
+  Server.account.join(name, email, "a-password", mailed_code(mailbox, since))
+}
+
+fn inviting(mailbox: Str, name: UserName) -> ExportCall<()> {
+  Server.people.invite(name, "{mailbox}@example.com", :volunteer)
+}
+
+// Sends the call, and returns whether its name was refused. It may not fail for any other reason.
+fn is_refused(sender: TestClient, call: ExportCall<()>) -> Bool {
+  sender.send(call) catch error {
+    expect error.kind is :invalid and error.message == taken and error.field == "name"
+    return true
+  }
+
+  false
+}
+
+fn all_names(staff: TestClient) -> List<Text> {
+  staff.send(Server.people.list()).map(it => it.name).sorted()
+}
+
+test "a name is refused whatever its case and spacing, even once its account is disabled" {
+  play(() => {
+    rae = signed_in("admin")
+    anonymous().send(joining("ann", "Ann Lee"))
+    if each(false, true) {
+      rae.send(Server.people.set_disabled(id_of(rae, "ann"), true))
+    }
+
+    expect is_refused(anonymous(), joining("bo", " ann  LEE "))
+    expect is_refused(rae, inviting("cy", "ann lee"))
+    expect is_refused(anonymous(), joining("di", "admin"))
+    anonymous().send(joining("ed", "Ann Leek"))
+    expect all_names(rae) == ["Admin", "Ann Lee", "Ann Leek"]
+  })
+}
+
+test "of two people who take one name at once, exactly one gets an account" {
+  is_one_invited = each(false, true)
+  play(() => {
+    rae = signed_in("admin")
+    senders = [anonymous(), if is_one_invited { copy rae } else { anonymous() }]
+    requests = [
+      joining("di", "Di"),
+      if is_one_invited { inviting("dee", "Di") } else { joining("dee", "Di") },
+    ]
+    simulate(only: [], () => {
+      refusals = tasks.map_index(2, i => is_refused(senders[i], requests[i]))
+      expect refusals.count(it => it) == 1 and all_names(rae) == ["Admin", "Di"]
+    })
+  })
+}
+
+test "an invitation can be sent again, and holds its name until it's withdrawn" {
+  play(() => {
+    rae = signed_in("admin")
+    codes = List.filled_by(2, _ => {
+      since = checkpoint()
+      rae.send(inviting("di", "Di"))
+      mailed_code("di", since)
+    })
+
+    expect codes[0] != codes[1]
+    expect is_refused(anonymous(), joining("dee", "Di"))
+    rae.send(Server.people.withdraw(id_of(rae, "di")))
+    anonymous().send(joining("dot", "Di"))
+  })
+}
+
+test "an invitation that's refused for its name leaves the earlier link working" {
+  play(() => {
+    (rae, since) = (signed_in("admin"), checkpoint())
+    rae.send(inviting("di", "Di"))
+    code = mailed_code("di", since)
+    expect is_refused(rae, inviting("di", "Admin"))
+    anonymous().send(Server.reset.set_password(code, "a-password"))
+    expect signed_in("di").send(Server.account.my_name()) == "Di"
+  })
+}
+
+test "an admin who's added at startup gets the first free name" {
+  play(() => {
+    signed_in("admin").send(inviting("ann", "admin  3"))
+    for (mailbox, name) in [("second", "Admin 2"), ("third", "Admin 4"), ("second", "Admin 2")] {
+      start(["ADMIN_EMAIL={mailbox}@example.com"])
+      expect signed_in(mailbox).send(Server.account.my_name()) == name
+    }
+  })
+}
+
+// The page puts a field's refusal just after its label.
+fn is_beside_name(tab: BrowserTab, message: Str) -> Bool {
+  tab.has_text(css("div:has(> label > [name=name])"), message)
+}
+
+test "someone whose name is taken is told beside it, and joins with the same form and code" {
+  play(() => {
+    (_, tab) = (joined("ann"), open_tab("/"))
+    tab.click("Create an account")
+    tab.type("Email", "bo@example.com")
+    tab.type("Name", "Ann")
+    tab.type("Password", "a-password")
+    since = checkpoint()
+    tab.click("Join")
+    tab.type("Code", mailed_code("bo", since))
+    tab.click("Join")
+    expect is_beside_name(tab, taken) and tab.value("Name") == "Ann"
+
+    tab.type("Name", "Ann B")
+    tab.click("Join")
+    expect tab.is_visible("Sign out") and signed_in("bo").send(Server.account.my_name()) == "Ann B"
+  })
+}
+
+test "a researcher who invites under a taken name is told beside it, and keeps her form" {
+  play(() => {
+    (_, tab) = (invited("ann"), signed_in("admin").open_tab("/people"))
+    tab.type("Their name", "ANN")
+    tab.type("Their email", "bo@example.com")
+    tab.type("Their role", "researcher")
+    tab.click("Invite")
+    expect is_beside_name(tab, taken)
+
+    tab.type("Their name", "Bo")
+    tab.click("Invite")
+    expect tab.screen().contains("Bo (bo@example.com)")
+    expect tab.is_visible("researcher, invited")
+  })
+}
