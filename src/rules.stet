@@ -26,6 +26,14 @@ pub State is saved_state.Stored {
     )
     proved require kept_names
 
+    is_only_holder = names.all_new_values(
+      before.names,
+      name => name_key(name),
+      key => names.count_by(it => it.name_key, key) == 1,
+    )
+    kept_unique = tx.keeps_rule("no account gets a name that another has", is_only_holder)
+    proved require kept_unique
+
     only_own_disputes = disputes.all_changes(before.disputes, (key, _, dispute) => {
       key.2 == tx.user_id or (dispute is none and is_by_researcher(tx))
     })

@@ -3,6 +3,7 @@
 part rules
 
 import time
+import unicode
 import server/members
 import server/private_rows { Private }
 import server/saved_state
@@ -16,6 +17,16 @@ import ./roles { Role }
 // A form shows the message that follows each `where`.
 pub type UserName = Text
   where not it.is_blank() and it.char_count() <= 100, "Enter a name of up to 100 characters."
+
+// Names are the same if they differ only in letter case, spaces at the ends, or repeated spaces.
+pub fn name_key(name: Str) -> Text { unicode.words(unicode.name_key(name)).join(" ") }
+
+// The index isn't unique, since accounts from before that rule may share a name.
+pub data NameIndexes { name_key: store.Index<Text> }
+
+pub NameIndexes is store.Indexes<Text, UserName> {
+  fn add_keys(edit self, _user_id: Text, name: UserName) { @name_key.add(name_key(name)) }
+}
 
 pub type Place = Text
   where not it.is_blank() and it.char_count() <= 100, "Enter a place of up to 100 characters."
@@ -99,7 +110,7 @@ pub type Nickname = Text where it.char_count() <= 40, "Keep the name to 40 chara
 
 pub type State {
   // By user id. Show these to others, and not email addresses.
-  pub names: store.Table<Text, UserName> = store.Table(),
+  pub names: store.Table<Text, UserName, store.InMemory, NameIndexes> = store.Table(),
   pub sightings: store.Table<SightingNumber, Sighting> = store.Table(),
   pub last_sighting: SightingNumber = 0,
   pub answers: store.Table<AnswerId, Answer, store.InMemory, AnswerIndexes> = store.Table(),

@@ -21,10 +21,11 @@ fn answer_by(author_id: Str, first: u32, second: u32, verdict: Verdict) -> Answe
 }
 
 // Sightings 1 to 3 are in the catalog, and 4 has been removed. Ann says that 1 and 2 are the same,
-// which Cy disputes.
+// which Cy disputes. Two accounts are called Di, as an earlier release allowed.
 fn sample_state() -> State {
   var sample = State { last_sighting: 4 }
   for number in u32(1)..=3 { sample.sightings.insert(number, sighting_on(today)) }
+  for (id, name) in [("cy", "Cy"), ("di", "Di"), ("dee", "Di")] { sample.names.put(id, name) }
   sample.answers.insert(1, answer_by("ann", 1, 2, :same))
   sample.disputes.insert((1, 2, "cy"), Dispute { verdict: :different, at: Moment.epoch() })
   sample
@@ -49,6 +50,23 @@ test "only a researcher can set someone else's name" {
   expect broken_rule(each("ann", "rae"), db => db.names.put("ann", "Ann")) is none
   expect broken_rule("bo", db => db.names.put("ann", "Ann"))
     == "only a researcher can set someone else's name"
+}
+
+test "no account gets a name that another has" {
+  rule = "no account gets a name that another has"
+  expect broken_rule("bo", db => db.names.put("bo", each("Cy", " cY ", "Di"))) == rule
+  expect broken_rule("cy", db => db.names.put("cy", "Di")) == rule
+  expect broken_rule("rae", db => {
+    for id in ["ann", "bo"] { db.names.put(id, "Ed") }
+  }) == rule
+
+  // Those who already share one keep it.
+  expect broken_rule("di", db => db.names.put("di", each("Di", "DI", "Di B"))) is none
+}
+
+test "names differ by more than their case and spacing" {
+  expect name_key(each(" ÉVA  Lee ", "e\u{301}va lee", "Éva\u{a0}\tLee\n")) == name_key("Éva Lee")
+  expect name_key(each("ÉvaLee", "Eva Lee", "Éva Leek")) != name_key("Éva Lee")
 }
 
 test "only a researcher changes a sighting" {
