@@ -7,7 +7,6 @@
 
 Please decide these before a public release, since each allows a harm:
 - **Should a volunteer only be able to answer for pairs that she was offered?** The server doesn't record what it offers. With a script she can answer for any similar pair whose cards she has seen or guessed exactly. By contradicting settled pairs, she can read the dates and places along their chains, and push real disputes out of the 20 that researchers see. Saving each offer would stop that, though she could still collect cards by answering.
-- **Must names be unique?** Anyone can join as "Admin", or under another volunteer's name. Answers and refusals show only the name, so a researcher who withdraws all of one person's may take another's too. We could refuse a name that's taken, or show researchers the address.
 - **Should there be a limit on how fast one account can answer?** There's none, and answers are never erased. A script that answered and took back added 21,000 in a minute, and each one slows everyone's calls a little for good.
 - **Should a nickname outlive its sighting?** Removing the sighting that holds it erases it with no warning, even if the animal has others. It could move to one of those.
 - **Should a refusal show every conflicting answer?** It shows one shortest chain, and the earliest author of each link. So one person may seem to disagree with her when five do, and a researcher who withdraws that answer may find the pair still settled.
@@ -19,6 +18,7 @@ Who may do what:
 - A volunteer sees the pairs that she's asked about, her own answers, the answers that one of hers conflicts with, and the catalog's totals. She can't browse the catalog, learns nothing from a wrong guess at a question, and never sees a researcher's field notes or anyone's email address.
 - A researcher can also enter, correct and remove sightings, browse everything, compare any two sightings, withdraw anyone's answer, and invite or disable volunteers.
 - An admin can also give out roles.
+- No account gets a name that another has, ignoring letter case, spaces at the ends and repeated spaces. Accounts that already share one keep it.
 
 The catalog:
 - Two sightings judged different never end up in one animal, even through a chain of matches.
@@ -36,6 +36,9 @@ The catalog:
 - Only a researcher changes a sighting, and no sighting is dated in the future.
 
 ## Other rules that a user would notice
+- Joining or inviting under a taken name is refused beside the name, and the form is kept. Someone who's joining is told once she has entered her code, which stays good, so a visitor can't look for names without one.
+- Invited and disabled accounts hold their names, and withdrawing an invitation frees its name. An address can be invited again under its own name.
+- An admin who's added at startup is "Admin", or else the first free of "Admin 2", "Admin 3" and so on.
 - The most alike pairs are asked first, in a different order for each volunteer. A pair that someone was unsure of goes last, and isn't put to her again. It gets its place back if that answer is withdrawn.
 - The pair on a volunteer's screen stays there until she answers. If others have settled it meanwhile, an answer that agrees with them is saved too.
 - A session is a volunteer's run of answers with no pause of 30 minutes.

@@ -1,15 +1,30 @@
 // Joining, signing in, and a user's own account.
 import calls
+import error
 import server/backend { Password, Session, User }
 import ../share/joining { anyone_may_join }
 import ./access
 import ./account_mail
 import ./roles { Role }
-import ./state { database, State }
+import ./state { database, name_key, State }
 
 pub type UserName = state.UserName
 
 pub fn name_of(db: State, user_id: Str) -> Text { db.names.get(user_id) else "" }
+
+pub fn is_name_taken(db: State, name: Str) -> Bool {
+  db.names.count_by(it => it.name_key, name_key(name)) > 0
+}
+
+// An account can always keep its own name, even one that it shares with another.
+pub fn give_name(edit db: State, user_id: Str, name: UserName) {
+  is_own = db.names.get(user_id) is some(own) and name_key(own) == name_key(name)
+  if not is_own and is_name_taken(db, name) {
+    fail error.with_field(error.bad_request("That name is taken. Please choose another."), "name")
+  }
+
+  db.names.put(user_id, name)
+}
 
 export query my_name(user: User, db: State) -> Text { name_of(db, user.id) }
 
@@ -32,7 +47,7 @@ export mutation join(
   if not anyone_may_join { fail calls.forbidden("You need an invitation to join.") }
   account_mail.check_can_send()
   backend.sign_up_with_code(edit session, email, password, code, database, (draft, user) => {
-    draft.state.names.insert(user.id, name)
+    give_name(edit draft.state, user.id, name)
   })
 }
 

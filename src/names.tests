@@ -1,12 +1,15 @@
 // No account gets a name that another has.
 import calls { ExportCall }
+import error
 import tasks
 import test_tabs { BrowserTab, css, open_tab }
 import server/scenarios { TestClient, anonymous, checkpoint, start }
+import ./account
 import ./account { UserName, joined, mailed_code, signed_in }
 import ./main { play }
 import ./people { id_of, invited }
 import ./reset
+import ./state { State }
 
 with scenarios, test_tabs
 
@@ -121,8 +124,11 @@ test "someone whose name is taken is told beside it, and joins with the same for
     since = checkpoint()
     tab.click("Join")
     tab.type("Code", mailed_code("bo", since))
-    tab.click("Join")
-    expect is_beside_name(tab, taken) and tab.value("Name") == "Ann"
+    for name in ["Ann", "ann", "ANN", "Admin", "admin", " Ann", "Ann "] {
+      tab.type("Name", name)
+      tab.click("Join")
+      expect is_beside_name(tab, taken) and tab.value("Name") == name
+    }
 
     tab.type("Name", "Ann B")
     tab.click("Join")
@@ -144,4 +150,11 @@ test "a researcher who invites under a taken name is told beside it, and keeps h
     expect tab.screen().contains("Bo (bo@example.com)")
     expect tab.is_visible("researcher, invited")
   })
+}
+
+test "accounts that already share a name can each be given it again, but nobody else can" {
+  var db = State {}
+  for id in ["di", "dee"] { db.names.put(id, "Di") }
+  account.give_name(edit db, each("di", "dee"), each("Di", "DI"))
+  expect account.give_name(edit db, "dot", "Di") fails e and error.field_of(e) == "name"
 }
