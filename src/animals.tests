@@ -4,7 +4,8 @@ import server/scenarios { TestClient }
 import ../share/whales { Verdict }
 import ./account { joined, signed_in }
 import ./main { play }
-import ./matching { Question }
+import ./corrections
+import ./matching { Question, play_with_look_alikes, say }
 import ./sightings { column, entry, sketched }
 import ./withdrawals { withdraw_answers }
 
@@ -122,5 +123,46 @@ test "a nickname doesn't replace one that was given meanwhile" {
     seen = Seen.of(rae.send(Server.animals.history(2)).animal)
     rae.send(Server.animals.rename(seen, "Salt"))
     expect rae.send(Server.animals.rename(seen, "Pepper")) fails e and e.code == "changed_elsewhere"
+  })
+}
+
+pub fn give_nickname(researcher: TestClient, number: u32, nickname: Nickname) {
+  seen = Seen.of(researcher.send(Server.animals.history(number)).animal)
+  researcher.send(Server.animals.rename(seen, nickname))
+}
+
+fn remove_together(researcher: TestClient, numbers: [u32]) {
+  cards = researcher.send(Server.sightings.list(Query {})).rows
+  researcher.send(Server.corrections.remove(Seen.of(cards.filter(it => numbers.has(it.number)))))
+}
+
+test "a removed sighting's nickname passes to the lowest that's left of its animal" {
+  play_with_look_alikes(4, rae => {
+    bo = joined("bo")
+    give_nickname(rae, 1, "Salt")
+    give_nickname(rae, 3, "Pepper")
+    for other in u32(2)..=4 { say(bo, 1, other, :same) }
+    remove_together(rae, [1, 2])
+    tab = rae.open_tab("/animals")
+    expect column(tab, 1) == ["W-3 Pepper / Salt", "W-4"]
+
+    remove_together(rae, [3])
+    tab.reload()
+    expect column(tab, 1) == ["W-4"]
+  })
+}
+
+test "nicknames that have been passed on are passed on again, and go at a renaming" {
+  play_with_look_alikes(4, rae => {
+    for (number, nickname) in [(u32(1), "Salt"), (2, "Pepper"), (4, "Salt")] {
+      give_nickname(rae, number, nickname)
+    }
+
+    for number in u32(1)..=3 { say(rae, number, number + 1, :same) }
+    for number in u32(1)..=2 { remove_together(rae, [number]) }
+    tab = rae.open_tab("/animals?search=pepper")
+    tab.click("W-3 Pepper / Salt")
+    name_by_form(tab, "Rename", "Domino")
+    expect tab.texts(css("h1")) == ["W-3 Domino"]
   })
 }
