@@ -8,7 +8,7 @@ import ./access
 import ./disputes
 import ./pairs { bits_compare_markings }
 import ./sightings { Card, Entry }
-import ./state { AnswerId, Description, Sighting, SightingNumber, State }
+import ./state { AnswerId, Description, Nickname, Sighting, SightingNumber, State }
 import ./withdrawals
 import ./withdrawals { is_withdrawn_if }
 
@@ -70,9 +70,14 @@ spec fn has_new_look(number: SightingNumber, before: State, after: State) -> Boo
 }
 
 export mutation remove(staff: Staff, edit db: State, edit tx: Tx, seen: Seen<List<Card>>) {
-  // Their nicknames and field notes go with them.
+  // Their field notes go with them.
   claim if succeeds {
     every card in seen.value { is_gone(db, card.number) }
+  }
+
+  // Their nicknames pass to their heirs, and every other nickname stays where it is.
+  claim if succeeds {
+    are_nicknames_passed_on(seen.value.map(card => card.number), old db, db)
   }
 
   // The answers about them are withdrawn, and no others.
@@ -116,6 +121,30 @@ spec fn is_gone(db: State, number: SightingNumber) -> Bool {
   db.sightings.row(number) is none
     and db.nicknames.row(number) is none
     and db.field_notes.row(number) is none
+}
+
+spec fn are_nicknames_passed_on(removed: [SightingNumber], before: State, after: State) -> Bool {
+  every holder: SightingNumber {
+    every name: Nickname {
+      after.has_nickname(holder, name)
+        == ((before.has_nickname(holder, name) and not removed.has(holder)) or any it in removed {
+          before.has_nickname(it, name) and is_heir(holder, it, removed, before)
+        })
+    }
+  }
+}
+
+// A removed sighting's heir is the lowest-numbered that's left of its animal.
+spec fn is_heir(heir: u32, number: u32, removed: [SightingNumber], before: State) -> Bool {
+  is_left_of(heir, number, removed, before) and every other: u32 {
+    if is_left_of(other, number, removed, before) { heir <= other }
+  }
+}
+
+spec fn is_left_of(other: u32, number: u32, removed: [SightingNumber], before: State) -> Bool {
+  before.sightings.row(other) is not none
+    and not removed.has(other)
+    and before.are_one_animal(other, number)
 }
 
 spec fn count_standing_about(db: State, number: SightingNumber) -> Int {

@@ -3,7 +3,7 @@ import calls { Seen }
 import extra/data_table { Query }
 import server/scenarios { TestClient, kill, move_clock, start }
 import ../share/whales { Verdict }
-import ./animals
+import ./animals { give_nickname }
 import ./answers
 import ./corrections { correct_to }
 import ./disputes
@@ -15,7 +15,7 @@ import ./overview { Totals }
 import ./sessions
 import ./sighting_details
 import ./sightings { Card, Entry, entry }
-import ./state { Place }
+import ./state { Nickname, Place }
 import ./withdrawals { Split }
 import ./account { joined, signed_in }
 
@@ -55,6 +55,8 @@ type Step =
   | take_back_as(Who, u8)
   | correct(Few, Kind)
   | remove(Few)
+  | remove_two(Few, Few)
+  | rename(Few, Few)
   | enter(Kind)
   | wait_six_minutes
   | restart
@@ -76,6 +78,22 @@ fn Both.enter(edit self, appearance: Appearance) {
   expect not @model.sightings.has(number)
     and not @model.record.any(it => it.claimed.is_about(number))
   @model.sightings[number] = appearance
+
+  // Each starts with a nickname of its own, so that any removal could lose one.
+  @rename(number, "Whale {number}")
+}
+
+fn Both.rename(edit self, number: u32, nickname: Nickname) {
+  give_nickname(@client(:rae), number, nickname)
+  @model.rename(number, nickname)
+}
+
+// This leaves at least two sightings, for the answers that follow. It may name one twice.
+fn Both.remove(edit self, choices: [Few]) {
+  if @model.sightings.size < choices.size + 2 { return }
+  numbers = choices.map(choice => @sighting(choice))
+  @client(:rae).send(Server.corrections.remove(Seen.of(numbers.map(it => @card(it)))))
+  @model.remove(numbers)
 }
 
 fn Both.sighting(self, choice: Int) -> u32 { @model.numbers()[choice % @model.sightings.size] }
@@ -168,10 +186,9 @@ fn Both.take(edit self, step: Step) {
       correct_to(rae, @sighting(choice), entry_for(appearances[kind], place: "Maui"))
       @model.change(@sighting(choice), appearances[kind])
     }
-    :remove(choice) => if @model.sightings.size > 2 {
-      rae.send(Server.corrections.remove(Seen.of([@card(@sighting(choice))])))
-      @model.change(@sighting(choice), none)
-    }
+    :remove(choice) => @remove([choice])
+    :remove_two(one, other) => @remove([one, other])
+    :rename(choice, name) => @rename(@sighting(choice), if name == 0 { "" } else { "Whale {name}" })
     :enter(kind) => if @model.sightings.size < 5 { @enter(appearances[kind]) }
     :wait_six_minutes => {
       move_clock(6m)
@@ -190,6 +207,7 @@ fn Both.expect_to_agree(self) {
     history = rae.send(Server.animals.history(number))
     expect history.sightings.map(card => card.number) == model.animal_with(number)
     expect history.animal.number == model.animal_with(number)[0]
+    expect history.animal.nicknames.sorted() == model.nicknames_of(number)
   }
 
   for who in Who.all {

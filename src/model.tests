@@ -21,6 +21,8 @@ pub data Model {
   // An answer's id is its position plus 1.
   record: List<Said> = [],
   refused: List<Claimed> = [],
+  // Each is with the sighting that holds it.
+  nicknames: List<(u32, Text)> = [],
   minute: Int = 0,
 }
 
@@ -145,4 +147,24 @@ pub fn Model.change(edit self, number: u32, appearance: Appearance?) {
 
 pub fn Model.disputes(self) -> List<Claimed> {
   @refused.filter(it => not @could_be(it.first, it.second, it.verdict))
+}
+
+pub fn Model.nicknames_of(self, number: u32) -> List<Text> {
+  animal = @animal_with(number)
+  Set.of(@nicknames.filter(it => animal.has(it.0)).map(it => it.1)).into_list().sorted()
+}
+
+pub fn Model.rename(edit self, number: u32, nickname: Str) {
+  animal = @animal_with(number)
+  @nicknames.retain(it => not animal.has(it.0))
+  if nickname != "" { @nicknames.push((animal[0], nickname)) }
+}
+
+pub fn Model.remove(edit self, numbers: [u32]) {
+  @nicknames = @nicknames.filter_map(((holder, nickname)) => {
+    left = @animal_with(holder).filter(it => not numbers.has(it))
+    some((if left.has(holder) { holder } else { try left.min() }, nickname))
+  })
+
+  for number in numbers { @change(number, none) }
 }

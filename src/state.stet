@@ -168,6 +168,10 @@ pub fn State.is_similar_pair(self, pair: Pair) -> Bool {
     and are_similar(first.description.look(pair.first), second.description.look(pair.second))
 }
 
+pub spec fn State.has_nickname(self, number: SightingNumber, name: Nickname) -> Bool {
+  @nicknames.row(number) == name
+}
+
 pub spec fn State.stands_about(self, id: AnswerId, number: SightingNumber) -> Bool {
   @answers.row(id) is some(it) and it.withdrawal is none and it.pair.has(number)
 }
