@@ -8,7 +8,6 @@
 Please decide these before a public release, since each allows a harm:
 - **Should a volunteer only be able to answer for pairs that she was offered?** The server doesn't record what it offers. With a script she can answer for any similar pair whose cards she has seen or guessed exactly. By contradicting settled pairs, she can read the dates and places along their chains, and push real disputes out of the 20 that researchers see. Saving each offer would stop that, though she could still collect cards by answering.
 - **Should there be a limit on how fast one account can answer?** There's none, and answers are never erased. A script that answered and took back added 21,000 in a minute, and each one slows everyone's calls a little for good.
-- **Should a nickname outlive its sighting?** Removing the sighting that holds it erases it with no warning, even if the animal has others. It could move to one of those.
 - **Should a refusal show every conflicting answer?** It shows one shortest chain, and the earliest author of each link. So one person may seem to disagree with her when five do, and a researcher who withdraws that answer may find the pair still settled.
 - **Should a dispute end for good once the answers against it are withdrawn?** Today it comes back if a later answer rules it out again, so a researcher may review it twice.
 
@@ -34,6 +33,7 @@ The catalog:
 - Only a researcher withdraws someone else's answer.
 - A standing answer is always about the side and the markings that its author saw.
 - Only a researcher changes a sighting, and no sighting is dated in the future.
+- A nickname is lost only by renaming, or when all of its animal's sightings are removed.
 
 ## Other rules that a user would notice
 - Joining or inviting under a taken name is refused beside the name, and the form is kept. Someone who's joining is told once she has entered her code, which stays good, so a visitor can't look for names without one.
@@ -54,5 +54,6 @@ The catalog:
 - A sighting's number is never used again.
 - A refused answer changes no animal, but researchers see it on their home page whenever the standing answers rule it out, until one dismisses it, its author answers otherwise, or one of its sightings gets another side or markings or is removed.
 - A nickname belongs to the sighting that its animal was numbered by when it was given. It goes where that sighting goes, and an animal that has several shows them all until it's renamed.
+- A removed sighting's nicknames pass to the lowest-numbered sighting that's left of the animal as it was just before the removal, beside any that this one has.
 - A search goes by the first 200 characters that were typed.
 - A half-filled sighting form stays on the researcher's device until she saves it, leaves by its own button, or signs out.

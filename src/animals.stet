@@ -11,7 +11,7 @@ import ./access
 import ./answers { ListedAnswer }
 import ./grouping { Grouping }
 import ./sightings { Card, all_cards }
-import ./state { Nickname, SightingNumber, State }
+import ./state { Nickname, Nicknames, SightingNumber, State }
 import ./queries
 
 pub data Animal {
@@ -40,7 +40,7 @@ fn Animal.new(db: State, number: SightingNumber, cards: [Card]) -> Animal {
 }
 
 fn nicknames_of(db: State, cards: [Card]) -> List<Text> {
-  Set.of(cards.filter_map(card => db.nicknames.get(card.number))).into_list().map(it => Text(it))
+  Set.of(cards.flat_map(card => db.nicknames_on(card.number))).into_list().map(it => Text(it))
 }
 
 // Returns each animal's sightings, from the earliest on.
@@ -119,5 +119,7 @@ export mutation rename(staff: Staff, edit db: State, seen: Seen<Animal>, nicknam
   cards = cards_of(db, grouping, number)
   seen.check_unchanged(Animal(db, number, cards))
   for card in cards { db.nicknames.remove(card.number) }
-  if not nickname.is_blank() { db.nicknames.put(number, unicode.trim(nickname)) }
+  if not nickname.is_blank() {
+    db.nicknames.put(number, Nicknames { names: [unicode.trim(nickname)] })
+  }
 }

@@ -8,7 +8,7 @@ import ./access
 import ./disputes
 import ./pairs { bits_compare_markings }
 import ./sightings { Card, Entry }
-import ./state { AnswerId, Description, Nickname, Sighting, SightingNumber, State }
+import ./state { AnswerId, Description, Nickname, Nicknames, Sighting, SightingNumber, State }
 import ./withdrawals
 import ./withdrawals { is_withdrawn_if }
 
@@ -94,6 +94,7 @@ export mutation remove(staff: Staff, edit db: State, edit tx: Tx, seen: Seen<Lis
 
   numbers = seen.value.map(card => card.number)
   seen.check_unchanged(numbers.map(it => Card(it, access.sighting(db, staff, it).description)))
+  pass_on_nicknames(edit db, numbers)
   for at, number in numbers {
     invariant every id: AnswerId {
       is_withdrawn_if(any it in numbers[..at] { (old db).stands_about(id, it) }, id, old db, db)
@@ -110,7 +111,6 @@ export mutation remove(staff: Staff, edit db: State, edit tx: Tx, seen: Seen<Lis
 
     withdraw_answers_about(edit db, tx, number)
     db.sightings.remove(number)
-    db.nicknames.remove(number)
     db.field_notes.remove(number)
   }
 
@@ -121,6 +121,44 @@ spec fn is_gone(db: State, number: SightingNumber) -> Bool {
   db.sightings.row(number) is none
     and db.nicknames.row(number) is none
     and db.field_notes.row(number) is none
+}
+
+// This has to come before any answer is withdrawn, while the animals are still as they were.
+fn pass_on_nicknames(edit db: State, removed: [SightingNumber]) {
+  claim are_nicknames_passed_on(removed, old db, db)
+  claim every number in removed { db.nicknames.row(number) is none }
+
+  (grouping, left) = (db.grouping(), sightings_left(db, removed))
+  for at, number in removed {
+    invariant every done in removed[..at] { db.nicknames.row(done) is none }
+    invariant every holder: SightingNumber {
+      every name: Nickname {
+        db.has_nickname(holder, name)
+          == (((old db).has_nickname(holder, name) and not removed[..at].has(holder))
+            or any it in removed[..at] {
+              (old db).has_nickname(it, name) and is_heir(holder, it, removed, old db)
+            })
+      }
+    }
+
+    passed = db.nicknames.get(number) else continue
+    db.nicknames.remove(number)
+    rest = left.filter(it => grouping.animal_of(it) == grouping.animal_of(number))
+    prove every it: SightingNumber { rest.has(it) == is_left_of(it, number, removed, old db) }
+    prove every it: SightingNumber { is_heir(it, number, removed, old db) == (rest.min() == it) }
+    if rest.min() is some(heir) {
+      db.nicknames.put(heir, Nicknames { names: db.nicknames_on(heir) + passed.names })
+    }
+  }
+}
+
+fn sightings_left(db: State, removed: [SightingNumber]) -> List<SightingNumber> {
+  claim every it: SightingNumber {
+    result.has(it) == (db.sightings.row(it) is not none and not removed.has(it))
+  }
+
+  leaving = Set.of(removed)
+  db.sightings.all().keys().filter(it => not leaving.has(it))
 }
 
 spec fn are_nicknames_passed_on(removed: [SightingNumber], before: State, after: State) -> Bool {

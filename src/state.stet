@@ -108,6 +108,15 @@ pub type DisputeKey = (SightingNumber, SightingNumber, Text)
 
 pub type Nickname = Text where it.char_count() <= 40, "Keep the name to 40 characters."
 
+// A sighting has several if those of removed sightings have passed to it.
+pub data Nicknames { names: List<Nickname> }
+
+pub Nicknames is store.Row {
+  version = 2
+
+  fn upgrade(take only: Nickname) -> Nicknames { Nicknames { names: [only] } }
+}
+
 pub type State {
   // By user id. Show these to others, and not email addresses.
   pub names: store.Table<Text, UserName, store.InMemory, NameIndexes> = store.Table(),
@@ -117,7 +126,7 @@ pub type State {
   pub disputes: store.Table<DisputeKey, Dispute> = store.Table(),
 
   // Animals come and go as the catalog regroups, so a nickname is kept on one of the sightings.
-  pub nicknames: store.Table<SightingNumber, Nickname> = store.Table(),
+  pub nicknames: store.Table<SightingNumber, Nicknames> = store.Table(),
 
   // These may give away just where a whale can be found, so only researchers can read them.
   pub field_notes: store.Table<SightingNumber, Private<Remarks>> = store.Table(),
@@ -168,8 +177,12 @@ pub fn State.is_similar_pair(self, pair: Pair) -> Bool {
     and are_similar(first.description.look(pair.first), second.description.look(pair.second))
 }
 
+pub fn State.nicknames_on(self, number: SightingNumber) -> List<Nickname> {
+  @nicknames.get(number)?.names else []
+}
+
 pub spec fn State.has_nickname(self, number: SightingNumber, name: Nickname) -> Bool {
-  @nicknames.row(number) == name
+  @nicknames.row(number) is some(it) and it.names.has(name)
 }
 
 pub spec fn State.stands_about(self, id: AnswerId, number: SightingNumber) -> Bool {

@@ -74,7 +74,7 @@ test "only a researcher changes a sighting" {
   expect broken_rule("rae", db => add_sighting(edit db, today)) is none
   expect broken_rule("ann", db => add_sighting(edit db, today)) == rule
   expect broken_rule("ann", db => db.sightings.remove(3)) == rule
-  expect broken_rule("ann", db => db.nicknames.put(3, "Moby")) == rule
+  expect broken_rule("ann", db => db.nicknames.put(3, Nicknames { names: ["Moby"] })) == rule
   expect broken_rule("ann", db => db.field_notes.put(3, Private("researchers", "Hi"))) == rule
 }
 
