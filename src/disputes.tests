@@ -1,5 +1,6 @@
-import test_tabs { css }
+import test_tabs { BrowserTab, css }
 import server/scenarios { TestClient, wait }
+import ../share/whales { pair_label }
 import ./account { joined }
 import ./corrections { correct_to }
 import ./matching { answering, play_with_look_alikes, say }
@@ -88,5 +89,51 @@ test "the newest dispute comes first" {
     tab = rae.open_tab("/")
     expect tab.texts(css(".disputes li strong")) == ["S-2 and S-3", "S-1 and S-3"]
     expect tab.has_text(css(".disputes"), "2 answers were refused")
+  })
+}
+
+// Ten sightings are one animal, and Bo has disputed this many of its 45 pairs. The scene is given
+// their labels, with the newest first.
+fn play_with_flood(count: Int, scene: fn(TestClient, List<Text>)) {
+  play_with_look_alikes(10, rae => {
+    var bo = joined("bo"), labels = List<Text>()
+    for number in u32(1)..10 { say(rae, number, number + 1, :same) }
+    for second in u32(2)..=10 {
+      for first in u32(1)..second {
+        if labels.size == count { continue }
+        wait(1s)
+        expect bo.send(answering(first, second, :different)) is :refused(_)
+        labels.insert(0, pair_label(first, second))
+      }
+    }
+
+    scene(rae, labels)
+  })
+}
+
+fn shown_disputes(tab: BrowserTab) -> List<Text> { tab.texts(css(".disputes li strong")) }
+
+// Reads the list from the page that's shown to the last one.
+fn read_to_end(tab: BrowserTab) -> List<Text> {
+  var read_so_far = shown_disputes(tab)
+  while tab.count("Next page") > 0 and tab.is_enabled("Next page") {
+    tab.click("Next page")
+    read_so_far += shown_disputes(tab)
+  }
+
+  read_so_far
+}
+
+test "a researcher reaches, reviews and dismisses the oldest of 45 disputes" {
+  play_with_flood(45, (rae, labels) => {
+    tab = rae.open_tab("/")
+    expect read_to_end(tab).last() == "S-1 and S-2"
+    tab.click("Review S-1 and S-2")
+    expect tab.is_visible("S-1 and S-2 are the same whale")
+    tab.back()
+    tab.click("Dismiss bo's answer for S-1 and S-2")
+    expect shown_disputes(tab) == labels[40..44]
+    tab.visit("/")
+    expect read_to_end(tab) == labels[..44]
   })
 }
