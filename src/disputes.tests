@@ -137,3 +137,17 @@ test "a researcher reaches, reviews and dismisses the oldest of 45 disputes" {
     expect read_to_end(tab) == labels[..44]
   })
 }
+
+test "however many disputes there are, each is listed once, and any can be dismissed by itself" {
+  count = each(1, 19, 20, 21, 40, 41, 45)
+  play_with_flood(count, (rae, labels) => {
+    tab = rae.open_tab("/")
+    expect read_to_end(tab) == labels
+
+    // If it was alone on the last page, she's left on the one before.
+    tab.click("Dismiss bo's answer for {labels[count - 1]}")
+    expect shown_disputes(tab).last() == labels[..count - 1].last()
+    tab.visit("/")
+    expect read_to_end(tab) == labels[..count - 1]
+  })
+}
