@@ -1,6 +1,7 @@
 // A refused answer isn't part of the catalog, but it's a sign that an earlier one may be wrong. So
 // researchers are shown it, for as long as the standing answers rule it out.
 import calls { Seen }
+import extra/data_table/showing
 import server/backend { Staff }
 import ../share/whales { Verdict }
 import ./account
@@ -22,12 +23,13 @@ fn ListedDispute.new(db: State, key: DisputeKey, dispute: Dispute) -> ListedDisp
   ListedDispute { first, second, author_id, author, verdict: dispute.verdict, at: dispute.at }
 }
 
-// `newest` has the first few of all `count` of them.
-pub data Disputes { newest: List<ListedDispute>, count: Int }
+// `listed` is one page of all `count` of them, with the newest first.
+pub data Disputes { listed: List<ListedDispute>, count: Int, page: Size, page_count: Size }
 
-const most_listed = 20
+const page_size = 20
 
-export query list(_: Staff, db: State) -> Disputes {
+// If there's no such page, as when its only dispute has just been dismissed, it sends the nearest.
+export query list(_: Staff, db: State, wanted_page: Int) -> Disputes {
   grouping = db.grouping()
   var found = db.disputes.all().map(row => ListedDispute(db, row.key(), row.value()))
   found.retain(it => {
@@ -36,7 +38,10 @@ export query list(_: Staff, db: State) -> Disputes {
   })
 
   found.sort_by(it => -it.at.ms())
-  Disputes { newest: found[..min(found.size, most_listed)], count: found.size }
+  page_count = showing.count_pages(found.size, page_size)
+  page = wanted_page.clamp(1, page_count)
+  listed = found[(page - 1) * page_size..min(page * page_size, found.size)]
+  Disputes { listed, count: found.size, page, page_count }
 }
 
 export mutation dismiss(_: Staff, edit db: State, seen: Seen<ListedDispute>) {

@@ -20,7 +20,7 @@ fn play_with_dispute(scene: fn(TestClient, TestClient)) {
   })
 }
 
-fn dispute_count(rae: TestClient) -> Int { rae.send(Server.disputes.list()).count }
+fn dispute_count(rae: TestClient) -> Int { rae.send(Server.disputes.list(1)).count }
 
 test "a refused answer leads a researcher to the doubtful one, and goes when that's withdrawn" {
   play_with_dispute((rae, bo) => {
@@ -38,7 +38,7 @@ test "a refused answer leads a researcher to the doubtful one, and goes when tha
 
 test "only a researcher can dismiss a dispute, which leaves the answers as they are" {
   play_with_dispute((rae, bo) => {
-    seen = Seen.of(copy rae.send(Server.disputes.list()).newest[0])
+    seen = Seen.of(copy rae.send(Server.disputes.list(1)).listed[0])
     expect bo.send(Server.disputes.dismiss(seen)) fails e and e.kind is :forbidden
     rae.open_tab("/").click("Dismiss bo's answer for S-1 and S-3")
     expect dispute_count(rae) == 0
@@ -48,7 +48,7 @@ test "only a researcher can dismiss a dispute, which leaves the answers as they 
 
 test "a dispute that's been raised again isn't dismissed unseen" {
   play_with_dispute((rae, bo) => {
-    seen = Seen.of(copy rae.send(Server.disputes.list()).newest[0])
+    seen = Seen.of(copy rae.send(Server.disputes.list(1)).listed[0])
     wait(1m)
     expect bo.send(answering(1, 3, :different)) is :refused(_)
     expect rae.send(Server.disputes.dismiss(seen)) fails e and e.code == "changed_elsewhere"
@@ -149,5 +149,13 @@ test "however many disputes there are, each is listed once, and any can be dismi
     expect shown_disputes(tab).last() == labels[..count - 1].last()
     tab.visit("/")
     expect read_to_end(tab) == labels[..count - 1]
+  })
+}
+
+test "an address with a page that isn't there shows the nearest one" {
+  (page, from, to) =
+    each((0, 0, 20), (Int.min_value(), 0, 20), (3, 20, 21), (Int.max_value(), 20, 21))
+  play_with_flood(21, (rae, labels) => {
+    expect shown_disputes(rae.open_tab("/?page={page}")) == labels[from..to]
   })
 }

@@ -30,7 +30,7 @@ fn expect_barred(person: TestClient, rae: TestClient, first: u32, second: u32) {
   }
 
   expect rae.send(Server.answers.list(Query {})).total == answer_count
-  expect rae.send(Server.disputes.list()).count == 0
+  expect rae.send(Server.disputes.list(1)).count == 0
 }
 
 // Bo has matched 1 with 2, and then Ann has given answer 2, for 2 and 3.

@@ -221,7 +221,7 @@ fn Both.expect_to_agree(self) {
       (it.claimed.first, it.claimed.second, it.claimed.verdict, it.fate == :stands)
     })
 
-  expect rae.send(Server.disputes.list()).count == model.disputes().size
+  expect rae.send(Server.disputes.list(1)).count == model.disputes().size
   expect @client(:ann).send(Server.overview.totals()) == totals_of(model)
 }
 

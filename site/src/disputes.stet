@@ -1,16 +1,20 @@
 // The refused answers that a researcher may want to look into.
 import calls
+import extra/data_table/pagination { Pagination }
 import widgets/relative_time { RelativeTime }
 import ../../share/whales { pair_label }
 import ../../src/disputes { ListedDispute }
 import ./layout { VerdictBadge }
 
-pub view DisputeList() {
-  live disputes = Server.disputes.list()
+pub view DisputeList(edit page: Int) {
+  live disputes = Server.disputes.list(@page)
+  live shown = calls.keep_previous(@disputes)
 
   <section class="disputes" tabindex="-1">
     <h2>"Worth a second look"</h2>
-    if @disputes is some(found) {
+    if @disputes.failure is some(error) {
+      <p role="alert">{error.message}</p>
+    } else if @shown.value is some(found) {
       <p class="muted">
         if found.count == 0 {
           "When an answer is refused for contradicting others, it's listed here."
@@ -19,12 +23,13 @@ pub view DisputeList() {
         }
       </p>
       <ul class="list">
-        for it in found.newest key (it.first, it.second, it.author_id) {
+        for it in found.listed key (it.first, it.second, it.author_id) {
           <DisputeRow dispute={it}/>
         }
       </ul>
-    } else if @disputes.failure is some(error) {
-      <p role="alert">{error.message}</p>
+      if found.page_count > 1 {
+        <Pagination page={found.page} page_count={found.page_count} on.change={@page = value}/>
+      }
     }
   </section>
 }

@@ -6,7 +6,8 @@ import ./disputes { DisputeList }
 import ./layout { Shell }
 import ./sketch { Sketch }
 
-view Home() at "/" in Shell {
+// The page of disputes is in the address, so Back returns to it after she has reviewed one.
+view Home(edit page: Int = 1) at "/" in Shell {
   live totals = await Server.overview.totals()
   live is_researcher = await Server.account.is_researcher()
 
@@ -39,7 +40,7 @@ view Home() at "/" in Shell {
   </div>
   if @totals.sightings > 0 {
     <Progress totals={@totals}/>
-    if @is_researcher { <DisputeList/> }
+    if @is_researcher { <DisputeList page={edit @page}/> }
   }
 }
 
