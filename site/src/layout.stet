@@ -59,7 +59,10 @@ pub view Shell(children: view()) in Layout {
 }
 
 view NavLink(section: Literal, children: view()) {
-  <a href="/{section}" aria-current={if (router.segments().first() else "") == section { "page" }}>
+  // A hole in an address can't be empty.
+  live address: Href = if section == "" { "/" } else { "/{section}" }
+
+  <a href={@address} aria-current={if (router.segments().first() else "") == section { "page" }}>
     children()
   </a>
 }
