@@ -1,11 +1,13 @@
 // The keys S, D and U, which answer the question that's on the screen.
-import test_tabs
+import test_tabs { css }
 import extra/data_table { Query }
-import server/scenarios { TestClient }
+import server/scenarios { TestClient, wait }
 import ../share/whales { Verdict }
 import ./account { joined }
 import ./answers
-import ./matching { play_with_look_alikes }
+import ./disputes
+import ./people { invited }
+import ./matching { play_with_look_alikes, say, shown_pair }
 
 with scenarios, test_tabs
 
@@ -19,5 +21,76 @@ test "a key answers after a click on the Match link" {
     tab.click("Match")
     tab.press("d")
     expect saved_verdicts(rae) == [:different]
+  })
+}
+
+test "each key answers once, wherever the focus is" {
+  (address, tabs) = (each("/match", "/compare/1/2"), each(0..=13))
+  (key, verdict) = [("s", Verdict.same), ("d", :different), ("u", :unsure)][tabs % 3]
+  play_with_look_alikes(3, rae => {
+    tab = rae.open_tab(address)
+
+    // From the first link, that reaches every control and then goes past the last.
+    tab.focus("Whale Matching")
+    for _ in 0..tabs { tab.press("tab") }
+    tab.press(key)
+    expect saved_verdicts(rae) == [verdict]
+  })
+}
+
+test "keys in quick succession each answer, and one with Ctrl doesn't" {
+  play_with_look_alikes(6, rae => {
+    tab = joined("ann").open_tab("/")
+    tab.click("Match")
+    for key in ["d", "d", "ctrl+s", "u", "u", "s"] { tab.press(key) }
+    expect saved_verdicts(rae) == [:different, :different, :unsure, :unsure, :same]
+  })
+}
+
+test "a key answers while the focus is on a toast" {
+  play_with_look_alikes(2, rae => {
+    say(joined("ann"), 1, 2, :same)
+    tab = rae.open_tab("/compare/1/2")
+    tab.click("Withdraw ann's answer for S-1 and S-2")
+    tab.type("Reason (optional, and shown to whoever answered)", "Unsound")
+    tab.press("d")
+    tab.click("Withdraw")
+    tab.press_in(css(".toast button"), "u")
+    expect saved_verdicts(rae) == [:same, :unsure]
+  })
+}
+
+test "no key answers while a refusal is open" {
+  play_with_look_alikes(2, rae => {
+    tab = joined("ann").open_tab("/match")
+    say(rae, 1, 2, :same)
+    tab.press("d")
+    if each(false, true) { tab.click(css("dialog h2")) }
+    for key in ["s", "u"] { tab.press(key) }
+    expect tab.is_visible("Your answer wasn't saved") and saved_verdicts(rae) == [:same]
+  })
+}
+
+test "nor while she's signing in again" {
+  play_with_look_alikes(2, rae => {
+    ann = joined("ann")
+    tab = ann.open_tab("/match")
+    _ = ann.post("/_calls/sign_out", "")
+    tab.click("Match")
+    tab.focus("Email")
+    for key in ["s", "u", "d"] { tab.press(key) }
+    expect tab.value("Email") == "sud" and saved_verdicts(rae).is_empty()
+  })
+}
+
+test "a key that's pressed with no question on the screen doesn't answer a later one" {
+  play_with_look_alikes(2, rae => {
+    tab = rae.open_tab("/sightings/new")
+    tab.press_in("Place", "s")
+    expect tab.value("Place") == "s"
+    tab.click("Home")
+    tab.press("d")
+    tab.click("Match")
+    expect shown_pair(tab) == ["S-1", "S-2"] and saved_verdicts(rae).is_empty()
   })
 }
