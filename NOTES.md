@@ -41,6 +41,7 @@ The catalog:
 - An admin who's added at startup is "Admin", or else the first free of "Admin 2", "Admin 3" and so on.
 - The most alike pairs are asked first, in a different order for each volunteer. A pair that someone was unsure of goes last, and isn't put to her again. It gets its place back if that answer is withdrawn.
 - The pair on a volunteer's screen stays there until she answers. If others have settled it meanwhile, an answer that agrees with them is saved too.
+- S, D and U answer the pair that's being asked, even while the focus is in the header, but never while she types in a field or a dialog is open.
 - A session is a volunteer's run of answers with no pause of 30 minutes.
 - A volunteer can take back her own answer for 10 minutes, and may then answer again, unless a doubt bars her from that pair.
 - Someone whose answer was doubted can read why, and can't answer for that pair again. If it was "unsure", or while its two sightings are one animal, that's all that it bars.

@@ -1,13 +1,13 @@
 // The keys S, D and U, which answer the question that's on the screen.
 import test_tabs { css }
 import extra/data_table { Query }
-import server/scenarios { TestClient, wait }
+import server/scenarios { TestClient }
 import ../share/whales { Verdict }
 import ./account { joined }
 import ./answers
-import ./disputes
-import ./people { invited }
+import ./corrections { correct_to }
 import ./matching { play_with_look_alikes, say, shown_pair }
+import ./sightings { entry }
 
 with scenarios, test_tabs
 
@@ -57,6 +57,17 @@ test "a key answers while the focus is on a toast" {
     tab.click("Withdraw")
     tab.press_in(css(".toast button"), "u")
     expect saved_verdicts(rae) == [:same, :unsure]
+  })
+}
+
+test "a key answers after a notice has been dismissed" {
+  play_with_look_alikes(2, rae => {
+    tab = joined("ann").open_tab("/match")
+    correct_to(rae, 1, entry([:knuckles], place: "Maui"))
+    tab.press("s")
+    tab.click("Dismiss")
+    tab.press("d")
+    expect saved_verdicts(rae) == [:different]
   })
 }
 

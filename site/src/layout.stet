@@ -7,6 +7,7 @@ import widgets/dialog
 import widgets/toasts
 import ../../share/whales { Verdict, pair_label }
 import ../../src/account
+import ./keys { answer_by_key }
 import ./sign_in { SignInAgain }
 
 // Goes around every screen, including the sign-in form.
@@ -14,10 +15,12 @@ pub view Layout(children: view()) {
   <title>"Whale Matching Sessions"</title>
   if Server.session_ended { <SignInAgain/> }
 
-  // An invisible screen keeps its typing and its scroll position.
-  <div class.signed-out={Server.session_ended}>children()</div>
-  <dialog.ConfirmDialog/>
-  <toasts.ToastList/>
+  <div on.keydown={answer_by_key(event)}>
+    // An invisible screen keeps its typing and its scroll position.
+    <div class.signed-out={Server.session_ended}>children()</div>
+    <dialog.ConfirmDialog/>
+    <toasts.ToastList/>
+  </div>
 
   // The last title wins, and the screen's may be private.
   if Server.session_ended { <title>"Sign in again"</title> }

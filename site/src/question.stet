@@ -9,21 +9,13 @@ import ../../src/evidence { Evidence }
 import ../../src/matching { Question }
 import ../../src/sightings { Card }
 import ./conflict { ConflictDialog }
+import ./keys { key_for }
 import ./sketch { Sketch }
-
-table key_for(verdict: Verdict) -> shortcuts.Keys {
-  :same      => "s"
-  :different => "d"
-  :unsure    => "u"
-}
 
 // `children` goes beside the heading. `on.done` is called when this question needs no more from
 // her, even if her answer was refused.
 pub view QuestionView(question: Question, children: view(), on.done) {
-  live commands =
-    Verdict.all.map(it => shortcuts.Command { id: it, label: it.label, keys: key_for(it) })
   live decision = calls.deciding_on(question)
-  var listener = shortcuts.Listener()
   var refusal: (Verdict, Evidence)? = none
 
   action answer(verdict: Verdict) {
@@ -40,12 +32,7 @@ pub view QuestionView(question: Question, children: view(), on.done) {
     }
   }
 
-  <div
-    class="question stack"
-    on.keydown={
-      if not event.repeat and @listener.press(event, @commands) is some(verdict) { answer(verdict) }
-    }
-  >
+  <div class="question stack">
     <header>
       <hgroup>
         <h1>"Is this the same whale?"</h1>
