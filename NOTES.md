@@ -1,15 +1,7 @@
 # Notes
 
 ## Open questions
-- **Can one animal have sightings of different sides?** Volunteers only ever compare the same side, so by their answers alone a whale's left side, right side and flukes would stay three animals. We let a researcher answer for any two sightings, as when she saw both sides in one encounter.
-- **What is "similar"?** We take it to mean that two sightings of the same side have at least half of their markings in common, out of all that either has.
-- **Which markings are on the checklist?** The brief names none. Ours is for humpbacks, with one list for the flanks and one for the flukes.
-
-Please decide these before a public release, since each allows a harm:
-- **Should a volunteer only be able to answer for pairs that she was offered?** The server doesn't record what it offers. With a script she can answer for any similar pair whose cards she has seen or guessed exactly. By contradicting settled pairs, she can read the dates and places along their chains, and push real disputes out of the 20 that researchers see. Saving each offer would stop that, though she could still collect cards by answering.
-- **Should there be a limit on how fast one account can answer?** There's none, and answers are never erased. A script that answered and took back added 21,000 in a minute, and each one slows everyone's calls a little for good.
-- **Should a refusal show every conflicting answer?** It shows one shortest chain, and the earliest author of each link. So one person may seem to disagree with her when five do, and a researcher who withdraws that answer may find the pair still settled.
-- **Should a dispute end for good once the answers against it are withdrawn?** Today it comes back if a later answer rules it out again, so a researcher may review it twice.
+There are none.
 
 ## Rules that must always hold
 Who may do what:
@@ -39,11 +31,16 @@ The catalog:
 - Joining or inviting under a taken name is refused beside the name, and the form is kept. Someone who's joining is told once she has entered her code, which stays good, so a visitor can't look for names without one.
 - Invited and disabled accounts hold their names, and withdrawing an invitation frees its name. An address can be invited again under its own name.
 - An admin who's added at startup is "Admin", or else the first free of "Admin 2", "Admin 3" and so on.
+- Two sightings are similar if they show the same side and have at least half of their markings in common, out of all that either has.
+- A researcher may answer for any two sightings, so she can join a whale's different sides into one animal.
+- The checklist is for humpbacks, with one list for the flanks and one for the flukes.
 - The most alike pairs are asked first, in a different order for each volunteer. A pair that someone was unsure of goes last, and isn't put to her again. It gets its place back if that answer is withdrawn.
 - The pair on a volunteer's screen stays there until she answers. If others have settled it meanwhile, an answer that agrees with them is saved too.
 - S, D and U answer the pair that's being asked, even while the focus is in the header, but never while she types in a field or a dialog is open.
 - A session is a volunteer's run of answers with no pause of 30 minutes.
 - A volunteer can take back her own answer for 10 minutes, and may then answer again, unless a doubt bars her from that pair.
+- Offers aren't recorded, so an answer needn't be for a pair that she was offered. Answering has no rate limit.
+- A refusal shows one shortest chain of answers, with the earliest author of each link.
 - Someone whose answer was doubted can read why, and can't answer for that pair again. If it was "unsure", or while its two sightings are one animal, that's all that it bars.
 - The bar between two animals follows them as they join and split, until either sighting of the doubted answer is removed. If she tries such a pair, she's told that it's for someone else and moves on, and no answer or dispute is saved. Her other standing answers stay.
 - An answer that she takes back, or loses to a correction or a removal, bars nothing.
@@ -53,7 +50,7 @@ The catalog:
 - The sample can only be loaded into an empty catalog. Its answers are in the name of whoever loads it.
 - Correcting a sighting's side or markings, or removing it, withdraws the answers about it. Their authors may answer again. Correcting anything else leaves them standing.
 - A sighting's number is never used again.
-- A refused answer changes no animal, but researchers see it on their home page whenever the standing answers rule it out, until one dismisses it, its author answers otherwise, or one of its sightings gets another side or markings or is removed.
+- A refused answer changes no animal, but researchers see it on their home page whenever the standing answers rule it out, until one dismisses it, its author answers otherwise, or one of its sightings gets another side or markings or is removed. So a dispute that a withdrawal has ended comes back when a later answer rules it out again.
 - Disputes are listed newest first, 20 to a page, and any of them can be reviewed or dismissed by itself.
 - A nickname belongs to the sighting that its animal was numbered by when it was given. It goes where that sighting goes, and an animal that has several shows them all until it's renamed.
 - A removed sighting's nicknames pass to the lowest-numbered sighting that's left of the animal as it was just before the removal, beside any that this one has.
