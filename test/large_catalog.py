@@ -83,6 +83,29 @@ def exercise(client):
     effect = client.timed("withdrawals/effect", ids=[2])
     client.timed("withdrawals/withdraw", seen=effect, reason="")
     assert client.call("overview/totals")["animals"] == WHALES + 1
+    flood_with_disputes(client, whales[1:])
+    remove_named_sightings(client, whales[1:])
+
+
+def flood_with_disputes(client, whales):
+    for cards in whales:
+        question = {"first": cards[0], "second": cards[2]}
+        assert "refused" in client.call("matching/answer", seen=question, verdict="different")
+
+    last_page = client.timed("disputes/list", wanted_page=len(whales))
+    assert last_page["count"] == len(whales)
+    assert whales[0][0]["number"] in [dispute["first"] for dispute in last_page["listed"]]
+
+
+def remove_named_sightings(client, whales):
+    for cards in whales:
+        animal = client.call("animals/history", number=cards[0]["number"])["animal"]
+        client.call("animals/rename", seen=animal, nickname=f"Whale {animal['number']}")
+
+    client.timed("corrections/remove", seen=[cards[0] for cards in whales])
+    first, second = whales[-1][:2]
+    animal = client.call("animals/history", number=second["number"])["animal"]
+    assert animal["nicknames"] == [f"Whale {first['number']}"]
 
 
 def long_requests():
