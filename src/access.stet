@@ -3,7 +3,7 @@
 import calls
 import server/backend { Staff, User }
 import server/private_rows
-import ../share/whales { sighting_label }
+import ../share/whales { pair_label, sighting_label }
 import ./doubts { Doubts }
 import ./pairs { Pair }
 import ./roles { Role }
@@ -70,7 +70,8 @@ pub fn reason_barred(db: State, user_id: Str, pair: Pair) -> Text? {
   }
 
   if not Doubts(db, user_id).cover(pair) { return none }
-  "Your answer about these two whales was withdrawn, so this pair is for someone else."
+  label = pair_label(pair.first, pair.second)
+  "Your answer about the whales in {label} was withdrawn, so that pair is for someone else."
 }
 
 // If a researcher has doubted an answer, that pair is left to someone else.

@@ -17,8 +17,10 @@ import ./withdrawals { withdraw_answers }
 
 with scenarios, test_tabs
 
-const left_to_others =
-  "Your answer about these two whales was withdrawn, so this pair is for someone else."
+fn left_to_others(first: u32, second: u32) -> Text {
+  pair = "S-{first} and S-{second}"
+  "Your answer about the whales in {pair} was withdrawn, so that pair is for someone else."
+}
 
 // Whatever she answers, she's told so, and no answer or dispute is saved.
 fn expect_barred(person: TestClient, rae: TestClient, first: u32, second: u32) {
@@ -26,7 +28,7 @@ fn expect_barred(person: TestClient, rae: TestClient, first: u32, second: u32) {
   for verdict in Verdict.all {
     expect person.send(answering(first, second, verdict)) fails e
       and e.kind is :forbidden
-      and e.message == left_to_others
+      and e.message == left_to_others(first, second)
   }
 
   expect rae.send(Server.answers.list(Query {})).total == answer_count
@@ -149,7 +151,7 @@ test "a volunteer whose pair has just been barred is told, and moves on" {
     expect shown_pair(tab) == ["S-1", "S-3"]
     say(rae, 1, 2, :same)
     tab.click("Same")
-    expect tab.is_visible(left_to_others) and tab.is_visible("You're all caught up")
+    expect tab.is_visible(left_to_others(1, 3)) and tab.is_visible("You're all caught up")
   })
 }
 
@@ -160,7 +162,7 @@ test "a researcher who was doubted isn't asked when she compares the two animals
     say(sam, 2, 3, :same)
     withdraw_answers(rae, [2])
     tab = sam.open_tab("/compare/1/3")
-    expect tab.is_visible("This pair is still open") and tab.is_visible(left_to_others)
+    expect tab.is_visible("This pair is still open") and tab.is_visible(left_to_others(1, 3))
     expect_barred(sam, rae, 1, 3)
   })
 }
