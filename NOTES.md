@@ -1,13 +1,14 @@
 # Notes
 
 ## Open questions
-There are none.
+- Should a volunteer's "same" count if her check stopped being due while it was on her screen? It's saved, as any answer is that agrees with the others. So someone who was doubted within an animal can still give a second opinion in it that way, or with a script, though Match won't offer it and Confirm refuses it.
+- Where does a weak link between a left and a right side go in the list? Its markings are counted like any other pair's, so four that are ticked on both sides are 4 of 4, and the row says that the sides differ.
 
 ## Rules that must always hold
 Who may do what:
 - A visitor can only join or sign in. Whoever joins is a volunteer.
-- A volunteer sees the pairs that she's asked about, her own answers, the answers that one of hers conflicts with, and the catalog's totals. She can't browse the catalog, learns nothing from a wrong guess at a question, and never sees a researcher's field notes or anyone's email address.
-- A researcher can also enter, correct and remove sightings, browse everything, compare any two sightings, withdraw anyone's answer, and invite or disable volunteers.
+- A volunteer sees the pairs that she's asked about, her own answers, the answers that one of hers conflicts with, and the catalog's totals. She can't browse the catalog, sees neither the list of weak links nor any animal's status, learns nothing from a wrong guess at a question, and never sees a researcher's field notes or anyone's email address.
+- A researcher can also enter, correct and remove sightings, browse everything, compare any two sightings, withdraw anyone's answer, confirm a weak link, and invite or disable volunteers.
 - An admin can also give out roles.
 - No account gets a name that another has, ignoring letter case, spaces at the ends and repeated spaces. Accounts that already share one keep it.
 
@@ -15,9 +16,12 @@ The catalog:
 - Two sightings judged different never end up in one animal, even through a chain of matches.
 - Two sightings are one animal exactly when a chain of standing matches joins them. So withdrawing an answer regroups the catalog from the answers that remain.
 - An answer that contradicts the standing answers is refused, and its author is shown the answers that it conflicts with.
-- Nobody is asked about a pair whose answer already follows from others.
+- A standing "same" is a weak link exactly when everyone else's standing matches, without any of its author's, don't join its two sightings. A researcher counts as one person too.
+- An animal is "Confirmed" only if withdrawing all of any one person's answers would leave it whole.
+- Nobody is asked about a pair whose answer already follows from others, unless it's a check that's due to her.
+- Disagreeing with a check never regroups the catalog.
 - Nobody is offered, or answers for, a pair between two animals about which her "same" or "different" was doubted. An answer is doubted when a researcher other than its author withdraws it.
-- Nobody is told that there's nothing left while a similar pair is open, unless she has answered for it or a doubt bars her from it.
+- Nobody is told that there's nothing left while a check is due to her, or while a similar pair is open, unless she has answered for it or a doubt bars her from it.
 - A volunteer only answers for two similar sightings of the same side.
 - "Unsure" settles nothing.
 - Nobody answers under someone else's account, or has two standing answers for one pair.
@@ -34,14 +38,18 @@ The catalog:
 - Two sightings are similar if they show the same side and have at least half of their markings in common, out of all that either has.
 - A researcher may answer for any two sightings, so she can join a whale's different sides into one animal.
 - The checklist is for humpbacks, with one list for the flanks and one for the flukes.
-- The most alike pairs are asked first, in a different order for each volunteer. A pair that someone was unsure of goes last, and isn't put to her again. It gets its place back if that answer is withdrawn.
+- Among open pairs, the most alike are asked first, in a different order for each volunteer. A pair that someone was unsure of goes last, and isn't put to her again. It gets its place back if that answer is withdrawn.
+- A check asks about a weak link's own pair, looks like any other question, and shows nothing of the earlier answer. It's due to someone unless the pair isn't similar, she's barred from it, a "same" or "different" of hers was doubted and both of its sightings are now in this animal, a listed dispute is about that very pair, or her "different" for that pair was refused.
+- A refused "different" keeps that check from her until either sighting gets another side or markings, even if the dispute is dismissed or she answers otherwise. Disputes that had ended before checks existed left no record, and keep nothing from her.
+- While both checks and open pairs are due to her, she gets a check when she has had 2, 5, 8 and so on answers saved, counting withdrawn ones. Otherwise she gets whichever kind is due.
+- Among checks, the fewest standing "unsure" answers come first, and then the lowest share of markings in common. Ties come in a different order for each volunteer.
 - The pair on a volunteer's screen stays there until she answers. If others have settled it meanwhile, an answer that agrees with them is saved too.
 - S, D and U answer the pair that's being asked, even while the focus is in the header, but never while she types in a field or a dialog is open.
 - A session is a volunteer's run of answers with no pause of 30 minutes.
-- A volunteer can take back her own answer for 10 minutes, and may then answer again, unless a doubt bars her from that pair.
+- A volunteer can take back her own answer for 10 minutes, and may then answer again, unless a doubt bars her from that pair. She's asked it again at once if it's open, or is a check that's due to her.
 - Offers aren't recorded, so an answer needn't be for a pair that she was offered. Answering has no rate limit.
 - A refusal shows one shortest chain of answers, with the earliest author of each link.
-- Someone whose answer was doubted can read why, and can't answer for that pair again. If it was "unsure", or while its two sightings are one animal, that's all that it bars.
+- Someone whose answer was doubted can read why, and can't answer for that pair again. If it was "unsure", or while its two sightings are one animal, that's the only answer that it bars.
 - The bar between two animals follows them as they join and split, until either sighting of the doubted answer is removed. If she tries such a pair, she's told that it's for someone else and moves on, and no answer or dispute is saved. Her other standing answers stay.
 - An answer that she takes back, or loses to a correction or a removal, bars nothing.
 - A withdrawal is stopped if its effect on the catalog has changed since the researcher was shown it.
@@ -52,6 +60,10 @@ The catalog:
 - A sighting's number is never used again.
 - A refused answer changes no animal, but researchers see it on their home page whenever the standing answers rule it out, until one dismisses it, its author answers otherwise, or one of its sightings gets another side or markings or is removed. So a dispute that a withdrawal has ended comes back when a later answer rules it out again.
 - Disputes are listed newest first, 20 to a page, and any of them can be reviewed or dismissed by itself.
+- An animal's status is the first that fits of "Seen once", "Disputed" (a listed dispute has both of its sightings in it), "Unconfirmed" (it has a weak link) and "Confirmed". Researchers see it in its history, which marks the weak links, in Animals, which can be filtered by it, and in the spreadsheet's last column.
+- Everyone's home page gives the number of weak links. Researchers get a list of them in pages, with the lowest share of markings in common first, and ties by the sightings' numbers.
+- Confirm, on a weak link's comparison, saves a researcher's own "same", even for different sides or a disputed pair, and ends nobody's dispute but hers. She can't confirm if she's barred from the pair, or was doubted within that animal.
+- If the match that she saw has been withdrawn, Confirm saves nothing and says so, even if someone else has matched the pair since. If it has only been confirmed by someone else, her answer is saved too.
 - A nickname belongs to the sighting that its animal was numbered by when it was given. It goes where that sighting goes, and an animal that has several shows them all until it's renamed.
 - A removed sighting's nicknames pass to the lowest-numbered sighting that's left of the animal as it was just before the removal, beside any that this one has.
 - A search goes by the first 200 characters that were typed.
