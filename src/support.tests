@@ -1,0 +1,33 @@
+import ./grouping { Grouping, same }
+import ./pairs { pair }
+
+fn by(author_id: Str, first: u32, second: u32) -> Match {
+  Match { id: 0, pair: pair(first, second), author_id }
+}
+
+test "a match needs other people's matches to join its sightings, by any chain" {
+  (ann, bo) = (by("ann", 1, 2), by("bo", 2, 3))
+  expect unsupported([]).is_empty()
+  expect unsupported([ann, bo]) == [ann, bo]
+  expect unsupported([ann, by("bo", 1, 2)]).is_empty()
+  expect unsupported([ann, bo, by("cy", 1, 3)]).is_empty()
+  expect unsupported([ann, bo, by("ann", 1, 3)]) == [ann, by("ann", 1, 3)]
+}
+
+type Person = ann | bo | cy | di | ed | flo | gus
+type Number = u32 where it < 9
+
+test "it finds what grouping the catalog without each author would" (
+  given: List<(Person, Number, Number)>,
+) {
+  matches = given.filter(it => it.1 != it.2).map(it => by(it.0.name, it.1, it.2))
+  found = unsupported(matches)
+  expected = matches.filter(it => {
+    others = matches.filter(other => other.author_id != it.author_id)
+    Grouping(others.map(other => same(other.pair.first, other.pair.second)))
+        .known_same(it.pair.first, it.pair.second)
+      is none
+  })
+
+  expect found.size == expected.size and expected.all(it => found.has(it))
+}
