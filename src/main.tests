@@ -232,6 +232,7 @@ fn totals_of(model: Model) -> Totals {
     sightings: model.sightings.size,
     animals: animals.size,
     resighted_animals: animals.count(it => it.size > 1),
+    weak_links: model.weak_links().size,
     answered_pairs: similar.count(it => judged.has(it)),
     skipped_pairs: similar.count(it => not judged.has(it) and not model.is_open(it.0, it.1)),
     open_pairs: similar.count(it => model.is_open(it.0, it.1)),

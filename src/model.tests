@@ -63,6 +63,19 @@ pub fn Model.animals(self) -> List<List<u32>> {
   Set.of(@numbers().map(it => @animal_with(it))).into_list()
 }
 
+// The standing matches whose sightings wouldn't be one animal if their author had never answered.
+pub fn Model.weak_links(self) -> List<Claimed> {
+  @standing().filter(it => {
+    it.verdict == :same and @without(it.who).could_be(it.first, it.second, :different)
+  })
+}
+
+// The catalog that everyone else's matches would make.
+pub fn Model.without(self, who: Who) -> Model {
+  record = @record.filter(it => it.claimed.who != who and it.claimed.verdict == :same)
+  Model { sightings: @sightings, record }
+}
+
 // The percentage of their markings that they share, or 0 if they show different sides.
 pub fn Model.likeness(self, first: u32, second: u32) -> Int {
   (one, other) = (@sightings[first], @sightings[second])

@@ -4,12 +4,14 @@ import ./grouping { Grouping }
 import ./pairs { Pair }
 import ./sightings { all_looks }
 import ./state { State }
+import ./weak_links
 
 // Each similar pair has been answered, or follows from other answers, or is still open.
 pub data Totals {
   sightings: Int,
   animals: Int,
   resighted_animals: Int,
+  weak_links: Int,
   answered_pairs: Int,
   skipped_pairs: Int,
   open_pairs: Int,
@@ -28,6 +30,7 @@ export query totals(_: User, db: State) -> Totals {
     sightings: looks.size,
     animals: sizes.size,
     resighted_animals: sizes.count((_, size) => size > 1),
+    weak_links: weak_links.all(db).size,
     answered_pairs,
     skipped_pairs: similar_pairs - answered_pairs - open_pairs,
     open_pairs,

@@ -8,7 +8,7 @@ import ./sightings { entry }
 
 with scenarios
 
-test "the home page counts animals, and the pairs that are answered, skipped and open"
+test "the home page counts animals, weak links, and the pairs that are answered, skipped and open"
     with test_tabs {
   play_with_look_alikes(5, rae => {
     (ann, bo) = (joined("ann"), joined("bo"))
@@ -21,7 +21,7 @@ test "the home page counts animals, and the pairs that are answered, skipped and
     say(ann, 3, 4, :different)
     say(ann, 1, 5, :different)
     expect becomes_true(2s, () => tab.is_visible("1 still open"))
-    expect tab.texts(css(".stats dd")) == ["6", "4", "1"]
+    expect tab.texts(css(".stats dd")) == ["6", "4", "1", "1"]
     expect tab.is_visible("10 pairs of similar sightings")
     expect tab.texts(css(".legend strong")) == ["4", "5", "1"]
     expect tab.attribute(css(".bar .skipped"), "x") == "4"

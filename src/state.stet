@@ -77,6 +77,8 @@ pub fn Answer.judgment(self) -> Judgment? {
   judgment_of(@pair, @verdict)
 }
 
+pub fn Answer.is_standing_match(self) -> Bool { @verdict == :same and @withdrawal is none }
+
 pub fn judgment_of(pair: Pair, verdict: Verdict) -> Judgment? {
   match verdict {
     :same => Judgment { first: pair.first, second: pair.second, is_same: true }

@@ -56,6 +56,7 @@ view Progress(totals: Totals) {
     <div><dt>"Sightings"</dt><dd>{totals.sightings.with_commas()}</dd></div>
     <div><dt>"Animals so far"</dt><dd>{totals.animals.with_commas()}</dd></div>
     <div><dt>"Seen more than once"</dt><dd>{totals.resighted_animals.with_commas()}</dd></div>
+    <div><dt>"Weak links"</dt><dd>{totals.weak_links.with_commas()}</dd></div>
   </dl>
   <section class="stack">
     <h2>"{@pair_count.with_noun("pair", "pairs")} of similar sightings"</h2>
