@@ -45,24 +45,42 @@ export query list(_: Staff, db: State, wanted_page: Int) -> Disputes {
 }
 
 export mutation dismiss(_: Staff, edit db: State, seen: Seen<ListedDispute>) {
+  claim every it: DisputeKey {
+    was_different_refused(db, it) == was_different_refused(old db, it)
+  }
+
   key = (seen.value.first, seen.value.second, seen.value.author_id)
   dispute = db.disputes.get(key) else return
   seen.check_unchanged(ListedDispute(db, key, dispute))
+  end(edit db, key)
+}
+
+// An answer takes the place of its author's earlier dispute.
+pub fn note(edit db: State, answer: Answer, was_refused: Bool) {
+  key = (answer.pair.first, answer.pair.second, answer.author_id)
+  end(edit db, key)
+  if was_refused {
+    db.disputes.put(key, Dispute { verdict: answer.verdict, at: answer.at })
+  }
+}
+
+fn end(edit db: State, key: DisputeKey) {
+  dispute = db.disputes.get(key) else return
+  if dispute.verdict == :different { db.past_disputes.put(key, dispute) }
   db.disputes.remove(key)
 }
 
-// An answer that's saved takes the place of its author's earlier dispute.
-pub fn note(edit db: State, answer: Answer, was_refused: Bool) {
-  key = (answer.pair.first, answer.pair.second, answer.author_id)
-  if was_refused {
-    db.disputes.put(key, Dispute { verdict: answer.verdict, at: answer.at })
-  } else {
-    db.disputes.remove(key)
-  }
+// Whether her "different" for the pair was refused, since either sighting last changed its look.
+pub fn was_different_refused(db: State, key: DisputeKey) -> Bool {
+  db.disputes.get(key)?.verdict == Verdict.different or db.past_disputes.has(key)
 }
 
 pub fn forget_about(edit db: State, number: SightingNumber) {
   for key in db.disputes.all().keys() {
     if key.0 == number or key.1 == number { db.disputes.remove(key) }
+  }
+
+  for key in db.past_disputes.all().keys() {
+    if key.0 == number or key.1 == number { db.past_disputes.remove(key) }
   }
 }

@@ -4,6 +4,7 @@ import ../share/whales { pair_label }
 import ./account { joined }
 import ./corrections { correct_to }
 import ./matching { answering, play_with_look_alikes, say }
+import ./pairs { pair }
 import ./sightings { entry }
 import ./withdrawals { withdraw_answers }
 
@@ -158,4 +159,16 @@ test "an address with a page that isn't there shows the nearest one" {
   play_with_flood(21, (rae, labels) => {
     expect shown_disputes(rae.open_tab("/?page={page}")) == labels[from..to]
   })
+}
+
+test "a refused \"different\" is remembered whatever she says next, until a sighting changes" {
+  var db = State {}
+  first = Answer { pair: pair(1, 2), verdict: :different, author_id: "bo", at: Moment.epoch() }
+  note(edit db, first, was_refused: true)
+  note(edit db, Answer { ..first, verdict: :same }, was_refused: each(false, true))
+  note(edit db, Answer { ..first, verdict: :same, author_id: "cy" }, was_refused: true)
+  forget_about(edit db, 3)
+  expect was_different_refused(db, (1, 2, "bo")) and not was_different_refused(db, (1, 2, "cy"))
+  forget_about(edit db, each(1, 2))
+  expect not was_different_refused(db, (1, 2, "bo"))
 }

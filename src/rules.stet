@@ -15,6 +15,7 @@ pub State is saved_state.Stored {
       last_sighting: _,
       answers: _,
       disputes,
+      past_disputes,
       nicknames: _,
       field_notes: _,
     } = after
@@ -41,6 +42,14 @@ pub State is saved_state.Stored {
     kept_disputes =
       tx.keeps_rule("a dispute is its author's, though a researcher can end it", only_own_disputes)
     proved require kept_disputes
+
+    only_own_past = past_disputes.all_changes(before.past_disputes, (key, _, dispute) => {
+      is_by_researcher(tx) or (key.2 == tx.user_id and dispute is not none)
+    })
+
+    kept_past =
+      tx.keeps_rule("a volunteer only adds to the past disputes, and only her own", only_own_past)
+    proved require kept_past
 
     sighting_rules(before, after, edit tx)
     answer_rules(before, after, edit tx)

@@ -127,6 +127,10 @@ pub type State {
   pub answers: store.Table<AnswerId, Answer, store.InMemory, AnswerIndexes> = store.Table(),
   pub disputes: store.Table<DisputeKey, Dispute> = store.Table(),
 
+  // A refused "different" moves here when its dispute ends, so that she isn't sent to check it
+  // again.
+  pub past_disputes: store.Table<DisputeKey, Dispute> = store.Table(),
+
   // Animals come and go as the catalog regroups, so a nickname is kept on one of the sightings.
   pub nicknames: store.Table<SightingNumber, Nicknames> = store.Table(),
 

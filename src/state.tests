@@ -21,13 +21,16 @@ fn answer_by(author_id: Str, first: u32, second: u32, verdict: Verdict) -> Answe
 }
 
 // Sightings 1 to 3 are in the catalog, and 4 has been removed. Ann says that 1 and 2 are the same,
-// which Cy disputes. Two accounts are called Di, as an earlier release allowed.
+// which Cy disputes, as she once did of 1 and 3. Two accounts are called Di, as an earlier release
+// allowed.
 fn sample_state() -> State {
   var sample = State { last_sighting: 4 }
   for number in u32(1)..=3 { sample.sightings.insert(number, sighting_on(today)) }
   for (id, name) in [("cy", "Cy"), ("di", "Di"), ("dee", "Di")] { sample.names.put(id, name) }
   sample.answers.insert(1, answer_by("ann", 1, 2, :same))
-  sample.disputes.insert((1, 2, "cy"), Dispute { verdict: :different, at: Moment.epoch() })
+  dispute = Dispute { verdict: :different, at: Moment.epoch() }
+  sample.disputes.insert((1, 2, "cy"), dispute)
+  sample.past_disputes.insert((1, 3, "cy"), dispute)
   sample
 }
 
@@ -170,4 +173,14 @@ test "a dispute is its author's, though a researcher can end it" {
   rule = "a dispute is its author's, though a researcher can end it"
   expect broken_rule("ann", db => db.disputes.remove((1, 2, "cy"))) == rule
   expect broken_rule(each("ann", "rae"), db => db.disputes.put((1, 2, "bo"), dispute)) == rule
+}
+
+test "a volunteer only adds to the past disputes, and only her own" {
+  dispute = Dispute { verdict: :different, at: Moment.epoch() }
+  key: DisputeKey = (1, 2, "cy")
+  expect broken_rule(each("cy", "rae"), db => db.past_disputes.put(key, dispute)) is none
+  rule = "a volunteer only adds to the past disputes, and only her own"
+  expect broken_rule("ann", db => db.past_disputes.put(key, dispute)) == rule
+  expect broken_rule("rae", db => db.past_disputes.remove((1, 3, "cy"))) is none
+  expect broken_rule("cy", db => db.past_disputes.remove((1, 3, "cy"))) == rule
 }
