@@ -5,6 +5,7 @@ import extra/data_table/showing
 import server/backend { Staff }
 import ../share/whales { Verdict }
 import ./account
+import ./grouping { Grouping }
 import ./pairs { Pair }
 import ./state { Answer, Dispute, DisputeKey, SightingNumber, State, judgment_of }
 
@@ -42,6 +43,25 @@ export query list(_: Staff, db: State, wanted_page: Int) -> Disputes {
   page = wanted_page.clamp(1, page_count)
   listed = found[(page - 1) * page_size..min(page * page_size, found.size)]
   Disputes { listed, count: found.size, page, page_count }
+}
+
+// Whether it's within one animal, and a listed dispute is about it. The standing answers rule out
+// every "different" for such a pair, and no "same".
+pub spec fn is_disputed(db: State, pair: Pair) -> Bool {
+  db.are_one_animal(pair.first, pair.second) and any author_id: Text {
+    db.disputes.row((pair.first, pair.second, author_id))?.verdict == Verdict.different
+  }
+}
+
+pub fn disputed_pairs(db: State, grouping: Grouping) -> Set<Pair> {
+  var found = Set<Pair>()
+  for ((first, second, _), dispute) in db.disputes.all().to_list() {
+    if dispute.verdict == :different and grouping.animal_of(first) == grouping.animal_of(second) {
+      found.add(Pair { first, second })
+    }
+  }
+
+  found
 }
 
 export mutation dismiss(_: Staff, edit db: State, seen: Seen<ListedDispute>) {

@@ -23,6 +23,12 @@ fn play_with_dispute(scene: fn(TestClient, TestClient)) {
 
 fn dispute_count(rae: TestClient) -> Int { rae.send(Server.disputes.list(1)).count }
 
+pub fn dismiss_all(rae: TestClient) {
+  for it in rae.send(Server.disputes.list(1)).listed {
+    rae.send(Server.disputes.dismiss(Seen.of(it)))
+  }
+}
+
 test "a refused answer leads a researcher to the doubtful one, and goes when that's withdrawn" {
   play_with_dispute((rae, bo) => {
     expect not bo.open_tab("/").is_visible("Worth a second look")

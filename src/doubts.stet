@@ -42,6 +42,13 @@ pub fn leave_out(db: State, user_id: Str, take open: List<Candidate>) -> List<Ca
   open
 }
 
+// Returns the animals that hold both sightings of a doubted answer of hers, which she doesn't
+// check.
+pub fn animals_doubted_within(db: State, grouping: Grouping, user_id: Str) -> Set<u32> {
+  doubted = doubted_pairs(db, user_id).filter(it => animals_of(grouping, it) is none)
+  Set.of(doubted.map(it => grouping.animal_of(it.first)))
+}
+
 fn doubted_pairs(db: State, user_id: Str) -> List<Pair> {
   claim every pair: Pair { result.has(pair) == db.was_doubted_about(user_id, pair) }
 

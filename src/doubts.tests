@@ -35,12 +35,14 @@ fn expect_barred(person: TestClient, rae: TestClient, first: u32, second: u32) {
   expect rae.send(Server.disputes.list(1)).count == 0
 }
 
-// Bo has matched 1 with 2, and then Ann has given answer 2, for 2 and 3.
+// Bo has matched 1 with 2, and then Ann has given answer 2, for 2 and 3. Rae has agreed with Bo, so
+// no check of his match is due.
 fn play_with_answer(verdict: Verdict, scene: fn(TestClient, TestClient)) {
   play_with_look_alikes(3, rae => {
     ann = joined("ann")
     say(joined("bo"), 1, 2, :same)
     say(ann, 2, 3, verdict)
+    say(rae, 1, 2, :same)
     scene(rae, ann)
   })
 }
@@ -103,6 +105,7 @@ test "the bar follows the animals as they join and split" {
     say(ann, 1, 2, :different)
     withdraw_answers(rae, [1])
     say(bo, 2, 3, :same)
+    say(ann, 2, 3, :unsure)  // so that she isn't asked to check it
     expect_barred(ann, rae, 1, 3)
     for _ in 0..3 {
       (first, second) = next_pair(ann) else panic("there are three pairs with 4")

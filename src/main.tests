@@ -53,6 +53,7 @@ type Step =
   | withdraw_one(u8)
   | take_back(u8)
   | take_back_as(Who, u8)
+  | dismiss_disputes
   | correct(Few, Kind)
   | remove(Few)
   | remove_two(Few, Few)
@@ -68,6 +69,10 @@ data Round { answers: [(Who, Few, Few, Verdict); 4], step: Step }
 data Both { clients: List<TestClient>, model: Model = Model {} }
 
 fn Both.client(self, who: Who) -> TestClient { @clients[Int(who)] }
+
+fn who_is(name: Str) -> Who {
+  if name == "Admin" { :rae } else { Who.from_name(name) else never }
+}
 
 fn entry_for(appearance: Appearance, place: Place = "Sitka Sound") -> Entry {
   entry(appearance.markings, place: place, side: appearance.side)
@@ -165,7 +170,8 @@ fn Both.take_back(edit self, by: Who?, choice: u8) {
   Claimed { who, first, second, .. } = copy @model.record[id - 1].claimed
   (client, call) = (@client(by else who), Server.sessions.take_back(id))
   if @model.take_back(by else who, id) {
-    is_due = @model.is_open(first, second) and @model.may_answer(who, (first, second))
+    is_due = (@model.is_open(first, second) and @model.may_answer(who, (first, second)))
+      or @model.checks_due(who).has((first, second))
     expect (client.send(call) is not none) == is_due
   } else {
     expect client.send(call) fails e and e.kind is :not_found | :forbidden | :invalid
@@ -182,6 +188,12 @@ fn Both.take(edit self, step: Step) {
     :withdraw_one(choice) => @withdraw([choice])
     :take_back(choice) => @take_back(none, choice)
     :take_back_as(who, choice) => @take_back(who, choice)
+    :dismiss_disputes => {
+      for it in rae.send(Server.disputes.list(1)).listed {
+        rae.send(Server.disputes.dismiss(Seen.of(it)))
+        @model.dismiss(who_is(it.author), (it.first, it.second))
+      }
+    }
     :correct(choice, kind) => {
       correct_to(rae, @sighting(choice), entry_for(appearances[kind], place: "Maui"))
       @model.change(@sighting(choice), appearances[kind])

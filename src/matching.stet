@@ -4,6 +4,7 @@ import crc
 import server/backend { Tx, User }
 import ../share/whales { Verdict }
 import ./access
+import ./checks { is_check_due }
 import ./disputes
 import ./doubts
 import ./evidence { Evidence }
@@ -26,40 +27,75 @@ pub spec fn Question.shows(self, db: State, pair: Pair) -> Bool {
 
 // Returns none if there's nothing left for this user to answer.
 export query next(user: User, db: State) -> Question? {
-  // Nobody is asked about a pair whose answer follows from the standing answers.
+  // Nobody is asked about a pair whose answer follows, unless it's a check that's due to her.
   claim if succeeds and result is some(Question { first, second }) and db.answers_agree() {
     db.is_open(first.number, second.number)
+      or (Pair.between(first.number, second.number) is some(it) and is_check_due(db, user.id, it))
   }
 
-  // No pair goes unasked: she's told that nothing is left only if no pair is due to her.
+  // No pair goes unasked: she's told that nothing is left only if no pair or check is due to her.
   claim succeeds
     and if result is none and db.answers_agree() {
-      every pair: Pair { not is_due(db, user.id, pair) }
-    }
-
-  // She's shown a pair that's due to her, and no other has stumped fewer people.
-  claim if succeeds and result is some(question) and db.answers_agree() {
-    any pair: Pair {
-      question.shows(db, pair) and is_due(db, user.id, pair) and every other: Pair {
-        if is_due(db, user.id, other) { times_unsure(db, pair) <= times_unsure(db, other) }
+      every pair: Pair {
+        not is_due(db, user.id, pair) and not is_check_due(db, user.id, pair)
       }
     }
-  }
 
-  open = doubts.leave_out(db, user.id, open_pairs_in(db))
-  queue = queue_for(db, user)
-  prove if db.answers_agree() {
-    every pair: Pair {
-      is_due(db, user.id, pair)
-        == (not queue.not_for_her.has(pair) and any it in open { it.pair == pair })
+  // She's shown the kind whose turn it is, and the first of that kind.
+  claim if succeeds and result is some(question) and db.answers_agree() {
+    any pair: Pair {
+      question.shows(db, pair)
+        and if is_time_for_check(db, user.id) {
+          is_first_check(db, user.id, pair)
+        } else {
+          is_first_open_pair(db, user.id, pair)
+        }
     }
   }
 
-  Question(db, try queue.choose(open))
+  queue = queue_for(db, user)
+  pair = if db.answers.count_by(it => it.author, user.id) % 3 == 2 {
+    next_check(db, user, queue) else try next_open_pair(db, user, queue)
+  } else {
+    next_open_pair(db, user, queue) else try next_check(db, user, queue)
+  }
+
+  Question(db, pair)
 }
 
-// A pair is due to someone if it's similar, its answer doesn't follow, and she isn't barred from
-// it.
+// Every third question is a check while both kinds are due. Her withdrawn answers count too.
+spec fn is_time_for_check(db: State, user_id: Str) -> Bool {
+  (any pair: Pair { is_check_due(db, user_id, pair) })
+    and (db.answers.count_by(it => it.author, user_id) % 3 == 2
+      or every pair: Pair { not is_due(db, user_id, pair) })
+}
+
+// No other has stumped fewer people.
+spec fn is_first_open_pair(db: State, user_id: Str, pair: Pair) -> Bool {
+  is_due(db, user_id, pair) and every other: Pair {
+    if is_due(db, user_id, other) { times_unsure(db, pair) <= times_unsure(db, other) }
+  }
+}
+
+// No other has stumped fewer people, or as many with a lower share of markings in common.
+spec fn is_first_check(db: State, user_id: Str, pair: Pair) -> Bool {
+  is_check_due(db, user_id, pair) and every other: Pair {
+    if is_check_due(db, user_id, other) {
+      (times_unsure(db, pair), db.overlap(pair).share())
+        <= (times_unsure(db, other), db.overlap(other).share())
+    }
+  }
+}
+
+fn next_open_pair(db: State, user: User, queue: Queue) -> Pair? {
+  queue.choose(doubts.leave_out(db, user.id, open_pairs_in(db)))
+}
+
+fn next_check(db: State, user: User, queue: Queue) -> Pair? {
+  queue.choose_check(checks.worth_asking(db, user.id))?.pair
+}
+
+// An open pair is due to someone if it's similar, and she isn't barred from it.
 spec fn is_due(db: State, user_id: Str, pair: Pair) -> Bool {
   db.is_similar_pair(pair)
     and db.is_open(pair.first, pair.second)
@@ -154,6 +190,13 @@ export mutation answer(
   claim every it: Pair {
     if (old db).was_doubted_about(user.id, it) and db.are_one_animal(it.first, it.second) {
       (old db).are_one_animal(it.first, it.second)
+    }
+  }
+
+  // Disagreeing, with a check or with anything else, never regroups the catalog.
+  claim if verdict != :same {
+    every it: Pair {
+      db.are_one_animal(it.first, it.second) == (old db).are_one_animal(it.first, it.second)
     }
   }
 

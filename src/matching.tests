@@ -96,8 +96,21 @@ test "pairs whose answer follows from others are skipped, and counted as spared"
     ann = joined("ann")
     expect ann.send(answering(1, 2, :same)) is :saved(0)
     expect ann.send(answering(3, 4, :same)) is :saved(0)
-    expect ann.send(answering(2, 3, each(Verdict.same, Verdict.different))) is :saved(3)
-    expect next_pair(ann) is none and next_pair(joined("bo")) is none
+    verdict = each(Verdict.same, Verdict.different)
+    expect ann.send(answering(2, 3, verdict)) is :saved(3)
+    expect next_pair(ann) is none
+
+    // Someone else is only asked to check her matches.
+    bo = joined("bo")
+    var matched: List<(u32, u32)> = [(1, 2), (3, 4)]
+    if verdict == :same { matched.push((2, 3)) }
+    for _ in matched {
+      (first, second) = next_pair(bo) else panic("each match is checked")
+      expect matched.has((first, second))
+      say(bo, first, second, :same)
+    }
+
+    expect next_pair(bo) is none and next_pair(joined("cy")) is none
   })
 }
 

@@ -21,6 +21,8 @@ pub data Model {
   // An answer's id is its position plus 1.
   record: List<Said> = [],
   refused: List<Claimed> = [],
+  // Unlike those, these stay when they're dismissed, or their author answers otherwise.
+  ever_refused: List<Claimed> = [],
   // Each is with the sighting that holds it.
   nicknames: List<(u32, Text)> = [],
   minute: Int = 0,
@@ -113,16 +115,42 @@ fn Model.is_left_to_others(self, who: Who, pair: (u32, u32)) -> Bool {
   false
 }
 
+pub fn Model.was_doubted_within(self, who: Who, number: u32) -> Bool {
+  animal = @animal_with(number)
+  @record.any(it => {
+    it.claimed.who == who
+      and it.fate == :doubted
+      and it.claimed.verdict != :unsure
+      and animal.has(it.claimed.first)
+      and animal.has(it.claimed.second)
+  })
+}
+
+pub fn Model.checks_due(self, who: Who) -> List<(u32, u32)> {
+  @weak_links().map(it => it.pair()).filter(pair => {
+    @similar_pairs().has(pair)
+      and @may_answer(who, pair)
+      and not @was_doubted_within(who, pair.0)
+      and not @disputes().any(it => it.pair() == pair)
+      and not @ever_refused.has(Claimed { who, first: pair.0, second: pair.1, verdict: :different })
+  })
+}
+
 // Any of these may be the next pair that she's asked about.
 pub fn Model.first_in_line(self, who: Who) -> List<(u32, u32)> {
   open = @similar_pairs().filter(it => @is_open(it.0, it.1) and @may_answer(who, it))
-  best = open.map(it => @place_in_line(it)).min()
-  open.filter(it => @place_in_line(it) == best)
+  checks = @checks_due(who)
+  is_third = (@record.count(it => it.claimed.who == who) + 1) % 3 == 0
+  is_check = open.is_empty() or (is_third and not checks.is_empty())
+  due = if is_check { checks } else { open }
+  best = due.map(it => @place_in_line(it, is_check)).min()
+  due.filter(it => @place_in_line(it, is_check) == best)
 }
 
-fn Model.place_in_line(self, pair: (u32, u32)) -> (Int, Int) {
+fn Model.place_in_line(self, pair: (u32, u32), is_check: Bool) -> (Int, Int) {
   stumped = @standing().count(it => it.pair() == pair and it.verdict == :unsure)
-  (stumped, -@likeness(pair.0, pair.1))
+  likeness = @likeness(pair.0, pair.1)
+  (stumped, if is_check { likeness } else { -likeness })
 }
 
 // Returns whether it's saved.
@@ -130,6 +158,7 @@ pub fn Model.answer(edit self, claimed: Claimed) -> Bool {
   is_possible = @could_be(claimed.first, claimed.second, claimed.verdict)
   @refused.retain(it => it.who != claimed.who or it.pair() != claimed.pair())
   if is_possible { @record.push(Said { claimed, minute: @minute }) } else { @refused.push(claimed) }
+  if not is_possible { @ever_refused.push(claimed) }
 
   is_possible
 }
@@ -155,11 +184,16 @@ pub fn Model.change(edit self, number: u32, appearance: Appearance?) {
   }
 
   @refused.retain(it => not it.is_about(number))
+  @ever_refused.retain(it => not it.is_about(number))
   if appearance is some(it) { @sightings[number] = it } else { _ = @sightings.swap_remove(number) }
 }
 
 pub fn Model.disputes(self) -> List<Claimed> {
   @refused.filter(it => not @could_be(it.first, it.second, it.verdict))
+}
+
+pub fn Model.dismiss(edit self, who: Who, pair: (u32, u32)) {
+  @refused.retain(it => it.who != who or it.pair() != pair)
 }
 
 pub fn Model.nicknames_of(self, number: u32) -> List<Text> {

@@ -87,6 +87,21 @@ pub fn likeness(one: Look, other: Look) -> Int {
   if either == 0 { 0 } else { 100 * (one.markings & other.markings).count_ones() / either }
 }
 
+// How many markings two sightings both have, out of all that either has.
+pub data Overlap { both: Int, either: Int }
+
+pub fn Overlap.new(one: Look, other: Look) -> Overlap {
+  Overlap {
+    both: (one.markings & other.markings).count_ones(),
+    either: (one.markings | other.markings).count_ones(),
+  }
+}
+
+// In millionths, since a percentage can't tell 9 of 10 from 10 of 11.
+pub fn Overlap.share(self) -> Int {
+  if @either == 0 { 0 } else { 1_000_000 * @both / @either }
+}
+
 pub data Candidate { pair: Pair, likeness: Int }
 
 // Returns the similar pairs whose answer isn't known yet.
@@ -163,6 +178,9 @@ pub fn count_spared(looks: [Look], before: Grouping, judgment: Judgment) -> Int 
   count
 }
 
+// A weak link's pair, and the share of their markings that both sightings have.
+pub data Check { pair: Pair, share: Int }
+
 // What decides which pair one volunteer is asked next.
 pub data Queue {
   // A number that differs between volunteers.
@@ -190,6 +208,20 @@ pub fn Queue.choose(self, open: [Candidate]) -> Pair? {
   offered = open.filter(it => not @not_for_her.has(it.pair))
   best = try offered.min_by(it => (@times_unsure(it.pair), -(it.likeness / 10), @shuffled(it.pair)))
   best.pair
+}
+
+// Here the least alike go first, since those matches are the likeliest to be wrong.
+pub fn Queue.choose_check(self, checks: [Check]) -> Check? {
+  claim (result is none) == every it in checks { @not_for_her.has(it.pair) }
+  claim if result is some(best) {
+    checks.has(best) and not @not_for_her.has(best.pair) and every it in checks {
+      @not_for_her.has(it.pair)
+        or (@times_unsure(best.pair), best.share) <= (@times_unsure(it.pair), it.share)
+    }
+  }
+
+  offered = checks.filter(it => not @not_for_her.has(it.pair))
+  offered.min_by(it => (@times_unsure(it.pair), it.share, @shuffled(it.pair)))
 }
 
 // Pairs that are about as alike come in a different order for each volunteer, so that people who

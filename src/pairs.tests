@@ -64,3 +64,14 @@ test "the pairs that an answer spares are those that stop being open" (
     grouping = after
   }
 }
+
+test "shares are in the order of their fractions" {
+  all = List
+    .filled_by(Marking.all.size, i => i + 1)
+    .flat_map(either => List.filled_by(either + 1, both => Overlap { both, either }))
+  for one in all {
+    for other in all {
+      expect (one.share() < other.share()) == (one.both * other.either < other.both * one.either)
+    }
+  }
+}

@@ -142,6 +142,15 @@ pub spec fn State.was_doubted_between(self, user_id: Str, pair: Pair) -> Bool {
   }
 }
 
+// Whether this sighting's animal holds both sightings of a doubted "same" or "different" of hers.
+pub spec fn State.was_doubted_within(self, user_id: Str, sighting: SightingNumber) -> Bool {
+  any doubted: Pair {
+    @was_doubted_about(user_id, doubted)
+      and @are_one_animal(doubted.first, sighting)
+      and @are_one_animal(doubted.second, sighting)
+  }
+}
+
 pub spec fn State.was_doubted_about(self, user_id: Str, pair: Pair) -> Bool {
   any id: AnswerId {
     @answers.row(id) is some(it)

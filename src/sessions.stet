@@ -3,6 +3,7 @@ import server/backend { Now, Tx, User }
 import ../share/whales { Verdict }
 import ./access
 import ./answers { ListedAnswer }
+import ./checks { is_check_due }
 import ./matching { Question }
 import ./state { AnswerId, Cause, State }
 import ./withdrawals
@@ -36,7 +37,8 @@ export query tally(user: User, now: Now, db: State) -> Tally {
   found
 }
 
-// Returns the pair to ask again, unless it's settled by now, or is for someone else.
+// Returns the pair to ask again, if it's open and isn't for someone else, or is due to her as a
+// check.
 export mutation take_back(user: User, edit db: State, edit tx: Tx, id: AnswerId) -> Question? {
   spec given = (old db).answers.row(id)
   claim succeeds
@@ -48,12 +50,14 @@ export mutation take_back(user: User, edit db: State, edit tx: Tx, id: AnswerId)
   claim if succeeds { db.answers.row(id)?.withdrawal?.cause == Cause.taken_back }
   claim if succeeds and given is some(it) and db.answers_agree() {
     (result is not none)
-        == (db.is_open(it.pair.first, it.pair.second) and not db.is_barred(user.id, it.pair))
+        == ((db.is_open(it.pair.first, it.pair.second) and not db.is_barred(user.id, it.pair))
+          or is_check_due(db, user.id, it.pair))
       and if result is some(question) { question.shows(db, it.pair) }
   }
 
   pair = access.answer_to_take_back(db, user, id, tx.now).pair
   withdrawals.mark_withdrawn(edit db, tx, id, :taken_back)
-  if db.grouping().known_same(pair.first, pair.second) is not none { return none }
+  is_settled = db.grouping().known_same(pair.first, pair.second) is not none
+  if is_settled and not checks.worth_asking(db, user.id).any(it => it.pair == pair) { return none }
   if access.reason_barred(db, user.id, pair) is none { Question(db, pair) } else { none }
 }

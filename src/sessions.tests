@@ -39,11 +39,13 @@ test "a volunteer takes back a slip, and is asked that pair again" with test_tab
   })
 }
 
-test "a pair that others have settled meanwhile isn't asked again" {
+test "a pair that others have settled meanwhile isn't asked again, unless it's due as a check" {
   play_with_look_alikes(2, _ => {
     ann = joined("ann")
     for person in [copy ann, joined("bo")] { say(person, 1, 2, :same) }
-    expect ann.send(Server.sessions.take_back(1)) is none
+    is_confirmed = each(false, true)
+    if is_confirmed { say(joined("cy"), 1, 2, :same) }
+    expect (ann.send(Server.sessions.take_back(1)) is none) == is_confirmed
   })
 }
 

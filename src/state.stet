@@ -11,7 +11,9 @@ import server/store
 import ../share/whales { Marking, Side, Verdict }
 import ./grouping { Grouping }
 import ./judgments { Judgment, all_true_in, can_add, can_all_be_true, is_true_in, whale_in }
-import ./pairs { Look, Pair, are_similar, bits_count_markings, count_in_both, count_in_either }
+import ./pairs {
+  Look, Overlap, Pair, are_similar, bits_count_markings, count_in_both, count_in_either,
+}
 import ./roles { Role }
 
 // A form shows the message that follows each `where`.
@@ -181,6 +183,12 @@ pub fn State.is_similar_pair(self, pair: Pair) -> Bool {
   @sightings.get(pair.first) is some(first)
     and @sightings.get(pair.second) is some(second)
     and are_similar(first.description.look(pair.first), second.description.look(pair.second))
+}
+
+pub fn State.overlap(self, pair: Pair) -> Overlap {
+  first = @sightings.get(pair.first) else panic("that sighting isn't there")
+  second = @sightings.get(pair.second) else panic("that sighting isn't there")
+  Overlap(first.description.look(pair.first), second.description.look(pair.second))
 }
 
 pub fn State.nicknames_on(self, number: SightingNumber) -> List<Nickname> {

@@ -36,6 +36,7 @@ pub fn unsupported(matches: [Match]) -> List<Match> {
 }
 
 // `parents` has joined the matches of everyone who has none here. These are in order of author.
+// allow(may-not-terminate): each call gets fewer matches, and two levels halve them or end.
 fn unsupported_given(take parents: List<u32>, matches: [Match]) -> List<Match> {
   first = matches.first() else return []
   if matches.all(it => it.author_id == first.author_id) {

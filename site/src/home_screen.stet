@@ -18,7 +18,7 @@ view Home(edit page: Int = 1) at "/" in Shell {
       <h1>"Have we met this whale before?"</h1>
       if @totals.sightings > 0 {
         <p>
-          "Compare two sightings and say whether they show the same animal. You're never asked about a pair that other answers already settle."
+          "Compare two sightings and say whether they show the same animal. Pairs that other answers already settle are skipped, except to get a second opinion on a match that rests on one person."
         </p>
         <div class="row"><a class="button primary" href="/match">"Start matching"</a></div>
       } else if @is_researcher {
