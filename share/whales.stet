@@ -44,6 +44,13 @@ pub table Verdict | label: Str {
   unsure          | "Unsure"
 }
 
+pub table AnimalStatus | label: Str {
+  seen_once            | "Seen once"
+  disputed             | "Disputed"
+  unconfirmed          | "Unconfirmed"
+  confirmed            | "Confirmed"
+}
+
 pub fn sighting_label(number: Int) -> Text { "S-{number}" }
 
 pub fn pair_label(first: Int, second: Int) -> Text {

@@ -6,12 +6,13 @@ import time
 import unicode
 import extra/data_table { Query, ServerPage }
 import server/backend { Staff }
-import ../share/whales { animal_label }
+import ../share/whales { AnimalStatus, animal_label }
 import ./access
 import ./answers { ListedAnswer }
 import ./grouping { Grouping }
 import ./sightings { Card, all_cards }
-import ./state { Nickname, Nicknames, SightingNumber, State }
+import ./state { AnswerId, Nickname, Nicknames, SightingNumber, State }
+import ./statuses { Statuses }
 import ./queries
 
 pub data Animal {
@@ -26,6 +27,11 @@ pub data Animal {
 }
 
 pub Animal is fields.Fields
+
+// The status isn't part of the Animal, since a change to it needn't stop a renaming.
+pub data ListedAnimal { animal: Animal, status: AnimalStatus }
+
+pub ListedAnimal is fields.Fields
 
 // `cards` are its sightings, from the earliest on.
 fn Animal.new(db: State, number: SightingNumber, cards: [Card]) -> Animal {
@@ -52,9 +58,11 @@ fn cards_of(db: State, grouping: Grouping, animal: SightingNumber) -> List<Card>
   all_cards(db).filter(it => grouping.animal_of(it.number) == animal).sorted_by(it => it.date)
 }
 
-export query list(_: Staff, db: State, query: Query) -> ServerPage<Animal> {
+export query list(_: Staff, db: State, query: Query) -> ServerPage<ListedAnimal> {
+  (statuses, wanted) = (Statuses(db), queries.filter_values(query, "status"))
   var found = List<Animal>(), words = queries.search_words(query.search)
-  for number, cards in cards_by_animal(db, db.grouping()) {
+  for number, cards in cards_by_animal(db, statuses.grouping) {
+    if not wanted.is_empty() and not wanted.has(statuses.of(number).name) { continue }
     is_found = words.all(word => {
       text_search.equals_no_case(animal_label(number), word)
         or nicknames_of(db, cards).any(nickname => text_search.contains(nickname, word))
@@ -75,7 +83,7 @@ export query list(_: Staff, db: State, query: Query) -> ServerPage<Animal> {
   }
 
   if order.is_descending { found.reverse() }
-  query.page_of(found)
+  query.page_of(found.map(animal => ListedAnimal { animal, status: statuses.of(animal.number) }))
 }
 
 // An answer that tells an animal from the animal `other`.
@@ -83,18 +91,29 @@ pub data Difference { other: SightingNumber, answer: ListedAnswer }
 
 pub data History {
   animal: Animal,
+  status: AnimalStatus,
   sightings: List<Card>,
   matches: List<ListedAnswer> = [],
+  // Those of the matches that rest on one person.
+  weak_links: List<AnswerId>,
   differences: List<Difference> = [],
 }
 
 // Any of its sightings will do for `number`, so a link still works after the catalog regroups.
 export query history(staff: Staff, db: State, number: SightingNumber) -> History {
   _ = access.sighting(db, staff, number)
-  grouping = db.grouping()
+  statuses = Statuses(db)
+  grouping = statuses.grouping
   animal = grouping.animal_of(number)
   cards = cards_of(db, grouping, animal)
-  var found = History { animal: Animal(db, animal, cards), sightings: cards }
+  links = statuses.weak_links.filter(it => grouping.animal_of(it.pair.first) == animal)
+  var found = History {
+    animal: Animal(db, animal, cards),
+    status: statuses.of(animal),
+    sightings: cards,
+    weak_links: links.map(it => it.id),
+  }
+
   ids = cards.flat_map(card => db.standing_answers_about(card.number))
   for id in Set.of(ids).into_list().sorted() {
     answer = answers.listed(db, id)

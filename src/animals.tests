@@ -51,7 +51,7 @@ test "the catalog lists each animal, with the most often seen first" {
     tab = rae.open_tab("/animals")
     expect column(tab, 1) == ["W-2", "W-1", "W-4"] and column(tab, 2) == ["3", "1", "1"]
     expect tab.texts(css("tbody tr:first-child > *"))[2..]
-      == ["Jul 4, 2021", "Feb 1, 2026", "Icy Strait · Maui"]
+      == ["Jul 4, 2021", "Feb 1, 2026", "Icy Strait · Maui", "Unconfirmed"]
     expect sketched(tab, "tbody tr:first-child") == [:knuckles, :diatoms]
     tab.visit("/animals?sort=last_seen")
     expect column(tab, 1) == ["W-1", "W-4", "W-2"]
@@ -69,7 +69,7 @@ test "an animal's history is in order of time, with the answers that it rests on
     expect tab.texts(css(".stats dd")) == ["3", "2", "Jul 4, 2021", "Feb 1, 2026"]
     expect tab.texts(css(".history strong"))
       == ["Jul 4, 2021, Icy Strait", "Mar 9, 2024, Maui", "Feb 1, 2026, Maui"]
-    expect tab.texts(css(".matches li p")) == ["S-2 and S-3", "S-3 and S-5"]
+    expect tab.texts(css(".matches li p")) == ["S-2 and S-3 Weak link", "S-3 and S-5 Weak link"]
     expect tab.texts(css(".differences li p")) == ["W-1, by S-1 and S-5"]
     expect tab.texts(css(".diagram text")) == ["S-3", "2021", "S-5", "2024", "S-2", "2026"]
     expect tab.attribute(css(`path[aria-label="S-2 and S-3"]`), "d") == "M28 70A56 35 0 0 1 140 70"

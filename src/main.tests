@@ -220,6 +220,13 @@ fn Both.expect_to_agree(self) {
     expect history.sightings.map(card => card.number) == model.animal_with(number)
     expect history.animal.number == model.animal_with(number)[0]
     expect history.animal.nicknames.sorted() == model.nicknames_of(number)
+    expect history.status == model.status_of(number)
+    marked = history.weak_links.map(id => model.record[id - 1].claimed)
+    weak = model.weak_links().filter(it => model.animal_with(number).has(it.first))
+    expect marked.size == weak.size and weak.all(it => marked.has(it))
+    if history.status == :confirmed {
+      expect Who.all.all(who => model.without(who).animal_with(number) == model.animal_with(number))
+    }
   }
 
   for who in Who.all {

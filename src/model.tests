@@ -1,7 +1,7 @@
 // A plain model of the catalog, written from NOTES.md, which main.tests runs beside the server. It
 // only remembers what was seen and who said what, and finds what follows by trying every way that
 // its sightings could be whales. It calls none of the server's code.
-import ../share/whales { Marking, Side, Verdict }
+import ../share/whales { AnimalStatus, Marking, Side, Verdict }
 import ./grouping { some_world_fits }
 import ./judgments { Judgment }
 
@@ -190,6 +190,13 @@ pub fn Model.change(edit self, number: u32, appearance: Appearance?) {
 
 pub fn Model.disputes(self) -> List<Claimed> {
   @refused.filter(it => not @could_be(it.first, it.second, it.verdict))
+}
+
+pub fn Model.status_of(self, number: u32) -> AnimalStatus {
+  animal = @animal_with(number)
+  if animal.size == 1 { return :seen_once }
+  if @disputes().any(it => animal.has(it.first) and animal.has(it.second)) { return :disputed }
+  if @weak_links().any(it => animal.has(it.first)) { :unconfirmed } else { :confirmed }
 }
 
 pub fn Model.dismiss(edit self, who: Who, pair: (u32, u32)) {

@@ -8,6 +8,7 @@ import ../share/whales { animal_label, sighting_label }
 import ./access
 import ./sightings { all_cards }
 import ./state { State, database }
+import ./statuses { Statuses }
 
 pub fn add_download(edit router: backend.Router) {
   router.read("GET /catalog.csv", (staff: Staff, request: Request) => {
@@ -17,10 +18,11 @@ pub fn add_download(edit router: backend.Router) {
 
 // It has a row for each sighting, with each animal's history together.
 fn sheet_of(db: State, staff: Staff) -> csv.Writer {
-  grouping = db.grouping()
+  statuses = Statuses(db)
+  grouping = statuses.grouping
   var sheet = csv.Writer.for_people(',')
   sheet.write_row([
-    "Animal", "Sighting", "Date", "Place", "Side", "Markings", "Remarks", "Field notes",
+    "Animal", "Sighting", "Date", "Place", "Side", "Markings", "Remarks", "Field notes", "Status",
   ])
   for card in all_cards(db).sorted_by(it => (grouping.animal_of(it.number), it.date)) {
     sheet.write_row([
@@ -32,6 +34,7 @@ fn sheet_of(db: State, staff: Staff) -> csv.Writer {
       card.markings.map(marking => marking.label).join("; "),
       card.remarks,
       access.field_notes(db, staff, card.number),
+      statuses.of(card.number).label,
     ])
   }
 

@@ -1,4 +1,4 @@
-import server/scenarios
+import server/scenarios { TestClient }
 import ./account { joined }
 import ./animals { play_with_history }
 import ./corrections { correct_to }
@@ -12,6 +12,12 @@ Line is csv.Csv {
   date as "Date"
   markings as "Markings"
   notes as "Field notes"
+}
+
+// With its heading first.
+pub fn last_column(researcher: TestClient) -> List<Text> {
+  sheet = researcher.get("/catalog.csv").body.utf8() else panic("it's text")
+  sheet.lines().map(line => Text(line.trim().cut_last(',').1 else ""))
 }
 
 test "the spreadsheet has each animal's sightings in order, and is only for researchers"

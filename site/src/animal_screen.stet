@@ -7,7 +7,7 @@ import ../../src/animals { Animal }
 import ../../src/answers { ListedAnswer }
 import ../../src/sightings { Card }
 import ./animals_screen { title_of }
-import ./layout { Field, PairLink, Shell }
+import ./layout { Field, PairLink, Shell, StatusBadge }
 import ./match_diagram { MatchDiagram }
 import ./sketch { Sketch }
 import ./withdraw_dialog { WithdrawButton, WithdrawDialog }
@@ -15,6 +15,7 @@ import ./withdraw_dialog { WithdrawButton, WithdrawDialog }
 view AnimalScreen(number: u32) at "/animals/{number}" in Shell {
   live history = await Server.animals.history(number)
   live animal = @history.animal
+  live weak_links = Set.of(@history.weak_links)
   var is_naming = false
   var withdrawing: ListedAnswer? = none
 
@@ -22,7 +23,7 @@ view AnimalScreen(number: u32) at "/animals/{number}" in Shell {
 
   <title>{title_of(@animal)}</title>
   <header>
-    <h1>{title_of(@animal)}</h1>
+    <div class="row"><h1>{title_of(@animal)}</h1><StatusBadge status={@history.status}/></div>
     <button on.click={@is_naming = true}>
       if @animal.nicknames.is_empty() { "Give it a nickname" } else { "Rename" }
     </button>
@@ -53,7 +54,11 @@ view AnimalScreen(number: u32) at "/animals/{number}" in Shell {
         }
         <ul class="list">
           for answer in @history.matches {
-            <AnswerRow answer={answer} on.withdraw={@withdrawing = answer}/>
+            <AnswerRow
+              answer={answer}
+              is_weak={@weak_links.has(answer.id)}
+              on.withdraw={@withdrawing = answer}
+            />
           }
         </ul>
       </div>
@@ -107,7 +112,7 @@ view SightingRow(card: Card) {
   </li>
 }
 
-view AnswerRow(answer: ListedAnswer, other: u32? = none, on.withdraw) {
+view AnswerRow(answer: ListedAnswer, other: u32? = none, is_weak: Bool = false, on.withdraw) {
   <li>
     <div>
       <p>
@@ -115,6 +120,7 @@ view AnswerRow(answer: ListedAnswer, other: u32? = none, on.withdraw) {
           <a href="/animals/{animal}">{animal_label(animal)}</a> ", by "
         }
         <PairLink first={answer.first} second={answer.second}/>
+        if is_weak { " " <span class="badge warning">"Weak link"</span> }
       </p>
       <small>"{answer.author}, {locale.moment_date(answer.at)}"</small>
     </div>

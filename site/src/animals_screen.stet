@@ -1,9 +1,9 @@
 // The researchers' table of animals.
 import locale
-import extra/data_table { DataTable, Query }
-import ../../share/whales { animal_label }
+import extra/data_table { DataTable, FilterOption, Query }
+import ../../share/whales { AnimalStatus, animal_label }
 import ../../src/animals { Animal }
-import ./layout { Shell }
+import ./layout { Shell, StatusBadge }
 import ./sketch { Sketch }
 
 view AnimalsScreen(
@@ -35,10 +35,16 @@ view AnimalsScreen(
     data_table.column("first_seen", "First seen"),
     data_table.column("last_seen", "Last seen"),
     data_table.column("places", "Places", sortable: false, cell_class: "wrap"),
+    data_table.column(
+      "status",
+      "Status",
+      sortable: false,
+      options: AnimalStatus.all.map(it => FilterOption { value: it.name, label: it.label }),
+    ),
   ]
   live table = data_table.table(
     @found.rows,
-    animal => "{animal.number}",
+    it => "{it.animal.number}",
     @columns,
     @query,
     default_sort: "-sighting_count",
@@ -58,11 +64,13 @@ view AnimalsScreen(
     <a class="button" href="/catalog.csv" download>"Download as a spreadsheet"</a>
   </header>
   <DataTable table={@table} label="Animals" empty="Animals appear here once there are sightings.">
-    view cell(animal, field) { <Cell animal={animal} field={field}/> }
+    view cell(it, field) {
+      <Cell animal={it.animal} status={it.status} field={field}/>
+    }
   </DataTable>
 }
 
-view Cell(animal: Animal, field: Str) {
+view Cell(animal: Animal, status: AnimalStatus, field: Str) {
   match field {
     "animal" => <span class="with-thumbnail">
       <Sketch side={animal.latest.side} markings={animal.latest.markings}/>
@@ -71,6 +79,7 @@ view Cell(animal: Animal, field: Str) {
     "sighting_count" => "{animal.sighting_count}"
     "first_seen" => "{locale.date(animal.first_seen)}"
     "last_seen" => "{locale.date(animal.latest.date)}"
+    "status" => <StatusBadge status={status}/>
     else => "{animal.places.join(" · ")}"
   }
 }

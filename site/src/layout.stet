@@ -5,7 +5,7 @@ import icons { Icon }
 import router
 import widgets/dialog
 import widgets/toasts
-import ../../share/whales { Verdict, pair_label }
+import ../../share/whales { AnimalStatus, Verdict, pair_label }
 import ../../src/account
 import ./keys { answer_by_key }
 import ./sign_in { SignInAgain }
@@ -76,6 +76,17 @@ pub view Field(label: Str, ...input) {<div><label>{label} <input .../></label></
 
 pub view VerdictBadge(verdict: Verdict) {
   <span class="badge verdict-{verdict.name}">{verdict.label}</span>
+}
+
+table tone_of(status: AnimalStatus) -> Literal {
+  :seen_once   => "muted"
+  :disputed    => "danger"
+  :unconfirmed => "warning"
+  :confirmed   => "success"
+}
+
+pub view StatusBadge(status: AnimalStatus) {
+  <span class="badge animal-status {tone_of(status)}">{status.label}</span>
 }
 
 // Leads a researcher to the two sightings side by side.
