@@ -150,6 +150,7 @@ const only_for_researchers: List<Text> = [
   "/_calls/sample/*",
   "/_calls/sighting_details/*",
   "/_calls/sightings/*",
+  "/_calls/weak_links/*",
   "/_calls/withdrawals/*",
   "/catalog.csv",
 ]

@@ -18,6 +18,7 @@ import ./sightings { Card, Entry, entry }
 import ./state { Nickname, Place }
 import ./withdrawals { Split }
 import ./account { joined, signed_in }
+import ./weak_links
 
 // Starts the server and runs a scene.
 pub fn play(scene: fn()) {
@@ -240,6 +241,9 @@ fn Both.expect_to_agree(self) {
       (it.claimed.first, it.claimed.second, it.claimed.verdict, it.fate == :stands)
     })
 
+  weak_pairs = rae.send(Server.weak_links.list(Query {})).rows.map(it => (it.first, it.second))
+  expect weak_pairs
+    == model.weak_links().map(it => it.pair()).sorted_by(it => (model.share(it.0, it.1), it))
   expect rae.send(Server.disputes.list(1)).count == model.disputes().size
   expect @client(:ann).send(Server.overview.totals()) == totals_of(model)
 }

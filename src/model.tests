@@ -80,10 +80,14 @@ pub fn Model.without(self, who: Who) -> Model {
 
 // The percentage of their markings that they share, or 0 if they show different sides.
 pub fn Model.likeness(self, first: u32, second: u32) -> Int {
+  if @sightings[first].side == @sightings[second].side { @share(first, second) } else { 0 }
+}
+
+pub fn Model.share(self, first: u32, second: u32) -> Int {
   (one, other) = (@sightings[first], @sightings[second])
   shared = one.markings.count(it => other.markings.has(it))
   either = one.markings.size + other.markings.size - shared
-  if one.side == other.side { 100 * shared / either } else { 0 }
+  100 * shared / either
 }
 
 pub fn Model.similar_pairs(self) -> List<(u32, u32)> {

@@ -18,6 +18,7 @@ import ./sighting_details
 import ./sightings
 import ./spreadsheet
 import ./state { database }
+import ./weak_links
 import ./withdrawals
 
 pub fn config() -> http.Config {
@@ -42,6 +43,7 @@ pub fn add(edit router: backend.Router) {
   sessions.add_routes(edit router)
   sighting_details.add_routes(edit router)
   sightings.add_routes(edit router)
+  weak_links.add_routes(edit router)
   withdrawals.add_routes(edit router)
   spreadsheet.add_download(edit router)
   backend.add_sign_out(edit router, database)

@@ -1,7 +1,13 @@
 // The matches that rest on one person. Like animals, they're worked out from the standing answers
 // each time, so they change as answers come and go.
-import ./pairs { Pair }
-import ./state { AnswerId, State }
+import fields
+import extra/data_table { Query, ServerPage }
+import server/backend { Staff }
+import ./answers
+import ./grouping { Grouping }
+import ./pairs { Overlap, Pair }
+import ./sightings { card_of }
+import ./state { AnswerId, SightingNumber, State }
 import ./support { Match, is_one_whale }
 
 pub data WeakLink { id: AnswerId, pair: Pair }
@@ -42,4 +48,37 @@ pub fn all(db: State) -> List<WeakLink> {
   }
 
   support.unsupported(matches).map(it => WeakLink { id: it.id, pair: it.pair })
+}
+
+pub data ListedLink {
+  key id: AnswerId,
+  first: SightingNumber,
+  second: SightingNumber,
+  animal: SightingNumber,
+  author: Text,
+  overlap: Overlap,
+  is_one_side: Bool,
+}
+
+pub ListedLink is fields.Fields
+
+fn ListedLink.new(db: State, grouping: Grouping, link: WeakLink) -> ListedLink {
+  Pair { first, second } = link.pair
+  ListedLink {
+    id: link.id,
+    first,
+    second,
+    animal: grouping.animal_of(first),
+    author: answers.listed(db, link.id).author,
+    overlap: db.overlap(link.pair),
+    is_one_side: card_of(db, first).side == card_of(db, second).side,
+  }
+}
+
+// It has one order, so only the query's page is read.
+export query list(_: Staff, db: State, query: Query) -> ServerPage<ListedLink> {
+  grouping = db.grouping()
+  var found = all(db).map(link => ListedLink(db, grouping, link))
+  found.sort_by(it => (it.overlap.share(), it.first, it.second))
+  query.page_of(found)
 }

@@ -23,7 +23,7 @@ view AnimalScreen(number: u32) at "/animals/{number}" in Shell {
 
   <title>{title_of(@animal)}</title>
   <header>
-    <div class="row"><h1>{title_of(@animal)}</h1><StatusBadge status={@history.status}/></div>
+    <hgroup><h1>{title_of(@animal)}</h1><p><StatusBadge status={@history.status}/></p></hgroup>
     <button on.click={@is_naming = true}>
       if @animal.nicknames.is_empty() { "Give it a nickname" } else { "Rename" }
     </button>

@@ -61,7 +61,10 @@ view AnimalsScreen(
       <h1>"Animals"</h1>
       <p>"Sightings that are joined by a chain of matches count as one animal."</p>
     </hgroup>
-    <a class="button" href="/catalog.csv" download>"Download as a spreadsheet"</a>
+    <div class="row">
+      <a class="button" href="/weak-links">"Weak links"</a>
+      <a class="button" href="/catalog.csv" download>"Download as a spreadsheet"</a>
+    </div>
   </header>
   <DataTable table={@table} label="Animals" empty="Animals appear here once there are sightings.">
     view cell(it, field) {

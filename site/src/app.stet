@@ -15,6 +15,7 @@ import ./sighting_form
 import ./sighting_screen
 import ./sightings_screen
 import ./sign_in { Welcome }
+import ./weak_links_screen
 
 // A sighting's draft has field notes, which mustn't be left on a shared computer.
 const config = site.Config { erase_unsent_at_sign_out: true }

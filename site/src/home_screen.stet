@@ -18,7 +18,7 @@ view Home(edit page: Int = 1) at "/" in Shell {
       <h1>"Have we met this whale before?"</h1>
       if @totals.sightings > 0 {
         <p>
-          "Compare two sightings and say whether they show the same animal. Pairs that other answers already settle are skipped, except to get a second opinion on a match that rests on one person."
+          "Compare two sightings and say whether they show the same animal. Pairs that other answers already settle are skipped, except to get a second opinion on a weak link: a match that rests on one person."
         </p>
         <div class="row"><a class="button primary" href="/match">"Start matching"</a></div>
       } else if @is_researcher {
@@ -39,12 +39,12 @@ view Home(edit page: Int = 1) at "/" in Shell {
     />
   </div>
   if @totals.sightings > 0 {
-    <Progress totals={@totals}/>
+    <Progress totals={@totals} is_researcher={@is_researcher}/>
     if @is_researcher { <DisputeList page={edit @page}/> }
   }
 }
 
-view Progress(totals: Totals) {
+view Progress(totals: Totals, is_researcher: Bool) {
   live parts = [
     (Part.answered, totals.answered_pairs),
     (Part.skipped, totals.skipped_pairs),
@@ -56,7 +56,12 @@ view Progress(totals: Totals) {
     <div><dt>"Sightings"</dt><dd>{totals.sightings.with_commas()}</dd></div>
     <div><dt>"Animals so far"</dt><dd>{totals.animals.with_commas()}</dd></div>
     <div><dt>"Seen more than once"</dt><dd>{totals.resighted_animals.with_commas()}</dd></div>
-    <div><dt>"Weak links"</dt><dd>{totals.weak_links.with_commas()}</dd></div>
+    <div>
+      <dt>
+        if is_researcher { <a href="/weak-links">"Weak links"</a> } else { "Weak links" }
+      </dt>
+      <dd>{totals.weak_links.with_commas()}</dd>
+    </div>
   </dl>
   <section class="stack">
     <h2>"{@pair_count.with_noun("pair", "pairs")} of similar sightings"</h2>
