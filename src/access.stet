@@ -4,7 +4,7 @@ import calls
 import server/backend { Staff, User }
 import server/private_rows
 import ../share/whales { pair_label, sighting_label }
-import ./doubts { Doubts }
+import ./doubts { Doubts, animals_doubted_within }
 import ./pairs { Pair }
 import ./roles { Role }
 import ./state { Answer, AnswerId, Cause, Sighting, SightingNumber, State }
@@ -72,6 +72,23 @@ pub fn reason_barred(db: State, user_id: Str, pair: Pair) -> Text? {
   if not Doubts(db, user_id).cover(pair) { return none }
   label = pair_label(pair.first, pair.second)
   "Your answer about the whales in {label} was withdrawn, so that pair is for someone else."
+}
+
+pub spec fn may_confirm(db: State, user_id: Str, pair: Pair) -> Bool {
+  not db.is_barred(user_id, pair) and not db.was_doubted_within(user_id, pair.first)
+}
+
+// Returns why she can't give a second opinion on a match of this pair, if she can't.
+pub fn reason_not_to_confirm(db: State, user_id: Str, pair: Pair) -> Text? {
+  claim (result is none) == may_confirm(db, user_id, pair)
+
+  if reason_barred(db, user_id, pair) is some(reason) { return reason }
+  grouping = db.grouping()
+  if not animals_doubted_within(db, grouping, user_id).has(grouping.animal_of(pair.first)) {
+    return none
+  }
+
+  "Your answer about this whale was withdrawn, so this is for someone else to confirm."
 }
 
 // If a researcher has doubted an answer, that pair is left to someone else.

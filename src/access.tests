@@ -128,6 +128,7 @@ fn set_up_empty(name: Str) -> Customer {
 // These are sent to the empty catalog too, but they needn't save anything there.
 const need_more_set_up: List<Str> = [
   "POST /_calls/animals/rename",
+  "POST /_calls/confirming/confirm",
   "POST /_calls/corrections/correct",
   "POST /_calls/corrections/remove",
   "POST /_calls/disputes/dismiss",
@@ -144,6 +145,7 @@ const only_for_researchers: List<Text> = [
   "/_calls/animals/*",
   "/_calls/answers/list",
   "/_calls/comparing/*",
+  "/_calls/confirming/*",
   "/_calls/corrections/*",
   "/_calls/disputes/*",
   "/_calls/people/*",
@@ -169,7 +171,11 @@ fn set_up_users(name: Str) -> Customer {
   ((clerk, _), (leaver, leaver_id)) =
     (invited("clerk-{name}", :researcher), invited("left-{name}", :researcher))
   add_look_alikes(admin, 4)
-  _ = admin.send(Server.sightings.add(entry([:dark_spots], side: :flukes)))
+  flukes = admin.send(Server.sightings.add(entry([:dark_spots], side: :flukes)))
+
+  // This leaves a weak link to confirm, and a dispute to dismiss.
+  say(user, flukes - 2, flukes - 1, :same)
+  expect leaver.send(answering(flukes - 2, flukes - 1, :different)) is :refused(_)
   for person in [copy user, copy leaver] { answer_next(person) }
   change_accounts(admin, name)
   Customer {

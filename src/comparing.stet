@@ -2,6 +2,7 @@
 import server/backend { Staff }
 import ../share/whales { Verdict }
 import ./access
+import ./confirming { Confirmable }
 import ./evidence { Evidence }
 import ./judgments { Judgment }
 import ./matching { Question }
@@ -16,7 +17,7 @@ pub type Standing =
   // It's open, but she can't answer for it, for this reason.
   | open_to_others(Text)
 
-pub data Comparison { question: Question, standing: Standing }
+pub data Comparison { question: Question, standing: Standing, weak_link: Confirmable? }
 
 export query compare(
   staff: Staff,
@@ -63,7 +64,11 @@ export query compare(
     }
   }
 
-  Comparison { question: Question(db, pair), standing }
+  Comparison {
+    question: Question(db, pair),
+    standing,
+    weak_link: confirming.weak_link_at(db, staff, pair),
+  }
 }
 
 // `known` is none while the pair is open.

@@ -5,6 +5,7 @@ import server/scenarios { TestClient, kill, move_clock, start }
 import ../share/whales { Verdict }
 import ./animals { give_nickname }
 import ./answers
+import ./confirming { confirming_call }
 import ./corrections { correct_to }
 import ./disputes
 import ./evidence { Evidence, Link }
@@ -55,6 +56,7 @@ type Step =
   | take_back(u8)
   | take_back_as(Who, u8)
   | dismiss_disputes
+  | confirm(Few)
   | correct(Few, Kind)
   | remove(Few)
   | remove_two(Few, Few)
@@ -179,6 +181,19 @@ fn Both.take_back(edit self, by: Who?, choice: u8) {
   }
 }
 
+fn Both.confirm(edit self, choice: Int) {
+  links = @model.weak_links()
+  if links.is_empty() { return }
+  (first, second) = links[choice % links.size].pair()
+  call = confirming_call(@client(:rae), first, second)
+  if @model.may_answer(:rae, (first, second)) and not @model.was_doubted_within(:rae, first) {
+    @client(:rae).send(call)
+    expect @model.answer(Claimed { who: :rae, first, second, verdict: :same })
+  } else {
+    expect @client(:rae).send(call) fails e and e.kind is :forbidden
+  }
+}
+
 fn Both.take(edit self, step: Step) {
   rae = @client(:rae)
   match step {
@@ -195,6 +210,7 @@ fn Both.take(edit self, step: Step) {
         @model.dismiss(who_is(it.author), (it.first, it.second))
       }
     }
+    :confirm(choice) => @confirm(choice)
     :correct(choice, kind) => {
       correct_to(rae, @sighting(choice), entry_for(appearances[kind], place: "Maui"))
       @model.change(@sighting(choice), appearances[kind])

@@ -6,6 +6,7 @@ import ./account_mail
 import ./animals
 import ./answers
 import ./comparing
+import ./confirming
 import ./corrections
 import ./disputes
 import ./matching
@@ -33,6 +34,7 @@ pub fn add(edit router: backend.Router) {
   animals.add_routes(edit router)
   answers.add_routes(edit router)
   comparing.add_routes(edit router)
+  confirming.add_routes(edit router)
   corrections.add_routes(edit router)
   disputes.add_routes(edit router)
   matching.add_routes(edit router)

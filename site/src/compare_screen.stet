@@ -1,7 +1,11 @@
-// Any two sightings, for a researcher. She can answer for them, or see which answers settle them.
+// Any two sightings, for a researcher. She can answer for them, or see which answers settle them
+// and confirm a weak link.
+import calls
+import widgets/toasts
 import ../../share/whales { pair_label }
 import ../../src/answers { ListedAnswer }
 import ../../src/comparing { Comparison }
+import ../../src/confirming { Confirmable }
 import ../../src/matching { Question }
 import ./conflict { Chain, finding }
 import ./layout { Shell }
@@ -50,10 +54,32 @@ view Findings(comparison: Comparison) {
             <WithdrawButton answer={answer} on.click={@withdrawing = answer}/>
           }
         </Chain>
+        if comparison.weak_link is some(link) { <Confirmation link={link}/> }
       </section>
     }
   </div>
   if @withdrawing is some(answer) {
     <WithdrawDialog answers={[answer]} on.close={@withdrawing = none}/>
+  }
+}
+
+view Confirmation(link: Confirmable) {
+  live decision = calls.deciding_on(link.answer)
+
+  <p><span class="badge warning">"Weak link"</span>" This match rests on one person."</p>
+  if link.obstacle is some(reason) {
+    <p class="muted">{reason}</p>
+  } else {
+    <div class="row">
+      <button
+        class="primary"
+        on.click={
+          await Server.confirming.confirm(@decision.seen)
+          toasts.show("Confirmed. Your “Same” has been saved.", kind: :success)
+        }
+      >
+        "Confirm"
+      </button>
+    </div>
   }
 }
