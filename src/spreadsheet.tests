@@ -17,7 +17,7 @@ Line is csv.Csv {
 // With its heading first.
 pub fn last_column(researcher: TestClient) -> List<Text> {
   sheet = researcher.get("/catalog.csv").body.utf8() else panic("it's text")
-  sheet.lines().map(line => Text(line.trim().cut_last(',').1 else ""))
+  csv.rows(sheet, ',').map(row => row[row.size - 1])
 }
 
 test "the spreadsheet has each animal's sightings in order, and is only for researchers"
