@@ -19,6 +19,7 @@ SIGHTINGS_EACH = 5
 FLANK_MARKINGS = """hooked_fin notched_fin white_fin_tip knuckles white_patch white_flipper barnacles
     diatoms rake_marks propeller_scars rope_scars shark_bites""".split()
 QUERY = {"search": "", "filter": "", "sort": "", "page": 1, "page_size": 25}
+TABLES = ["answers/mine", "answers/list", "sightings/list", "animals/list", "weak_links/list"]
 
 
 class Client:
@@ -75,6 +76,9 @@ def exercise(client):
     totals = client.timed("overview/totals")
     print(totals)
     assert (totals["sightings"], totals["animals"]) == (WHALES * SIGHTINGS_EACH, WHALES)
+    assert totals["weak_links"] == WHALES * (SIGHTINGS_EACH - 1)
+    assert client.timed("weak_links/list", query=QUERY)["total"] == totals["weak_links"]
+    assert client.timed("comparing/compare", one=1, other=2)["weak_link"]
     question = client.timed("matching/next")
     client.timed("matching/answer", seen=question, verdict="different")
     assert len(client.timed("animals/history", number=3)["sightings"]) == SIGHTINGS_EACH
@@ -83,8 +87,17 @@ def exercise(client):
     effect = client.timed("withdrawals/effect", ids=[2])
     client.timed("withdrawals/withdraw", seen=effect, reason="")
     assert client.call("overview/totals")["animals"] == WHALES + 1
+
+    # It's now a check's turn, but every weak link is her own, so it looks through both kinds.
+    answer_until_third_question(client)
+    assert client.timed("matching/next")
     flood_with_disputes(client, whales[1:])
     remove_named_sightings(client, whales[1:])
+
+
+def answer_until_third_question(client):
+    while client.call("answers/mine", query=QUERY)["total"] % 3 != 2:
+        client.call("matching/answer", seen=client.call("matching/next"), verdict="unsure")
 
 
 def flood_with_disputes(client, whales):
@@ -118,7 +131,7 @@ def long_requests():
     }
     for shape, text in shapes.items():
         yield shape, "comparing/search", {"number": 1, "typed": text}
-        for name in ["answers/mine", "answers/list", "sightings/list", "animals/list"]:
+        for name in TABLES:
             for part in ["search", "filter", "sort"]:
                 yield f"{part} of {shape}", name, {"query": {**QUERY, part: text}}
 
