@@ -3,15 +3,15 @@
 import ./disputes { is_disputed, was_different_refused }
 import ./doubts
 import ./pairs { Check, Pair }
-import ./state { AnswerId, State }
-import ./weak_links { is_weak_link }
+import ./state { State }
+import ./weak_links { is_weak_pair }
 
 pub spec fn is_check_due(db: State, user_id: Str, pair: Pair) -> Bool {
   is_worth_checking(db, user_id, pair) and not db.is_barred(user_id, pair)
 }
 
 pub spec fn is_worth_checking(db: State, user_id: Str, pair: Pair) -> Bool {
-  (any id: AnswerId { is_weak_link(db, id) and db.answers.row(id)?.pair == pair })
+  is_weak_pair(db, pair)
     and db.is_similar_pair(pair)
     and not db.was_doubted_within(user_id, pair.first)
     and not is_disputed(db, pair)
@@ -20,21 +20,26 @@ pub spec fn is_worth_checking(db: State, user_id: Str, pair: Pair) -> Bool {
 
 // Returns the checks that are due to her, along with any that she's barred from.
 pub fn worth_asking(db: State, user_id: Str) -> List<Check> {
-  claim every it: Check {
-    result.has(it)
-      == (is_worth_checking(db, user_id, it.pair) and it.share == db.overlap(it.pair).share())
+  claim every it in result {
+    is_worth_checking(db, user_id, it.pair) and it.share == db.share_in_common(it.pair)
+  }
+
+  claim every pair: Pair {
+    if is_worth_checking(db, user_id, pair) {
+      any it in result { it.pair == pair }
+    }
   }
 
   grouping = db.grouping()
   doubted = doubts.animals_doubted_within(db, grouping, user_id)
   disputed = disputes.disputed_pairs(db, grouping)
-  weak_links.all(db)
-    .map(link => link.pair)
-    .filter(pair => {
-      db.is_similar_pair(pair)
-        and not doubted.has(grouping.animal_of(pair.first))
-        and not disputed.has(pair)
-        and not was_different_refused(db, (pair.first, pair.second, user_id))
-    })
-    .map(pair => Check { pair, share: db.overlap(pair).share() })
+  wanted = weak_links.all(db).map(link => link.pair).filter(pair => {
+    db.is_similar_pair(pair)
+      and not doubted.has(grouping.animal_of(pair.first))
+      and not disputed.has(pair)
+      and not was_different_refused(db, (pair.first, pair.second, user_id))
+  })
+
+  prove every pair: Pair { wanted.has(pair) == is_worth_checking(db, user_id, pair) }
+  wanted.map(pair => Check { pair, share: db.overlap(pair).share() })
 }

@@ -54,9 +54,29 @@ pub spec fn is_disputed(db: State, pair: Pair) -> Bool {
 }
 
 pub fn disputed_pairs(db: State, grouping: Grouping) -> Set<Pair> {
+  proved require db.has_animals_of(grouping)
+  claim every pair: Pair { result.has(pair) == is_disputed(db, pair) }
+
+  rows = db.disputes.all().to_list()
   var found = Set<Pair>()
-  for ((first, second, _), dispute) in db.disputes.all().to_list() {
+  for at, ((first, second, author_id), dispute) in rows {
+    invariant every pair: Pair {
+      if found.has(pair) { is_disputed(db, pair) }
+    }
+
+    invariant every pair: Pair {
+      every (key, it) in rows[..at] {
+        if key.0 == pair.first
+            and key.1 == pair.second
+            and it.verdict == :different
+            and db.are_one_animal(pair.first, pair.second) {
+          found.has(pair)
+        }
+      }
+    }
+
     if dispute.verdict == :different and grouping.animal_of(first) == grouping.animal_of(second) {
+      prove db.disputes.row((first, second, author_id))?.verdict == Verdict.different
       found.add(Pair { first, second })
     }
   }

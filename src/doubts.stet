@@ -45,6 +45,11 @@ pub fn leave_out(db: State, user_id: Str, take open: List<Candidate>) -> List<Ca
 // Returns the animals that hold both sightings of a doubted answer of hers, which she doesn't
 // check.
 pub fn animals_doubted_within(db: State, grouping: Grouping, user_id: Str) -> Set<u32> {
+  proved require db.has_animals_of(grouping)
+  claim every it: u32 {
+    result.has(grouping.animal_of(it)) == db.was_doubted_within(user_id, it)
+  }
+
   doubted = doubted_pairs(db, user_id).filter(it => animals_of(grouping, it) is none)
   Set.of(doubted.map(it => grouping.animal_of(it.first)))
 }

@@ -177,3 +177,27 @@ pub proof fn only_matches_join_sightings(grouping: Grouping, first: u32, second:
     }
   }
 }
+
+pub proof fn only_a_match_gives_company(grouping: Grouping, sighting: u32) {
+  claim (any it in grouping.judgments {
+    it.is_same and (it.first == sighting or it.second == sighting)
+  })
+    or every other: u32 {
+      other == sighting or grouping.animal_of(other) != grouping.animal_of(sighting)
+    }
+
+  if not any it in grouping.judgments {
+    it.is_same and (it.first == sighting or it.second == sighting)
+  } {
+    prove matches_true_in(alone(sighting), grouping.judgments)
+  }
+}
+
+// The world that has just two whales: this sighting's, and one for all the rest.
+spec fn alone(sighting: u32) -> List<u32> {
+  claim every other: u32 {
+    whale_in(result, other) == if other == sighting { 1 } else { 0 }
+  }
+
+  range_list(0, 1 << 32).map(it => if u32.wrap(it) == sighting { 1 } else { 0 })
+}

@@ -11,6 +11,7 @@ import ./evidence { Evidence }
 import ./pairs { Candidate, Pair, Queue }
 import ./sightings { Card, all_looks, card_of }
 import ./state { Answer, State, a_match_joins_only_its_animals }
+import ./weak_links { is_weak_pair }
 
 pub data Question { first: Card, second: Card }
 
@@ -81,18 +82,52 @@ spec fn is_first_open_pair(db: State, user_id: Str, pair: Pair) -> Bool {
 spec fn is_first_check(db: State, user_id: Str, pair: Pair) -> Bool {
   is_check_due(db, user_id, pair) and every other: Pair {
     if is_check_due(db, user_id, other) {
-      (times_unsure(db, pair), db.overlap(pair).share())
-        <= (times_unsure(db, other), db.overlap(other).share())
+      (times_unsure(db, pair), db.share_in_common(pair))
+        <= (times_unsure(db, other), db.share_in_common(other))
     }
   }
 }
 
 fn next_open_pair(db: State, user: User, queue: Queue) -> Pair? {
-  queue.choose(doubts.leave_out(db, user.id, open_pairs_in(db)))
+  proved require is_queue_of(queue, db, user.id)
+  claim if db.answers_agree() {
+    if result is some(pair) {
+      is_first_open_pair(db, user.id, pair)
+    } else {
+      every pair: Pair { not is_due(db, user.id, pair) }
+    }
+  }
+
+  open = doubts.leave_out(db, user.id, open_pairs_in(db))
+  prove if db.answers_agree() {
+    every pair: Pair {
+      is_due(db, user.id, pair)
+        == (not queue.not_for_her.has(pair) and any it in open { it.pair == pair })
+    }
+  }
+
+  queue.choose(open)
 }
 
 fn next_check(db: State, user: User, queue: Queue) -> Pair? {
-  queue.choose_check(checks.worth_asking(db, user.id))?.pair
+  proved require is_queue_of(queue, db, user.id)
+  claim if result is some(pair) {
+    is_first_check(db, user.id, pair)
+  } else {
+    every pair: Pair { not is_check_due(db, user.id, pair) }
+  }
+
+  worth_asking = checks.worth_asking(db, user.id)
+  prove every pair: Pair {
+    if is_weak_pair(db, pair) { db.are_one_animal(pair.first, pair.second) }
+  }
+
+  prove every pair: Pair {
+    is_check_due(db, user.id, pair)
+      == (not queue.not_for_her.has(pair) and any it in worth_asking { it.pair == pair })
+  }
+
+  queue.choose_check(worth_asking)?.pair
 }
 
 // An open pair is due to someone if it's similar, and she isn't barred from it.
@@ -128,12 +163,13 @@ fn open_pairs_in(db: State) -> List<Candidate> {
   pairs.open_pairs(all_looks(db), db.grouping())
 }
 
-fn queue_for(db: State, user: User) -> Queue {
-  claim every pair: Pair {
-    result.not_for_her.has(pair) == db.has_had_say(user.id, pair)
-  }
+spec fn is_queue_of(queue: Queue, db: State, user_id: Str) -> Bool {
+  (every pair: Pair { queue.not_for_her.has(pair) == db.has_had_say(user_id, pair) })
+    and every pair: Pair { queue.times_unsure(pair) == times_unsure(db, pair) }
+}
 
-  claim every pair: Pair { result.times_unsure(pair) == times_unsure(db, pair) }
+fn queue_for(db: State, user: User) -> Queue {
+  claim is_queue_of(result, db, user.id)
 
   var queue = Queue { seed: crc.crc32(0, user.id) }
   rows = db.answers.all().to_list()

@@ -124,7 +124,15 @@ pub spec fn State.are_one_animal(self, one: SightingNumber, other: SightingNumbe
   }
 }
 
-spec fn State.matches_true_in(self, world: [u32]) -> Bool {
+pub spec fn State.has_animals_of(self, grouping: Grouping) -> Bool {
+  every one: SightingNumber {
+    every other: SightingNumber {
+      (grouping.animal_of(one) == grouping.animal_of(other)) == @are_one_animal(one, other)
+    }
+  }
+}
+
+pub spec fn State.matches_true_in(self, world: [u32]) -> Bool {
   every id: AnswerId {
     if @answers.row(id)?.judgment() is some(it) and it.is_same { is_true_in(world, it) }
   }

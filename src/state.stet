@@ -185,10 +185,27 @@ pub fn State.is_similar_pair(self, pair: Pair) -> Bool {
     and are_similar(first.description.look(pair.first), second.description.look(pair.second))
 }
 
+// In millionths, out of all the markings that either has.
+pub spec fn State.share_in_common(self, pair: Pair) -> Int {
+  one = @sightings.row(pair.first)?.description.markings else []
+  other = @sightings.row(pair.second)?.description.markings else []
+  if count_in_either(one, other) == 0 {
+    0
+  } else {
+    1_000_000 * count_in_both(one, other) / count_in_either(one, other)
+  }
+}
+
 pub fn State.overlap(self, pair: Pair) -> Overlap {
+  claim result.share() == @share_in_common(pair)
+
   first = @sightings.get(pair.first) else panic("that sighting isn't there")
   second = @sightings.get(pair.second) else panic("that sighting isn't there")
-  Overlap(first.description.look(pair.first), second.description.look(pair.second))
+  (one, other) = (first.description.look(pair.first), second.description.look(pair.second))
+  proof bits_count_markings(
+    one.markings, first.description.markings, other.markings, second.description.markings,
+  )
+  Overlap(one, other)
 }
 
 pub fn State.nicknames_on(self, number: SightingNumber) -> List<Nickname> {

@@ -2,7 +2,7 @@
 import ./judgments { whale_in }
 import ./pairs { Pair }
 import ./state { AnswerId }
-import ./union_find { join, root_of }
+import ./union_find { join, root_in, root_of }
 
 pub data Match { id: AnswerId, pair: Pair, author_id: Str }
 
@@ -38,8 +38,19 @@ pub fn unsupported(matches: [Match]) -> List<Match> {
 // `parents` has joined the matches of everyone who has none here. These are in order of author.
 // allow(may-not-terminate): each call gets fewer matches, and two levels halve them or end.
 fn unsupported_given(take parents: List<u32>, matches: [Match]) -> List<Match> {
+  claim every it: Match {
+    result.has(it) == (matches.has(it) and rests_on_author_given(old parents, it, matches))
+  }
+
   first = matches.first() else return []
   if matches.all(it => it.author_id == first.author_id) {
+    spec world = world_of(parents)
+    prove fits(world, parents)
+    prove every it in matches {
+      only_parts(world, it, matches)
+        == (root_in(parents, it.pair.first) != root_in(parents, it.pair.second))
+    }
+
     return matches.filter(it => root_of(parents, it.pair.first) != root_of(parents, it.pair.second))
   }
 
@@ -50,6 +61,11 @@ fn unsupported_given(take parents: List<u32>, matches: [Match]) -> List<Match> {
 
 // Splits them as near the middle as keeps each author's together, and leaves neither part empty.
 fn split_by_author(matches: [Match]) -> (List<Match>, List<Match>) {
+  claim every it: Match { matches.has(it) == (result.0.has(it) or result.1.has(it)) }
+  claim every one in result.0 {
+    every other in result.1 { one.author_id != other.author_id }
+  }
+
   (first, middle) = (matches[0].author_id, matches[matches.size / 2].author_id)
   (
     matches.filter(it => it.author_id == first or it.author_id < middle),
@@ -58,7 +74,38 @@ fn split_by_author(matches: [Match]) -> (List<Match>, List<Match>) {
 }
 
 fn joining(take parents: List<u32>, matches: [Match]) -> List<u32> {
-  for it in matches { join(edit parents, it.pair.first, it.pair.second) }
+  claim every world: List<u32> {
+    fits(world, result)
+      == (fits(world, old parents) and every it in matches { is_one_whale(world, it.pair) })
+  }
+
+  for at, it in matches {
+    invariant every world: List<u32> {
+      fits(world, parents)
+        == (fits(world, old parents)
+          and every done in matches[..at] { is_one_whale(world, done.pair) })
+    }
+
+    join(edit parents, it.pair.first, it.pair.second)
+  }
 
   parents
+}
+
+// Whether all the sightings in each of these sets are one whale.
+spec fn fits(world: [u32], parents: [u32]) -> Bool {
+  every sighting: u32 {
+    whale_in(world, root_in(parents, sighting)) == whale_in(world, sighting)
+  }
+}
+
+spec fn rests_on_author_given(parents: [u32], it: Match, matches: [Match]) -> Bool {
+  any world: List<u32> { fits(world, parents) and only_parts(world, it, matches) }
+}
+
+// The world in which each set is a whale of its own.
+spec fn world_of(parents: [u32]) -> List<u32> {
+  claim every sighting: u32 { whale_in(result, sighting) == root_in(parents, sighting) }
+
+  range_list(0, 1 << 32).map(sighting => root_in(parents, u32.wrap(sighting)))
 }

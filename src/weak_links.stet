@@ -8,7 +8,7 @@ import ./grouping { Grouping }
 import ./pairs { Overlap, Pair }
 import ./sightings { card_of }
 import ./state { AnswerId, SightingNumber, State }
-import ./support { Match, is_one_whale }
+import ./support { Match, is_one_whale, rests_on_author }
 
 pub data WeakLink { id: AnswerId, pair: Pair }
 
@@ -17,6 +17,10 @@ pub spec fn is_weak_link(db: State, id: AnswerId) -> Bool {
   db.answers.row(id) is some(it)
     and it.is_standing_match()
     and not are_joined_without(db, it.author_id, it.pair)
+}
+
+pub spec fn is_weak_pair(db: State, pair: Pair) -> Bool {
+  any id: AnswerId { is_weak_link(db, id) and db.answers.row(id)?.pair == pair }
 }
 
 // Whether they'd be one animal if all of this person's answers were withdrawn.
@@ -35,19 +39,63 @@ pub spec fn others_matches_true_in(world: [u32], db: State, user_id: Str) -> Boo
 }
 
 pub fn all(db: State) -> List<WeakLink> {
-  claim every link: WeakLink {
-    result.has(link) == (is_weak_link(db, link.id) and db.answers.row(link.id)?.pair == link.pair)
+  claim every link in result {
+    is_weak_link(db, link.id) and db.answers.row(link.id)?.pair == link.pair
+  }
+
+  claim every id: AnswerId {
+    if is_weak_link(db, id) {
+      any link in result { link.id == id }
+    }
   }
 
   rows = db.answers.all().to_list()
   var matches = List<Match>()
-  for (id, answer) in rows {
+  for at, (id, answer) in rows {
+    invariant every it in matches { is_saved(db, it) }
+    invariant every (done_id, done) in rows[..at] {
+      if done.is_standing_match() {
+        matches.has(Match { id: done_id, pair: done.pair, author_id: done.author_id })
+      }
+    }
+
     if answer.is_standing_match() {
       matches.push(Match { id, pair: answer.pair, author_id: answer.author_id })
     }
   }
 
+  prove are_all_the_matches(db, matches)
+  prove every it in matches { rests_on_author(it, matches) == is_weak_link(db, it.id) } by {
+    resting_is_being_weak(db, matches, it)
+  }
+
   support.unsupported(matches).map(it => WeakLink { id: it.id, pair: it.pair })
+}
+
+spec fn is_saved(db: State, it: Match) -> Bool {
+  db.answers.row(it.id) is some(saved)
+    and saved.is_standing_match()
+    and saved.pair == it.pair
+    and saved.author_id == it.author_id
+}
+
+spec fn are_all_the_matches(db: State, matches: [Match]) -> Bool {
+  (every it in matches { is_saved(db, it) }) and every id: AnswerId {
+    if db.answers.row(id) is some(saved) and saved.is_standing_match() {
+      any it in matches { it.id == id }
+    }
+  }
+}
+
+proof fn resting_is_being_weak(db: State, matches: [Match], it: Match) {
+  require are_all_the_matches(db, matches) and matches.has(it)
+  claim rests_on_author(it, matches) == is_weak_link(db, it.id)
+
+  prove every world: List<u32> {
+    others_matches_true_in(world, db, it.author_id) == every other in matches {
+      other.author_id == it.author_id or is_one_whale(world, other.pair)
+    }
+  }
 }
 
 pub data ListedLink {
