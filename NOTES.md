@@ -1,14 +1,14 @@
 # Notes
 
 ## Open questions
-- Should a volunteer's "same" count if her check stopped being due while it was on her screen? It's saved, as any answer is that agrees with the others. So someone who was doubted within an animal can still give a second opinion in it that way, or with a script, though Match won't offer it and Confirm refuses it.
-- Where does a weak link between a left and a right side go in the list? Its markings are counted like any other pair's, so four that are ticked on both sides are 4 of 4, and the row says that the sides differ.
+- Should a "Same whale" that contradicts the standing answers be listed as a dispute? It is, once, as her "same" for the two sightings that she's shown were told apart, since any other refused answer is. None of its matches is saved.
+- What should "Same whale" do if her own "unsure" stands for a pair that it would match? It saves nothing, and tells her to withdraw that answer first, since it may neither change an earlier answer nor give her two for one pair.
 
 ## Rules that must always hold
 Who may do what:
 - A visitor can only join or sign in. Whoever joins is a volunteer.
 - A volunteer sees the pairs that she's asked about, her own answers, the answers that one of hers conflicts with, and the catalog's totals. She can't browse the catalog, sees neither the list of weak links nor any animal's status, learns nothing from a wrong guess at a question, and never sees a researcher's field notes or anyone's email address.
-- A researcher can also enter, correct and remove sightings, browse everything, compare any two sightings, withdraw anyone's answer, confirm a weak link, and invite or disable volunteers.
+- A researcher can also enter, correct and remove sightings, browse everything, compare any two sightings, withdraw anyone's answer, confirm a weak link, use "Same whale", and invite or disable volunteers.
 - An admin can also give out roles.
 - No account gets a name that another has, ignoring letter case, spaces at the ends and repeated spaces. Accounts that already share one keep it.
 
@@ -25,6 +25,7 @@ The catalog:
 - A volunteer only answers for two similar sightings of the same side.
 - "Unsure" settles nothing.
 - Nobody answers under someone else's account, or has two standing answers for one pair.
+- "Same whale" saves all of its matches or none, and changes no earlier answer.
 - An answer is never edited or erased. It can only be withdrawn, once, and the record says who did that.
 - Only a researcher withdraws someone else's answer.
 - A standing answer is always about the side and the markings that its author saw.
@@ -43,7 +44,7 @@ The catalog:
 - A refused "different" keeps that check from her until either sighting gets another side or markings, even if the dispute is dismissed or she answers otherwise. Disputes that had ended before checks existed left no record, and keep nothing from her.
 - While both checks and open pairs are due to her, she gets a check when she has had 2, 5, 8 and so on answers saved, counting withdrawn ones. Otherwise she gets whichever kind is due.
 - Among checks, the fewest standing "unsure" answers come first, and then the lowest share of markings in common. Ties come in a different order for each volunteer.
-- The pair on a volunteer's screen stays there until she answers. If others have settled it meanwhile, an answer that agrees with them is saved too.
+- The pair on a volunteer's screen stays there until she answers. If others have settled it meanwhile, an answer that agrees with them is saved too. So her "same" counts even if its check stopped being due while it was on her screen.
 - S, D and U answer the pair that's being asked, even while the focus is in the header, but never while she types in a field or a dialog is open.
 - A session is a volunteer's run of answers with no pause of 30 minutes.
 - A volunteer can take back her own answer for 10 minutes, and may then answer again, unless a doubt bars her from that pair. She's asked it again at once if it's open, or is a check that's due to her.
@@ -61,9 +62,13 @@ The catalog:
 - A refused answer changes no animal, but researchers see it on their home page whenever the standing answers rule it out, until one dismisses it, its author answers otherwise, or one of its sightings gets another side or markings or is removed. So a dispute that a withdrawal has ended comes back when a later answer rules it out again.
 - Disputes are listed newest first, 20 to a page, and any of them can be reviewed or dismissed by itself.
 - An animal's status is the first that fits of "Seen once", "Disputed" (a listed dispute has both of its sightings in it), "Unconfirmed" (it has a weak link) and "Confirmed". Researchers see it in its history, which marks the weak links, in Animals, which can be filtered by it, and in the spreadsheet's last column.
-- Everyone's home page gives the number of weak links. Researchers get a list of them in pages, with the lowest share of markings in common first, and ties by the sightings' numbers.
+- Everyone's home page gives the number of weak links. Researchers get a list of them in pages, with the lowest share of markings in common first, and ties by the sightings' numbers. One between different sides is ranked by its markings like any other, and its row says that the sides differ.
 - Confirm, on a weak link's comparison, saves a researcher's own "same", even for different sides or a disputed pair, and ends nobody's dispute but hers. She can't confirm if she's barred from the pair, or was doubted within that animal.
 - If the match that she saw has been withdrawn, Confirm saves nothing and says so, even if someone else has matched the pair since. If it has only been confirmed by someone else, her answer is saved too.
+- "Same whale", in Sightings, makes two or more selected sightings one animal, whatever their sides and markings. It takes the lowest-numbered, and saves her own "same" with each of the others, in number order, that isn't by then in its animal. These are ordinary answers. She's then taken to the animal's history and told how many were saved, or else told that they're already one animal.
+- "Same whale" saves nothing if any two of the sightings' animals have been told apart, and shows her the standing answers that do so. That's a dispute, unless she's barred from the pair that she's shown.
+- "Same whale" saves no answer or dispute if she's barred from a pair that it would match, or if her "same" or "different" about any two of the animals was doubted. She's told which pair.
+- If a sighting has been removed since the "Same whale" dialog opened, or its date, place, side, markings or remarks are no longer as they were, nothing is saved, and she's asked to look again. As with Remove, a change to the field notes alone doesn't stop it.
 - A nickname belongs to the sighting that its animal was numbered by when it was given. It goes where that sighting goes, and an animal that has several shows them all until it's renamed.
 - A removed sighting's nicknames pass to the lowest-numbered sighting that's left of the animal as it was just before the removal, beside any that this one has.
 - A search goes by the first 200 characters that were typed.
