@@ -69,9 +69,30 @@ pub fn reason_barred(db: State, user_id: Str, pair: Pair) -> Text? {
     return "Your answer for this pair was withdrawn, so it's for someone else now."
   }
 
-  if not Doubts(db, user_id).cover(pair) { return none }
+  if Doubts(db, user_id).cover(pair) { left_to_others(pair) } else { none }
+}
+
+fn left_to_others(pair: Pair) -> Text {
   label = pair_label(pair.first, pair.second)
   "Your answer about the whales in {label} was withdrawn, so that pair is for someone else."
+}
+
+// Returns why she can't match the first of these sightings with each of the others, if she can't. A
+// doubt about any two of their animals stops her, since her matches would join those.
+pub fn reason_not_to_join(db: State, user_id: Str, sightings: [SightingNumber]) -> Text? {
+  if doubts.pair_among(db, user_id, sightings) is some(pair) { return left_to_others(pair) }
+
+  others = Set.of(sightings[1..])
+  own = db.answers.all_with_key(it => it.author, user_id).values()
+  earlier = try own.first_where(it => {
+    it.pair.first == sightings[0]
+      and others.has(it.pair.second)
+      and bars_another_answer(user_id, it)
+  })
+
+  if earlier.withdrawal is not none { return left_to_others(earlier.pair) }
+  label = pair_label(earlier.pair.first, earlier.pair.second)
+  "You've already answered “{earlier.verdict.label}” for {label}. Withdraw that answer first."
 }
 
 pub spec fn may_confirm(db: State, user_id: Str, pair: Pair) -> Bool {

@@ -9,6 +9,7 @@ import ./matching { add_look_alikes, answer_next, answering, say }
 import ./people { id_of, invited }
 import ./sightings { Entry, entry }
 import ./reset { reset_password }
+import ./same_whale { marking }
 import ./sample
 import ./corrections
 
@@ -44,6 +45,7 @@ test "only researchers can tell what a volunteer's email address is" with scenar
     expect bo.send(correcting) fails e and e.kind is :forbidden
     expect anonymous().send(correcting) fails e and e.kind is :signed_out
     try_to_load_sample(bo)
+    try_to_mark(bo, admin)
   })
 }
 
@@ -67,6 +69,7 @@ test "a refusal names the authors of other answers, but doesn't give away their 
     expect bo.send(answering(1, 2, :different)) is :refused(shown)
       and shown.links.map(it => it.answer.author) == ["Ann"]
     try_to_load_sample(bo)
+    try_to_mark(bo, admin)
   }, except: with_her_password)
 }
 
@@ -81,6 +84,13 @@ fn answer_as_ann(admin: TestClient, mailbox: Str) -> Reply {
 fn try_to_load_sample(volunteer: TestClient) {
   expect volunteer.send(Server.sample.load()) fails e and e.kind is :forbidden
   expect anonymous().send(Server.sample.load()) fails e and e.kind is :signed_out
+}
+
+// Nor can it guess two sightings' cards.
+fn try_to_mark(volunteer: TestClient, admin: TestClient) {
+  call = marking(admin, [1, 2])
+  expect volunteer.send(call) fails e and e.kind is :forbidden
+  expect anonymous().send(call) fails e and e.kind is :signed_out
 }
 
 test "a volunteer can't tell what's in a sighting's field notes" with scenarios {
@@ -103,6 +113,7 @@ test "a volunteer can't tell what's in a sighting's field notes" with scenarios 
     say(admin, 1, 2, :same)
     expect bo.send(answering(1, 2, :different)) is :refused(_)
     try_to_load_sample(bo)
+    try_to_mark(bo, admin)
     reset_password("cy")
   })
 }
@@ -137,6 +148,7 @@ const need_more_set_up: List<Str> = [
   "POST /_calls/people/set_role",
   "POST /_calls/people/withdraw",
   "POST /_calls/reset/set_password",
+  "POST /_calls/same_whale/mark",
   "POST /_calls/sessions/take_back",
   "POST /_calls/withdrawals/withdraw",
 ]
@@ -149,6 +161,7 @@ const only_for_researchers: List<Text> = [
   "/_calls/corrections/*",
   "/_calls/disputes/*",
   "/_calls/people/*",
+  "/_calls/same_whale/*",
   "/_calls/sample/*",
   "/_calls/sighting_details/*",
   "/_calls/sightings/*",
@@ -172,6 +185,7 @@ fn set_up_users(name: Str) -> Customer {
     (invited("clerk-{name}", :researcher), invited("left-{name}", :researcher))
   add_look_alikes(admin, 4)
   flukes = admin.send(Server.sightings.add(entry([:dark_spots], side: :flukes)))
+  _ = admin.send(marking(admin, [flukes - 3, flukes]))
 
   // This leaves a weak link to confirm, and a dispute to dismiss.
   say(user, flukes - 2, flukes - 1, :same)

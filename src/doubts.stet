@@ -42,6 +42,11 @@ pub fn leave_out(db: State, user_id: Str, take open: List<Candidate>) -> List<Ca
   open
 }
 
+// Returns two of these sightings that a doubt keeps her from joining, if there are any.
+pub fn pair_among(db: State, user_id: Str, sightings: [u32]) -> Pair? {
+  pairs.first_across(db.grouping(), sightings, doubted_pairs(db, user_id))
+}
+
 // Returns the animals that hold both sightings of a doubted answer of hers, which she doesn't
 // check.
 pub fn animals_doubted_within(db: State, grouping: Grouping, user_id: Str) -> Set<u32> {

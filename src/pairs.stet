@@ -15,6 +15,19 @@ pub fn Pair.between(one: u32, other: u32) -> Pair? {
 
 pub fn Pair.has(self, sighting: u32) -> Bool { @first == sighting or @second == sighting }
 
+// Finds the first of `links` that runs between the animals of two of these sightings, and returns
+// those two.
+pub fn first_across(grouping: Grouping, sightings: [u32], links: [Pair]) -> Pair? {
+  by_animal = Map.of(sightings, it => (grouping.animal_of(it), it))
+  for link in links {
+    one = by_animal.get(grouping.animal_of(link.first)) else continue
+    other = by_animal.get(grouping.animal_of(link.second)) else continue
+    if one != other { return Pair.between(one, other) }
+  }
+
+  none
+}
+
 // What sightings are compared by. Every two are compared, so the markings are kept as bits.
 pub data Look { sighting: u32, side: Side, markings: u32 }
 

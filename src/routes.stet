@@ -13,6 +13,7 @@ import ./matching
 import ./overview
 import ./people
 import ./reset
+import ./same_whale
 import ./sample
 import ./sessions
 import ./sighting_details
@@ -41,6 +42,7 @@ pub fn add(edit router: backend.Router) {
   overview.add_routes(edit router)
   people.add_routes(edit router)
   reset.add_routes(edit router)
+  same_whale.add_routes(edit router)
   sample.add_routes(edit router)
   sessions.add_routes(edit router)
   sighting_details.add_routes(edit router)
