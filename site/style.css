@@ -28,6 +28,7 @@ fieldset[name=code] { display: contents }
 .facts { display: grid; grid-template-columns: max-content 1fr; align-content: start; align-items: baseline; gap: 0.75rem 1.5rem }
 .facts > * { margin: 0 }
 .facts dt { color: var(--muted-foreground); font-weight: normal }
+.same-whale .list { max-height: 50dvh; overflow-y: auto }
 .checklist { display: grid; grid-template-columns: repeat(auto-fill, minmax(13rem, 1fr)); gap: 0.6rem 1rem }
 
 /* Each answer has one color everywhere. */

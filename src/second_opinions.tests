@@ -17,18 +17,18 @@ import ./withdrawals { withdraw_answers }
 
 with scenarios, test_tabs
 
-const four: List<Marking> = [:knuckles, :barnacles, :diatoms, :rope_scars]
+pub const four: List<Marking> = [:knuckles, :barnacles, :diatoms, :rope_scars]
 
 // Rae is a researcher, and the others are volunteers.
-data Cast { rae: TestClient, ann: TestClient, bo: TestClient, cy: TestClient }
+pub data Cast { rae: TestClient, ann: TestClient, bo: TestClient, cy: TestClient }
 
-fn Cast.match_up(self, person: TestClient, first: Int, second: Int) {
+pub fn Cast.match_up(self, person: TestClient, first: Int, second: Int) {
   judge(person, @rae, first, second, :same)
 }
 
-fn alike(count: Int) -> List<Entry> { List.filled(count, entry(four)) }
+pub fn alike(count: Int) -> List<Entry> { List.filled(count, entry(four)) }
 
-fn play_with(entries: [Entry], scene: fn(Cast)) {
+pub fn play_with(entries: [Entry], scene: fn(Cast)) {
   play(() => {
     rae = signed_in("admin")
     for typed in entries { _ = rae.send(Server.sightings.add(typed)) }
@@ -36,11 +36,11 @@ fn play_with(entries: [Entry], scene: fn(Cast)) {
   })
 }
 
-fn is_caught_up(person: TestClient) -> Bool {
+pub fn is_caught_up(person: TestClient) -> Bool {
   person.open_tab("/match").is_visible("You're all caught up")
 }
 
-fn listed_links(rae: TestClient) -> List<Text> { column(rae.open_tab("/weak-links"), 1) }
+pub fn listed_links(rae: TestClient) -> List<Text> { column(rae.open_tab("/weak-links"), 1) }
 
 test "a second \"same\" confirms an animal, until it's taken back" {
   play_with(alike(2), cast => {

@@ -7,6 +7,7 @@ import ../../share/whales { Side, sighting_label }
 import ../../src/corrections
 import ../../src/sightings { Card }
 import ./layout { Shell }
+import ./same_whale_dialog { SameWhaleDialog }
 import ./sketch { Sketch }
 
 view SightingsScreen(
@@ -52,6 +53,9 @@ view SightingsScreen(
     on.query: (@search, @filter, @sort, @page, @page_size) = value.parts(),
   )
 
+  // The dialog keeps its own list, so that it stays as it was if a row changes or goes.
+  var marking: List<Card>? = none
+
   task live { await Server.follow_changes() }
 
   <title>"Sightings"</title>
@@ -61,12 +65,20 @@ view SightingsScreen(
   </header>
   <DataTable table={@table} label="Sightings" empty="No sightings have been entered yet.">
     view buttons() {
+      if @table.selected_rows().size >= 2 {
+        <button on.click={@marking = @table.selected_rows().sorted_by(card => card.number)}>
+          "Same whale"
+        </button>
+      }
       if not @table.selected_rows().is_empty() {
         <RemoveButton cards={@table.selected_rows()} on.done={@table.clear_selection()}/>
       }
     }
     view cell(card, field) { <Cell card={card} field={field}/> }
   </DataTable>
+  if @marking is some(cards) {
+    <SameWhaleDialog cards={cards} on.close={@marking = none}/>
+  }
 }
 
 view RemoveButton(cards: List<Card>, on.done) {

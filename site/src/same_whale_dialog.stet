@@ -1,0 +1,87 @@
+// Lists the sightings that a researcher has selected, and asks whether they're one whale.
+import calls
+import locale
+import router
+import widgets/dialog
+import widgets/toasts
+import ../../share/whales { animal_label, pair_label, sighting_label }
+import ../../src/evidence { Evidence }
+import ../../src/same_whale
+import ../../src/sightings { Card }
+import ./conflict { Chain, finding }
+import ./sketch { Sketch }
+
+// `cards` are as they were when it opened, so the server can tell if one has changed since.
+pub view SameWhaleDialog(cards: List<Card>, on.close) {
+  live decision = calls.deciding_on(cards)
+  live title = "Are these {cards.size} sightings the same whale?"
+  var refusal: Evidence? = none
+
+  fn accept() {
+    marked = await Server.same_whale.mark(@decision.seen) catch error {
+      if error.code == "changed_elsewhere" { await on.close() }
+      fail error
+    }
+
+    match marked {
+      :one_animal(animal, 0) => {
+        toasts.show("These are already one animal, {animal_label(animal)}, so nothing was saved.")
+        await on.close()
+      }
+      :one_animal(animal, matches) => {
+        toasts.show("{matches.with_noun("match was", "matches were")} saved.", kind: :success)
+        router.push("/animals/{animal}")
+      }
+      :refused(evidence) => @refusal = evidence
+    }
+  }
+
+  if @refusal is some(evidence) {
+    <Refusal evidence={evidence} on.close={on.close()}/>
+  } else {
+    <dialog.Dialog class="same-whale" aria-label={@title} on.close={on.close()}>
+      <form on.submit={await accept()}>
+        <hgroup>
+          <h2>{@title}</h2>
+          <p>
+            "They'll be one animal, along with everything that's already matched to any of them."
+          </p>
+        </hgroup>
+        <ul class="list" aria-label="Selected sightings" tabindex="0">
+          for card in cards { <SightingRow card={card}/> }
+        </ul>
+        <footer>
+          <button class="primary">"Make them one animal"</button>
+          <button type="button" on.click={on.close()}>"Cancel"</button>
+        </footer>
+      </form>
+    </dialog.Dialog>
+  }
+}
+
+view SightingRow(card: Card) {
+  <li class="with-thumbnail">
+    <Sketch side={card.side} markings={card.markings}/>
+    <div>
+      <strong>"{sighting_label(card.number)} · {card.side.label}"</strong>
+      <small>"{card.place}, {locale.date(card.date)}"</small>
+    </div>
+  </li>
+}
+
+view Refusal(evidence: Evidence, on.close) {
+  live first = evidence.start.number
+  live last = evidence.links.last()?.to.number else @first
+
+  <dialog.AlertDialog class="conflict" aria-label="No match was saved" on.close={on.close()}>
+    <div class="stack">
+      <h2>"No match was saved"</h2>
+      <p>"By the answers so far, {finding(evidence)}."</p>
+      <Chain evidence={evidence}/>
+      <div class="row">
+        <button class="primary" autofocus on.click={on.close()}>"Close"</button>
+        <a class="button" href="/compare/{@first}/{@last}">"Review {pair_label(@first, @last)}"</a>
+      </div>
+    </div>
+  </dialog.AlertDialog>
+}
