@@ -13,6 +13,8 @@ import ./grouping { Few }
 import ./matching { Question, answering, next_pair, play_with_look_alikes, say }
 import ./model { Appearance, Claimed, Model, Who }
 import ./overview { Totals }
+import ./people { invited }
+import ./same_whale { marking }
 import ./sessions
 import ./sighting_details
 import ./sightings { Card, Entry, entry }
@@ -53,10 +55,12 @@ type Step =
   | answer_next(Who, Verdict)
   | withdraw([u8; 3])
   | withdraw_one(u8)
+  | withdraw_as_sam(u8)
   | take_back(u8)
   | take_back_as(Who, u8)
   | dismiss_disputes
   | confirm(Few)
+  | mark([Few; 4])
   | correct(Few, Kind)
   | remove(Few)
   | remove_two(Few, Few)
@@ -68,8 +72,15 @@ type Step =
 // Answers come four at a time, so that they outnumber withdrawals.
 data Round { answers: [(Who, Few, Few, Verdict); 4], step: Step }
 
-// The server, through a client for each of `Who`, and the model.
-data Both { clients: List<TestClient>, model: Model = Model {} }
+// The server, through a client for each of `Who` and for a second researcher, and the model.
+data Both { clients: List<TestClient>, sam: TestClient, model: Model = Model {} }
+
+fn Both.new() -> Both {
+  Both {
+    clients: [joined("ann"), joined("bo"), signed_in("admin")],
+    sam: invited("sam", :researcher).0,
+  }
+}
 
 fn Both.client(self, who: Who) -> TestClient { @clients[Int(who)] }
 
@@ -146,12 +157,12 @@ fn expect_chain_against(model: Model, refused: Claimed, evidence: Evidence) {
   expect not shown.could_be(refused.first, refused.second, refused.verdict)
 }
 
-fn Both.withdraw(edit self, choices: [u8]) {
+fn Both.withdraw(edit self, choices: [u8], is_by_rae: Bool = true) {
   standing = @model.standing_ids().reversed()
   if standing.is_empty() { return }
   ids = choices.map(choice => standing[Int(choice) % standing.size])
   before = @model.animals()
-  for id in ids { @model.withdraw(id) }
+  for id in ids { @model.withdraw(id, is_by_rae) }
   after = @model.animals()
 
   effect = @client(:rae).send(Server.withdrawals.effect(ids))
@@ -163,7 +174,8 @@ fn Both.withdraw(edit self, choices: [u8]) {
   pairs = Set.of(lost.map(it => it.pair()))
   reopened = pairs.count(it => @model.is_open(it.0, it.1))
   expect (effect.reopened, effect.still_known) == (reopened, pairs.size - reopened)
-  @client(:rae).send(Server.withdrawals.withdraw(Seen.of(effect), ""))
+  researcher = if is_by_rae { @client(:rae) } else { @sam }
+  researcher.send(Server.withdrawals.withdraw(Seen.of(effect), ""))
 }
 
 // With nobody named, it's the answer's author who tries.
@@ -194,6 +206,30 @@ fn Both.confirm(edit self, choice: Int) {
   }
 }
 
+// This may name a sighting twice.
+fn Both.mark(edit self, choices: [Few]) {
+  numbers = choices.map(choice => @sighting(choice))
+  if Set.of(numbers).size < 2 { return }
+  (rae, count) = (@client(:rae), @model.mark(numbers))
+  marked = rae.send(marking(rae, numbers)) catch e {
+    expect e.kind is :forbidden and count is none and @model.is_barred_among(:rae, numbers)
+    return
+  }
+
+  match marked {
+    :one_animal(animal, matches) => {
+      expect count == matches and animal == @model.animal_with(numbers[0])[0]
+    }
+    :refused(evidence) => {
+      (first, second) = (evidence.start.number, evidence.links.last()?.to.number else never)
+      expect count is none and numbers.has(first) and numbers.has(second)
+      claimed = Claimed { who: :rae, first, second, verdict: :same }
+      expect_chain_against(@model, claimed, evidence)
+      if @model.may_answer(:rae, (first, second)) { expect not @model.answer(claimed) }
+    }
+  }
+}
+
 fn Both.take(edit self, step: Step) {
   rae = @client(:rae)
   match step {
@@ -202,6 +238,7 @@ fn Both.take(edit self, step: Step) {
     }
     :withdraw(choices) => @withdraw(choices)
     :withdraw_one(choice) => @withdraw([choice])
+    :withdraw_as_sam(choice) => @withdraw([choice], is_by_rae: false)
     :take_back(choice) => @take_back(none, choice)
     :take_back_as(who, choice) => @take_back(who, choice)
     :dismiss_disputes => {
@@ -211,6 +248,7 @@ fn Both.take(edit self, step: Step) {
       }
     }
     :confirm(choice) => @confirm(choice)
+    :mark(choices) => @mark(choices)
     :correct(choice, kind) => {
       correct_to(rae, @sighting(choice), entry_for(appearances[kind], place: "Maui"))
       @model.change(@sighting(choice), appearances[kind])
@@ -285,7 +323,7 @@ test "the catalog and the questions always follow from the answers that stand" (
   set_time_limit(5m)
   are_all_alike = each(true, false)
   play(() => {
-    var both = Both { clients: [joined("ann"), joined("bo"), signed_in("admin")] }
+    var both = Both()
     for kind in kinds {
       both.enter(appearances[if are_all_alike { 0 } else { kind }])
     }
@@ -299,6 +337,28 @@ test "the catalog and the questions always follow from the answers that stand" (
       }
 
       both.take(step)
+      both.expect_to_agree()
+    }
+  })
+}
+
+// Above, most pairs are soon settled. Here the answers are few, and some of Rae's are doubted.
+test "marking sightings as one whale is the same as matching them one at a time" (
+  answers: [(Who, Few, Few, Verdict, Bool); 4],
+  selections: [[Few; 4]; 2],
+) with scenarios {
+  set_time_limit(5m)
+  play(() => {
+    var both = Both()
+    for _ in 0..5 { both.enter(appearances[0]) }
+    for (who, one, other, verdict, is_doubted) in answers {
+      if one == other { continue }
+      both.answer(who, (min(one, other) + 1, max(one, other) + 1), verdict)
+      if is_doubted { both.withdraw([0], is_by_rae: false) }
+    }
+
+    for choices in selections {
+      both.mark(choices)
       both.expect_to_agree()
     }
   })

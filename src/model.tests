@@ -5,7 +5,7 @@ import ../share/whales { AnimalStatus, Marking, Side, Verdict }
 import ./grouping { some_world_fits }
 import ./judgments { Judgment }
 
-// Only Rae is a researcher.
+// Of these, only Rae is a researcher.
 pub type Who = ann | bo | rae
 
 pub data Appearance { side: Side, markings: List<Marking> }
@@ -106,6 +106,10 @@ pub fn Model.may_answer(self, who: Who, pair: (u32, u32)) -> Bool {
   not has_spoken and not @is_left_to_others(who, pair) and @may_compare(who, pair)
 }
 
+pub fn Model.is_barred_among(self, who: Who, numbers: [u32]) -> Bool {
+  numbers.any(one => numbers.any(other => one < other and not @may_answer(who, (one, other))))
+}
+
 // Whether it has a sighting in each of two animals that hold those of a doubted answer of hers.
 fn Model.is_left_to_others(self, who: Who, pair: (u32, u32)) -> Bool {
   for Said { claimed, fate, .. } in @record {
@@ -167,9 +171,25 @@ pub fn Model.answer(edit self, claimed: Claimed) -> Bool {
   is_possible
 }
 
-pub fn Model.withdraw(edit self, id: Int) {
+// Rae's "Same whale", one match at a time. Returns how many there were, or else keeps none of them.
+pub fn Model.mark(edit self, numbers: [u32]) -> Int? {
+  var trial = copy self, count = 0
+  lowest = numbers.min() else never
+  for number in numbers.sorted() {
+    if trial.animal_with(lowest).has(number) { continue }
+    claimed = Claimed { who: :rae, first: lowest, second: number, verdict: :same }
+    if not trial.may_answer(:rae, claimed.pair()) or not trial.answer(claimed) { return none }
+    count += 1
+  }
+
+  self = trial
+  count
+}
+
+// Another researcher, who never answers, can doubt Rae too.
+pub fn Model.withdraw(edit self, id: Int, is_by_rae: Bool) {
   edit said = @record[id - 1]
-  said.fate = if said.claimed.who == :rae { :dropped } else { :doubted }
+  said.fate = if is_by_rae and said.claimed.who == :rae { :dropped } else { :doubted }
 }
 
 // Returns whether she could.
