@@ -171,19 +171,21 @@ spec fn is_listed_if_open(open: [Candidate], grouping: Grouping, one: Look, othe
 // Counts the other open pairs that one more judgment would settle.
 pub fn count_spared(looks: [Look], before: Grouping, judgment: Judgment) -> Int {
   after = Grouping(before.judgments + [judgment])
+  asked = Pair.between(judgment.first, judgment.second)
 
-  // Only a pair that has a sighting of one of these animals can be affected.
-  animals = [after.animal_of(judgment.first), after.animal_of(judgment.second)]
-  is_affected = looks.map(look => animals.has(after.animal_of(look.sighting)))
+  // Each such pair has a sighting in one of these two animals, and what's settled for one sighting
+  // is settled for its whole animal. Those between the two are counted from the first.
+  animals = [before.animal_of(judgment.first), before.animal_of(judgment.second)]
   var count = 0
-  for i, one in looks {
-    if not is_affected[i] { continue }
-    for j, other in looks {
-      if (is_affected[j] and j <= i) or not are_similar(one, other) { continue }
-      (a, b) = (one.sighting, other.sighting)
-      is_asked = Pair.between(a, b) == Pair.between(judgment.first, judgment.second)
-      if not is_asked and before.known_same(a, b) is none and after.known_same(a, b) is not none {
-        count += 1
+  for animal in animals {
+    members = looks.filter(it => before.animal_of(it.sighting) == animal)
+    for other in looks {
+      if before.animal_of(other.sighting) != animals[0]
+          and after.known_same(animal, other.sighting) is not none
+          and before.known_same(animal, other.sighting) is none {
+        count += members.count(it => {
+          are_similar(it, other) and Pair.between(it.sighting, other.sighting) != asked
+        })
       }
     }
   }

@@ -16,6 +16,7 @@ import time
 
 WHALES = int(sys.argv[1]) if len(sys.argv) > 1 else 400
 SIGHTINGS_EACH = 5
+LARGEST_PAGE = 1000
 FLANK_MARKINGS = """hooked_fin notched_fin white_fin_tip knuckles white_patch white_flipper barnacles
     diatoms rake_marks propeller_scars rope_scars shark_bites""".split()
 QUERY = {"search": "", "filter": "", "sort": "", "page": 1, "page_size": 25}
@@ -93,6 +94,8 @@ def exercise(client):
     assert client.timed("matching/next")
     flood_with_disputes(client, whales[1:])
     remove_named_sightings(client, whales[1:])
+    for count in [3, 100, LARGEST_PAGE]:
+        mark_as_one_whale(client, rng, count)
 
 
 def answer_until_third_question(client):
@@ -119,6 +122,17 @@ def remove_named_sightings(client, whales):
     first, second = whales[-1][:2]
     animal = client.call("animals/history", number=second["number"])["animal"]
     assert animal["nicknames"] == [f"Whale {first['number']}"]
+
+
+def mark_as_one_whale(client, rng, count):
+    cards = []
+    while len(cards) < count:
+        cards += add_whale(client, rng)
+
+    print(f"Marking {count} sightings")
+    marked = client.timed("same_whale/mark", seen=cards[:count])
+    assert marked == {"one_animal": [cards[0]["number"], count - 1]}, marked
+    assert len(client.timed("animals/history", number=cards[0]["number"])["sightings"]) == count
 
 
 def long_requests():
