@@ -80,6 +80,14 @@ fn left_to_others(pair: Pair) -> Text {
 // Returns why she can't match the first of these sightings with each of the others, if she can't. A
 // doubt about any two of their animals stops her, since her matches would join those.
 pub fn reason_not_to_join(db: State, user_id: Str, sightings: [SightingNumber]) -> Text? {
+  proved require sightings.size > 0
+  claim (result is none) == every it: Pair {
+    not (db.was_doubted_about(user_id, it) and db.is_across(it, sightings))
+      and not (it.first == sightings[0]
+        and sightings[1..].has(it.second)
+        and db.has_had_say(user_id, it))
+  }
+
   if doubts.pair_among(db, user_id, sightings) is some(pair) { return left_to_others(pair) }
 
   others = Set.of(sightings[1..])

@@ -44,6 +44,10 @@ pub fn leave_out(db: State, user_id: Str, take open: List<Candidate>) -> List<Ca
 
 // Returns two of these sightings that a doubt keeps her from joining, if there are any.
 pub fn pair_among(db: State, user_id: Str, sightings: [u32]) -> Pair? {
+  claim (result is none) == every it: Pair {
+    not (db.was_doubted_about(user_id, it) and db.is_across(it, sightings))
+  }
+
   pairs.first_across(db.grouping(), sightings, doubted_pairs(db, user_id))
 }
 

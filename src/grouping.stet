@@ -100,6 +100,17 @@ pub spec fn Grouping.tells_apart(self, judgment: Judgment, first: u32, second: u
   tells_apart(@animals, judgment, (one, other)) or tells_apart(@animals, judgment, (other, one))
 }
 
+pub spec fn Grouping.is_with_any(self, sighting: u32, others: [u32]) -> Bool {
+  any it in others { @animal_of(it) == @animal_of(sighting) }
+}
+
+// Whether these are in two animals, each of which has one of the sightings.
+pub spec fn Grouping.is_across(self, first: u32, second: u32, sightings: [u32]) -> Bool {
+  @animal_of(first) != @animal_of(second)
+    and @is_with_any(first, sightings)
+    and @is_with_any(second, sightings)
+}
+
 // Whether this answer can stand beside the others. No fair answer is refused.
 pub fn Grouping.allows(self, judgment: Judgment) -> Bool {
   claim if can_all_be_true(@judgments) { result == can_add(@judgments, judgment) }

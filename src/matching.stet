@@ -280,6 +280,10 @@ pub fn record(edit db: State, take answer: Answer) -> Outcome {
   claim if old db.answers_agree() { db.answers_agree() }
   claim is_outcome_of(old answer, result, old db, db)
   claim if result is :refused(_) { identical(db, old db) }
+  claim if result is :saved(_) {
+    db.answers.size() == (old db).answers.size() + 1
+      and (old db).answers.row(db.answers.size()) is none
+  }
 
   if answer.judgment() is some(judgment) {
     grouping = db.grouping()

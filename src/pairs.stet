@@ -18,6 +18,16 @@ pub fn Pair.has(self, sighting: u32) -> Bool { @first == sighting or @second == 
 // Finds the first of `links` that runs between the animals of two of these sightings, and returns
 // those two.
 pub fn first_across(grouping: Grouping, sightings: [u32], links: [Pair]) -> Pair? {
+  claim (result is none)
+    == every it in links { not grouping.is_across(it.first, it.second, sightings) }
+  claim if result is some(Pair { first, second }) {
+    (one, other) = (grouping.animal_of(first), grouping.animal_of(second))
+    sightings.has(first) and sightings.has(second) and one != other and any it in links {
+      ends = (grouping.animal_of(it.first), grouping.animal_of(it.second))
+      ends == (one, other) or ends == (other, one)
+    }
+  }
+
   by_animal = Map.of(sightings, it => (grouping.animal_of(it), it))
   for link in links {
     one = by_animal.get(grouping.animal_of(link.first)) else continue

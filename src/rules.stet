@@ -174,6 +174,13 @@ pub spec fn State.are_of_same_animals(self, one: Pair, other: Pair) -> Bool {
     or (@are_one_animal(one.first, other.second) and @are_one_animal(one.second, other.first))
 }
 
+// Whether the pair is in two animals, each of which has one of these sightings.
+pub spec fn State.is_across(self, pair: Pair, sightings: [SightingNumber]) -> Bool {
+  not @are_one_animal(pair.first, pair.second)
+    and (any it in sightings { @are_one_animal(it, pair.first) })
+    and any it in sightings { @are_one_animal(it, pair.second) }
+}
+
 // Whether she has an answer for this pair that stands, or that a researcher has doubted.
 pub spec fn State.has_had_say(self, user_id: Str, pair: Pair) -> Bool {
   any id: AnswerId {
@@ -218,6 +225,34 @@ pub proof fn a_match_joins_only_its_animals(before: State, after: State, added: 
   prove before.matches_true_in(world)
   prove after.matches_true_in(world)
   prove whale_in(world, apart.first) != whale_in(world, apart.second)
+}
+
+// Nor do several, among these sightings, join any animals but theirs.
+pub proof fn matches_join_only_their_animals(
+  before: State,
+  after: State,
+  sightings: [u32],
+  pair: Pair,
+) {
+  require every id: AnswerId {
+    if after.answers.row(id) is some(it) {
+      before.answers.row(id) == it
+        or (sightings.has(it.pair.first) and sightings.has(it.pair.second))
+    }
+  }
+
+  claim if after.are_one_animal(pair.first, pair.second) {
+    before.are_one_animal(pair.first, pair.second) or before.is_across(pair, sightings)
+  }
+
+  if not before.are_one_animal(pair.first, pair.second) and not before.is_across(pair, sightings) {
+    is_first_touched = any it in sightings { before.are_one_animal(it, pair.first) }
+    world = setting_apart(before, if is_first_touched { pair.second } else { pair.first })
+    prove every it in sightings { whale_in(world, it) == 0 }
+    prove before.matches_true_in(world)
+    prove after.matches_true_in(world)
+    prove whale_in(world, pair.first) != whale_in(world, pair.second)
+  }
 }
 
 // The world that has just two whales: this sighting's animal, and one for all the rest.
