@@ -12,7 +12,9 @@ import ./judgments { Judgment, is_true_in, whale_in }
 import ./matching
 import ./pairs { Pair }
 import ./sightings { Card, card_of }
-import ./state { Answer, AnswerId, SightingNumber, State, matches_join_only_their_animals }
+import ./state {
+  Answer, AnswerId, DisputeKey, SightingNumber, State, matches_join_only_their_animals,
+}
 
 // `matches` is how many were saved, which is 0 if the sightings were one animal already.
 pub type Marked = one_animal(animal: SightingNumber, matches: Int) | refused(Evidence)
@@ -73,13 +75,13 @@ export mutation mark(staff: Staff, edit db: State, edit tx: Tx, seen: Seen<List<
   }
 
   if not seen.value.all(it => db.sightings.has(it.number) and it == card_of(db, it.number)) {
-    fail calls.invalid(
-      "One of these sightings has just been corrected or removed. Please look again."
-    ).with_code("changed_elsewhere")
+    message = "One of these sightings has just been corrected or removed. Please look again."
+    fail calls.invalid(message).with_code("changed_elsewhere")
   }
 
   grouping = db.grouping()
   chosen = first_of_each_animal(grouping, numbers)
+  prove every it in chosen { db.sightings.has(it) }
   proof the_chosen_stand_for_all(db, grouping, selected, chosen, staff.id)
   if access.reason_not_to_join(db, staff.id, chosen) is some(why) { fail calls.forbidden(why) }
 
@@ -133,11 +135,13 @@ fn match_first_with_rest(edit db: State, tx: Tx, chosen: [SightingNumber]) {
   proved require if db.answers_agree() { could_be_one_whale(db, chosen) }
   claim if (old db).answers_agree() { db.answers_agree() }
   claim adds_matches(chosen[0], chosen[1..], tx.user_id, old db, db)
+  claim keeps_others_disputes(tx.user_id, old db, db)
 
   (first, rest) = (chosen[0], chosen[1..])
   for at, second in rest {
     invariant if (old db).answers_agree() { could_be_one_whale(db, chosen) }
     invariant adds_matches(first, rest[..at], tx.user_id, old db, db)
+    invariant keeps_others_disputes(tx.user_id, old db, db)
 
     given = her_same(tx, Pair { first, second })
     outcome = matching.record(edit db, given)

@@ -19,6 +19,14 @@ spec fn adds_matches(first: u32, rest: [u32], user_id: Str, before: State, after
     }
 }
 
+spec fn keeps_others_disputes(user_id: Str, before: State, after: State) -> Bool {
+  every key: DisputeKey {
+    key.2 == user_id
+      or (identical(after.disputes.row(key), before.disputes.row(key))
+        and identical(after.past_disputes.row(key), before.past_disputes.row(key)))
+  }
+}
+
 spec fn could_be_one_whale(db: State, chosen: [u32]) -> Bool {
   chosen.size > 0 and any world: List<u32> {
     db.answers_true_in(world)
