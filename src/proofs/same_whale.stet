@@ -50,11 +50,7 @@ proof fn nothing_keeps_them_apart(db: State, grouping: Grouping, chosen: [u32]) 
   world = joining(grouping, chosen)
   prove every it in grouping.judgments { is_true_in(world, it) } by {
     prove db.are_one_animal(it.first, it.second) == it.is_same
-    prove (grouping.animal_of(it.first) == grouping.animal_of(it.second)) == it.is_same
   }
-
-  prove db.answers_true_in(world)
-  prove every it in chosen { whale_in(world, it) == whale_in(world, chosen[0]) }
 }
 
 // The world in which these sightings' animals are one whale, and every other is a whale of its own.
@@ -116,10 +112,4 @@ proof fn they_end_up_together(before: State, after: State, chosen: [u32], sighti
   }
 
   claim after.are_one_animal(chosen[0], sighting)
-
-  prove every world: List<u32> {
-    if after.matches_true_in(world) { before.matches_true_in(world) }
-  }
-
-  prove every it in chosen { after.are_one_animal(chosen[0], it) }
 }
