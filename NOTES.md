@@ -3,6 +3,7 @@
 ## Open questions
 - Should a "Same whale" that contradicts the standing answers be listed as a dispute? It is, once, as her "same" for the two sightings that she's shown were told apart, since any other refused answer is. None of its matches is saved.
 - What should "Same whale" do if her own "unsure" stands for a pair that it would match? It saves nothing, and tells her to withdraw that answer first, since it may neither change an earlier answer nor give her two for one pair.
+- Should a correction of the field notes alone stop "Same whale"? It doesn't, since it goes by the sighting's description, as Remove and Match do.
 
 ## Rules that must always hold
 Who may do what:
@@ -68,7 +69,7 @@ The catalog:
 - "Same whale", in Sightings, makes two or more selected sightings one animal, whatever their sides and markings. It takes the lowest-numbered, and saves her own "same" with each of the others, in number order, that isn't by then in its animal. These are ordinary answers. She's then taken to the animal's history and told how many were saved, or else told that they're already one animal.
 - "Same whale" saves nothing if any two of the sightings' animals have been told apart, and shows her the standing answers that do so. That's a dispute, unless she's barred from the pair that she's shown.
 - "Same whale" saves no answer or dispute if she's barred from a pair that it would match, or if her "same" or "different" about any two of the animals was doubted. She's told which pair.
-- If a sighting has been removed since the "Same whale" dialog opened, or its date, place, side, markings or remarks are no longer as they were, nothing is saved, and she's asked to look again. As with Remove, a change to the field notes alone doesn't stop it.
+- If a sighting has been removed since the "Same whale" dialog opened, or its date, place, side, markings or remarks are no longer as they were, nothing is saved, and she's asked to look again.
 - A nickname belongs to the sighting that its animal was numbered by when it was given. It goes where that sighting goes, and an animal that has several shows them all until it's renamed.
 - A removed sighting's nicknames pass to the lowest-numbered sighting that's left of the animal as it was just before the removal, beside any that this one has.
 - A search goes by the first 200 characters that were typed.
