@@ -45,3 +45,40 @@ Others:
 10. **Rename offers only the first nickname.** On "W-1 Salt / Pepper", pressing Rename and then Save erases Pepper, which doesn't come back when the animal splits.
 11. **A search misses what the table shows.** "Jul 1, 2026", "flukes" and "right side" found nothing in Sightings, and nor did "S-1 and S-2" in Answers, though rows said just that.
 12. **A full page can be too large to send.** With 1,000 rows that each have 1,000 Japanese characters of remarks, "Same whale" and Remove are refused as too large. Nothing is lost.
+
+## 2027-01-09, a second look, at d1edcec
+The code is the same as in the review above, so its three bugs are still there. I looked where it didn't, with the built server and Chromium.
+
+These held up:
+- Joining, invitations and their links, invitations that outrank the caller, two admins demoting or disabling each other at once, and an ADMIN_EMAIL that's already a member's.
+- The sighting forms with a slow save, two tabs and two researchers. Field notes didn't show after a sign-out, a demotion, or a volunteer's sign-in on the same browser.
+- Remove while the rows or the screen change under its dialog, a double tap, and a held Enter.
+- The spreadsheet with formulas and at 21 MB, dates from 1900 on in four time zones, and a phone's width with ordinary text.
+- Some 7,000 sightings with 39,000 answers, 24 callers answering at once, an animal of 1,000 sightings, and withdrawing 1,000 answers.
+- A journal that's cut short, and a second server on the same data. Both are refused at startup.
+
+### Bugs
+**1. A stranger can make People show someone else's email address as her own.**
+- Input: Am Lee joins as "Am Lee", with am.lee@example.org. A stranger joins by the form with gro.elpmaxe@eel.ma, and a name that's "Am Lee", a space and U+202E, the invisible right-to-left override. The admin opens People to make Am a researcher.
+- Right answer: the stranger's row shows gro.elpmaxe@eel.ma, or her name is refused. README.md warns that names can look alike, so the address, which the mailed code vouches for, is all that an admin has to go by.
+- What it did: in Chromium both rows read "Am Lee (am.lee@example.org)", and a screenshot shows no difference. "Make researcher" on the second made the stranger a researcher, who may read field notes and remove sightings. To pass for a given address, she needs a mailbox at its mirror image.
+- Any address will do to garble other screens. For "Bob" and U+202E, the Withdraw dialog read "Bob.41-S dna 21-S rof ”emaS“ derewsna".
+
+### For the owner to decide
+I tried each of these. They may be deliberate, but could hurt someone.
+
+Gaps that README.md or NOTES.md names:
+1. **One careless volunteer can dispute every weak link, with no script.** A refused answer isn't counted, so one check follows another. Ann answered "Different" 26 times, and 24 were checks in a row, which made all 24 matched animals Disputed. Disabling her and withdrawing her answers ended none of the disputes. Each has to be dismissed by itself, and she can't take one back.
+2. **One more tick can break up an animal for good.** After "Same whale" for three sides, Rae added a marking to S-1, which left three animals. Unticking it brought nothing back, and volunteers are never asked across sides. The form counts the answers that will go, but doesn't show the split, as Withdraw does.
+3. **So can removing a duplicate.** With S-1 to S-4 marked as one whale, removing S-1 left three animals and no open pair. Its dialog gives neither the split nor a count.
+4. **A settled pair is asked after a refusal.** Bo settled Ann's next pair while her refusal was open. A minute later she pressed Continue, and was asked that pair, though the server had nothing left for her.
+5. **The sample mixes with real sightings.** With it loaded, Ann's first question paired the one real sighting with a made-up one. Only the field notes say which is which, and a search doesn't look in those, for "sample" or for a photo's number.
+
+Others:
+
+6. **Space or Enter repeats her last click on the next pair.** Ann clicked Same, and pressed Space to scroll down the next pair's remarks. That saved "Same" for it. Pressing Enter twice to close a refusal saved "Different" for a pair that had been up for 150 ms.
+7. **A correction can withdraw an answer with no warning.** The warning took 1.7 s to appear after a new match. Rae saved half a second after Ann's, and it was withdrawn without a word.
+8. **A disabled account still has an effect.** A disabled admin's invitation of a second address as admin still worked. A disabled volunteer's "same" kept an animal Confirmed.
+9. **Nobody can change a name once its owner has joined,** not even an admin. So a rude one, or bug 1's, stays beside her answers. One of 100 letters pushes the columns of Answers off the screen.
+10. **A search can't pick out one volunteer.** "Ann" finds Joanna's answers too, so selecting every row to withdraw Ann's takes both, though the dialog names them.
+11. **"Same whale" slows as answers pile up.** README.md gives under 3 s for 1,000 sightings. That took 6 s with 30,000 answers, mostly "different", and with 39,000 it was stopped after 10 s. Other people's answers waited as long. With 25 sightings it took 0.3 s.
