@@ -4,49 +4,17 @@
 The sightings are of known whales and the answers are truthful, so it also checks that the server
 ends up with the right animals. Pass a number of whales to try another size.
 """
-import http.client
-import json
-import os
 import random
-import socket
-import subprocess
 import sys
-import tempfile
-import time
+
+from built_server import QUERY, admin_of_new_server
 
 WHALES = int(sys.argv[1]) if len(sys.argv) > 1 else 400
 SIGHTINGS_EACH = 5
 LARGEST_PAGE = 1000
 FLANK_MARKINGS = """hooked_fin notched_fin white_fin_tip knuckles white_patch white_flipper barnacles
     diatoms rake_marks propeller_scars rope_scars shark_bites""".split()
-QUERY = {"search": "", "filter": "", "sort": "", "page": 1, "page_size": 25}
 TABLES = ["answers/mine", "answers/list", "sightings/list", "animals/list", "weak_links/list"]
-
-
-class Client:
-    def __init__(self, port):
-        self.connection = http.client.HTTPConnection("127.0.0.1", port, timeout=60)
-        self.headers = {"content-type": "application/json"}
-
-    def call(self, name, **arguments):
-        self.connection.request("POST", f"/_calls/{name}", json.dumps(arguments), self.headers)
-        reply = self.connection.getresponse()
-        body = reply.read()
-        assert reply.status < 300, (name, reply.status, body)
-        if cookie := reply.getheader("set-cookie"):
-            self.headers["cookie"] = cookie.split(";")[0]
-        return json.loads(body) if body else None
-
-    def timed(self, name, **arguments):
-        start = time.monotonic()
-        result = self.call(name, **arguments)
-        print(f"{name}: {(time.monotonic() - start) * 1000:.0f} ms")
-        return result
-
-    def seconds(self, name, **arguments):
-        start = time.monotonic()
-        self.call(name, **arguments)
-        return time.monotonic() - start
 
 
 def add_whale(client, rng):
@@ -67,7 +35,6 @@ def add_whale(client, rng):
 
 
 def exercise(client):
-    client.call("account/sign_in", email="admin@example.com", password="a-long-password")
     rng = random.Random(1)
     whales = [add_whale(client, rng) for _ in range(WHALES)]
     for cards in whales:
@@ -160,30 +127,6 @@ def send_long_requests(client):
     assert not slow, f"These took over a second: {', '.join(slow)}"
 
 
-def wait_for(port):
-    for _ in range(300):
-        with socket.socket() as probe:
-            if probe.connect_ex(("127.0.0.1", port)) == 0:
-                return
-        time.sleep(0.1)
-    sys.exit("The server didn't start.")
-
-
-with tempfile.TemporaryDirectory() as folder:
-    port = int(os.environ["PORT"])
-    settings = {
-        "DATA": f"{folder}/data",
-        "ADMIN_EMAIL": "admin@example.com",
-        "ADMIN_PASSWORD": "a-long-password",
-    }
-    server = subprocess.Popen(
-        [os.environ["PROGRAM"]], env={**os.environ, **settings}, stderr=subprocess.DEVNULL
-    )
-    try:
-        wait_for(port)
-        client = Client(port)
-        exercise(client)
-        send_long_requests(client)
-    finally:
-        server.terminate()
-        server.wait()
+with admin_of_new_server() as admin:
+    exercise(admin)
+    send_long_requests(admin)
