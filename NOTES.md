@@ -23,6 +23,7 @@ The catalog:
 - Disagreeing with a check never regroups the catalog.
 - Nobody is offered, or answers for, a pair between two animals about which her "same" or "different" was doubted. An answer is doubted when a researcher other than its author withdraws it.
 - Nobody is told that there's nothing left while a check is due to her, or while a similar pair is open, unless she has answered for it or a doubt bars her from it.
+- However many pairs are open, a volunteer gets one and the totals are exact, with 20,000 flukes of three markings each, or 10,000 that are all alike.
 - A volunteer only answers for two similar sightings of the same side.
 - "Unsure" settles nothing.
 - Nobody answers under someone else's account, or has two standing answers for one pair.

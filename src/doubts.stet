@@ -1,7 +1,7 @@
 // Once a researcher has doubted someone's "same" or "different", those two animals are left to
 // others. This is worked out from the answers each time, so it follows them as they join and split.
 import ./grouping { Grouping }
-import ./pairs { Candidate, Pair }
+import ./pairs { Pair }
 import ./state { AnswerId, Cause, State }
 
 // The pairs of animals that one person was doubted about. A removed sighting is an animal by itself
@@ -27,19 +27,6 @@ pub fn Doubts.new(db: State, user_id: Str) -> Doubts {
 
 pub fn Doubts.cover(self, pair: Pair) -> Bool {
   animals_of(@grouping, pair) is some(it) and @animals.has(it)
-}
-
-// Returns the candidates that no doubt keeps from her.
-pub fn leave_out(db: State, user_id: Str, take open: List<Candidate>) -> List<Candidate> {
-  claim every it in result {
-    (old open).has(it) and not db.was_doubted_between(user_id, it.pair)
-  }
-
-  claim every it in old open { result.has(it) or db.was_doubted_between(user_id, it.pair) }
-
-  doubts = Doubts(db, user_id)
-  open.retain(it => not doubts.cover(it.pair))
-  open
 }
 
 // Returns two of these sightings that a doubt keeps her from joining, if there are any.

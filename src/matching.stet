@@ -6,9 +6,9 @@ import ../share/whales { Verdict }
 import ./access
 import ./checks { is_check_due }
 import ./disputes
-import ./doubts
+import ./doubts { Doubts }
 import ./evidence { Evidence }
-import ./pairs { Candidate, Pair, Queue }
+import ./pairs { Pair, Queue }
 import ./sightings { Card, all_looks, card_of }
 import ./state { Answer, State, a_match_joins_only_its_animals }
 import ./weak_links { is_weak_pair }
@@ -98,15 +98,24 @@ fn next_open_pair(db: State, user: User, queue: Queue) -> Pair? {
     }
   }
 
-  open = doubts.leave_out(db, user.id, open_pairs_in(db))
+  (looks, grouping, doubts) = (all_looks(db), db.grouping(), Doubts(db, user.id))
+  prove every pair: Pair {
+    pairs.is_similar_pair(looks, pair) == db.is_similar_pair(pair)
+  }
+
   prove if db.answers_agree() {
     every pair: Pair {
       is_due(db, user.id, pair)
-        == (not queue.not_for_her.has(pair) and any it in open { it.pair == pair })
+        == (pairs.is_similar_pair(looks, pair)
+          and grouping.known_same(pair.first, pair.second) is none
+          and not doubts.cover(pair)
+          and not queue.not_for_her.has(pair))
     }
   }
 
-  queue.choose(open)
+  queue.choose(looks, pair => {
+    grouping.known_same(pair.first, pair.second) is none and not doubts.cover(pair)
+  })
 }
 
 fn next_check(db: State, user: User, queue: Queue) -> Pair? {
@@ -145,24 +154,6 @@ spec fn is_unsure_of(it: Answer, pair: Pair) -> Bool {
   it.pair == pair and it.verdict == :unsure and it.withdrawal is none
 }
 
-fn open_pairs_in(db: State) -> List<Candidate> {
-  claim if db.answers_agree() {
-    every it in result {
-      db.is_similar_pair(it.pair) and db.is_open(it.pair.first, it.pair.second)
-    }
-  }
-
-  claim if db.answers_agree() {
-    every pair: Pair {
-      if db.is_similar_pair(pair) and db.is_open(pair.first, pair.second) {
-        any it in result { it.pair == pair }
-      }
-    }
-  }
-
-  pairs.open_pairs(all_looks(db), db.grouping())
-}
-
 spec fn is_queue_of(queue: Queue, db: State, user_id: Str) -> Bool {
   (every pair: Pair { queue.not_for_her.has(pair) == db.has_had_say(user_id, pair) })
     and every pair: Pair { queue.times_unsure(pair) == times_unsure(db, pair) }
@@ -185,7 +176,7 @@ fn queue_for(db: State, user: User) -> Queue {
 
     if access.bars_another_answer(user.id, answer) { queue.not_for_her.add(answer.pair) }
     if answer.verdict == :unsure and answer.withdrawal is none {
-      queue.unsure_counts.increment(answer.pair)
+      queue.unsure_counts.get_or_insert(answer.pair, 0) += 1
     }
   }
 

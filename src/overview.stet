@@ -1,6 +1,5 @@
 // How far the catalog has got.
 import server/backend { User }
-import ./grouping { Grouping }
 import ./pairs { Pair }
 import ./sightings { all_looks }
 import ./state { State }
@@ -24,15 +23,14 @@ export query totals(_: User, db: State) -> Totals {
 
   judged = Set.of(grouping.judgments.filter_map(it => Pair.between(it.first, it.second)))
   answered_pairs = judged.count(pair => db.is_similar_pair(pair))
-  open_pairs = pairs.open_pairs(looks, grouping).size
-  similar_pairs = pairs.open_pairs(looks, Grouping([])).size
+  counts = pairs.count_pairs(looks, grouping)
   Totals {
     sightings: looks.size,
     animals: sizes.size,
     resighted_animals: sizes.count((_, size) => size > 1),
     weak_links: weak_links.all(db).size,
     answered_pairs,
-    skipped_pairs: similar_pairs - answered_pairs - open_pairs,
-    open_pairs,
+    skipped_pairs: counts.similar - answered_pairs - counts.open,
+    open_pairs: counts.open,
   }
 }

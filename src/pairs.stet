@@ -1,7 +1,7 @@
 // Which pairs of sightings are worth asking about.
 import ../share/whales { Marking, Side }
 import ./grouping { Grouping }
-import ./judgments { Judgment, can_add, can_all_be_true }
+import ./judgments { Judgment }
 
 pub data Pair { first: u32, second: u32 } where first < second
 
@@ -125,55 +125,28 @@ pub fn Overlap.share(self) -> Int {
   if @either == 0 { 0 } else { 1_000_000 * @both / @either }
 }
 
-pub data Candidate { pair: Pair, likeness: Int }
+pub data PairCounts { similar: Int = 0, open: Int = 0 }
 
-// Returns the similar pairs whose answer isn't known yet.
-pub fn open_pairs(looks: [Look], grouping: Grouping) -> List<Candidate> {
-  // Either answer is still possible for each of them.
-  claim every it in result { is_open(grouping.judgments, it.pair) }
-  claim every it in result { is_similar_pair(looks, it.pair) }
+// Counts the similar pairs, and those of them whose answer isn't known yet.
+pub fn count_pairs(looks: [Look], grouping: Grouping) -> PairCounts {
+  claim never allocates  // There may be tens of millions of them.
 
-  // No similar pair is left out unless its answer is known.
-  claim every one in looks {
-    every other in looks { is_listed_if_open(result, grouping, one, other) }
-  }
-
-  var open = List<Candidate>()
-  for one in looks {
-    for other in looks {
-      if one.sighting < other.sighting
-          and are_similar(one, other)
-          and grouping.known_same(one.sighting, other.sighting) is none {
-        pair = Pair { first: one.sighting, second: other.sighting }
-        open.push(Candidate { pair, likeness: likeness(one, other) })
-      }
+  var counts = PairCounts {}
+  for at, one in looks {
+    for other in looks[at + 1..] {
+      if not are_similar(one, other) { continue }
+      counts.similar += 1
+      if grouping.known_same(one.sighting, other.sighting) is none { counts.open += 1 }
     }
   }
 
-  open
-}
-
-pub spec fn is_open(judgments: [Judgment], pair: Pair) -> Bool {
-  if can_all_be_true(judgments) {
-    can_add(judgments, Judgment { first: pair.first, second: pair.second, is_same: true })
-      and can_add(judgments, Judgment { first: pair.first, second: pair.second, is_same: false })
-  }
+  counts
 }
 
 pub spec fn is_similar_pair(looks: [Look], pair: Pair) -> Bool {
   any one in looks {
     any other in looks {
       one.sighting == pair.first and other.sighting == pair.second and are_similar(one, other)
-    }
-  }
-}
-
-spec fn is_listed_if_open(open: [Candidate], grouping: Grouping, one: Look, other: Look) -> Bool {
-  if one.sighting < other.sighting
-      and are_similar(one, other)
-      and grouping.known_same(one.sighting, other.sighting) is none {
-    any it in open {
-      it.pair.first == one.sighting and it.pair.second == other.sighting
     }
   }
 }
@@ -211,28 +184,88 @@ pub data Queue {
   // A number that differs between volunteers.
   seed: u32,
   not_for_her: Set<Pair> = Set(),
-  unsure_counts: Map<Pair, Int> = Map(),
+  unsure_counts: Map<Pair, Size> = Map(),
 }
 
 pub fn Queue.times_unsure(self, pair: Pair) -> Int { @unsure_counts.get(pair) else 0 }
 
-// Pairs that have stumped others go last. Otherwise the most alike go first, since a match settles
-// more than a difference does.
-pub fn Queue.choose(self, open: [Candidate]) -> Pair? {
+// Pairs that have stumped others go last. Otherwise the most alike go first, in bands of ten
+// percent, since a match settles more than a difference does.
+pub fn Queue.choose(self, looks: [Look], is_wanted: pure fn(Pair) -> Bool) -> Pair? {
   claim if result is some(pair) {
-    not @not_for_her.has(pair) and any it in open { it.pair == pair }
+    is_similar_pair(looks, pair) and is_wanted(pair) and not @not_for_her.has(pair)
   }
 
-  claim (result is none) == every it in open { @not_for_her.has(it.pair) }
-  claim if result is some(pair) {
-    every it in open {
-      @not_for_her.has(it.pair) or @times_unsure(pair) <= @times_unsure(it.pair)
+  claim every pair: Pair {
+    if is_similar_pair(looks, pair) and is_wanted(pair) and not @not_for_her.has(pair) {
+      result is some(chosen) and @times_unsure(chosen) <= @times_unsure(pair)
     }
   }
 
-  offered = open.filter(it => not @not_for_her.has(it.pair))
-  best = try offered.min_by(it => (@times_unsure(it.pair), -(it.likeness / 10), @shuffled(it.pair)))
-  best.pair
+  claim never allocates  // There may be tens of millions of pairs to choose from.
+
+  var best: Candidate? = none
+  for at, one in looks {
+    invariant @may_offer(best, looks, is_wanted)
+    invariant every i in 0..at {
+      every j in i + 1..looks.size { @is_no_worse(best, looks[i], looks[j], is_wanted) }
+    }
+
+    for next in at + 1..looks.size {
+      invariant @may_offer(best, looks, is_wanted)
+      invariant every i in 0..at {
+        every j in i + 1..looks.size { @is_no_worse(best, looks[i], looks[j], is_wanted) }
+      }
+
+      invariant every j in at + 1..next { @is_no_worse(best, one, looks[j], is_wanted) }
+
+      other = looks[next]
+      if not are_similar(one, other) { continue }
+      pair = Pair.between(one.sighting, other.sighting) else continue
+      (band, turn) = (-(likeness(one, other) / 10), @shuffled(pair))
+
+      // Most pairs would lose even if they had stumped nobody, which spares looking them up.
+      if best is some(it) and it.place <= (0, band, turn) { continue }
+      if not is_wanted(pair) or @not_for_her.has(pair) { continue }
+      place = (@times_unsure(pair), band, turn)
+      if best is some(it) and it.place <= place { continue }
+      best = Candidate { pair, place }
+    }
+  }
+
+  best?.pair
+}
+
+// The one with the lowest place goes first.
+data Candidate { pair: Pair, place: (Int, Int, u32) }
+
+spec fn Queue.may_offer(
+  self,
+  best: Candidate?,
+  looks: [Look],
+  is_wanted: pure fn(Pair) -> Bool,
+) -> Bool {
+  if best is some(Candidate { pair, place }) {
+    is_similar_pair(looks, pair)
+      and is_wanted(pair)
+      and not @not_for_her.has(pair)
+      and place.0 == @times_unsure(pair)
+  }
+}
+
+spec fn Queue.is_no_worse(
+  self,
+  best: Candidate?,
+  one: Look,
+  other: Look,
+  is_wanted: pure fn(Pair) -> Bool,
+) -> Bool {
+  if are_similar(one, other)
+      and Pair.between(one.sighting, other.sighting) is some(pair)
+      and is_wanted(pair)
+      and not @not_for_her.has(pair) {
+    best is some(it) and it.place.0 <= @times_unsure(pair)
+  }
 }
 
 // Here the least alike go first, since those matches are the likeliest to be wrong.

@@ -15,36 +15,91 @@ test "each marking has a bit of its own" {
   expect Look(1, :left, Marking.all).markings.count_ones() == Marking.all.size
 }
 
+// A plain list of what the server only ever counts or chooses from.
+fn open_pairs(looks: [Look], grouping: Grouping) -> List<Pair> {
+  looks.flat_map(one => {
+    looks
+      .filter(other => one.sighting < other.sighting and are_similar(one, other))
+      .filter(other => grouping.known_same(one.sighting, other.sighting) is none)
+      .map(other => pair(one.sighting, other.sighting))
+  })
+}
+
 test "three answers settle all six pairs of four sightings" {
   looks = [u32(1), 2, 3, 4].map(number => Look(number, :flukes, [:dark_spots]))
-  expect open_pairs(looks, Grouping([])).size == 6
-  expect open_pairs(looks, Grouping([same(1, 2), different(2, 3)])).map(it => it.pair)
-    == [pair(1, 4), pair(2, 4), pair(3, 4)]
-  expect open_pairs(looks, Grouping([same(1, 2), different(2, 3), same(3, 4)])).is_empty()
+  expect count_pairs(looks, Grouping([])) == PairCounts { similar: 6, open: 6 }
+  after_two = Grouping([same(1, 2), different(2, 3)])
+  expect open_pairs(looks, after_two) == [pair(1, 4), pair(2, 4), pair(3, 4)]
+  expect count_pairs(looks, after_two) == PairCounts { similar: 6, open: 3 }
+  expect count_pairs(looks, Grouping([same(1, 2), different(2, 3), same(3, 4)])).open == 0
+}
+
+// Two sightings of this side, numbered from `first`, with so many of their markings in common.
+fn two_looks(first: u32, side: Side, both: Size, either: Size) -> List<Look> {
+  [Look(first, side, side.checklist()[..both]), Look(first + 1, side, side.checklist()[..either])]
 }
 
 test "the most alike pair goes first, unless it has stumped someone or isn't for her" {
-  open = [
-    Candidate { pair: pair(1, 2), likeness: 50 },
-    Candidate { pair: pair(1, 3), likeness: 100 },
-    Candidate { pair: pair(2, 3), likeness: 75 },
-  ]
-
+  looks = two_looks(1, :left, 1, 2) + two_looks(3, :right, 1, 1) + two_looks(5, :flukes, 3, 4)
   var queue = Queue { seed: each(1, 2, 3) }
-  expect queue.choose(open) == pair(1, 3)
-  queue.unsure_counts[pair(1, 3)] = 1
-  expect queue.choose(open) == pair(2, 3)
-  queue.not_for_her.extend([pair(2, 3), pair(1, 2)])
-  expect queue.choose(open) == pair(1, 3)
-  queue.not_for_her.add(pair(1, 3))
-  expect queue.choose(open) is none
+  expect queue.choose(looks, _ => true) == pair(3, 4)
+  queue.unsure_counts[pair(3, 4)] = 1
+  expect queue.choose(looks, _ => true) == pair(5, 6)
+  queue.not_for_her.extend([pair(5, 6), pair(1, 2)])
+  expect queue.choose(looks, _ => true) == pair(3, 4)
+  queue.not_for_her.add(pair(3, 4))
+  expect queue.choose(looks, _ => true) is none
 }
 
 test "volunteers are spread over pairs that are equally alike" {
   looks = List.filled_by(12, number => Look(u32(number), :flukes, [:dark_spots]))
-  open = open_pairs(looks, Grouping([]))
-  chosen = List.filled_by(10, seed => Queue { seed: u32(seed) }.choose(open))
+  chosen = List.filled_by(10, seed => Queue { seed: u32(seed) }.choose(looks, _ => true))
   expect Set.of(chosen).size >= 7
+}
+
+test "and over those that are in one band of ten percent" {
+  looks = two_looks(1, :left, 3, 5) + two_looks(3, :right, 2, 3) + two_looks(5, :flukes, 4, 7)
+  chosen = List.filled_by(20, seed => Queue { seed: u32(seed) }.choose(looks, _ => true))
+  expect chosen.has(pair(1, 2)) and chosen.has(pair(3, 4)) and not chosen.has(pair(5, 6))
+}
+
+test "counting and choosing give what a list of all the open pairs would" (
+  missed: [u8; 5],
+  answers: [(Few, Few, Bool); 2],
+  stumped: List<(Few, Few)>,
+  not_for_her: [(Few, Few); 3],
+  seed: u32,
+) {
+  // Each sighting lacks up to two of its side's first four markings.
+  looks = List.filled_by(5, n => {
+    markings =
+      Side.left.checklist()[..4].filter(it => Int(it) != missed[n] % 5 and Int(it) != missed[n] % 7)
+    Look(u32(n), :left, markings)
+  })
+
+  grouping =
+    Grouping(answers.map(((first, second, is_same)) => Judgment { first, second, is_same }))
+  var queue = Queue {
+    seed,
+    not_for_her: Set.of(not_for_her.filter_map(it => Pair.between(it.0, it.1))),
+  }
+
+  for it in stumped.filter_map(it => Pair.between(it.0, it.1)) {
+    queue.unsure_counts.get_or_insert(it, 0) += 1
+  }
+
+  open = open_pairs(looks, grouping)
+  expect count_pairs(looks, grouping)
+    == PairCounts { similar: open_pairs(looks, Grouping([])).size, open: open.size }
+  first = open.filter(it => not queue.not_for_her.has(it)).min_by(it => {
+    (
+      queue.times_unsure(it),
+      -(likeness(looks[it.first], looks[it.second]) / 10),
+      queue.shuffled(it),
+    )
+  })
+
+  expect queue.choose(looks, it => open.has(it)) == first
 }
 
 test "the pairs that an answer spares are those that stop being open" (
@@ -59,7 +114,7 @@ test "the pairs that an answer spares are those that stop being open" (
     after = Grouping(grouping.judgments + [judgment])
     still_open = open_pairs(looks, after)
     spared = open_pairs(looks, grouping)
-      .count(it => not still_open.has(it) and it.pair != Pair.between(first, second))
+      .count(it => not still_open.has(it) and it != Pair.between(first, second))
     expect count_spared(looks, grouping, judgment) == spared
     grouping = after
   }

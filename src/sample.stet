@@ -59,8 +59,9 @@ export mutation load(staff: Staff, edit db: State, edit tx: Tx) {
   }
 
   for turn in 0..answer_count {
-    open = pairs.open_pairs(all_looks(db), db.grouping())
-    pair = Queue { seed: u32(turn) }.choose(open) else return
+    (queue, grouping) = (Queue { seed: u32(turn) }, db.grouping())
+    pair = queue.choose(all_looks(db), it => grouping.known_same(it.first, it.second) is none)
+      else return
     verdict = if whale_of[pair.first] == whale_of[pair.second] { Verdict.same } else { :different }
 
     // They're dated yesterday, so that they don't count toward her own session.

@@ -45,6 +45,8 @@ def tell_two_apart(client):
     question = client.timed("matching/next")
     assert "saved" in client.timed("matching/answer", seen=question, verdict="different")
     assert client.timed("overview/totals")["open_pairs"] == 49_994_999
+    client.timed("withdrawals/withdraw", seen=client.call("withdrawals/effect", ids=[1]), reason="")
+    assert client.call("overview/totals")["open_pairs"] == 49_995_000
 
 
 def answer_at_random(client, cards, similar_count):
