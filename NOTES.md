@@ -1,9 +1,7 @@
 # Notes
 
 ## Open questions
-- Should a "Same whale" that contradicts the standing answers be listed as a dispute? It is, once, as her "same" for the two sightings that she's shown were told apart, since any other refused answer is. None of its matches is saved.
-- What should "Same whale" do if her own "unsure" stands for a pair that it would match? It saves nothing, and tells her to withdraw that answer first, since it may neither change an earlier answer nor give her two for one pair.
-- Should a correction of the field notes alone stop "Same whale"? It doesn't, since it goes by the sighting's description, as Remove and Match do.
+There are none.
 
 ## Rules that must always hold
 Who may do what:
@@ -41,7 +39,7 @@ The catalog:
 - Two sightings are similar if they show the same side and have at least half of their markings in common, out of all that either has.
 - A researcher may answer for any two sightings, so she can join a whale's different sides into one animal.
 - The checklist is for humpbacks, with one list for the flanks and one for the flukes.
-- Among open pairs, the most alike are asked first, in a different order for each volunteer. A pair that someone was unsure of goes last, and isn't put to her again. It gets its place back if that answer is withdrawn.
+- Among open pairs, the most alike are asked first, in bands of ten percent: 100% of their markings in common, then 90 to 99%, and so on down to 50 to 59%. Within a band, they come in a different order for each volunteer. A pair that someone was unsure of goes last, and isn't put to her again. It gets its place back if that answer is withdrawn.
 - A check asks about a weak link's own pair, looks like any other question, and shows nothing of the earlier answer. It's due to someone unless the pair isn't similar, she's barred from it, a "same" or "different" of hers was doubted and both of its sightings are now in this animal, a listed dispute is about that very pair, or her "different" for that pair was refused.
 - A refused "different" keeps that check from her until either sighting gets another side or markings, even if the dispute is dismissed or she answers otherwise. Disputes that had ended before checks existed left no record, and keep nothing from her.
 - While both checks and open pairs are due to her, she gets a check when she has had 2, 5, 8 and so on answers saved, counting withdrawn ones. Otherwise she gets whichever kind is due.
@@ -68,9 +66,9 @@ The catalog:
 - Confirm, on a weak link's comparison, saves a researcher's own "same", even for different sides or a disputed pair, and ends nobody's dispute but hers. She can't confirm if she's barred from the pair, or was doubted within that animal.
 - If the match that she saw has been withdrawn, Confirm saves nothing and says so, even if someone else has matched the pair since. If it has only been confirmed by someone else, her answer is saved too.
 - "Same whale", in Sightings, makes two or more selected sightings one animal, whatever their sides and markings. It takes the lowest-numbered, and saves her own "same" with each of the others, in number order, that isn't by then in its animal. These are ordinary answers. She's then taken to the animal's history and told how many were saved, or else told that they're already one animal.
-- "Same whale" saves nothing if any two of the sightings' animals have been told apart, and shows her the standing answers that do so. That's a dispute, unless she's barred from the pair that she's shown.
-- "Same whale" saves no answer or dispute if she's barred from a pair that it would match, or if her "same" or "different" about any two of the animals was doubted. She's told which pair.
-- If a sighting has been removed since the "Same whale" dialog opened, or its date, place, side, markings or remarks are no longer as they were, nothing is saved, and she's asked to look again.
+- "Same whale" saves nothing if any two of the sightings' animals have been told apart, and shows her the standing answers that do so. That's one dispute, as her "same" for the two sightings that she's shown were told apart, unless she's barred from that pair.
+- "Same whale" saves no answer or dispute if she's barred from a pair that it would match, or if her "same" or "different" about any two of the animals was doubted. She's told which pair. So her own standing "unsure" for such a pair stops it until that's withdrawn, and she's told to withdraw it first.
+- If a sighting has been removed since the "Same whale" dialog opened, or its date, place, side, markings or remarks are no longer as they were, nothing is saved, and she's asked to look again. A correction of its field notes alone doesn't stop it.
 - A nickname belongs to the sighting that its animal was numbered by when it was given. It goes where that sighting goes, and an animal that has several shows them all until it's renamed.
 - A removed sighting's nicknames pass to the lowest-numbered sighting that's left of the animal as it was just before the removal, beside any that this one has.
 - A search goes by the first 200 characters that were typed.

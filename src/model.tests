@@ -158,7 +158,7 @@ pub fn Model.first_in_line(self, who: Who) -> List<(u32, u32)> {
 fn Model.place_in_line(self, pair: (u32, u32), is_check: Bool) -> (Int, Int) {
   stumped = @standing().count(it => it.pair() == pair and it.verdict == :unsure)
   likeness = @likeness(pair.0, pair.1)
-  (stumped, if is_check { likeness } else { -likeness })
+  (stumped, if is_check { likeness } else { -(likeness / 10) })
 }
 
 // Returns whether it's saved.
