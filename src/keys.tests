@@ -1,7 +1,7 @@
-// The keys S, D and U, which answer the question that's on the screen.
-import test_tabs { css }
+// The keys S, D and U answer the question that's on the screen, and no other key does by accident.
+import test_tabs { BrowserTab, css }
 import extra/data_table { Query }
-import server/scenarios { TestClient }
+import server/scenarios { TestClient, wait }
 import ../share/whales { Verdict }
 import ./account { joined }
 import ./answers
@@ -103,5 +103,57 @@ test "a key that's pressed with no question on the screen doesn't answer a later
     tab.press("d")
     tab.click("Match")
     expect shown_pair(tab) == ["S-1", "S-2"] and saved_verdicts(rae).is_empty()
+  })
+}
+
+// ## Space and Enter
+
+// S-1 and S-2 are left sides with the same markings, so they're asked about before S-3 and S-4,
+// which are right sides with 2 of 3 in common. The scene gets Rae, and then Ann.
+pub fn play_with_two_pairs(scene: fn(TestClient, TestClient)) {
+  play_with_look_alikes(2, rae => {
+    _ = rae.send(Server.sightings.add(entry([:knuckles, :diatoms], side: :right)))
+    _ = rae.send(Server.sightings.add(entry([:knuckles, :diatoms, :barnacles], side: :right)))
+    scene(rae, joined("ann"))
+  })
+}
+
+// Writes each of her standing answers as in "1 same 2", with the oldest first.
+pub fn standing_answers(person: TestClient) -> List<Text> {
+  own = person.send(Server.answers.mine(Query { filter: "status:standing", sort: "at" })).rows
+  own.map(it => "{it.first} {it.verdict.name} {it.second}")
+}
+
+// The page drops an Enter that comes within half a second of a click, so she takes her time.
+fn press_slowly(tab: BrowserTab, keys: [Str]) {
+  for key in keys {
+    wait(1s)
+    tab.press(key)
+  }
+}
+
+test "Space and Enter don't repeat her click on the next pair, until she moves to a button" {
+  play_with_two_pairs((_, ann) => {
+    tab = ann.open_tab("/match")
+    tab.click("Same")
+    press_slowly(tab, ["space", "enter"])
+    expect shown_pair(tab) == ["S-3", "S-4"] and standing_answers(ann) == ["1 same 2"]
+
+    press_slowly(tab, ["tab", "tab"])
+    expect tab.is_focused("Different")
+    tab.press(each("enter", "space"))
+    expect standing_answers(ann) == ["1 same 2", "3 different 4"]
+  })
+}
+
+test "pressing Enter twice closes a refusal, and doesn't answer the next pair" {
+  play_with_two_pairs((rae, ann) => {
+    tab = ann.open_tab("/match")
+    say(rae, 1, 2, :same)
+    tab.click("Different")
+    press_slowly(tab, ["enter", "enter"])
+    expect shown_pair(tab) == ["S-3", "S-4"] and standing_answers(ann).is_empty()
+    tab.press("u")
+    expect standing_answers(ann) == ["3 unsure 4"]
   })
 }
