@@ -3,11 +3,12 @@ import test_tabs { BrowserTab, css }
 import extra/data_table { Query }
 import server/scenarios { TestClient, wait }
 import ../share/whales { Verdict }
-import ./account { joined }
+import ./account { joined, signed_in }
 import ./answers
 import ./corrections { correct_to }
 import ./matching { play_with_look_alikes, say, shown_pair }
 import ./sightings { entry }
+import ./withdrawals { withdraw_answers }
 
 with scenarios, test_tabs
 
@@ -155,5 +156,85 @@ test "pressing Enter twice closes a refusal, and doesn't answer the next pair" {
     expect shown_pair(tab) == ["S-3", "S-4"] and standing_answers(ann).is_empty()
     tab.press("u")
     expect standing_answers(ann) == ["3 unsure 4"]
+  })
+}
+
+type Press = click | enter | space | letter | letter_then_moving
+
+// Answers "different", and leaves the focus on one of the buttons if the page lets it stay.
+fn answer_different(tab: BrowserTab, press: Press) {
+  if press is :enter | :space | :letter { tab.focus("Different") }
+  match press {
+    :click => tab.click("Different")
+    :enter | :space => tab.press(press.name)
+    :letter => tab.press("d")
+    :letter_then_moving => {
+      tab.set_network(:late_reply(1s))
+      tab.press("d")
+      tab.focus("Same")
+      wait(2s)
+    }
+  }
+}
+
+type Turn = saved | taken_back | corrected | refused(closing_key: Text) | asked_again
+
+test "however a question came to be on her screen, Space and Enter change no answer" {
+  press = each(Press.all)
+  turn = each(
+    Turn.saved,
+    :taken_back,
+    :corrected,
+    :refused("enter"),
+    :refused("space"),
+    :refused("escape"),
+    :asked_again,
+  )
+
+  play_with_two_pairs((rae, ann) => {
+    tab = ann.open_tab("/match")
+    if turn is :corrected { correct_to(rae, 1, entry([:knuckles], place: "Maui")) }
+    if turn is :refused(_) | :asked_again { say(rae, 1, 2, :same) }
+    answer_different(tab, press)
+    wait(1s)
+    match turn {
+      :saved | :corrected => {}
+      :taken_back => {
+        tab.press("u")
+        tab.click("Take back “Unsure” for S-3 and S-4")
+      }
+      :refused(key) => tab.press(key)
+      :asked_again => {
+        withdraw_answers(rae, [1])
+        tab.hide()
+        tab.show()
+        tab.press("enter")
+      }
+    }
+
+    (asked, before) = (shown_pair(tab), standing_answers(ann))
+    press_slowly(tab, ["space", "enter", "space"])
+    expect asked.size == 2 and shown_pair(tab) == asked and standing_answers(ann) == before
+    expect tab.count(css("dialog")) == 0
+  })
+}
+
+test "nor does a second Enter when she has signed in again" {
+  play_with_two_pairs((_, ann) => {
+    tab = ann.open_tab("/match")
+    tab.focus("Same")
+    _ = ann.post("/_calls/sign_out", "")
+    if each(false, true) {
+      tab.click("Same")
+    } else {
+      tab.hide()
+      tab.show()
+    }
+
+    tab.type("Email", "ann@example.com")
+    tab.type("Password", "a-password")
+    press_slowly(tab, ["enter", "enter"])
+    expect shown_pair(tab) == ["S-1", "S-2"] and tab.count(css("dialog")) == 0
+    expect standing_answers(signed_in("ann")).is_empty()
   })
 }
