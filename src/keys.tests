@@ -1,7 +1,7 @@
 // The keys S, D and U answer the question that's on the screen, and no other key does by accident.
 import test_tabs { BrowserTab, css }
 import extra/data_table { Query }
-import server/scenarios { TestClient, wait }
+import server/scenarios { TestClient, becomes_true, wait }
 import ../share/whales { Verdict }
 import ./account { joined, signed_in }
 import ./answers
@@ -236,5 +236,16 @@ test "nor does a second Enter when she has signed in again" {
     press_slowly(tab, ["enter", "enter"])
     expect shown_pair(tab) == ["S-1", "S-2"] and tab.count(css("dialog")) == 0
     expect standing_answers(signed_in("ann")).is_empty()
+  })
+}
+
+test "Space scrolls down the pair that follows a click" {
+  play_with_two_pairs((_, ann) => {
+    tab = ann.open_tab("/match")
+    tab.resize(1000, 400)
+    tab.click("Same")
+    top = tab.bounding_box(css("h1")).y
+    tab.press("space")
+    expect becomes_true(2s, () => tab.bounding_box(css("h1")).y < top)
   })
 }

@@ -17,15 +17,22 @@ import ./sketch { Sketch }
 pub view QuestionView(question: Question, children: view(), on.done) {
   live decision = calls.deciding_on(question)
   var refusal: (Verdict, Evidence)? = none
+  var tries = 0
+
+  // Space and Enter press whichever button has the focus, and a dialog gives the focus back as it
+  // closes. So whenever this changes she gets new buttons, none of which has it.
+  live asking = (question, @tries, Server.session_ended)
 
   action answer(verdict: Verdict) {
     skip if running
 
     outcome = await Server.matching.answer(@decision.seen, verdict) catch error {
+      @tries += 1
       if error.kind is :invalid | :not_found | :forbidden { await on.done() }
       fail error
     }
 
+    @tries += 1
     match outcome {
       :saved(_) => await on.done()
       :refused(evidence) => @refusal = (verdict, evidence)
@@ -41,9 +48,10 @@ pub view QuestionView(question: Question, children: view(), on.done) {
       children()
     </header>
     <SideBySide question={question}/>
-    <div class="verdicts" aria-busy={answer.running}>
+    <div class="verdicts" tabindex="-1" aria-busy={answer.running}>
       for verdict in Verdict.all {
         <button
+          key={@asking}
           class="verdict-{verdict.name}"
           aria-label={verdict.label}
           on.click={answer(verdict)}

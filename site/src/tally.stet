@@ -25,7 +25,12 @@ pub view SessionTally(tally: Tally, on.take_back: Question?) {
       </div>
     }
     if tally.undoable is some(last) {
-      <button class="link" on.click={await on.take_back(await Server.sessions.take_back(last.id))}>
+      // With this key, a stray Space or Enter doesn't go on to take back the answer before it.
+      <button
+        key={last.id}
+        class="link"
+        on.click={await on.take_back(await Server.sessions.take_back(last.id))}
+      >
         "Take back “{last.verdict.label}” for {pair_label(last.first, last.second)}"
       </button>
     }
