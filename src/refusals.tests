@@ -1,12 +1,16 @@
 // What a volunteer is asked once she has read a refusal, however long that took her.
 import calls { Seen }
-import test_tabs { BrowserTab }
-import server/scenarios { TestClient, wait }
+import test_tabs { BrowserTab, css }
+import extra/data_table { Query }
+import server/scenarios { TestClient, becomes_true, wait }
 import ./animals { judge }
-import ./corrections
+import ./answers
+import ./corrections { correct_to }
 import ./keys { play_with_two_pairs }
-import ./matching { say, shown_pair }
+import ./matching { add_look_alikes, say, shown_pair }
 import ./sighting_details
+import ./sightings { entry }
+import ./withdrawals { withdraw_answers }
 
 with scenarios, test_tabs
 
@@ -31,5 +35,55 @@ test "a pair that's settled or removed while she reads a refusal isn't asked" {
     wait(each(0s, 1m))
     tab.click("Continue")
     expect tab.is_visible("You're all caught up") and shown_pair(tab).is_empty()
+  })
+}
+
+type Event = settle_next | correct_next | remove_next | withdraw_latest | enter_another
+
+// Rae does something that bears on the pair that Ann would be asked next.
+fn act(rae: TestClient, ann: TestClient, event: Event) {
+  next = ann.send(Server.matching.next())
+  match event {
+    :settle_next => if next is some(question) {
+      _ = rae.post_call(Server.matching.answer(Seen.of(question), :different))
+    }
+    :correct_next => if next?.second is some(it) {
+      correct_to(rae, it.number, entry(it.markings, place: "Maui", side: it.side))
+    }
+    :remove_next => if next?.second is some(it) { remove_sighting(rae, it.number) }
+    :withdraw_latest => {
+      standing = rae.send(Server.answers.list(Query { filter: "status:standing" })).rows
+      if standing.first() is some(it) { withdraw_answers(rae, [it.id]) }
+    }
+    :enter_another => add_look_alikes(rae, 1)
+  }
+}
+
+// Whether her screen has just what the server would now give her.
+fn shows_what_is_due(tab: BrowserTab, ann: TestClient) -> Bool {
+  question = ann.send(Server.matching.next()) else return tab.is_visible("You're all caught up")
+  cards = [question.first, question.second]
+  shown_pair(tab) == cards.map(it => "S-{it.number}")
+    and tab.texts(css(".pair h2")) == cards.map(it => it.place)
+}
+
+test "whatever happens during a refusal, she then gets what's due, and a pair stays put" (
+  during: [Event; 3],
+  after: Event,
+  uses_escape: Bool,
+  are_updates_held: Bool,
+) {
+  play_with_two_pairs((rae, ann) => {
+    tab = open_refusal(rae, ann)
+    if are_updates_held { tab.set_network(:hold_streams, optional: true) }
+    for event in during { act(rae, ann, event) }
+    tab.press(if uses_escape { "escape" } else { "enter" })
+    expect shows_what_is_due(tab, ann) and tab.count(css("dialog")) == 0
+
+    tab.set_network(:ok)
+    asked = shown_pair(tab)
+    act(rae, ann, after)
+    wait(5s)
+    expect if asked.is_empty() { shows_what_is_due(tab, ann) } else { shown_pair(tab) == asked }
   })
 }
