@@ -46,6 +46,7 @@ The catalog:
 - While both checks and open pairs are due to her, she gets a check when she has had 2, 5, 8 and so on answers saved, counting withdrawn ones. Otherwise she gets whichever kind is due.
 - Among checks, the fewest standing "unsure" answers come first, and then the lowest share of markings in common. Ties come in a different order for each volunteer.
 - The pair on a volunteer's screen stays there until she answers. If others have settled it meanwhile, an answer that agrees with them is saved too. So her "same" counts even if its check stopped being due while it was on her screen.
+- When she closes a refusal, she gets what's due to her at that moment, or is told that she's caught up. If the server can't be reached, the refusal stays, and she can try again.
 - S, D and U answer the pair that's being asked, even while the focus is in the header, but never while she types in a field or a dialog is open. Space and Enter answer only if she has moved to that button since the pair appeared, and since her last try at answering it. Nor do they repeat a "Take back".
 - A session is a volunteer's run of answers with no pause of 30 minutes.
 - A volunteer can take back her own answer for 10 minutes, and may then answer again, unless a doubt bars her from that pair. She's asked it again at once if it's open, or is a check that's due to her.

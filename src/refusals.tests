@@ -6,7 +6,7 @@ import server/scenarios { TestClient, becomes_true, wait }
 import ./animals { judge }
 import ./answers
 import ./corrections { correct_to }
-import ./keys { play_with_two_pairs }
+import ./keys { play_with_two_pairs, standing_answers }
 import ./matching { add_look_alikes, say, shown_pair }
 import ./sighting_details
 import ./sightings { entry }
@@ -71,19 +71,51 @@ test "whatever happens during a refusal, she then gets what's due, and a pair st
   during: [Event; 3],
   after: Event,
   uses_escape: Bool,
-  are_updates_held: Bool,
 ) {
   play_with_two_pairs((rae, ann) => {
     tab = open_refusal(rae, ann)
-    if are_updates_held { tab.set_network(:hold_streams, optional: true) }
     for event in during { act(rae, ann, event) }
     tab.press(if uses_escape { "escape" } else { "enter" })
     expect shows_what_is_due(tab, ann) and tab.count(css("dialog")) == 0
 
-    tab.set_network(:ok)
     asked = shown_pair(tab)
     act(rae, ann, after)
     wait(5s)
     expect if asked.is_empty() { shows_what_is_due(tab, ann) } else { shown_pair(tab) == asked }
+  })
+}
+
+test "her first key answers the pair that follows, even if it was corrected meanwhile" {
+  play_with_two_pairs((rae, ann) => {
+    tab = open_refusal(rae, ann)
+    act(rae, ann, :correct_next)
+    tab.click("Continue")
+    tab.press("u")
+    expect standing_answers(ann) == ["3 unsure 4"]
+  })
+}
+
+test "in an outage the refusal stays, and she can continue afterward" {
+  play_with_two_pairs((rae, ann) => {
+    tab = open_refusal(rae, ann)
+    act(rae, ann, :settle_next)
+    tab.set_network(:offline)
+    if each(true, false) { tab.click("Continue") } else { tab.press("escape") }
+    wait(1m)
+    expect tab.is_visible("Your answer wasn't saved")
+    tab.set_network(:ok)
+    tab.click("Continue")
+    expect tab.is_visible("You're all caught up")
+  })
+}
+
+test "a pair that opens again just as she's told that she's caught up is then shown" {
+  play_with_two_pairs((rae, ann) => {
+    tab = open_refusal(rae, ann)
+    act(rae, ann, :settle_next)
+    tab.set_network(:late_reply(1s), only: "matching/next")
+    tab.click("Continue")
+    act(rae, ann, :withdraw_latest)
+    expect becomes_true(10s, () => shown_pair(tab) == ["S-3", "S-4"])
   })
 }

@@ -29,7 +29,7 @@ view CompareScreen(one: u32, other: u32) at "/compare/{one}/{other}" in Shell {
 
   <title>{pair_label(min(one, other), max(one, other))}</title>
   if @asked is some(question) {
-    <QuestionView question={question} on.done={@asked = @askable}/>
+    <QuestionView question={question} on.done={@asked = @askable} on.move_on={@asked = @askable}/>
   } else {
     <Findings comparison={@comparison}/>
   }

@@ -28,7 +28,11 @@ view MatchScreen() at "/match" in Shell {
 
   <title>"Match sightings"</title>
   if @shown is some(question) {
-    <QuestionView question={question} on.done={@shown = @upcoming}>
+    <QuestionView
+      question={question}
+      on.done={@shown = @upcoming}
+      on.move_on={@shown = await Server.matching.next()}
+    >
       <SessionTally tally={@tally} on.take_back={@shown = value else @upcoming}/>
     </QuestionView>
   } else {

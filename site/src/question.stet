@@ -12,10 +12,10 @@ import ./conflict { ConflictDialog }
 import ./keys { key_for }
 import ./sketch { Sketch }
 
-// `children` goes beside the heading. `on.done` is called when this question needs no more from
-// her, even if her answer was refused.
-pub view QuestionView(question: Question, children: view(), on.done) {
-  live decision = calls.deciding_on(question)
+// `children` goes beside the heading. When this question needs no more from her, it calls
+// `on.done`, and the screen's queries have just run. After a refusal it calls `on.move_on` instead,
+// which may be much later, and keeps the refusal up until that has finished.
+pub view QuestionView(question: Question, children: view(), on.done, on.move_on) {
   var refusal: (Verdict, Evidence)? = none
   var tries = 0
 
@@ -26,7 +26,8 @@ pub view QuestionView(question: Question, children: view(), on.done) {
   action answer(verdict: Verdict) {
     skip if running
 
-    outcome = await Server.matching.answer(@decision.seen, verdict) catch error {
+    // Only her own presses change the question, so the server's check of it is enough.
+    outcome = await Server.matching.answer(calls.Seen.of(question), verdict) catch error {
       @tries += 1
       if error.kind is :invalid | :not_found | :forbidden { await on.done() }
       fail error
@@ -37,6 +38,13 @@ pub view QuestionView(question: Question, children: view(), on.done) {
       :saved(_) => await on.done()
       :refused(evidence) => @refusal = (verdict, evidence)
     }
+  }
+
+  action close_refusal() {
+    skip if running
+
+    await on.move_on()
+    @refusal = none
   }
 
   <div class="question stack">
@@ -62,14 +70,7 @@ pub view QuestionView(question: Question, children: view(), on.done) {
       }
     </div>
     if @refusal is some((verdict, evidence)) {
-      <ConflictDialog
-        verdict={verdict}
-        evidence={evidence}
-        on.close={
-          @refusal = none
-          on.done()
-        }
-      />
+      <ConflictDialog verdict={verdict} evidence={evidence} on.close={close_refusal()}/>
     }
   </div>
 }
