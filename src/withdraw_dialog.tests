@@ -1,0 +1,48 @@
+// The Withdraw dialog, while other people change the catalog under it.
+import test_tabs { BrowserTab, css }
+import server/scenarios { wait }
+import ./keys { play_with_two_pairs, standing_answers }
+import ./matching { say, shown_pair }
+import ./overview
+import ./people { invited }
+import ./sessions
+import ./withdrawals { withdraw_answers }
+
+with scenarios, test_tabs
+
+const withdraw_button = "Withdraw ann's answer for S-1 and S-2"
+
+// Presses each key wherever the focus is, as someone does who isn't looking at the screen.
+fn type_blind(tab: BrowserTab, text: Str) {
+  for letter in text.chars {
+    tab.press(if letter == ' ' { "space" } else { "{letter}" })
+  }
+}
+
+fn says_already_withdrawn(tab: BrowserTab) -> Bool {
+  tab.count(css("dialog[open]")) == 1
+    and tab.has_text(css("dialog[open]"), "has already withdrawn answer 1.")
+}
+
+test "a reason isn't taken for an answer when the match that it's about has just been withdrawn" {
+  play_with_two_pairs((rae, ann) => {
+    (sam, _) = invited("sam", :researcher)
+    say(ann, 1, 2, :same)
+    tab = rae.open_tab("/compare/1/2")
+    tab.click(withdraw_button)
+    type_blind(tab, "the fin ")
+    if each(true, false) {
+      withdraw_answers(sam, [1])
+    } else {
+      _ = ann.send(Server.sessions.take_back(1))
+    }
+
+    wait(4s)
+    type_blind(tab, "is not the same, surely")
+    expect standing_answers(rae).is_empty() and rae.send(Server.overview.totals()).animals == 4
+    expect says_already_withdrawn(tab)
+
+    tab.click("Close")
+    expect tab.is_visible("Is this the same whale?") and shown_pair(tab) == ["S-1", "S-2"]
+  })
+}
