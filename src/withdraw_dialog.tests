@@ -1,11 +1,14 @@
 // The Withdraw dialog, while other people change the catalog under it.
 import test_tabs { BrowserTab, css }
 import server/scenarios { wait }
+import ./corrections { correct_to }
 import ./keys { play_with_two_pairs, standing_answers }
 import ./matching { say, shown_pair }
 import ./overview
 import ./people { invited }
+import ./refusals { remove_sighting }
 import ./sessions
+import ./sightings { entry }
 import ./withdrawals { withdraw_answers }
 
 with scenarios, test_tabs
@@ -44,5 +47,37 @@ test "a reason isn't taken for an answer when the match that it's about has just
 
     tab.click("Close")
     expect tab.is_visible("Is this the same whale?") and shown_pair(tab) == ["S-1", "S-2"]
+  })
+}
+
+type Loss = withdrawn | taken_back | corrected | removed
+
+test "wherever it was opened and however the answer goes, the dialog stays and takes her typing" {
+  address = each("/compare/1/2", "/animals/1", "/animals/2", "/answers")
+  (loss, pause, is_gone_first) = (each(Loss.all), each(1s, 4s), each(false, true))
+  play_with_two_pairs((rae, ann) => {
+    (sam, _) = invited("sam", :researcher)
+    say(ann, 1, 2, :same)
+    tab = rae.open_tab(address)
+    if is_gone_first {
+      tab.set_network(:late_request(500ms), only: "withdrawals/effect")
+    }
+
+    tab.click(withdraw_button)
+    type_blind(tab, "a ")
+    match loss {
+      :withdrawn => withdraw_answers(sam, [1])
+      :taken_back => _ = ann.send(Server.sessions.take_back(1))
+      :corrected => correct_to(sam, 2, entry([:knuckles, :diatoms]))
+      :removed => remove_sighting(sam, 2)
+    }
+
+    wait(pause)
+    type_blind(tab, " s d u ")
+    tab.press("enter")
+    expect says_already_withdrawn(tab) and standing_answers(rae).is_empty()
+
+    tab.press("escape")
+    expect tab.count(css("dialog")) == 0 and standing_answers(rae).is_empty()
   })
 }
