@@ -56,6 +56,7 @@ The catalog:
 - The bar between two animals follows them as they join and split, until either sighting of the doubted answer is removed. If she tries such a pair, she's told that it's for someone else and moves on, and no answer or dispute is saved. Her other standing answers stay.
 - An answer that she takes back, or loses to a correction or a removal, bars nothing.
 - A withdrawal is stopped if its effect on the catalog has changed since the researcher was shown it.
+- The Withdraw dialog stays until she closes it or goes back to another screen, even if a sighting is removed. If its answer is withdrawn meanwhile, it says who did that, and typing in it does nothing. A comparison asks its question only once the dialog is closed.
 - A sighting needs at least one marking. Its date is from 1900 on, and has to have begun somewhere on Earth.
 - An animal goes by the lowest number among its sightings, so S-4 and S-9 make W-4.
 - The sample can only be loaded into an empty catalog. Its answers are in the name of whoever loads it.

@@ -1,9 +1,9 @@
 // The Withdraw dialog, while other people change the catalog under it.
 import test_tabs { BrowserTab, css }
-import server/scenarios { wait }
+import server/scenarios { becomes_true, wait }
 import ./corrections { correct_to }
 import ./keys { play_with_two_pairs, standing_answers }
-import ./matching { say, shown_pair }
+import ./matching { play_with_look_alikes, say, shown_pair }
 import ./overview
 import ./people { invited }
 import ./refusals { remove_sighting }
@@ -23,8 +23,9 @@ fn type_blind(tab: BrowserTab, text: Str) {
 }
 
 fn says_already_withdrawn(tab: BrowserTab) -> Bool {
-  tab.count(css("dialog[open]")) == 1
-    and tab.has_text(css("dialog[open]"), "has already withdrawn answer 1.")
+  tab.texts(css("dialog[open] [role=alert]")) is [only]
+    and only.ends_with("has already withdrawn answer 1.")
+    and not tab.is_visible("W-1 will split into 2 animals:")
 }
 
 test "a reason isn't taken for an answer when the match that it's about has just been withdrawn" {
@@ -74,10 +75,69 @@ test "wherever it was opened and however the answer goes, the dialog stays and t
 
     wait(pause)
     type_blind(tab, " s d u ")
+
+    // After the short pause the page hasn't heard yet, and learns it from her Enter.
+    if pause == 4s { expect says_already_withdrawn(tab) }
     tab.press("enter")
     expect says_already_withdrawn(tab) and standing_answers(rae).is_empty()
 
     tab.press("escape")
     expect tab.count(css("dialog")) == 0 and standing_answers(rae).is_empty()
+  })
+}
+
+test "a pair that opens and is settled again behind the dialog isn't asked when she closes it" {
+  play_with_two_pairs((rae, ann) => {
+    (sam, _) = invited("sam", :researcher)
+    say(ann, 1, 2, :same)
+    tab = rae.open_tab("/compare/1/2")
+    tab.click(withdraw_button)
+    withdraw_answers(sam, [1])
+    wait(4s)
+    say(sam, 1, 2, :different)
+    wait(4s)
+    tab.click("Close")
+    expect tab.is_visible("S-1 and S-2 are different whales")
+  })
+}
+
+test "the dialog still follows its answer after its screen has gone" {
+  play_with_look_alikes(3, rae => {
+    (ann, _) = invited("ann")
+    say(ann, 1, 2, :same)
+    say(ann, 2, 3, :same)
+    tab = rae.open_tab("/compare/1/3")
+    tab.click(withdraw_button)
+    remove_sighting(rae, 3)
+    wait(4s)
+    expect tab.is_visible("W-1 will split into 2 animals:")
+    withdraw_answers(rae, [1])
+    expect becomes_true(4s, () => says_already_withdrawn(tab))
+  })
+}
+
+test "the dialog doesn't go back with her to another screen" {
+  play_with_two_pairs((rae, ann) => {
+    say(ann, 1, 2, :same)
+    tab = rae.open_tab("/")
+    tab.click("Answers")
+    tab.click(withdraw_button)
+    tab.back()
+    expect tab.is_visible("Start matching") and tab.count(css("dialog")) == 0
+  })
+}
+
+test "her own withdrawal closes the dialog and unticks the rows, and canceling leaves them" {
+  play_with_two_pairs((rae, ann) => {
+    say(ann, 1, 2, :same)
+    tab = rae.open_tab("/answers")
+    tab.click(css("thead input"))
+    for (button, ticked) in [("Cancel", 1), ("Withdraw", 0)] {
+      tab.click("Withdraw 1 answer")
+      tab.click(button)
+      expect tab.count(css("dialog")) == 0 and tab.count(css("tbody input:checked")) == ticked
+    }
+
+    expect not tab.screen().contains("already withdrawn")
   })
 }

@@ -19,7 +19,14 @@ pub data Effect {
   reopened: Int,
 }
 
-export query effect(_: Staff, db: State, ids: List<AnswerId>) -> Effect { effect_of(db, ids) }
+export query effect(_: Staff, db: State, ids: List<AnswerId>) -> Effect {
+  // If this were refused as invalid, a page that's following it would keep the last effect.
+  for id in ids {
+    _ = standing_answer(db, id) catch error { fail calls.not_found(error.message) }
+  }
+
+  effect_of(db, ids)
+}
 
 fn effect_of(db: State, ids: [AnswerId]) -> Effect {
   if ids.is_empty() { fail calls.invalid("Choose an answer to withdraw.") }
@@ -102,6 +109,7 @@ pub fn standing_answer(db: State, id: AnswerId) -> Answer {
   answer = db.answers.get(id) else fail calls.not_found("There's no such answer.")
   if answer.withdrawal is some(earlier) {
     fail calls.invalid("{account.name_of(db, earlier.by)} has already withdrawn answer {id}.")
+      .with_code("already_withdrawn")
   }
 
   answer

@@ -10,14 +10,13 @@ import ./animals_screen { title_of }
 import ./layout { Field, PairLink, Shell, StatusBadge }
 import ./match_diagram { MatchDiagram }
 import ./sketch { Sketch }
-import ./withdraw_dialog { WithdrawButton, WithdrawDialog }
+import ./withdraw_dialog { WithdrawButton }
 
 view AnimalScreen(number: u32) at "/animals/{number}" in Shell {
   live history = await Server.animals.history(number)
   live animal = @history.animal
   live weak_links = Set.of(@history.weak_links)
   var is_naming = false
-  var withdrawing: ListedAnswer? = none
 
   task live { await Server.follow_changes() }
 
@@ -54,11 +53,7 @@ view AnimalScreen(number: u32) at "/animals/{number}" in Shell {
         }
         <ul class="list">
           for answer in @history.matches {
-            <AnswerRow
-              answer={answer}
-              is_weak={@weak_links.has(answer.id)}
-              on.withdraw={@withdrawing = answer}
-            />
+            <AnswerRow answer={answer} is_weak={@weak_links.has(answer.id)}/>
           }
         </ul>
       </div>
@@ -67,15 +62,12 @@ view AnimalScreen(number: u32) at "/animals/{number}" in Shell {
         if @history.differences.is_empty() { <p class="muted">"No other animal yet."</p> }
         <ul class="list">
           for it in @history.differences key it.answer.id {
-            <AnswerRow answer={it.answer} other={it.other} on.withdraw={@withdrawing = it.answer}/>
+            <AnswerRow answer={it.answer} other={it.other}/>
           }
         </ul>
       </div>
     </section>
   </div>
-  if @withdrawing is some(answer) {
-    <WithdrawDialog answers={[answer]} on.close={@withdrawing = none}/>
-  }
 }
 
 view NicknameDialog(animal: Animal, on.close) {
@@ -112,7 +104,7 @@ view SightingRow(card: Card) {
   </li>
 }
 
-view AnswerRow(answer: ListedAnswer, other: u32? = none, is_weak: Bool = false, on.withdraw) {
+view AnswerRow(answer: ListedAnswer, other: u32? = none, is_weak: Bool = false) {
   <li>
     <div>
       <p>
@@ -124,6 +116,6 @@ view AnswerRow(answer: ListedAnswer, other: u32? = none, is_weak: Bool = false, 
       </p>
       <small>"{answer.author}, {locale.moment_date(answer.at)}"</small>
     </div>
-    <WithdrawButton answer={answer} on.click={on.withdraw()}/>
+    <WithdrawButton answer={answer}/>
   </li>
 }

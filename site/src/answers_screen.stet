@@ -4,7 +4,7 @@ import extra/data_table { DataTable, FilterOption, Query }
 import ../../share/whales { Verdict, pair_label }
 import ../../src/answers { ListedAnswer }
 import ./layout { PairLink, Shell, VerdictBadge }
-import ./withdraw_dialog { WithdrawButton, WithdrawDialog }
+import ./withdraw_dialog { WithdrawButton }
 
 view AnswersScreen(
   edit search: Text = "",
@@ -42,9 +42,14 @@ view AnswersScreen(
     on.query: (@search, @filter, @sort, @page, @page_size) = value.parts(),
   )
   live chosen = @table.selected_rows().filter(it => it.status == :standing)
-  var withdrawing: List<ListedAnswer>? = none
 
   task live { await Server.follow_changes() }
+
+  task untick_withdrawn {
+    restart on withdraw_dialog.done_count
+
+    @table.clear_selection()
+  }
 
   <title>"Answers"</title>
   <hgroup>
@@ -54,7 +59,7 @@ view AnswersScreen(
   <DataTable table={@table} label="Answers" empty="Nobody has answered yet.">
     view buttons() {
       if not @chosen.is_empty() {
-        <button class="danger" on.click={@withdrawing = @chosen}>
+        <button class="danger" on.click={withdraw_dialog.open(@chosen)}>
           "Withdraw {@chosen.size.with_noun("answer", "answers")}"
         </button>
       }
@@ -65,17 +70,10 @@ view AnswersScreen(
       } else if field != "actions" {
         <Cell answer={answer} field={field}/>
       } else if answer.status == :standing {
-        <WithdrawButton answer={answer} on.click={@withdrawing = [answer]}/>
+        <WithdrawButton answer={answer}/>
       }
     }
   </DataTable>
-  if @withdrawing is some(answers) {
-    <WithdrawDialog
-      answers={answers}
-      on.close={@withdrawing = none}
-      on.done={@table.clear_selection()}
-    />
-  }
 }
 
 view MyAnswersScreen(

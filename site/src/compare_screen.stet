@@ -3,14 +3,13 @@
 import calls
 import widgets/toasts
 import ../../share/whales { pair_label }
-import ../../src/answers { ListedAnswer }
 import ../../src/comparing { Comparison }
 import ../../src/confirming { Confirmable }
 import ../../src/matching { Question }
 import ./conflict { Chain, finding }
 import ./layout { Shell }
 import ./question { QuestionView, SideBySide }
-import ./withdraw_dialog { WithdrawButton, WithdrawDialog }
+import ./withdraw_dialog { WithdrawButton }
 
 view CompareScreen(one: u32, other: u32) at "/compare/{one}/{other}" in Shell {
   live comparison = await Server.comparing.compare(one, other)
@@ -22,6 +21,7 @@ view CompareScreen(one: u32, other: u32) at "/compare/{one}/{other}" in Shell {
   task live { await Server.follow_changes() }
 
   task ask_when_open {
+    run while not withdraw_dialog.is_open
     restart on @askable
 
     if @asked is none { @asked = @askable }
@@ -37,7 +37,6 @@ view CompareScreen(one: u32, other: u32) at "/compare/{one}/{other}" in Shell {
 
 view Findings(comparison: Comparison) {
   live question = comparison.question
-  var withdrawing: ListedAnswer? = none
 
   match comparison.standing {
     :settled(evidence) => <h1>{finding(evidence)}</h1>
@@ -51,16 +50,13 @@ view Findings(comparison: Comparison) {
         <h2>"How we know"</h2>
         <Chain evidence={evidence}>
           view buttons(answer) {
-            <WithdrawButton answer={answer} on.click={@withdrawing = answer}/>
+            <WithdrawButton answer={answer}/>
           }
         </Chain>
         if comparison.weak_link is some(link) { <Confirmation link={link}/> }
       </section>
     }
   </div>
-  if @withdrawing is some(answer) {
-    <WithdrawDialog answers={[answer]} on.close={@withdrawing = none}/>
-  }
 }
 
 view Confirmation(link: Confirmable) {

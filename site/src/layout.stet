@@ -9,6 +9,7 @@ import ../../share/whales { AnimalStatus, Verdict, pair_label }
 import ../../src/account
 import ./keys { answer_by_key }
 import ./sign_in { SignInAgain }
+import ./withdraw_dialog { WithdrawDialog }
 
 // Goes around every screen, including the sign-in form.
 pub view Layout(children: view()) {
@@ -17,7 +18,10 @@ pub view Layout(children: view()) {
 
   <div on.keydown={answer_by_key(event)}>
     // An invisible screen keeps its typing and its scroll position.
-    <div class.signed-out={Server.session_ended}>children()</div>
+    <div class.signed-out={Server.session_ended}>
+      children()
+      <WithdrawDialog/>
+    </div>
     <dialog.ConfirmDialog/>
     <toasts.ToastList/>
   </div>

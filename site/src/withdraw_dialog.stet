@@ -1,6 +1,7 @@
 // Asks a researcher to confirm a withdrawal, and tells her first what it would do.
 import calls
 import locale
+import router
 import widgets/dialog
 import widgets/toasts
 import ../../share/whales { animal_label, pair_label, sighting_label }
@@ -8,20 +9,47 @@ import ../../src/answers { ListedAnswer }
 import ../../src/withdrawals { Effect, Split }
 import ./layout { Field }
 
-pub view WithdrawButton(answer: ListedAnswer, on.click) {
+var withdrawing: List<ListedAnswer>? = none
+var withdrawals = 0
+
+pub live is_open = @withdrawing is not none
+
+// This changes each time that she goes through with a withdrawal.
+pub live done_count = @withdrawals
+
+pub fn open(answers: List<ListedAnswer>) { @withdrawing = answers }
+
+pub view WithdrawButton(answer: ListedAnswer) {
   <button
     class="small"
     aria-label="Withdraw {answer.author}'s answer for {pair_label(answer.first, answer.second)}"
-    on.click={on.click()}
+    on.click={open([answer])}
   >
     "Withdraw"
   </button>
 }
 
-pub view WithdrawDialog(answers: List<ListedAnswer>, on.close, on.done) {
+// The layout draws this, since someone else's change may take away the screen that it was opened
+// on. If the dialog went too, what she's typing in it would land on whatever came next.
+pub view WithdrawDialog() {
+  task close_on_leaving {
+    restart on router.segments()
+
+    @withdrawing = none
+  }
+
+  if @withdrawing is some(answers) {
+    <OpenDialog answers={answers} on.close={@withdrawing = none}/>
+  }
+}
+
+view OpenDialog(answers: List<ListedAnswer>, on.close) {
   live effect = Server.withdrawals.effect(answers.map(answer => answer.id))
+  live latest = calls.keep_previous(@effect)
   live title =
     "Withdraw {if answers.size == 1 { "this answer" } else { "these {answers.size} answers" }}?"
+
+  task live { await Server.follow_changes() }
 
   <dialog.Dialog aria-label={@title} on.close={on.close()}>
     <div class="stack">
@@ -37,10 +65,11 @@ pub view WithdrawDialog(answers: List<ListedAnswer>, on.close, on.done) {
           </p>
         }
       </hgroup>
-      if @effect is some(effect) {
-        <WithdrawForm effect={effect} on.close={on.close()} on.done={on.done()}/>
+      if @latest.value is some(effect) {
+        <WithdrawForm effect={effect} obstacle={@effect.failure?.message} on.close={on.close()}/>
       } else if @effect.failure is some(error) {
-        <p role="alert">{error.message}</p>
+        // If the focus were on Close, a typed space would press it.
+        <p class="alert warning" role="alert" tabindex="-1" autofocus>{error.message}</p>
         <button on.click={on.close()}>"Close"</button>
       } else {
         <p class="muted">"Working out what would change…"</p>
@@ -49,35 +78,51 @@ pub view WithdrawDialog(answers: List<ListedAnswer>, on.close, on.done) {
   </dialog.Dialog>
 }
 
-view WithdrawForm(effect: Effect, on.close, on.done) {
+// An obstacle takes the effect's place, and leaves the field where it is, since she may be typing.
+view WithdrawForm(effect: Effect, obstacle: Text?, on.close) {
   live decision = calls.deciding_on(effect)
+  live is_blocked = obstacle is not none
 
   <form
     on.submit={
-      await Server.withdrawals.withdraw(@decision.seen, form)
+      await Server.withdrawals.withdraw(@decision.seen, form) catch error {
+        if error.code == "already_withdrawn" { return }  // That's about to be the obstacle.
+        fail error
+      }
+
       toasts.show("Withdrawn. The catalog has been regrouped.", kind: :success)
-      await on.done()
+      @withdrawals += 1
       await on.close()
     }
   >
-    <div class="stack effect">
-      for split in effect.splits { <SplitWarning split={split}/> }
-      if effect.splits.is_empty() { <p>"No animal will split."</p> }
-      if effect.reopened > 0 {
-        <p>
-          "{effect.reopened.with_noun("answered pair", "answered pairs")} will be open again, and so may pairs that were skipped."
-        </p>
-      }
-      if effect.still_known > 0 {
-        <p>"{effect.still_known.with_noun("pair", "pairs")} will stay settled by other answers."</p>
-      }
-    </div>
+    if obstacle is some(message) {
+      <p class="alert warning" role="alert">{message}</p>
+    } else {
+      <Preview effect={effect}/>
+    }
     <Field label="Reason (optional, and shown to whoever answered)" name="reason" autofocus/>
     <footer>
-      <button class="danger">"Withdraw"</button>
-      <button type="button" on.click={on.close()}>"Cancel"</button>
+      <button class="danger" disabled={@is_blocked}>"Withdraw"</button>
+      <button type="button" on.click={on.close()}>
+        if @is_blocked { "Close" } else { "Cancel" }
+      </button>
     </footer>
   </form>
+}
+
+view Preview(effect: Effect) {
+  <div class="stack effect">
+    for split in effect.splits { <SplitWarning split={split}/> }
+    if effect.splits.is_empty() { <p>"No animal will split."</p> }
+    if effect.reopened > 0 {
+      <p>
+        "{effect.reopened.with_noun("answered pair", "answered pairs")} will be open again, and so may pairs that were skipped."
+      </p>
+    }
+    if effect.still_known > 0 {
+      <p>"{effect.still_known.with_noun("pair", "pairs")} will stay settled by other answers."</p>
+    }
+  </div>
 }
 
 view SplitWarning(split: Split) {
