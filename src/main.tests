@@ -1,6 +1,7 @@
 // Scenes run the real main on a simulated network, disk and clock.
 import calls { Seen }
 import extra/data_table { Query }
+import server/members
 import server/scenarios { TestClient, kill, move_clock, start }
 import ../share/whales { Verdict }
 import ./animals { give_nickname }
@@ -14,26 +15,48 @@ import ./matching { Question, answering, next_pair, play_with_look_alikes, say }
 import ./model { Appearance, Claimed, Model, Who }
 import ./overview { Totals }
 import ./people { invited }
+import ./roles { Role }
 import ./same_whale { marking }
 import ./sessions
 import ./sighting_details
 import ./sightings { Card, Entry, entry }
-import ./state { Nickname, Place }
+import ./state { Nickname, Place, UserName }
 import ./withdrawals { Split }
 import ./account { joined, signed_in }
 import ./weak_links
 
-// Starts the server and runs a scene.
-pub fn play(scene: fn()) {
-  settings: [Str] = [
+fn scene_settings() -> List<Text> {
+  [
     "ADMIN_EMAIL=admin@example.com",
     "ADMIN_PASSWORD=a-password",
     "SMTP={scenarios.mail_relay_address("smtp")}",
     "MAIL_FROM=app@example.com",
     "SITE_URL=https://app.example",
   ]
+}
 
-  scenarios.run(main, settings: settings, scene)
+// Starts the server and runs a scene.
+pub fn play(scene: fn()) { scenarios.run(main, settings: scene_settings().map(it => it[..]), scene) }
+
+// The server starts on data that has a researcher, `signed_in("bob")`, whose name was saved with no
+// check of its characters, as an earlier release would have.
+pub fn play_with_saved_name(name: Str, scene: fn()) {
+  all = scene_settings() + ["BOB_EMAIL=bob@example.com", "BOB_NAME={name}"]
+  scenarios.run(save_bob_and_serve, settings: all.map(it => it[..]), scene)
+}
+
+fn save_bob_and_serve() -> u8 {
+  save_bob() catch e { panic("{e}") }
+  main()
+}
+
+fn save_bob() {
+  name = UserName.of(copy Str(Env.get("BOB_NAME") else never)) else never
+  with saved_state.Store = database.open(state.store_options) {
+    members.add_admin_from_env_with("BOB_EMAIL", "ADMIN_PASSWORD", database, Role.researcher.rank(), (draft, bob) => {
+      draft.state.names.insert(bob.id, name)
+    })
+  }
 }
 
 // ## The whole server, beside the plain model in model.tests

@@ -1,12 +1,13 @@
-// No account gets a name that another has.
+// No account gets a name that another has, and no name changes how the text beside it reads.
 import calls { ExportCall }
 import error
 import tasks
 import test_tabs { BrowserTab, css, open_tab }
 import server/scenarios { TestClient, anonymous, checkpoint, start }
 import ./account
-import ./account { UserName, joined, mailed_code, signed_in }
-import ./main { play }
+import ./account { UserName, code_mailed_to, joined, mailed_code, signed_in }
+import ./main { play, play_with_saved_name }
+import ./matching { add_look_alikes, say }
 import ./people { id_of, invited }
 import ./reset
 import ./state { State }
@@ -157,4 +158,57 @@ test "accounts that already share a name can each be given it again, but nobody 
   for id in ["di", "dee"] { db.names.put(id, "Di") }
   account.give_name(edit db, each("di", "dee"), each("Di", "DI"))
   expect account.give_name(edit db, "dot", "Di") fails e and error.field_of(e) == "name"
+}
+
+// ## Names that would turn other text round
+
+const turns_text =
+  "That name has an invisible character that changes the direction of text. Please type it again."
+
+// Returns the lines of this person's row in People.
+fn row_in_people(tab: BrowserTab, email: Str) -> List<Text> {
+  tab.texts(css("li:has([aria-label='Disable {email}']) > div > *"))
+}
+
+test "a stranger can't make People show someone else's address as her own" {
+  play(() => {
+    (office, tab) = (signed_in("admin").open_tab("/people"), open_tab("/"))
+    anonymous().send(joining("am.lee", "Am Lee"))
+    tab.click("Create an account")
+    tab.type("Email", "gro.elpmaxe@eel.ma")
+    tab.type("Name", "Am Lee \u{202e}")
+    tab.type("Password", "a-password")
+    since = checkpoint()
+    tab.click("Join")
+    tab.type("Code", code_mailed_to("gro.elpmaxe@eel.ma", since))
+    tab.click("Join")
+    expect is_beside_name(tab, turns_text)
+
+    office.type("Their name", "Bo\u{2067}")
+    office.type("Their email", "bo@example.com")
+    office.click("Invite")
+    expect is_beside_name(office, turns_text)
+
+    tab.type("Name", "Am Lee (am.lee@example.com)")
+    tab.click("Join")
+    anonymous().send(joining("noa", "נועה"))
+    office.click("People")
+    expect row_in_people(office, "gro.elpmaxe@eel.ma")
+      == ["Am Lee (am.lee@example.com)", "gro.elpmaxe@eel.ma", "volunteer"]
+    expect row_in_people(office, "noa@example.com") == ["נועה", "noa@example.com", "volunteer"]
+  })
+}
+
+test "an account that already has such a name works, and is shown without that character" {
+  play_with_saved_name("Bob\u{202e}", () => {
+    (rae, bob) = (signed_in("admin"), signed_in("bob"))
+    add_look_alikes(rae, 14)
+    say(bob, 12, 14, :same)
+    tab = rae.open_tab("/people")
+    expect row_in_people(tab, "bob@example.com") == ["Bob", "bob@example.com", "researcher"]
+    tab.click("Answers")
+    tab.click("Withdraw Bob's answer for S-12 and S-14")
+    expect tab.is_visible("Bob answered “Same” for S-12 and S-14.")
+    expect is_refused(anonymous(), joining("rob", "Bob"))
+  })
 }
