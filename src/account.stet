@@ -6,11 +6,15 @@ import ../share/joining { anyone_may_join }
 import ./access
 import ./account_mail
 import ./roles { Role }
-import ./state { database, name_key, State }
+import ./state { database, has_direction_control, name_key, State }
 
 pub type UserName = state.UserName
 
-pub fn name_of(db: State, user_id: Str) -> Text { db.names.get(user_id) else "" }
+pub fn name_of(db: State, user_id: Str) -> Text {
+  claim not has_direction_control(result)
+
+  db.names.get(user_id) else ""
+}
 
 pub fn is_name_taken(db: State, name: Str) -> Bool {
   db.names.count_by(it => it.name_key, name_key(name)) > 0
@@ -18,6 +22,8 @@ pub fn is_name_taken(db: State, name: Str) -> Bool {
 
 // An account can always keep its own name, even one that it shares with another.
 pub fn give_name(edit db: State, user_id: Str, name: UserName) {
+  claim if has_direction_control(name) { fails and identical(db, old db) }
+
   is_own = db.names.get(user_id) is some(own) and name_key(own) == name_key(name)
   if not is_own and is_name_taken(db, name) {
     fail error.with_field(error.bad_request("That name is taken. Please choose another."), "name")

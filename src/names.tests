@@ -7,10 +7,11 @@ import server/scenarios { TestClient, anonymous, checkpoint, start }
 import ./account
 import ./account { UserName, code_mailed_to, joined, mailed_code, signed_in }
 import ./main { play, play_with_saved_name }
-import ./matching { add_look_alikes, say }
+import ./matching { add_look_alikes, answering, say }
 import ./people { id_of, invited }
 import ./reset
 import ./state { State }
+import ./withdrawals { withdraw_answers }
 
 with scenarios, test_tabs
 
@@ -211,4 +212,69 @@ test "an account that already has such a name works, and is shown without that c
     expect tab.is_visible("Bob answered “Same” for S-12 and S-14.")
     expect is_refused(anonymous(), joining("rob", "Bob"))
   })
+}
+
+const controls = "\u{202a}\u{202b}\u{202c}\u{202d}\u{202e}\u{2066}\u{2067}\u{2068}\u{2069}"
+
+test "each of the nine characters is refused, and its neighbors and other scripts aren't" {
+  var db = State {}
+  for letter in controls.chars {
+    expect account.give_name(edit db, "bo", "B{letter}o") fails e and error.field_of(e) == "name"
+  }
+
+  for name in [
+    "B\u{2029}o",
+    "B\u{202f}u",
+    "B\u{2065}o",
+    "B\u{206a}o",
+    "נועה",
+    "ليلى",
+    "مه\u{200c}لقا",
+  ] {
+    account.give_name(edit db, name, name)
+    expect account.name_of(db, name) == name
+  }
+}
+
+// Right-to-left letters need no control to pull the digits and commas beside them out of order.
+const pieces = controls + "אبZ1(,\u{200f}"
+
+test "on every screen, a name is shown with no controls, and set apart from the text beside it" (
+  picks: [u8; 4],
+) {
+  letters = picks.map(it => pieces.char_list()[Int(it) % pieces.char_count()])
+  saved = "Bob{letters.map(it => "{it}").join("")}"
+  shown = "Bob{letters.filter(it => not controls.contains("{it}")).map(it => "{it}").join("")}"
+  play_with_saved_name(saved, () => {
+    (rae, bob) = (signed_in("admin"), signed_in("bob"))
+    add_look_alikes(bob, 4)
+    say(rae, 3, 4, :same)
+    withdraw_answers(bob, [1], "2 fins")
+    say(bob, 1, 2, :same)
+    say(bob, 2, 3, :same)
+    say(joined("ann"), 1, 4, :unsure)
+    expect bob.send(answering(1, 3, :different)) is :refused(_)
+    tab = rae.open_tab("/")
+    for (address, buttons) in screens_with_names() {
+      tab.visit(address)
+      for button in buttons { tab.click(button) }
+      set_apart = tab.texts(css("bdi")).count(it => it == shown)
+      expect set_apart > 0 and set_apart == tab.screen().split_text("Bob").count(_ => true) - 1
+      expect controls.char_list().all(it => not tab.received_text().contains("{it}"))
+    }
+  })
+}
+
+// Each has the buttons that lead on to a dialog.
+fn screens_with_names() -> List<(Text, List<Text>)> {
+  [
+    ("/", []),
+    ("/people", []),
+    ("/weak-links", []),
+    ("/sightings/1", []),
+    ("/my-answers", []),
+    ("/compare/1/3", []),
+    ("/animals/1", [css(".matches li:first-child button")]),
+    ("/answers", [css("thead input"), "Withdraw 3 answers"]),
+  ]
 }

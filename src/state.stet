@@ -20,6 +20,13 @@ import ./roles { Role }
 pub type UserName = Text
   where not it.is_blank() and it.char_count() <= 100, "Enter a name of up to 100 characters."
 
+// These are invisible, and change the direction of the text that comes after them.
+pub fn is_direction_control(letter: Char) -> Bool {
+  letter is '\u{202a}'..='\u{202e}' | '\u{2066}'..='\u{2069}'
+}
+
+pub fn has_direction_control(text: Str) -> Bool { text.char_list().any(is_direction_control) }
+
 // Names are the same if they differ only in letter case, spaces at the ends, or repeated spaces.
 pub fn name_key(name: Str) -> Text { unicode.words(unicode.name_key(name)).join(" ") }
 
