@@ -10,6 +10,7 @@ Who may do what:
 - A researcher can also enter, correct and remove sightings, browse everything, compare any two sightings, withdraw anyone's answer, confirm a weak link, use "Same whale", and invite or disable volunteers.
 - An admin can also give out roles.
 - No account gets a name that another has, ignoring letter case, spaces at the ends and repeated spaces. Accounts that already share one keep it.
+- No name changes how an address, or any other text beside it, reads.
 
 The catalog:
 - Two sightings judged different never end up in one animal, even through a chain of matches.
@@ -35,6 +36,8 @@ The catalog:
 
 ## Other rules that a user would notice
 - Joining or inviting under a taken name is refused beside the name, and the form is kept. Someone who's joining is told once she has entered her code, which stays good, so a visitor can't look for names without one.
+- A name that has any of U+202A to U+202E or U+2066 to U+2069 is refused in the same way. An account that already has one still works. Its name is shown and compared without those characters, so nobody new can take what's left. Hebrew and Arabic names are allowed.
+- People shows each address on a line of its own below the name, from left to right as it's spelled, whatever its alphabet.
 - Invited and disabled accounts hold their names, and withdrawing an invitation frees its name. An address can be invited again under its own name.
 - An admin who's added at startup is "Admin", or else the first free of "Admin 2", "Admin 3" and so on.
 - Two sightings are similar if they show the same side and have at least half of their markings in common, out of all that either has.

@@ -8,6 +8,11 @@
 .short-form { max-width: 28rem }
 .caught-up > svg { max-width: 24rem; margin-block-end: 1.5rem }
 
+/* Each name is in a bdi. As a box, it can't disturb the text beside it even with a paragraph
+   separator, which would end a bdi's own isolation, or with a pile of accents. */
+bdi { display: inline-block; overflow-y: clip }
+.address { display: block; overflow-wrap: anywhere }
+
 /* Signing in */
 .welcome { display: grid; grid-template-columns: repeat(auto-fit, minmax(min(20rem, 100%), 1fr)); gap: 3rem; align-content: center; align-items: center; max-width: 62rem; min-height: 100dvh; margin-inline: auto; padding: 1.5rem }
 .welcome h1 { font-size: 2.4rem; line-height: 1.1 }

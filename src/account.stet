@@ -6,14 +6,14 @@ import ../share/joining { anyone_may_join }
 import ./access
 import ./account_mail
 import ./roles { Role }
-import ./state { database, has_direction_control, name_key, State }
+import ./state { database, has_direction_control, name_key, shown_name, State }
 
 pub type UserName = state.UserName
 
 pub fn name_of(db: State, user_id: Str) -> Text {
   claim not has_direction_control(result)
 
-  db.names.get(user_id) else ""
+  shown_name(db.names.get(user_id) else "")
 }
 
 pub fn is_name_taken(db: State, name: Str) -> Bool {
@@ -24,12 +24,22 @@ pub fn is_name_taken(db: State, name: Str) -> Bool {
 pub fn give_name(edit db: State, user_id: Str, name: UserName) {
   claim if has_direction_control(name) { fails and identical(db, old db) }
 
+  if has_direction_control(name) {
+    fail refusal_of_name(
+      "That name has an invisible character that changes the direction of text. Please type it again."
+    )
+  }
+
   is_own = db.names.get(user_id) is some(own) and name_key(own) == name_key(name)
   if not is_own and is_name_taken(db, name) {
-    fail error.with_field(error.bad_request("That name is taken. Please choose another."), "name")
+    fail refusal_of_name("That name is taken. Please choose another.")
   }
 
   db.names.put(user_id, name)
+}
+
+fn refusal_of_name(message: error.Sentence) -> error.Error {
+  error.with_field(error.bad_request(message), "name")
 }
 
 export query my_name(user: User, db: State) -> Text { name_of(db, user.id) }

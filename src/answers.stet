@@ -6,7 +6,7 @@ import server/backend { Staff, User }
 import ../share/whales { Verdict, sighting_label }
 import ./access
 import ./account
-import ./state { Answer, AnswerId, SightingNumber, State, Withdrawal }
+import ./state { Answer, AnswerId, SightingNumber, State, Withdrawal, shown_name }
 import ./queries
 
 pub type Status = standing | withdrawn
@@ -19,9 +19,12 @@ pub data ListedAnswer {
   author: Text,
   at: Moment,
   status: Status,
-  // Who withdrew it and why, or else "".
-  note: Text,
+  // Who withdrew it and why. It's empty while the answer stands.
+  note: Note,
 }
+
+// A sentence in pieces, so that the page can set the name apart.
+pub data Note { before: Text = "", name: Text = "", after: Text = "" }
 
 pub ListedAnswer is fields.Fields
 
@@ -34,14 +37,14 @@ pub fn ListedAnswer.new(db: State, id: AnswerId, answer: Answer) -> ListedAnswer
     author: account.name_of(db, answer.author_id),
     at: answer.at,
     status: if answer.withdrawal is none { :standing } else { :withdrawn },
-    note: answer.withdrawal.map(it => explain(db, it)) else "",
+    note: answer.withdrawal.map(it => explain(db, it)) else Note {},
   }
 }
 
 // Whether it says who answered what, when, and whether that stands, just as it's saved.
 pub spec fn ListedAnswer.shows(self, db: State, saved: Answer) -> Bool {
   (@first, @second, @verdict, @at) == (saved.pair.first, saved.pair.second, saved.verdict, saved.at)
-    and @author == (db.names.row(saved.author_id) else "")
+    and @author == shown_name(db.names.row(saved.author_id) else "")
     and (@status == :standing) == (saved.withdrawal is none)
 }
 
@@ -51,15 +54,15 @@ pub fn listed(db: State, id: AnswerId) -> ListedAnswer {
   ListedAnswer(db, id, db.answers.get(id) else panic("an answer is never erased"))
 }
 
-fn explain(db: State, withdrawal: Withdrawal) -> Text {
-  name = account.name_of(db, withdrawal.by)
-  event = match withdrawal.cause {
-    :doubted => "Withdrawn by {name}"
-    :taken_back => "Taken back by {name}"
-    :sighting_changed => "Withdrawn when {name} changed a sighting"
+fn explain(db: State, withdrawal: Withdrawal) -> Note {
+  (before, after) = match withdrawal.cause {
+    :doubted => ("Withdrawn by ", "")
+    :taken_back => ("Taken back by ", "")
+    :sighting_changed => ("Withdrawn when ", " changed a sighting")
   }
 
-  if withdrawal.reason.is_blank() { event } else { "{event}: {withdrawal.reason}" }
+  reason = if withdrawal.reason.is_blank() { "" } else { ": {withdrawal.reason}" }
+  Note { before, name: account.name_of(db, withdrawal.by), after: "{after}{reason}" }
 }
 
 export query list(_: Staff, db: State, query: Query) -> ServerPage<ListedAnswer> {
@@ -93,6 +96,7 @@ fn page_of(take found: List<ListedAnswer>, query: Query) -> ServerPage<ListedAns
 // A sighting has to be named in full, so that S-1 doesn't also find S-10. The words come folded.
 fn is_found_by(answer: ListedAnswer, words: [Text]) -> Bool {
   labels = [answer.first, answer.second].map(it => text_search.fold(sighting_label(it)))
-  text = text_search.fold("{answer.author} {answer.note}")
+  Note { before, name, after } = answer.note
+  text = text_search.fold("{answer.author} {before}{name}{after}")
   words.all(word => labels.has(word) or text.contains(word))
 }

@@ -36,7 +36,9 @@ fn scene_settings() -> List<Text> {
 }
 
 // Starts the server and runs a scene.
-pub fn play(scene: fn()) { scenarios.run(main, settings: scene_settings().map(it => it[..]), scene) }
+pub fn play(scene: fn()) {
+  scenarios.run(main, settings: scene_settings().map(it => it[..]), scene)
+}
 
 // The server starts on data that has a researcher, `signed_in("bob")`, whose name was saved with no
 // check of its characters, as an earlier release would have.
@@ -53,9 +55,13 @@ fn save_bob_and_serve() -> u8 {
 fn save_bob() {
   name = UserName.of(copy Str(Env.get("BOB_NAME") else never)) else never
   with saved_state.Store = database.open(state.store_options) {
-    members.add_admin_from_env_with("BOB_EMAIL", "ADMIN_PASSWORD", database, Role.researcher.rank(), (draft, bob) => {
-      draft.state.names.insert(bob.id, name)
-    })
+    members.add_admin_from_env_with(
+      "BOB_EMAIL",
+      "ADMIN_PASSWORD",
+      database,
+      Role.researcher.rank(),
+      (draft, bob) => { draft.state.names.insert(bob.id, name) },
+    )
   }
 }
 

@@ -149,8 +149,7 @@ test "a researcher who invites under a taken name is told beside it, and keeps h
 
     tab.type("Their name", "Bo")
     tab.click("Invite")
-    expect tab.screen().contains("Bo (bo@example.com)")
-    expect tab.is_visible("researcher, invited")
+    expect row_in_people(tab, "bo@example.com") == ["Bo", "bo@example.com", "researcher, invited"]
   })
 }
 
@@ -259,7 +258,8 @@ test "on every screen, a name is shown with no controls, and set apart from the 
       tab.visit(address)
       for button in buttons { tab.click(button) }
       set_apart = tab.texts(css("bdi")).count(it => it == shown)
-      expect set_apart > 0 and set_apart == tab.screen().split_text("Bob").count(_ => true) - 1
+      expect set_apart > 0
+        and set_apart == tab.texts(css("body"))[0].split_text("Bob").count(_ => true) - 1
       expect controls.char_list().all(it => not tab.received_text().contains("{it}"))
     }
   })

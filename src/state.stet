@@ -27,8 +27,21 @@ pub fn is_direction_control(letter: Char) -> Bool {
 
 pub fn has_direction_control(text: Str) -> Bool { text.char_list().any(is_direction_control) }
 
-// Names are the same if they differ only in letter case, spaces at the ends, or repeated spaces.
-pub fn name_key(name: Str) -> Text { unicode.words(unicode.name_key(name)).join(" ") }
+// A name that an earlier release saved may have such characters.
+pub fn shown_name(saved: Str) -> Text {
+  claim result.char_list() == saved.char_list().filter(it => not is_direction_control(it))
+
+  var shown = ""
+  for letter in saved.char_list() {
+    if not is_direction_control(letter) { shown.push_char(letter) }
+  }
+
+  shown
+}
+
+// Names are the same if, as shown, they differ only in letter case, spaces at the ends, or repeated
+// spaces.
+pub fn name_key(name: Str) -> Text { unicode.words(unicode.name_key(shown_name(name))).join(" ") }
 
 // The index isn't unique, since accounts from before that rule may share a name.
 pub data NameIndexes { name_key: store.Index<Text> }

@@ -114,7 +114,7 @@ view AnswerRow(answer: ListedAnswer, other: u32? = none, is_weak: Bool = false) 
         <PairLink first={answer.first} second={answer.second}/>
         if is_weak { " " <span class="badge warning">"Weak link"</span> }
       </p>
-      <small>"{answer.author}, {locale.moment_date(answer.at)}"</small>
+      <small><bdi>{answer.author}</bdi> ", {locale.moment_date(answer.at)}"</small>
     </div>
     <WithdrawButton answer={answer}/>
   </li>

@@ -138,12 +138,14 @@ view Cell(answer: ListedAnswer, field: Str) {
   match field {
     "pair" => "{pair_label(answer.first, answer.second)}"
     "verdict" => <VerdictBadge verdict={answer.verdict}/>
-    "author" => "{answer.author}"
+    "author" => <bdi>{answer.author}</bdi>
     "at" => "{locale.date_time(answer.at)}"
     else => if answer.status == :standing {
       "Standing"
     } else {
-      <span class="muted">{answer.note}</span>
+      <span class="muted">
+        {answer.note.before} <bdi>{answer.note.name}</bdi> {answer.note.after}
+      </span>
     }
   }
 }

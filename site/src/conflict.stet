@@ -39,7 +39,9 @@ pub view Chain(evidence: Evidence, buttons: view(ListedAnswer)) {
       answer = link.answer
       <li class="chain-link" class.crossing={answer.verdict == :different}>
         <VerdictBadge verdict={answer.verdict}/>
-        <span class="muted">"{answer.author}, " <RelativeTime at={answer.at} is_past={true}/></span>
+        <span class="muted">
+          <bdi>{answer.author}</bdi> ", " <RelativeTime at={answer.at} is_past={true}/>
+        </span>
         buttons(answer)
       </li>
       <Stop card={link.to}/>

@@ -43,7 +43,7 @@ view DisputeRow(dispute: ListedDispute) {
       <strong>{@pair}</strong>
       " "
       <VerdictBadge verdict={dispute.verdict}/>
-      <small>"{dispute.author}, " <RelativeTime at={dispute.at} is_past={true}/></small>
+      <small><bdi>{dispute.author}</bdi> ", " <RelativeTime at={dispute.at} is_past={true}/></small>
     </div>
     <a
       class="button small"

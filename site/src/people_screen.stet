@@ -42,7 +42,9 @@ view PeopleScreen() at "/people" in Shell {
 view PersonRow(person: Person, is_admin: Bool) {
   <li tabindex="-1">
     <div>
-      "{person.name} ({person.email})"
+      <strong><bdi>{person.name}</bdi></strong>
+      // An address is drawn in the order that it's spelled, whatever its alphabet.
+      <bdo dir="ltr" class="address">{person.email}</bdo>
       <small>
         {person.role.name}
         if person.is_invited { ", invited" }

@@ -65,6 +65,6 @@ view Facts(details: Details) {
       <dd class="remarks">{details.field_notes}</dd>
     }
     <dt>"Entered by"</dt>
-    <dd>{details.entered_by}</dd>
+    <dd><bdi>{details.entered_by}</bdi></dd>
   </dl>
 }

@@ -42,7 +42,7 @@ view Cell(link: ListedLink, field: Str) {
   match field {
     "pair" => <PairLink first={link.first} second={link.second}/>
     "whale" => <a href="/animals/{link.first}">{animal_label(link.animal)}</a>
-    "author" => "{link.author}"
+    "author" => <bdi>{link.author}</bdi>
     else => "{link.overlap.both} of {link.overlap.either}{if link.is_one_side { "" } else { ", on different sides" }}"
   }
 }

@@ -57,11 +57,13 @@ view OpenDialog(answers: List<ListedAnswer>, on.close) {
         <h2>{@title}</h2>
         if answers is [only] {
           <p>
-            "{only.author} answered “{only.verdict.label}” for {pair_label(only.first, only.second)}."
+            <bdi>{only.author}</bdi>
+            " answered “{only.verdict.label}” for {pair_label(only.first, only.second)}."
           </p>
         } else {
           <p>
-            "They were given by {locale.list(Set.of(answers.map(it => it.author)).into_list())}."
+            "They were given by "
+            <NameList names={Set.of(answers.map(it => it.author)).into_list()}/> "."
           </p>
         }
       </hgroup>
@@ -76,6 +78,16 @@ view OpenDialog(answers: List<ListedAnswer>, on.close) {
       }
     </div>
   </dialog.Dialog>
+}
+
+// Lists them as the reader's language does, as in "Ann, Bo, and Cy".
+view NameList(names: List<Text>) {
+  live gaps = locale.list(List.filled(names.size, "#")).split('#').list().map(it => Text(it))
+
+  for i, gap in @gaps key i {
+    {gap}
+    if names.get(i) is some(name) { <bdi>{name}</bdi> }
+  }
 }
 
 // An obstacle takes the effect's place, and leaves the field where it is, since she may be typing.
