@@ -26,7 +26,7 @@ pub view QuestionView(question: Question, children: view(), on.done, on.move_on)
   action answer(verdict: Verdict) {
     skip if running
 
-    // Only her own presses change the question, so the server's check of it is enough.
+    // allow(unchecked-edit): only her own presses change the question, and no refresh does.
     outcome = await Server.matching.answer(calls.Seen.of(question), verdict) catch error {
       @tries += 1
       if error.kind is :invalid | :not_found | :forbidden { await on.done() }
