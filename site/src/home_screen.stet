@@ -51,6 +51,7 @@ view Progress(totals: Totals, is_researcher: Bool) {
     (Part.open, totals.open_pairs),
   ]
   live pair_count = @parts.sum(part => part.1)
+  live widths = bar_widths(@parts.map(part => part.1))
 
   <dl class="stats">
     <div><dt>"Sightings"</dt><dd>{totals.sightings.with_commas()}</dd></div>
@@ -67,12 +68,12 @@ view Progress(totals: Totals, is_researcher: Bool) {
     <h2>"{@pair_count.with_noun("pair", "pairs")} of similar sightings"</h2>
     <svg
       class="bar"
-      viewBox="0 0 {max(@pair_count, 1)} 1"
+      viewBox="0 0 {max(@widths.sum(), 1)} 1"
       preserveAspectRatio="none"
       aria-hidden="true"
     >
-      for i, (part, count) in @parts key part {
-        <rect class={part.name} x="{@parts[..i].sum(it => it.1)}" width="{count}" height="1"/>
+      for i, (part, _) in @parts key part {
+        <rect class={part.name} x="{@widths[..i].sum()}" width="{@widths[i]}" height="1"/>
       }
     </svg>
     <ul class="legend">
@@ -84,6 +85,8 @@ view Progress(totals: Totals, is_researcher: Bool) {
     </ul>
   </section>
 }
+
+fn bar_widths(counts: [Int]) -> List<Int> { counts.map(count => count) }
 
 table Part | label: Str {
   answered | "answered"
