@@ -86,7 +86,12 @@ view Progress(totals: Totals, is_researcher: Bool) {
   </section>
 }
 
-fn bar_widths(counts: [Int]) -> List<Int> { counts.map(count => count) }
+// A browser can't draw a length of tens of millions, so a large catalog has several pairs to a
+// unit.
+fn bar_widths(counts: [Int]) -> List<Int> {
+  pairs_per_unit = 1 + counts.sum() / 1_000_000
+  counts.map(count => count / pairs_per_unit)
+}
 
 table Part | label: Str {
   answered | "answered"
