@@ -1,7 +1,7 @@
 # Notes
 
 ## Open questions
-There are none.
+- Does "no name changes how any text beside it reads" cover an animal's nickname? It's taken to mean people's names. Only researchers type nicknames and places, and those are saved and shown as typed.
 
 ## Rules that must always hold
 Who may do what:
