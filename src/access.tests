@@ -3,13 +3,14 @@ import server/access_test { Customer }
 import server/request_search
 import server/scenarios { Reply, TestClient, anonymous, checkpoint }
 import server/two_worlds
-import ./account { joined, mailed_code, signed_in }
+import ./helpers {
+  add_look_alikes, answer_next, answering, entry, id_of, invited, joined, mailed_code, marking,
+  reset_password, say, signed_in,
+}
 import ./main { play }
-import ./matching { add_look_alikes, answer_next, answering, say }
-import ./people { id_of, invited }
-import ./sightings { Entry, entry }
-import ./reset { reset_password }
-import ./same_whale { marking }
+import ./people
+import ./sightings { Entry }
+import ./reset
 import ./sample
 import ./corrections
 

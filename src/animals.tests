@@ -1,28 +1,14 @@
 import calls { Seen }
 import test_tabs { BrowserTab, css }
 import server/scenarios { TestClient }
-import ../share/whales { Verdict }
-import ./account { joined, signed_in }
+import ./helpers {
+  column, entry, give_nickname, joined, judge, say, signed_in, sketched, withdraw_answers,
+}
 import ./main { play }
 import ./corrections
-import ./matching { Question, play_with_look_alikes, say }
-import ./sightings { column, entry, sketched }
-import ./withdrawals { withdraw_answers }
+import ./matching { Question, play_with_look_alikes }
 
 with scenarios, test_tabs
-
-// Answers for two sightings, whatever they look like.
-pub fn judge(
-  person: TestClient,
-  researcher: TestClient,
-  first: Int,
-  second: Int,
-  verdict: Verdict,
-) {
-  cards = researcher.send(Server.sightings.list(Query { sort: "sighting" })).rows
-  question = Question { first: cards[first - 1], second: cards[second - 1] }
-  expect person.send(Server.matching.answer(Seen.of(question), verdict)) is :saved(_)
-}
 
 // Ann has matched 2 with 3 and 3 with 5, which weren't entered in order of time, and told 1 from 5.
 pub fn play_with_history(scene: fn(TestClient)) {
@@ -124,11 +110,6 @@ test "a nickname doesn't replace one that was given meanwhile" {
     rae.send(Server.animals.rename(seen, "Salt"))
     expect rae.send(Server.animals.rename(seen, "Pepper")) fails e and e.code == "changed_elsewhere"
   })
-}
-
-pub fn give_nickname(researcher: TestClient, number: u32, nickname: Nickname) {
-  seen = Seen.of(researcher.send(Server.animals.history(number)).animal)
-  researcher.send(Server.animals.rename(seen, nickname))
 }
 
 fn remove_together(researcher: TestClient, numbers: [u32]) {

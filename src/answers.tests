@@ -1,13 +1,12 @@
 import calls { Seen }
 import test_tabs { css }
 import server/scenarios { TestClient, becomes_true }
-import ./account { joined }
 import ./corrections
-import ./matching { play_with_look_alikes, say }
+import ./helpers { column, joined, say, withdraw_answers }
+import ./matching { play_with_look_alikes }
 import ./overview
 import ./sample
-import ./sightings { column }
-import ./withdrawals { withdraw_answers }
+import ./sightings
 
 with scenarios, test_tabs
 

@@ -2,16 +2,14 @@
 import tasks
 import server/scenarios { TestClient }
 import ../share/whales { Marking, Side, Verdict }
-import ./account { joined, signed_in }
-import ./animals { judge }
-import ./corrections { correct_to }
-import ./disputes { dismiss_all }
+import ./helpers {
+  answer_next, answering, correct_to, dismiss_all, entry, joined, judge, next_pair, say, signed_in,
+  weak_link_count, withdraw_answers,
+}
 import ./main { play }
-import ./matching { answer_next, answering, next_pair, play_with_look_alikes, say }
+import ./matching { play_with_look_alikes }
 import ./sessions
-import ./sightings { entry }
-import ./weak_links { weak_link_count }
-import ./withdrawals { withdraw_answers }
+import ./sightings
 
 with scenarios
 

@@ -1,8 +1,8 @@
 import test_tabs { css }
 import server/scenarios { wait }
-import ./account { joined }
 import ./animals { play_with_history }
-import ./matching { play_with_look_alikes, say, shown_pair }
+import ./helpers { joined, say, shown_pair }
+import ./matching { play_with_look_alikes }
 
 with scenarios, test_tabs
 

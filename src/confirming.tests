@@ -4,21 +4,11 @@ import test_tabs
 import extra/data_table { Query }
 import server/scenarios { TestClient }
 import ../share/whales { Verdict }
-import ./account { joined }
-import ./comparing
-import ./matching { answering, play_with_look_alikes, say }
-import ./people { invited }
-import ./statuses { status_of }
-import ./withdrawals { withdraw_answers }
+import ./helpers { answering, confirming_call, invited, joined, say, status_of, withdraw_answers }
+import ./matching { play_with_look_alikes }
+import ./withdrawals
 
 with scenarios, test_tabs
-
-// The call that Confirm would make, if the pair's comparison were opened now.
-pub fn confirming_call(researcher: TestClient, first: u32, second: u32) -> ExportCall<()> {
-  link = researcher.send(Server.comparing.compare(first, second)).weak_link
-    else panic("that isn't a weak link")
-  Server.confirming.confirm(Seen.of(link.answer))
-}
 
 fn answer_count(rae: TestClient) -> Int { rae.send(Server.answers.list(Query {})).total }
 

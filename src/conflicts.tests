@@ -1,4 +1,5 @@
-import ./grouping { Few, different, same, some_world_fits }
+import ./helpers { different, same }
+import ./model { Few, some_world_fits }
 
 fn shown_against(judgments: [Judgment], refused: Judgment) -> List<Judgment> {
   chain_against(Grouping(judgments), refused).map(step => step.judgment)

@@ -2,19 +2,13 @@ import tasks
 import test_tabs { css }
 import extra/data_table
 import server/scenarios { TestClient, wait }
-import ./account { joined }
 import ./animals { play_with_history }
-import ./matching { answering, next_pair, play_with_look_alikes, say }
+import ./helpers { answering, column, correct_to, entry, joined, next_pair, say }
+import ./matching { play_with_look_alikes }
 import ./overview
-import ./sightings { column, entry }
 import ./answers
 
 with scenarios, test_tabs
-
-pub fn correct_to(researcher: TestClient, number: u32, typed: Entry) {
-  was = researcher.send(Server.corrections.editable(number)).entry
-  _ = researcher.send(Server.corrections.correct(number, Edit.of(was, typed)))
-}
 
 test "correcting the place keeps the answers, and correcting the markings withdraws them" {
   play_with_history(rae => {

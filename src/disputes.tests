@@ -1,12 +1,8 @@
 import test_tabs { BrowserTab, css }
 import server/scenarios { TestClient, wait }
 import ../share/whales { pair_label }
-import ./account { joined }
-import ./corrections { correct_to }
-import ./matching { answering, play_with_look_alikes, say }
-import ./pairs { pair }
-import ./sightings { entry }
-import ./withdrawals { withdraw_answers }
+import ./helpers { answering, correct_to, entry, joined, pair, say, withdraw_answers }
+import ./matching { play_with_look_alikes }
 
 with scenarios, test_tabs
 
@@ -22,12 +18,6 @@ fn play_with_dispute(scene: fn(TestClient, TestClient)) {
 }
 
 fn dispute_count(rae: TestClient) -> Int { rae.send(Server.disputes.list(1)).count }
-
-pub fn dismiss_all(rae: TestClient) {
-  for it in rae.send(Server.disputes.list(1)).listed {
-    rae.send(Server.disputes.dismiss(Seen.of(it)))
-  }
-}
 
 test "a refused answer leads a researcher to the doubtful one, and goes when that's withdrawn" {
   play_with_dispute((rae, bo) => {

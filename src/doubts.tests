@@ -4,16 +4,16 @@ import test_tabs
 import extra/data_table { Query }
 import server/scenarios { TestClient, kill, start }
 import ../share/whales { Verdict }
-import ./account { joined }
 import ./animals
 import ./answers
-import ./corrections { correct_to }
+import ./corrections
 import ./disputes
-import ./matching { answering, next_pair, play_with_look_alikes, say, shown_pair }
-import ./people { invited }
+import ./helpers {
+  answering, correct_to, entry, invited, joined, next_pair, say, shown_pair, withdraw_answers,
+}
+import ./matching { play_with_look_alikes }
 import ./sessions
-import ./sightings { entry }
-import ./withdrawals { withdraw_answers }
+import ./sightings
 
 with scenarios, test_tabs
 

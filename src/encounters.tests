@@ -1,15 +1,12 @@
 // Marking an encounter's sightings as one whale, as each person sees it on the page.
 import test_tabs { BrowserTab, css }
 import server/scenarios { TestClient, becomes_true, wait }
-import ./animals { give_nickname, judge }
-import ./corrections { correct_to }
-import ./matching { shown_pair }
+import ./helpers {
+  column, correct_to, entry, give_nickname, invited, is_caught_up, judge, marking, shown_pair,
+  standing, status_of,
+}
 import ./overview
-import ./people { invited }
-import ./same_whale { marking, standing }
-import ./second_opinions { Cast, alike, four, is_caught_up, play_with }
-import ./sightings { column, entry }
-import ./statuses { status_of }
+import ./second_opinions { Cast, alike, four, play_with }
 
 with scenarios, test_tabs
 

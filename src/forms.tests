@@ -3,11 +3,11 @@ import calls { Seen }
 import test_tabs { BrowserTab }
 import server/scenarios { wait }
 import ../share/whales { Marking, Side }
-import ./account { sign_in_by_form }
-import ./corrections { correct_to }
+import ./corrections
+import ./helpers { correct_to, entry, sign_in_by_form }
 import ./matching { play_with_look_alikes }
 import ./sighting_details
-import ./sightings { Entry, entry }
+import ./sightings { Entry }
 
 with scenarios, test_tabs
 

@@ -1,5 +1,5 @@
-pub fn same(first: u32, second: u32) -> Judgment { Judgment { first, second, is_same: true } }
-pub fn different(first: u32, second: u32) -> Judgment { Judgment { first, second, is_same: false } }
+import ./helpers { different, same }
+import ./model { Few, some_world_fits }
 
 test "a chain of matches is one animal, which goes by its lowest sighting" {
   grouping = Grouping([same(7, 5), same(3, 9), same(9, 7), different(1, 2)])
@@ -12,18 +12,6 @@ test "one answer tells two whole animals apart, but two differences show nothing
   expect grouping.known_same(1, 5) is none
   expect not grouping.allows(same(1, 4)) and not grouping.allows(different(1, 2))
   expect grouping.allows(same(1, 5)) and grouping.allows(different(1, 4))
-}
-
-pub type Few = u32 where it < 5
-
-// Tries every way of giving five sightings a whale each. This checks the proofs' own definitions.
-pub fn some_world_fits(judgments: [Judgment]) -> Bool {
-  for code in 0..120 {
-    world = [0, code % 2, code / 2 % 3, code / 6 % 4, code / 24]
-    if judgments.all(it => (world[it.first] == world[it.second]) == it.is_same) { return true }
-  }
-
-  false
 }
 
 test "an answer is allowed just when it could be true" (answers: List<(Few, Few, Bool)>) {

@@ -3,12 +3,12 @@ import test_tabs { BrowserTab, css }
 import extra/data_table { Query }
 import server/scenarios { TestClient, becomes_true, wait }
 import ../share/whales { Verdict }
-import ./account { joined, signed_in }
 import ./answers
-import ./corrections { correct_to }
-import ./matching { play_with_look_alikes, say, shown_pair }
-import ./sightings { entry }
-import ./withdrawals { withdraw_answers }
+import ./helpers {
+  correct_to, entry, joined, say, shown_pair, signed_in, standing_answers, withdraw_answers,
+}
+import ./matching { play_with_look_alikes }
+import ./sightings
 
 with scenarios, test_tabs
 
@@ -117,12 +117,6 @@ pub fn play_with_two_pairs(scene: fn(TestClient, TestClient)) {
     _ = rae.send(Server.sightings.add(entry([:knuckles, :diatoms, :barnacles], side: :right)))
     scene(rae, joined("ann"))
   })
-}
-
-// Writes each of her standing answers as in "1 same 2", with the oldest first.
-pub fn standing_answers(person: TestClient) -> List<Text> {
-  own = person.send(Server.answers.mine(Query { filter: "status:standing", sort: "at" })).rows
-  own.map(it => "{it.first} {it.verdict.name} {it.second}")
 }
 
 // The page drops an Enter that comes within half a second of a click, so she takes her time.

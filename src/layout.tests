@@ -1,7 +1,7 @@
 // The header that goes around the screens.
 import test_tabs { css }
 import server/scenarios
-import ./account { joined, signed_in }
+import ./helpers { joined, signed_in }
 import ./main { play }
 
 with scenarios, test_tabs

@@ -4,25 +4,24 @@ import extra/data_table { Query }
 import server/members
 import server/scenarios { TestClient, kill, move_clock, start }
 import ../share/whales { Verdict }
-import ./animals { give_nickname }
+import ./animals
 import ./answers
-import ./confirming { confirming_call }
-import ./corrections { correct_to }
+import ./corrections
 import ./disputes
 import ./evidence { Evidence, Link }
-import ./grouping { Few }
-import ./matching { Question, answering, next_pair, play_with_look_alikes, say }
-import ./model { Appearance, Claimed, Model, Who }
+import ./helpers {
+  answer_next, answering, confirming_call, correct_to, entry, give_nickname, invited, joined,
+  marking, next_pair, say, signed_in,
+}
+import ./matching { Question, play_with_look_alikes }
+import ./model { Appearance, Claimed, Few, Model, Who }
 import ./overview { Totals }
-import ./people { invited }
 import ./roles { Role }
-import ./same_whale { marking }
 import ./sessions
 import ./sighting_details
-import ./sightings { Card, Entry, entry }
+import ./sightings { Card, Entry }
 import ./state { Nickname, Place, UserName }
 import ./withdrawals { Split }
-import ./account { joined, signed_in }
 import ./weak_links
 
 fn scene_settings() -> List<Text> {

@@ -4,21 +4,15 @@ import test_tabs { BrowserTab, css }
 import extra/data_table { Query }
 import server/scenarios { TestClient, anonymous, becomes_true, power_loss, start, wait }
 import ../share/whales { Side }
-import ./account { joined, signed_in }
+import ./helpers {
+  add_look_alikes, answering, entry, joined, next_pair, say, shown_pair, signed_in, sketched,
+  withdraw_answers,
+}
 import ./main { play }
 import ./overview
 import ./sessions
-import ./sightings { entry, sketched }
-import ./withdrawals { withdraw_answers }
 
 with scenarios
-
-// Adds sightings that are all similar to each other.
-pub fn add_look_alikes(researcher: TestClient, count: Int) {
-  for _ in 0..count {
-    _ = researcher.send(Server.sightings.add(entry([:knuckles])))
-  }
-}
 
 // Starts a server that has this many similar sightings, and gives the scene a researcher.
 pub fn play_with_look_alikes(count: Int, scene: fn(TestClient)) {
@@ -27,31 +21,6 @@ pub fn play_with_look_alikes(count: Int, scene: fn(TestClient)) {
     add_look_alikes(rae, count)
     scene(rae)
   })
-}
-
-// The call that answers for two sightings that `add_look_alikes` added.
-pub fn answering(first: u32, second: u32, verdict: Verdict) -> ExportCall<Outcome> {
-  question = Question { first: look_alike(first), second: look_alike(second) }
-  Server.matching.answer(Seen.of(question), verdict)
-}
-
-fn look_alike(number: u32) -> Card {
-  sightings.Entry { date, place, side, markings, remarks, .. } = entry([:knuckles])
-  Card { number, date, place, side, markings, remarks }
-}
-
-// Gives an answer that has to be saved.
-pub fn say(person: TestClient, first: u32, second: u32, verdict: Verdict) {
-  expect person.send(answering(first, second, verdict)) is :saved(_)
-}
-
-pub fn next_pair(person: TestClient) -> (u32, u32)? {
-  person.send(Server.matching.next()).map(it => (it.first.number, it.second.number))
-}
-
-pub fn answer_next(person: TestClient) {
-  question = person.send(Server.matching.next()) else panic("there's no pair left")
-  _ = person.send(Server.matching.answer(Seen.of(question), :different))
 }
 
 // Writes a refusal as in "1 same (ann) 2 different (bo) 3".
@@ -205,10 +174,6 @@ test "a made-up question doesn't show a volunteer which sightings exist, or whic
 }
 
 // ## Through the page
-
-pub fn shown_pair(tab: BrowserTab) -> List<Text> {
-  tab.texts(css(".pair hgroup p")).map(line => Text(line.cut_last(' ').1 else ""))
-}
 
 test "a volunteer reads two descriptions across, and answers" with test_tabs {
   play(() => {

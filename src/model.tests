@@ -2,8 +2,19 @@
 // only remembers what was seen and who said what, and finds what follows by trying every way that
 // its sightings could be whales. It calls none of the server's code.
 import ../share/whales { AnimalStatus, Marking, Side, Verdict }
-import ./grouping { some_world_fits }
 import ./judgments { Judgment }
+
+pub type Few = u32 where it < 5
+
+// Tries every way of giving five sightings a whale each. This checks the proofs' own definitions.
+pub fn some_world_fits(judgments: [Judgment]) -> Bool {
+  for code in 0..120 {
+    world = [0, code % 2, code / 2 % 3, code / 6 % 4, code / 24]
+    if judgments.all(it => (world[it.first] == world[it.second]) == it.is_same) { return true }
+  }
+
+  false
+}
 
 // Of these, only Rae is a researcher.
 pub type Who = ann | bo | rae

@@ -5,13 +5,15 @@ import tasks
 import test_tabs { BrowserTab, css, open_tab }
 import server/scenarios { TestClient, anonymous, checkpoint, start }
 import ./account
-import ./account { UserName, code_mailed_to, joined, mailed_code, signed_in }
+import ./account { UserName }
+import ./helpers {
+  add_look_alikes, answering, code_mailed_to, id_of, invited, joined, mailed_code, say, signed_in,
+  withdraw_answers,
+}
 import ./main { play, play_with_saved_name }
-import ./matching { add_look_alikes, answering, say }
-import ./people { id_of, invited }
+import ./people
 import ./reset
 import ./state { State }
-import ./withdrawals { withdraw_answers }
 
 with scenarios, test_tabs
 

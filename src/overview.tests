@@ -1,10 +1,9 @@
 import test_tabs { css }
 import server/scenarios { becomes_true }
-import ./account { joined, signed_in }
+import ./helpers { entry, joined, say, signed_in }
 import ./main { play }
-import ./matching { play_with_look_alikes, say }
+import ./matching { play_with_look_alikes }
 import ./sample
-import ./sightings { entry }
 
 with scenarios
 

@@ -1,6 +1,5 @@
-import ./grouping { Few, different, same }
-
-pub fn pair(first: u32, second: u32) -> Pair { Pair.between(first, second) else never }
+import ./helpers { different, pair, same }
+import ./model { Few }
 
 test "sightings are similar if they show one side and share half of their markings" {
   base = Look(1, :left, [:knuckles, :diatoms, :barnacles])

@@ -3,14 +3,13 @@ import calls { Seen }
 import test_tabs { BrowserTab, css }
 import extra/data_table { Query }
 import server/scenarios { TestClient, becomes_true, wait }
-import ./animals { judge }
 import ./answers
-import ./corrections { correct_to }
-import ./keys { play_with_two_pairs, standing_answers }
-import ./matching { add_look_alikes, say, shown_pair }
-import ./sighting_details
-import ./sightings { entry }
-import ./withdrawals { withdraw_answers }
+import ./helpers {
+  add_look_alikes, correct_to, entry, judge, remove_sighting, say, shown_pair, standing_answers,
+  withdraw_answers,
+}
+import ./keys { play_with_two_pairs }
+import ./matching
 
 with scenarios, test_tabs
 
@@ -21,11 +20,6 @@ fn open_refusal(rae: TestClient, ann: TestClient) -> BrowserTab {
   tab.click("Different")
   expect tab.is_visible("Your answer wasn't saved")
   tab
-}
-
-pub fn remove_sighting(rae: TestClient, number: u32) {
-  card = rae.send(Server.sighting_details.of(number)).card
-  rae.send(Server.corrections.remove(Seen.of([card])))
 }
 
 test "a pair that's settled or removed while she reads a refusal isn't asked" {

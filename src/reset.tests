@@ -1,18 +1,9 @@
 import test_tabs { open_tab }
 import server/scenarios { anonymous, checkpoint, kill, move_clock, start }
-import ./account { joined, mailed_code, sign_in_by_form, signed_in }
+import ./account
+import ./helpers { ask_for_link, id_of, joined, mailed_code, sign_in_by_form, signed_in }
 import ./main { play }
-import ./people { id_of }
-
-fn ask_for_link(name: Str) -> Text {
-  since = checkpoint()
-  anonymous().send(Server.reset.send_link("{name}@example.com"))
-  mailed_code(name, since)
-}
-
-pub fn reset_password(name: Str) {
-  anonymous().send(Server.reset.set_password(ask_for_link(name), "a-password"))
-}
+import ./people
 
 test "a mailed link replaces a forgotten password, and works once" with scenarios, test_tabs {
   play(() => {

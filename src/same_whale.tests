@@ -1,33 +1,15 @@
 import calls { ExportCall }
 import tasks
-import extra/data_table { Query }
 import server/scenarios { TestClient }
 import ../share/whales { Verdict }
-import ./account { joined }
-import ./answers
-import ./corrections { correct_to }
-import ./matching { answering, play_with_look_alikes, say }
-import ./people { invited }
+import ./helpers {
+  answering, correct_to, entry, invited, joined, marking, say, standing, withdraw_answers,
+}
+import ./matching { play_with_look_alikes }
 import ./sessions
-import ./sighting_details
-import ./sightings { entry }
-import ./withdrawals { withdraw_answers }
 import ./animals
 
 with scenarios
-
-// The call that accepting would make, if the dialog were opened now for these sightings.
-pub fn marking(researcher: TestClient, numbers: [u32]) -> ExportCall<Marked> {
-  cards = numbers.map(it => researcher.send(Server.sighting_details.of(it)).card)
-  Server.same_whale.mark(Seen.of(cards))
-}
-
-// Writes each answer as in "1 same 2 (ann)", with the oldest first.
-pub fn standing(researcher: TestClient) -> List<Text> {
-  listed =
-    researcher.send(Server.answers.list(Query { sort: "at", filter: "status:standing" })).rows
-  listed.map(it => "{it.first} {it.verdict.name} {it.second} ({it.author})")
-}
 
 fn disputed(researcher: TestClient) -> List<Text> {
   listed = researcher.send(Server.disputes.list(1)).listed

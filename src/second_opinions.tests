@@ -3,17 +3,15 @@ import test_tabs { BrowserTab, css }
 import extra/data_table { Query }
 import server/scenarios { TestClient, kill, start, wait }
 import ../share/whales { Marking }
-import ./account { joined, signed_in }
-import ./animals { judge }
+import ./animals
 import ./answers
+import ./helpers {
+  column, entry, invited, is_caught_up, joined, judge, last_column, next_pair, shown_pair,
+  signed_in, status_of, weak_link_count, withdraw_answers,
+}
 import ./main { play }
-import ./matching { next_pair, shown_pair }
-import ./people { invited }
-import ./sightings { Entry, column, entry }
-import ./spreadsheet { last_column }
-import ./statuses { status_of }
-import ./weak_links { weak_link_count }
-import ./withdrawals { withdraw_answers }
+import ./sightings { Entry }
+import ./weak_links
 
 with scenarios, test_tabs
 
@@ -36,11 +34,7 @@ pub fn play_with(entries: [Entry], scene: fn(Cast)) {
   })
 }
 
-pub fn is_caught_up(person: TestClient) -> Bool {
-  person.open_tab("/match").is_visible("You're all caught up")
-}
-
-pub fn listed_links(rae: TestClient) -> List<Text> { column(rae.open_tab("/weak-links"), 1) }
+fn listed_links(rae: TestClient) -> List<Text> { column(rae.open_tab("/weak-links"), 1) }
 
 test "a second \"same\" confirms an animal, until it's taken back" {
   play_with(alike(2), cast => {

@@ -1,8 +1,7 @@
 import test_tabs { css }
 import server/scenarios { move_clock, wait }
-import ./account { joined }
-import ./matching { play_with_look_alikes, say, shown_pair }
-import ./withdrawals { withdraw_answers }
+import ./helpers { joined, say, shown_pair, withdraw_answers }
+import ./matching { play_with_look_alikes }
 
 with scenarios
 

@@ -1,25 +1,9 @@
 import test_tabs { BrowserTab, css }
 import server/scenarios { TestClient, anonymous, kill, start }
-import ./account { joined, signed_in }
+import ./helpers { column, entry, joined, signed_in, sketched }
 import ./main { play }
 
 with scenarios
-
-pub fn day(text: Str) -> time.Date { time.Date.parse(text) else panic("that isn't a date") }
-
-pub fn entry(
-  markings: List<Marking>,
-  date: Str = "2026-07-01",
-  place: Place = "Sitka Sound",
-  side: Side = :left,
-) -> Entry {
-  Entry { date: day(date), place, side, markings }
-}
-
-// Returns the text of each row's cell in one column of the table. The first column is 1.
-pub fn column(tab: BrowserTab, position: Int) -> List<Text> {
-  tab.texts(css("tbody tr > :nth-child({position})"))
-}
 
 fn refusal(researcher: TestClient, typed: Entry) -> Text? {
   _ = researcher.send(Server.sightings.add(typed)) catch e { return copy e.message }
@@ -101,11 +85,6 @@ test "the longest remarks find their sighting if they're pasted into a search" {
     query = Query { search: remarks, filter: "side:right,side:flukes,side:left" }
     expect rae.send(Server.sightings.list(query)).rows.map(it => it.number) == [2]
   })
-}
-
-// Returns the names of the markings that are drawn in the sketches within this selector.
-pub fn sketched(tab: BrowserTab, within: Str) -> List<Marking> {
-  Marking.all.filter(it => tab.count(css("{within} [data-marking={it.name}]")) > 0)
 }
 
 test "a researcher enters a sighting, and its sketch follows the checklist" with test_tabs {

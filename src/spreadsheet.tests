@@ -1,8 +1,7 @@
 import server/scenarios { TestClient }
-import ./account { joined }
 import ./animals { play_with_history }
-import ./corrections { correct_to }
-import ./sightings { Entry, entry }
+import ./helpers { correct_to, entry, joined }
+import ./sightings { Entry }
 
 data Line { animal: Text, sighting: Text, date: Text, markings: Text, notes: Text }
 
@@ -12,12 +11,6 @@ Line is csv.Csv {
   date as "Date"
   markings as "Markings"
   notes as "Field notes"
-}
-
-// With its heading first.
-pub fn last_column(researcher: TestClient) -> List<Text> {
-  sheet = researcher.get("/catalog.csv").body.utf8() else panic("it's text")
-  csv.rows(sheet, ',').map(row => row[row.size - 1])
 }
 
 test "the spreadsheet has each animal's sightings in order, and is only for researchers"

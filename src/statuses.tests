@@ -1,17 +1,9 @@
 import test_tabs { css }
 import server/scenarios { TestClient }
-import ./account { joined }
-import ./animals
-import ./disputes { dismiss_all }
-import ./matching { answering, play_with_look_alikes, say }
-import ./sightings { column }
-import ./spreadsheet { last_column }
+import ./helpers { answering, column, dismiss_all, joined, last_column, say, status_of }
+import ./matching { play_with_look_alikes }
 
 with scenarios, test_tabs
-
-pub fn status_of(researcher: TestClient, number: u32) -> AnimalStatus {
-  researcher.send(Server.animals.history(number)).status
-}
 
 // W-1 is disputed, W-4 unconfirmed, W-7 confirmed and W-9 seen once. A refused "same" is listed for
 // S-7 and S-9, which are in two animals.

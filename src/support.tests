@@ -1,5 +1,5 @@
-import ./grouping { Grouping, same }
-import ./pairs { pair }
+import ./grouping { Grouping }
+import ./helpers { pair, same }
 
 fn by(author_id: Str, first: u32, second: u32) -> Match {
   Match { id: 0, pair: pair(first, second), author_id }

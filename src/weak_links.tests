@@ -1,19 +1,11 @@
 import test_tabs { css }
 import server/scenarios { TestClient, becomes_true }
 import ../share/whales { Side, pair_label }
-import ./account { joined, signed_in }
-import ./animals { judge }
+import ./helpers { column, entry, joined, judge, say, signed_in, weak_link_count, withdraw_answers }
 import ./main { play }
-import ./matching { play_with_look_alikes, say }
-import ./overview
-import ./sightings { column, entry }
-import ./withdrawals { withdraw_answers }
+import ./matching { play_with_look_alikes }
 
 with scenarios
-
-pub fn weak_link_count(person: TestClient) -> Int {
-  person.send(Server.overview.totals()).weak_links
-}
 
 test "a match is a weak link until other people's matches join its sightings" {
   play_with_look_alikes(3, rae => {

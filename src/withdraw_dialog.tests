@@ -1,15 +1,13 @@
 // The Withdraw dialog, while other people change the catalog under it.
 import test_tabs { BrowserTab, css }
 import server/scenarios { becomes_true, wait }
-import ./corrections { correct_to }
-import ./keys { play_with_two_pairs, standing_answers }
-import ./matching { play_with_look_alikes, say, shown_pair }
+import ./helpers {
+  correct_to, entry, invited, remove_sighting, say, shown_pair, standing_answers, withdraw_answers,
+}
+import ./keys { play_with_two_pairs }
+import ./matching { play_with_look_alikes }
 import ./overview
-import ./people { invited }
-import ./refusals { remove_sighting }
 import ./sessions
-import ./sightings { entry }
-import ./withdrawals { withdraw_answers }
 
 with scenarios, test_tabs
 

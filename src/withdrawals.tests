@@ -1,16 +1,10 @@
 import tasks
 import server/scenarios { TestClient }
-import ./account { joined }
-import ./matching { answering, next_pair, play_with_look_alikes, say }
+import ./helpers { answering, invited, joined, next_pair, say, withdraw_answers }
+import ./matching { play_with_look_alikes }
 import ./overview
-import ./people { invited }
 
 with scenarios
-
-pub fn withdraw_answers(researcher: TestClient, ids: List<Int>, reason: Reason = "") {
-  seen = researcher.send(Server.withdrawals.effect(ids))
-  researcher.send(Server.withdrawals.withdraw(Seen.of(seen), reason))
-}
 
 fn animal_count(person: TestClient) -> Int { person.send(Server.overview.totals()).animals }
 
