@@ -4,11 +4,11 @@ import server/request_search
 import server/scenarios { Reply, TestClient, anonymous, checkpoint }
 import server/two_worlds
 import ./helpers {
-  add_look_alikes, answer_next, answering, entry, id_of, invited, joined, mailed_code, marking,
-  reset_password, say, signed_in,
+  add_sightings, answer_next, answering, entry, id_of, invited, joined, look_alikes, mailed_code,
+  marking, reset_password, say, signed_in,
 }
-import ./main { play }
 import ./people
+import ./scenes { play }
 import ./sightings { Entry }
 import ./reset
 import ./sample
@@ -40,7 +40,7 @@ test "only researchers can tell what a volunteer's email address is" with scenar
     )
 
     // two_worlds can't guess a question or a correction by itself.
-    add_look_alikes(admin, 2)
+    add_sightings(admin, look_alikes(2))
     say(bo, 1, 2, :same)
     correcting = Server.corrections.correct(1, Edit.of(entry([:knuckles]), entry([:diatoms])))
     expect bo.send(correcting) fails e and e.kind is :forbidden
@@ -59,7 +59,7 @@ test "a refusal names the authors of other answers, but doesn't give away their 
   with_her_password: [Str] = ["POST /_calls/account/sign_in"]
   two_worlds.run(play, worlds => {
     (admin, (bo, _)) = (signed_in("admin"), invited("bo"))
-    add_look_alikes(admin, 2)
+    add_sightings(admin, look_alikes(2))
     _ = worlds.secretly_either(
       owner: admin,
       outsiders: [bo, anonymous()],
@@ -98,7 +98,7 @@ test "a volunteer can't tell what's in a sighting's field notes" with scenarios 
   set_time_limit(5m)
   two_worlds.run(play, worlds => {
     (admin, bo, _) = (signed_in("admin"), joined("bo"), joined("cy"))
-    add_look_alikes(admin, 1)
+    add_sightings(admin, look_alikes(1))
     adding = ["57.05 N", "58.40 N"].map(position => {
       Server.sightings.add(Entry { ..entry([:knuckles]), field_notes: position })
     })
@@ -184,7 +184,7 @@ fn set_up_users(name: Str) -> Customer {
   expect signed_out.post("/_calls/sign_out", "").status() == 204
   ((clerk, _), (leaver, leaver_id)) =
     (invited("clerk-{name}", :researcher), invited("left-{name}", :researcher))
-  add_look_alikes(admin, 4)
+  add_sightings(admin, look_alikes(4))
   flukes = admin.send(Server.sightings.add(entry([:dark_spots], side: :flukes)))
   _ = admin.send(marking(admin, [flukes - 3, flukes]))
 

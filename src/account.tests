@@ -3,7 +3,7 @@ import server/scenarios {
   Checkpoint, Reply, TestClient, anonymous, as_user, becomes_true, checkpoint, last_as_reply,
 }
 import ./helpers { joined, mailed_code, post_join, sign_in_by_form }
-import ./main { play }
+import ./scenes { play }
 
 test "signing in takes the right password, which its owner can change" with scenarios, test_tabs {
   play(() => {

@@ -1,36 +1,11 @@
 import calls { Seen }
 import test_tabs { BrowserTab, css }
 import server/scenarios { TestClient }
-import ./helpers {
-  column, entry, give_nickname, joined, judge, say, signed_in, sketched, withdraw_answers,
-}
-import ./main { play }
 import ./corrections
-import ./matching { Question, play_with_look_alikes }
+import ./helpers { column, give_nickname, joined, judge, say, sketched, withdraw_answers }
+import ./scenes { play_with_history, play_with_look_alikes }
 
 with scenarios, test_tabs
-
-// Ann has matched 2 with 3 and 3 with 5, which weren't entered in order of time, and told 1 from 5.
-pub fn play_with_history(scene: fn(TestClient)) {
-  play(() => {
-    (rae, ann) = (signed_in("admin"), joined("ann"))
-    for typed in [
-      entry([:knuckles], date: "2023-01-05", place: "Glacier Bay"),
-      entry([:knuckles, :diatoms], date: "2026-02-01", place: "Maui"),
-      entry([:knuckles], date: "2021-07-04", place: "Icy Strait"),
-      entry([:dark_spots], date: "2024-07-04", side: :flukes),
-      entry([:knuckles], date: "2024-03-09", place: "Maui"),
-    ] {
-      _ = rae.send(Server.sightings.add(typed))
-    }
-
-    judge(ann, rae, 2, 3, :same)
-    judge(ann, rae, 3, 5, :same)
-    judge(ann, rae, 1, 2, :unsure)
-    judge(ann, rae, 1, 5, :different)
-    scene(rae)
-  })
-}
 
 test "the catalog lists each animal, with the most often seen first" {
   play_with_history(rae => {

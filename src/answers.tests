@@ -3,9 +3,9 @@ import test_tabs { css }
 import server/scenarios { TestClient, becomes_true }
 import ./corrections
 import ./helpers { column, joined, say, withdraw_answers }
-import ./matching { play_with_look_alikes }
 import ./overview
 import ./sample
+import ./scenes { play_with_look_alikes }
 import ./sightings
 
 with scenarios, test_tabs

@@ -6,8 +6,7 @@ import ./helpers {
   answer_next, answering, correct_to, dismiss_all, entry, joined, judge, next_pair, say, signed_in,
   weak_link_count, withdraw_answers,
 }
-import ./main { play }
-import ./matching { play_with_look_alikes }
+import ./scenes { play, play_with_look_alikes, play_with_refusal }
 import ./sessions
 import ./sightings
 
@@ -60,16 +59,6 @@ test "the check with the lowest share comes first, even by less than a percent" 
     for name in ["ann", "bo", "cy"] {
       expect next_pair(joined(name)) == if counts[0] == 10 { (1, 2) } else { (3, 4) }
     }
-  })
-}
-
-// Ann has matched 1 with 2, and Bo has been refused for saying that they differ.
-fn play_with_refusal(scene: fn(TestClient, TestClient)) {
-  play_with_look_alikes(2, rae => {
-    bo = joined("bo")
-    say(joined("ann"), 1, 2, :same)
-    expect bo.send(answering(1, 2, :different)) is :refused(_)
-    scene(rae, bo)
   })
 }
 

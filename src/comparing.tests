@@ -1,8 +1,7 @@
 import test_tabs { css }
 import server/scenarios { wait }
-import ./animals { play_with_history }
 import ./helpers { joined, say, shown_pair }
-import ./matching { play_with_look_alikes }
+import ./scenes { play_with_history, play_with_look_alikes }
 
 with scenarios, test_tabs
 

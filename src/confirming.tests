@@ -5,7 +5,7 @@ import extra/data_table { Query }
 import server/scenarios { TestClient }
 import ../share/whales { Verdict }
 import ./helpers { answering, confirming_call, invited, joined, say, status_of, withdraw_answers }
-import ./matching { play_with_look_alikes }
+import ./scenes { play_with_look_alikes }
 import ./withdrawals
 
 with scenarios, test_tabs

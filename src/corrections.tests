@@ -2,11 +2,11 @@ import tasks
 import test_tabs { css }
 import extra/data_table
 import server/scenarios { TestClient, wait }
-import ./animals { play_with_history }
+import ./animals
 import ./helpers { answering, column, correct_to, entry, joined, next_pair, say }
-import ./matching { play_with_look_alikes }
 import ./overview
 import ./answers
+import ./scenes { play_with_history, play_with_look_alikes }
 
 with scenarios, test_tabs
 

@@ -1,21 +1,9 @@
 import test_tabs { BrowserTab, css }
 import server/scenarios { TestClient, wait }
-import ../share/whales { pair_label }
-import ./helpers { answering, correct_to, entry, joined, pair, say, withdraw_answers }
-import ./matching { play_with_look_alikes }
+import ./helpers { answering, correct_to, entry, pair, say, withdraw_answers }
+import ./scenes { play_with_dispute, play_with_flood }
 
 with scenarios, test_tabs
-
-// Ann has matched 1 with 2 and 2 with 3. Bo has been refused for saying that 1 and 3 differ.
-fn play_with_dispute(scene: fn(TestClient, TestClient)) {
-  play_with_look_alikes(3, rae => {
-    (ann, bo) = (joined("ann"), joined("bo"))
-    say(ann, 1, 2, :same)
-    say(ann, 2, 3, :same)
-    for _ in 0..2 { expect bo.send(answering(1, 3, :different)) is :refused(_) }
-    scene(rae, bo)
-  })
-}
 
 fn dispute_count(rae: TestClient) -> Int { rae.send(Server.disputes.list(1)).count }
 
@@ -86,25 +74,6 @@ test "the newest dispute comes first" {
     tab = rae.open_tab("/")
     expect tab.texts(css(".disputes li strong")) == ["S-2 and S-3", "S-1 and S-3"]
     expect tab.has_text(css(".disputes"), "2 answers were refused")
-  })
-}
-
-// Ten sightings are one animal, and Bo has disputed this many of its 45 pairs. The scene is given
-// their labels, with the newest first.
-fn play_with_flood(count: Int, scene: fn(TestClient, List<Text>)) {
-  play_with_look_alikes(10, rae => {
-    var bo = joined("bo"), labels = List<Text>()
-    for number in u32(1)..10 { say(rae, number, number + 1, :same) }
-    for second in u32(2)..=10 {
-      for first in u32(1)..second {
-        if labels.size == count { continue }
-        wait(1s)
-        expect bo.send(answering(first, second, :different)) is :refused(_)
-        labels.insert(0, pair_label(first, second))
-      }
-    }
-
-    scene(rae, labels)
   })
 }
 

@@ -11,7 +11,7 @@ import ./disputes
 import ./helpers {
   answering, correct_to, entry, invited, joined, next_pair, say, shown_pair, withdraw_answers,
 }
-import ./matching { play_with_look_alikes }
+import ./scenes { play_with_answer, play_with_look_alikes }
 import ./sessions
 import ./sightings
 
@@ -33,18 +33,6 @@ fn expect_barred(person: TestClient, rae: TestClient, first: u32, second: u32) {
 
   expect rae.send(Server.answers.list(Query {})).total == answer_count
   expect rae.send(Server.disputes.list(1)).count == 0
-}
-
-// Bo has matched 1 with 2, and then Ann has given answer 2, for 2 and 3. Rae has agreed with Bo, so
-// no check of his match is due.
-fn play_with_answer(verdict: Verdict, scene: fn(TestClient, TestClient)) {
-  play_with_look_alikes(3, rae => {
-    ann = joined("ann")
-    say(joined("bo"), 1, 2, :same)
-    say(ann, 2, 3, verdict)
-    say(rae, 1, 2, :same)
-    scene(rae, ann)
-  })
 }
 
 test "a doubted answer can't be remade through another of the animal's sightings" {

@@ -5,7 +5,7 @@ import server/scenarios { wait }
 import ../share/whales { Marking, Side }
 import ./corrections
 import ./helpers { correct_to, entry, sign_in_by_form }
-import ./matching { play_with_look_alikes }
+import ./scenes { play_with_look_alikes }
 import ./sighting_details
 import ./sightings { Entry }
 

@@ -1,4 +1,5 @@
-// Every helper that more than one file of tests uses. A helper that only one needs stays there.
+// Every helper that more than one file of tests uses, apart from the ways to start a scene, which
+// are in scenes.tests. A helper that only one file needs stays there.
 import calls { Edit, ExportCall, Seen }
 import csv
 import test_tabs { BrowserTab, css }
@@ -110,6 +111,8 @@ pub fn sign_in_by_form(tab: BrowserTab, name: Str, password: Str) {
 
 // ## Changing sightings
 
+pub const four_markings: List<Marking> = [:knuckles, :barnacles, :diatoms, :rope_scars]
+
 pub fn entry(
   markings: List<Marking>,
   date: Str = "2026-07-01",
@@ -121,11 +124,11 @@ pub fn entry(
 
 fn day(text: Str) -> time.Date { time.Date.parse(text) else panic("that isn't a date") }
 
-// Adds sightings that are all similar to each other.
-pub fn add_look_alikes(researcher: TestClient, count: Int) {
-  for _ in 0..count {
-    _ = researcher.send(Server.sightings.add(entry([:knuckles])))
-  }
+// Sightings that are all exactly alike.
+pub fn look_alikes(count: Int) -> List<Entry> { List.filled(count, entry([:knuckles])) }
+
+pub fn add_sightings(researcher: TestClient, entries: [Entry]) {
+  for typed in entries { _ = researcher.send(Server.sightings.add(typed)) }
 }
 
 pub fn correct_to(researcher: TestClient, number: u32, typed: Entry) {
@@ -150,7 +153,7 @@ pub fn say(person: TestClient, first: u32, second: u32, verdict: Verdict) {
   expect person.send(answering(first, second, verdict)) is :saved(_)
 }
 
-// The call that answers for two sightings that `add_look_alikes` added.
+// The call that answers for two of the `look_alikes`.
 pub fn answering(first: u32, second: u32, verdict: Verdict) -> ExportCall<Outcome> {
   question = Question { first: look_alike(first), second: look_alike(second) }
   Server.matching.answer(Seen.of(question), verdict)

@@ -7,8 +7,7 @@ import ./answers
 import ./helpers {
   correct_to, entry, joined, say, shown_pair, signed_in, standing_answers, withdraw_answers,
 }
-import ./matching { play_with_look_alikes }
-import ./sightings
+import ./scenes { play_with_look_alikes, play_with_two_pairs }
 
 with scenarios, test_tabs
 
@@ -108,16 +107,6 @@ test "a key that's pressed with no question on the screen doesn't answer a later
 }
 
 // ## Space and Enter
-
-// S-1 and S-2 are left sides with the same markings, so they're asked about before S-3 and S-4,
-// which are right sides with 2 of 3 in common. The scene gets Rae, and then Ann.
-pub fn play_with_two_pairs(scene: fn(TestClient, TestClient)) {
-  play_with_look_alikes(2, rae => {
-    _ = rae.send(Server.sightings.add(entry([:knuckles, :diatoms], side: :right)))
-    _ = rae.send(Server.sightings.add(entry([:knuckles, :diatoms, :barnacles], side: :right)))
-    scene(rae, joined("ann"))
-  })
-}
 
 // The page drops an Enter that comes within half a second of a click, so she takes her time.
 fn press_slowly(tab: BrowserTab, keys: [Str]) {

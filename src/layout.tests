@@ -2,7 +2,7 @@
 import test_tabs { css }
 import server/scenarios
 import ./helpers { joined, signed_in }
-import ./main { play }
+import ./scenes { play }
 
 with scenarios, test_tabs
 

@@ -1,7 +1,6 @@
-// Scenes run the real main on a simulated network, disk and clock.
+// The whole server, beside the plain model in model.tests.
 import calls { Seen }
 import extra/data_table { Query }
-import server/members
 import server/scenarios { TestClient, kill, move_clock, start }
 import ../share/whales { Verdict }
 import ./animals
@@ -13,58 +12,16 @@ import ./helpers {
   answer_next, answering, confirming_call, correct_to, entry, give_nickname, invited, joined,
   marking, next_pair, say, signed_in,
 }
-import ./matching { Question, play_with_look_alikes }
+import ./matching { Question }
 import ./model { Appearance, Claimed, Few, Model, Who }
 import ./overview { Totals }
-import ./roles { Role }
+import ./scenes { play, play_with_look_alikes }
 import ./sessions
 import ./sighting_details
 import ./sightings { Card, Entry }
 import ./state { Nickname, Place, UserName }
 import ./withdrawals { Split }
 import ./weak_links
-
-fn scene_settings() -> List<Text> {
-  [
-    "ADMIN_EMAIL=admin@example.com",
-    "ADMIN_PASSWORD=a-password",
-    "SMTP={scenarios.mail_relay_address("smtp")}",
-    "MAIL_FROM=app@example.com",
-    "SITE_URL=https://app.example",
-  ]
-}
-
-// Starts the server and runs a scene.
-pub fn play(scene: fn()) {
-  scenarios.run(main, settings: scene_settings().map(it => it[..]), scene)
-}
-
-// The server starts on data that has a researcher, `signed_in("bob")`, whose name was saved with no
-// check of its characters, as an earlier release would have.
-pub fn play_with_saved_name(name: Str, scene: fn()) {
-  all = scene_settings() + ["BOB_EMAIL=bob@example.com", "BOB_NAME={name}"]
-  scenarios.run(save_bob_and_serve, settings: all.map(it => it[..]), scene)
-}
-
-fn save_bob_and_serve() -> u8 {
-  save_bob() catch e { panic("{e}") }
-  main()
-}
-
-fn save_bob() {
-  name = UserName.of(copy Str(Env.get("BOB_NAME") else never)) else never
-  with saved_state.Store = database.open(state.store_options) {
-    members.add_admin_from_env_with(
-      "BOB_EMAIL",
-      "ADMIN_PASSWORD",
-      database,
-      Role.researcher.rank(),
-      (draft, bob) => { draft.state.names.insert(bob.id, name) },
-    )
-  }
-}
-
-// ## The whole server, beside the plain model in model.tests
 
 // Most of these are similar, so that volunteers' answers form long chains.
 const appearances: List<Appearance> = [

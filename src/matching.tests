@@ -5,23 +5,13 @@ import extra/data_table { Query }
 import server/scenarios { TestClient, anonymous, becomes_true, power_loss, start, wait }
 import ../share/whales { Side }
 import ./helpers {
-  add_look_alikes, answering, entry, joined, next_pair, say, shown_pair, signed_in, sketched,
-  withdraw_answers,
+  answering, entry, joined, next_pair, say, shown_pair, signed_in, sketched, withdraw_answers,
 }
-import ./main { play }
 import ./overview
+import ./scenes { play, play_with_look_alikes }
 import ./sessions
 
 with scenarios
-
-// Starts a server that has this many similar sightings, and gives the scene a researcher.
-pub fn play_with_look_alikes(count: Int, scene: fn(TestClient)) {
-  play(() => {
-    rae = signed_in("admin")
-    add_look_alikes(rae, count)
-    scene(rae)
-  })
-}
 
 // Writes a refusal as in "1 same (ann) 2 different (bo) 3".
 fn chain_in(outcome: Outcome) -> Text {

@@ -7,12 +7,12 @@ import server/scenarios { TestClient, anonymous, checkpoint, start }
 import ./account
 import ./account { UserName }
 import ./helpers {
-  add_look_alikes, answering, code_mailed_to, id_of, invited, joined, mailed_code, say, signed_in,
-  withdraw_answers,
+  add_sightings, answering, code_mailed_to, id_of, invited, joined, look_alikes, mailed_code, say,
+  signed_in, withdraw_answers,
 }
-import ./main { play, play_with_saved_name }
 import ./people
 import ./reset
+import ./scenes { play, play_with_saved_name }
 import ./state { State }
 
 with scenarios, test_tabs
@@ -204,7 +204,7 @@ test "a stranger can't make People show someone else's address as her own" {
 test "an account that already has such a name works, and is shown without that character" {
   play_with_saved_name("Bob\u{202e}", () => {
     (rae, bob) = (signed_in("admin"), signed_in("bob"))
-    add_look_alikes(rae, 14)
+    add_sightings(rae, look_alikes(14))
     say(bob, 12, 14, :same)
     tab = rae.open_tab("/people")
     expect row_in_people(tab, "bob@example.com") == ["Bob", "bob@example.com", "researcher"]
@@ -248,7 +248,7 @@ test "on every screen, a name is shown with no controls, and set apart from the 
   shown = "Bob{letters.filter(it => not controls.contains("{it}")).map(it => "{it}").join("")}"
   play_with_saved_name(saved, () => {
     (rae, bob) = (signed_in("admin"), signed_in("bob"))
-    add_look_alikes(bob, 4)
+    add_sightings(bob, look_alikes(4))
     say(rae, 3, 4, :same)
     withdraw_answers(bob, [1], "2 fins")
     say(bob, 1, 2, :same)

@@ -1,9 +1,8 @@
 import test_tabs { css }
 import server/scenarios { becomes_true }
 import ./helpers { entry, joined, say, signed_in }
-import ./main { play }
-import ./matching { play_with_look_alikes }
 import ./sample
+import ./scenes { play, play_with_look_alikes }
 
 with scenarios
 

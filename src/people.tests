@@ -1,9 +1,9 @@
 import test_tabs { open_tab }
 import server/scenarios { TestClient, anonymous, checkpoint }
 import ./helpers { id_of, invited, mailed_code, signed_in }
-import ./main { play }
 import ./reset
 import ./roles { Role }
+import ./scenes { play }
 
 test "an admin invites someone as a researcher, demotes them, and disables them"
     with scenarios, test_tabs {

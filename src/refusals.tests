@@ -5,11 +5,11 @@ import extra/data_table { Query }
 import server/scenarios { TestClient, becomes_true, wait }
 import ./answers
 import ./helpers {
-  add_look_alikes, correct_to, entry, judge, remove_sighting, say, shown_pair, standing_answers,
-  withdraw_answers,
+  add_sightings, correct_to, entry, judge, look_alikes, remove_sighting, say, shown_pair,
+  standing_answers, withdraw_answers,
 }
-import ./keys { play_with_two_pairs }
 import ./matching
+import ./scenes { play_with_two_pairs }
 
 with scenarios, test_tabs
 
@@ -49,7 +49,7 @@ fn act(rae: TestClient, ann: TestClient, event: Event) {
       standing = rae.send(Server.answers.list(Query { filter: "status:standing" })).rows
       if standing.first() is some(it) { withdraw_answers(rae, [it.id]) }
     }
-    :enter_another => add_look_alikes(rae, 1)
+    :enter_another => add_sightings(rae, look_alikes(1))
   }
 }
 

@@ -2,8 +2,8 @@ import test_tabs { open_tab }
 import server/scenarios { anonymous, checkpoint, kill, move_clock, start }
 import ./account
 import ./helpers { ask_for_link, id_of, joined, mailed_code, sign_in_by_form, signed_in }
-import ./main { play }
 import ./people
+import ./scenes { play }
 
 test "a mailed link replaces a forgotten password, and works once" with scenarios, test_tabs {
   play(() => {

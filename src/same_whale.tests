@@ -5,7 +5,7 @@ import ../share/whales { Verdict }
 import ./helpers {
   answering, correct_to, entry, invited, joined, marking, say, standing, withdraw_answers,
 }
-import ./matching { play_with_look_alikes }
+import ./scenes { play_with_look_alikes }
 import ./sessions
 import ./animals
 

@@ -2,46 +2,25 @@
 import test_tabs { BrowserTab, css }
 import extra/data_table { Query }
 import server/scenarios { TestClient, kill, start, wait }
-import ../share/whales { Marking }
 import ./animals
 import ./answers
 import ./helpers {
-  column, entry, invited, is_caught_up, joined, judge, last_column, next_pair, shown_pair,
-  signed_in, status_of, weak_link_count, withdraw_answers,
+  column, entry, four_markings, is_caught_up, joined, judge, last_column, next_pair, shown_pair,
+  status_of, weak_link_count, withdraw_answers,
 }
-import ./main { play }
-import ./sightings { Entry }
+import ./scenes { play_with, play_with_look_alikes, play_with_two_sides }
 import ./weak_links
 
 with scenarios, test_tabs
 
-pub const four: List<Marking> = [:knuckles, :barnacles, :diatoms, :rope_scars]
-
-// Rae is a researcher, and the others are volunteers.
-pub data Cast { rae: TestClient, ann: TestClient, bo: TestClient, cy: TestClient }
-
-pub fn Cast.match_up(self, person: TestClient, first: Int, second: Int) {
-  judge(person, @rae, first, second, :same)
-}
-
-pub fn alike(count: Int) -> List<Entry> { List.filled(count, entry(four)) }
-
-pub fn play_with(entries: [Entry], scene: fn(Cast)) {
-  play(() => {
-    rae = signed_in("admin")
-    for typed in entries { _ = rae.send(Server.sightings.add(typed)) }
-    scene(Cast { rae, ann: joined("ann"), bo: joined("bo"), cy: joined("cy") })
-  })
-}
-
 fn listed_links(rae: TestClient) -> List<Text> { column(rae.open_tab("/weak-links"), 1) }
 
 test "a second \"same\" confirms an animal, until it's taken back" {
-  play_with(alike(2), cast => {
-    Cast { rae, ann, bo, cy } = cast
+  play_with_look_alikes(2, rae => {
+    (ann, bo, cy) = (joined("ann"), joined("bo"), joined("cy"))
     tab = bo.open_tab("/match")
     as_open_pair = tab.screen()
-    cast.match_up(ann, 1, 2)
+    judge(ann, rae, 1, 2, :same)
     expect status_of(rae, 1) == :unconfirmed and weak_link_count(rae) == 1 and is_caught_up(ann)
 
     tab.reload()
@@ -54,9 +33,9 @@ test "a second \"same\" confirms an animal, until it's taken back" {
 }
 
 test "a \"different\" disputes the animal, and she isn't asked to check that pair again" {
-  play_with(alike(2), cast => {
-    Cast { rae, ann, bo, cy } = cast
-    cast.match_up(ann, 1, 2)
+  play_with_look_alikes(2, rae => {
+    (ann, bo, cy) = (joined("ann"), joined("bo"), joined("cy"))
+    judge(ann, rae, 1, 2, :same)
     tab = bo.open_tab("/match")
     tab.click("Different")
     expect tab.is_visible("Your answer wasn't saved")
@@ -80,17 +59,17 @@ test "a \"different\" disputes the animal, and she isn't asked to check that pai
 
 test "a third person's match closes a ring and confirms it, but an author's own doesn't" {
   is_by_cy = each(true, false)
-  play_with(alike(3), cast => {
-    Cast { rae, ann, bo, cy } = cast
-    cast.match_up(ann, 1, 2)
-    cast.match_up(bo, 2, 3)
+  play_with_look_alikes(3, rae => {
+    (ann, bo, cy) = (joined("ann"), joined("bo"), joined("cy"))
+    judge(ann, rae, 1, 2, :same)
+    judge(bo, rae, 2, 3, :same)
     expect listed_links(rae) == ["S-1 and S-2", "S-2 and S-3"]
     expect next_pair(ann) == (2, 3) and next_pair(bo) == (1, 2)
     if is_by_cy {
-      cast.match_up(cy, 1, 3)
+      judge(cy, rae, 1, 3, :same)
       expect weak_link_count(rae) == 0 and status_of(rae, 1) == :confirmed
     } else {
-      cast.match_up(ann, 1, 3)
+      judge(ann, rae, 1, 3, :same)
       expect listed_links(rae) == ["S-1 and S-2", "S-1 and S-3"]
       expect status_of(rae, 1) == :unconfirmed
     }
@@ -98,9 +77,10 @@ test "a third person's match closes a ring and confirms it, but an author's own 
 }
 
 test "her third question is a check, and her fourth an open pair" {
-  play_with(alike(8), cast => {
-    cast.match_up(cast.ann, 1, 2)
-    tab = cast.bo.open_tab("/match")
+  play_with_look_alikes(8, rae => {
+    (ann, bo) = (joined("ann"), joined("bo"))
+    judge(ann, rae, 1, 2, :same)
+    tab = bo.open_tab("/match")
     var were_checks = List<Bool>()
     for button in ["Different", "Unsure", "Same", "Different"] {
       expect shown_pair(tab).size == 2
@@ -109,15 +89,15 @@ test "her third question is a check, and her fourth an open pair" {
     }
 
     expect were_checks == [false, false, true, false]
-    expect cast.rae.send(Server.answers.list(Query {})).total == 5
+    expect rae.send(Server.answers.list(Query {})).total == 5
   })
 }
 
 test "the least alike is listed and checked first, until someone is unsure of it" {
-  play_with(alike(2) + [entry(four[..2])], cast => {
-    Cast { rae, ann, bo, cy } = cast
-    cast.match_up(ann, 1, 2)
-    cast.match_up(ann, 2, 3)
+  play_with([entry(four_markings), entry(four_markings), entry(four_markings[..2])], rae => {
+    (ann, bo, cy) = (joined("ann"), joined("bo"), joined("cy"))
+    judge(ann, rae, 1, 2, :same)
+    judge(ann, rae, 2, 3, :same)
     expect column(rae.open_tab("/weak-links"), 4) == ["2 of 4", "4 of 4"]
     tab = bo.open_tab("/match")
     expect shown_pair(tab) == ["S-2", "S-3"]
@@ -128,30 +108,14 @@ test "the least alike is listed and checked first, until someone is unsure of it
 }
 
 test "her checks of an animal end once it holds both sightings of her doubted answer" {
-  play_with(alike(3), cast => {
-    Cast { rae, ann, bo, cy } = cast
-    cast.match_up(bo, 1, 2)
-    cast.match_up(ann, 2, 3)
+  play_with_look_alikes(3, rae => {
+    (ann, bo, cy) = (joined("ann"), joined("bo"), joined("cy"))
+    judge(bo, rae, 1, 2, :same)
+    judge(ann, rae, 2, 3, :same)
     withdraw_answers(rae, [2])
     expect next_pair(ann) == (1, 2)
-    cast.match_up(cy, 1, 3)
+    judge(cy, rae, 1, 3, :same)
     expect is_caught_up(ann) and next_pair(bo) == (1, 3) and next_pair(cy) == (1, 2)
-  })
-}
-
-// Rae has matched a left side with a right one. The scene gets Sam's tab, open at their comparison.
-fn play_with_two_sides(scene: fn(TestClient, BrowserTab)) {
-  play_with([entry(four), entry(four, side: :right)], cast => {
-    (sam, _) = invited("sam", :researcher)
-    cast.match_up(cast.rae, 1, 2)
-    expect is_caught_up(cast.ann) and is_caught_up(sam)
-    own = cast.rae.open_tab("/compare/1/2")
-    expect own.is_visible("You've already answered for this pair.") and own.count("Confirm") == 0
-
-    tab = sam.open_tab("/weak-links")
-    expect column(tab, 4) == ["4 of 4, on different sides"]
-    tab.click("S-1 and S-2")
-    scene(cast.rae, tab)
   })
 }
 
@@ -175,11 +139,11 @@ test "if it's withdrawn just before she presses, she's told, and nothing is save
 }
 
 test "removing the sighting at a weak link confirms the rest, which volunteers aren't shown" {
-  play_with(alike(3), cast => {
-    Cast { rae, ann, bo, .. } = cast
-    cast.match_up(ann, 1, 2)
-    cast.match_up(bo, 1, 2)
-    cast.match_up(ann, 2, 3)
+  play_with_look_alikes(3, rae => {
+    (ann, bo) = (joined("ann"), joined("bo"))
+    judge(ann, rae, 1, 2, :same)
+    judge(bo, rae, 1, 2, :same)
+    judge(ann, rae, 2, 3, :same)
     tab = rae.open_tab("/animals/1")
     expect tab.texts(css(".animal-status")) == ["Unconfirmed"]
     expect tab.texts(css(".matches li p"))

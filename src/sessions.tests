@@ -1,7 +1,7 @@
 import test_tabs { css }
 import server/scenarios { move_clock, wait }
 import ./helpers { joined, say, shown_pair, withdraw_answers }
-import ./matching { play_with_look_alikes }
+import ./scenes { play_with_look_alikes }
 
 with scenarios
 

@@ -1,7 +1,7 @@
 import test_tabs { BrowserTab, css }
 import server/scenarios { TestClient, anonymous, kill, start }
 import ./helpers { column, entry, joined, signed_in, sketched }
-import ./main { play }
+import ./scenes { play }
 
 with scenarios
 

@@ -1,6 +1,6 @@
 import server/scenarios { TestClient }
-import ./animals { play_with_history }
 import ./helpers { correct_to, entry, joined }
+import ./scenes { play_with_history }
 import ./sightings { Entry }
 
 data Line { animal: Text, sighting: Text, date: Text, markings: Text, notes: Text }

@@ -1,23 +1,9 @@
 import test_tabs { css }
 import server/scenarios { TestClient }
 import ./helpers { answering, column, dismiss_all, joined, last_column, say, status_of }
-import ./matching { play_with_look_alikes }
+import ./scenes { play_with_each_status }
 
 with scenarios, test_tabs
-
-// W-1 is disputed, W-4 unconfirmed, W-7 confirmed and W-9 seen once. A refused "same" is listed for
-// S-7 and S-9, which are in two animals.
-fn play_with_each_status(scene: fn(TestClient)) {
-  play_with_look_alikes(9, rae => {
-    (ann, bo) = (joined("ann"), joined("bo"))
-    for first in [u32(1), 2, 4, 5, 7] { say(ann, first, first + 1, :same) }
-    for first in [u32(4), 7] { say(bo, first, first + 1, :same) }
-    say(ann, 8, 9, :different)
-    expect bo.send(answering(1, 3, :different)) is :refused(_)
-    expect bo.send(answering(7, 9, :same)) is :refused(_)
-    scene(rae)
-  })
-}
 
 test "Animals gives each one's status, and can be filtered by it" {
   play_with_each_status(rae => {

@@ -2,8 +2,7 @@ import test_tabs { css }
 import server/scenarios { TestClient, becomes_true }
 import ../share/whales { Side, pair_label }
 import ./helpers { column, entry, joined, judge, say, signed_in, weak_link_count, withdraw_answers }
-import ./main { play }
-import ./matching { play_with_look_alikes }
+import ./scenes { play, play_with_look_alikes }
 
 with scenarios
 

@@ -4,9 +4,8 @@ import server/scenarios { becomes_true, wait }
 import ./helpers {
   correct_to, entry, invited, remove_sighting, say, shown_pair, standing_answers, withdraw_answers,
 }
-import ./keys { play_with_two_pairs }
-import ./matching { play_with_look_alikes }
 import ./overview
+import ./scenes { play_with_look_alikes, play_with_two_pairs }
 import ./sessions
 
 with scenarios, test_tabs

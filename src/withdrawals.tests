@@ -1,8 +1,8 @@
 import tasks
 import server/scenarios { TestClient }
 import ./helpers { answering, invited, joined, next_pair, say, withdraw_answers }
-import ./matching { play_with_look_alikes }
 import ./overview
+import ./scenes { play_with_look_alikes }
 
 with scenarios
 
