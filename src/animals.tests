@@ -1,8 +1,7 @@
 import calls { Seen }
 import test_tabs { BrowserTab, css }
 import server/scenarios { TestClient }
-import ./corrections
-import ./helpers { column, give_nickname, joined, judge, say, sketched, withdraw_answers }
+import ./helpers { column, give_nickname, joined, remove_sightings, say, sketched, withdraw_answers }
 import ./scenes { play_with_history, play_with_look_alikes }
 
 with scenarios, test_tabs
@@ -63,7 +62,7 @@ test "nicknames follow their sightings as animals join and split" {
     name_by_form(tab, "Give it a nickname", " Domino ")
     tab.visit("/animals/5")
     name_by_form(tab, "Give it a nickname", "Salt")
-    judge(rae, rae, 4, 5, :same)
+    say(rae, 4, 5, :same, cards_from: rae)
     tab.reload()
     expect tab.texts(css("h1")) == ["W-2 Domino / Salt"]
     name_by_form(tab, "Rename", "Pepper")
@@ -87,22 +86,17 @@ test "a nickname doesn't replace one that was given meanwhile" {
   })
 }
 
-fn remove_together(researcher: TestClient, numbers: [u32]) {
-  cards = researcher.send(Server.sightings.list(Query {})).rows
-  researcher.send(Server.corrections.remove(Seen.of(cards.filter(it => numbers.has(it.number)))))
-}
-
 test "a removed sighting's nickname passes to the lowest that's left of its animal" {
   play_with_look_alikes(4, rae => {
     bo = joined("bo")
     give_nickname(rae, 1, "Salt")
     give_nickname(rae, 3, "Pepper")
     for other in u32(2)..=4 { say(bo, 1, other, :same) }
-    remove_together(rae, [1, 2])
+    remove_sightings(rae, [1, 2])
     tab = rae.open_tab("/animals")
     expect column(tab, 1) == ["W-3 Pepper / Salt", "W-4"]
 
-    remove_together(rae, [3])
+    remove_sightings(rae, [3])
     tab.reload()
     expect column(tab, 1) == ["W-4"]
   })
@@ -115,7 +109,7 @@ test "nicknames that have been passed on are passed on again, and go at a renami
     }
 
     for number in u32(1)..=3 { say(rae, number, number + 1, :same) }
-    for number in u32(1)..=2 { remove_together(rae, [number]) }
+    for number in u32(1)..=2 { remove_sightings(rae, [number]) }
     tab = rae.open_tab("/animals?search=pepper")
     tab.click("W-3 Pepper / Salt")
     name_by_form(tab, "Rename", "Domino")

@@ -1,9 +1,7 @@
 import calls { Seen }
 import test_tabs { css }
 import server/scenarios { TestClient, becomes_true }
-import ./corrections
-import ./helpers { column, joined, say, withdraw_answers }
-import ./overview
+import ./helpers { animal_count, column, joined, remove_sightings, say, withdraw_answers }
 import ./sample
 import ./scenes { play_with_look_alikes }
 import ./sightings
@@ -33,6 +31,8 @@ test "a researcher withdraws an answer, and its author is told why" {
 
     own = ann.open_tab("/my-answers")
     expect column(own, 1) == ["S-3 and S-4", "S-1 and S-2"] and column(own, 4) == ["Standing", note]
+    own.visit("/my-answers?filter=status:standing")
+    expect column(own, 1) == ["S-3 and S-4"]
     expect ann.open_tab("/answers").count(css("table")) == 0
     tab.visit("/answers?sort={each("author", "pair")}")
     expect column(tab, 2)[0] == "S-1 and S-2"
@@ -68,7 +68,7 @@ test "a researcher withdraws all of one volunteer's answers at once" {
     expect tab.texts(css(".effect li")) == ["S-1 and S-2", "S-3"]
     expect tab.is_visible("1 pair will stay settled by other answers.")
     tab.click("Withdraw")
-    expect rae.send(Server.overview.totals()).animals == 3
+    expect animal_count(rae) == 3
   })
 }
 
@@ -84,8 +84,10 @@ test "a researcher is told if another has withdrawn the answer that she's lookin
 
 // The sample's answers are dated yesterday, so they're older than those with lower numbers.
 fn replace_with_sample(researcher: TestClient) {
-  cards = researcher.send(Server.sightings.list(Query {})).rows
-  researcher.send(Server.corrections.remove(Seen.of(cards)))
+  remove_sightings(
+    researcher,
+    researcher.send(Server.sightings.list(Query {})).rows.map(it => it.number),
+  )
   researcher.send(Server.sample.load())
 }
 

@@ -2,10 +2,7 @@
 import tasks
 import server/scenarios { TestClient }
 import ../share/whales { Marking, Side, Verdict }
-import ./helpers {
-  answer_next, answering, correct_to, dismiss_all, entry, joined, judge, next_pair, say, signed_in,
-  weak_link_count, withdraw_answers,
-}
+import ./helpers { answer_next, answering, correct_to, dismiss_all, entry, joined, next_pair, say, signed_in, weak_link_count, withdraw_answers }
 import ./scenes { play, play_with_look_alikes, play_with_refusal }
 import ./sessions
 import ./sightings
@@ -54,8 +51,8 @@ test "the check with the lowest share comes first, even by less than a percent" 
       _ = rae.send(Server.sightings.add(entry(side.checklist()[..count], side: side)))
     }
 
-    judge(rae, rae, 1, 2, :same)
-    judge(rae, rae, 3, 4, :same)
+    say(rae, 1, 2, :same, cards_from: rae)
+    say(rae, 3, 4, :same, cards_from: rae)
     for name in ["ann", "bo", "cy"] {
       expect next_pair(joined(name)) == if counts[0] == 10 { (1, 2) } else { (3, 4) }
     }
@@ -77,7 +74,7 @@ test "it's put to her again once a sighting's markings have changed, but not its
     correct_to(rae, number, entry([:knuckles], place: "Maui"))
     expect next_pair(bo) is none
     correct_to(rae, number, entry(markings))
-    judge(rae, rae, 1, 2, :same)
+    say(rae, 1, 2, :same, cards_from: rae)
     expect next_pair(bo) == (1, 2)
   })
 }

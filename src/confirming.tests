@@ -1,16 +1,13 @@
 import calls { ExportCall }
 import tasks
 import test_tabs
-import extra/data_table { Query }
 import server/scenarios { TestClient }
 import ../share/whales { Verdict }
-import ./helpers { answering, confirming_call, invited, joined, say, status_of, withdraw_answers }
+import ./helpers { answering, confirming_call, invited, joined, saved_answers, say, status_of, withdraw_answers }
 import ./scenes { play_with_look_alikes }
 import ./withdrawals
 
 with scenarios, test_tabs
-
-fn answer_count(rae: TestClient) -> Int { rae.send(Server.answers.list(Query {})).total }
 
 test "only a weak link's own comparison has Confirm" {
   play_with_look_alikes(4, rae => {
@@ -37,7 +34,7 @@ test "confirming a disputed pair ends her own dispute, and nobody else's" {
 
     rae.open_tab("/compare/1/2").click("Confirm")
     expect rae.send(Server.disputes.list(1)).listed.map(it => it.author) == ["bo"]
-    expect answer_count(rae) == 2 and status_of(rae, 1) == :disputed
+    expect saved_answers(rae).size == 2 and status_of(rae, 1) == :disputed
   })
 }
 
@@ -63,7 +60,7 @@ test "she can't confirm a pair that she's barred from, or in an animal she was d
     tab = sam.open_tab("/compare/1/2")
     expect tab.is_visible(reason) and tab.count("Confirm") == 0
     expect sam.send(confirming_call(sam, 1, 2)) fails e and e.message == reason
-    expect answer_count(rae) == 3
+    expect saved_answers(rae).size == 3
   })
 }
 
@@ -81,7 +78,7 @@ test "a withdrawn match isn't confirmed, even if someone else has matched the pa
     withdraw_answers(rae, [1])
     say(joined("bo"), 1, 2, :same)
     expect rae.send(call) fails e and e.message.contains("has been withdrawn")
-    expect answer_count(rae) == 2
+    expect saved_answers(rae).size == 2
   })
 }
 
@@ -91,7 +88,7 @@ test "a match that someone has just agreed with can still be confirmed" {
     call = confirming_call(rae, 1, 2)
     say(joined("bo"), 1, 2, :same)
     rae.send(call)
-    expect answer_count(rae) == 3
+    expect saved_answers(rae).size == 3
   })
 }
 

@@ -2,10 +2,13 @@ import tasks
 import test_tabs { css }
 import extra/data_table
 import server/scenarios { TestClient, wait }
+import ../share/whales { Verdict }
 import ./animals
-import ./helpers { answering, column, correct_to, entry, joined, next_pair, say }
+import ./helpers {
+  animal_count, answering, column, correct_to, entry, joined, next_pair, remove_sightings,
+  saved_answers, say,
+}
 import ./overview
-import ./answers
 import ./scenes { play_with_history, play_with_look_alikes }
 
 with scenarios, test_tabs
@@ -37,10 +40,11 @@ test "correcting the side alone withdraws the answers about that sighting, and n
     ann = joined("ann")
     say(ann, 1, 2, :same)
     say(ann, 1, 3, :same)
-    say(ann, 2, 3, each(:same, :unsure))
+    verdict = each(Verdict.same, :unsure)
+    say(ann, 2, 3, verdict)
     correct_to(rae, 2, entry([:knuckles], side: :right))
-    listed = rae.send(Server.answers.list(data_table.Query { sort: "at" })).rows
-    expect listed.map(it => it.status) == [:withdrawn, :standing, :withdrawn]
+    expect saved_answers(rae)
+      == ["1 same 2 (ann, withdrawn)", "1 same 3 (ann)", "2 {verdict.name} 3 (ann, withdrawn)"]
     expect rae.send(Server.animals.history(1)).sightings.map(it => it.number) == [1, 3]
     expect next_pair(ann) is none
   })
@@ -92,7 +96,7 @@ test "removing a sighting breaks the chain that went through it, and its number 
     tab.click("Remove")
     tab.click("Remove for good")
     expect tab.address() == "/sightings" and column(tab, 2) == ["S-5", "S-4", "S-2", "S-1"]
-    expect rae.send(Server.overview.totals()).animals == 4
+    expect animal_count(rae) == 4
 
     tab.click(css("thead input"))
     tab.click("Remove 4 sightings")
@@ -140,11 +144,10 @@ test "an answer that races a correction never stands for the new markings" {
       })
 
       expect replies[1].status() == 200
-      listed = rae.send(Server.answers.list(data_table.Query {})).rows
       if replies[0].status() == 200 {
-        expect listed.map(it => it.status) == [:withdrawn]
+        expect saved_answers(rae) == ["1 same 2 (ann, withdrawn)"]
       } else {
-        expect replies[0].contains("has just corrected") and listed.is_empty()
+        expect replies[0].contains("has just corrected") and saved_answers(rae).is_empty()
       }
     })
   })
@@ -153,8 +156,7 @@ test "an answer that races a correction never stands for the new markings" {
 test "a volunteer whose sighting has been removed is told, and moves on" {
   play_with_look_alikes(2, rae => {
     tab = joined("ann").open_tab("/match")
-    newest = rae.send(Server.sightings.list(data_table.Query {})).rows[..1]
-    rae.send(Server.corrections.remove(Seen.of(copy newest)))
+    remove_sightings(rae, [2])
     tab.click("Same")
     expect tab.is_visible("A researcher has just corrected or removed one of these sightings.")
     expect tab.is_visible("You're all caught up")

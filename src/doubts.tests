@@ -1,19 +1,13 @@
 // What someone may answer for once a researcher has withdrawn an answer of hers.
 import calls { Seen }
 import test_tabs
-import extra/data_table { Query }
 import server/scenarios { TestClient, kill, start }
 import ../share/whales { Verdict }
 import ./animals
-import ./answers
-import ./corrections
 import ./disputes
-import ./helpers {
-  answering, correct_to, entry, invited, joined, next_pair, say, shown_pair, withdraw_answers,
-}
+import ./helpers { answering, correct_to, entry, invited, joined, next_pair, remove_sightings, saved_answers, say, shown_pair, withdraw_answers }
 import ./scenes { play_with_answer, play_with_look_alikes }
 import ./sessions
-import ./sightings
 
 with scenarios, test_tabs
 
@@ -24,14 +18,14 @@ fn left_to_others(first: u32, second: u32) -> Text {
 
 // Whatever she answers, she's told so, and no answer or dispute is saved.
 fn expect_barred(person: TestClient, rae: TestClient, first: u32, second: u32) {
-  answer_count = rae.send(Server.answers.list(Query {})).total
+  answer_count = saved_answers(rae).size
   for verdict in Verdict.all {
     expect person.send(answering(first, second, verdict)) fails e
       and e.kind is :forbidden
       and e.message == left_to_others(first, second)
   }
 
-  expect rae.send(Server.answers.list(Query {})).total == answer_count
+  expect saved_answers(rae).size == answer_count
   expect rae.send(Server.disputes.list(1)).count == 0
 }
 
@@ -115,8 +109,7 @@ test "removing either sighting ends the bar" {
     say(rae, 2, 4, :same)
     withdraw_answers(rae, [1])
     expect_barred(ann, rae, 3, 4)
-    card = rae.send(Server.sightings.list(Query { sort: "sighting" })).rows[each(0, 1)]
-    rae.send(Server.corrections.remove(Seen.of([card])))
+    remove_sightings(rae, [each(1, 2)])
     say(ann, 3, 4, :same)
   })
 }

@@ -1,11 +1,7 @@
 // Marking an encounter's sightings as one whale, as each person sees it on the page.
 import test_tabs { BrowserTab, css }
 import server/scenarios { TestClient, becomes_true, wait }
-import ./helpers {
-  column, correct_to, entry, four_markings, give_nickname, invited, is_caught_up, joined, judge,
-  marking, shown_pair, standing, status_of,
-}
-import ./overview
+import ./helpers { animal_count, column, correct_to, entry, four_markings, give_nickname, invited, is_caught_up, joined, marking, saved_answers, say, shown_pair, status_of }
 import ./scenes { play_with, play_with_look_alikes }
 
 with scenarios, test_tabs
@@ -29,7 +25,6 @@ fn mark(researcher: TestClient, numbers: [Int]) -> BrowserTab {
 
 fn listed(tab: BrowserTab) -> List<Text> { tab.texts(css("dialog li strong")) }
 fn history(tab: BrowserTab) -> List<Text> { tab.texts(css(".history a")) }
-fn animal_count(rae: TestClient) -> Int { rae.send(Server.overview.totals()).animals }
 
 test "a whale's three sides become one animal, which another researcher confirms" {
   sides = [
@@ -43,7 +38,7 @@ test "a whale's three sides become one animal, which another researcher confirms
     expect listed(tab) == ["S-1 · Left side", "S-2 · Right side", "S-3 · Flukes"]
     tab.click(accept)
     expect tab.address() == "/animals/1" and tab.is_visible("2 matches were saved.")
-    expect standing(rae) == ["1 same 2 (Admin)", "1 same 3 (Admin)"]
+    expect saved_answers(rae) == ["1 same 2 (Admin)", "1 same 3 (Admin)"]
     expect tab.texts(css(".animal-status")) == ["Unconfirmed"]
     expect tab.texts(css(".matches li p")) == ["S-1 and S-2 Weak link", "S-1 and S-3 Weak link"]
     expect is_caught_up(ann)
@@ -57,21 +52,21 @@ test "a whale's three sides become one animal, which another researcher confirms
 test "they go in number order however they were ticked, and one that's joined needs no match" {
   play_with_look_alikes(3, rae => {
     ann = joined("ann")
-    judge(ann, rae, 2, 3, :same)
+    say(ann, 2, 3, :same)
     tab = mark(rae, [3, 2, 1])
     expect tab.is_visible("1 match was saved.") and history(tab) == ["S-1", "S-2", "S-3"]
-    expect standing(rae) == ["2 same 3 (ann)", "1 same 2 (Admin)"]
+    expect saved_answers(rae) == ["2 same 3 (ann)", "1 same 2 (Admin)"]
   })
 }
 
 test "the animal has all of its nicknames, and splits again when one match is withdrawn" {
   play_with_look_alikes(4, rae => {
     ann = joined("ann")
-    judge(ann, rae, 1, 4, :same)
+    say(ann, 1, 4, :same)
     give_nickname(rae, 1, "Salt")
     give_nickname(rae, 3, "Pepper")
     tab = mark(rae, [2, 3, 4])
-    expect standing(rae)[1..] == ["2 same 3 (Admin)", "2 same 4 (Admin)"]
+    expect saved_answers(rae)[1..] == ["2 same 3 (Admin)", "2 same 4 (Admin)"]
     expect tab.address() == "/animals/1" and history(tab) == ["S-1", "S-2", "S-3", "S-4"]
     expect tab.texts(css("h1")) == ["W-1 Salt / Pepper"]
 
@@ -103,7 +98,7 @@ test "her matches count in the totals, and are checked like any others" {
 test "she's told if they're already one animal" {
   play_with_look_alikes(2, rae => {
     ann = joined("ann")
-    judge(ann, rae, 1, 2, :same)
+    say(ann, 1, 2, :same)
     tab = mark(rae, [1, 2])
     expect tab.is_visible("These are already one animal, W-1, so nothing was saved.")
     expect tab.address() == "/sightings" and tab.count(css("dialog[open]")) == 0
@@ -122,7 +117,7 @@ test "if one is corrected while the dialog is open, she's asked to look again" {
     wait(pause)
     tab.click(accept)
     expect tab.is_visible(look_again) and tab.count(css("dialog[open]")) == 0
-    expect standing(sam).is_empty() and animal_count(sam) == 3
+    expect saved_answers(sam).is_empty() and animal_count(sam) == 3
 
     wait(5s)
     tab.click("Same whale")
@@ -142,7 +137,7 @@ test "so she is if one is removed, even if that leaves just one selected" {
     expect listed(tab).size == ticked.size
     tab.click(accept)
     expect tab.is_visible(look_again)
-    expect standing(rae).is_empty() and animal_count(rae) == 2
+    expect saved_answers(rae).is_empty() and animal_count(rae) == 2
   })
 }
 
@@ -155,7 +150,7 @@ test "it takes two rows, she can cancel it, and a volunteer's request is refused
     tab.click("Select 2")
     tab.click("Same whale")
     tab.click("Cancel")
-    expect tab.count(css("dialog[open]")) == 0 and standing(rae).is_empty()
+    expect tab.count(css("dialog[open]")) == 0 and saved_answers(rae).is_empty()
     expect ann.send(marking(rae, [1, 2])) fails e and e.kind is :forbidden
     expect animal_count(rae) == 2
   })
@@ -164,7 +159,7 @@ test "it takes two rows, she can cancel it, and a volunteer's request is refused
 test "if two were told apart, she's shown that answer, and can go on to withdraw it" {
   play_with_look_alikes(3, rae => {
     ann = joined("ann")
-    judge(ann, rae, 2, 3, :different)
+    say(ann, 2, 3, :different)
     tab = mark(rae, [1, 2, 3])
     expect tab.is_visible("No match was saved") and animal_count(rae) == 3
     expect tab.is_visible("By the answers so far, S-2 and S-3 are different whales.")
@@ -178,7 +173,7 @@ test "if two were told apart, she's shown that answer, and can go on to withdraw
 
 test "if she's barred, the dialog says from which pair" {
   play_with_look_alikes(3, rae => {
-    judge(rae, rae, 1, 3, :unsure)
+    say(rae, 1, 3, :unsure)
     expect mark(rae, [1, 2, 3])
       .has_text(css("dialog[open]"), "You've already answered “Unsure” for S-1 and S-3.")
     expect animal_count(rae) == 3
@@ -191,6 +186,6 @@ test "if the reply is lost, she's still told how many were saved" {
     tab.set_network(:lost_reply(1))
     tab.click(accept)
     expect becomes_true(30s, () => tab.is_visible("2 matches were saved."))
-    expect standing(rae).size == 2
+    expect saved_answers(rae).size == 2
   })
 }

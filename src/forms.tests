@@ -4,9 +4,8 @@ import test_tabs { BrowserTab }
 import server/scenarios { wait }
 import ../share/whales { Marking, Side }
 import ./corrections
-import ./helpers { correct_to, entry, sign_in_by_form }
+import ./helpers { correct_to, entry, remove_sightings, sign_in_by_form }
 import ./scenes { play_with_look_alikes }
-import ./sighting_details
 import ./sightings { Entry }
 
 with scenarios, test_tabs
@@ -82,7 +81,7 @@ test "she can still read her correction if its sighting is removed" {
   play_with_look_alikes(1, rae => {
     tab = rae.open_tab(Form.correcting.path)
     fill_in(tab, full_entry(:left))
-    rae.send(Server.corrections.remove(Seen.of([rae.send(Server.sighting_details.of(1)).card])))
+    remove_sightings(rae, [1])
     wait(3s)
     expect tab.is_visible("S-1 isn't in the catalog.") and tab.screen().contains("57.05 N")
   })

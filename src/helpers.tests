@@ -87,22 +87,6 @@ pub fn reset_password(name: Str) {
   anonymous().send(Server.reset.set_password(ask_for_link(name), "a-password"))
 }
 
-pub fn join_by_form(tab: BrowserTab, name: Str) {
-  if not anyone_may_join {
-    _ = invited(name)
-    return sign_in_by_form(tab, name, "a-password")
-  }
-
-  tab.click("Create an account")
-  tab.type("Email", "{name}@example.com")
-  tab.type("Name", name)
-  tab.type("Password", "a-password")
-  since = checkpoint()
-  tab.click("Join")
-  tab.type("Code", mailed_code(name, since))
-  tab.click("Join")
-}
-
 pub fn sign_in_by_form(tab: BrowserTab, name: Str, password: Str) {
   tab.type("Email", "{name}@example.com")
   tab.type("Password", password)
@@ -136,9 +120,9 @@ pub fn correct_to(researcher: TestClient, number: u32, typed: Entry) {
   _ = researcher.send(Server.corrections.correct(number, Edit.of(was, typed)))
 }
 
-pub fn remove_sighting(rae: TestClient, number: u32) {
-  card = rae.send(Server.sighting_details.of(number)).card
-  rae.send(Server.corrections.remove(Seen.of([card])))
+// Removes them in one call.
+pub fn remove_sightings(researcher: TestClient, numbers: [u32]) {
+  researcher.send(Server.corrections.remove(Seen.of(numbers.map(it => read_card(researcher, it)))))
 }
 
 pub fn give_nickname(researcher: TestClient, number: u32, nickname: Nickname) {
@@ -149,34 +133,38 @@ pub fn give_nickname(researcher: TestClient, number: u32, nickname: Nickname) {
 // ## Answering and withdrawing
 
 // Gives an answer that has to be saved.
-pub fn say(person: TestClient, first: u32, second: u32, verdict: Verdict) {
-  expect person.send(answering(first, second, verdict)) is :saved(_)
+pub fn say(
+  person: TestClient,
+  first: u32,
+  second: u32,
+  verdict: Verdict,
+  cards_from: TestClient? = none,
+) {
+  expect person.send(answering(first, second, verdict, cards_from)) is :saved(_)
 }
 
-// The call that answers for two of the `look_alikes`.
-pub fn answering(first: u32, second: u32, verdict: Verdict) -> ExportCall<Outcome> {
-  question = Question { first: look_alike(first), second: look_alike(second) }
-  Server.matching.answer(Seen.of(question), verdict)
+// The call that answers for two sightings. It has to carry their cards, so unless they're
+// `look_alikes`, pass a researcher who can read those.
+pub fn answering(
+  first: u32,
+  second: u32,
+  verdict: Verdict,
+  cards_from: TestClient? = none,
+) -> ExportCall<Outcome> {
+  cards = [first, second].map(number => match cards_from {
+    some(researcher) => read_card(researcher, number)
+    none => look_alike_card(number)
+  })
+
+  Server.matching.answer(Seen.of(Question { first: cards[0], second: cards[1] }), verdict)
 }
 
-fn look_alike(number: u32) -> Card {
+fn look_alike_card(number: u32) -> Card {
   Entry { date, place, side, markings, remarks, .. } = entry([:knuckles])
   Card { number, date, place, side, markings, remarks }
 }
 
-// Answers for two sightings, whatever they look like.
-pub fn judge(
-  person: TestClient,
-  researcher: TestClient,
-  first: Int,
-  second: Int,
-  verdict: Verdict,
-) {
-  cards = researcher.send(Server.sightings.list(Query { sort: "sighting" })).rows
-  question = Question { first: cards[first - 1], second: cards[second - 1] }
-  expect person.send(Server.matching.answer(Seen.of(question), verdict)) is :saved(_)
-}
-
+// Answers "different" for her next pair, whether or not that's refused.
 pub fn answer_next(person: TestClient) {
   question = person.send(Server.matching.next()) else panic("there's no pair left")
   _ = person.send(Server.matching.answer(Seen.of(question), :different))
@@ -191,7 +179,7 @@ pub fn confirming_call(researcher: TestClient, first: u32, second: u32) -> Expor
 
 // The call that accepting would make, if the dialog were opened now for these sightings.
 pub fn marking(researcher: TestClient, numbers: [u32]) -> ExportCall<Marked> {
-  cards = numbers.map(it => researcher.send(Server.sighting_details.of(it)).card)
+  cards = numbers.map(it => read_card(researcher, it))
   Server.same_whale.mark(Seen.of(cards))
 }
 
@@ -208,22 +196,24 @@ pub fn dismiss_all(rae: TestClient) {
 
 // ## Reading the catalog back
 
+pub fn read_card(researcher: TestClient, number: u32) -> Card {
+  researcher.send(Server.sighting_details.of(number)).card
+}
+
 pub fn next_pair(person: TestClient) -> (u32, u32)? {
   person.send(Server.matching.next()).map(it => (it.first.number, it.second.number))
 }
 
-// Writes each answer as in "1 same 2 (ann)", with the oldest first.
-pub fn standing(researcher: TestClient) -> List<Text> {
-  listed =
-    researcher.send(Server.answers.list(Query { sort: "at", filter: "status:standing" })).rows
-  listed.map(it => "{it.first} {it.verdict.name} {it.second} ({it.author})")
+// Writes each answer as in "1 same 2 (ann)" or "1 same 2 (ann, withdrawn)", with the oldest first.
+pub fn saved_answers(researcher: TestClient) -> List<Text> {
+  listed = researcher.send(Server.answers.list(Query { sort: "at", page_size: 100 })).rows
+  listed.map(it => {
+    note = if it.status == :withdrawn { ", withdrawn" } else { "" }
+    "{it.first} {it.verdict.name} {it.second} ({it.author}{note})"
+  })
 }
 
-// Writes each of her standing answers as in "1 same 2", with the oldest first.
-pub fn standing_answers(person: TestClient) -> List<Text> {
-  own = person.send(Server.answers.mine(Query { filter: "status:standing", sort: "at" })).rows
-  own.map(it => "{it.first} {it.verdict.name} {it.second}")
-}
+pub fn animal_count(person: TestClient) -> Int { person.send(Server.overview.totals()).animals }
 
 pub fn weak_link_count(person: TestClient) -> Int {
   person.send(Server.overview.totals()).weak_links
@@ -233,7 +223,7 @@ pub fn status_of(researcher: TestClient, number: u32) -> AnimalStatus {
   researcher.send(Server.animals.history(number)).status
 }
 
-// With its heading first.
+// The spreadsheet's last column, with its heading first.
 pub fn last_column(researcher: TestClient) -> List<Text> {
   sheet = researcher.get("/catalog.csv").body.utf8() else panic("it's text")
   csv.rows(sheet, ',').map(row => row[row.size - 1])

@@ -1,26 +1,18 @@
 // The keys S, D and U answer the question that's on the screen, and no other key does by accident.
 import test_tabs { BrowserTab, css }
-import extra/data_table { Query }
 import server/scenarios { TestClient, becomes_true, wait }
 import ../share/whales { Verdict }
-import ./answers
-import ./helpers {
-  correct_to, entry, joined, say, shown_pair, signed_in, standing_answers, withdraw_answers,
-}
+import ./helpers { correct_to, entry, joined, saved_answers, say, shown_pair, withdraw_answers }
 import ./scenes { play_with_look_alikes, play_with_two_pairs }
 
 with scenarios, test_tabs
-
-fn saved_verdicts(rae: TestClient) -> List<Verdict> {
-  rae.send(Server.answers.list(Query { sort: "at" })).rows.map(it => it.verdict)
-}
 
 test "a key answers after a click on the Match link" {
   play_with_look_alikes(2, rae => {
     tab = joined("ann").open_tab("/match")
     tab.click("Match")
     tab.press("d")
-    expect saved_verdicts(rae) == [:different]
+    expect saved_answers(rae) == ["1 different 2 (ann)"]
   })
 }
 
@@ -34,7 +26,7 @@ test "each key answers once, wherever the focus is" {
     tab.focus("Whale Matching")
     for _ in 0..tabs { tab.press("tab") }
     tab.press(key)
-    expect saved_verdicts(rae) == [verdict]
+    expect saved_answers(rae) is [only] and only.contains(" {verdict.name} ")
   })
 }
 
@@ -43,7 +35,8 @@ test "keys in quick succession each answer, and one with Ctrl doesn't" {
     tab = joined("ann").open_tab("/")
     tab.click("Match")
     for key in ["d", "d", "ctrl+s", "u", "u", "s"] { tab.press(key) }
-    expect saved_verdicts(rae) == [:different, :different, :unsure, :unsure, :same]
+    expect saved_answers(rae).map(it => Text(it.words().list()[1]))
+      == ["different", "different", "unsure", "unsure", "same"]
   })
 }
 
@@ -56,7 +49,7 @@ test "a key answers while the focus is on a toast" {
     tab.press("d")
     tab.click("Withdraw")
     tab.press_in(css(".toast button"), "u")
-    expect saved_verdicts(rae) == [:same, :unsure]
+    expect saved_answers(rae) == ["1 same 2 (ann, withdrawn)", "1 unsure 2 (Admin)"]
   })
 }
 
@@ -67,7 +60,7 @@ test "a key answers after a notice has been dismissed" {
     tab.press("s")
     tab.click("Dismiss")
     tab.press("d")
-    expect saved_verdicts(rae) == [:different]
+    expect saved_answers(rae) == ["1 different 2 (ann)"]
   })
 }
 
@@ -78,7 +71,7 @@ test "no key answers while a refusal is open" {
     tab.press("d")
     if each(false, true) { tab.click(css("dialog h2")) }
     for key in ["s", "u"] { tab.press(key) }
-    expect tab.is_visible("Your answer wasn't saved") and saved_verdicts(rae) == [:same]
+    expect tab.is_visible("Your answer wasn't saved") and saved_answers(rae) == ["1 same 2 (Admin)"]
   })
 }
 
@@ -90,7 +83,7 @@ test "nor while she's signing in again" {
     tab.click("Match")
     tab.focus("Email")
     for key in ["s", "u", "d"] { tab.press(key) }
-    expect tab.value("Email") == "sud" and saved_verdicts(rae).is_empty()
+    expect tab.value("Email") == "sud" and saved_answers(rae).is_empty()
   })
 }
 
@@ -102,7 +95,7 @@ test "a key that's pressed with no question on the screen doesn't answer a later
     tab.click("Home")
     tab.press("d")
     tab.click("Match")
-    expect shown_pair(tab) == ["S-1", "S-2"] and saved_verdicts(rae).is_empty()
+    expect shown_pair(tab) == ["S-1", "S-2"] and saved_answers(rae).is_empty()
   })
 }
 
@@ -117,16 +110,16 @@ fn press_slowly(tab: BrowserTab, keys: [Str]) {
 }
 
 test "Space and Enter don't repeat her click on the next pair, until she moves to a button" {
-  play_with_two_pairs((_, ann) => {
+  play_with_two_pairs((rae, ann) => {
     tab = ann.open_tab("/match")
     tab.click("Same")
     press_slowly(tab, ["space", "enter"])
-    expect shown_pair(tab) == ["S-3", "S-4"] and standing_answers(ann) == ["1 same 2"]
+    expect shown_pair(tab) == ["S-3", "S-4"] and saved_answers(rae) == ["1 same 2 (ann)"]
 
     press_slowly(tab, ["tab", "tab"])
     expect tab.is_focused("Different")
     tab.press(each("enter", "space"))
-    expect standing_answers(ann) == ["1 same 2", "3 different 4"]
+    expect saved_answers(rae) == ["1 same 2 (ann)", "3 different 4 (ann)"]
   })
 }
 
@@ -136,9 +129,9 @@ test "pressing Enter twice closes a refusal, and doesn't answer the next pair" {
     say(rae, 1, 2, :same)
     tab.click("Different")
     press_slowly(tab, ["enter", "enter"])
-    expect shown_pair(tab) == ["S-3", "S-4"] and standing_answers(ann).is_empty()
+    expect shown_pair(tab) == ["S-3", "S-4"] and saved_answers(rae) == ["1 same 2 (Admin)"]
     tab.press("u")
-    expect standing_answers(ann) == ["3 unsure 4"]
+    expect saved_answers(rae) == ["1 same 2 (Admin)", "3 unsure 4 (ann)"]
   })
 }
 
@@ -195,15 +188,15 @@ test "however a question came to be on her screen, Space and Enter change no ans
       }
     }
 
-    (asked, before) = (shown_pair(tab), standing_answers(ann))
+    (asked, before) = (shown_pair(tab), saved_answers(rae))
     press_slowly(tab, ["space", "enter", "space"])
-    expect asked.size == 2 and shown_pair(tab) == asked and standing_answers(ann) == before
+    expect asked.size == 2 and shown_pair(tab) == asked and saved_answers(rae) == before
     expect tab.count(css("dialog")) == 0
   })
 }
 
 test "nor does a second Enter when she has signed in again" {
-  play_with_two_pairs((_, ann) => {
+  play_with_two_pairs((rae, ann) => {
     tab = ann.open_tab("/match")
     tab.focus("Same")
     _ = ann.post("/_calls/sign_out", "")
@@ -218,7 +211,7 @@ test "nor does a second Enter when she has signed in again" {
     tab.type("Password", "a-password")
     press_slowly(tab, ["enter", "enter"])
     expect shown_pair(tab) == ["S-1", "S-2"] and tab.count(css("dialog")) == 0
-    expect standing_answers(signed_in("ann")).is_empty()
+    expect saved_answers(rae).is_empty()
   })
 }
 

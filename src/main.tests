@@ -5,21 +5,15 @@ import server/scenarios { TestClient, kill, move_clock, start }
 import ../share/whales { Verdict }
 import ./animals
 import ./answers
-import ./corrections
 import ./disputes
 import ./evidence { Evidence, Link }
-import ./helpers {
-  answer_next, answering, confirming_call, correct_to, entry, give_nickname, invited, joined,
-  marking, next_pair, say, signed_in,
-}
-import ./matching { Question }
+import ./helpers { answer_next, answering, confirming_call, correct_to, entry, give_nickname, invited, joined, marking, next_pair, remove_sightings, saved_answers, say, signed_in }
 import ./model { Appearance, Claimed, Few, Model, Who }
 import ./overview { Totals }
 import ./scenes { play, play_with_look_alikes }
 import ./sessions
-import ./sighting_details
-import ./sightings { Card, Entry }
-import ./state { Nickname, Place, UserName }
+import ./sightings { Entry }
+import ./state { Nickname, Place }
 import ./withdrawals { Split }
 import ./weak_links
 
@@ -96,20 +90,15 @@ fn Both.rename(edit self, number: u32, nickname: Nickname) {
 fn Both.remove(edit self, choices: [Few]) {
   if @model.sightings.size < choices.size + 2 { return }
   numbers = choices.map(choice => @sighting(choice))
-  @client(:rae).send(Server.corrections.remove(Seen.of(numbers.map(it => @card(it)))))
+  remove_sightings(@client(:rae), numbers)
   @model.remove(numbers)
 }
 
 fn Both.sighting(self, choice: Int) -> u32 { @model.numbers()[choice % @model.sightings.size] }
 
-fn Both.card(self, number: u32) -> Card {
-  @client(:rae).send(Server.sighting_details.of(number)).card
-}
-
 fn Both.answer(edit self, who: Who, pair: (u32, u32), verdict: Verdict) {
   (first, second) = pair
-  question = Question { first: @card(first), second: @card(second) }
-  call = Server.matching.answer(Seen.of(question), verdict)
+  call = answering(first, second, verdict, cards_from: @client(:rae))
   if not @model.may_compare(who, pair) {
     expect @client(who).send(call) fails e and e.code == "changed_elsewhere"
     return
@@ -354,6 +343,6 @@ test "an answer is saved once, even if the server crashes or its disk fails" wit
     same_call = joined("ann").with_header("idempotency-key", "first-answer")
     _ = simulate(() => same_call.post_call(answering(1, 2, :same)))
     say(same_call, 1, 2, :same)
-    expect rae.send(Server.answers.list(Query {})).total == 1
+    expect saved_answers(rae).size == 1
   })
 }

@@ -4,9 +4,7 @@ import test_tabs { BrowserTab, css }
 import extra/data_table { Query }
 import server/scenarios { TestClient, anonymous, becomes_true, power_loss, start, wait }
 import ../share/whales { Side }
-import ./helpers {
-  answering, entry, joined, next_pair, say, shown_pair, signed_in, sketched, withdraw_answers,
-}
+import ./helpers { add_sightings, answering, entry, joined, next_pair, say, shown_pair, signed_in, sketched, withdraw_answers }
 import ./overview
 import ./scenes { play, play_with_look_alikes }
 import ./sessions
@@ -86,8 +84,7 @@ test "an unsure pair stays open for others, but isn't put to the same volunteer 
 test "a pair that has stumped someone waits behind one that's less alike" {
   play_with_look_alikes(2, rae => {
     (ann, bo) = (joined("ann"), joined("bo"))
-    _ = rae.send(Server.sightings.add(entry([:diatoms])))
-    _ = rae.send(Server.sightings.add(entry([:diatoms, :barnacles])))
+    add_sightings(rae, [entry([:diatoms]), entry([:diatoms, :barnacles])])
     expect next_pair(bo) == (1, 2)
     say(ann, 1, 2, :unsure)
     expect next_pair(bo) == (3, 4)
@@ -97,8 +94,7 @@ test "a pair that has stumped someone waits behind one that's less alike" {
 test "a pair gets its place back once the unsure answer is withdrawn" {
   play_with_look_alikes(2, rae => {
     (ann, bo) = (joined("ann"), joined("bo"))
-    _ = rae.send(Server.sightings.add(entry([:diatoms])))
-    _ = rae.send(Server.sightings.add(entry([:diatoms, :barnacles])))
+    add_sightings(rae, [entry([:diatoms]), entry([:diatoms, :barnacles])])
     say(ann, 1, 2, :unsure)
     if each(true, false) {
       withdraw_answers(rae, [1])
@@ -153,10 +149,7 @@ test "a made-up question is refused" {
 test "a made-up question doesn't show a volunteer which sightings exist, or which are alike" {
   play_with_look_alikes(1, rae => {
     ann = joined("ann")
-    for typed in [entry([:knuckles], place: "Maui"), entry([:diatoms])] {
-      _ = rae.send(Server.sightings.add(typed))
-    }
-
+    add_sightings(rae, [entry([:knuckles], place: "Maui"), entry([:diatoms])])
     replies = [u32(2), 3, 4].map(number => ann.post_call(answering(1, number, :same)))
     expect replies.map(it => it.status()) == [400, 400, 400]
     expect Set.of(replies.map(it => it.body)).size == 1
@@ -170,7 +163,7 @@ test "a volunteer reads two descriptions across, and answers" with test_tabs {
     rae = signed_in("admin")
     first = sightings.Entry { ..entry([:knuckles, :diatoms, :rope_scars]), remarks: "A big adult." }
     second = entry([:knuckles, :diatoms, :shark_bites], date: "2025-06-29", place: "Maui")
-    for typed in [first, second] { _ = rae.send(Server.sightings.add(typed)) }
+    add_sightings(rae, [first, second])
     tab = joined("ann").open_tab("/match")
     expect tab.is_visible("Left side, 2 of 4 markings in common, seen 367 days apart")
     expect tab.texts(css(".pair h2")) == ["Sitka Sound", "Maui"] and tab.is_visible("A big adult.")

@@ -4,10 +4,7 @@ import test_tabs { BrowserTab, css }
 import extra/data_table { Query }
 import server/scenarios { TestClient, becomes_true, wait }
 import ./answers
-import ./helpers {
-  add_sightings, correct_to, entry, judge, look_alikes, remove_sighting, say, shown_pair,
-  standing_answers, withdraw_answers,
-}
+import ./helpers { add_sightings, correct_to, entry, look_alikes, remove_sightings, saved_answers, say, shown_pair, withdraw_answers }
 import ./matching
 import ./scenes { play_with_two_pairs }
 
@@ -25,7 +22,12 @@ fn open_refusal(rae: TestClient, ann: TestClient) -> BrowserTab {
 test "a pair that's settled or removed while she reads a refusal isn't asked" {
   play_with_two_pairs((rae, ann) => {
     tab = open_refusal(rae, ann)
-    if each(true, false) { judge(rae, rae, 3, 4, :different) } else { remove_sighting(rae, 4) }
+    if each(true, false) {
+      say(rae, 3, 4, :different, cards_from: rae)
+    } else {
+      remove_sightings(rae, [4])
+    }
+
     wait(each(0s, 1m))
     tab.click("Continue")
     expect tab.is_visible("You're all caught up") and shown_pair(tab).is_empty()
@@ -44,7 +46,7 @@ fn act(rae: TestClient, ann: TestClient, event: Event) {
     :correct_next => if next?.second is some(it) {
       correct_to(rae, it.number, entry(it.markings, place: "Maui", side: it.side))
     }
-    :remove_next => if next?.second is some(it) { remove_sighting(rae, it.number) }
+    :remove_next => if next?.second is some(it) { remove_sightings(rae, [it.number]) }
     :withdraw_latest => {
       standing = rae.send(Server.answers.list(Query { filter: "status:standing" })).rows
       if standing.first() is some(it) { withdraw_answers(rae, [it.id]) }
@@ -85,7 +87,7 @@ test "her first key answers the pair that follows, even if it was corrected mean
     act(rae, ann, :correct_next)
     tab.click("Continue")
     tab.press("u")
-    expect standing_answers(ann) == ["3 unsure 4"]
+    expect saved_answers(rae) == ["1 same 2 (Admin)", "3 unsure 4 (ann)"]
   })
 }
 

@@ -2,9 +2,7 @@ import calls { ExportCall }
 import tasks
 import server/scenarios { TestClient }
 import ../share/whales { Verdict }
-import ./helpers {
-  answering, correct_to, entry, invited, joined, marking, say, standing, withdraw_answers,
-}
+import ./helpers { answering, correct_to, entry, invited, joined, marking, saved_answers, say, withdraw_answers }
 import ./scenes { play_with_look_alikes }
 import ./sessions
 import ./animals
@@ -22,13 +20,13 @@ test "the lowest is matched with the first that's selected of each other animal"
     say(ann, 1, 5, :same)
     say(ann, 3, 4, :same)
     expect rae.send(marking(rae, [5, 4, 2, 3, 5])) == :one_animal(1, 2)
-    expect standing(rae)[2..] == ["2 same 3 (Admin)", "2 same 5 (Admin)"]
+    expect saved_answers(rae)[2..] == ["2 same 3 (Admin)", "2 same 5 (Admin)"]
     expect rae.send(Server.animals.history(1)).sightings.map(it => it.number) == [1, 2, 3, 4, 5]
 
     // Of the ten pairs, Ann answered two and Rae two.
     tally = rae.send(Server.sessions.tally())
     expect tally.verdicts == [:same, :same] and tally.spared == 6
-    expect rae.send(marking(rae, [4, 5])) == :one_animal(1, 0) and standing(rae).size == 4
+    expect rae.send(marking(rae, [4, 5])) == :one_animal(1, 0) and saved_answers(rae).size == 4
   })
 }
 
@@ -46,7 +44,7 @@ test "a \"different\" between any two of the animals refuses it, by answers that
     :refused(shown) = rae.send(marking(rae, [1, 2, 3, 4])) else panic("it was saved")
     expect shown.start.number == 3
     expect shown.links.map(it => (it.answer.author, it.to.number)) == [("ann", 5), ("bo", 4)]
-    expect standing(rae) == ["3 same 5 (ann)", "4 different 5 (bo)"]
+    expect saved_answers(rae) == ["3 same 5 (ann)", "4 different 5 (bo)"]
     expect disputed(rae) == ["3 same 4 (Admin)"]
   })
 }
@@ -55,7 +53,7 @@ test "she's shown her own \"different\", but doesn't dispute it" {
   play_with_look_alikes(3, rae => {
     say(rae, 2, 3, :different)
     expect rae.send(marking(rae, [1, 2, 3])) is :refused(shown) and shown.links.size == 1
-    expect standing(rae) == ["2 different 3 (Admin)"] and disputed(rae).is_empty()
+    expect saved_answers(rae) == ["2 different 3 (Admin)"] and disputed(rae).is_empty()
   })
 }
 
@@ -80,7 +78,7 @@ test "her own answer for a pair that it would match stops it, until she withdraw
     expect rae.send(marking(rae, [1, 2, 3])) fails e
       and e.message
         == "You've already answered “{verdict.label}” for S-1 and S-3. Withdraw that answer first."
-    expect standing(rae) == ["1 {verdict.name} 3 (Admin)"] and disputed(rae).is_empty()
+    expect saved_answers(rae) == ["1 {verdict.name} 3 (Admin)"] and disputed(rae).is_empty()
     withdraw_answers(rae, [1])
     expect rae.send(marking(rae, [1, 2, 3])) == :one_animal(1, 2)
   })
@@ -90,7 +88,7 @@ test "an \"unsure\" for any other pair, or someone else's, doesn't stop it" {
   play_with_look_alikes(3, rae => {
     say(rae, 2, 3, :unsure)
     say(joined("ann"), 1, 2, :unsure)
-    expect rae.send(marking(rae, [1, 2, 3])) == :one_animal(1, 2) and standing(rae).size == 4
+    expect rae.send(marking(rae, [1, 2, 3])) == :one_animal(1, 2) and saved_answers(rae).size == 4
   })
 }
 
@@ -104,7 +102,7 @@ test "she can't join two animals that she was doubted about, even by way of a th
     expect sam.send(marking(sam, [1, 2, 3])) fails e
       and e.message
         == "Your answer about the whales in S-2 and S-3 was withdrawn, so that pair is for someone else."
-    expect standing(rae) == ["3 same 4 (ann)"]
+    expect saved_answers(rae) == ["2 {verdict.name} 4 (sam, withdrawn)", "3 same 4 (ann)"]
 
     // Once someone else has joined those two, she can add to their animal.
     expect rae.send(marking(rae, [2, 3])) == :one_animal(2, 1)
@@ -128,7 +126,7 @@ test "a correction stops it, even of the place alone, and of a sighting that nee
     call = marking(rae, [1, 2, 3])
     correct_to(rae, 3, entry([:knuckles], place: "Maui"))
     expect rae.send(call) fails e and e.code == "changed_elsewhere"
-    expect standing(rae) == ["2 same 3 (ann)"]
+    expect saved_answers(rae) == ["2 same 3 (ann)"]
   })
 }
 
@@ -140,7 +138,7 @@ test "of a marking and a \"different\" at once, exactly one is saved, and in ful
         if i == 0 { rae.post_call(call) } else { ann.post_call(answering(2, 3, :different)) }
       })
 
-      expect (standing(rae), disputed(rae)) is (
+      expect (saved_answers(rae), disputed(rae)) is (
         ["1 same 2 (Admin)", "1 same 3 (Admin)"],
         ["2 different 3 (ann)"],
       ) | (["2 different 3 (ann)"], ["2 same 3 (Admin)"])
@@ -155,7 +153,7 @@ test "if two researchers mark the same sightings at once, only one's matches are
       replies = tasks.map_index(2, i => both[i].send(call))
       expect replies.has(:one_animal(1, 0)) and replies.has(:one_animal(1, 2))
       name = if replies[0] == :one_animal(1, 2) { "Admin" } else { "sam" }
-      expect standing(rae) == ["1 same 2 ({name})", "1 same 3 ({name})"]
+      expect saved_answers(rae) == ["1 same 2 ({name})", "1 same 3 ({name})"]
     })
   })
 }
@@ -164,8 +162,8 @@ test "all of its matches are saved or none, and once, if the server crashes or i
   play_with_look_alikes(3, rae => {
     (same_call, call) = (rae.with_header("idempotency-key", "marking"), marking(rae, [1, 2, 3]))
     _ = simulate(() => same_call.post_call(call))
-    expect standing(rae).size is 0 | 2
+    expect saved_answers(rae).size is 0 | 2
     expect same_call.send(call) == :one_animal(1, 2)
-    expect standing(rae) == ["1 same 2 (Admin)", "1 same 3 (Admin)"]
+    expect saved_answers(rae) == ["1 same 2 (Admin)", "1 same 3 (Admin)"]
   })
 }

@@ -5,10 +5,7 @@ import server/members
 import server/saved_state
 import server/scenarios { TestClient, wait }
 import ../share/whales { Verdict, pair_label }
-import ./helpers {
-  add_sightings, answering, column, entry, four_markings, invited, is_caught_up, joined, judge,
-  look_alikes, say, signed_in,
-}
+import ./helpers { add_sightings, answering, column, entry, four_markings, invited, is_caught_up, joined, look_alikes, say, signed_in }
 import ./main
 import ./roles { Role }
 import ./sightings { Entry }
@@ -62,7 +59,7 @@ pub fn play_with_two_sides(scene: fn(TestClient, BrowserTab)) {
   play_with([entry(four_markings), entry(four_markings, side: :right)], rae => {
     ann = joined("ann")
     (sam, _) = invited("sam", :researcher)
-    judge(rae, rae, 1, 2, :same)
+    say(rae, 1, 2, :same, cards_from: rae)
     expect is_caught_up(ann) and is_caught_up(sam)
     own = rae.open_tab("/compare/1/2")
     expect own.is_visible("You've already answered for this pair.") and own.count("Confirm") == 0
@@ -86,10 +83,10 @@ pub fn play_with_history(scene: fn(TestClient)) {
 
   play_with(entries, rae => {
     ann = joined("ann")
-    judge(ann, rae, 2, 3, :same)
-    judge(ann, rae, 3, 5, :same)
-    judge(ann, rae, 1, 2, :unsure)
-    judge(ann, rae, 1, 5, :different)
+    say(ann, 2, 3, :same, cards_from: rae)
+    say(ann, 3, 5, :same, cards_from: rae)
+    say(ann, 1, 2, :unsure, cards_from: rae)
+    say(ann, 1, 5, :different, cards_from: rae)
     scene(rae)
   })
 }

@@ -3,11 +3,7 @@ import test_tabs { BrowserTab, css }
 import extra/data_table { Query }
 import server/scenarios { TestClient, kill, start, wait }
 import ./animals
-import ./answers
-import ./helpers {
-  column, entry, four_markings, is_caught_up, joined, judge, last_column, next_pair, shown_pair,
-  status_of, weak_link_count, withdraw_answers,
-}
+import ./helpers { column, entry, four_markings, is_caught_up, joined, last_column, next_pair, saved_answers, say, shown_pair, status_of, weak_link_count, withdraw_answers }
 import ./scenes { play_with, play_with_look_alikes, play_with_two_sides }
 import ./weak_links
 
@@ -20,7 +16,7 @@ test "a second \"same\" confirms an animal, until it's taken back" {
     (ann, bo, cy) = (joined("ann"), joined("bo"), joined("cy"))
     tab = bo.open_tab("/match")
     as_open_pair = tab.screen()
-    judge(ann, rae, 1, 2, :same)
+    say(ann, 1, 2, :same)
     expect status_of(rae, 1) == :unconfirmed and weak_link_count(rae) == 1 and is_caught_up(ann)
 
     tab.reload()
@@ -35,7 +31,7 @@ test "a second \"same\" confirms an animal, until it's taken back" {
 test "a \"different\" disputes the animal, and she isn't asked to check that pair again" {
   play_with_look_alikes(2, rae => {
     (ann, bo, cy) = (joined("ann"), joined("bo"), joined("cy"))
-    judge(ann, rae, 1, 2, :same)
+    say(ann, 1, 2, :same)
     tab = bo.open_tab("/match")
     tab.click("Different")
     expect tab.is_visible("Your answer wasn't saved")
@@ -61,15 +57,15 @@ test "a third person's match closes a ring and confirms it, but an author's own 
   is_by_cy = each(true, false)
   play_with_look_alikes(3, rae => {
     (ann, bo, cy) = (joined("ann"), joined("bo"), joined("cy"))
-    judge(ann, rae, 1, 2, :same)
-    judge(bo, rae, 2, 3, :same)
+    say(ann, 1, 2, :same)
+    say(bo, 2, 3, :same)
     expect listed_links(rae) == ["S-1 and S-2", "S-2 and S-3"]
     expect next_pair(ann) == (2, 3) and next_pair(bo) == (1, 2)
     if is_by_cy {
-      judge(cy, rae, 1, 3, :same)
+      say(cy, 1, 3, :same)
       expect weak_link_count(rae) == 0 and status_of(rae, 1) == :confirmed
     } else {
-      judge(ann, rae, 1, 3, :same)
+      say(ann, 1, 3, :same)
       expect listed_links(rae) == ["S-1 and S-2", "S-1 and S-3"]
       expect status_of(rae, 1) == :unconfirmed
     }
@@ -79,7 +75,7 @@ test "a third person's match closes a ring and confirms it, but an author's own 
 test "her third question is a check, and her fourth an open pair" {
   play_with_look_alikes(8, rae => {
     (ann, bo) = (joined("ann"), joined("bo"))
-    judge(ann, rae, 1, 2, :same)
+    say(ann, 1, 2, :same)
     tab = bo.open_tab("/match")
     var were_checks = List<Bool>()
     for button in ["Different", "Unsure", "Same", "Different"] {
@@ -89,15 +85,15 @@ test "her third question is a check, and her fourth an open pair" {
     }
 
     expect were_checks == [false, false, true, false]
-    expect rae.send(Server.answers.list(Query {})).total == 5
+    expect saved_answers(rae).size == 5
   })
 }
 
 test "the least alike is listed and checked first, until someone is unsure of it" {
   play_with([entry(four_markings), entry(four_markings), entry(four_markings[..2])], rae => {
     (ann, bo, cy) = (joined("ann"), joined("bo"), joined("cy"))
-    judge(ann, rae, 1, 2, :same)
-    judge(ann, rae, 2, 3, :same)
+    say(ann, 1, 2, :same, cards_from: rae)
+    say(ann, 2, 3, :same, cards_from: rae)
     expect column(rae.open_tab("/weak-links"), 4) == ["2 of 4", "4 of 4"]
     tab = bo.open_tab("/match")
     expect shown_pair(tab) == ["S-2", "S-3"]
@@ -110,11 +106,11 @@ test "the least alike is listed and checked first, until someone is unsure of it
 test "her checks of an animal end once it holds both sightings of her doubted answer" {
   play_with_look_alikes(3, rae => {
     (ann, bo, cy) = (joined("ann"), joined("bo"), joined("cy"))
-    judge(bo, rae, 1, 2, :same)
-    judge(ann, rae, 2, 3, :same)
+    say(bo, 1, 2, :same)
+    say(ann, 2, 3, :same)
     withdraw_answers(rae, [2])
     expect next_pair(ann) == (1, 2)
-    judge(cy, rae, 1, 3, :same)
+    say(cy, 1, 3, :same)
     expect is_caught_up(ann) and next_pair(bo) == (1, 3) and next_pair(cy) == (1, 2)
   })
 }
@@ -133,7 +129,7 @@ test "if it's withdrawn just before she presses, she's told, and nothing is save
     withdraw_answers(rae, [1])
     wait(6s)
     expect tab.is_visible("That match has been withdrawn, so nothing was saved.")
-    expect rae.send(Server.answers.list(Query {})).total == 1
+    expect saved_answers(rae).size == 1
     expect last_column(rae) == ["Status", "Seen once", "Seen once"]
   })
 }
@@ -141,9 +137,9 @@ test "if it's withdrawn just before she presses, she's told, and nothing is save
 test "removing the sighting at a weak link confirms the rest, which volunteers aren't shown" {
   play_with_look_alikes(3, rae => {
     (ann, bo) = (joined("ann"), joined("bo"))
-    judge(ann, rae, 1, 2, :same)
-    judge(bo, rae, 1, 2, :same)
-    judge(ann, rae, 2, 3, :same)
+    say(ann, 1, 2, :same)
+    say(bo, 1, 2, :same)
+    say(ann, 2, 3, :same)
     tab = rae.open_tab("/animals/1")
     expect tab.texts(css(".animal-status")) == ["Unconfirmed"]
     expect tab.texts(css(".matches li p"))

@@ -1,6 +1,6 @@
 import test_tabs { BrowserTab, css }
 import server/scenarios { TestClient, anonymous, kill, start }
-import ./helpers { column, entry, joined, signed_in, sketched }
+import ./helpers { add_sightings, column, entry, joined, signed_in, sketched }
 import ./scenes { play }
 
 with scenarios
@@ -50,13 +50,11 @@ test "the table lists the newest sighting first, and can be sorted, searched and
     rae = signed_in("admin")
     tab = rae.open_tab("/sightings")
     expect tab.is_visible("No sightings have been entered yet.")
-    for typed in [
+    add_sightings(rae, [
       entry([:rake_marks, :knuckles, :knuckles], date: "2026-05-02", place: " Maui "),
       entry([:dark_spots], date: "2025-08-09", side: :flukes),
       entry([:knuckles], date: "2026-01-20", place: "Icy Strait"),
-    ] {
-      _ = rae.send(Server.sightings.add(typed))
-    }
+    ])
 
     tab.reload()
     expect column(tab, 2) == ["S-3", "S-2", "S-1"]
@@ -78,10 +76,7 @@ test "the longest remarks find their sighting if they're pasted into a search" {
   play(() => {
     rae = signed_in("admin")
     remarks = Text(List.filled_by(200, i => "scar{i}").join(each(" ", "鯨")).first_chars(1_000))
-    for typed in [entry([:knuckles]), Entry { ..entry([:knuckles]), remarks }] {
-      _ = rae.send(Server.sightings.add(typed))
-    }
-
+    add_sightings(rae, [entry([:knuckles]), Entry { ..entry([:knuckles]), remarks }])
     query = Query { search: remarks, filter: "side:right,side:flukes,side:left" }
     expect rae.send(Server.sightings.list(query)).rows.map(it => it.number) == [2]
   })

@@ -1,7 +1,7 @@
 import test_tabs { css }
 import server/scenarios { TestClient, becomes_true }
 import ../share/whales { Side, pair_label }
-import ./helpers { column, entry, joined, judge, say, signed_in, weak_link_count, withdraw_answers }
+import ./helpers { column, entry, joined, say, signed_in, weak_link_count, withdraw_answers }
 import ./scenes { play, play_with_look_alikes }
 
 with scenarios
@@ -38,11 +38,11 @@ test "the list has the lowest share first, and leads to each pair's comparison" 
     }
 
     _ = rae.send(Server.sightings.add(entry([:dark_spots], side: :flukes)))
-    judge(bo, rae, 4, 5, :same)
-    judge(bo, rae, 1, 2, :same)
-    judge(ann, rae, 2, 3, :same)
-    judge(rae, rae, 5, 6, :same)
-    judge(ann, rae, 1, 4, :unsure)
+    say(bo, 4, 5, :same, cards_from: rae)
+    say(bo, 1, 2, :same, cards_from: rae)
+    say(ann, 2, 3, :same, cards_from: rae)
+    say(rae, 5, 6, :same, cards_from: rae)
+    say(ann, 1, 4, :unsure, cards_from: rae)
     expect becomes_true(2s, () => column(tab, 1).size == 4)
     expect column(tab, 1) == ["S-5 and S-6", "S-2 and S-3", "S-1 and S-2", "S-4 and S-5"]
     expect column(tab, 2) == ["W-4", "W-1", "W-1", "W-4"]

@@ -1,16 +1,14 @@
 // The Withdraw dialog, while other people change the catalog under it.
 import test_tabs { BrowserTab, css }
 import server/scenarios { becomes_true, wait }
-import ./helpers {
-  correct_to, entry, invited, remove_sighting, say, shown_pair, standing_answers, withdraw_answers,
-}
-import ./overview
+import ./helpers { animal_count, correct_to, entry, invited, remove_sightings, saved_answers, say, shown_pair, withdraw_answers }
 import ./scenes { play_with_look_alikes, play_with_two_pairs }
 import ./sessions
 
 with scenarios, test_tabs
 
 const withdraw_button = "Withdraw ann's answer for S-1 and S-2"
+const only_anns: List<Text> = ["1 same 2 (ann, withdrawn)"]
 
 // Presses each key wherever the focus is, as someone does who isn't looking at the screen.
 fn type_blind(tab: BrowserTab, text: Str) {
@@ -40,7 +38,7 @@ test "a reason isn't taken for an answer when the match that it's about has just
 
     wait(4s)
     type_blind(tab, "is not the same, surely")
-    expect standing_answers(rae).is_empty() and rae.send(Server.overview.totals()).animals == 4
+    expect saved_answers(rae) == only_anns and animal_count(rae) == 4
     expect says_already_withdrawn(tab)
 
     tab.click("Close")
@@ -67,7 +65,7 @@ test "wherever it was opened and however the answer goes, the dialog stays and t
       :withdrawn => withdraw_answers(sam, [1])
       :taken_back => _ = ann.send(Server.sessions.take_back(1))
       :corrected => correct_to(sam, 2, entry([:knuckles, :diatoms]))
-      :removed => remove_sighting(sam, 2)
+      :removed => remove_sightings(sam, [2])
     }
 
     wait(pause)
@@ -76,10 +74,10 @@ test "wherever it was opened and however the answer goes, the dialog stays and t
     // After the short pause the page hasn't heard yet, and learns it from her Enter.
     if pause == 4s { expect says_already_withdrawn(tab) }
     tab.press("enter")
-    expect says_already_withdrawn(tab) and standing_answers(rae).is_empty()
+    expect says_already_withdrawn(tab) and saved_answers(rae) == only_anns
 
     tab.press("escape")
-    expect tab.count(css("dialog")) == 0 and standing_answers(rae).is_empty()
+    expect tab.count(css("dialog")) == 0 and saved_answers(rae) == only_anns
   })
 }
 
@@ -105,7 +103,7 @@ test "the dialog still follows its answer after its screen has gone" {
     say(ann, 2, 3, :same)
     tab = rae.open_tab("/compare/1/3")
     tab.click(withdraw_button)
-    remove_sighting(rae, 3)
+    remove_sightings(rae, [3])
     wait(4s)
     expect tab.is_visible("W-1 will split into 2 animals:")
     withdraw_answers(rae, [1])

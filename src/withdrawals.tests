@@ -1,12 +1,9 @@
 import tasks
 import server/scenarios { TestClient }
-import ./helpers { answering, invited, joined, next_pair, say, withdraw_answers }
-import ./overview
+import ./helpers { animal_count, answering, invited, joined, next_pair, say, withdraw_answers }
 import ./scenes { play_with_look_alikes }
 
 with scenarios
-
-fn animal_count(person: TestClient) -> Int { person.send(Server.overview.totals()).animals }
 
 test "withdrawing a match splits the animal, unless other matches still join it" {
   play_with_look_alikes(4, rae => {
