@@ -3,7 +3,10 @@ import server/access_test { Customer }
 import server/request_search
 import server/scenarios { Reply, TestClient, anonymous, checkpoint }
 import server/two_worlds
-import ./helpers { add_sightings, answer_next, answering, entry, id_of, invited, joined, look_alikes, mailed_code, marking, reset_password, say, signed_in }
+import ./helpers {
+  add_sightings, answer_next, answering, entry, id_of, invited, joined, look_alikes, mailed_code,
+  marking, reset_password, say, signed_in,
+}
 import ./people
 import ./scenes { play }
 import ./sightings { Entry }

@@ -1,8 +1,10 @@
 import calls { Seen }
 import test_tabs { BrowserTab, css }
 import server/scenarios { TestClient }
-import ./helpers { column, give_nickname, joined, remove_sightings, say, sketched, withdraw_answers }
-import ./scenes { play_with_history, play_with_look_alikes }
+import ./helpers {
+  column, give_nickname, joined, remove_sightings, say, sketched, withdraw_answers,
+}
+import ./scenes { play_with_crowd, play_with_history, play_with_look_alikes }
 
 with scenarios, test_tabs
 
@@ -19,6 +21,12 @@ test "the catalog lists each animal, with the most often seen first" {
     expect column(tab, 1) == ["W-4", "W-1", "W-2"]
     tab.visit("/animals?search={each("s-5", "w-2", "icy+diatom")}")
     expect column(tab, 1) == ["W-2"]
+  })
+}
+
+test "a search for an animal's label doesn't find longer numbers" {
+  play_with_crowd(rae => {
+    expect column(rae.open_tab("/animals?search=W-2"), 1) == ["W-2"]
   })
 }
 

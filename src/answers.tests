@@ -1,9 +1,12 @@
 import calls { Seen }
 import test_tabs { css }
 import server/scenarios { TestClient, becomes_true }
-import ./helpers { animal_count, column, joined, remove_sightings, say, withdraw_answers }
+import ./helpers {
+  animal_count, column, is_caught_up, joined, remove_sightings, say, shown_pair, withdraw_answers,
+}
 import ./sample
 import ./scenes { play_with_look_alikes }
+import ./sessions
 import ./sightings
 
 with scenarios, test_tabs
@@ -45,6 +48,27 @@ test "a researcher withdraws an answer, and its author is told why" {
   })
 }
 
+test "an answer that its own author withdraws reads as taken back, and bars nothing" {
+  play_with_look_alikes(2, rae => {
+    ann = joined("ann")
+    say(ann, 1, 2, :same)
+    _ = ann.send(Server.sessions.take_back(1))
+    say(rae, 1, 2, :different)
+    withdraw_answers(rae, [2], reason: "my slip")
+    say(ann, 1, 2, :same)
+    withdraw_answers(rae, [3], reason: "the fin")
+
+    notes: List<Text> = [
+      "Taken back by ann",
+      "Taken back by Admin: my slip",
+      "Withdrawn by Admin: the fin",
+    ]
+    expect column(rae.open_tab("/answers?sort=at"), 6) == notes
+    expect column(rae.open_tab("/answers?sort=at&search=taken+back"), 6) == notes[..2]
+    expect shown_pair(rae.open_tab("/match")) == ["S-1", "S-2"] and is_caught_up(ann)
+  })
+}
+
 test "a search needs every word, in any case and with or without accents" {
   play_with_look_alikes(3, rae => {
     for other in u32(2)..=3 { say(rae, 1, other, :same) }
@@ -69,6 +93,18 @@ test "a researcher withdraws all of one volunteer's answers at once" {
     expect tab.is_visible("1 pair will stay settled by other answers.")
     tab.click("Withdraw")
     expect animal_count(rae) == 3
+  })
+}
+
+test "withdrawing several people's answers names them all, and counts their pair once" {
+  play_with_look_alikes(2, rae => {
+    for name in ["Ann", "Bo", "Cy"] { say(joined(name), 1, 2, :same) }
+    tab = rae.open_tab("/answers")
+    tab.click(css("thead input"))
+    tab.click("Withdraw 3 answers")
+    expect tab.is_visible("They were given by Cy, Bo, and Ann.")
+    expect tab.is_visible("W-1 will split into 2 animals:")
+    expect tab.is_visible("1 answered pair will be open again, and so may pairs that were skipped.")
   })
 }
 

@@ -2,7 +2,10 @@
 import tasks
 import server/scenarios { TestClient }
 import ../share/whales { Marking, Side, Verdict }
-import ./helpers { answer_next, answering, correct_to, dismiss_all, entry, joined, next_pair, say, signed_in, weak_link_count, withdraw_answers }
+import ./helpers {
+  answer_next, answering, correct_to, dismiss_all, entry, joined, next_pair, say, signed_in,
+  weak_link_count, withdraw_answers,
+}
 import ./scenes { play, play_with_look_alikes, play_with_refusal }
 import ./sessions
 import ./sightings

@@ -1,7 +1,8 @@
 import test_tabs { css }
 import server/scenarios { wait }
-import ./helpers { joined, say, shown_pair }
-import ./scenes { play_with_history, play_with_look_alikes }
+import ../share/whales { Side }
+import ./helpers { column, entry, joined, say, shown_pair }
+import ./scenes { play_with, play_with_crowd, play_with_history, play_with_look_alikes }
 
 with scenarios, test_tabs
 
@@ -58,5 +59,30 @@ test "a researcher who was unsure isn't asked again" {
     tab = rae.open_tab("/compare/1/2")
     tab.click("Unsure")
     expect tab.is_visible("This pair is still open") and shown_pair(tab) == ["S-1", "S-2"]
+  })
+}
+
+test "of many similar sightings, only the 24 that are most alike are listed" {
+  play_with_crowd(rae => {
+    tab = rae.open_tab("/sightings/1")
+    expect tab.is_visible("25 similar sightings")
+    expect tab.is_visible("These are the 24 that are most alike.")
+    expect tab.texts(css(".look-alikes strong")) == List.filled_by(24, i => "S-{i + 3}")
+    expect tab.texts(css(".look-alikes small")) == List.filled(24, "100% alike")
+    tab.visit("/sightings/2")
+    expect tab.texts(css(".look-alikes small")) == List.filled(24, "66% alike")
+  })
+}
+
+test "a question, the look-alikes and the weak links count the same markings in common" {
+  checklist = Side.left.checklist()
+  play_with([entry(checklist[..5]), entry(checklist[1..7])], rae => {
+    tab = joined("ann").open_tab("/match")
+    expect tab.is_visible("Left side, 4 of 7 markings in common, seen on the same day")
+    details = rae.open_tab("/sightings/1")
+    expect details.texts(css(".look-alikes strong")) == ["S-2"]
+    expect details.texts(css(".look-alikes small")) == ["57% alike"]
+    tab.click("Same")
+    expect column(rae.open_tab("/weak-links"), 4) == ["4 of 7"]
   })
 }

@@ -3,7 +3,9 @@ import tasks
 import test_tabs
 import server/scenarios { TestClient }
 import ../share/whales { Verdict }
-import ./helpers { answering, confirming_call, invited, joined, saved_answers, say, status_of, withdraw_answers }
+import ./helpers {
+  answering, confirming_call, invited, joined, saved_answers, say, status_of, withdraw_answers,
+}
 import ./scenes { play_with_look_alikes }
 import ./withdrawals
 

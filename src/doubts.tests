@@ -5,7 +5,10 @@ import server/scenarios { TestClient, kill, start }
 import ../share/whales { Verdict }
 import ./animals
 import ./disputes
-import ./helpers { answering, correct_to, entry, invited, joined, next_pair, remove_sightings, saved_answers, say, shown_pair, withdraw_answers }
+import ./helpers {
+  answering, correct_to, entry, invited, joined, next_pair, remove_sightings, saved_answers, say,
+  shown_pair, withdraw_answers,
+}
 import ./scenes { play_with_answer, play_with_look_alikes }
 import ./sessions
 

@@ -1,8 +1,12 @@
 // Marking an encounter's sightings as one whale, as each person sees it on the page.
 import test_tabs { BrowserTab, css }
 import server/scenarios { TestClient, becomes_true, wait }
-import ./helpers { animal_count, column, correct_to, entry, four_markings, give_nickname, invited, is_caught_up, joined, marking, saved_answers, say, shown_pair, status_of }
+import ./helpers {
+  animal_count, column, correct_to, entry, four_markings, give_nickname, invited, is_caught_up,
+  joined, marking, saved_answers, say, shown_pair, status_of,
+}
 import ./scenes { play_with, play_with_look_alikes }
+import ./sightings { Entry }
 
 with scenarios, test_tabs
 
@@ -138,6 +142,18 @@ test "so she is if one is removed, even if that leaves just one selected" {
     tab.click(accept)
     expect tab.is_visible(look_again)
     expect saved_answers(rae).is_empty() and animal_count(rae) == 2
+  })
+}
+
+test "a correction of the field notes alone doesn't stop it" {
+  (pause, right_side) = (each(0s, 5s), entry([:knuckles], side: :right))
+  play_with([entry([:knuckles]), right_side], rae => {
+    (sam, _) = invited("sam", :researcher)
+    tab = open_dialog(rae, [1, 2])
+    correct_to(sam, 2, Entry { ..right_side, field_notes: "Photo 7" })
+    wait(pause)
+    tab.click(accept)
+    expect tab.is_visible("1 match was saved.") and saved_answers(rae) == ["1 same 2 (Admin)"]
   })
 }
 

@@ -7,7 +7,10 @@ import ./animals
 import ./answers
 import ./disputes
 import ./evidence { Evidence, Link }
-import ./helpers { answer_next, answering, confirming_call, correct_to, entry, give_nickname, invited, joined, marking, next_pair, remove_sightings, saved_answers, say, signed_in }
+import ./helpers {
+  answer_next, answering, confirming_call, correct_to, entry, give_nickname, invited, joined,
+  marking, next_pair, remove_sightings, saved_answers, say, signed_in,
+}
 import ./model { Appearance, Claimed, Few, Model, Who }
 import ./overview { Totals }
 import ./scenes { play, play_with_look_alikes }

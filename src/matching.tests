@@ -4,7 +4,10 @@ import test_tabs { BrowserTab, css }
 import extra/data_table { Query }
 import server/scenarios { TestClient, anonymous, becomes_true, power_loss, start, wait }
 import ../share/whales { Side }
-import ./helpers { add_sightings, answering, entry, joined, next_pair, say, shown_pair, signed_in, sketched, withdraw_answers }
+import ./helpers {
+  add_sightings, answering, entry, joined, next_pair, say, shown_pair, signed_in, sketched,
+  withdraw_answers,
+}
 import ./overview
 import ./scenes { play, play_with_look_alikes }
 import ./sessions

@@ -6,7 +6,10 @@ import test_tabs { BrowserTab, css, open_tab }
 import server/scenarios { TestClient, anonymous, checkpoint, start }
 import ./account
 import ./account { UserName }
-import ./helpers { add_sightings, answering, code_mailed_to, id_of, invited, joined, look_alikes, mailed_code, say, signed_in, withdraw_answers }
+import ./helpers {
+  add_sightings, answering, code_mailed_to, id_of, invited, joined, look_alikes, mailed_code, say,
+  signed_in, withdraw_answers,
+}
 import ./people
 import ./reset
 import ./scenes { play, play_with_saved_name }

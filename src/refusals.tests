@@ -4,7 +4,10 @@ import test_tabs { BrowserTab, css }
 import extra/data_table { Query }
 import server/scenarios { TestClient, becomes_true, wait }
 import ./answers
-import ./helpers { add_sightings, correct_to, entry, look_alikes, remove_sightings, saved_answers, say, shown_pair, withdraw_answers }
+import ./helpers {
+  add_sightings, correct_to, entry, look_alikes, remove_sightings, saved_answers, say, shown_pair,
+  withdraw_answers,
+}
 import ./matching
 import ./scenes { play_with_two_pairs }
 

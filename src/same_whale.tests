@@ -2,7 +2,9 @@ import calls { ExportCall }
 import tasks
 import server/scenarios { TestClient }
 import ../share/whales { Verdict }
-import ./helpers { answering, correct_to, entry, invited, joined, marking, saved_answers, say, withdraw_answers }
+import ./helpers {
+  answering, correct_to, entry, invited, joined, marking, saved_answers, say, withdraw_answers,
+}
 import ./scenes { play_with_look_alikes }
 import ./sessions
 import ./animals

@@ -5,7 +5,10 @@ import server/members
 import server/saved_state
 import server/scenarios { TestClient, wait }
 import ../share/whales { Verdict, pair_label }
-import ./helpers { add_sightings, answering, column, entry, four_markings, invited, is_caught_up, joined, look_alikes, say, signed_in }
+import ./helpers {
+  add_sightings, answering, column, entry, four_markings, invited, is_caught_up, joined,
+  look_alikes, say, signed_in,
+}
 import ./main
 import ./roles { Role }
 import ./sightings { Entry }
@@ -52,6 +55,12 @@ pub fn play_with_two_pairs(scene: fn(TestClient, TestClient)) {
   ]
 
   play_with(look_alikes(2) + right_sides, rae => scene(rae, joined("ann")))
+}
+
+// S-1 and S-3 to S-26 have the same three markings, and S-2 has two of them.
+pub fn play_with_crowd(scene: fn(TestClient)) {
+  entries = List.filled_by(26, i => entry(four_markings[..if i == 1 { 2 } else { 3 }]))
+  play_with(entries, scene)
 }
 
 // Rae has matched a left side with a right one. The scene gets Sam's tab, open at their comparison.

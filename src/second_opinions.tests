@@ -3,7 +3,10 @@ import test_tabs { BrowserTab, css }
 import extra/data_table { Query }
 import server/scenarios { TestClient, kill, start, wait }
 import ./animals
-import ./helpers { column, entry, four_markings, is_caught_up, joined, last_column, next_pair, saved_answers, say, shown_pair, status_of, weak_link_count, withdraw_answers }
+import ./helpers {
+  column, entry, four_markings, is_caught_up, joined, last_column, next_pair, saved_answers, say,
+  shown_pair, status_of, weak_link_count, withdraw_answers,
+}
 import ./scenes { play_with, play_with_look_alikes, play_with_two_sides }
 import ./weak_links
 

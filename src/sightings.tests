@@ -1,7 +1,7 @@
 import test_tabs { BrowserTab, css }
 import server/scenarios { TestClient, anonymous, kill, start }
 import ./helpers { add_sightings, column, entry, joined, signed_in, sketched }
-import ./scenes { play }
+import ./scenes { play, play_with, play_with_crowd }
 
 with scenarios
 
@@ -72,6 +72,12 @@ test "the table lists the newest sighting first, and can be sorted, searched and
   })
 }
 
+test "a search for a sighting's label doesn't find longer numbers" with test_tabs {
+  play_with_crowd(rae => {
+    expect column(rae.open_tab("/sightings?search=s-1"), 2) == ["S-1"]
+  })
+}
+
 test "the longest remarks find their sighting if they're pasted into a search" {
   play(() => {
     rae = signed_in("admin")
@@ -110,6 +116,16 @@ test "a researcher enters a sighting, and its sketch follows the checklist" with
     expect tab.texts(css("tbody tr > *"))[1..]
       == ["S-1", "Jun 14, 2026", "Icy Strait", "Flukes", "Dark spots"]
     expect sketched(tab, "tbody") == [:dark_spots]
+  })
+}
+
+test "the form offers each place once, in alphabetical order whatever its case" with test_tabs {
+  places: List<Place> = ["Sitka", " maui ", "Sitka", "Icy Strait"]
+  play_with(places.map(it => entry([:knuckles], place: it)), rae => {
+    expect rae.send(Server.sightings.places()) == ["Icy Strait", "maui", "Sitka"]
+    tab = rae.open_tab("/sightings/new")
+    tab.type("Place", "i")
+    expect tab.texts(css("[role=option]")) == ["Icy Strait", "maui", "Sitka"]
   })
 }
 

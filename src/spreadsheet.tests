@@ -1,14 +1,15 @@
 import server/scenarios { TestClient }
 import ./helpers { correct_to, entry, joined }
-import ./scenes { play_with_history }
+import ./scenes { play_with, play_with_history }
 import ./sightings { Entry }
 
-data Line { animal: Text, sighting: Text, date: Text, markings: Text, notes: Text }
+data Line { animal: Text, sighting: Text, date: Text, place: Text, markings: Text, notes: Text }
 
 Line is csv.Csv {
   animal as "Animal"
   sighting as "Sighting"
   date as "Date"
+  place as "Place"
   markings as "Markings"
   notes as "Field notes"
 }
@@ -24,5 +25,12 @@ test "the spreadsheet has each animal's sightings in order, and is only for rese
     expect lines[3].date == "2026-02-01"
     expect lines[3].markings == "Knuckles on tail stock; Yellow diatom film"
     expect joined("bo").get("/catalog.csv").status() == 403
+  })
+}
+
+test "a cell that could be taken for a formula begins with an apostrophe" with scenarios {
+  play_with([Entry { ..entry([:knuckles], place: "=1+1"), field_notes: "-57.05, 135.3" }], rae => {
+    lines = csv.decode<Line>(rae.get("/catalog.csv").body, ',')
+    expect lines.map(it => (it.place, it.notes)) == [("'=1+1", "'-57.05, 135.3")]
   })
 }

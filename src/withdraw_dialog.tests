@@ -1,7 +1,10 @@
 // The Withdraw dialog, while other people change the catalog under it.
 import test_tabs { BrowserTab, css }
 import server/scenarios { becomes_true, wait }
-import ./helpers { animal_count, correct_to, entry, invited, remove_sightings, saved_answers, say, shown_pair, withdraw_answers }
+import ./helpers {
+  animal_count, correct_to, entry, invited, remove_sightings, saved_answers, say, shown_pair,
+  withdraw_answers,
+}
 import ./scenes { play_with_look_alikes, play_with_two_pairs }
 import ./sessions
 
