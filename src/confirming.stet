@@ -3,9 +3,8 @@ import calls { Seen }
 import server/backend { Staff, Tx }
 import ./access
 import ./answers { ListedAnswer }
-import ./disputes
-import ./matching
 import ./pairs { Pair }
+import ./recording
 import ./state { Answer, State }
 import ./weak_links
 
@@ -55,7 +54,5 @@ export mutation confirm(staff: Staff, edit db: State, edit tx: Tx, seen: Seen<Li
   seen.check_unchanged(ListedAnswer(db, seen.value.id, link))
   pair = access.existing_pair(db, staff, link.pair.first, link.pair.second)
   if access.reason_not_to_confirm(db, staff.id, pair) is some(why) { fail calls.forbidden(why) }
-  given = Answer { pair, verdict: :same, author_id: tx.user_id, at: tx.now }
-  _ = matching.record(edit db, given)
-  disputes.note(edit db, given, was_refused: false)
+  _ = recording.record(edit db, Answer { pair, verdict: :same, author_id: tx.user_id, at: tx.now })
 }

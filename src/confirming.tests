@@ -8,6 +8,7 @@ import ./helpers {
 }
 import ./scenes { play_with_look_alikes }
 import ./withdrawals
+import ./disputes
 
 with scenarios, test_tabs
 

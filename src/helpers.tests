@@ -18,10 +18,11 @@ import ./confirming
 import ./corrections
 import ./disputes
 import ./judgments { Judgment }
-import ./matching { Outcome, Question }
+import ./matching { Question }
 import ./overview
 import ./pairs { Pair }
 import ./people
+import ./recording { Outcome }
 import ./reset
 import ./roles { Role }
 import ./same_whale { Marked }

@@ -5,18 +5,14 @@ import server/backend { Tx, User }
 import ../share/whales { Verdict }
 import ./access
 import ./checks { is_check_due }
-import ./disputes
 import ./doubts { Doubts }
-import ./evidence { Evidence }
 import ./pairs { Pair, Queue }
+import ./recording { Outcome, is_outcome_of }
 import ./sightings { Card, all_looks, card_of }
 import ./state { Answer, State, a_match_joins_only_its_animals }
 import ./weak_links { is_weak_pair }
 
 pub data Question { first: Card, second: Card }
-
-// `spared` is how many other pairs the answer has settled.
-pub type Outcome = saved(spared: Int) | refused(Evidence)
 
 pub fn Question.new(db: State, pair: Pair) -> Question {
   Question { first: card_of(db, pair.first), second: card_of(db, pair.second) }
@@ -237,9 +233,7 @@ export mutation answer(
   }
 
   if access.reason_barred(db, user.id, pair) is some(reason) { fail calls.forbidden(reason) }
-  given = Answer { pair, verdict, author_id: tx.user_id, at: tx.now }
-  outcome = record(edit db, given)
-  disputes.note(edit db, given, was_refused: outcome is :refused(_))
+  outcome = recording.record(edit db, Answer { pair, verdict, author_id: tx.user_id, at: tx.now })
   prove every it: Pair {
     if not (old db).are_one_animal(it.first, it.second)
         and not (old db).are_of_same_animals(it, pair) {
@@ -250,38 +244,4 @@ export mutation answer(
   }
 
   outcome
-}
-
-// An answer is saved exactly when it could be true together with the standing ones. Otherwise none
-// of them changes, and the refusal has those that it conflicts with.
-spec fn is_outcome_of(given: Answer, outcome: Outcome, before: State, after: State) -> Bool {
-  id = before.answers.size() + 1
-  (if before.answers_agree() { (outcome is :saved(_)) == before.could_add(given) })
-    and match outcome {
-      :saved(spared) => after.answers.row(id) == Answer { ..given, spared }
-        and after.answers.differs_only_at(before.answers, id)
-      :refused(shown) => identical(after.answers, before.answers)
-        and given.judgment() is some(judgment)
-        and shown.refutes(before, judgment)
-    }
-}
-
-// Saves the answer, unless it contradicts those that stand.
-pub fn record(edit db: State, take answer: Answer) -> Outcome {
-  claim if old db.answers_agree() { db.answers_agree() }
-  claim is_outcome_of(old answer, result, old db, db)
-  claim if result is :refused(_) { identical(db, old db) }
-  claim if result is :saved(_) {
-    db.answers.size() == (old db).answers.size() + 1
-      and (old db).answers.row(db.answers.size()) is none
-  }
-
-  if answer.judgment() is some(judgment) {
-    grouping = db.grouping()
-    if not grouping.allows(judgment) { return :refused(evidence.against(db, grouping, judgment)) }
-    answer.spared = pairs.count_spared(all_looks(db), grouping, judgment)
-  }
-
-  db.answers.insert(db.answers.size() + 1, answer)
-  :saved(answer.spared)
 }

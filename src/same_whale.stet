@@ -9,8 +9,8 @@ import ./disputes
 import ./evidence { Evidence }
 import ./grouping { Grouping }
 import ./judgments { Judgment, is_true_in, whale_in }
-import ./matching
 import ./pairs { Pair }
+import ./recording
 import ./sightings { Card, card_of }
 import ./state {
   Answer, AnswerId, DisputeKey, SightingNumber, State, matches_join_only_their_animals,
@@ -143,13 +143,11 @@ fn match_first_with_rest(edit db: State, tx: Tx, chosen: [SightingNumber]) {
     invariant adds_matches(first, rest[..at], tx.user_id, old db, db)
     invariant keeps_others_disputes(tx.user_id, old db, db)
 
-    given = her_same(tx, Pair { first, second })
-    outcome = matching.record(edit db, given)
+    outcome = recording.record(edit db, her_same(tx, Pair { first, second }))
 
     // Otherwise the claims could hold just because the next line panics.
     prove if (old db).answers_agree() { outcome is :saved(_) }
     :saved(_) = outcome else never
-    disputes.note(edit db, given, was_refused: false)
   }
 }
 

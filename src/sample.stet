@@ -4,8 +4,8 @@ import random
 import time
 import server/backend { Staff, Tx }
 import ../share/whales { Marking, Side, Verdict }
-import ./matching
 import ./pairs { Queue }
+import ./recording
 import ./sightings { Entry, all_looks }
 import ./state { Answer, Place, Remarks, SightingNumber, State }
 
@@ -65,7 +65,7 @@ export mutation load(staff: Staff, edit db: State, edit tx: Tx) {
     verdict = if whale_of[pair.first] == whale_of[pair.second] { Verdict.same } else { :different }
 
     // They're dated yesterday, so that they don't count toward her own session.
-    _ = matching.record(edit db, Answer { pair, verdict, author_id: tx.user_id, at: tx.now - 24h })
+    _ = recording.record(edit db, Answer { pair, verdict, author_id: tx.user_id, at: tx.now - 24h })
   }
 }
 
