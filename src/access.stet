@@ -120,8 +120,16 @@ pub fn reason_not_to_confirm(db: State, user_id: Str, pair: Pair) -> Text? {
   "Your answer about this whale was withdrawn, so this is for someone else to confirm."
 }
 
+// Returns the pairs for which she has an answer that stands, or that was doubted.
+pub fn pairs_with_her_say(db: State, user_id: Str) -> Set<Pair> {
+  claim every pair: Pair { result.has(pair) == db.has_had_say(user_id, pair) }
+
+  own = db.answers.all_with_key(it => it.author, user_id).values()
+  Set.of(own.filter_map(it => if bars_another_answer(user_id, it) { some(it.pair) } else { none }))
+}
+
 // If a researcher has doubted an answer, that pair is left to someone else.
-pub fn bars_another_answer(user_id: Str, earlier: Answer) -> Bool {
+fn bars_another_answer(user_id: Str, earlier: Answer) -> Bool {
   earlier.author_id == user_id
     and (earlier.withdrawal is none or earlier.withdrawal?.cause == Cause.doubted)
 }

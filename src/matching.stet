@@ -1,16 +1,15 @@
-// Asking about pairs, and recording the answers.
+// The two calls of the Match screen. choosing.stet picks her question, and recording.stet saves her
+// answer.
 import calls { Seen }
-import crc
 import server/backend { Tx, User }
 import ../share/whales { Verdict }
 import ./access
 import ./checks { is_check_due }
-import ./doubts { Doubts }
-import ./pairs { Pair, Queue }
+import ./choosing { is_first_check, is_first_open_pair, is_open_pair_due, is_time_for_check }
+import ./pairs { Pair }
 import ./recording { Outcome, is_outcome_of }
-import ./sightings { Card, all_looks, card_of }
+import ./sightings { Card, card_of }
 import ./state { Answer, State, a_match_joins_only_its_animals }
-import ./weak_links { is_weak_pair }
 
 pub data Question { first: Card, second: Card }
 
@@ -34,7 +33,7 @@ export query next(user: User, db: State) -> Question? {
   claim succeeds
     and if result is none and db.answers_agree() {
       every pair: Pair {
-        not is_due(db, user.id, pair) and not is_check_due(db, user.id, pair)
+        not is_open_pair_due(db, user.id, pair) and not is_check_due(db, user.id, pair)
       }
     }
 
@@ -50,138 +49,7 @@ export query next(user: User, db: State) -> Question? {
     }
   }
 
-  queue = queue_for(db, user)
-  pair = if db.answers.count_by(it => it.author, user.id) % 3 == 2 {
-    next_check(db, user, queue) else try next_open_pair(db, user, queue)
-  } else {
-    next_open_pair(db, user, queue) else try next_check(db, user, queue)
-  }
-
-  Question(db, pair)
-}
-
-// Every third question is a check while both kinds are due. Her withdrawn answers count too.
-spec fn is_time_for_check(db: State, user_id: Str) -> Bool {
-  (any pair: Pair { is_check_due(db, user_id, pair) })
-    and (db.answers.count_by(it => it.author, user_id) % 3 == 2
-      or every pair: Pair { not is_due(db, user_id, pair) })
-}
-
-// No other has stumped fewer people.
-spec fn is_first_open_pair(db: State, user_id: Str, pair: Pair) -> Bool {
-  is_due(db, user_id, pair) and every other: Pair {
-    if is_due(db, user_id, other) { times_unsure(db, pair) <= times_unsure(db, other) }
-  }
-}
-
-// No other has stumped fewer people, or as many with a lower share of markings in common.
-spec fn is_first_check(db: State, user_id: Str, pair: Pair) -> Bool {
-  is_check_due(db, user_id, pair) and every other: Pair {
-    if is_check_due(db, user_id, other) {
-      (times_unsure(db, pair), db.share_in_common(pair))
-        <= (times_unsure(db, other), db.share_in_common(other))
-    }
-  }
-}
-
-fn next_open_pair(db: State, user: User, queue: Queue) -> Pair? {
-  proved require is_queue_of(queue, db, user.id)
-  claim if db.answers_agree() {
-    if result is some(pair) {
-      is_first_open_pair(db, user.id, pair)
-    } else {
-      every pair: Pair { not is_due(db, user.id, pair) }
-    }
-  }
-
-  (looks, grouping, doubts) = (all_looks(db), db.grouping(), Doubts(db, user.id))
-  prove every pair: Pair {
-    pairs.is_similar_pair(looks, pair) == db.is_similar_pair(pair)
-  }
-
-  prove if db.answers_agree() {
-    every pair: Pair {
-      is_due(db, user.id, pair)
-        == (pairs.is_similar_pair(looks, pair)
-          and grouping.known_same(pair.first, pair.second) is none
-          and not doubts.cover(pair)
-          and not queue.not_for_her.has(pair))
-    }
-  }
-
-  queue.choose(looks, pair => {
-    grouping.known_same(pair.first, pair.second) is none and not doubts.cover(pair)
-  })
-}
-
-fn next_check(db: State, user: User, queue: Queue) -> Pair? {
-  proved require is_queue_of(queue, db, user.id)
-  claim if result is some(pair) {
-    is_first_check(db, user.id, pair)
-  } else {
-    every pair: Pair { not is_check_due(db, user.id, pair) }
-  }
-
-  worth_asking = checks.worth_asking(db, user.id)
-  prove every pair: Pair {
-    if is_weak_pair(db, pair) { db.are_one_animal(pair.first, pair.second) }
-  }
-
-  prove every pair: Pair {
-    is_check_due(db, user.id, pair)
-      == (not queue.not_for_her.has(pair) and any it in worth_asking { it.pair == pair })
-  }
-
-  queue.choose_check(worth_asking)?.pair
-}
-
-// An open pair is due to someone if it's similar, and she isn't barred from it.
-spec fn is_due(db: State, user_id: Str, pair: Pair) -> Bool {
-  db.is_similar_pair(pair)
-    and db.is_open(pair.first, pair.second)
-    and not db.is_barred(user_id, pair)
-}
-
-spec fn times_unsure(db: State, pair: Pair) -> Int {
-  db.answers.entries().count(((_, it)) => is_unsure_of(it, pair))
-}
-
-spec fn is_unsure_of(it: Answer, pair: Pair) -> Bool {
-  it.pair == pair and it.verdict == :unsure and it.withdrawal is none
-}
-
-spec fn is_queue_of(queue: Queue, db: State, user_id: Str) -> Bool {
-  (every pair: Pair { queue.not_for_her.has(pair) == db.has_had_say(user_id, pair) })
-    and every pair: Pair { queue.times_unsure(pair) == times_unsure(db, pair) }
-}
-
-fn queue_for(db: State, user: User) -> Queue {
-  claim is_queue_of(result, db, user.id)
-
-  var queue = Queue { seed: crc.crc32(0, user.id) }
-  rows = db.answers.all().to_list()
-  for at, (_, answer) in rows {
-    invariant every pair: Pair {
-      queue.times_unsure(pair) == rows[..at].count(((_, it)) => is_unsure_of(it, pair))
-    }
-
-    invariant every pair: Pair {
-      queue.not_for_her.has(pair)
-        == any (_, it) in rows[..at] { it.pair == pair and access.bars_another_answer(user.id, it) }
-    }
-
-    if access.bars_another_answer(user.id, answer) { queue.not_for_her.add(answer.pair) }
-    if answer.verdict == :unsure and answer.withdrawal is none {
-      queue.unsure_counts.get_or_insert(answer.pair, 0) += 1
-    }
-  }
-
-  prove every (id, it) in rows { db.answers.row(id) == it }
-  prove every (_, it) in rows {
-    if access.bars_another_answer(user.id, it) { db.has_had_say(user.id, it.pair) }
-  }
-
-  queue
+  Question(db, try choosing.pair_for(db, user.id))
 }
 
 // An answer that agrees with what's already known is saved too. It then holds the animal together

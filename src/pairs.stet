@@ -179,11 +179,10 @@ pub fn count_spared(looks: [Look], before: Grouping, judgment: Judgment) -> Int 
 // A weak link's pair, and the share of their markings that both sightings have.
 pub data Check { pair: Pair, share: Int }
 
-// What decides which pair one volunteer is asked next.
+// The order in which one volunteer is asked the pairs that are due to her.
 pub data Queue {
   // A number that differs between volunteers.
   seed: u32,
-  not_for_her: Set<Pair> = Set(),
   unsure_counts: Map<Pair, Size> = Map(),
 }
 
@@ -191,13 +190,11 @@ pub fn Queue.times_unsure(self, pair: Pair) -> Int { @unsure_counts.get(pair) el
 
 // Pairs that have stumped others go last. Otherwise the most alike go first, in bands of ten
 // percent, since a match settles more than a difference does.
-pub fn Queue.choose(self, looks: [Look], is_wanted: pure fn(Pair) -> Bool) -> Pair? {
-  claim if result is some(pair) {
-    is_similar_pair(looks, pair) and is_wanted(pair) and not @not_for_her.has(pair)
-  }
+pub fn Queue.choose_open_pair(self, looks: [Look], is_wanted: pure fn(Pair) -> Bool) -> Pair? {
+  claim if result is some(pair) { is_similar_pair(looks, pair) and is_wanted(pair) }
 
   claim every pair: Pair {
-    if is_similar_pair(looks, pair) and is_wanted(pair) and not @not_for_her.has(pair) {
+    if is_similar_pair(looks, pair) and is_wanted(pair) {
       result is some(chosen) and @times_unsure(chosen) <= @times_unsure(pair)
     }
   }
@@ -226,7 +223,7 @@ pub fn Queue.choose(self, looks: [Look], is_wanted: pure fn(Pair) -> Bool) -> Pa
 
       // Most pairs would lose even if they had stumped nobody, which spares looking them up.
       if best is some(it) and it.place <= (0, band, turn) { continue }
-      if not is_wanted(pair) or @not_for_her.has(pair) { continue }
+      if not is_wanted(pair) { continue }
       place = (@times_unsure(pair), band, turn)
       if best is some(it) and it.place <= place { continue }
       best = Candidate { pair, place }
@@ -246,10 +243,7 @@ spec fn Queue.may_offer(
   is_wanted: pure fn(Pair) -> Bool,
 ) -> Bool {
   if best is some(Candidate { pair, place }) {
-    is_similar_pair(looks, pair)
-      and is_wanted(pair)
-      and not @not_for_her.has(pair)
-      and place.0 == @times_unsure(pair)
+    is_similar_pair(looks, pair) and is_wanted(pair) and place.0 == @times_unsure(pair)
   }
 }
 
@@ -262,24 +256,21 @@ spec fn Queue.is_no_worse(
 ) -> Bool {
   if are_similar(one, other)
       and Pair.between(one.sighting, other.sighting) is some(pair)
-      and is_wanted(pair)
-      and not @not_for_her.has(pair) {
+      and is_wanted(pair) {
     best is some(it) and it.place.0 <= @times_unsure(pair)
   }
 }
 
 // Here the least alike go first, since those matches are the likeliest to be wrong.
 pub fn Queue.choose_check(self, checks: [Check]) -> Check? {
-  claim (result is none) == every it in checks { @not_for_her.has(it.pair) }
+  claim (result is none) == checks.is_empty()
   claim if result is some(best) {
-    checks.has(best) and not @not_for_her.has(best.pair) and every it in checks {
-      @not_for_her.has(it.pair)
-        or (@times_unsure(best.pair), best.share) <= (@times_unsure(it.pair), it.share)
+    checks.has(best) and every it in checks {
+      (@times_unsure(best.pair), best.share) <= (@times_unsure(it.pair), it.share)
     }
   }
 
-  offered = checks.filter(it => not @not_for_her.has(it.pair))
-  offered.min_by(it => (@times_unsure(it.pair), it.share, @shuffled(it.pair)))
+  checks.min_by(it => (@times_unsure(it.pair), it.share, @shuffled(it.pair)))
 }
 
 // Pairs that are about as alike come in a different order for each volunteer, so that people who

@@ -41,24 +41,22 @@ fn two_looks(first: u32, side: Side, both: Size, either: Size) -> List<Look> {
 test "the most alike pair goes first, unless it has stumped someone or isn't for her" {
   looks = two_looks(1, :left, 1, 2) + two_looks(3, :right, 1, 1) + two_looks(5, :flukes, 3, 4)
   var queue = Queue { seed: each(1, 2, 3) }
-  expect queue.choose(looks, _ => true) == pair(3, 4)
+  expect queue.choose_open_pair(looks, _ => true) == pair(3, 4)
   queue.unsure_counts[pair(3, 4)] = 1
-  expect queue.choose(looks, _ => true) == pair(5, 6)
-  queue.not_for_her.extend([pair(5, 6), pair(1, 2)])
-  expect queue.choose(looks, _ => true) == pair(3, 4)
-  queue.not_for_her.add(pair(3, 4))
-  expect queue.choose(looks, _ => true) is none
+  expect queue.choose_open_pair(looks, _ => true) == pair(5, 6)
+  expect queue.choose_open_pair(looks, it => it != pair(5, 6) and it != pair(1, 2)) == pair(3, 4)
+  expect queue.choose_open_pair(looks, _ => false) is none
 }
 
 test "volunteers are spread over pairs that are equally alike" {
   looks = List.filled_by(12, number => Look(u32(number), :flukes, [:dark_spots]))
-  chosen = List.filled_by(10, seed => Queue { seed: u32(seed) }.choose(looks, _ => true))
+  chosen = List.filled_by(10, seed => Queue { seed: u32(seed) }.choose_open_pair(looks, _ => true))
   expect Set.of(chosen).size >= 7
 }
 
 test "and over those that are in one band of ten percent" {
   looks = two_looks(1, :left, 3, 5) + two_looks(3, :right, 2, 3) + two_looks(5, :flukes, 4, 7)
-  chosen = List.filled_by(20, seed => Queue { seed: u32(seed) }.choose(looks, _ => true))
+  chosen = List.filled_by(20, seed => Queue { seed: u32(seed) }.choose_open_pair(looks, _ => true))
   expect chosen.has(pair(1, 2)) and chosen.has(pair(3, 4)) and not chosen.has(pair(5, 6))
 }
 
@@ -78,11 +76,7 @@ test "counting and choosing give what a list of all the open pairs would" (
 
   grouping =
     Grouping(answers.map(((first, second, is_same)) => Judgment { first, second, is_same }))
-  var queue = Queue {
-    seed,
-    not_for_her: Set.of(not_for_her.filter_map(it => Pair.between(it.0, it.1))),
-  }
-
+  var queue = Queue { seed }
   for it in stumped.filter_map(it => Pair.between(it.0, it.1)) {
     queue.unsure_counts.get_or_insert(it, 0) += 1
   }
@@ -90,7 +84,8 @@ test "counting and choosing give what a list of all the open pairs would" (
   open = open_pairs(looks, grouping)
   expect count_pairs(looks, grouping)
     == PairCounts { similar: open_pairs(looks, Grouping([])).size, open: open.size }
-  first = open.filter(it => not queue.not_for_her.has(it)).min_by(it => {
+  due = open.filter(it => not not_for_her.any(barred => Pair.between(barred.0, barred.1) == it))
+  first = due.min_by(it => {
     (
       queue.times_unsure(it),
       -(likeness(looks[it.first], looks[it.second]) / 10),
@@ -98,7 +93,7 @@ test "counting and choosing give what a list of all the open pairs would" (
     )
   })
 
-  expect queue.choose(looks, it => open.has(it)) == first
+  expect queue.choose_open_pair(looks, it => due.has(it)) == first
 }
 
 test "the pairs that an answer spares are those that stop being open" (

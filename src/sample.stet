@@ -60,8 +60,10 @@ export mutation load(staff: Staff, edit db: State, edit tx: Tx) {
 
   for turn in 0..answer_count {
     (queue, grouping) = (Queue { seed: u32(turn) }, db.grouping())
-    pair = queue.choose(all_looks(db), it => grouping.known_same(it.first, it.second) is none)
-      else return
+    pair = queue.choose_open_pair(
+      all_looks(db),
+      it => grouping.known_same(it.first, it.second) is none,
+    ) else return
     verdict = if whale_of[pair.first] == whale_of[pair.second] { Verdict.same } else { :different }
 
     // They're dated yesterday, so that they don't count toward her own session.

@@ -57,7 +57,11 @@ export mutation take_back(user: User, edit db: State, edit tx: Tx, id: AnswerId)
 
   pair = access.answer_to_take_back(db, user, id, tx.now).pair
   withdrawals.mark_withdrawn(edit db, tx, id, :taken_back)
-  is_settled = db.grouping().known_same(pair.first, pair.second) is not none
-  if is_settled and not checks.worth_asking(db, user.id).any(it => it.pair == pair) { return none }
-  if access.reason_barred(db, user.id, pair) is none { Question(db, pair) } else { none }
+  is_asked_again = if db.grouping().known_same(pair.first, pair.second) is none {
+    access.reason_barred(db, user.id, pair) is none
+  } else {
+    checks.due_to(db, user.id).any(it => it.pair == pair)
+  }
+
+  if is_asked_again { Question(db, pair) } else { none }
 }
