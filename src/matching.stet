@@ -9,7 +9,7 @@ import ./choosing { is_first_check, is_first_open_pair, is_open_pair_due, is_tim
 import ./pairs { Pair }
 import ./recording { Outcome, is_outcome_of }
 import ./sightings { Card, card_of }
-import ./state { Answer, State, a_match_joins_only_its_animals }
+import ./state { Answer, State, matches_join_only_their_animals }
 
 pub data Question { first: Card, second: Card }
 
@@ -108,7 +108,7 @@ export mutation answer(
       not db.are_one_animal(it.first, it.second)
     }
   } by {
-    a_match_joins_only_its_animals(old db, db, pair, it)
+    matches_join_only_their_animals(old db, db, [pair.first, pair.second], it)
   }
 
   outcome

@@ -1,6 +1,7 @@
-// What the server saves. rules.stet has the rules that every change follows. Rows are held in
-// memory, and each change is synced to a log on disk before the reply is sent.
-part rules
+// What the server saves. Rows are held in memory, and each change is synced to a log on disk before
+// the reply is sent. rules.stet has the rules that every change follows, and definitions.stet has
+// what the claims' words mean.
+part rules, definitions, proofs/state
 
 import time
 import unicode
@@ -177,13 +178,6 @@ pub const store_options: saved_state.Options = saved_state.Options {
 
 pub fn Description.look(self, number: SightingNumber) -> Look { Look(number, @side, @markings) }
 
-// What "similar" means: they show the same side, and both have at least half of the markings that
-// either has.
-pub spec fn Description.is_like(self, other: Description) -> Bool {
-  @side == other.side
-    and 2 * count_in_both(@markings, other.markings) >= count_in_either(@markings, other.markings)
-}
-
 pub fn State.is_similar_pair(self, pair: Pair) -> Bool {
   claim result
     == (@sightings.row(pair.first) is some(first)
@@ -205,17 +199,6 @@ pub fn State.is_similar_pair(self, pair: Pair) -> Bool {
     and are_similar(first.description.look(pair.first), second.description.look(pair.second))
 }
 
-// In millionths, out of all the markings that either has.
-pub spec fn State.share_in_common(self, pair: Pair) -> Int {
-  one = @sightings.row(pair.first)?.description.markings else []
-  other = @sightings.row(pair.second)?.description.markings else []
-  if count_in_either(one, other) == 0 {
-    0
-  } else {
-    1_000_000 * count_in_both(one, other) / count_in_either(one, other)
-  }
-}
-
 pub fn State.overlap(self, pair: Pair) -> Overlap {
   claim result.share() == @share_in_common(pair)
 
@@ -230,14 +213,6 @@ pub fn State.overlap(self, pair: Pair) -> Overlap {
 
 pub fn State.nicknames_on(self, number: SightingNumber) -> List<Nickname> {
   @nicknames.get(number)?.names else []
-}
-
-pub spec fn State.has_nickname(self, number: SightingNumber, name: Nickname) -> Bool {
-  @nicknames.row(number) is some(it) and it.names.has(name)
-}
-
-pub spec fn State.stands_about(self, id: AnswerId, number: SightingNumber) -> Bool {
-  @answers.row(id) is some(it) and it.withdrawal is none and it.pair.has(number)
 }
 
 pub fn State.standing_answers_about(self, number: SightingNumber) -> List<AnswerId> {
