@@ -5,8 +5,9 @@ import server/backend { Password, Session, User }
 import ../share/joining { anyone_may_join }
 import ./access
 import ./account_mail
+import ./names { has_direction_control, name_key, shown_name }
 import ./roles { Role }
-import ./state { database, has_direction_control, name_key, shown_name, State }
+import ./state { database, State }
 
 pub type UserName = state.UserName
 

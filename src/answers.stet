@@ -6,7 +6,8 @@ import server/backend { Staff, User }
 import ../share/whales { Verdict, sighting_label }
 import ./access
 import ./account
-import ./state { Answer, AnswerId, SightingNumber, State, Withdrawal, shown_name }
+import ./names { shown_name }
+import ./state { Answer, AnswerId, SightingNumber, State, Withdrawal }
 import ./queries
 
 pub type Status = standing | withdrawn

@@ -44,6 +44,11 @@ fn all_names(staff: TestClient) -> List<Text> {
   staff.send(Server.people.list()).map(it => it.name).sorted()
 }
 
+test "names differ by more than their case and spacing" {
+  expect name_key(each(" ÉVA  Lee ", "e\u{301}va lee", "Éva\u{a0}\tLee\n")) == name_key("Éva Lee")
+  expect name_key(each("ÉvaLee", "Eva Lee", "Éva Leek")) != name_key("Éva Lee")
+}
+
 test "a name is refused whatever its case and spacing, even once its account is disabled" {
   play(() => {
     rae = signed_in("admin")

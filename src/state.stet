@@ -4,7 +4,6 @@
 part rules, definitions, proofs/state
 
 import time
-import unicode
 import server/members
 import server/private_rows { Private }
 import server/saved_state
@@ -12,6 +11,7 @@ import server/store
 import ../share/whales { Marking, Side, Verdict }
 import ./grouping { Grouping }
 import ./judgments { Judgment, all_true_in, can_add, can_all_be_true, is_true_in, whale_in }
+import ./names { name_key }
 import ./pairs {
   Look, Overlap, Pair, are_similar, bits_count_markings, count_in_both, count_in_either,
 }
@@ -20,29 +20,6 @@ import ./roles { Role }
 // A form shows the message that follows each `where`.
 pub type UserName = Text
   where not it.is_blank() and it.char_count() <= 100, "Enter a name of up to 100 characters."
-
-// These are invisible, and change the direction of the text that comes after them.
-pub fn is_direction_control(letter: Char) -> Bool {
-  letter is '\u{202a}'..='\u{202e}' | '\u{2066}'..='\u{2069}'
-}
-
-pub fn has_direction_control(text: Str) -> Bool { text.char_list().any(is_direction_control) }
-
-// A name that an earlier release saved may have such characters.
-pub fn shown_name(saved: Str) -> Text {
-  claim result.char_list() == saved.char_list().filter(it => not is_direction_control(it))
-
-  var shown = ""
-  for letter in saved.char_list() {
-    if not is_direction_control(letter) { shown.push_char(letter) }
-  }
-
-  shown
-}
-
-// Names are the same if, as shown, they differ only in letter case, spaces at the ends, or repeated
-// spaces.
-pub fn name_key(name: Str) -> Text { unicode.words(unicode.name_key(shown_name(name))).join(" ") }
 
 // The index isn't unique, since accounts from before that rule may share a name.
 pub data NameIndexes { name_key: store.Index<Text> }
@@ -170,8 +147,7 @@ pub const store_options: saved_state.Options = saved_state.Options {
   members: members.Options {
     token_transport: :cookie,
     names: :confirmed_emails,
-    // So that an admin who leaves can be removed by another. Any admin can then demote or disable
-    // the rest, so say that in your README.
+    // Admins can demote or disable each other, so that one who leaves can be removed.
     top_role: Role.admin.rank(),
   },
 }

@@ -67,11 +67,6 @@ test "no account gets a name that another has" {
   expect broken_rule("di", db => db.names.put("di", each("Di", "DI", "Di B"))) is none
 }
 
-test "names differ by more than their case and spacing" {
-  expect name_key(each(" ÉVA  Lee ", "e\u{301}va lee", "Éva\u{a0}\tLee\n")) == name_key("Éva Lee")
-  expect name_key(each("ÉvaLee", "Eva Lee", "Éva Leek")) != name_key("Éva Lee")
-}
-
 test "only a researcher changes a sighting" {
   rule = "only a researcher changes a sighting"
   expect broken_rule("rae", db => add_sighting(edit db, today)) is none
