@@ -44,5 +44,5 @@ pub fn due_to(db: State, user_id: Str) -> List<Check> {
   })
 
   prove every pair: Pair { wanted.has(pair) == is_check_due(db, user_id, pair) }
-  wanted.map(pair => Check { pair, share: db.overlap(pair).share() })
+  wanted.map(pair => Check { pair, share: db.overlap(pair).millionths() })
 }

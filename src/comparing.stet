@@ -1,12 +1,13 @@
 // What a researcher uses to look into any two sightings.
 import server/backend { Staff }
+import ../share/looks { Overlap, are_similar }
 import ../share/whales { Verdict }
 import ./access
 import ./confirming { Confirmable }
 import ./evidence { Evidence }
 import ./judgments { Judgment }
 import ./matching { Question }
-import ./pairs { Pair, are_similar, likeness }
+import ./pairs { Pair }
 import ./sightings { Card, all_cards, all_looks, card_of }
 import ./state { SightingNumber, State }
 import ./queries
@@ -82,10 +83,10 @@ const most_listed = 24
 export query look_alikes(staff: Staff, db: State, number: SightingNumber) -> LookAlikes {
   (look, grouping) = (access.sighting(db, staff, number).description.look(number), db.grouping())
   var similar = all_looks(db).filter(it => it.sighting != number and are_similar(it, look))
-  similar.sort_by(it => -likeness(it, look))
+  similar.sort_by(it => -Overlap(it, look).percent())
   closest = similar[..min(similar.size, most_listed)].map(it => LookAlike {
     card: card_of(db, it.sighting),
-    likeness: likeness(it, look),
+    likeness: Overlap(it, look).percent(),
     known: grouping.known_same(number, it.sighting)
       .map(is_same => if is_same { Verdict.same } else { :different }),
   })

@@ -3,10 +3,10 @@
 import calls { Edit, Seen }
 import server/backend { Staff, Tx }
 import server/private_rows { Private }
+import ../share/looks { bits_compare_markings }
 import ../share/whales { Marking }
 import ./access
 import ./disputes
-import ./pairs { bits_compare_markings }
 import ./sightings { Card, Entry }
 import ./state { AnswerId, Description, Nickname, Nicknames, Sighting, SightingNumber, State }
 import ./withdrawals

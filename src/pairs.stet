@@ -1,5 +1,5 @@
 // Which pairs of sightings are worth asking about.
-import ../share/whales { Marking, Side }
+import ../share/looks { Look, Overlap, are_similar }
 import ./grouping { Grouping }
 import ./judgments { Judgment }
 
@@ -36,93 +36,6 @@ pub fn first_across(grouping: Grouping, sightings: [u32], links: [Pair]) -> Pair
   }
 
   none
-}
-
-// What sightings are compared by. Every two are compared, so the markings are kept as bits.
-pub data Look { sighting: u32, side: Side, markings: u32 }
-
-pub fn Look.new(sighting: u32, side: Side, markings: [Marking]) -> Look {
-  claim result.sighting == sighting and result.side == side
-  claim are_the_bits(result.markings, markings)
-
-  var bits: u32 = 0
-  for at, marking in markings {
-    invariant are_the_bits(bits, markings[..at])
-
-    bits |= u32(1) << Int(marking)
-  }
-
-  Look { sighting, side, markings: bits }
-}
-
-spec fn has_bit(bits: u32, marking: Marking) -> Bool { ((bits >> Int(marking)) & 1) == 1 }
-
-pub spec fn are_the_bits(bits: u32, markings: [Marking]) -> Bool {
-  bits >> Marking.all.size == 0
-    and every marking: Marking { has_bit(bits, marking) == markings.has(marking) }
-}
-
-pub spec fn count_in_both(one: [Marking], other: [Marking]) -> Int {
-  Marking.all.count(it => one.has(it) and other.has(it))
-}
-
-pub spec fn count_in_either(one: [Marking], other: [Marking]) -> Int {
-  Marking.all.count(it => one.has(it) or other.has(it))
-}
-
-proof fn counting_bits(bits: u32) {
-  require bits >> Marking.all.size == 0
-  claim bits.count_ones() == Marking.all.count(it => has_bit(bits, it))
-}
-
-pub proof fn bits_count_markings(a: u32, one: [Marking], b: u32, other: [Marking]) {
-  require are_the_bits(a, one) and are_the_bits(b, other)
-  claim (a & b).count_ones() == count_in_both(one, other)
-  claim (a | b).count_ones() == count_in_either(one, other)
-
-  counting_bits(a & b)
-  counting_bits(a | b)
-  prove every it: Marking { has_bit(a & b, it) == (one.has(it) and other.has(it)) }
-  prove every it: Marking { has_bit(a | b, it) == (one.has(it) or other.has(it)) }
-}
-
-pub proof fn bits_compare_markings(a: u32, one: [Marking], b: u32, other: [Marking]) {
-  require are_the_bits(a, one) and are_the_bits(b, other)
-  claim (a == b) == every it: Marking { one.has(it) == other.has(it) }
-
-  counting_bits(a ^ b)
-  prove every it: Marking { has_bit(a ^ b, it) == (one.has(it) != other.has(it)) }
-  prove (a == b) == ((a ^ b).count_ones() == 0)
-}
-
-// Whether they show the same side, and both have at least half of the markings that either has.
-pub fn are_similar(one: Look, other: Look) -> Bool {
-  claim if result { one.side == other.side }
-
-  one.side == other.side
-    and 2 * (one.markings & other.markings).count_ones()
-      >= (one.markings | other.markings).count_ones()
-}
-
-// The percentage of their markings that both have.
-pub fn likeness(one: Look, other: Look) -> Int {
-  either = (one.markings | other.markings).count_ones()
-  if either == 0 { 0 } else { 100 * (one.markings & other.markings).count_ones() / either }
-}
-
-// How many markings two sightings both have, out of all that either has.
-pub data Overlap { both: Int, either: Int }
-
-pub fn Overlap.new(one: Look, other: Look) -> Overlap {
-  Overlap {
-    both: (one.markings & other.markings).count_ones(),
-    either: (one.markings | other.markings).count_ones(),
-  }
-}
-
-// In millionths, since a percentage can't tell 9 of 10 from 10 of 11.
-pub fn Overlap.share(self) -> Int {
-  if @either == 0 { 0 } else { 1_000_000 * @both / @either }
 }
 
 pub data PairCounts { similar: Int = 0, open: Int = 0 }
@@ -219,7 +132,7 @@ pub fn Queue.choose_open_pair(self, looks: [Look], is_wanted: pure fn(Pair) -> B
       other = looks[next]
       if not are_similar(one, other) { continue }
       pair = Pair.between(one.sighting, other.sighting) else continue
-      (band, turn) = (-(likeness(one, other) / 10), @shuffled(pair))
+      (band, turn) = (-(Overlap(one, other).percent() / 10), @shuffled(pair))
 
       // Most pairs would lose even if they had stumped nobody, which spares looking them up.
       if best is some(it) and it.place <= (0, band, turn) { continue }

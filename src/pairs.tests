@@ -1,18 +1,6 @@
+import ../share/whales { Side }
 import ./helpers { different, pair, same }
 import ./model { Few }
-
-test "sightings are similar if they show one side and share half of their markings" {
-  base = Look(1, :left, [:knuckles, :diatoms, :barnacles])
-  half = Look(2, :left, [:knuckles, :diatoms, :rope_scars])
-  under_half = Look(3, :left, [:knuckles, :diatoms, :rope_scars, :white_patch])
-  expect are_similar(base, half) and likeness(base, half) == 50
-  expect not are_similar(base, under_half) and likeness(base, under_half) == 40
-  expect not are_similar(base, Look { ..base, side: :right })
-}
-
-test "each marking has a bit of its own" {
-  expect Look(1, :left, Marking.all).markings.count_ones() == Marking.all.size
-}
 
 // A plain list of what the server only ever counts or chooses from.
 fn open_pairs(looks: [Look], grouping: Grouping) -> List<Pair> {
@@ -88,7 +76,7 @@ test "counting and choosing give what a list of all the open pairs would" (
   first = due.min_by(it => {
     (
       queue.times_unsure(it),
-      -(likeness(looks[it.first], looks[it.second]) / 10),
+      -(Overlap(looks[it.first], looks[it.second]).percent() / 10),
       queue.shuffled(it),
     )
   })
@@ -111,16 +99,5 @@ test "the pairs that an answer spares are those that stop being open" (
       .count(it => not still_open.has(it) and it != Pair.between(first, second))
     expect count_spared(looks, grouping, judgment) == spared
     grouping = after
-  }
-}
-
-test "shares are in the order of their fractions" {
-  all = List
-    .filled_by(Marking.all.size, i => i + 1)
-    .flat_map(either => List.filled_by(either + 1, both => Overlap { both, either }))
-  for one in all {
-    for other in all {
-      expect (one.share() < other.share()) == (one.both * other.either < other.both * one.either)
-    }
   }
 }

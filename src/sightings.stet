@@ -7,9 +7,9 @@ import unicode
 import extra/data_table { Query, ServerPage }
 import server/backend { Staff, Tx }
 import server/private_rows { Private }
+import ../share/looks { Look }
 import ../share/whales { Marking, Side, sighting_label }
 import ./access
-import ./pairs { Look }
 import ./state { Description, Place, Remarks, SightingNumber, State, has_begun }
 import ./queries
 

@@ -8,13 +8,14 @@ import server/members
 import server/private_rows { Private }
 import server/saved_state
 import server/store
+import ../share/looks {
+  Look, Overlap, are_similar, bits_count_markings, count_in_both, count_in_either,
+}
 import ../share/whales { Marking, Side, Verdict }
 import ./grouping { Grouping }
 import ./judgments { Judgment, all_true_in, can_add, can_all_be_true, is_true_in, whale_in }
 import ./names { name_key }
-import ./pairs {
-  Look, Overlap, Pair, are_similar, bits_count_markings, count_in_both, count_in_either,
-}
+import ./pairs { Pair }
 import ./roles { Role }
 
 // A form shows the message that follows each `where`.
@@ -176,7 +177,7 @@ pub fn State.is_similar_pair(self, pair: Pair) -> Bool {
 }
 
 pub fn State.overlap(self, pair: Pair) -> Overlap {
-  claim result.share() == @share_in_common(pair)
+  claim result.millionths() == @share_in_common(pair)
 
   first = @sightings.get(pair.first) else panic("that sighting isn't there")
   second = @sightings.get(pair.second) else panic("that sighting isn't there")

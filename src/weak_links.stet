@@ -3,9 +3,10 @@
 import fields
 import extra/data_table { Query, ServerPage }
 import server/backend { Staff }
+import ../share/looks { Overlap }
 import ./answers
 import ./grouping { Grouping }
-import ./pairs { Overlap, Pair }
+import ./pairs { Pair }
 import ./sightings { card_of }
 import ./state { AnswerId, SightingNumber, State }
 import ./support { Match, is_one_whale, rests_on_author }
@@ -127,6 +128,6 @@ fn ListedLink.new(db: State, grouping: Grouping, link: WeakLink) -> ListedLink {
 export query list(_: Staff, db: State, query: Query) -> ServerPage<ListedLink> {
   grouping = db.grouping()
   var found = all(db).map(link => ListedLink(db, grouping, link))
-  found.sort_by(it => (it.overlap.share(), it.first, it.second))
+  found.sort_by(it => (it.overlap.millionths(), it.first, it.second))
   query.page_of(found)
 }

@@ -4,6 +4,7 @@ import icons { Icon }
 import locale
 import time
 import widgets/shortcuts
+import ../../share/looks { Look, Overlap }
 import ../../share/whales { Marking, Verdict, sighting_label }
 import ../../src/evidence { Evidence }
 import ../../src/matching { Question }
@@ -80,10 +81,11 @@ fn summary(question: Question) -> Text {
   apart = gap_text(time.days_between(first.date, second.date).abs())
   if first.side != second.side { return "Different sides, {apart}" }
 
-  shared = first.markings.count(marking => second.markings.has(marking))
-  either = first.markings.size + second.markings.size - shared
-  "{first.side.label}, {shared} of {either.with_noun("marking", "markings")} in common, {apart}"
+  Overlap { both, either } = Overlap(look_of(first), look_of(second))
+  "{first.side.label}, {both} of {either.with_noun("marking", "markings")} in common, {apart}"
 }
+
+fn look_of(card: Card) -> Look { Look(card.number, card.side, card.markings) }
 
 fn gap_text(days: Int) -> Text {
   match days {
