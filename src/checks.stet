@@ -3,7 +3,8 @@
 import ./access
 import ./disputes { is_disputed, was_different_refused }
 import ./doubts
-import ./pairs { Check, Pair }
+import ./pairs { Pair }
+import ./queue { Check }
 import ./state { State }
 import ./weak_links { is_weak_pair }
 

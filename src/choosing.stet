@@ -3,7 +3,8 @@ import crc
 import ./access
 import ./checks { is_check_due }
 import ./doubts { Doubts }
-import ./pairs { Pair, Queue }
+import ./pairs { Pair }
+import ./queue { Queue, is_similar_pair }
 import ./sightings { all_looks }
 import ./state { Answer, State }
 
@@ -29,14 +30,12 @@ fn next_open_pair(db: State, user_id: Str, queue: Queue) -> Pair? {
 
   (looks, grouping) = (all_looks(db), db.grouping())
   (doubts, had_say) = (Doubts(db, user_id), access.pairs_with_her_say(db, user_id))
-  prove every pair: Pair {
-    pairs.is_similar_pair(looks, pair) == db.is_similar_pair(pair)
-  }
+  prove every pair: Pair { is_similar_pair(looks, pair) == db.is_similar_pair(pair) }
 
   prove if db.answers_agree() {
     every pair: Pair {
       is_open_pair_due(db, user_id, pair)
-        == (pairs.is_similar_pair(looks, pair)
+        == (is_similar_pair(looks, pair)
           and grouping.known_same(pair.first, pair.second) is none
           and not doubts.cover(pair)
           and not had_say.has(pair))

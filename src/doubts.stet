@@ -35,7 +35,7 @@ pub fn pair_among(db: State, user_id: Str, sightings: [u32]) -> Pair? {
     not (db.was_doubted_about(user_id, it) and db.is_across(it, sightings))
   }
 
-  pairs.first_across(db.grouping(), sightings, doubted_pairs(db, user_id))
+  db.grouping().first_across(sightings, doubted_pairs(db, user_id))
 }
 
 // Returns the animals that hold both sightings of a doubted answer of hers, which she doesn't

@@ -4,6 +4,7 @@ import ./judgments {
   Judgment, all_true_in, can_add, can_all_be_true, follows_from, is_chain_of_matches, is_true_in,
   matches_true_in, whale_in,
 }
+import ./pairs { Pair }
 import ./union_find { join, root_in, root_of }
 
 // An animal goes by the lowest number among its sightings.
@@ -109,6 +110,28 @@ pub spec fn Grouping.is_across(self, first: u32, second: u32, sightings: [u32]) 
   @animal_of(first) != @animal_of(second)
     and @is_with_any(first, sightings)
     and @is_with_any(second, sightings)
+}
+
+// Finds the first of `links` that runs between the animals of two of these sightings, and returns
+// those two.
+pub fn Grouping.first_across(self, sightings: [u32], links: [Pair]) -> Pair? {
+  claim (result is none) == every it in links { not @is_across(it.first, it.second, sightings) }
+  claim if result is some(Pair { first, second }) {
+    (one, other) = (@animal_of(first), @animal_of(second))
+    sightings.has(first) and sightings.has(second) and one != other and any it in links {
+      ends = (@animal_of(it.first), @animal_of(it.second))
+      ends == (one, other) or ends == (other, one)
+    }
+  }
+
+  by_animal = Map.of(sightings, it => (@animal_of(it), it))
+  for link in links {
+    one = by_animal.get(@animal_of(link.first)) else continue
+    other = by_animal.get(@animal_of(link.second)) else continue
+    if one != other { return Pair.between(one, other) }
+  }
+
+  none
 }
 
 // Whether this answer can stand beside the others. No fair answer is refused.

@@ -9,6 +9,7 @@ import server/scenarios {
   Checkpoint, Reply, TestClient, anonymous, as_user, becomes_true, checkpoint, last_as_reply,
 }
 import ../share/joining { anyone_may_join }
+import ../share/looks { Look, are_similar }
 import ../share/whales { AnimalStatus, Marking, Side, Verdict }
 import ./account
 import ./animals
@@ -17,6 +18,7 @@ import ./comparing
 import ./confirming
 import ./corrections
 import ./disputes
+import ./grouping { Grouping }
 import ./judgments { Judgment }
 import ./matching { Question }
 import ./overview
@@ -257,3 +259,13 @@ pub fn pair(first: u32, second: u32) -> Pair { Pair.between(first, second) else 
 pub fn same(first: u32, second: u32) -> Judgment { Judgment { first, second, is_same: true } }
 
 pub fn different(first: u32, second: u32) -> Judgment { Judgment { first, second, is_same: false } }
+
+// A plain list of what the server only ever counts or chooses from.
+pub fn open_pairs(looks: [Look], grouping: Grouping) -> List<Pair> {
+  looks.flat_map(one => {
+    looks
+      .filter(other => one.sighting < other.sighting and are_similar(one, other))
+      .filter(other => grouping.known_same(one.sighting, other.sighting) is none)
+      .map(other => pair(one.sighting, other.sighting))
+  })
+}

@@ -1,5 +1,6 @@
 // How far the catalog has got.
 import server/backend { User }
+import ./pair_counts
 import ./pairs { Pair }
 import ./sightings { all_looks }
 import ./state { State }
@@ -23,7 +24,7 @@ export query totals(_: User, db: State) -> Totals {
 
   judged = Set.of(grouping.judgments.filter_map(it => Pair.between(it.first, it.second)))
   answered_pairs = judged.count(pair => db.is_similar_pair(pair))
-  counts = pairs.count_pairs(looks, grouping)
+  counts = pair_counts.count_pairs(looks, grouping)
   Totals {
     sightings: looks.size,
     animals: sizes.size,

@@ -1,7 +1,7 @@
 // Saves answers. Every answer is added here, whichever call gave it.
 import ./disputes
 import ./evidence { Evidence }
-import ./pairs
+import ./pair_counts
 import ./sightings { all_looks }
 import ./state { Answer, State }
 
@@ -42,7 +42,7 @@ fn add_unless_refused(edit db: State, take answer: Answer) -> Outcome {
   if answer.judgment() is some(judgment) {
     grouping = db.grouping()
     if not grouping.allows(judgment) { return :refused(evidence.against(db, grouping, judgment)) }
-    answer.spared = pairs.count_spared(all_looks(db), grouping, judgment)
+    answer.spared = pair_counts.count_spared(all_looks(db), grouping, judgment)
   }
 
   db.answers.insert(db.answers.size() + 1, answer)

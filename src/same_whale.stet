@@ -206,9 +206,5 @@ fn pair_told_apart(grouping: Grouping, chosen: [SightingNumber]) -> Pair? {
   }
 
   differences = grouping.judgments.filter(it => not it.is_same)
-  pairs.first_across(
-    grouping,
-    chosen,
-    differences.filter_map(it => Pair.between(it.first, it.second)),
-  )
+  grouping.first_across(chosen, differences.filter_map(it => Pair.between(it.first, it.second)))
 }

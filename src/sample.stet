@@ -4,7 +4,7 @@ import random
 import time
 import server/backend { Staff, Tx }
 import ../share/whales { Marking, Side, Verdict }
-import ./pairs { Queue }
+import ./queue { Queue }
 import ./recording
 import ./sightings { Entry, all_looks }
 import ./state { Answer, Place, Remarks, SightingNumber, State }

@@ -1,25 +1,9 @@
 import ../share/whales { Side }
-import ./helpers { different, pair, same }
+import ./grouping { Grouping }
+import ./helpers { open_pairs, pair }
+import ./judgments { Judgment }
 import ./model { Few }
-
-// A plain list of what the server only ever counts or chooses from.
-fn open_pairs(looks: [Look], grouping: Grouping) -> List<Pair> {
-  looks.flat_map(one => {
-    looks
-      .filter(other => one.sighting < other.sighting and are_similar(one, other))
-      .filter(other => grouping.known_same(one.sighting, other.sighting) is none)
-      .map(other => pair(one.sighting, other.sighting))
-  })
-}
-
-test "three answers settle all six pairs of four sightings" {
-  looks = [u32(1), 2, 3, 4].map(number => Look(number, :flukes, [:dark_spots]))
-  expect count_pairs(looks, Grouping([])) == PairCounts { similar: 6, open: 6 }
-  after_two = Grouping([same(1, 2), different(2, 3)])
-  expect open_pairs(looks, after_two) == [pair(1, 4), pair(2, 4), pair(3, 4)]
-  expect count_pairs(looks, after_two) == PairCounts { similar: 6, open: 3 }
-  expect count_pairs(looks, Grouping([same(1, 2), different(2, 3), same(3, 4)])).open == 0
-}
+import ./pair_counts { PairCounts, count_pairs }
 
 // Two sightings of this side, numbered from `first`, with so many of their markings in common.
 fn two_looks(first: u32, side: Side, both: Size, either: Size) -> List<Look> {
@@ -82,22 +66,4 @@ test "counting and choosing give what a list of all the open pairs would" (
   })
 
   expect queue.choose_open_pair(looks, it => due.has(it)) == first
-}
-
-test "the pairs that an answer spares are those that stop being open" (
-  answers: List<(Few, Few, Bool)>,
-) {
-  // Sighting 4 isn't similar to the rest.
-  looks = List.filled_by(5, n => Look(u32(n), if n == 4 { :right } else { :left }, [:knuckles]))
-  var grouping = Grouping([])
-  for (first, second, is_same) in answers {
-    judgment = Judgment { first, second, is_same }
-    if not grouping.allows(judgment) { continue }
-    after = Grouping(grouping.judgments + [judgment])
-    still_open = open_pairs(looks, after)
-    spared = open_pairs(looks, grouping)
-      .count(it => not still_open.has(it) and it != Pair.between(first, second))
-    expect count_spared(looks, grouping, judgment) == spared
-    grouping = after
-  }
 }
