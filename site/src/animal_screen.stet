@@ -7,8 +7,9 @@ import ../../src/animals { Animal }
 import ../../src/answers { ListedAnswer }
 import ../../src/sightings { Card }
 import ./animals_screen { title_of }
-import ./layout { Field, PairLink, Shell, StatusBadge }
+import ./layout { Shell }
 import ./match_diagram { MatchDiagram }
+import ./parts { Field, PairLink, StatusBadge }
 import ./sketch { Sketch }
 import ./withdraw_dialog { WithdrawButton }
 

@@ -3,7 +3,8 @@ import locale
 import extra/data_table { DataTable, FilterOption, Query }
 import ../../share/whales { AnimalStatus, animal_label }
 import ../../src/animals { Animal }
-import ./layout { Shell, StatusBadge }
+import ./layout { Shell }
+import ./parts { StatusBadge }
 import ./sketch { Sketch }
 
 view AnimalsScreen(

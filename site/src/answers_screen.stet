@@ -3,7 +3,8 @@ import locale
 import extra/data_table { DataTable, FilterOption, Query }
 import ../../share/whales { Verdict, pair_label }
 import ../../src/answers { ListedAnswer }
-import ./layout { PairLink, Shell, VerdictBadge }
+import ./layout { Shell }
+import ./parts { PairLink, VerdictBadge }
 import ./withdraw_dialog { WithdrawButton }
 
 view AnswersScreen(

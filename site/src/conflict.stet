@@ -6,7 +6,7 @@ import ../../share/whales { Verdict, pair_label, sighting_label }
 import ../../src/answers { ListedAnswer }
 import ../../src/evidence { Evidence }
 import ../../src/sightings { Card }
-import ./layout { VerdictBadge }
+import ./parts { VerdictBadge }
 import ./sketch { Sketch }
 
 pub view ConflictDialog(verdict: Verdict, evidence: Evidence, on.close) {

@@ -4,7 +4,7 @@ import extra/data_table/pagination { Pagination }
 import widgets/relative_time { RelativeTime }
 import ../../share/whales { pair_label }
 import ../../src/disputes { ListedDispute }
-import ./layout { VerdictBadge }
+import ./parts { VerdictBadge }
 
 pub view DisputeList(edit page: Int) {
   live disputes = Server.disputes.list(@page)

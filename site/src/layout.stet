@@ -1,11 +1,10 @@
-// What the screens share.
+// What goes around the screens.
 import avatar { Avatar }
 import drafts
 import icons { Icon }
 import router
 import widgets/dialog
 import widgets/toasts
-import ../../share/whales { AnimalStatus, Verdict, pair_label }
 import ../../src/account
 import ./keys { answer_by_key }
 import ./sign_in { SignInAgain }
@@ -72,28 +71,4 @@ view NavLink(section: Literal, children: view()) {
   <a href={@address} aria-current={if (router.segments().first() else "") == section { "page" }}>
     children()
   </a>
-}
-
-// An input and its label. If what's typed is refused, Stet puts the reason after the label, inside
-// the div.
-pub view Field(label: Str, ...input) {<div><label>{label} <input .../></label></div>}
-
-pub view VerdictBadge(verdict: Verdict) {
-  <span class="badge verdict-{verdict.name}">{verdict.label}</span>
-}
-
-table tone_of(status: AnimalStatus) -> Literal {
-  :seen_once   => "muted"
-  :disputed    => "danger"
-  :unconfirmed => "warning"
-  :confirmed   => "success"
-}
-
-pub view StatusBadge(status: AnimalStatus) {
-  <span class="badge animal-status {tone_of(status)}">{status.label}</span>
-}
-
-// Leads a researcher to the two sightings side by side.
-pub view PairLink(first: u32, second: u32) {
-  <a href="/compare/{first}/{second}">{pair_label(first, second)}</a>
 }

@@ -4,7 +4,7 @@ import router
 import widgets/combobox
 import ../../share/whales { sighting_label }
 import ../../src/comparing { LookAlike, LookAlikes }
-import ./layout { VerdictBadge }
+import ./parts { VerdictBadge }
 import ./sketch { Sketch }
 
 pub view LookAlikeList(number: u32, found: LookAlikes) {

@@ -8,7 +8,8 @@ import widgets/toasts
 import ../../share/whales { Marking, Side, sighting_label }
 import ../../src/corrections
 import ../../src/sightings { Entry }
-import ./layout { Field, Shell }
+import ./layout { Shell }
+import ./parts { Field }
 import ./sketch { Sketch }
 
 view NewSightingScreen() at "/sightings/new" in Shell {

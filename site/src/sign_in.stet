@@ -2,7 +2,7 @@
 import calls
 import ../../share/joining { anyone_may_join }
 import ../../src/account
-import ./layout { Field }
+import ./parts { Field }
 import ./sketch { Sketch }
 
 // What a visitor sees, whichever address they've asked for.

@@ -2,7 +2,8 @@
 import extra/data_table { Query }
 import ../../share/whales { animal_label }
 import ../../src/weak_links { ListedLink }
-import ./layout { PairLink, Shell }
+import ./layout { Shell }
+import ./parts { PairLink }
 
 view WeakLinksScreen(edit page: Int = 1, edit page_size: Int = 25) at "/weak-links" in Shell {
   live query = Query { page: @page, page_size: @page_size }

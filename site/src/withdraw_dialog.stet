@@ -7,7 +7,7 @@ import widgets/toasts
 import ../../share/whales { animal_label, pair_label, sighting_label }
 import ../../src/answers { ListedAnswer }
 import ../../src/withdrawals { Effect, Split }
-import ./layout { Field }
+import ./parts { Field }
 
 var withdrawing: List<ListedAnswer>? = none
 var withdrawals = 0
