@@ -1,5 +1,8 @@
 // Small views that many screens and dialogs use.
-import ../../share/whales { AnimalStatus, Verdict, pair_label }
+import locale
+import ../../share/whales { AnimalStatus, Verdict, pair_label, sighting_label }
+import ../../src/sightings { Card }
+import ./sketch { Sketch }
 
 // An input and its label. If what's typed is refused, Stet puts the reason after the label, inside
 // the div.
@@ -23,4 +26,17 @@ pub view StatusBadge(status: AnimalStatus) {
 // Leads a researcher to the two sightings side by side.
 pub view PairLink(first: u32, second: u32) {
   <a href="/compare/{first}/{second}">{pair_label(first, second)}</a>
+}
+
+// One sighting in a list, beside its sketch.
+pub view SightingItem(card: Card, names_side: Bool = false) {
+  <li class="with-thumbnail">
+    <Sketch side={card.side} markings={card.markings}/>
+    <div>
+      <strong>
+        {sighting_label(card.number)} if names_side { " · {card.side.label}" }
+      </strong>
+      <small>"{card.place}, {locale.date(card.date)}"</small>
+    </div>
+  </li>
 }

@@ -9,7 +9,7 @@ import ../../share/whales { Marking, Verdict, sighting_label }
 import ../../src/evidence { Evidence }
 import ../../src/matching { Question }
 import ../../src/sightings { Card }
-import ./conflict { ConflictDialog }
+import ./conflict { RefusalDialog, finding }
 import ./keys { key_for }
 import ./sketch { Sketch }
 
@@ -71,9 +71,24 @@ pub view QuestionView(question: Question, children: view(), on.done, on.move_on)
       }
     </div>
     if @refusal is some((verdict, evidence)) {
-      <ConflictDialog verdict={verdict} evidence={evidence} on.close={close_refusal()}/>
+      <RefusalDialog
+        title="Your answer wasn't saved"
+        reason={reason_refused(verdict, evidence)}
+        evidence={evidence}
+        on.close={close_refusal()}
+      >
+        <p class="muted">
+          "The researchers will see that you disagreed, and can withdraw a wrong answer."
+        </p>
+        <button class="primary" autofocus on.click={close_refusal()}>"Continue"</button>
+      </RefusalDialog>
     }
   </div>
+}
+
+fn reason_refused(verdict: Verdict, evidence: Evidence) -> Text {
+  source = if evidence.links.size == 1 { "this answer says" } else { "these answers show" }
+  "You answered “{verdict.label}”, but {source} that {finding(evidence)}."
 }
 
 fn summary(question: Question) -> Text {

@@ -1,15 +1,14 @@
 // Lists the sightings that a researcher has selected, and asks whether they're one whale.
 import calls
-import locale
 import router
 import widgets/dialog
 import widgets/toasts
-import ../../share/whales { animal_label, pair_label, sighting_label }
+import ../../share/whales { animal_label, pair_label }
 import ../../src/evidence { Evidence }
 import ../../src/same_whale
 import ../../src/sightings { Card }
-import ./conflict { Chain, finding }
-import ./sketch { Sketch }
+import ./conflict { RefusalDialog, ends_of, finding }
+import ./parts { SightingItem }
 
 // `cards` are as they were when it opened, so the server can tell if one has changed since.
 pub view SameWhaleDialog(cards: List<Card>, on.close) {
@@ -37,7 +36,18 @@ pub view SameWhaleDialog(cards: List<Card>, on.close) {
   }
 
   if @refusal is some(evidence) {
-    <Refusal evidence={evidence} on.close={on.close()}/>
+    (first, last) = ends_of(evidence)
+    <RefusalDialog
+      title="No match was saved"
+      reason="By the answers so far, {finding(evidence)}."
+      evidence={evidence}
+      on.close={on.close()}
+    >
+      <div class="row">
+        <button class="primary" autofocus on.click={on.close()}>"Close"</button>
+        <a class="button" href="/compare/{first}/{last}">"Review {pair_label(first, last)}"</a>
+      </div>
+    </RefusalDialog>
   } else {
     <dialog.Dialog class="same-whale" aria-label={@title} on.close={on.close()}>
       <form on.submit={await accept()}>
@@ -48,7 +58,7 @@ pub view SameWhaleDialog(cards: List<Card>, on.close) {
           </p>
         </hgroup>
         <ul class="list" aria-label="Selected sightings" tabindex="0">
-          for card in cards { <SightingRow card={card}/> }
+          for card in cards { <SightingItem card={card} names_side={true}/> }
         </ul>
         <footer>
           <button class="primary">"Make them one animal"</button>
@@ -57,31 +67,4 @@ pub view SameWhaleDialog(cards: List<Card>, on.close) {
       </form>
     </dialog.Dialog>
   }
-}
-
-view SightingRow(card: Card) {
-  <li class="with-thumbnail">
-    <Sketch side={card.side} markings={card.markings}/>
-    <div>
-      <strong>"{sighting_label(card.number)} · {card.side.label}"</strong>
-      <small>"{card.place}, {locale.date(card.date)}"</small>
-    </div>
-  </li>
-}
-
-view Refusal(evidence: Evidence, on.close) {
-  live first = evidence.start.number
-  live last = evidence.links.last()?.to.number else @first
-
-  <dialog.AlertDialog class="conflict" aria-label="No match was saved" on.close={on.close()}>
-    <div class="stack">
-      <h2>"No match was saved"</h2>
-      <p>"By the answers so far, {finding(evidence)}."</p>
-      <Chain evidence={evidence}/>
-      <div class="row">
-        <button class="primary" autofocus on.click={on.close()}>"Close"</button>
-        <a class="button" href="/compare/{@first}/{@last}">"Review {pair_label(@first, @last)}"</a>
-      </div>
-    </div>
-  </dialog.AlertDialog>
 }
