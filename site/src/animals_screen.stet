@@ -1,11 +1,12 @@
 // The researchers' table of animals.
 import locale
-import extra/data_table { DataTable, FilterOption, Query }
+import extra/data_table { DataTable, FilterOption }
 import ../../share/whales { AnimalStatus, animal_label }
 import ../../src/animals { Animal }
 import ./layout { Shell }
 import ./parts { StatusBadge }
 import ./sketch { Sketch }
+import ./table_query { query_of }
 
 view AnimalsScreen(
   edit search: Text = "",
@@ -14,21 +15,8 @@ view AnimalsScreen(
   edit page: Int = 1,
   edit page_size: Int = 25,
 ) at "/animals" in Shell {
-  live query = Query {
-    search: @search,
-    filter: @filter,
-    sort: @sort,
-    page: @page,
-    page_size: @page_size,
-  }
-
-  live found = await Server.animals.list(Query {
-    search: @search,
-    filter: @filter,
-    sort: @sort,
-    page: @page,
-    page_size: @page_size,
-  })
+  live query = query_of(@search, @filter, @sort, @page, @page_size)
+  live found = await Server.animals.list(query_of(@search, @filter, @sort, @page, @page_size))
 
   live columns = [
     data_table.column("animal", "Animal"),

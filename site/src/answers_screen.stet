@@ -1,10 +1,11 @@
 // The table of answers, which has everyone's for a researcher, and a volunteer's own for her.
 import locale
-import extra/data_table { DataTable, FilterOption, Query }
+import extra/data_table { DataTable, FilterOption }
 import ../../share/whales { Verdict, pair_label }
 import ../../src/answers { ListedAnswer }
 import ./layout { Shell }
 import ./parts { PairLink, VerdictBadge }
+import ./table_query { query_of }
 import ./withdraw_dialog { WithdrawButton }
 
 view AnswersScreen(
@@ -14,21 +15,8 @@ view AnswersScreen(
   edit page: Int = 1,
   edit page_size: Int = 25,
 ) at "/answers" in Shell {
-  live query = Query {
-    search: @search,
-    filter: @filter,
-    sort: @sort,
-    page: @page,
-    page_size: @page_size,
-  }
-
-  live found = await Server.answers.list(Query {
-    search: @search,
-    filter: @filter,
-    sort: @sort,
-    page: @page,
-    page_size: @page_size,
-  })
+  live query = query_of(@search, @filter, @sort, @page, @page_size)
+  live found = await Server.answers.list(query_of(@search, @filter, @sort, @page, @page_size))
 
   live columns = answer_columns() + [data_table.actions_column("Withdraw", width: 110)]
   live table = data_table.table(
@@ -84,21 +72,8 @@ view MyAnswersScreen(
   edit page: Int = 1,
   edit page_size: Int = 25,
 ) at "/my-answers" in Shell {
-  live query = Query {
-    search: @search,
-    filter: @filter,
-    sort: @sort,
-    page: @page,
-    page_size: @page_size,
-  }
-
-  live found = await Server.answers.mine(Query {
-    search: @search,
-    filter: @filter,
-    sort: @sort,
-    page: @page,
-    page_size: @page_size,
-  })
+  live query = query_of(@search, @filter, @sort, @page, @page_size)
+  live found = await Server.answers.mine(query_of(@search, @filter, @sort, @page, @page_size))
 
   live columns = answer_columns().filter(column => column.field != "author")
   live table = data_table.table(

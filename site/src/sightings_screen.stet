@@ -1,7 +1,7 @@
 // The researchers' table of sightings.
 import calls
 import locale
-import extra/data_table { DataTable, Query }
+import extra/data_table { DataTable }
 import widgets/dialog
 import ../../share/whales { Side, sighting_label }
 import ../../src/corrections
@@ -9,6 +9,7 @@ import ../../src/sightings { Card }
 import ./layout { Shell }
 import ./same_whale_dialog { SameWhaleDialog }
 import ./sketch { Sketch }
+import ./table_query { query_of }
 
 view SightingsScreen(
   edit search: Text = "",
@@ -17,21 +18,8 @@ view SightingsScreen(
   edit page: Int = 1,
   edit page_size: Int = 25,
 ) at "/sightings" in Shell {
-  live query = Query {
-    search: @search,
-    filter: @filter,
-    sort: @sort,
-    page: @page,
-    page_size: @page_size,
-  }
-
-  live found = await Server.sightings.list(Query {
-    search: @search,
-    filter: @filter,
-    sort: @sort,
-    page: @page,
-    page_size: @page_size,
-  })
+  live query = query_of(@search, @filter, @sort, @page, @page_size)
+  live found = await Server.sightings.list(query_of(@search, @filter, @sort, @page, @page_size))
 
   live sides = Side.all.map(side => data_table.FilterOption { value: side.name, label: side.label })
   live columns = [
