@@ -1,5 +1,5 @@
 // The keys that answer a question. The layout hears them, since the focus may be anywhere on the
-// page, and presses the question's own button.
+// page. It can't reach a question's handler from there, so it presses the question's own button.
 import widgets/shortcuts
 import ../../share/whales { Verdict }
 
@@ -11,11 +11,12 @@ pub table key_for(verdict: Verdict) -> shortcuts.Keys {
 
 var listener = shortcuts.Listener()
 
+// question.stet gives each of its buttons a `data-answer` for this to find it by.
 pub fn answer_by_key(event: KeyEvent) {
-  if event.repeat or not is_on_page(".verdicts") or is_on_page("dialog[open]") { return }
+  if event.repeat or not is_on_page("[data-answer]") or is_on_page("dialog[open]") { return }
   commands = Verdict.all.map(it => shortcuts.Command { id: it, label: it.label, keys: key_for(it) })
   if @listener.press(event, commands) is some(verdict) {
-    Window.click_match(".verdicts .verdict-{verdict.name}", 0)
+    Window.click_match("[data-answer={verdict.name}]", 0)
   }
 }
 

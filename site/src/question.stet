@@ -59,9 +59,11 @@ pub view QuestionView(question: Question, children: view(), on.done, on.move_on)
     <SideBySide question={question}/>
     <div class="verdicts" tabindex="-1" aria-busy={answer.running}>
       for verdict in Verdict.all {
+        // keys.stet finds this by its `data-answer`, to press it for S, D or U.
         <button
           key={@asking}
           class="verdict-{verdict.name}"
+          data-answer={verdict.name}
           aria-label={verdict.label}
           on.click={answer(verdict)}
         >

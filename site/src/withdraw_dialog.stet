@@ -80,14 +80,20 @@ view OpenDialog(answers: List<ListedAnswer>, on.close) {
   </dialog.Dialog>
 }
 
-// Lists them as the reader's language does, as in "Ann, Bo, and Cy".
+// Lists them as the reader's language does, as in "Ann, Bo, and Cy", with each in its own bdi.
 view NameList(names: List<Text>) {
-  live gaps = locale.list(List.filled(names.size, "#")).split('#').list().map(it => Text(it))
-
-  for i, gap in @gaps key i {
-    {gap}
+  for i, words in words_around(names.size) key i {
+    {words}
     if names.get(i) is some(name) { <bdi>{name}</bdi> }
   }
+}
+
+// What goes before, between and after the items of a list, such as ["", ", ", ", and ", ""].
+// `locale.list` only gives the whole text, so this lists stand-ins and cuts them out again. The
+// names themselves wouldn't do, since one may contain "and", a comma or another name.
+fn words_around(item_count: Size) -> List<Text> {
+  stand_in = "#"
+  locale.list(List.filled(item_count, stand_in)).split_text(stand_in).list().map(it => Text(it))
 }
 
 // An obstacle takes the effect's place, and leaves the field where it is, since she may be typing.
