@@ -5,7 +5,7 @@ import server/scenarios { Reply, TestClient, anonymous, checkpoint }
 import server/two_worlds
 import ./helpers {
   add_sightings, answer_next, answering, entry, id_of, invited, joined, look_alikes, mailed_code,
-  marking, reset_password, say, signed_in,
+  reset_password, same_whale_call, say, signed_in,
 }
 import ./people
 import ./scenes { play }
@@ -46,7 +46,7 @@ test "only researchers can tell what a volunteer's email address is" with scenar
     expect bo.send(correcting) fails e and e.kind is :forbidden
     expect anonymous().send(correcting) fails e and e.kind is :signed_out
     try_to_load_sample(bo)
-    try_to_mark(bo, admin)
+    try_same_whale(bo, admin)
   })
 }
 
@@ -70,7 +70,7 @@ test "a refusal names the authors of other answers, but doesn't give away their 
     expect bo.send(answering(1, 2, :different)) is :refused(shown)
       and shown.links.map(it => it.answer.author) == ["Ann"]
     try_to_load_sample(bo)
-    try_to_mark(bo, admin)
+    try_same_whale(bo, admin)
   }, except: with_her_password)
 }
 
@@ -88,8 +88,8 @@ fn try_to_load_sample(volunteer: TestClient) {
 }
 
 // Nor can it guess two sightings' cards.
-fn try_to_mark(volunteer: TestClient, admin: TestClient) {
-  call = marking(admin, [1, 2])
+fn try_same_whale(volunteer: TestClient, admin: TestClient) {
+  call = same_whale_call(admin, [1, 2])
   expect volunteer.send(call) fails e and e.kind is :forbidden
   expect anonymous().send(call) fails e and e.kind is :signed_out
 }
@@ -114,7 +114,7 @@ test "a volunteer can't tell what's in a sighting's field notes" with scenarios 
     say(admin, 1, 2, :same)
     expect bo.send(answering(1, 2, :different)) is :refused(_)
     try_to_load_sample(bo)
-    try_to_mark(bo, admin)
+    try_same_whale(bo, admin)
     reset_password("cy")
   })
 }
@@ -186,7 +186,7 @@ fn set_up_users(name: Str) -> Customer {
     (invited("clerk-{name}", :researcher), invited("left-{name}", :researcher))
   add_sightings(admin, look_alikes(4))
   flukes = admin.send(Server.sightings.add(entry([:dark_spots], side: :flukes)))
-  _ = admin.send(marking(admin, [flukes - 3, flukes]))
+  _ = admin.send(same_whale_call(admin, [flukes - 3, flukes]))
 
   // This leaves a weak link to confirm, and a dispute to dismiss.
   say(user, flukes - 2, flukes - 1, :same)

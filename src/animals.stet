@@ -94,7 +94,7 @@ pub data History {
   status: AnimalStatus,
   sightings: List<Card>,
   matches: List<ListedAnswer> = [],
-  // Those of the matches that rest on one person.
+  // Those of the matches that are weak links.
   weak_links: List<AnswerId>,
   differences: List<Difference> = [],
 }

@@ -1,4 +1,5 @@
 // What a researcher uses to look into any two sightings.
+import json { Json }
 import server/backend { Staff }
 import ../share/looks { Overlap, are_similar }
 import ../share/whales { Verdict }
@@ -12,13 +13,17 @@ import ./sightings { Card, all_cards, all_looks, card_of }
 import ./state { SightingNumber, State }
 import ./queries
 
-pub type Standing =
+// Whether the answers so far settle a pair.
+pub type Settlement =
   | settled(Evidence)
   | open
   // It's open, but she can't answer for it, for this reason.
   | open_to_others(Text)
 
-pub data Comparison { question: Question, standing: Standing, weak_link: Confirmable? }
+pub data Comparison { question: Question, settlement: Settlement, weak_link: Confirmable? }
+
+// Scripts, and tabs that are open during a deploy, read it by this name.
+pub Comparison is Json { settlement as "standing" }
 
 export query compare(
   staff: Staff,
@@ -30,18 +35,18 @@ export query compare(
   spec first = min(one, other)
   spec second = max(one, other)
   claim if succeeds and db.answers_agree() {
-    (result.standing is :settled(_)) == not db.is_open(first, second)
+    (result.settlement is :settled(_)) == not db.is_open(first, second)
   }
 
-  claim if succeeds and result.standing is :settled(shown) {
+  claim if succeeds and result.settlement is :settled(shown) {
     any is_same: Bool { shown.refutes(db, Judgment { first, second, is_same }) }
   }
 
   // She isn't asked about a pair that she's barred from, and is asked about any other that's open.
   claim if succeeds
-      and result.standing is not :settled(_)
+      and result.settlement is not :settled(_)
       and Pair.between(one, other) is some(it) {
-    (result.standing is :open) == not db.is_barred(staff.id, it)
+    (result.settlement is :open) == not db.is_barred(staff.id, it)
   }
 
   // Any two sightings can be compared, and they're the ones that she's shown.
@@ -53,7 +58,7 @@ export query compare(
 
   pair = access.existing_pair(db, staff, one, other)
   grouping = db.grouping()
-  standing: Standing = match grouping.known_same(pair.first, pair.second) {
+  settlement: Settlement = match grouping.known_same(pair.first, pair.second) {
     some(is_same) => {
       opposite = Judgment { first: pair.first, second: pair.second, is_same: not is_same }
       :settled(evidence.against(db, grouping, opposite))
@@ -67,7 +72,7 @@ export query compare(
 
   Comparison {
     question: Question(db, pair),
-    standing,
+    settlement,
     weak_link: confirming.weak_link_at(db, staff, pair),
   }
 }

@@ -1,9 +1,9 @@
-// Marking an encounter's sightings as one whale, as each person sees it on the page.
+// Using "Same whale" on an encounter's sightings, as each person sees it on the page.
 import test_tabs { BrowserTab, css }
 import server/scenarios { TestClient, becomes_true, wait }
 import ./helpers {
   animal_count, column, correct_to, entry, four_markings, give_nickname, invited, is_caught_up,
-  joined, marking, saved_answers, say, shown_pair, status_of,
+  joined, same_whale_call, saved_answers, say, shown_pair, status_of,
 }
 import ./scenes { play_with, play_with_look_alikes }
 import ./sightings { Entry }
@@ -21,7 +21,7 @@ fn open_dialog(researcher: TestClient, numbers: [Int]) -> BrowserTab {
   tab
 }
 
-fn mark(researcher: TestClient, numbers: [Int]) -> BrowserTab {
+fn use_same_whale(researcher: TestClient, numbers: [Int]) -> BrowserTab {
   tab = open_dialog(researcher, numbers)
   tab.click(accept)
   tab
@@ -57,7 +57,7 @@ test "they go in number order however they were ticked, and one that's joined ne
   play_with_look_alikes(3, rae => {
     ann = joined("ann")
     say(ann, 2, 3, :same)
-    tab = mark(rae, [3, 2, 1])
+    tab = use_same_whale(rae, [3, 2, 1])
     expect tab.is_visible("1 match was saved.") and history(tab) == ["S-1", "S-2", "S-3"]
     expect saved_answers(rae) == ["2 same 3 (ann)", "1 same 2 (Admin)"]
   })
@@ -69,7 +69,7 @@ test "the animal has all of its nicknames, and splits again when one match is wi
     say(ann, 1, 4, :same)
     give_nickname(rae, 1, "Salt")
     give_nickname(rae, 3, "Pepper")
-    tab = mark(rae, [2, 3, 4])
+    tab = use_same_whale(rae, [2, 3, 4])
     expect saved_answers(rae)[1..] == ["2 same 3 (Admin)", "2 same 4 (Admin)"]
     expect tab.address() == "/animals/1" and history(tab) == ["S-1", "S-2", "S-3", "S-4"]
     expect tab.texts(css("h1")) == ["W-1 Salt / Pepper"]
@@ -85,7 +85,7 @@ test "the animal has all of its nicknames, and splits again when one match is wi
 test "her matches count in the totals, and are checked like any others" {
   play_with_look_alikes(3, rae => {
     ann = joined("ann")
-    tab = mark(rae, [1, 2, 3])
+    tab = use_same_whale(rae, [1, 2, 3])
     tab.click("Home")
     expect tab.texts(css(".stats dd")) == ["3", "1", "1", "2"]
     expect tab.texts(css(".legend strong")) == ["2", "1", "0"]
@@ -103,7 +103,7 @@ test "she's told if they're already one animal" {
   play_with_look_alikes(2, rae => {
     ann = joined("ann")
     say(ann, 1, 2, :same)
-    tab = mark(rae, [1, 2])
+    tab = use_same_whale(rae, [1, 2])
     expect tab.is_visible("These are already one animal, W-1, so nothing was saved.")
     expect tab.address() == "/sightings" and tab.count(css("dialog[open]")) == 0
     tab.click("Answers")
@@ -167,7 +167,7 @@ test "it takes two rows, she can cancel it, and a volunteer's request is refused
     tab.click("Same whale")
     tab.click("Cancel")
     expect tab.count(css("dialog[open]")) == 0 and saved_answers(rae).is_empty()
-    expect ann.send(marking(rae, [1, 2])) fails e and e.kind is :forbidden
+    expect ann.send(same_whale_call(rae, [1, 2])) fails e and e.kind is :forbidden
     expect animal_count(rae) == 2
   })
 }
@@ -176,21 +176,21 @@ test "if two were told apart, she's shown that answer, and can go on to withdraw
   play_with_look_alikes(3, rae => {
     ann = joined("ann")
     say(ann, 2, 3, :different)
-    tab = mark(rae, [1, 2, 3])
+    tab = use_same_whale(rae, [1, 2, 3])
     expect tab.is_visible("No match was saved") and animal_count(rae) == 3
     expect tab.is_visible("By the answers so far, S-2 and S-3 are different whales.")
     expect tab.texts(css(".chain .muted")) == ["ann, now"]
     tab.click("Review S-2 and S-3")
     tab.click("Withdraw ann's answer for S-2 and S-3")
     tab.click("Withdraw")
-    expect mark(rae, [1, 2, 3]).is_visible("2 matches were saved.")
+    expect use_same_whale(rae, [1, 2, 3]).is_visible("2 matches were saved.")
   })
 }
 
 test "if she's barred, the dialog says from which pair" {
   play_with_look_alikes(3, rae => {
     say(rae, 1, 3, :unsure)
-    expect mark(rae, [1, 2, 3])
+    expect use_same_whale(rae, [1, 2, 3])
       .has_text(css("dialog[open]"), "You've already answered “Unsure” for S-1 and S-3.")
     expect animal_count(rae) == 3
   })

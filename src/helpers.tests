@@ -27,7 +27,7 @@ import ./people
 import ./recording { Outcome }
 import ./reset
 import ./roles { Role }
-import ./same_whale { Marked }
+import ./same_whale { SameWhaleOutcome }
 import ./sighting_details
 import ./sightings { Card, Entry }
 import ./state { Nickname, Place, Reason }
@@ -181,7 +181,7 @@ pub fn confirming_call(researcher: TestClient, first: u32, second: u32) -> Expor
 }
 
 // The call that accepting would make, if the dialog were opened now for these sightings.
-pub fn marking(researcher: TestClient, numbers: [u32]) -> ExportCall<Marked> {
+pub fn same_whale_call(researcher: TestClient, numbers: [u32]) -> ExportCall<SameWhaleOutcome> {
   cards = numbers.map(it => read_card(researcher, it))
   Server.same_whale.mark(Seen.of(cards))
 }

@@ -9,7 +9,7 @@ import ./disputes
 import ./evidence { Evidence, Link }
 import ./helpers {
   answer_next, answering, confirming_call, correct_to, entry, give_nickname, invited, joined,
-  marking, next_pair, remove_sightings, saved_answers, say, signed_in,
+  next_pair, remove_sightings, same_whale_call, saved_answers, say, signed_in,
 }
 import ./model { Appearance, Claimed, Few, Model, Who }
 import ./overview { Totals }
@@ -42,7 +42,7 @@ type Step =
   | take_back_as(Who, u8)
   | dismiss_disputes
   | confirm(Few)
-  | mark([Few; 4])
+  | same_whale([Few; 4])
   | correct(Few, Kind)
   | remove(Few)
   | remove_two(Few, Few)
@@ -184,16 +184,16 @@ fn Both.confirm(edit self, choice: Int) {
 }
 
 // This may name a sighting twice.
-fn Both.mark(edit self, choices: [Few]) {
+fn Both.use_same_whale(edit self, choices: [Few]) {
   numbers = choices.map(choice => @sighting(choice))
   if Set.of(numbers).size < 2 { return }
-  (rae, count) = (@client(:rae), @model.mark(numbers))
-  marked = rae.send(marking(rae, numbers)) catch e {
+  (rae, count) = (@client(:rae), @model.use_same_whale(numbers))
+  outcome = rae.send(same_whale_call(rae, numbers)) catch e {
     expect e.kind is :forbidden and count is none and @model.is_barred_among(:rae, numbers)
     return
   }
 
-  match marked {
+  match outcome {
     :one_animal(animal, matches) => {
       expect count == matches and animal == @model.animal_with(numbers[0])[0]
     }
@@ -225,7 +225,7 @@ fn Both.take(edit self, step: Step) {
       }
     }
     :confirm(choice) => @confirm(choice)
-    :mark(choices) => @mark(choices)
+    :same_whale(choices) => @use_same_whale(choices)
     :correct(choice, kind) => {
       correct_to(rae, @sighting(choice), entry_for(appearances[kind], place: "Maui"))
       @model.change(@sighting(choice), appearances[kind])
@@ -253,9 +253,9 @@ fn Both.expect_to_agree(self) {
     expect history.animal.number == model.animal_with(number)[0]
     expect history.animal.nicknames.sorted() == model.nicknames_of(number)
     expect history.status == model.status_of(number)
-    marked = history.weak_links.map(id => model.record[id - 1].claimed)
+    flagged = history.weak_links.map(id => model.record[id - 1].claimed)
     weak = model.weak_links().filter(it => model.animal_with(number).has(it.first))
-    expect marked.size == weak.size and weak.all(it => marked.has(it))
+    expect flagged.size == weak.size and weak.all(it => flagged.has(it))
     if history.status == :confirmed {
       expect Who.all.all(who => model.without(who).animal_with(number) == model.animal_with(number))
     }
@@ -320,7 +320,7 @@ test "the catalog and the questions always follow from the answers that stand" (
 }
 
 // Above, most pairs are soon settled. Here the answers are few, and some of Rae's are doubted.
-test "marking sightings as one whale is the same as matching them one at a time" (
+test "\"Same whale\" does what matching the sightings one at a time would" (
   answers: [(Who, Few, Few, Verdict, Bool); 4],
   selections: [[Few; 4]; 2],
 ) with scenarios {
@@ -335,7 +335,7 @@ test "marking sightings as one whale is the same as matching them one at a time"
     }
 
     for choices in selections {
-      both.mark(choices)
+      both.use_same_whale(choices)
       both.expect_to_agree()
     }
   })

@@ -183,7 +183,7 @@ pub fn Model.answer(edit self, claimed: Claimed) -> Bool {
 }
 
 // Rae's "Same whale", one match at a time. Returns how many there were, or else keeps none of them.
-pub fn Model.mark(edit self, numbers: [u32]) -> Int? {
+pub fn Model.use_same_whale(edit self, numbers: [u32]) -> Int? {
   var trial = copy self, count = 0
   lowest = numbers.min() else never
   for number in numbers.sorted() {

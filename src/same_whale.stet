@@ -17,9 +17,14 @@ import ./state {
 }
 
 // `matches` is how many were saved, which is 0 if the sightings were one animal already.
-pub type Marked = one_animal(animal: SightingNumber, matches: Int) | refused(Evidence)
+pub type SameWhaleOutcome = one_animal(animal: SightingNumber, matches: Int) | refused(Evidence)
 
-export mutation mark(staff: Staff, edit db: State, edit tx: Tx, seen: Seen<List<Card>>) -> Marked {
+export mutation mark(
+  staff: Staff,
+  edit db: State,
+  edit tx: Tx,
+  seen: Seen<List<Card>>,
+) -> SameWhaleOutcome {
   spec selected = seen.value.map(card => card.number)
 
   // It's considered exactly when she saw two or more sightings as they now are, and isn't barred.
@@ -28,7 +33,7 @@ export mutation mark(staff: Staff, edit db: State, edit tx: Tx, seen: Seen<List<
       any other in selected { one != other }
     })
       and (every card in seen.value { card.shows(old db, card.number) })
-      and not is_barred_from_marking(staff.id, selected, old db))
+      and not is_barred_from_same_whale(staff.id, selected, old db))
 
   // Either they all end up in one animal, by as many matches as she's told, or none is saved.
   claim if succeeds and result is :one_animal(animal, matches) {
@@ -123,7 +128,7 @@ spec fn is_needed(pair: Pair, selected: [SightingNumber], db: State) -> Bool {
   }
 }
 
-spec fn is_barred_from_marking(user_id: Str, selected: [SightingNumber], db: State) -> Bool {
+spec fn is_barred_from_same_whale(user_id: Str, selected: [SightingNumber], db: State) -> Bool {
   any it: Pair {
     (db.was_doubted_about(user_id, it) and db.is_across(it, selected))
       or (is_needed(it, selected, db) and db.has_had_say(user_id, it))

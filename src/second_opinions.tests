@@ -1,4 +1,4 @@
-// From a match that rests on one person to a confirmed animal, as each person sees it on the page.
+// From a weak link to a confirmed animal, as each person sees it on the page.
 import test_tabs { BrowserTab, css }
 import extra/data_table { Query }
 import server/scenarios { TestClient, kill, start, wait }

@@ -7,7 +7,7 @@ import ./grouping { Grouping, only_a_match_gives_company }
 import ./judgments { whale_in }
 import ./pairs { Pair }
 import ./state { AnswerId, SightingNumber, State }
-import ./support { is_one_whale }
+import ./weak_link_search { is_one_whale }
 import ./weak_links { WeakLink, are_joined_without, is_weak_pair, others_matches_true_in }
 
 pub type Statuses {

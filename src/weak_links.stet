@@ -1,5 +1,5 @@
-// The matches that rest on one person. Like animals, they're worked out from the standing answers
-// each time, so they change as answers come and go.
+// A weak link is a match that rests on one person. Like animals, weak links are worked out from the
+// standing answers each time, so they change as answers come and go.
 import fields
 import extra/data_table { Query, ServerPage }
 import server/backend { Staff }
@@ -9,7 +9,7 @@ import ./grouping { Grouping }
 import ./pairs { Pair }
 import ./sightings { card_of }
 import ./state { AnswerId, SightingNumber, State }
-import ./support { Match, is_one_whale, rests_on_author }
+import ./weak_link_search { Match, is_one_whale, is_weak_among }
 
 pub data WeakLink { id: AnswerId, pair: Pair }
 
@@ -66,11 +66,11 @@ pub fn all(db: State) -> List<WeakLink> {
   }
 
   prove are_all_the_matches(db, matches)
-  prove every it in matches { rests_on_author(it, matches) == is_weak_link(db, it.id) } by {
-    resting_is_being_weak(db, matches, it)
+  prove every it in matches { is_weak_among(it, matches) == is_weak_link(db, it.id) } by {
+    the_search_finds_weak_links(db, matches, it)
   }
 
-  support.unsupported(matches).map(it => WeakLink { id: it.id, pair: it.pair })
+  weak_link_search.weak_links_among(matches).map(it => WeakLink { id: it.id, pair: it.pair })
 }
 
 spec fn is_saved(db: State, it: Match) -> Bool {
@@ -88,9 +88,9 @@ spec fn are_all_the_matches(db: State, matches: [Match]) -> Bool {
   }
 }
 
-proof fn resting_is_being_weak(db: State, matches: [Match], it: Match) {
+proof fn the_search_finds_weak_links(db: State, matches: [Match], it: Match) {
   require are_all_the_matches(db, matches) and matches.has(it)
-  claim rests_on_author(it, matches) == is_weak_link(db, it.id)
+  claim is_weak_among(it, matches) == is_weak_link(db, it.id)
 
   prove every world: List<u32> {
     others_matches_true_in(world, db, it.author_id) == every other in matches {

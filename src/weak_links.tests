@@ -20,7 +20,7 @@ test "a match is a weak link until other people's matches join its sightings" {
   })
 }
 
-test "nobody's matches support each other, even a researcher's" {
+test "a ring of one person's matches is all weak links, even a researcher's" {
   play_with_look_alikes(3, rae => {
     for (first, second) in [(u32(1), u32(2)), (2, 3), (1, 3)] { say(rae, first, second, :same) }
     expect weak_link_count(rae) == 3

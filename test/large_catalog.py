@@ -62,7 +62,7 @@ def exercise(client):
     flood_with_disputes(client, whales[1:])
     remove_named_sightings(client, whales[1:])
     for count in [3, 100, LARGEST_PAGE]:
-        mark_as_one_whale(client, rng, count)
+        use_same_whale(client, rng, count)
 
 
 def answer_until_third_question(client):
@@ -91,14 +91,14 @@ def remove_named_sightings(client, whales):
     assert animal["nicknames"] == [f"Whale {first['number']}"]
 
 
-def mark_as_one_whale(client, rng, count):
+def use_same_whale(client, rng, count):
     cards = []
     while len(cards) < count:
         cards += add_whale(client, rng)
 
-    print(f"Marking {count} sightings")
-    marked = client.timed("same_whale/mark", seen=cards[:count])
-    assert marked == {"one_animal": [cards[0]["number"], count - 1]}, marked
+    print(f"Same whale, for {count} sightings")
+    outcome = client.timed("same_whale/mark", seen=cards[:count])
+    assert outcome == {"one_animal": [cards[0]["number"], count - 1]}, outcome
     assert len(client.timed("animals/history", number=cards[0]["number"])["sightings"]) == count
 
 

@@ -13,7 +13,11 @@ import ./withdraw_dialog { WithdrawButton }
 
 view CompareScreen(one: u32, other: u32) at "/compare/{one}/{other}" in Shell {
   live comparison = await Server.comparing.compare(one, other)
-  live askable: Question? = if @comparison.standing is :open { @comparison.question } else { none }
+  live askable: Question? = if @comparison.settlement is :open {
+    @comparison.question
+  } else {
+    none
+  }
 
   // A question stays until she has answered it, so that she's told if her answer is refused.
   var asked: Question? = @askable
@@ -38,14 +42,14 @@ view CompareScreen(one: u32, other: u32) at "/compare/{one}/{other}" in Shell {
 view Findings(comparison: Comparison) {
   live question = comparison.question
 
-  match comparison.standing {
+  match comparison.settlement {
     :settled(evidence) => <h1>{finding(evidence)}</h1>
     :open_to_others(reason) => <hgroup><h1>"This pair is still open"</h1><p>{reason}</p></hgroup>
     :open => {}
   }
   <div class="findings">
     <SideBySide question={@question}/>
-    if comparison.standing is :settled(evidence) {
+    if comparison.settlement is :settled(evidence) {
       <section class="stack" tabindex="-1">
         <h2>"How we know"</h2>
         <Chain evidence={evidence}>

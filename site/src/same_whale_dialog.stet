@@ -17,12 +17,12 @@ pub view SameWhaleDialog(cards: List<Card>, on.close) {
   var refusal: Evidence? = none
 
   fn accept() {
-    marked = await Server.same_whale.mark(@decision.seen) catch error {
+    outcome = await Server.same_whale.mark(@decision.seen) catch error {
       if error.code == "changed_elsewhere" { await on.close() }
       fail error
     }
 
-    match marked {
+    match outcome {
       :one_animal(animal, 0) => {
         toasts.show("These are already one animal, {animal_label(animal)}, so nothing was saved.")
         await on.close()

@@ -42,7 +42,7 @@ view SightingsScreen(
   )
 
   // The dialog keeps its own list, so that it stays as it was if a row changes or goes.
-  var marking: List<Card>? = none
+  var same_whale_cards: List<Card>? = none
 
   task live { await Server.follow_changes() }
 
@@ -54,7 +54,9 @@ view SightingsScreen(
   <DataTable table={@table} label="Sightings" empty="No sightings have been entered yet.">
     view buttons() {
       if @table.selected_rows().size >= 2 {
-        <button on.click={@marking = @table.selected_rows().sorted_by(card => card.number)}>
+        <button
+          on.click={@same_whale_cards = @table.selected_rows().sorted_by(card => card.number)}
+        >
           "Same whale"
         </button>
       }
@@ -64,8 +66,8 @@ view SightingsScreen(
     }
     view cell(card, field) { <Cell card={card} field={field}/> }
   </DataTable>
-  if @marking is some(cards) {
-    <SameWhaleDialog cards={cards} on.close={@marking = none}/>
+  if @same_whale_cards is some(cards) {
+    <SameWhaleDialog cards={cards} on.close={@same_whale_cards = none}/>
   }
 }
 

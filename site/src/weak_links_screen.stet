@@ -1,4 +1,4 @@
-// The researchers' list of the matches that rest on one person.
+// The researchers' list of the weak links.
 import extra/data_table { Query }
 import ../../share/whales { animal_label }
 import ../../src/weak_links { ListedLink }

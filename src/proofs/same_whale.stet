@@ -93,7 +93,7 @@ proof fn the_chosen_stand_for_all(
 
   claim every it: Pair {
     if is_needed(it, numbers, db) and db.was_doubted_between(user_id, it) {
-      is_barred_from_marking(user_id, numbers, db)
+      is_barred_from_same_whale(user_id, numbers, db)
     }
   }
 

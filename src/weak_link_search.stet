@@ -1,4 +1,4 @@
-// Finds the matches that rest on one person: those whose sightings nobody else's matches join.
+// Finds the weak links in a list of matches: those whose sightings nobody else's matches join.
 import ./judgments { whale_in }
 import ./pairs { Pair }
 import ./state { AnswerId }
@@ -7,7 +7,7 @@ import ./union_find { join, root_in, root_of }
 pub data Match { id: AnswerId, pair: Pair, author_id: Str }
 
 // Whether everyone else's matches could be true with its sightings being two whales.
-pub spec fn rests_on_author(it: Match, matches: [Match]) -> Bool {
+pub spec fn is_weak_among(it: Match, matches: [Match]) -> Bool {
   any world: List<u32> { only_parts(world, it, matches) }
 }
 
@@ -23,23 +23,23 @@ pub spec fn is_one_whale(world: [u32], pair: Pair) -> Bool {
 
 // Grouping the catalog afresh without each person would take too long once there are hundreds. So
 // this joins the matches of half of the people once, for all of the other half, and so on.
-pub fn unsupported(matches: [Match]) -> List<Match> {
+pub fn weak_links_among(matches: [Match]) -> List<Match> {
   claim every it: Match {
-    result.has(it) == (matches.has(it) and rests_on_author(it, matches))
+    result.has(it) == (matches.has(it) and is_weak_among(it, matches))
   }
 
   var size: Size = 0
   for it in matches { size = max(size, Int(it.pair.second) + 1) }
 
   parents = List.filled_by(size, sighting => u32(sighting))
-  unsupported_given(parents, matches.sorted_by(it => it.author_id))
+  weak_links_given(parents, matches.sorted_by(it => it.author_id))
 }
 
 // `parents` has joined the matches of everyone who has none here. These are in order of author.
 // allow(may-not-terminate): each call gets fewer matches, and two levels halve them or end.
-fn unsupported_given(take parents: List<u32>, matches: [Match]) -> List<Match> {
+fn weak_links_given(take parents: List<u32>, matches: [Match]) -> List<Match> {
   claim every it: Match {
-    result.has(it) == (matches.has(it) and rests_on_author_given(old parents, it, matches))
+    result.has(it) == (matches.has(it) and is_weak_given(old parents, it, matches))
   }
 
   first = matches.first() else return []
@@ -55,8 +55,8 @@ fn unsupported_given(take parents: List<u32>, matches: [Match]) -> List<Match> {
   }
 
   (some_people, the_rest) = split_by_author(matches)
-  unsupported_given(joining(copy parents, the_rest), some_people)
-    + unsupported_given(joining(parents, some_people), the_rest)
+  weak_links_given(joining(copy parents, the_rest), some_people)
+    + weak_links_given(joining(parents, some_people), the_rest)
 }
 
 // Splits them as near the middle as keeps each author's together, and leaves neither part empty.
@@ -99,7 +99,7 @@ spec fn fits(world: [u32], parents: [u32]) -> Bool {
   }
 }
 
-spec fn rests_on_author_given(parents: [u32], it: Match, matches: [Match]) -> Bool {
+spec fn is_weak_given(parents: [u32], it: Match, matches: [Match]) -> Bool {
   any world: List<u32> { fits(world, parents) and only_parts(world, it, matches) }
 }
 
