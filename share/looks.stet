@@ -21,20 +21,23 @@ pub fn Look.new(sighting: u32, side: Side, markings: [Marking]) -> Look {
 // How many markings two sightings both have, out of all that either has.
 pub data Overlap { both: Int, either: Int }
 
-pub fn Overlap.new(one: Look, other: Look) -> Overlap {
+pub inline fn Overlap.new(one: Look, other: Look) -> Overlap {
   Overlap {
     both: (one.markings & other.markings).count_ones(),
     either: (one.markings | other.markings).count_ones(),
   }
 }
 
+inline fn Overlap.is_at_least_half(self) -> Bool { 2 * @both >= @either }
+
 // This is what people are shown.
-pub fn Overlap.percent(self) -> Int { @parts_in(100) }
+pub inline fn Overlap.percent(self) -> Int { @parts_in(100) }
 
 // This is for putting pairs in order, since a percentage can't tell 9 of 10 from 10 of 11.
 pub fn Overlap.millionths(self) -> Int { @parts_in(1_000_000) }
 
-fn Overlap.parts_in(self, whole: Int) -> Int {
+// The share that both have, rounded down to so many parts of the whole.
+pub inline fn Overlap.parts_in(self, whole: Int) -> Int {
   if @either == 0 { 0 } else { whole * @both / @either }
 }
 
@@ -42,9 +45,7 @@ fn Overlap.parts_in(self, whole: Int) -> Int {
 pub fn are_similar(one: Look, other: Look) -> Bool {
   claim if result { one.side == other.side }
 
-  if one.side != other.side { return false }
-  Overlap { both, either } = Overlap(one, other)
-  2 * both >= either
+  one.side == other.side and Overlap(one, other).is_at_least_half()
 }
 
 // ## Why counting bits is counting markings

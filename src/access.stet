@@ -63,13 +63,13 @@ pub fn may_compare(db: State, user: User, pair: Pair) -> Bool {
 pub fn reason_barred(db: State, user_id: Str, pair: Pair) -> Text? {
   claim (result is not none) == db.is_barred(user_id, pair)
 
-  own = db.answers.all_with_key(it => it.author, user_id).values()
+  own = db.answers_by(user_id)
   if own.first_where(it => it.pair == pair and bars_another_answer(user_id, it)) is some(earlier) {
     if earlier.withdrawal is none { return "You've already answered for this pair." }
     return "Your answer for this pair was withdrawn, so it's for someone else now."
   }
 
-  if Doubts(db, user_id).cover(pair) { left_to_others(pair) } else { none }
+  if Doubts(db, user_id, own).cover(pair) { left_to_others(pair) } else { none }
 }
 
 fn left_to_others(pair: Pair) -> Text {
@@ -91,7 +91,7 @@ pub fn reason_not_to_join(db: State, user_id: Str, sightings: [SightingNumber]) 
   if doubts.pair_among(db, user_id, sightings) is some(pair) { return left_to_others(pair) }
 
   others = Set.of(sightings[1..])
-  own = db.answers.all_with_key(it => it.author, user_id).values()
+  own = db.answers_by(user_id)
   earlier = try own.first_where(it => {
     it.pair.first == sightings[0]
       and others.has(it.pair.second)
@@ -113,18 +113,17 @@ pub fn reason_not_to_confirm(db: State, user_id: Str, pair: Pair) -> Text? {
 
   if reason_barred(db, user_id, pair) is some(reason) { return reason }
   grouping = db.grouping()
-  if not animals_doubted_within(db, grouping, user_id).has(grouping.animal_of(pair.first)) {
-    return none
-  }
+  doubted = animals_doubted_within(db, grouping, user_id, db.answers_by(user_id))
+  if not doubted.has(grouping.animal_of(pair.first)) { return none }
 
   "Your answer about this whale was withdrawn, so this is for someone else to confirm."
 }
 
 // Returns the pairs for which she has an answer that stands, or that was doubted.
-pub fn pairs_with_her_say(db: State, user_id: Str) -> Set<Pair> {
+pub fn pairs_with_her_say(db: State, user_id: Str, own: [Answer]) -> Set<Pair> {
+  proved require db.are_answers_by(user_id, own)
   claim every pair: Pair { result.has(pair) == db.has_had_say(user_id, pair) }
 
-  own = db.answers.all_with_key(it => it.author, user_id).values()
   Set.of(own.filter_map(it => if bars_another_answer(user_id, it) { some(it.pair) } else { none }))
 }
 

@@ -33,8 +33,9 @@ pub fn due_to(db: State, user_id: Str) -> List<Check> {
     if is_weak_pair(db, pair) { db.are_one_animal(pair.first, pair.second) }
   }
 
-  (grouping, had_say) = (db.grouping(), access.pairs_with_her_say(db, user_id))
-  doubted = doubts.animals_doubted_within(db, grouping, user_id)
+  (grouping, own) = (db.grouping(), db.answers_by(user_id))
+  had_say = access.pairs_with_her_say(db, user_id, own)
+  doubted = doubts.animals_doubted_within(db, grouping, user_id, own)
   disputed = disputes.disputed_pairs(db, grouping)
   wanted = weak_links.all(db).map(link => link.pair).filter(pair => {
     not had_say.has(pair)

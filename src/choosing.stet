@@ -28,8 +28,8 @@ fn next_open_pair(db: State, user_id: Str, queue: Queue) -> Pair? {
     }
   }
 
-  (looks, grouping) = (all_looks(db), db.grouping())
-  (doubts, had_say) = (Doubts(db, user_id), access.pairs_with_her_say(db, user_id))
+  (looks, grouping, own) = (all_looks(db), db.grouping(), db.answers_by(user_id))
+  (doubts, had_say) = (Doubts(db, user_id, own), access.pairs_with_her_say(db, user_id, own))
   prove every pair: Pair { is_similar_pair(looks, pair) == db.is_similar_pair(pair) }
 
   prove if db.answers_agree() {

@@ -81,6 +81,16 @@ pub spec fn State.has_nickname(self, number: SightingNumber, name: Nickname) -> 
 
 // ## Who is barred from what
 
+// Whether the list has all of her answers, standing or not, and nobody else's.
+pub spec fn State.are_answers_by(self, user_id: Str, own: [Answer]) -> Bool {
+  (every it in own {
+    it.author_id == user_id and any id: AnswerId { @answers.row(id) == it }
+  })
+    and every id: AnswerId {
+      if @answers.row(id) is some(it) and it.author_id == user_id { own.has(it) }
+    }
+}
+
 // Whether her earlier answers keep her from being asked about this pair, and from answering for it.
 pub spec fn State.is_barred(self, user_id: Str, pair: Pair) -> Bool {
   @has_had_say(user_id, pair) or @was_doubted_between(user_id, pair)

@@ -18,7 +18,7 @@ data Rank { times_unsure: Int, band: Int, turn: u32 }
 Rank is Ordered
 
 // It's 0 for 100% of their markings in common, 1 for 90 to 99%, 2 for 80 to 89%, and so on.
-fn band_of(overlap: Overlap) -> Int { 10 - overlap.percent() / 10 }
+fn band_of(overlap: Overlap) -> Int { 10 - overlap.parts_in(10) }
 
 data Candidate { pair: Pair, rank: Rank }
 

@@ -198,6 +198,13 @@ pub fn State.standing_answers_about(self, number: SightingNumber) -> List<Answer
   @answers.all_with_key(it => it.standing_about, number).keys()
 }
 
+// This copies all of them, so a call that needs them twice passes the list on.
+pub fn State.answers_by(self, user_id: Str) -> List<Answer> {
+  claim @are_answers_by(user_id, result)
+
+  @answers.all_with_key(it => it.author, user_id).values()
+}
+
 // The catalog as the standing answers have it. This is the only place that animals come from.
 pub fn State.grouping(self) -> Grouping {
   // It has every standing "same" and "different", and nothing else.
