@@ -1,6 +1,6 @@
 import calls { Seen }
 import test_tabs { BrowserTab, css }
-import server/scenarios { TestClient }
+import server/scenarios
 import ./helpers {
   column, give_nickname, joined, remove_sightings, say, sketched, withdraw_answers,
 }

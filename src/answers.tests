@@ -1,4 +1,3 @@
-import calls { Seen }
 import test_tabs { css }
 import server/scenarios { TestClient, becomes_true }
 import ./helpers {

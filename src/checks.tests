@@ -1,6 +1,6 @@
 // Which checks are due to whom, and in what order.
 import tasks
-import server/scenarios { TestClient }
+import server/scenarios
 import ../share/whales { Marking, Side, Verdict }
 import ./helpers {
   answer_next, answering, correct_to, dismiss_all, entry, joined, next_pair, say, signed_in,

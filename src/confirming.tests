@@ -1,7 +1,6 @@
-import calls { ExportCall }
 import tasks
 import test_tabs
-import server/scenarios { TestClient }
+import server/scenarios
 import ../share/whales { Verdict }
 import ./helpers {
   answering, confirming_call, invited, joined, saved_answers, say, status_of, withdraw_answers,

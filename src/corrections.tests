@@ -1,7 +1,7 @@
 import tasks
 import test_tabs { css }
 import extra/data_table
-import server/scenarios { TestClient, wait }
+import server/scenarios { wait }
 import ../share/whales { Verdict }
 import ./animals
 import ./helpers {

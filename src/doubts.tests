@@ -1,5 +1,4 @@
 // What someone may answer for once a researcher has withdrawn an answer of hers.
-import calls { Seen }
 import test_tabs
 import server/scenarios { TestClient, kill, start }
 import ../share/whales { Verdict }

@@ -1,5 +1,4 @@
 // The forms that add and correct a sighting.
-import calls { Seen }
 import test_tabs { BrowserTab }
 import server/scenarios { wait }
 import ../share/whales { Marking, Side }

@@ -1,6 +1,6 @@
 // The keys S, D and U answer the question that's on the screen, and no other key does by accident.
 import test_tabs { BrowserTab, css }
-import server/scenarios { TestClient, becomes_true, wait }
+import server/scenarios { becomes_true, wait }
 import ../share/whales { Verdict }
 import ./helpers { correct_to, entry, joined, saved_answers, say, shown_pair, withdraw_answers }
 import ./scenes { play_with_look_alikes, play_with_two_pairs }

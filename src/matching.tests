@@ -1,8 +1,7 @@
-import calls { ExportCall }
 import tasks
-import test_tabs { BrowserTab, css }
+import test_tabs { css }
 import extra/data_table { Query }
-import server/scenarios { TestClient, anonymous, becomes_true, power_loss, start, wait }
+import server/scenarios { anonymous, becomes_true, power_loss, start, wait }
 import ../share/whales { Side }
 import ./helpers {
   add_sightings, answering, entry, joined, next_pair, say, shown_pair, signed_in, sketched,

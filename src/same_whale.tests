@@ -1,4 +1,3 @@
-import calls { ExportCall }
 import tasks
 import server/scenarios { TestClient }
 import ../share/whales { Verdict }

@@ -1,5 +1,5 @@
 // From a weak link to a confirmed animal, as each person sees it on the page.
-import test_tabs { BrowserTab, css }
+import test_tabs { css }
 import extra/data_table { Query }
 import server/scenarios { TestClient, kill, start, wait }
 import ./animals

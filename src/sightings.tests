@@ -1,4 +1,4 @@
-import test_tabs { BrowserTab, css }
+import test_tabs { css }
 import server/scenarios { TestClient, anonymous, kill, start }
 import ./helpers { add_sightings, column, entry, joined, signed_in, sketched }
 import ./scenes { play, play_with, play_with_crowd }

@@ -1,4 +1,4 @@
-import server/scenarios { TestClient }
+import server/scenarios
 import ./helpers { correct_to, entry, joined }
 import ./scenes { play_with, play_with_history }
 import ./sightings { Entry }

@@ -1,5 +1,5 @@
 import test_tabs { css }
-import server/scenarios { TestClient }
+import server/scenarios
 import ./helpers { answering, column, dismiss_all, joined, last_column, say, status_of }
 import ./scenes { play_with_each_status }
 

@@ -1,5 +1,5 @@
-import test_tabs { css }
-import server/scenarios { TestClient, becomes_true }
+import test_tabs
+import server/scenarios { becomes_true }
 import ../share/whales { Side, pair_label }
 import ./helpers { column, entry, joined, say, signed_in, weak_link_count, withdraw_answers }
 import ./scenes { play, play_with_look_alikes }

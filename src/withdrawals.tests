@@ -1,5 +1,5 @@
 import tasks
-import server/scenarios { TestClient }
+import server/scenarios
 import ./helpers { animal_count, answering, invited, joined, next_pair, say, withdraw_answers }
 import ./scenes { play_with_look_alikes }
 
